@@ -1,0 +1,107 @@
+// Short names, which have a base of up to eight characters and an extension of up to three.
+
+import ./names { is_forbidden, is_same_unit, upper_unit }
+
+pub const base_size = 8
+pub const extension_size = 3
+pub const short_name_size = base_size + extension_size
+
+// The longest that a short name can be when it's written with its dot.
+pub const max_spelling_size = short_name_size + 1
+
+// The base and then the extension, each padded with spaces. The dot isn't stored.
+pub type ShortName = [u8; short_name_size]
+
+// A first byte of 0xe5 would mark the slot as deleted, so other systems store this in its place.
+const escaped_e5: u8 = 0x05
+
+// What a byte is shown as if no name may hold it.
+const replacement: u16 = 0xfffd
+
+// We only write ASCII. Other systems also use the upper half of the IBM PC's code page 437.
+const upper_half = "ÇüéâäàåçêëèïîìÄÅÉæÆôöòûùÿÖÜ¢£¥₧ƒáíóúñÑªº¿⌐¬½¼¡«»░▒▓│┤╡╢╖╕╣║╗╝╜╛┐"
+  + "└┴┬├─┼╞╟╚╔╩╦╠═╬╧╨╤╥╙╘╒╓╫╪┘┌█▄▌▐▀αßΓπΣσµτΦΘΩδ∞φε∩≡±≥≤⌠⌡÷≈°∙·√ⁿ²■\u{a0}"
+
+const unit_of_byte: [u16; 256] = decoding_table()
+
+fn decoding_table() -> [u16; 256] {
+  var units = [replacement; 256]
+  for byte in u8(0)..0x80 {
+    if byte != '.' and not is_forbidden(Char(byte)) { units[byte] = byte }
+  }
+
+  units[0x80..].copy_from(upper_half.to_utf16())
+  units
+}
+
+// Whether we may put this character in a short name.
+pub fn is_short_char(unit: u16) -> Bool {
+  unit is 'A'..='Z' | '0'..='9' | '!' | '#'..=')' | '-' | '@' | '^'..='`' | '{' | '}' | '~'
+}
+
+// Returns the short name that differs from a name only in case, if there is one.
+pub fn as_short_name(units: [u16]) -> ShortName? {
+  dot = units.find('.') else units.size
+  if not 1 <= dot <= base_size or units.size - dot > extension_size + 1 { return none }
+  if dot == units.size - 1 { return none }
+
+  var short: ShortName = [' '; short_name_size]
+  for i, unit in units {
+    if i == dot { continue }
+    upper = upper_unit(unit)
+    if not is_short_char(upper) { return none }
+    short[if i < dot { i } else { base_size + i - dot - 1 }] = u8(upper)
+  }
+
+  short
+}
+
+// The number that ties a long name's slots to their short entry.
+pub fn checksum(short: ShortName) -> u8 {
+  var sum: u8 = 0
+  for byte in short { sum = sum.rotate_right(1) +% byte }
+  sum
+}
+
+// A short name as people write it, with its dot and without its padding.
+type Spelling { units: [u16; max_spelling_size], size: Size } where size <= max_spelling_size
+
+fn spell(short: ShortName) -> Spelling {
+  var units = [u16(0); max_spelling_size]
+  base_end = max(size_without_padding(short[..base_size]), 1)
+  for i in 0..base_end { units[i] = unit_of_byte[short[i]] }
+  if short[0] == escaped_e5 { units[0] = unit_of_byte[0xe5] }
+  if short[0] == ' ' { units[0] = replacement }
+
+  extension_end = size_without_padding(short[base_size..])
+  if extension_end == 0 { return Spelling { units, size: base_end } }
+  units[base_end] = '.'
+  for i in 0..extension_end { units[base_end + 1 + i] = unit_of_byte[short[base_size + i]] }
+  Spelling { units, size: base_end + 1 + extension_end }
+}
+
+pub fn size_without_padding(field: [u8]) -> Size {
+  claim result <= field.size
+
+  var size = field.size
+  while size > 0 and field[size - 1] == ' ' { size -= 1 }
+  size
+}
+
+// Returns the name as people write it. Whatever the bytes are, that's a name that a file may have.
+pub fn short_text(short: ShortName) -> Text {
+  spelling = spell(short)
+  Text.from_utf16(spelling.units[..spelling.size])
+}
+
+// Whether a short name differs from a name in nothing but case.
+pub fn short_name_matches(short: ShortName, units: [u16]) -> Bool {
+  if units.size > max_spelling_size { return false }
+  spelling = spell(short)
+  if spelling.size != units.size { return false }
+  for i in reverse 0..units.size {
+    if not is_same_unit(spelling.units[i], units[i]) { return false }
+  }
+
+  true
+}

@@ -1,0 +1,114 @@
+// The layout of a directory's 32-byte slots, which is VFAT's. Numbers are little-endian.
+//
+//   A short entry                        A long-name slot
+//    0  the short name (11)               0  its number from 1, plus 0x40 if it ends the name
+//   11  attributes                        1  five UTF-16 units of the name
+//   12  lower-case flags                 11  0x0f, which no file has as its attributes
+//   13  other times (7)                  13  the short name's checksum
+//   20  first cluster, upper half        14  six more units
+//   22  time and date of last change     26  a first cluster of 0
+//   26  first cluster, lower half        28  two more units
+//   28  size in bytes (4)
+//
+// A long name's slots are its chain. They come directly before the short entry, with the end of
+// the name first. An old reader takes them for volume labels, and skips them.
+
+import ./names { Name, max_name_size }
+import ./short_names { ShortName, checksum, short_name_size }
+
+pub const slot_size = 32
+pub type Slot = [u8; slot_size]
+
+// What a slot's first byte is if it and all after it are unused, and if it has been deleted.
+pub const end_mark: u8 = 0x00
+pub const deleted_mark: u8 = 0xe5
+
+const attributes_at = 11
+const checksum_at = 13
+
+const volume_label: u8 = 0x08
+const disguise: u8 = 0x0f
+const defined_attributes: u8 = 0x3f
+const ends_name: u8 = 0x40
+
+const units_per_slot = 13
+const unit_offsets: [u8; units_per_slot] = [1, 3, 5, 7, 9, 14, 16, 18, 20, 22, 24, 28, 30]
+const max_chain_size = (max_name_size + units_per_slot - 1) / units_per_slot
+
+// A reserved slot is a volume label, or a subfolder's "." or "..".
+pub type Kind = free | long_name | file | reserved
+
+pub fn kind_of(slot: Slot) -> Kind {
+  if slot[0] == deleted_mark or slot[0] == end_mark { return :free }
+  if slot[attributes_at] & defined_attributes == disguise { return :long_name }
+  if slot[attributes_at] & volume_label != 0 or slot[0] == '.' { :reserved } else { :file }
+}
+
+pub fn short_name_of(slot: Slot) -> ShortName {
+  var short: ShortName = [0; short_name_size]
+  short.copy_from(slot[..short_name_size])
+  short
+}
+
+// Returns how many of the slots before a short entry hold its long name. That's 0 if they're
+// incomplete or any of them has another checksum.
+pub fn chain_size(slots: [Slot], at: Size) -> Size {
+  require at < slots.size
+  claim result <= at and result <= max_chain_size
+
+  sum = checksum(short_name_of(slots[at]))
+  for number in 1..=min(at, max_chain_size) {
+    slot = slots[at - number]
+    if kind_of(slot) != :long_name or slot[checksum_at] != sum { break }
+    if slot[0] == number + ends_name { return number }
+    if slot[0] != number { break }
+  }
+
+  0
+}
+
+// Returns the slots that hold a name.
+pub fn chain_for(name: Name, short: ShortName) -> List<Slot> {
+  size = name.units.size.ceil_div(units_per_slot)
+  List.filled_by(size, i => long_name_slot(name, size - i, checksum(short)))
+}
+
+fn long_name_slot(name: Name, number: Int, sum: u8) -> Slot {
+  require 1 <= number <= max_chain_size
+
+  var slot: Slot = [0; slot_size]
+  is_last = number * units_per_slot >= name.units.size
+  slot[0] = if is_last { u8(number) + ends_name } else { u8(number) }
+  slot[attributes_at] = disguise
+  slot[checksum_at] = sum
+
+  // A name that doesn't fill its last slot is followed by a 0, and then by padding.
+  for i, offset in unit_offsets {
+    at = (number - 1) * units_per_slot + i
+    filler: u16 = if at == name.units.size { 0 } else { 0xffff }
+    slot.store_le16(offset, if at < name.units.size { name.units[at] } else { filler })
+  }
+
+  slot
+}
+
+fn units_in(slot: Slot) -> [u16; units_per_slot] {
+  var units = [u16(0); units_per_slot]
+  for i, offset in unit_offsets { units[i] = slot.load_le16(offset) }
+  units
+}
+
+// Returns the name in a chain. It's none if no file may have that name, so that a damaged or
+// hostile disk can't hand the caller one such as "../passwords".
+pub fn name_in(chain: [Slot]) -> Name? {
+  var units = List<u16>()
+  for i, slot in reverse chain {
+    part = units_in(slot)
+    units.extend(if i == 0 { part[..part.find_unit_or_end(0)] } else { part[..] })
+  }
+
+  name = Name.parse(Text.from_utf16(units)) catch _ { return none }
+
+  // They differ if there was an unpaired surrogate.
+  if name.units == units { name } else { none }
+}

@@ -13,8 +13,8 @@
 // A long name's slots are its chain. They come directly before the short entry, with the end of
 // the name first. An old reader takes them for volume labels, and skips them.
 
-import ./names { Name, max_name_size }
-import ./short_names { ShortName, checksum, short_name_size }
+import ./names { Name, is_same_unit, max_name_size }
+import ./short_names { ShortName, checksum, short_name_size, short_text }
 
 pub const slot_size = 32
 pub type Slot = [u8; slot_size]
@@ -24,9 +24,19 @@ pub const end_mark: u8 = 0x00
 pub const deleted_mark: u8 = 0xe5
 
 const attributes_at = 11
+const case_flags_at = 12
 const checksum_at = 13
+const cluster_high_at = 20
+const time_at = 22
+const date_at = 24
+const cluster_low_at = 26
+const size_at = 28
+
+const lower_case_base: u8 = 0x08
+const lower_case_extension: u8 = 0x10
 
 const volume_label: u8 = 0x08
+const archive: u8 = 0x20
 const disguise: u8 = 0x0f
 const defined_attributes: u8 = 0x3f
 const ends_name: u8 = 0x40
@@ -48,6 +58,44 @@ pub fn short_name_of(slot: Slot) -> ShortName {
   var short: ShortName = [0; short_name_size]
   short.copy_from(slot[..short_name_size])
   short
+}
+
+// Windows gives a name such as "main.plt" no chain, and sets flags in its short entry instead.
+pub fn name_without_chain(entry: Slot) -> Text {
+  text = short_text(short_name_of(entry))
+  dot = text.find_or_end('.')
+  base = text[..dot]
+  extension = text[dot..]
+  flags = entry[case_flags_at]
+  var name: Text = if flags & lower_case_base != 0 { base.lower_ascii() } else { base }
+  name.add(if flags & lower_case_extension != 0 { extension.lower_ascii() } else { extension })
+  name
+}
+
+// FAT's attribute bits. With the bit for a volume label, an entry would no longer be a file.
+pub type Attributes = u8 where it & volume_label == 0
+
+// What a short entry says about its file. The date and time of its last change are in FAT's packed
+// form, and default to the earliest, which is the start of 1980.
+pub data Details {
+  attributes: Attributes = archive,
+  first_cluster: u32 = 0,
+  size: u32 = 0,
+  date: u16 = 0x0021,
+  time: u16 = 0,
+}
+
+pub fn details_of(entry: Slot) -> Details {
+  require kind_of(entry) == :file
+
+  cluster_high = u32(entry.load_le16(cluster_high_at))
+  Details {
+    attributes: entry[attributes_at],
+    first_cluster: (cluster_high << 16) | entry.load_le16(cluster_low_at),
+    size: entry.load_le32(size_at),
+    date: entry.load_le16(date_at),
+    time: entry.load_le16(time_at),
+  }
 }
 
 // Returns how many of the slots before a short entry hold its long name. That's 0 if they're
@@ -111,4 +159,23 @@ pub fn name_in(chain: [Slot]) -> Name? {
 
   // They differ if there was an unpaired surrogate.
   if name.units == units { name } else { none }
+}
+
+// Whether a chain holds this name, in any case.
+pub fn chain_matches(chain: [Slot], name: Name) -> Bool {
+  size = name.units.size
+  if not (chain.size - 1) * units_per_slot <= size <= chain.size * units_per_slot { return false }
+
+  // Similar names mostly differ near their ends, so this starts there.
+  for i, slot in chain {
+    start = (chain.size - 1 - i) * units_per_slot
+    wanted = name.units[start..min(start + units_per_slot, size)]
+    stored = units_in(slot)
+    if wanted.size < units_per_slot and stored[wanted.size] != 0 { return false }
+    for k in reverse 0..wanted.size {
+      if not is_same_unit(stored[k], wanted[k]) { return false }
+    }
+  }
+
+  true
 }

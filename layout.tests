@@ -67,3 +67,19 @@ test "a name that no file may have isn't read" {
   slots[1].store_le16(3, each(u16('/'), 0, 0xd800))
   expect name_in(slots[..2]) is none
 }
+
+test "a chain matches its own name in any case, and no longer or shorter one" {
+  for size in 1..=40 {
+    chain = chain_for(Name.parse("é".repeat(size)), [0; short_name_size])
+    for other in 1..=41 {
+      expect chain_matches(chain, Name.parse("É".repeat(other))) == (other == size)
+    }
+  }
+}
+
+test "a name that fills its slots may have one more, for its terminator" {
+  var chain = file_slots("Thirteen long!", "A")[..2].list()
+  chain[0].store_le16(1, 0)
+  expect name_in(chain)?.text() == "Thirteen long"
+  expect chain_matches(chain, Name.parse("thirteen long"))
+}

@@ -1,0 +1,65 @@
+import ./short_names { as_short_name, short_text }
+
+fn alias(name: Str, number: Number = 1) -> Text { short_text(Basis.of(name).numbered(number)) }
+
+fn short(text: Str) -> ShortName { as_short_name(text.to_utf16()) else panic("it isn't short") }
+
+test "an alias keeps the start of the name and of its extension" {
+  expect alias("Springfield Township.plt") == "SPRING~1.PLT"
+  expect alias("Oak Rd.plot") == "OAKRD~1.PLO"
+  expect alias("Ely, MN.v2.plt") == "ELYMNV~1.PLT"
+  expect alias("O'Hare Road") == "O'HARE~1"
+}
+
+test "not every dot starts an extension" {
+  expect alias("St. Marys Road") == "STMARY~1"
+  expect alias("St. Marys Road.plt") == "STMARY~1.PLT"
+  expect alias(each(".profile", "..profile")) == "PROFIL~1"
+}
+
+test "letters outside ASCII stay readable where they can" {
+  expect alias("Côte-Nord.plt") == "COTE-N~1.PLT"
+  expect alias("Straße") == "STRASS~1"
+  expect alias("Łódź") == "LODZ~1"
+  expect alias("Ærø") == "AERO~1"
+  expect alias("東京 Road") == "__ROAD~1"
+  expect alias("🚧.plt") == "_~1.PLT"
+}
+
+test "the stem gives way as the number grows" {
+  expect [9, 10, 100, 1000, 65_537].map(number => alias("Springfield", number))
+    == ["SPRING~9", "SPRIN~10", "SPRI~100", "SPR~1000", "SP~65537"]
+  expect alias("A b", 65_537) == "AB~65537"
+}
+
+test "every number is read back from its alias" {
+  basis = Basis.of(each("Springfield.plt", "a+", "1 2 3 4", "~1~2~3~4"))
+  for number in 1..=max_number { expect basis.number_in(basis.numbered(number)) == number }
+}
+
+test "a name that only resembles an alias has no number" {
+  text = each(
+    "SPRING~1",
+    "SPRING~1.PLX",
+    "SPRONG~1.PLT",
+    "SPRIN~1.PLT",
+    "SPRIN~01.PLT",
+    "SPRING~0.PLT",
+    "SPRING~.PLT",
+    "SPRING11.PLT",
+    "S~123456.PLT",
+    "SPRIN~1A.PLT",
+    "~1.PLT",
+  )
+  expect Basis.of("Springfield.plt").number_in(short(text)) is none
+}
+
+test "a short name that was stored in lower case has its number too" {
+  var stored = short("SPRING~7.PLT")
+  stored.copy_from(stored.lower_ascii())
+  expect Basis.of("Springfield.plt").number_in(stored) == 7
+}
+
+test "any name's alias is one that an old reader accepts" (name: Text, number: Number) {
+  expect short(alias(name, number)) == Basis.of(name).numbered(number)
+}

@@ -13,8 +13,8 @@
 // A long name's slots are its chain. They come directly before the short entry, with the end of
 // the name first. An old reader takes them for volume labels, and skips them.
 
-import ./names { Name, is_same_unit, max_name_size }
-import ./short_names { ShortName, checksum, short_name_size, short_text }
+import ./names { Name, is_same_unit, max_name_size, upper_unit }
+import ./short_names { ShortName, as_short_name, checksum, short_name_size, short_text }
 
 pub const slot_size = 32
 pub type Slot = [u8; slot_size]
@@ -98,6 +98,21 @@ pub fn details_of(entry: Slot) -> Details {
   }
 }
 
+pub fn set_details(edit entry: Slot, details: Details) {
+  entry[attributes_at] = details.attributes
+  entry.store_le16(cluster_high_at, u16(details.first_cluster >> 16))
+  entry.store_le16(cluster_low_at, u16(details.first_cluster & 0xffff))
+  entry.store_le32(size_at, details.size)
+  entry.store_le16(date_at, details.date)
+  entry.store_le16(time_at, details.time)
+}
+
+// The lower-case flags described the old name, so they're cleared.
+pub fn set_short_name(edit entry: Slot, short: ShortName) {
+  entry[..short_name_size].copy_from(short)
+  entry[case_flags_at] &= ~(lower_case_base | lower_case_extension)
+}
+
 // Returns how many of the slots before a short entry hold its long name. That's 0 if they're
 // incomplete or any of them has another checksum.
 pub fn chain_size(slots: [Slot], at: Size) -> Size {
@@ -115,9 +130,16 @@ pub fn chain_size(slots: [Slot], at: Size) -> Size {
   0
 }
 
+// A name that a short entry can hold exactly, such as "MAIN.PLT", needs no chain.
+pub fn chain_size_for(name: Name) -> Size {
+  is_plain =
+    as_short_name(name.units) is not none and name.units.all(unit => upper_unit(unit) == unit)
+  if is_plain { 0 } else { name.units.size.ceil_div(units_per_slot) }
+}
+
 // Returns the slots that hold a name.
 pub fn chain_for(name: Name, short: ShortName) -> List<Slot> {
-  size = name.units.size.ceil_div(units_per_slot)
+  size = chain_size_for(name)
   List.filled_by(size, i => long_name_slot(name, size - i, checksum(short)))
 }
 
@@ -178,4 +200,11 @@ pub fn chain_matches(chain: [Slot], name: Name) -> Bool {
   }
 
   true
+}
+
+// Returns the short name that a chain's name equals, if there is one. It would fit in one slot.
+pub fn chain_as_short_name(chain: [Slot]) -> ShortName? {
+  [slot] = chain else return none
+  units = units_in(slot)
+  as_short_name(units[..units.find_unit_or_end(0)])
 }

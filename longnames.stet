@@ -8,6 +8,7 @@ pub module
 import ./layout { Slot, chain_matches, chain_size, details_of, end_mark, kind_of, short_name_of }
 import ./names { Name }
 import ./short_names { max_spelling_size, short_name_matches, short_text }
+import ./survey { survey }
 
 pub const slot_size = layout.slot_size
 
@@ -17,6 +18,7 @@ pub const max_slots = 65_536
 pub type SlotCount = Int where 0 <= it <= max_slots
 pub type Attributes = layout.Attributes
 pub type Details = layout.Details
+pub type BadName = names.BadName
 
 // A file. If it has no long name, or that's ignored, then `name` is its short name. Its slots are
 // those from `first_slot` on, and the last of them is its short entry.
@@ -33,6 +35,20 @@ BadSize is Shown {
     match self {
       :partial_slot => "a directory's size has to be a multiple of {slot_size} bytes"
       :too_many_slots => "a directory can't have more than {max_slots} slots"
+    }
+  }
+}
+
+// Why a change wasn't made. `no_room` has the number of free slots in a row that it needed.
+pub type Refusal = bad_name(BadName) | name_taken | no_room(Size)
+
+Refusal is Shown {
+  fn text(self) -> Text {
+    match self {
+      :bad_name(problem) => "{problem}"
+      :name_taken => "another file has that name or alias"
+      :no_room(needed) =>
+        "the directory has no run of {needed.with_noun("free slot", "free slots")}"
     }
   }
 }
@@ -74,6 +90,31 @@ pub fn Directory.entries(self) -> List<Entry> {
 
 // Finds a file by its long name or its alias, in any case.
 pub fn Directory.find(self, name: Str) -> Entry? { entry_at(@slots, try locate(@slots, name)) }
+
+// Adds a file, in the first run of free slots that's long enough.
+pub fn Directory.add(edit self, name: Str, details: Details = Details {}) -> Entry fails Refusal {
+  var entry: Slot = [0; slot_size]
+  layout.set_details(edit entry, details)
+  @store(name, entry)
+}
+
+// Raises the capacity to at least this, as when the caller has given the folder another cluster.
+pub fn Directory.grow_to(edit self, capacity: SlotCount) { @capacity = max(@capacity, capacity) }
+
+// Gives a short entry its alias, and writes it after the name's chain.
+fn Directory.store(edit self, text: Str, take entry: Slot) -> Entry fails Refusal {
+  name = Name.parse(text) catch problem { fail :bad_name(problem) }
+  slot_count = layout.chain_size_for(name) + 1
+  found = survey(@slots, name, slot_count) else fail :name_taken
+  end = found.start + slot_count
+  if end > @capacity { fail :no_room(slot_count) }
+
+  layout.set_short_name(edit entry, found.alias)
+  @slots.grow_to(end, entry)
+  @slots[found.start..end - 1].copy_from(layout.chain_for(name, found.alias))
+  @slots[end - 1] = entry
+  entry_at(@slots, end - 1)
+}
 
 // Returns the position of a file's short entry. A short name wins over another file's long name,
 // so that an alias means the same file to us as it does to an old reader.

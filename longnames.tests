@@ -72,3 +72,98 @@ test "bytes of an impossible size are refused" {
   expect Directory.from_bytes(unused(65_536)).capacity == 65_536
   expect Directory.from_bytes([]).entries().is_empty()
 }
+
+fn deleted(slot_count: Size) -> List<u8> {
+  short_entry(concat([[0xe5], "ONE       "])).repeat(slot_count)
+}
+
+test "an added file is written as another system would write it" {
+  var directory = Directory.new(5)
+  entry = directory.add("Springfield Township.plt", Details { date: 0 })
+  expect entry.name == "Springfield Township.plt" and entry.alias == "SPRING~1.PLT"
+  expect directory.to_bytes() == file("Springfield Township.plt", "SPRING~1PLT") + unused(2)
+}
+
+test "details read back" (details: Details) {
+  var directory = Directory.new(2)
+  _ = directory.add("a", details)
+  expect Directory.from_bytes(directory.to_bytes()).find("a")?.details == details
+}
+
+test "a name that fits is its own alias, and has a chain only to keep its case" {
+  var directory = Directory.new(9)
+  added = ["MAIN.PLT", "Elm.plt", "ıce"].map(name => directory.add(name))
+  expect added.map(entry => entry.alias) == ["MAIN.PLT", "ELM.PLT", "ICE"]
+  expect added.map(entry => entry.slot_count) == [1, 2, 2]
+  expect directory.names() == ["MAIN.PLT", "Elm.plt", "ıce"]
+}
+
+test "clashing aliases take the lowest unused number" {
+  var directory =
+    Directory.from_bytes(short_entry("SPRING~2PLT") + short_entry("SPRIN~10PLT") + unused(40))
+  for number in [1, 3, 4, 5, 6, 7, 8, 9] {
+    expect directory.add("Springfield {number}.plt").alias == "SPRING~{number}.PLT"
+  }
+
+  expect directory.add("Springfield Road.plt").alias == "SPRIN~11.PLT"
+}
+
+test "an alias avoids another file's long name" {
+  var directory =
+    Directory.from_bytes(file(each("Spring~1.plt", "ſpring~1.plt"), "OTHER      ") + unused(3))
+  expect directory.add("Springfield.plt").alias == "SPRING~2.PLT"
+}
+
+test "names with different stems clash once the stems are cut short" {
+  var directory = Directory.new(99)
+  for i in 0..10 { _ = directory.add("Springfield {i}") }
+  for i in 0..9 { _ = directory.add("Sprinkler {i}") }
+  expect directory.add("Sprinkler Lane").alias == "SPRIN~11"
+}
+
+test "a name is refused if it's another file's name or alias" {
+  var directory = Directory.new(9)
+  _ = directory.add("Côte Road.plt")
+  before = directory.to_bytes()
+  expect directory.add(each("CÔTE road.plt", "cotero~1.plt")) fails :name_taken
+  expect directory.add("a?") fails :bad_name(:forbidden('?'))
+  expect directory.to_bytes() == before
+}
+
+test "a volume label doesn't take a name, and isn't overwritten" {
+  var directory = Directory.from_bytes(short_entry("SIGNS      ", 0x08) + unused(1))
+  expect directory.add("SIGNS").first_slot == 1
+}
+
+test "a file goes in the first run that's long enough" {
+  var directory = Directory.from_bytes(concat([
+    deleted(1),
+    short_entry("A          "),
+    deleted(3),
+    short_entry("B          "),
+    deleted(2),
+    unused(1),
+  ]))
+
+  expect directory.add("Oak Road").first_slot == 2
+  expect directory.add("Springfield Township").first_slot == 6
+  expect directory.add("Elm Road") fails :no_room(2)
+  expect directory.add("C").first_slot == 0 and directory.add("D").first_slot == 4
+  expect directory.add("E") fails :no_room(1)
+
+  directory.grow_to(11)
+  directory.grow_to(3)
+  expect directory.add("Elm Road").first_slot == 9
+}
+
+test "a new short entry doesn't inherit the long name of a deleted one" {
+  var directory = Directory.from_bytes(chain("Old job", "MAIN    PLT") + deleted(1))
+  _ = directory.add("MAIN.PLT")
+  expect directory.names() == ["MAIN.PLT"]
+}
+
+test "writing over the end mark doesn't bring back what follows it" {
+  var directory = Directory.from_bytes(unused(1) + short_entry("GHOST      "))
+  _ = directory.add("A")
+  expect Directory.from_bytes(directory.to_bytes()).names() == ["A"]
+}

@@ -1,0 +1,52 @@
+// The one pass over a directory that finds all that's needed to store a name: whether it's taken,
+// which alias it gets, and where there's room for it.
+
+import ./aliases { Basis }
+import ./layout { Slot, chain_as_short_name, chain_matches, chain_size, kind_of, short_name_of }
+import ./names { Name }
+import ./short_names { ShortName, as_short_name, short_name_matches }
+
+// `start` is the first slot of the first free run that's long enough. If there's no such run, it's
+// the slot after the last one in use.
+pub data Survey { alias: ShortName, start: Size }
+
+// Returns none if a file already has this name.
+//
+// A slot is free unless it's reserved or belongs to a file, so a long name that's ignored doesn't
+// take up room. Since a run starts directly after a slot that's in use, a new short entry can never
+// come after an old chain and be taken for its owner.
+pub fn survey(slots: [Slot], name: Name, slot_count: Size) -> Survey? {
+  basis = Basis.of(name.text())
+
+  // Each slot holds at most one name that could be an alias, so one of these numbers stays unused.
+  var is_used = List.filled(slots.size + 2, false)
+  var run_start: Size = 0, has_run = false
+  for at, slot in slots {
+    kind = kind_of(slot)
+    if kind is :free | :long_name { continue }
+
+    first = if kind == :file { at - chain_size(slots, at) } else { at }
+    if not has_run {
+      if first - run_start >= slot_count { has_run = true } else { run_start = at + 1 }
+    }
+
+    if kind != :file { continue }
+    short = short_name_of(slot)
+    chain = slots[first..at]
+    if short_name_matches(short, name.units) or chain_matches(chain, name) { return none }
+    mark_used(edit is_used, basis, short)
+    if chain_as_short_name(chain) is some(long) { mark_used(edit is_used, basis, long) }
+  }
+
+  // A name that fits is its own alias, and that can't clash since the name didn't.
+  alias = as_short_name(name.units) else {
+    unused = is_used[1..].find(false) else panic("there are more numbers than slots")
+    basis.numbered(unused + 1)
+  }
+
+  Survey { alias, start: run_start }
+}
+
+fn mark_used(edit is_used: [Bool], basis: Basis, short: ShortName) {
+  if basis.number_in(short) is some(number) and number < is_used.size { is_used[number] = true }
+}

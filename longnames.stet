@@ -40,13 +40,14 @@ BadSize is Shown {
 }
 
 // Why a change wasn't made. `no_room` has the number of free slots in a row that it needed.
-pub type Refusal = bad_name(BadName) | name_taken | no_room(Size)
+pub type Refusal = bad_name(BadName) | name_taken | no_room(Size) | missing
 
 Refusal is Shown {
   fn text(self) -> Text {
     match self {
       :bad_name(problem) => "{problem}"
       :name_taken => "another file has that name or alias"
+      :missing => "no file has that name or alias"
       :no_room(needed) =>
         "the directory has no run of {needed.with_noun("free slot", "free slots")}"
     }
@@ -98,6 +99,33 @@ pub fn Directory.add(edit self, name: Str, details: Details = Details {}) -> Ent
   @store(name, entry)
 }
 
+// Gives a file a new name, and the alias and the slots that it would get if it were removed and
+// then added. The rest of its short entry is kept.
+pub fn Directory.rename(edit self, name: Str, new_name: Str) -> Entry fails Refusal {
+  at = locate(@slots, name) else fail :missing
+  first = at - chain_size(@slots, at)
+  saved = @slots[first..at + 1].list()
+  mark_deleted(edit @slots[first..at + 1])
+  @store(new_name, saved[at - first]) catch refusal {
+    @slots[first..at + 1].copy_from(saved)
+    fail refusal
+  }
+}
+
+// Removes a file, and returns it so that the caller can free its clusters.
+pub fn Directory.remove(edit self, name: Str) -> Entry fails Refusal {
+  at = locate(@slots, name) else fail :missing
+  entry = entry_at(@slots, at)
+  mark_deleted(edit @slots[entry.first_slot..at + 1])
+  entry
+}
+
+// Replaces a file's details, as when it has grown.
+pub fn Directory.set_details(edit self, name: Str, details: Details) fails Refusal {
+  at = locate(@slots, name) else fail :missing
+  layout.set_details(edit @slots[at], details)
+}
+
 // Raises the capacity to at least this, as when the caller has given the folder another cluster.
 pub fn Directory.grow_to(edit self, capacity: SlotCount) { @capacity = max(@capacity, capacity) }
 
@@ -114,6 +142,10 @@ fn Directory.store(edit self, text: Str, take entry: Slot) -> Entry fails Refusa
   @slots[found.start..end - 1].copy_from(layout.chain_for(name, found.alias))
   @slots[end - 1] = entry
   entry_at(@slots, end - 1)
+}
+
+fn mark_deleted(edit slots: [Slot]) {
+  for edit slot in slots { slot[0] = layout.deleted_mark }
 }
 
 // Returns the position of a file's short entry. A short name wins over another file's long name,

@@ -167,3 +167,52 @@ test "writing over the end mark doesn't bring back what follows it" {
   _ = directory.add("A")
   expect Directory.from_bytes(directory.to_bytes()).names() == ["A"]
 }
+
+fn with_files(capacity: SlotCount, file_names: [Str]) -> Directory {
+  var directory = Directory.new(capacity)
+  for name in file_names { _ = directory.add(name) }
+  directory
+}
+
+test "removing a file frees its number and all of its slots" {
+  var directory = with_files(6, ["Spring One", "Spring Two", "Spring Three"])
+  expect directory.remove(each("spring two", "SPRING~2")).name == "Spring Two"
+  expect kind_of(directory.slots[2]) == :free and kind_of(directory.slots[3]) == :free
+  expect directory.remove("Spring Two") fails :missing
+  expect directory.add("Spring Four").alias == "SPRING~2"
+  expect directory.names() == ["Spring One", "Spring Four", "Spring Three"]
+}
+
+test "a rename keeps everything in the short entry but the name" {
+  var bytes = short_entry("MAIN    PLT", 0x21)
+  bytes[12] = 0x18
+  for at in 13..32 { bytes[at] = u8(at) }
+  var directory = Directory.from_bytes(bytes + unused(1))
+  expect directory.rename("main.plt", "Main St.plt").alias == "MAINST~1.PLT"
+  expect directory.to_bytes()[32 + 11..] == concat([[0x21, 0], bytes[13..]])
+}
+
+test "a file doesn't clash with itself, and may reuse its own slots" {
+  var directory = with_files(2, ["Spring One"])
+  expect directory.rename("Spring One", "SPRING ONE").alias == "SPRING~1"
+  expect directory.rename("Spring One", "SPRING~1").slot_count == 1
+  expect directory.names() == ["SPRING~1"]
+}
+
+test "a rename that's refused changes nothing" {
+  var directory = with_files(5, ["Spring One", "Spring Two"])
+  before = directory.to_bytes()
+  expect directory.rename("Spring One", each("spring two", "spring~2")) fails :name_taken
+  expect directory.rename("Spring One", "Spring One Hundred") fails :no_room(3)
+  expect directory.rename("Spring One", "") fails :bad_name(:empty)
+  expect directory.rename("Spring Ten", "A") fails :missing
+  expect directory.to_bytes() == before
+}
+
+test "new details don't disturb the name" (details: Details) {
+  var directory = with_files(4, ["Oak Road", "Elm Road"])
+  directory.set_details("oak road", details)
+  expect directory.entries().map(entry => entry.details) == [details, Details {}]
+  expect directory.names() == ["Oak Road", "Elm Road"]
+  expect directory.set_details("Ash Road", details) fails :missing
+}

@@ -5,6 +5,7 @@
 
 pub module
 
+import ./cleanup
 import ./layout { Slot, chain_matches, chain_size, details_of, end_mark, kind_of, short_name_of }
 import ./names { Name }
 import ./short_names { max_spelling_size, short_name_matches, short_text }
@@ -23,6 +24,9 @@ pub type BadName = names.BadName
 // A file. If it has no long name, or that's ignored, then `name` is its short name. Its slots are
 // those from `first_slot` on, and the last of them is its short entry.
 pub data Entry { name: Text, alias: Text, details: Details, first_slot: Size, slot_count: Size }
+
+// What `tidy` did. `lost_long_names` has those files as they were before.
+pub data Tidied { orphan_slots: Size, lost_long_names: List<Entry> }
 
 // `slots` stops at the end mark. The rest of the capacity has never been used.
 pub type Directory { slots: List<Slot>, pub readonly capacity: SlotCount }
@@ -124,6 +128,20 @@ pub fn Directory.remove(edit self, name: Str) -> Entry fails Refusal {
 pub fn Directory.set_details(edit self, name: Str, details: Details) fails Refusal {
   at = locate(@slots, name) else fail :missing
   layout.set_details(edit @slots[at], details)
+}
+
+// Cleans up after the cutter, and should be called whenever it has had the disk. This frees the
+// slots of long names that are being ignored, before a new short entry can happen to fit their
+// checksum. And if the cutter has given one file the long name of another, that other file goes by
+// its alias from now on. No short entry is changed.
+pub fn Directory.tidy(edit self) -> Tidied {
+  orphan_slots = cleanup.free_orphans(edit @slots)
+  lost_long_names = cleanup.files_with_clashing_names(@slots).map(at => entry_at(@slots, at))
+  for entry in lost_long_names {
+    mark_deleted(edit @slots[entry.first_slot..entry.first_slot + entry.slot_count - 1])
+  }
+
+  Tidied { orphan_slots, lost_long_names }
 }
 
 // Raises the capacity to at least this, as when the caller has given the folder another cluster.

@@ -216,3 +216,22 @@ test "new details don't disturb the name" (details: Details) {
   expect directory.names() == ["Oak Road", "Elm Road"]
   expect directory.set_details("Ash Road", details) fails :missing
 }
+
+// Each patch overwrites one byte of a directory that was sound.
+test "a damaged directory loses no file, and takes new ones" (patches: [(u16, u8)], name: Text) {
+  var bytes =
+    with_files(40, ["Springfield Township.plt", "Spring~2.plt", "ELM", "Côte Road"]).to_bytes()
+  for (at, byte) in patches { bytes[Int(at) % (9 * slot_size)] = byte }
+  var directory = Directory.from_bytes(bytes)
+  before = directory.entries()
+  for entry in before { expect directory.find(entry.name) is not none }
+
+  _ = directory.tidy()
+  tidied = directory.entries()
+  expect tidied.map(e => (e.alias, e.details)) == before.map(e => (e.alias, e.details))
+
+  added = directory.add(name) catch _ { directory.add("Springfield Lane.plt") }
+  expect directory.entries().filter(entry => entry != added) == tidied
+  expect directory.find(added.alias) == added and directory.find(added.name) == added
+  expect directory.remove(added.name) == added and directory.entries() == tidied
+}

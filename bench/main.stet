@@ -1,0 +1,46 @@
+// Fills the largest directory with similar names, one at a time, and times each kind of call on it.
+import longnames { Directory, max_slots }
+
+const repeats = 100
+
+// Times the last file to go in, since that has the most names to avoid.
+fn measure(title: Str, name_of: fn(Int) -> Text) {
+  var directory = Directory.new(max_slots), count = 0
+  start = Clock.monotonic()
+  loop {
+    _ = directory.add(name_of(count)) catch :no_room(_) { break }
+    count += 1
+  }
+
+  filling = Clock.monotonic() - start
+  last = name_of(count - 1)
+  var adding = 0s, removing = 0s
+  for _ in 0..repeats {
+    removing += time_of(() => {
+      _ = directory.remove(last) catch e { panic("{e}") }
+    })
+
+    adding += time_of(() => {
+      _ = directory.add(last) catch e { panic("{e}") }
+    })
+  }
+
+  tidying = time_of(() => { _ = directory.tidy() })
+  listing = time_of(() => { _ = directory.entries() })
+  Console.print("{title}: {count} files fill it in {filling.ms()} ms")
+  Console.print("  add {(adding / repeats).micros()} us, remove {(removing / repeats).micros()} us")
+  Console.print("  tidy {tidying.micros()} us, entries {listing.micros()} us")
+}
+
+fn time_of(work: fn()) -> Duration {
+  start = Clock.monotonic()
+  work()
+  Clock.monotonic() - start
+}
+
+fn main() {
+  measure("Similar names", n => "Springfield Township Road {n}.plt")
+  measure("Names that differ early", n => "Spring{n.zero_pad(5)}{" Township Road".repeat(17)}.plt")
+  measure("Names of one slot", n => "Spring {n}")
+  measure("Short names", n => "J{n}.PLT")
+}

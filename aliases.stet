@@ -2,7 +2,7 @@
 // "Springfield Township.plt".
 
 import unicode
-import ./short_names { ShortName, base_size, is_short_char, short_name_size, size_without_padding }
+import ./short_names { ShortName, base_size, is_short_char, short_name_size }
 
 // Five digits are more than the largest directory can use up.
 pub const max_number = 99_999
@@ -85,22 +85,69 @@ pub fn Basis.numbered(self, number: Number) -> ShortName {
   short
 }
 
-// Returns the number that would give this short name, in any case. Reading the number back from
-// each name is what lets one pass find them all, where trying each number would take a pass apiece.
-pub fn Basis.number_in(self, short: ShortName) -> Number? {
-  end = size_without_padding(short[..base_size])
-  var start = end, number = 0, scale = 1
-  while start > 1 and end - start < max_digits and short[start - 1].is_digit() {
-    start -= 1
-    number += Int(short[start] - '0') * scale
-    scale *= 10
+// Recognizes a basis's aliases. Reading the number back from each name is what lets one pass find
+// them all, where trying each number would take a pass apiece.
+pub type Family { extension: Pattern, bases: [Pattern; max_digits], tildes: [Tilde; max_digits] }
+
+type Tilde = Int where 1 <= it < base_size - 1
+
+// Up to eight characters that are compared at once. The mask leaves out the bit that gives a
+// letter its case, and all the bits of a character that may be anything.
+type Pattern { bits: u64, mask: u64 }
+
+fn Pattern.of(field: [u8], wild_from: Int = 0, wild_to: Int = 0) -> Pattern {
+  require field.size <= 8
+
+  var bits = [u8(0); 8], mask = [u8(0); 8]
+  for i, byte in field {
+    if wild_from <= i < wild_to { continue }
+    bits[i] = byte
+    mask[i] = if byte.is_letter() { 0xdf } else { 0xff }
   }
 
-  if start == end or short[start] == '0' or short[start - 1] != '~' { return none }
-  tilde = start - 1
-  if tilde != @tilde_at(end - start) { return none }
-  for i in 0..short_name_size {
-    if not tilde <= i < base_size and short[i].upper_ascii() != @short[i] { return none }
+  Pattern { bits: bits.load_le64(0), mask: mask.load_le64(0) }
+}
+
+fn Pattern.matches(self, word: u64) -> Bool { word & @mask == @bits }
+
+// There's one pattern for each count of digits.
+pub fn Basis.family(self) -> Family {
+  extension = Pattern.of(@short[base_size..])
+  var family = Family { extension, bases: [extension; max_digits], tildes: [1; max_digits] }
+  for i, number in [1, 10, 100, 1000, 10_000] {
+    tilde = @tilde_at(i + 1)
+    family.tildes[i] = tilde
+    family.bases[i] = Pattern.of(@numbered(number)[..base_size], tilde + 1, tilde + i + 2)
+  }
+
+  family
+}
+
+// Returns the number that would give this short name, in any case. It takes a slice so that it can
+// read a slot in place, since loading words from a fresh copy stalls the processor.
+pub fn Family.number_in(self, short: [u8]) -> Number? {
+  require short.size == short_name_size
+
+  if not @extension.matches(short.load_le32(base_size - 1) >> 8) { return none }
+  base = short.load_le64(0)
+  for i in 0..max_digits {
+    if not @bases[i].matches(base) { continue }
+    if read_number(base >> (8 * (@tildes[i] + 1)), i + 1) is some(number) { return number }
+  }
+
+  none
+}
+
+// Reads the digits in a word's low bytes, if that's what they are and the first isn't 0.
+fn read_number(word: u64, digits: Int) -> Number? {
+  require 1 <= digits <= max_digits
+
+  if u8.wrap(word) == '0' { return none }
+  var number = 0
+  for i in 0..digits {
+    byte = u8.wrap(word >> (8 * i))
+    if not byte.is_digit() { return none }
+    number = number * 10 + Int(byte - '0')
   }
 
   number

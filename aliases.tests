@@ -34,7 +34,8 @@ test "the stem gives way as the number grows" {
 
 test "every number is read back from its alias" {
   basis = Basis.of(each("Springfield.plt", "a+", "1 2 3 4", "~1~2~3~4"))
-  for number in 1..=max_number { expect basis.number_in(basis.numbered(number)) == number }
+  family = basis.family()
+  for number in 1..=max_number { expect family.number_in(basis.numbered(number)) == number }
 }
 
 test "a name that only resembles an alias has no number" {
@@ -51,15 +52,32 @@ test "a name that only resembles an alias has no number" {
     "SPRIN~1A.PLT",
     "~1.PLT",
   )
-  expect Basis.of("Springfield.plt").number_in(short(text)) is none
+  expect Basis.of("Springfield.plt").family().number_in(short(text)) is none
 }
 
 test "a short name that was stored in lower case has its number too" {
   var stored = short("SPRING~7.PLT")
   stored.copy_from(stored.lower_ascii())
-  expect Basis.of("Springfield.plt").number_in(stored) == 7
+  expect Basis.of("Springfield.plt").family().number_in(stored) == 7
 }
 
 test "any name's alias is one that an old reader accepts" (name: Text, number: Number) {
   expect short(alias(name, number)) == Basis.of(name).numbered(number)
+}
+
+test "with any one byte changed, a name has a number just if it's that number's alias" {
+  basis = Basis.of(each("Springfield.plt", "a+", "1 2 3 4", "~1~2~3~4.@"))
+  family = basis.family()
+  var numbers = Map<List<u8>, Number>()
+  for number in 1..=max_number { numbers[basis.numbered(number).list()] = number }
+
+  for number in [1, 10, 123, 9999, 10_000] {
+    for at in 0..short_name_size {
+      for byte in u8(0)..=255 {
+        var changed = basis.numbered(number)
+        changed[at] = byte
+        expect family.number_in(changed) == numbers.get(changed.upper_ascii())
+      }
+    }
+  }
 }

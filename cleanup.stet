@@ -19,7 +19,7 @@ pub fn files_with_clashing_names(slots: [Slot]) -> List<Size> {
   for at, slot in slots {
     if kind_of(slot) != :file { continue }
     name = name_in(slots[at - chain_size(slots, at)..at]) else continue
-    if short_name_matches(short_name_of(slot), name.units) { continue }
+    if short_name_matches(short_name_of(slot), name) { continue }
     long_key = key(name.units)
     if short_keys.has(long_key) or not long_keys.add(long_key) { clashing.push(at) }
   }

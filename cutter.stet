@@ -6,6 +6,7 @@
 pub module
 
 import ./layout { deleted_mark, end_mark, slot_size }
+import ./names { Name }
 import ./short_names { ShortName, as_short_name, short_name_matches, short_name_size, short_text }
 
 const attributes_at = 11
@@ -71,12 +72,12 @@ fn unused_name(disk: [u8], name: Str) -> ShortName fails Refusal {
 }
 
 // Returns the offset of a file's short entry.
-fn find(disk: [u8], name: Str) -> Size? {
+fn find(disk: [u8], text: Str) -> Size? {
   claim if result is some(at) { at + slot_size <= disk.size }
 
-  units = name.to_utf16()
+  name = Name.parse(text) catch _ { return none }
   for at in 0..used_size(disk) by slot_size {
-    if file_at(disk, at) is some(short) and short_name_matches(short, units) { return at }
+    if file_at(disk, at) is some(short) and short_name_matches(short, name) { return at }
   }
 
   none

@@ -119,6 +119,9 @@ pub fn chain_size(slots: [Slot], at: Size) -> Size {
   require at < slots.size
   claim result <= at and result <= max_chain_size
 
+  // The checksum is the slowest part, and many files have no chain.
+  if at == 0 or kind_of(slots[at - 1]) != :long_name { return 0 }
+
   sum = checksum(short_name_of(slots[at]))
   for number in 1..=min(at, max_chain_size) {
     slot = slots[at - number]
@@ -162,9 +165,15 @@ fn long_name_slot(name: Name, number: Int, sum: u8) -> Slot {
   slot
 }
 
+fn unit_at(slot: Slot, i: Size) -> u16 {
+  require i < units_per_slot
+
+  slot.load_le16(unit_offsets[i])
+}
+
 fn units_in(slot: Slot) -> [u16; units_per_slot] {
   var units = [u16(0); units_per_slot]
-  for i, offset in unit_offsets { units[i] = slot.load_le16(offset) }
+  for i in 0..units_per_slot { units[i] = unit_at(slot, i) }
   units
 }
 
@@ -192,19 +201,20 @@ pub fn chain_matches(chain: [Slot], name: Name) -> Bool {
   for i, slot in chain {
     start = (chain.size - 1 - i) * units_per_slot
     wanted = name.units[start..min(start + units_per_slot, size)]
-    stored = units_in(slot)
-    if wanted.size < units_per_slot and stored[wanted.size] != 0 { return false }
+    if wanted.size < units_per_slot and unit_at(slot, wanted.size) != 0 { return false }
     for k in reverse 0..wanted.size {
-      if not is_same_unit(stored[k], wanted[k]) { return false }
+      if not is_same_unit(unit_at(slot, k), wanted[k]) { return false }
     }
   }
 
   true
 }
 
-// Returns the short name that a chain's name equals, if there is one. It would fit in one slot.
-pub fn chain_as_short_name(chain: [Slot]) -> ShortName? {
+// Returns the short name that a chain's name equals, if that could be a numbered alias. Such a name
+// fits in one slot, and has a tilde.
+pub fn chain_as_alias(chain: [Slot]) -> ShortName? {
   [slot] = chain else return none
+  if not slot.has('~') { return none }
   units = units_in(slot)
   as_short_name(units[..units.find_unit_or_end(0)])
 }

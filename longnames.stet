@@ -175,7 +175,7 @@ fn locate(slots: [Slot], text: Str) -> Size? {
   var by_long_name: Size? = none
   for at, slot in slots {
     if kind_of(slot) != :file { continue }
-    if short_name_matches(short_name_of(slot), name.units) { return at }
+    if short_name_matches(short_name_of(slot), name) { return at }
     if by_long_name is none and chain_matches(slots[at - chain_size(slots, at)..at], name) {
       if name.units.size > max_spelling_size { return at }
       by_long_name = at

@@ -4,8 +4,9 @@ import unicode
 
 pub const max_name_size = 255
 
-// A name that a file may have, in UTF-16 units.
-pub type Name { pub readonly units: List<u16> } where 1 <= units.size <= max_name_size
+// A name that a file may have, in UTF-16 units. If it has no dot, `first_dot` is its size.
+pub type Name { pub readonly units: List<u16>, pub readonly first_dot: Size }
+  where 1 <= units.size <= max_name_size, first_dot <= units.size
 
 pub type BadName = empty | too_long | forbidden(Char) | ends_in_dot_or_space
 
@@ -31,7 +32,8 @@ pub fn Name.parse(text: Str) -> Name fails BadName {
   units = text.to_utf16()
   if units.is_empty() { fail :empty }
   if units.size > max_name_size { fail :too_long }
-  Name { units }
+  first_dot = units.find_unit_or_end('.')
+  Name { units, first_dot }
 }
 
 pub fn Name.text(self) -> Text { Text.from_utf16(@units) }

@@ -1,6 +1,6 @@
 // Short names, which have a base of up to eight characters and an extension of up to three.
 
-import ./names { is_forbidden, is_same_unit, upper_unit }
+import ./names { Name, is_forbidden, is_same_unit, upper_unit }
 
 pub const base_size = 8
 pub const extension_size = 3
@@ -80,7 +80,7 @@ fn spell(short: ShortName) -> Spelling {
   Spelling { units, size: base_end + 1 + extension_end }
 }
 
-pub fn size_without_padding(field: [u8]) -> Size {
+fn size_without_padding(field: [u8]) -> Size {
   claim result <= field.size
 
   var size = field.size
@@ -95,12 +95,18 @@ pub fn short_text(short: ShortName) -> Text {
 }
 
 // Whether a short name differs from a name in nothing but case.
-pub fn short_name_matches(short: ShortName, units: [u16]) -> Bool {
-  if units.size > max_spelling_size { return false }
+pub fn short_name_matches(short: ShortName, name: Name) -> Bool {
+  if name.first_dot > base_size { return false }
+
+  // Most names differ near the end of the base, which can be seen without spelling them.
+  for i in reverse 1..name.first_dot {
+    if not is_same_unit(unit_of_byte[short[i]], name.units[i]) { return false }
+  }
+
   spelling = spell(short)
-  if spelling.size != units.size { return false }
-  for i in reverse 0..units.size {
-    if not is_same_unit(spelling.units[i], units[i]) { return false }
+  if spelling.size != name.units.size { return false }
+  for i, unit in name.units {
+    if not is_same_unit(spelling.units[i], unit) { return false }
   }
 
   true

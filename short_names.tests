@@ -1,5 +1,3 @@
-import ./names { Name }
-
 fn stored(bytes: [u8]) -> ShortName {
   var short: ShortName = [0; short_name_size]
   short.copy_from(bytes)
@@ -28,14 +26,14 @@ test "a short name is written with its dot and without its padding" {
 }
 
 test "a short name matches a name in any case" {
-  expect short_name_matches(stored("MAIN    PLT"), "main.Plt".to_utf16())
-  expect short_name_matches(stored(concat(["caf", [0x82], "       "])), "CAFÉ".to_utf16())
+  expect short_name_matches(stored("MAIN    PLT"), Name.parse("main.Plt"))
+  expect short_name_matches(stored(concat(["caf", [0x82], "       "])), Name.parse("CAFÉ"))
   expect not short_name_matches(
     stored("MAIN    PLT"),
-    each("MAIN", "MAINPLT", "MAIN.PLX").to_utf16(),
+    Name.parse(each("MAIN", "MAINPLT", "MAIN.PLX")),
   )
 }
 
 test "any bytes are shown as an allowed name, which matches them" (short: ShortName) {
-  expect short_name_matches(short, Name.parse(short_text(short)).units)
+  expect short_name_matches(short, Name.parse(short_text(short)))
 }

@@ -1,10 +1,10 @@
 // The one pass over a directory that finds all that's needed to store a name: whether it's taken,
 // which alias it gets, and where there's room for it.
 
-import ./aliases { Basis }
-import ./layout { Slot, chain_as_short_name, chain_matches, chain_size, kind_of, short_name_of }
+import ./aliases { Basis, Family }
+import ./layout { Slot, chain_as_alias, chain_matches, chain_size, kind_of, short_name_of }
 import ./names { Name }
-import ./short_names { ShortName, as_short_name, short_name_matches }
+import ./short_names { ShortName, as_short_name, short_name_matches, short_name_size }
 
 // `start` is the first slot of the first free run that's long enough. If there's no such run, it's
 // the slot after the last one in use.
@@ -17,6 +17,7 @@ pub data Survey { alias: ShortName, start: Size }
 // come after an old chain and be taken for its owner.
 pub fn survey(slots: [Slot], name: Name, slot_count: Size) -> Survey? {
   basis = Basis.of(name.text())
+  family = basis.family()
 
   // Each slot holds at most one name that could be an alias, so one of these numbers stays unused.
   var is_used = List.filled(slots.size + 2, false)
@@ -31,11 +32,10 @@ pub fn survey(slots: [Slot], name: Name, slot_count: Size) -> Survey? {
     }
 
     if kind != :file { continue }
-    short = short_name_of(slot)
     chain = slots[first..at]
-    if short_name_matches(short, name.units) or chain_matches(chain, name) { return none }
-    mark_used(edit is_used, basis, short)
-    if chain_as_short_name(chain) is some(long) { mark_used(edit is_used, basis, long) }
+    if short_name_matches(short_name_of(slot), name) or chain_matches(chain, name) { return none }
+    mark_used(edit is_used, family, slot[..short_name_size])
+    if chain_as_alias(chain) is some(long) { mark_used(edit is_used, family, long) }
   }
 
   // A name that fits is its own alias, and that can't clash since the name didn't.
@@ -47,6 +47,8 @@ pub fn survey(slots: [Slot], name: Name, slot_count: Size) -> Survey? {
   Survey { alias, start: run_start }
 }
 
-fn mark_used(edit is_used: [Bool], basis: Basis, short: ShortName) {
-  if basis.number_in(short) is some(number) and number < is_used.size { is_used[number] = true }
+fn mark_used(edit is_used: [Bool], family: Family, short: [u8]) {
+  require short.size == short_name_size
+
+  if family.number_in(short) is some(number) and number < is_used.size { is_used[number] = true }
 }

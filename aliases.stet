@@ -12,6 +12,7 @@ pub type Number = Int where 1 <= it <= max_number
 
 // The alias before it's given a number. Its stem is the first `stem_size` characters.
 pub type Basis { short: ShortName, stem_size: Int } where 1 <= stem_size <= base_size
+  claim is_short_char(@short[0])
 
 pub fn Basis.of(name: Str) -> Basis {
   (stem, extension) = split_extension(name)
@@ -37,6 +38,7 @@ fn split_extension(name: Str) -> (Str, Str) {
 // Fills the start of a field with as much of the text as fits, and returns how much that was.
 fn abbreviate(text: Str, edit field: [u8]) -> Size {
   claim result <= field.size
+  claim every i in 0..result { is_short_char(field[i]) }
 
   // NFKD parts a letter from its accents, and turns "ﬁ" and "²" into "fi" and "2".
   var plain = List<u8>()
@@ -76,6 +78,8 @@ fn Basis.tilde_at(self, digits: Int) -> Int {
 }
 
 pub fn Basis.numbered(self, number: Number) -> ShortName {
+  claim is_short_char(result[0])
+
   digits = "{number}"
   tilde = @tilde_at(digits.size)
   var short = @short

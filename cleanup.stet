@@ -8,6 +8,8 @@ import ./short_names { short_name_matches, short_text }
 // Returns the short entry of each file whose long name is another file's short name, or an earlier
 // file's long name.
 pub fn files_with_clashing_names(slots: [Slot]) -> List<Size> {
+  claim every at in result { at < slots.size and kind_of(slots[at]) == :file }
+
   var short_keys = Set<List<u16>>()
   for slot in slots {
     if kind_of(slot) == :file {

@@ -5,6 +5,8 @@
 
 pub module
 
+must not panic
+
 import ./layout { deleted_mark, end_mark, slot_size }
 import ./names { Name }
 import ./short_names { ShortName, as_short_name, short_name_matches, short_name_size, short_text }

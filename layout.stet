@@ -19,6 +19,9 @@ import ./short_names { ShortName, as_short_name, checksum, short_name_size, shor
 pub const slot_size = 32
 pub type Slot = [u8; slot_size]
 
+// FAT numbers a directory's slots with 16 bits.
+pub const max_slots = 65_536
+
 // What a slot's first byte is if it and all after it are unused, and if it has been deleted.
 pub const end_mark: u8 = 0x00
 pub const deleted_mark: u8 = 0xe5
@@ -53,6 +56,8 @@ pub fn kind_of(slot: Slot) -> Kind {
   if slot[attributes_at] & defined_attributes == disguise { return :long_name }
   if slot[attributes_at] & volume_label != 0 or slot[0] == '.' { :reserved } else { :file }
 }
+
+pub fn has_file_attributes(entry: Slot) -> Bool { entry[attributes_at] & volume_label == 0 }
 
 pub fn short_name_of(slot: Slot) -> ShortName {
   var short: ShortName = [0; short_name_size]
@@ -118,6 +123,10 @@ pub fn set_short_name(edit entry: Slot, short: ShortName) {
 pub fn chain_size(slots: [Slot], at: Size) -> Size {
   require at < slots.size
   claim result <= at and result <= max_chain_size
+  claim result == 0 or is_chain(slots, at, result)
+  claim every size in 1..=max_chain_size {
+    if is_chain(slots, at, size) { result == size }
+  }
 
   // The checksum is the slowest part, and many files have no chain.
   if at == 0 or kind_of(slots[at - 1]) != :long_name { return 0 }
@@ -131,6 +140,16 @@ pub fn chain_size(slots: [Slot], at: Size) -> Size {
   }
 
   0
+}
+
+// Whether the `size` slots before a short entry count down to 1, the first of them is marked as the
+// end of the name, and all have the entry's checksum.
+pub spec fn is_chain(slots: [Slot], at: Int, size: Int) -> Bool {
+  1 <= size <= at < slots.size and every i in at - size..at {
+    kind_of(slots[i]) == :long_name
+      and slots[i][0] == at - i + (if i == at - size { 0x40 } else { 0 })
+      and slots[i][13] == checksum(short_name_of(slots[at]))
+  }
 }
 
 // A name that a short entry can hold exactly, such as "MAIN.PLT", needs no chain.

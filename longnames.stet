@@ -5,6 +5,9 @@
 
 pub module
 
+// Any bytes may be on a disk, so every index and sum here and in the modules below is proved safe.
+must not panic
+
 import ./cleanup
 import ./layout { Slot, chain_matches, chain_size, details_of, end_mark, kind_of, short_name_of }
 import ./names { Name }
@@ -12,9 +15,7 @@ import ./short_names { max_spelling_size, short_name_matches, short_text }
 import ./survey { survey }
 
 pub const slot_size = layout.slot_size
-
-// FAT numbers a directory's slots with 16 bits.
-pub const max_slots = 65_536
+pub const max_slots = layout.max_slots
 
 pub type SlotCount = Int where 0 <= it <= max_slots
 pub type Attributes = layout.Attributes
@@ -149,6 +150,8 @@ pub fn Directory.grow_to(edit self, capacity: SlotCount) { @capacity = max(@capa
 
 // Gives a short entry its alias, and writes it after the name's chain.
 fn Directory.store(edit self, text: Str, take entry: Slot) -> Entry fails Refusal {
+  require layout.has_file_attributes(entry)
+
   name = Name.parse(text) catch problem { fail :bad_name(problem) }
   slot_count = layout.chain_size_for(name) + 1
   found = survey(@slots, name, slot_count) else fail :name_taken

@@ -22,6 +22,7 @@ const replacement: u16 = 0xfffd
 const upper_half = "ÇüéâäàåçêëèïîìÄÅÉæÆôöòûùÿÖÜ¢£¥₧ƒáíóúñÑªº¿⌐¬½¼¡«»░▒▓│┤╡╢╖╕╣║╗╝╜╛┐"
   + "└┴┬├─┼╞╟╚╔╩╦╠═╬╧╨╤╥╙╘╒╓╫╪┘┌█▄▌▐▀αßΓπΣσµτΦΘΩδ∞φε∩≡±≥≤⌠⌡÷≈°∙·√ⁿ²■\u{a0}"
 
+const upper_units: List<u16> = upper_half.to_utf16()
 const unit_of_byte: [u16; 256] = decoding_table()
 
 fn decoding_table() -> [u16; 256] {
@@ -30,7 +31,7 @@ fn decoding_table() -> [u16; 256] {
     if byte != '.' and not is_forbidden(Char(byte)) { units[byte] = byte }
   }
 
-  units[0x80..].copy_from(upper_half.to_utf16())
+  units[0x80..].copy_from(upper_units)
   units
 }
 
@@ -41,6 +42,8 @@ pub fn is_short_char(unit: u16) -> Bool {
 
 // Returns the short name that differs from a name only in case, if there is one.
 pub fn as_short_name(units: [u16]) -> ShortName? {
+  claim if result is some(short) { is_short_char(short[0]) }
+
   dot = units.find('.') else units.size
   if not 1 <= dot <= base_size or units.size - dot > extension_size + 1 { return none }
   if dot == units.size - 1 { return none }

@@ -2,9 +2,13 @@
 // which alias it gets, and where there's room for it.
 
 import ./aliases { Basis, Family }
-import ./layout { Slot, chain_as_alias, chain_matches, chain_size, kind_of, short_name_of }
+import ./layout {
+  Slot, chain_as_alias, chain_matches, chain_size, kind_of, max_slots, short_name_of,
+}
 import ./names { Name }
-import ./short_names { ShortName, as_short_name, short_name_matches, short_name_size }
+import ./short_names {
+  ShortName, as_short_name, is_short_char, short_name_matches, short_name_size,
+}
 
 // `start` is the first slot of the first free run that's long enough. If there's no such run, it's
 // the slot after the last one in use.
@@ -16,13 +20,21 @@ pub data Survey { alias: ShortName, start: Size }
 // take up room. Since a run starts directly after a slot that's in use, a new short entry can never
 // come after an old chain and be taken for its owner.
 pub fn survey(slots: [Slot], name: Name, slot_count: Size) -> Survey? {
+  require slots.size <= max_slots
+  claim if result is some(found) { is_short_char(found.alias[0]) and found.start <= slots.size }
+
   basis = Basis.of(name.text())
   family = basis.family()
 
   // Each slot holds at most one name that could be an alias, so one of these numbers stays unused.
   var is_used = List.filled(slots.size + 2, false)
   var run_start: Size = 0, has_run = false
+  spec var marked_to = 0
   for at, slot in slots {
+    invariant is_used.size == slots.size + 2 and run_start <= at
+    invariant marked_to <= at and is_used.count(used => used) <= marked_to
+    invariant marked_to == 0 or kind_of(slots[marked_to - 1]) == :file
+
     kind = kind_of(slot)
     if kind is :free | :long_name { continue }
 
@@ -36,6 +48,7 @@ pub fn survey(slots: [Slot], name: Name, slot_count: Size) -> Survey? {
     if short_name_matches(short_name_of(slot), name) or chain_matches(chain, name) { return none }
     mark_used(edit is_used, family, slot[..short_name_size])
     if chain_as_alias(chain) is some(long) { mark_used(edit is_used, family, long) }
+    spec marked_to = at + 1
   }
 
   // A name that fits is its own alias, and that can't clash since the name didn't.
@@ -49,6 +62,7 @@ pub fn survey(slots: [Slot], name: Name, slot_count: Size) -> Survey? {
 
 fn mark_used(edit is_used: [Bool], family: Family, short: [u8]) {
   require short.size == short_name_size
+  claim is_used.count(used => used) <= (old is_used).count(used => used) + 1
 
   if family.number_in(short) is some(number) and number < is_used.size { is_used[number] = true }
 }

@@ -46,7 +46,7 @@ const ends_name: u8 = 0x40
 
 const units_per_slot = 13
 const unit_offsets: [u8; units_per_slot] = [1, 3, 5, 7, 9, 14, 16, 18, 20, 22, 24, 28, 30]
-const max_chain_size = (max_name_size + units_per_slot - 1) / units_per_slot
+pub const max_chain_size = (max_name_size + units_per_slot - 1) / units_per_slot
 
 // A reserved slot is a volume label, or a subfolder's "." or "..".
 pub type Kind = free | long_name | file | reserved
@@ -150,6 +150,15 @@ pub spec fn is_chain(slots: [Slot], at: Int, size: Int) -> Bool {
       and slots[i][0] == at - i + (if i == at - size { 0x40 } else { 0 })
       and slots[i][13] == checksum(short_name_of(slots[at]))
   }
+}
+
+// Whether a slot is reserved, or is a file's short entry or part of its chain.
+pub spec fn is_in_use(slots: [Slot], i: Int) -> Bool {
+  0 <= i < slots.size
+    and (kind_of(slots[i]) is :file | :reserved or any at in i + 1..slots.size {
+      kind_of(slots[at]) == :file
+        and any size in at - i..=max_chain_size { is_chain(slots, at, size) }
+    })
 }
 
 // A name that a short entry can hold exactly, such as "MAIN.PLT", needs no chain.

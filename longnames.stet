@@ -9,7 +9,9 @@ pub module
 must not panic
 
 import ./cleanup
-import ./layout { Slot, chain_matches, chain_size, details_of, end_mark, kind_of, short_name_of }
+import ./layout {
+  Slot, chain_matches, chain_size, details_of, end_mark, is_in_use, kind_of, short_name_of,
+}
 import ./names { Name }
 import ./short_names { max_spelling_size, short_name_matches, short_text }
 import ./survey { survey }
@@ -99,6 +101,12 @@ pub fn Directory.find(self, name: Str) -> Entry? { entry_at(@slots, try locate(@
 
 // Adds a file, in the first run of free slots that's long enough.
 pub fn Directory.add(edit self, name: Str, details: Details = Details {}) -> Entry fails Refusal {
+  claim if fails { identical(self, old self) }
+  claim @slots.size >= old @slots.size
+  claim every i in 0..old @slots.size {
+    if is_in_use(old @slots, i) { @slots[i] == (old @slots)[i] }
+  }
+
   var entry: Slot = [0; slot_size]
   layout.set_details(edit entry, details)
   @store(name, entry)
@@ -107,6 +115,8 @@ pub fn Directory.add(edit self, name: Str, details: Details = Details {}) -> Ent
 // Gives a file a new name, and the alias and the slots that it would get if it were removed and
 // then added. The rest of its short entry is kept.
 pub fn Directory.rename(edit self, name: Str, new_name: Str) -> Entry fails Refusal {
+  claim if fails { identical(self, old self) }
+
   at = locate(@slots, name) else fail :missing
   first = at - chain_size(@slots, at)
   saved = @slots[first..at + 1].list()
@@ -119,6 +129,14 @@ pub fn Directory.rename(edit self, name: Str, new_name: Str) -> Entry fails Refu
 
 // Removes a file, and returns it so that the caller can free its clusters.
 pub fn Directory.remove(edit self, name: Str) -> Entry fails Refusal {
+  claim if fails { identical(self, old self) }
+  claim @slots.size == old @slots.size
+  claim if succeeds {
+    every i in 0..@slots.size {
+      result.first_slot <= i < result.first_slot + result.slot_count or @slots[i] == (old @slots)[i]
+    }
+  }
+
   at = locate(@slots, name) else fail :missing
   entry = entry_at(@slots, at)
   mark_deleted(edit @slots[entry.first_slot..at + 1])
@@ -136,6 +154,9 @@ pub fn Directory.set_details(edit self, name: Str, details: Details) fails Refus
 // checksum. And if the cutter has given one file the long name of another, that other file goes by
 // its alias from now on. No short entry is changed.
 pub fn Directory.tidy(edit self) -> Tidied {
+  claim @slots.size == old @slots.size
+  claim every i, slot in old @slots { kind_of(slot) == :long_name or @slots[i] == slot }
+
   orphan_slots = cleanup.free_orphans(edit @slots)
   lost_long_names = cleanup.files_with_clashing_names(@slots).map(at => entry_at(@slots, at))
   for entry in lost_long_names {
@@ -151,6 +172,11 @@ pub fn Directory.grow_to(edit self, capacity: SlotCount) { @capacity = max(@capa
 // Gives a short entry its alias, and writes it after the name's chain.
 fn Directory.store(edit self, text: Str, take entry: Slot) -> Entry fails Refusal {
   require layout.has_file_attributes(entry)
+  claim if fails { identical(self, old self) }
+  claim @slots.size >= old @slots.size
+  claim every i in 0..old @slots.size {
+    if is_in_use(old @slots, i) { @slots[i] == (old @slots)[i] }
+  }
 
   name = Name.parse(text) catch problem { fail :bad_name(problem) }
   slot_count = layout.chain_size_for(name) + 1
@@ -190,6 +216,8 @@ fn locate(slots: [Slot], text: Str) -> Size? {
 
 fn entry_at(slots: [Slot], at: Size) -> Entry {
   require at < slots.size, kind_of(slots[at]) == :file
+  claim (any size in 1..=at { layout.is_chain(slots, at, size) })
+    or (result.slot_count == 1 and result.name == layout.name_without_chain(slots[at]))
 
   first_slot = at - chain_size(slots, at)
   Entry {

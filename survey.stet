@@ -3,7 +3,7 @@
 
 import ./aliases { Basis, Family }
 import ./layout {
-  Slot, chain_as_alias, chain_matches, chain_size, kind_of, max_slots, short_name_of,
+  Slot, chain_as_alias, chain_matches, chain_size, is_in_use, kind_of, max_slots, short_name_of,
 }
 import ./names { Name }
 import ./short_names {
@@ -22,6 +22,9 @@ pub data Survey { alias: ShortName, start: Size }
 pub fn survey(slots: [Slot], name: Name, slot_count: Size) -> Survey? {
   require slots.size <= max_slots
   claim if result is some(found) { is_short_char(found.alias[0]) and found.start <= slots.size }
+  claim if result is some(found) {
+    every i in found.start..found.start + slot_count { not is_in_use(slots, i) }
+  }
 
   basis = Basis.of(name.text())
   family = basis.family()
@@ -34,6 +37,14 @@ pub fn survey(slots: [Slot], name: Name, slot_count: Size) -> Survey? {
     invariant is_used.size == slots.size + 2 and run_start <= at
     invariant marked_to <= at and is_used.count(used => used) <= marked_to
     invariant marked_to == 0 or kind_of(slots[marked_to - 1]) == :file
+    invariant if has_run { run_start + slot_count <= at }
+    invariant if has_run {
+      every i in run_start..run_start + slot_count { not is_in_use(slots, i) }
+    }
+
+    invariant if not has_run {
+      every i in run_start..at { kind_of(slots[i]) is :free | :long_name }
+    }
 
     kind = kind_of(slot)
     if kind is :free | :long_name { continue }

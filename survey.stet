@@ -1,7 +1,7 @@
 // The one pass over a directory that finds all that's needed to store a name: whether it's taken,
 // which alias it gets, and where there's room for it.
 
-import ./aliases { Basis, Family }
+import ./aliases { Basis, Family, max_number }
 import ./layout {
   Slot, chain_as_alias, chain_matches, chain_size, is_in_use, kind_of, max_slots, short_name_of,
 }
@@ -26,6 +26,15 @@ pub fn survey(slots: [Slot], name: Name, slot_count: Size) -> Survey? {
     every i in found.start..found.start + slot_count { not is_in_use(slots, i) }
   }
 
+  claim (result is none) == any at in 0..slots.size { has_name(slots, at, name) }
+  claim if result is some(found) {
+    if as_short_name(name.units) is some(short) {
+      found.alias == short
+    } else {
+      is_lowest_unused(slots, Basis.of(name.text()), found.alias)
+    }
+  }
+
   basis = Basis.of(name.text())
   family = basis.family()
 
@@ -46,6 +55,11 @@ pub fn survey(slots: [Slot], name: Name, slot_count: Size) -> Survey? {
       every i in run_start..at { kind_of(slots[i]) is :free | :long_name }
     }
 
+    invariant every earlier in 0..at { not has_name(slots, earlier, name) }
+    invariant every number in 1..is_used.size {
+      is_used[number] == any earlier in 0..at { has_number(slots, earlier, family, number) }
+    }
+
     kind = kind_of(slot)
     if kind is :free | :long_name { continue }
 
@@ -64,7 +78,9 @@ pub fn survey(slots: [Slot], name: Name, slot_count: Size) -> Survey? {
 
   // A name that fits is its own alias, and that can't clash since the name didn't.
   alias = as_short_name(name.units) else {
+    prove is_used[1..].count(used => used) <= slots.size
     unused = is_used[1..].find(false) else panic("there are more numbers than slots")
+    prove is_lowest_unused_number(slots, family, unused + 1)
     basis.numbered(unused + 1)
   }
 
@@ -74,6 +90,39 @@ pub fn survey(slots: [Slot], name: Name, slot_count: Size) -> Survey? {
 fn mark_used(edit is_used: [Bool], family: Family, short: [u8]) {
   require short.size == short_name_size
   claim is_used.count(used => used) <= (old is_used).count(used => used) + 1
+  claim every number in 0..is_used.size {
+    is_used[number] == ((old is_used)[number] or family.number_in(short) == number)
+  }
 
   if family.number_in(short) is some(number) and number < is_used.size { is_used[number] = true }
+}
+
+// Whether this slot is the short entry of a file whose long or short name is this name.
+spec fn has_name(slots: [Slot], at: Int, name: Name) -> Bool {
+  0 <= at < slots.size <= max_slots
+    and kind_of(slots[at]) == :file
+    and (short_name_matches(short_name_of(slots[at]), name)
+      or chain_matches(slots[at - chain_size(slots, at)..at], name))
+}
+
+// Whether this slot is the short entry of a file whose long or short name has this number.
+spec fn has_number(slots: [Slot], at: Int, family: Family, number: Int) -> Bool {
+  0 <= at < slots.size <= max_slots
+    and kind_of(slots[at]) == :file
+    and (family.number_in(slots[at][..short_name_size]) == number
+      or (chain_as_alias(slots[at - chain_size(slots, at)..at]) is some(long)
+        and family.number_in(long) == number))
+}
+
+spec fn is_lowest_unused_number(slots: [Slot], family: Family, number: Int) -> Bool {
+  (every at in 0..slots.size { not has_number(slots, at, family, number) })
+    and every lower in 1..number {
+      any at in 0..slots.size { has_number(slots, at, family, lower) }
+    }
+}
+
+spec fn is_lowest_unused(slots: [Slot], basis: Basis, alias: ShortName) -> Bool {
+  any number in 1..=max_number {
+    is_lowest_unused_number(slots, basis.family(), number) and alias == basis.numbered(number)
+  }
 }

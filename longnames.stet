@@ -8,6 +8,7 @@ pub module
 // Any bytes may be on a disk, so every index and sum here and in the modules below is proved safe.
 must not panic
 
+import ./aliases { Basis }
 import ./cleanup
 import ./layout {
   Slot, chain_matches, chain_size, details_of, end_mark, is_in_use, kind_of, short_name_of,
@@ -180,7 +181,7 @@ fn Directory.store(edit self, text: Str, take entry: Slot) -> Entry fails Refusa
 
   name = Name.parse(text) catch problem { fail :bad_name(problem) }
   slot_count = layout.chain_size_for(name) + 1
-  found = survey(@slots, name, slot_count) else fail :name_taken
+  found = survey(@slots, name, Basis.of(text), slot_count) else fail :name_taken
   end = found.start + slot_count
   if end > @capacity { fail :no_room(slot_count) }
 

@@ -1,6 +1,7 @@
 // The one pass over a directory that finds all that's needed to store a name: whether it's taken,
 // which alias it gets, and where there's room for it.
 
+import cost
 import ./aliases { Basis, Family, max_number }
 import ./layout {
   Slot, chain_as_alias, chain_matches, chain_size, is_in_use, kind_of, max_slots, short_name_of,
@@ -19,8 +20,9 @@ pub data Survey { alias: ShortName, start: Size }
 // A slot is free unless it's reserved or belongs to a file, so a long name that's ignored doesn't
 // take up room. Since a run starts directly after a slot that's in use, a new short entry can never
 // come after an old chain and be taken for its owner.
-pub fn survey(slots: [Slot], name: Name, slot_count: Size) -> Survey? {
+pub fn survey(slots: [Slot], name: Name, basis: Basis, slot_count: Size) -> Survey? {
   require slots.size <= max_slots
+  claim cost.steps() <= 1000 * slots.size + 5000
   claim if result is some(found) { is_short_char(found.alias[0]) and found.start <= slots.size }
   claim if result is some(found) {
     every i in found.start..found.start + slot_count { not is_in_use(slots, i) }
@@ -31,11 +33,10 @@ pub fn survey(slots: [Slot], name: Name, slot_count: Size) -> Survey? {
     if as_short_name(name.units) is some(short) {
       found.alias == short
     } else {
-      is_lowest_unused(slots, Basis.of(name.text()), found.alias)
+      is_lowest_unused(slots, basis, found.alias)
     }
   }
 
-  basis = Basis.of(name.text())
   family = basis.family()
 
   // Each slot holds at most one name that could be an alias, so one of these numbers stays unused.
@@ -59,6 +60,8 @@ pub fn survey(slots: [Slot], name: Name, slot_count: Size) -> Survey? {
     invariant every number in 1..is_used.size {
       is_used[number] == any earlier in 0..at { has_number(slots, earlier, family, number) }
     }
+
+    invariant cost.steps() <= 750 * at + 240 * marked_to + slots.size + 200
 
     kind = kind_of(slot)
     if kind is :free | :long_name { continue }

@@ -173,6 +173,17 @@ pub fn Directory.grow_to(edit self, capacity: SlotCount) { @capacity = max(@capa
 // Gives a short entry its alias, and writes it after the name's chain.
 fn Directory.store(edit self, text: Str, take entry: Slot) -> Entry fails Refusal {
   require layout.has_file_attributes(entry)
+
+  // Nobody who asks for the new file, by either of its names, gets one of the others.
+  tested claim if succeeds {
+    (old self).entries().all(other => {
+      [other.name, other.alias].all(
+        taken => not taken.equals_no_case_ascii(result.alias)
+          and not taken.equals_no_case_ascii(result.name)
+      )
+    })
+  }
+
   claim if fails { identical(self, old self) }
   claim @slots.size >= old @slots.size
   claim every i in 0..old @slots.size {

@@ -1,0 +1,53 @@
+// Runs each call on thousands of similar names, and on the largest directory that there can be.
+import longnames { Directory, max_slots, slot_size }
+import longnames/cutter
+
+fn check(holds: Bool, what: Str) {
+  if not holds { panic("expected that {what}") }
+}
+
+fn alias(number: Int) -> Text {
+  tail = "~{number}"
+  "{"SPRING".first_bytes(8 - tail.size)}{tail}.PLT"
+}
+
+fn job(number: Int) -> Text { "Springfield Township Road {number}.plt" }
+
+fn thousands_of_similar_names() {
+  var directory = Directory.new(max_slots)
+  for number in 1..=5000 {
+    check(directory.add(job(number)).alias == alias(number), "job {number} has its own number")
+  }
+
+  var disk = directory.to_bytes()
+  for number in [4321, 7, 100] { cutter.delete(edit disk, alias(number)) }
+  cutter.rename(edit disk, alias(10), alias(5001))
+  directory = Directory.from_bytes(disk)
+  check(directory.tidy().orphan_slots == 12, "four chains of three slots are freed")
+  for number in [7, 10, 100, 4321, 5002] {
+    check(directory.add(job(number)).alias == alias(number), "{number} is the lowest unused")
+  }
+}
+
+// Every slot but the last three holds an alias of the same name.
+fn the_largest_directory() {
+  count = max_slots - 3
+  var disk = List.filled(max_slots * slot_size, u8(0))
+  for number in 1..=count {
+    disk[(number - 1) * slot_size..][..11].copy_from(alias(number).replace(".", ""))
+  }
+
+  var directory = Directory.from_bytes(disk)
+  check(directory.add("Springfield Road.plt").alias == "SP~65534.PLT", "the last file fits")
+  check(directory.remove(alias(40_000)).first_slot == 39_999, "a file is found by its alias")
+  renamed = directory.rename("Springfield Road.plt", "Springfield Lane.plt")
+  check(renamed.alias == alias(40_000), "a removed file's number is used again")
+  check(directory.tidy().orphan_slots == 0, "there's nothing to tidy")
+  check(directory.entries().size == count, "every file is listed")
+  check(cutter.list(directory.to_bytes()).size == count, "the cutter sees every file")
+}
+
+fn main() {
+  thousands_of_similar_names()
+  the_largest_directory()
+}

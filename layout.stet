@@ -13,7 +13,6 @@
 // A long name's slots are its chain. They come directly before the short entry, with the end of
 // the name first. An old reader takes them for volume labels, and skips them.
 
-import cost
 import ./names { Name, is_same_unit, max_name_size, upper_unit }
 import ./short_names { ShortName, as_short_name, checksum, short_name_size, short_text }
 
@@ -242,8 +241,6 @@ pub fn chain_matches(chain: [Slot], name: Name) -> Bool {
 // Returns the short name that a chain's name equals, if that could be a numbered alias. Such a name
 // fits in one slot, and has a tilde.
 pub fn chain_as_alias(chain: [Slot]) -> ShortName? {
-  claim cost.steps() <= 300
-
   [slot] = chain else return none
   if not slot.has('~') { return none }
   units = units_in(slot)

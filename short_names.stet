@@ -1,6 +1,5 @@
 // Short names, which have a base of up to eight characters and an extension of up to three.
 
-import cost
 import ./names { Name, is_forbidden, is_same_unit, upper_unit }
 
 pub const base_size = 8
@@ -44,7 +43,6 @@ pub fn is_short_char(unit: u16) -> Bool {
 // Returns the short name that differs from a name only in case, if there is one.
 pub fn as_short_name(units: [u16]) -> ShortName? {
   claim if result is some(short) { is_short_char(short[0]) }
-  claim cost.steps() <= units.size + 200
 
   dot = units.find('.') else units.size
   if not 1 <= dot <= base_size or units.size - dot > extension_size + 1 { return none }

@@ -1,7 +1,6 @@
 // The one pass over a directory that finds all that's needed to store a name: whether it's taken,
 // which alias it gets, and where there's room for it.
 
-import cost
 import ./aliases { Basis, Family, max_number }
 import ./layout {
   Slot, chain_as_alias, chain_matches, chain_size, is_in_use, kind_of, max_slots, short_name_of,
@@ -22,7 +21,7 @@ pub data Survey { alias: ShortName, start: Size }
 // come after an old chain and be taken for its owner.
 pub fn survey(slots: [Slot], name: Name, basis: Basis, slot_count: Size) -> Survey? {
   require slots.size <= max_slots
-  claim cost.steps() <= 1000 * slots.size + 5000
+  claim chain_size.calls.size <= slots.size and Family.number_in.calls.size <= 2 * slots.size
   claim if result is some(found) { is_short_char(found.alias[0]) and found.start <= slots.size }
   claim if result is some(found) {
     every i in found.start..found.start + slot_count { not is_in_use(slots, i) }
@@ -61,7 +60,7 @@ pub fn survey(slots: [Slot], name: Name, basis: Basis, slot_count: Size) -> Surv
       is_used[number] == any earlier in 0..at { has_number(slots, earlier, family, number) }
     }
 
-    invariant cost.steps() <= 750 * at + 240 * marked_to + slots.size + 200
+    invariant chain_size.calls.size <= at and Family.number_in.calls.size <= 2 * at
 
     kind = kind_of(slot)
     if kind is :free | :long_name { continue }

@@ -42,7 +42,11 @@ pub fn free_orphans(edit slots: [Slot]) -> Size {
   var freed: Size = 0, chain_start = slots.size
   for at in reverse 0..slots.size {
     invariant every i in 0..at { slots[i] == (old slots)[i] }
+
+    // Each slot that has been passed is as it should end up.
     invariant every i in at..slots.size { is_cleaned(old slots, slots, i) }
+
+    // The slots from `chain_start` on are just those that a file behind us still owns.
     invariant every i in chain_start..at { is_in_use(old slots, i) }
     invariant every owner in at..slots.size {
       every size in 1..=max_chain_size {

@@ -228,6 +228,8 @@ fn locate(slots: [Slot], text: Str) -> Size? {
 
 fn entry_at(slots: [Slot], at: Size) -> Entry {
   require at < slots.size, kind_of(slots[at]) == :file
+
+  // Without a whole chain that has its checksum, a file is only its short entry.
   claim (any size in 1..=at { layout.is_chain(slots, at, size) })
     or (result.slot_count == 1 and result.name == layout.name_without_chain(slots[at]))
 

@@ -14,19 +14,24 @@ import ./short_names {
 // the slot after the last one in use.
 pub data Survey { alias: ShortName, start: Size }
 
-// Returns none if a file already has this name.
+// Returns none if a file already has this name. `basis` is the name's own.
 //
 // A slot is free unless it's reserved or belongs to a file, so a long name that's ignored doesn't
 // take up room. Since a run starts directly after a slot that's in use, a new short entry can never
 // come after an old chain and be taken for its owner.
 pub fn survey(slots: [Slot], name: Name, basis: Basis, slot_count: Size) -> Survey? {
   require slots.size <= max_slots
+
+  // One pass: each file's chain is read once, and a number is looked for once in each of its names.
   claim chain_size.calls.size <= slots.size and Family.number_in.calls.size <= 2 * slots.size
+
+  // The alias can't be taken for a mark, and the run holds nothing that's in use.
   claim if result is some(found) { is_short_char(found.alias[0]) and found.start <= slots.size }
   claim if result is some(found) {
     every i in found.start..found.start + slot_count { not is_in_use(slots, i) }
   }
 
+  // A name is refused just when it's taken, and otherwise it gets the lowest unused number.
   claim (result is none) == any at in 0..slots.size { has_name(slots, at, name) }
   claim if result is some(found) {
     if as_short_name(name.units) is some(short) {
@@ -41,11 +46,13 @@ pub fn survey(slots: [Slot], name: Name, basis: Basis, slot_count: Size) -> Surv
   // Each slot holds at most one name that could be an alias, so one of these numbers stays unused.
   var is_used = List.filled(slots.size + 2, false)
   var run_start: Size = 0, has_run = false
-  spec var marked_to = 0
+  spec var marked_to = 0  // Where the last file ended.
   for at, slot in slots {
     invariant is_used.size == slots.size + 2 and run_start <= at
     invariant marked_to <= at and is_used.count(used => used) <= marked_to
     invariant marked_to == 0 or kind_of(slots[marked_to - 1]) == :file
+
+    // Until a run is long enough, `run_start` follows the last slot in use.
     invariant if has_run { run_start + slot_count <= at }
     invariant if has_run {
       every i in run_start..run_start + slot_count { not is_in_use(slots, i) }
@@ -55,6 +62,7 @@ pub fn survey(slots: [Slot], name: Name, basis: Basis, slot_count: Size) -> Surv
       every i in run_start..at { kind_of(slots[i]) is :free | :long_name }
     }
 
+    // No file so far has the name, and the marks are just the numbers that they have.
     invariant every earlier in 0..at { not has_name(slots, earlier, name) }
     invariant every number in 1..is_used.size {
       is_used[number] == any earlier in 0..at { has_number(slots, earlier, family, number) }

@@ -13,3 +13,19 @@
 5. A file keeps the name that I gave it. Changing one file never harms another, and a refused change alters nothing.
 6. Cleaning up after the cutter never loses a file.
 7. No bytes on a disk can crash the package.
+
+## Other rules
+- A name can't be empty, hold a control character or any of `" * / : < > ? \ |`, or end in a dot or a space. So `Mill Rd.` is refused, and `Mill Rd.plt` isn't.
+- Names are compared in upper case, one UTF-16 unit at a time. Accents count, and names aren't normalized.
+- A new name is refused if it's another file's long name or alias. Files that are already there never get new aliases to make way for it.
+- A name that fits 8.3 in upper case is its own alias, and has a long name only if that's needed to keep its case.
+- An alias is ASCII. It drops spaces, accents and the punctuation that a short name can't hold, spells out letters such as ß and Æ, and has `_` for other letters or if nothing is left.
+- The extension is what follows the last dot, unless that has a space in it or only dots come before it.
+- The stem shortens as the number grows: `SPRING~9`, `SPRIN~10`.
+- A rename chooses the alias and the slots afresh, and the file's old ones count as unused.
+- The slots of an ignored long name count as free, even before tidying. Files are never moved to join free runs.
+- If the cutter gives a file another's long name, that name means the cutter's file, and tidying drops it from the other. Of two files with the same long name, the first keeps it.
+- A long name on disk that no file may have, such as `../boot`, isn't shown. The file goes by its alias, and keeps those slots.
+- Other systems' short names are read as code page 437, with Windows's lower-case flags, and a byte that no name may hold is shown as U+FFFD. If damage has left two files with one short name, it means the first, which can be renamed.
+- A volume label, `.` and `..` keep their slots, but aren't files and don't take names.
+- Whatever follows the end mark is dropped, and written back as zeros.

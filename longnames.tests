@@ -28,6 +28,9 @@ test "a file is found by either name, in any case" {
 test "a short name wins over another file's long name" {
   directory = Directory.from_bytes(file("Main.plt", "OTHER   PLT") + short_entry("MAIN    PLT"))
   expect directory.find("Main.plt")?.alias == "MAIN.PLT"
+
+  longest = Directory.from_bytes(file("Township.plt", "OTHER   PLT") + short_entry("TOWNSHIPPLT"))
+  expect longest.find("Township.plt")?.alias == "TOWNSHIP.PLT"
 }
 
 test "a file whose long name is ignored goes by its short name" {

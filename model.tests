@@ -144,6 +144,17 @@ fn damage(edit disk: List<u8>, edit rng: random.Rng) {
   }
 }
 
+// The cutter renames a file, and the checksum happens to stay the same. The old short name is then
+// free for it to use again, although it may still be that file's long name.
+fn rename_unnoticed(edit disk: List<u8>, name: Str, new_name: Str, is_reused: Bool) {
+  file = file_called(disk, name) else return
+  cutter.rename(edit disk, file.short, new_name) catch _ { return }
+  for at in file.first..file.last { disk[at * 32 + 13] = checksum(disk[file.last * 32..][..11]) }
+  if is_reused {
+    cutter.create(edit disk, file.short) catch _ {}
+  }
+}
+
 test "every change writes the same bytes as the plain version" (seed: u32, is_roomy: Bool) {
   details = Details { date: 0 }
   var rng = random.new(seed), disk = unused(if is_roomy { 96 } else { 20 })
@@ -164,10 +175,11 @@ test "every change writes the same bytes as the plain version" (seed: u32, is_ro
         expect every_name_is_unique(disk)
       }
       else => {
-        match rng.below(5) {
+        match rng.below(7) {
           0 => cutter.create(edit disk, short) catch _ {}
           1 => cutter.delete(edit disk, short) catch _ {}
           2 => cutter.rename(edit disk, short, some_short_name(edit rng)) catch _ {}
+          3 | 4 => rename_unnoticed(edit disk, short, some_short_name(edit rng), rng.below(2) == 0)
           else => damage(edit disk, edit rng)
         }
 

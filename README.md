@@ -42,7 +42,7 @@ The checksum is one byte, so about one in 256 of the cutter's renames goes unnot
 
 ## What's proved
 - No bytes, names or series of calls can make the package panic, short of running out of memory.
-- A long name is ignored unless all of its slots are there, in order, with the short entry's checksum.
+- A long name is ignored unless all of its slots are there, in order, with the short entry's checksum. The checksum's formula is only tested.
 - The pass that chooses an alias reports a name as taken just when it finds that among the files' long and short names. Otherwise a numbered alias gets the lowest number that it reads from none of them. Comparing two names, and reading the number from one, are only tested.
 - That pass reads no more chains than there are slots, and looks for a number in at most twice as many names.
 - Adding a file changes no slot of another file, or of a volume label. An add, a rename or a removal that's refused changes nothing.

@@ -1,0 +1,173 @@
+// Compares every answer, refusal and byte with those of plain.tests. Unlike model.tests, this keeps
+// one Directory through many changes, and uses any names and any damage.
+
+import random
+import ./cutter
+import ./longnames { Details, Directory, Entry }
+import ./plain
+import ./samples { checksum, file, short_entry, unused }
+
+// Letters whose cases are odd, or that a short name stores or spells in a way of its own.
+const odd_letters = [
+  "é",
+  "É",
+  "ÿ",
+  "Ÿ",
+  "µ",
+  "Μ",
+  "σ",
+  "ς",
+  "Σ",
+  "ſ",
+  "ı",
+  "ß",
+  "Æ",
+  "ﬁ",
+  "²",
+  "東",
+  "🚧",
+  "\u{fffd}",
+  "\u{ffff}",
+  "\u{301}",
+  "\u{7f}",
+  "a",
+  "A",
+  "s",
+  "I",
+  "0",
+  "1",
+  "~",
+  " ",
+  ".",
+  "+",
+  "[",
+  "\{",
+  "/",
+  "\0",
+]
+
+fn odd_text(edit rng: random.Rng, size: Int) -> Text {
+  List.filled_by(size, _ => odd_letters[rng.below(odd_letters.size)]).join("")
+}
+
+fn new_name(edit rng: random.Rng) -> Text {
+  n = rng.below(30)
+  match rng.below(14) {
+    0..=3 => "Springfield {"Road ".repeat(rng.below(7))}{n}.plt"
+    4 => "Sprinkler {n}.plt"
+    5 => if n < 10 { "SPRING~{n}.PLT" } else { "Sprin~{n}.plt" }
+    6 => "Côte {odd_text(edit rng, 1)} Road {n}"
+    7 => odd_text(edit rng, rng.below(4))
+    8 => "{odd_text(edit rng, rng.below(10))}.{odd_text(edit rng, rng.below(5))}"
+    9 => "x".repeat([12, 13, 25, 26, 247, 254, 255][n % 7]) + odd_text(edit rng, rng.below(3))
+    10 => "Elm{n % 4}.plt"
+    else => "JOB{n}"
+  }
+}
+
+// Mostly a name that's on the disk, in some case or other.
+fn known_name(edit rng: random.Rng, listed: [Entry]) -> Text {
+  if listed.is_empty() or rng.below(6) == 0 { return new_name(edit rng) }
+  entry = listed[rng.below(listed.size)]
+  match rng.below(5) {
+    0 => entry.name
+    1 => Text.from_utf16(plain.folded(entry.name))
+    2 => entry.name.lower_ascii()
+    3 => entry.alias.lower_ascii()
+    else => entry.alias
+  }
+}
+
+// Changes a few bytes, or writes a file as another system might, over whatever was there.
+fn damage(edit disk: List<u8>, edit rng: random.Rng, listed: [Entry]) {
+  if listed.is_empty() { return }
+  entry = listed[rng.below(listed.size)]
+  at = (entry.first_slot + rng.below(entry.slot_count)) * 32
+  last = (entry.first_slot + entry.slot_count - 1) * 32
+  byte = [u8(0), 5, 8, 0x0f, ' ', '.', '/', 'a', 0x41, 0x82, 0x90, 0xd8, 0xe4, 0xe5][rng.below(14)]
+  match rng.below(5) {
+    0 => disk[at + rng.below(32)] = byte
+    1 => disk[at + rng.below(32)] = u8(rng.below(256))
+    2 => {
+      disk[last + rng.below(13)] = byte
+      for slot in entry.first_slot * 32..last by 32 {
+        disk[slot + 13] = checksum(disk[last..][..11])
+      }
+    }
+    else => {
+      other = listed[rng.below(listed.size)]
+      short = disk[(other.first_slot + other.slot_count - 1) * 32..][..11].list()
+      name = known_name(edit rng, listed)
+      bytes = match rng.below(3) {
+        0 => short_entry(short)
+        1 => file(name, short)
+        else => file(name, "OTHER{rng.below(10)}     ")
+      }
+
+      if at + bytes.size <= disk.size { disk[at..at + bytes.size].copy_from(bytes) }
+    }
+  }
+}
+
+// A call's answer or its refusal.
+fn outcome<T: Shown, E: Shown>(call: fn() -> T fails E) -> Text {
+  answer = call() catch refusal { return "refused: {refusal}" }
+  "{answer}"
+}
+
+fn refusal_of<E: Shown>(call: fn() fails E) -> Text? {
+  call() catch refusal { return "{refusal}" }
+  none
+}
+
+fn use_cutter(edit disk: List<u8>, edit rng: random.Rng, listed: [Entry]) {
+  var expected = copy disk
+  name = known_name(edit rng, listed)
+  other = if rng.below(4) == 0 { known_name(edit rng, listed) } else { "job{rng.below(40)}" }
+  match rng.below(3) {
+    0 => expect refusal_of(() => cutter.delete(edit disk, name))
+      == refusal_of(() => plain.cutter_delete(edit expected, name))
+    1 => expect refusal_of(() => cutter.rename(edit disk, name, other))
+      == refusal_of(() => plain.cutter_rename(edit expected, name, other))
+    else => expect refusal_of(() => cutter.create(edit disk, other))
+      == refusal_of(() => plain.cutter_create(edit expected, other))
+  }
+
+  expect disk == expected and cutter.list(disk) == plain.cutter_list(disk)
+}
+
+test "a directory that's kept open agrees with the plain version" (seed: u32, size: u8) {
+  set_time_limit(120s)
+  var rng = random.new(seed), disk = unused(size), directory = Directory.new(size)
+  for _ in 0..70 {
+    listed = plain.entries(disk)
+    expect directory.entries() == listed
+    name = known_name(edit rng, listed)
+    other = if rng.below(6) == 0 { known_name(edit rng, listed) } else { new_name(edit rng) }
+    details = Details { size: u32(rng.below(1 << 32)), first_cluster: u32(rng.below(1 << 32)) }
+    expect directory.find(name) == plain.find(disk, name)
+    match rng.below(24) {
+      0..=10 => expect outcome(() => directory.add(other, details))
+        == outcome(() => plain.add(edit disk, other, details))
+      11..=14 => expect outcome(() => directory.rename(name, other))
+        == outcome(() => plain.rename(edit disk, name, other))
+      15 | 16 =>
+        expect outcome(() => directory.remove(name)) == outcome(() => plain.remove(edit disk, name))
+      17 => expect refusal_of(() => directory.set_details(name, details))
+        == refusal_of(() => plain.set_details(edit disk, name, details))
+      18 | 19 => expect directory.tidy() == plain.tidy(edit disk)
+      20 => {
+        disk.extend(unused(rng.below(40)))
+        directory.grow_to(disk.size / 32)
+      }
+      else => {
+        for _ in 0..rng.below(4) { damage(edit disk, edit rng, listed) }
+        for _ in 0..rng.below(3) { use_cutter(edit disk, edit rng, listed) }
+        directory = Directory.from_bytes(disk)
+        disk = plain.reread(disk)
+      }
+    }
+
+    expect directory.to_bytes() == disk
+  }
+}

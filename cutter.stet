@@ -8,8 +8,7 @@ pub module
 must not panic
 
 import ./layout { deleted_mark, end_mark, slot_size }
-import ./names { Name }
-import ./short_names { ShortName, as_short_name, short_name_matches, short_name_size, short_text }
+import ./short_names { Key, ShortName, as_short_name, short_name_size, short_text }
 
 const attributes_at = 11
 const volume_label: u8 = 0x08
@@ -31,8 +30,12 @@ Refusal is Shown {
 // Returns the names that the cutter would show on its panel.
 pub fn list(disk: [u8]) -> List<Text> {
   var shown = List<Text>()
-  for at in 0..used_size(disk) by slot_size {
-    if file_at(disk, at) is some(short) { shown.push(short_text(short)) }
+  for at in 0..=disk.size - slot_size by slot_size {
+    if disk[at] == end_mark { break }
+    if not is_file(disk[at..at + slot_size]) { continue }
+    var short: ShortName = [0; short_name_size]
+    short.copy_from(disk[at..at + short_name_size])
+    shown.push(short_text(short))
   }
 
   shown
@@ -40,20 +43,27 @@ pub fn list(disk: [u8]) -> List<Text> {
 
 // Overwrites the short name where it stands.
 pub fn rename(edit disk: [u8], name: Str, new_name: Str) fails Refusal {
-  at = find(disk, name) else fail :missing
-  short = unused_name(disk, new_name)
-  disk[at..at + short_name_size].copy_from(short)
+  key = key_of(name) else fail :missing
+  short = as_short_name(new_name.to_utf16())
+  found = search(disk, key, if short is some(wanted) { Key.of(wanted) } else { none })
+  at = found.at else fail :missing
+  new_short = short else fail :not_a_short_name
+  if found.has_rival { fail :name_taken }
+  disk[at..at + short_name_size].copy_from(new_short)
 }
 
 // Marks the short entry as deleted, and nothing else.
 pub fn delete(edit disk: [u8], name: Str) fails Refusal {
-  at = find(disk, name) else fail :missing
+  key = key_of(name) else fail :missing
+  at = search(disk, key, none).at else fail :missing
   disk[at] = deleted_mark
 }
 
-// Makes an empty file in the first free slot.
+// Makes an empty file in the first free slot. The cutter can't see long names, so it may well pick
+// one that's in use.
 pub fn create(edit disk: [u8], name: Str) fails Refusal {
-  short = unused_name(disk, name)
+  short = as_short_name(name.to_utf16()) else fail :not_a_short_name
+  if search(disk, Key.of(short), none).at is not none { fail :name_taken }
   for at in 0..=disk.size - slot_size by slot_size {
     if disk[at] != deleted_mark and disk[at] != end_mark { continue }
     if disk[at] == end_mark and at + slot_size < disk.size { disk[at + slot_size] = end_mark }
@@ -66,40 +76,80 @@ pub fn create(edit disk: [u8], name: Str) fails Refusal {
   fail :no_room
 }
 
-// The cutter can't see long names, so it may well pick one that's in use.
-fn unused_name(disk: [u8], name: Str) -> ShortName fails Refusal {
-  short = as_short_name(name.to_utf16()) else fail :not_a_short_name
-  if find(disk, name) is not none { fail :name_taken }
-  short
+fn key_of(name: Str) -> Key? { Key.of_name(name.to_utf16()) }
+
+fn is_file(slot: [u8]) -> Bool {
+  require slot.size == slot_size
+
+  slot[attributes_at] & volume_label == 0 and slot[0] != deleted_mark and slot[0] != '.'
 }
 
-// Returns the offset of a file's short entry.
-fn find(disk: [u8], text: Str) -> Size? {
-  claim if result is some(at) { at + slot_size <= disk.size }
+// `at` is the offset of the first file that has the key.
+type Found { at: Size?, has_rival: Bool }
 
-  name = Name.parse(text) catch _ { return none }
-  for at in 0..used_size(disk) by slot_size {
-    if file_at(disk, at) is some(short) and short_name_matches(short, name) { return at }
+// Looks for a file, and in the same pass for any that has the rival's key.
+fn search(disk: [u8], key: Key, rival: Key?) -> Found {
+  claim if result.at is some(at) { at + slot_size <= disk.size }
+
+  var found = Found { at: none, has_rival: false }, start: Size = 0
+  while start < disk.size {
+    sought = if found.at is none { key } else { rival else break }
+    start += skip_blocks(disk[start..], sought, rival else sought)
+    end = min(start + block_size, disk.size)
+    for at in start..=end - slot_size by slot_size {
+      slot = disk[at..at + slot_size]
+      if slot[0] == end_mark { return found }
+      if not is_file(slot) { continue }
+      own = Key.of(slot)
+      if own == key and found.at is none { found.at = at }
+      if own == rival { found.has_rival = true }
+    }
+
+    start = end
   }
 
-  none
+  found
 }
 
-fn file_at(disk: [u8], at: Size) -> ShortName? {
-  require at + slot_size <= disk.size
+const lanes = 8
+const block_slots = 32
+const block_size = block_slots * slot_size
 
-  is_label = disk[at + attributes_at] & volume_label != 0
-  if is_label or disk[at] == deleted_mark or disk[at] == '.' { return none }
-  var short: ShortName = [0; short_name_size]
-  short.copy_from(disk[at..at + short_name_size])
-  short
+// Returns the size of the leading blocks that can't hold either key or the end mark. The cutter
+// keeps nothing between calls, so this is where it spends its time.
+simd fn skip_blocks(disk: [u8], one: Key, other: Key) -> Size {
+  claim result <= disk.size
+
+  first = Filter.of(one)
+  second = Filter.of(other)
+  end = Filter { mask: 0xff, bits: end_mark }
+  var start: Size = 0
+  while start + block_size <= disk.size {
+    block = disk[start..start + block_size]
+    var signs = [u64(0); lanes]
+    for row in 0..block_slots / lanes {
+      for lane in 0..lanes {
+        base = block.load_le64((row * lanes + lane) * slot_size)
+        signs[lane] |= first.sign(base) | second.sign(base) | end.sign(base)
+      }
+    }
+
+    var any_sign: u64 = 0
+    for sign in signs { any_sign |= sign }
+    if any_sign >> 63 != 0 { break }
+    start += block_size
+  }
+
+  start
 }
 
-// Returns the size of the whole slots that come before the end mark.
-fn used_size(disk: [u8]) -> Size {
-  claim result <= disk.size and result % slot_size == 0
+// A test of the first eight bytes of a slot. The mask never has the top bit.
+type Filter { mask: u64, bits: u64 }
 
-  var count: Size = 0
-  while count < disk.size / slot_size and disk[count * slot_size] != end_mark { count += 1 }
-  count * slot_size
+inline fn Filter.of(key: Key) -> Filter {
+  mask = key.fixed_bits() & (u64.max_value() >> 1)
+  Filter { mask, bits: key.base & mask }
 }
+
+// The result's top bit says whether the bytes pass. In vectors, that's faster than a comparison.
+inline fn Filter.sign(self, base: u64) -> u64 { ((base & @mask) ^ @bits) -% 1 }

@@ -1,5 +1,6 @@
 // Short names, which have a base of up to eight characters and an extension of up to three.
 
+import arrays
 import ./names { Name, is_forbidden, is_same_unit, upper_unit }
 
 pub const base_size = 8
@@ -113,4 +114,74 @@ pub fn short_name_matches(short: ShortName, name: Name) -> Bool {
   }
 
   true
+}
+
+// A short name in one standard spelling, so that two have the same key just when they differ in
+// nothing but case. Each byte is the lowest that reads as the same letter, so a name that we could
+// have written is its own key. The first byte of each field is its lowest.
+pub data Key { base: u64, extension: u32 }
+
+const upper_of_byte: [u16; 256] = arrays.map(unit_of_byte, upper_unit)
+const standard_byte: [u8; 256] = standard_bytes(is_first: false)
+const standard_first_byte: [u8; 256] = standard_bytes(is_first: true)
+
+fn standard_bytes(is_first: Bool) -> [u8; 256] {
+  var bytes = [u8(0); 256]
+  for byte, upper in upper_of_byte {
+    bytes[byte] = u8(upper_of_byte.find_unit_or_end(upper) % 256)
+  }
+
+  if is_first {
+    bytes[escaped_e5] = bytes[0xe5]
+    bytes[' '] = bytes['?']
+  }
+
+  bytes
+}
+
+// It takes a slice so that it can read a slot in place.
+pub fn Key.of(short: [u8]) -> Key {
+  require short.size >= short_name_size
+
+  var base = u64(standard_first_byte[short[0]]), extension: u32 = 0
+  for i in 1..base_size { base |= u64(standard_byte[short[i]]) << (8 * i) }
+  for i in 0..extension_size {
+    extension |= u32(standard_byte[short[base_size + i]]) << (8 * i)
+  }
+
+  Key { base, extension }
+}
+
+// Returns the key of the short names that read as this name, if there are any.
+pub fn Key.of_name(units: [u16]) -> Key? {
+  dot = units.find('.') else units.size
+  if not 1 <= dot <= base_size or units.size - dot > extension_size + 1 { return none }
+  if units[0] == ' ' or units[dot - 1] == ' ' or units[units.size - 1] is ' ' | '.' { return none }
+
+  var base: u64 = 0x2020_2020_2020_2020, extension: u32 = 0x20_2020
+  for i in 0..dot { base ^= u64((try byte_for(units[i])) ^ ' ') << (8 * i) }
+  for i in 0..units.size - dot - 1 {
+    extension ^= u32((try byte_for(units[dot + 1 + i])) ^ ' ') << (8 * i)
+  }
+
+  Key { base, extension }
+}
+
+fn byte_for(unit: u16) -> u8? {
+  if unit < 0x80 {
+    return if unit_of_byte[unit] == unit { standard_byte[unit] } else { none }
+  }
+
+  u8(try upper_of_byte.find(upper_unit(unit)))
+}
+
+// Returns the bits of the base that are the same in every short name that has this key.
+pub fn Key.fixed_bits(self) -> u64 {
+  var mask: u64 = 0
+  for i, byte in @base.le_bytes() {
+    bits: u8 = if byte.is_letter() { 0xdf } else if ' ' <= byte < 0x80 { 0xff } else { 0 }
+    mask |= u64(bits) << (8 * i)
+  }
+
+  mask
 }

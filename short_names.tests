@@ -37,3 +37,28 @@ test "a short name matches a name in any case" {
 test "any bytes are shown as an allowed name, which matches them" (short: ShortName) {
   expect short_name_matches(short, Name.parse(short_text(short)))
 }
+
+test "a name has a short name's key just if it reads as that, in any case" (short: ShortName) {
+  text = short_text(short)
+  expect Key.of_name(each(text, text.lower_ascii()).to_utf16()) == Key.of(short)
+}
+
+test "two bytes have the same key just if they read the same, and its fixed bits are theirs" {
+  at = each(0, 3, 9)
+  var keys = Map<List<u16>, Key>(), readings = Map<Key, List<u16>>()
+  for byte in u8(0)..=255 {
+    var short = stored("MAINROADPLT")
+    short[at] = byte
+    key = Key.of(short)
+    reading = short_text(short).to_utf16().map(upper_unit)
+    expect keys.get_or_insert(reading, key) == key
+      and readings.get_or_insert(key, reading) == reading
+    expect (short.load_le64(0) ^ key.base) & key.fixed_bits() == 0
+  }
+}
+
+test "a name that no short name reads as has no key" {
+  text =
+    each("", "township9", "a.plot", ".plt", "a.", "a.b.c", " a", "a .b", "a ", "a?", "東", "\0")
+  expect Key.of_name(text.to_utf16()) is none
+}

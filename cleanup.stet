@@ -3,10 +3,9 @@
 
 import ./layout {
   Slot, chain_size, deleted_mark, is_chain, is_in_use, kind_of, max_chain_size, name_in,
-  short_name_of,
 }
-import ./names { upper_unit }
-import ./short_names { short_name_matches, short_text }
+import ./pieces { upper_unit }
+import ./short_names { Key, short_text }
 
 // Returns the short entry of each file whose long name is another file's short name, or an earlier
 // file's long name.
@@ -15,17 +14,16 @@ pub fn files_with_clashing_names(slots: [Slot]) -> List<Size> {
 
   var short_keys = Set<List<u16>>()
   for slot in slots {
-    if kind_of(slot) == :file {
-      short_keys.add(key(short_text(short_name_of(slot)).to_utf16()))
-    }
+    if kind_of(slot) == :file { short_keys.add(key(short_text(slot).to_utf16())) }
   }
 
   var long_keys = Set<List<u16>>(), clashing = List<Size>()
   for at, slot in slots {
     if kind_of(slot) != :file { continue }
     name = name_in(slots[at - chain_size(slots, at)..at]) else continue
-    if short_name_matches(short_name_of(slot), name) { continue }
-    long_key = key(name.units)
+    units = name.to_utf16()
+    if Key.of_name(units) == Key.of(slot) { continue }
+    long_key = key(units)
     if short_keys.has(long_key) or not long_keys.add(long_key) { clashing.push(at) }
   }
 

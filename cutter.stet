@@ -8,7 +8,7 @@ pub module
 must not panic
 
 import ./layout { deleted_mark, end_mark, slot_size }
-import ./short_names { Key, ShortName, as_short_name, short_name_size, short_text }
+import ./short_names { Key, as_short_name, short_name_size, short_text }
 
 const attributes_at = 11
 const volume_label: u8 = 0x08
@@ -32,10 +32,7 @@ pub fn list(disk: [u8]) -> List<Text> {
   var shown = List<Text>()
   for at in 0..=disk.size - slot_size by slot_size {
     if disk[at] == end_mark { break }
-    if not is_file(disk[at..at + slot_size]) { continue }
-    var short: ShortName = [0; short_name_size]
-    short.copy_from(disk[at..at + short_name_size])
-    shown.push(short_text(short))
+    if is_file(disk[at..at + slot_size]) { shown.push(short_text(disk[at..])) }
   }
 
   shown

@@ -13,8 +13,12 @@
 // A long name's slots are its chain. They come directly before the short entry, with the end of
 // the name first. An old reader takes them for volume labels, and skips them.
 
-import ./names { Name, is_same_unit, max_name_size, upper_unit }
-import ./short_names { ShortName, as_short_name, checksum, short_name_size, short_text }
+import ./names { Name, as_ascii_name, check_spelling, max_name_size }
+import ./pieces { Piece, piece_size }
+import ./short_names {
+  ShortName, as_short_name, checksum, max_spelling_size, short_name_for, short_name_size,
+  short_text,
+}
 
 pub const slot_size = 32
 pub type Slot = [u8; slot_size]
@@ -44,9 +48,7 @@ const disguise: u8 = 0x0f
 const defined_attributes: u8 = 0x3f
 const ends_name: u8 = 0x40
 
-const units_per_slot = 13
-const unit_offsets: [u8; units_per_slot] = [1, 3, 5, 7, 9, 14, 16, 18, 20, 22, 24, 28, 30]
-pub const max_chain_size = (max_name_size + units_per_slot - 1) / units_per_slot
+pub const max_chain_size = (max_name_size + piece_size - 1) / piece_size
 
 // A reserved slot is a volume label, or a subfolder's "." or "..".
 pub type Kind = free | long_name | file | reserved
@@ -67,11 +69,13 @@ pub fn short_name_of(slot: Slot) -> ShortName {
 
 // Windows gives a name such as "main.plt" no chain, and sets flags in its short entry instead.
 pub fn name_without_chain(entry: Slot) -> Text {
-  text = short_text(short_name_of(entry))
+  text = short_text(entry)
+  flags = entry[case_flags_at]
+  if flags & (lower_case_base | lower_case_extension) == 0 { return text }
+
   dot = text.find_or_end('.')
   base = text[..dot]
   extension = text[dot..]
-  flags = entry[case_flags_at]
   var name: Text = if flags & lower_case_base != 0 { base.lower_ascii() } else { base }
   name.add(if flags & lower_case_extension != 0 { extension.lower_ascii() } else { extension })
   name
@@ -163,76 +167,92 @@ pub spec fn is_in_use(slots: [Slot], i: Int) -> Bool {
 
 // A name that a short entry can hold exactly, such as "MAIN.PLT", needs no chain.
 pub fn chain_size_for(name: Name) -> Size {
-  is_plain =
-    as_short_name(name.units) is not none and name.units.all(unit => upper_unit(unit) == unit)
-  if is_plain { 0 } else { name.units.size.ceil_div(units_per_slot) }
+  is_plain = short_name_for(name) is not none
+    and pieces.units_of(name.pieces[0]).all(unit => pieces.upper_unit(unit) == unit)
+  if is_plain { 0 } else { name.pieces.size }
 }
 
-// Returns the slots that hold a name.
-pub fn chain_for(name: Name, short: ShortName) -> List<Slot> {
-  size = chain_size_for(name)
-  List.filled_by(size, i => long_name_slot(name, size - i, checksum(short)))
-}
+// Fills a chain, which has a slot for each of the name's pieces or else is empty.
+pub fn write_chain(edit chain: [Slot], name: Name, short: ShortName) {
+  require chain.size <= name.pieces.size
 
-fn long_name_slot(name: Name, number: Int, sum: u8) -> Slot {
-  require 1 <= number <= max_chain_size
-
-  var slot: Slot = [0; slot_size]
-  is_last = number * units_per_slot >= name.units.size
-  slot[0] = if is_last { u8(number) + ends_name } else { u8(number) }
-  slot[attributes_at] = disguise
-  slot[checksum_at] = sum
-
-  // A name that doesn't fill its last slot is followed by a 0, and then by padding.
-  for i, offset in unit_offsets {
-    at = (number - 1) * units_per_slot + i
-    filler: u16 = if at == name.units.size { 0 } else { 0xffff }
-    slot.store_le16(offset, if at < name.units.size { name.units[at] } else { filler })
+  sum = checksum(short)
+  for i, edit slot in chain {
+    number = chain.size - i
+    piece = name.pieces[number - 1]
+    if i == 0 {
+      write_piece(edit slot, u8(number) + ends_name, pieces.with_padding(piece), sum)
+    } else {
+      write_piece(edit slot, u8(number), piece, sum)
+    }
   }
-
-  slot
 }
 
-fn unit_at(slot: Slot, i: Size) -> u16 {
-  require i < units_per_slot
-
-  slot.load_le16(unit_offsets[i])
+inline fn write_piece(edit slot: Slot, mark: u8, piece: Piece, sum: u8) {
+  fixed = (u64(disguise) << 24) | (u64(sum) << 40)
+  slot.store_le64(0, u64(mark) | (piece[0] <<% 8))
+  slot.store_le64(
+    8,
+    (piece[0] >> 56) | ((piece[1] & 0xffff) << 8) | fixed | ((piece[1] >> 16) <<% 48),
+  )
+  slot.store_le64(16, (piece[1] >> 32) | (piece[2] <<% 32))
+  slot.store_le64(24, ((piece[2] >> 32) & 0xffff) | ((piece[2] >> 48) << 32) | (piece[3] <<% 48))
 }
 
-fn units_in(slot: Slot) -> [u16; units_per_slot] {
-  var units = [u16(0); units_per_slot]
-  for i in 0..units_per_slot { units[i] = unit_at(slot, i) }
-  units
+// Returns the units in a slot, with any padding.
+pub inline fn piece_in(slot: Slot) -> Piece {
+  [
+    slot.load_le64(1),
+    u64(slot.load_le16(9)) | (slot.load_le64(14) <<% 16),
+    (slot.load_le64(18) >> 16) | (u64(slot.load_le16(28)) << 48),
+    u64(slot.load_le16(30)),
+  ]
 }
 
 // Returns the name in a chain. It's none if no file may have that name, so that a damaged or
 // hostile disk can't hand the caller one such as "../passwords".
-pub fn name_in(chain: [Slot]) -> Name? {
-  var units = List<u16>()
-  for i, slot in reverse chain {
-    part = units_in(slot)
-    units.extend(if i == 0 { part[..part.find_unit_or_end(0)] } else { part[..] })
+pub fn name_in(chain: [Slot]) -> Text? {
+  require chain.size <= max_chain_size
+
+  last = pieces.without_padding(piece_in(try chain.first()))
+  size = (chain.size - 1) * piece_size + pieces.size_of(last)
+  var bytes = [u8(0); max_chain_size * piece_size + 3], is_ascii = pieces.is_ascii(last)
+  for i in 0..chain.size - 1 {
+    piece = piece_in(chain[chain.size - 1 - i])
+    is_ascii &= pieces.is_ascii(piece)
+    pieces.write_ascii(piece, edit bytes[i * piece_size..][..16])
   }
 
-  name = Name.parse(Text.from_utf16(units)) catch _ { return none }
-
-  // They differ if there was an unpaired surrogate.
-  if name.units == units { name } else { none }
+  pieces.write_ascii(last, edit bytes[(chain.size - 1) * piece_size..][..16])
+  if is_ascii { try as_ascii_name(bytes[..size]) } else { foreign_name_in(chain, size) }
 }
 
-// Whether a chain holds this name, in any case.
-pub fn chain_matches(chain: [Slot], name: Name) -> Bool {
-  size = name.units.size
-  if not (chain.size - 1) * units_per_slot <= size <= chain.size * units_per_slot { return false }
+fn foreign_name_in(chain: [Slot], size: Size) -> Text? {
+  require chain.size <= max_chain_size
 
-  // Similar names mostly differ near their ends, so this starts there.
+  if not 1 <= size <= max_name_size { return none }
+  var units = [u16(0); max_chain_size * piece_size]
   for i, slot in chain {
-    start = (chain.size - 1 - i) * units_per_slot
-    wanted = name.units[start..min(start + units_per_slot, size)]
-    if wanted.size < units_per_slot and unit_at(slot, wanted.size) != 0 { return false }
-    for k in reverse 0..wanted.size {
-      if not is_same_unit(unit_at(slot, k), wanted[k]) { return false }
-    }
+    start = (chain.size - 1 - i) * piece_size
+    units[start..start + piece_size].copy_from(pieces.units_of(piece_in(slot)))
+  }
+
+  text = Text.from_utf16(units[..size])
+  check_spelling(text) catch _ { return none }
+
+  // An unpaired surrogate has become U+FFFD, whose first byte is 0xef.
+  if text.has(0xef) and text.to_utf16() != units[..size] { none } else { text }
+}
+
+// Whether a chain holds this name, in any case. A name that fills its slots may have one more, for
+// its terminator.
+pub fn chain_matches(chain: [Slot], name: Name) -> Bool {
+  if not (chain.size - 1) * piece_size <= name.size <= chain.size * piece_size { return false }
+
+  last = pieces.without_padding(piece_in(chain[0]))
+  if not pieces.is_same(last, name.pieces.get(chain.size - 1) else [0; 4]) { return false }
+  for i in 1..chain.size {
+    if not pieces.is_same(piece_in(chain[i]), name.pieces[chain.size - 1 - i]) { return false }
   }
 
   true
@@ -243,6 +263,6 @@ pub fn chain_matches(chain: [Slot], name: Name) -> Bool {
 pub fn chain_as_alias(chain: [Slot]) -> ShortName? {
   [slot] = chain else return none
   if not slot.has('~') { return none }
-  units = units_in(slot)
-  as_short_name(units[..units.find_unit_or_end(0)])
+  piece = piece_in(slot)
+  as_short_name(pieces.units_of(piece)[..pieces.size_of(piece)])
 }

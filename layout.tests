@@ -7,6 +7,12 @@ fn short_entry(text: Str) -> Slot {
   slot
 }
 
+fn chain_for(name: Name, short: ShortName) -> List<Slot> {
+  var chain = List<Slot>.filled(chain_size_for(name), [0; slot_size])
+  write_chain(edit chain, name, short)
+  chain
+}
+
 fn file_slots(long: Str, short: Str) -> List<Slot> {
   entry = short_entry(short)
   var slots = chain_for(Name.parse(long), short_name_of(entry))
@@ -28,12 +34,12 @@ test "a name of any size reads back" {
     text = "Côte 0123456789".repeat(20).first_chars(size - 1) + "z"
     slots = file_slots(text, "COTE~1")
     expect last_chain_size(slots) == (size + 12) / 13
-    expect name_in(slots[..slots.size - 1])?.text() == text
+    expect name_in(slots[..slots.size - 1]) == text
   }
 }
 
 test "a surrogate pair may span two slots" {
-  expect name_in(file_slots("twelve units🚧", "A")[..2])?.text() == "twelve units🚧"
+  expect name_in(file_slots("twelve units🚧", "A")[..2]) == "twelve units🚧"
 }
 
 test "a chain with a slot that's missing, deleted, moved or from another file is ignored" {
@@ -80,6 +86,6 @@ test "a chain matches its own name in any case, and no longer or shorter one" {
 test "a name that fills its slots may have one more, for its terminator" {
   var chain = file_slots("Thirteen long!", "A")[..2].list()
   chain[0].store_le16(1, 0)
-  expect name_in(chain)?.text() == "Thirteen long"
+  expect name_in(chain) == "Thirteen long"
   expect chain_matches(chain, Name.parse("thirteen long"))
 }

@@ -198,7 +198,7 @@ fn Directory.store(edit self, text: Str, take entry: Slot) -> Entry fails Refusa
 
   layout.set_short_name(edit entry, found.alias)
   @slots.grow_to(end, entry)
-  @slots[found.start..end - 1].copy_from(layout.chain_for(name, found.alias))
+  layout.write_chain(edit @slots[found.start..end - 1], name, found.alias)
   @slots[end - 1] = entry
   entry_at(@slots, end - 1)
 }
@@ -218,7 +218,7 @@ fn locate(slots: [Slot], text: Str) -> Size? {
     if kind_of(slot) != :file { continue }
     if short_name_matches(short_name_of(slot), name) { return at }
     if by_long_name is none and chain_matches(slots[at - chain_size(slots, at)..at], name) {
-      if name.units.size > max_spelling_size { return at }
+      if name.size > max_spelling_size { return at }
       by_long_name = at
     }
   }
@@ -235,8 +235,8 @@ fn entry_at(slots: [Slot], at: Size) -> Entry {
 
   first_slot = at - chain_size(slots, at)
   Entry {
-    name: layout.name_in(slots[first_slot..at])?.text() else layout.name_without_chain(slots[at]),
-    alias: short_text(short_name_of(slots[at])),
+    name: layout.name_in(slots[first_slot..at]) else layout.name_without_chain(slots[at]),
+    alias: short_text(slots[at]),
     details: details_of(slots[at]),
     first_slot,
     slot_count: at + 1 - first_slot,

@@ -1,12 +1,12 @@
 // Long names: which ones are allowed, and when two of them count as the same.
 
-import unicode
+import ./pieces { Piece, piece_size }
 
 pub const max_name_size = 255
 
-// A name that a file may have, in UTF-16 units. If it has no dot, `first_dot` is its size.
-pub type Name { pub readonly units: List<u16>, pub readonly first_dot: Size }
-  where 1 <= units.size <= max_name_size, first_dot <= units.size
+// A name that a file may have. Its size is in UTF-16 units.
+pub type Name { pub readonly pieces: List<Piece>, pub readonly size: Int }
+  where 1 <= size <= max_name_size, pieces.size == (size + piece_size - 1) / piece_size
 
 pub type BadName = empty | too_long | forbidden(Char) | ends_in_dot_or_space
 
@@ -22,33 +22,47 @@ BadName is Shown {
 }
 
 pub fn Name.parse(text: Str) -> Name fails BadName {
-  for c in text.chars {
-    if is_forbidden(c) { fail :forbidden(c) }
+  if as_ascii_name(text) is not none {
+    count = (text.size + piece_size - 1) / piece_size
+    return Name {
+      pieces: List.filled_by(count, i => pieces.of_ascii(text.bytes[i * piece_size..])),
+      size: text.size,
+    }
   }
 
-  // Other systems drop these when they look a name up, and would then open another file or none.
-  if text.ends_with(".") or text.ends_with(" ") { fail :ends_in_dot_or_space }
-
+  check_spelling(text)
   units = text.to_utf16()
   if units.is_empty() { fail :empty }
   if units.size > max_name_size { fail :too_long }
-  first_dot = units.find_unit_or_end('.')
-  Name { units, first_dot }
+  count = (units.size + piece_size - 1) / piece_size
+  Name {
+    pieces: List.filled_by(
+      count,
+      i => pieces.of_units(units[i * piece_size..].first_items(piece_size)),
+    ),
+    size: units.size,
+  }
 }
 
-pub fn Name.text(self) -> Text { Text.from_utf16(@units) }
+pub fn check_spelling(text: Str) fails BadName {
+  if text.find_in(forbidden) is some(at) { fail :forbidden(Char(text[at])) }
+
+  // Other systems drop these when they look a name up, and would then open another file or none.
+  if text.ends_with(".") or text.ends_with(" ") { fail :ends_in_dot_or_space }
+}
+
+// Returns these bytes as text if they're ASCII and a file may have that name, as most names are.
+pub inline fn as_ascii_name(bytes: [u8]) -> Str? {
+  claim if result is not none { 1 <= bytes.size <= max_name_size }
+
+  if not 1 <= bytes.size <= max_name_size or bytes[bytes.size - 1] is '.' | ' ' { return none }
+  run = bytes.span(allowed)
+  if run.size == bytes.size { run.as_str() } else { none }
+}
+
+const forbidden = ascii_set_where(c => is_forbidden(Char(c)))
+const allowed = ascii_set_where(c => not is_forbidden(Char(c)))
 
 pub fn is_forbidden(c: Char) -> Bool {
   c < ' ' or c is '"' | '*' | '/' | ':' | '<' | '>' | '?' | '\\' | '|'
 }
-
-// Names are compared in upper case, one unit at a time, as FAT does.
-pub fn upper_unit(unit: u16) -> u16 {
-  if unit < 0x80 { return u8(unit).upper_ascii() }
-
-  // Half of a surrogate pair has no case.
-  c = Char.of(unit) else return unit
-  u16.of(Int(unicode.upper_char(c))) else unit
-}
-
-pub fn is_same_unit(a: u16, b: u16) -> Bool { a == b or upper_unit(a) == upper_unit(b) }

@@ -1,6 +1,9 @@
 test "a name keeps its spelling" {
-  text = each("a", " Côte-Nord, Rte. 138.plt", ".hidden", "東京", "🚧 detour")
-  expect Name.parse(text).text() == text
+  text =
+    each("a", " Côte-Nord, Rte. 138.plt", ".hidden", "東京", "🚧 detour", "Oak Road and Elm Street")
+  name = Name.parse(text)
+  units = name.pieces.flat_map(piece => pieces.units_of(piece).list())
+  expect Text.from_utf16(units[..name.size]) == text
 }
 
 test "a name that other systems would misread is refused" {
@@ -11,13 +14,7 @@ test "a name that other systems would misread is refused" {
 }
 
 test "a name's size is counted in UTF-16 units" {
-  expect Name.parse("é".repeat(255)).units.size == 255
+  expect Name.parse("é".repeat(255)).size == 255
   expect Name.parse("a".repeat(256)) fails :too_long
   expect Name.parse("🚧".repeat(128)) fails :too_long
-}
-
-test "case is ignored, and accents aren't" {
-  expect is_same_unit('a', 'A') and is_same_unit(0xe9, 0xc9) and is_same_unit(0x3c2, 0x3c3)
-  expect not is_same_unit('e', 0xe9) and not is_same_unit('[', '{')
-  expect not is_same_unit(0xd83d, 0xd83e)
 }

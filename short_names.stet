@@ -1,7 +1,8 @@
 // Short names, which have a base of up to eight characters and an extension of up to three.
 
 import arrays
-import ./names { Name, is_forbidden, is_same_unit, upper_unit }
+import ./names { Name, is_forbidden }
+import ./pieces { upper_unit }
 
 pub const base_size = 8
 pub const extension_size = 3
@@ -25,6 +26,12 @@ const upper_half = "ÇüéâäàåçêëèïîìÄÅÉæÆôöòûùÿÖÜ¢£¥
 
 const upper_units: List<u16> = upper_half.to_utf16()
 const unit_of_byte: [u16; 256] = decoding_table()
+
+// This is 0 for a byte that isn't shown as ASCII.
+const ascii_of_byte: [Ascii; 256] = arrays.map(unit_of_byte, unit => Ascii.of(unit) else 0)
+
+// An empty base, as a word.
+pub const spaces: u64 = 0x2020_2020_2020_2020
 
 fn decoding_table() -> [u16; 256] {
   var units = [replacement; 256]
@@ -67,21 +74,45 @@ pub fn checksum(short: ShortName) -> u8 {
   sum
 }
 
-// A short name as people write it, with its dot and without its padding.
-type Spelling { units: [u16; max_spelling_size], size: Size } where size <= max_spelling_size
+// Returns the name as people write it. Whatever the bytes are, that's a name that a file may have.
+pub fn short_text(short: [u8]) -> Text {
+  require short.size >= short_name_size
 
-fn spell(short: ShortName) -> Spelling {
-  var units = [u16(0); max_spelling_size]
-  base_end = max(size_without_padding(short[..base_size]), 1)
-  for i in 0..base_end { units[i] = unit_of_byte[short[i]] }
+  base_end = base_size - (short.load_le64(0) ^ spaces).leading_zeros() / 8
+  extension_end = 4 - ((short.load_le32(base_size - 1) >> 8) ^ 0x20_2020).leading_zeros() / 8
+  var bytes = List<Ascii>.filled(max_spelling_size, 0), lowest: u8 = 0xff
+  for i in 0..base_size {
+    shown = ascii_of_byte[short[i]]
+    bytes[i] = shown
+    lowest = min(lowest, shown)
+  }
+
+  bytes[base_end] = '.'
+  for i in 0..extension_size {
+    shown = ascii_of_byte[short[base_size + i]]
+    bytes[base_end + 1 + i] = shown
+    lowest = min(lowest, shown)
+  }
+
+  if lowest == 0 or short[0] == ' ' { return foreign_text(short) }
+  bytes.truncate(if extension_end == 0 { base_end } else { base_end + 1 + extension_end })
+  Text.of(bytes)
+}
+
+// Spells a short name that's damaged, or isn't ASCII.
+fn foreign_text(short: [u8]) -> Text {
+  require short.size >= short_name_size
+
+  var units =
+    short[..max(size_without_padding(short[..base_size]), 1)].map(byte => unit_of_byte[byte])
   if short[0] == escaped_e5 { units[0] = unit_of_byte[0xe5] }
   if short[0] == ' ' { units[0] = replacement }
 
-  extension_end = size_without_padding(short[base_size..])
-  if extension_end == 0 { return Spelling { units, size: base_end } }
-  units[base_end] = '.'
-  for i in 0..extension_end { units[base_end + 1 + i] = unit_of_byte[short[base_size + i]] }
-  Spelling { units, size: base_end + 1 + extension_end }
+  extension = short[base_size..short_name_size]
+  size = size_without_padding(extension)
+  if size > 0 { units.push('.') }
+  for byte in extension[..size] { units.push(unit_of_byte[byte]) }
+  Text.from_utf16(units)
 }
 
 fn size_without_padding(field: [u8]) -> Size {
@@ -92,28 +123,20 @@ fn size_without_padding(field: [u8]) -> Size {
   size
 }
 
-// Returns the name as people write it. Whatever the bytes are, that's a name that a file may have.
-pub fn short_text(short: ShortName) -> Text {
-  spelling = spell(short)
-  Text.from_utf16(spelling.units[..spelling.size])
+// Whether a short name differs from a name in nothing but case.
+pub fn short_name_matches(short: ShortName, name: Name) -> Bool { key_of(name) == Key.of(short) }
+
+// Returns the short name that differs from a name only in case, if there is one.
+pub fn short_name_for(name: Name) -> ShortName? {
+  claim if result is some(short) { is_short_char(short[0]) }
+
+  if name.size > max_spelling_size { return none }
+  as_short_name(pieces.units_of(name.pieces[0])[..name.size])
 }
 
-// Whether a short name differs from a name in nothing but case.
-pub fn short_name_matches(short: ShortName, name: Name) -> Bool {
-  if name.first_dot > base_size { return false }
-
-  // Most names differ near the end of the base, which can be seen without spelling them.
-  for i in reverse 1..name.first_dot {
-    if not is_same_unit(unit_of_byte[short[i]], name.units[i]) { return false }
-  }
-
-  spelling = spell(short)
-  if spelling.size != name.units.size { return false }
-  for i, unit in name.units {
-    if not is_same_unit(spelling.units[i], unit) { return false }
-  }
-
-  true
+pub inline fn key_of(name: Name) -> Key? {
+  if name.size > max_spelling_size { return none }
+  Key.of_name(pieces.units_of(name.pieces[0])[..name.size])
 }
 
 // A short name in one standard spelling, so that two have the same key just when they differ in
@@ -158,7 +181,7 @@ pub fn Key.of_name(units: [u16]) -> Key? {
   if not 1 <= dot <= base_size or units.size - dot > extension_size + 1 { return none }
   if units[0] == ' ' or units[dot - 1] == ' ' or units[units.size - 1] is ' ' | '.' { return none }
 
-  var base: u64 = 0x2020_2020_2020_2020, extension: u32 = 0x20_2020
+  var base = spaces, extension: u32 = 0x20_2020
   for i in 0..dot { base ^= u64((try byte_for(units[i])) ^ ' ') << (8 * i) }
   for i in 0..units.size - dot - 1 {
     extension ^= u32((try byte_for(units[dot + 1 + i])) ^ ' ') << (8 * i)

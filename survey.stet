@@ -7,7 +7,7 @@ import ./layout {
 }
 import ./names { Name }
 import ./short_names {
-  ShortName, as_short_name, is_short_char, short_name_matches, short_name_size,
+  ShortName, is_short_char, short_name_for, short_name_matches, short_name_size,
 }
 
 // `start` is the first slot of the first free run that's long enough. If there's no such run, it's
@@ -34,7 +34,7 @@ pub fn survey(slots: [Slot], name: Name, basis: Basis, slot_count: Size) -> Surv
   // A name is refused just when it's taken, and otherwise it gets the lowest unused number.
   claim (result is none) == any at in 0..slots.size { has_name(slots, at, name) }
   claim if result is some(found) {
-    if as_short_name(name.units) is some(short) {
+    if short_name_for(name) is some(short) {
       found.alias == short
     } else {
       is_lowest_unused(slots, basis, found.alias)
@@ -87,7 +87,7 @@ pub fn survey(slots: [Slot], name: Name, basis: Basis, slot_count: Size) -> Surv
   }
 
   // A name that fits is its own alias, and that can't clash since the name didn't.
-  alias = as_short_name(name.units) else {
+  alias = short_name_for(name) else {
     prove is_used[1..].count(used => used) <= slots.size
     unused = is_used[1..].find(false) else panic("there are more numbers than slots")
     prove is_lowest_unused_number(slots, family, unused + 1)

@@ -25,6 +25,7 @@ pub type Slot = [u8; slot_size]
 
 // FAT numbers a directory's slots with 16 bits.
 pub const max_slots = 65_536
+pub type Position = Int where 0 <= it < max_slots
 
 // What a slot's first byte is if it and all after it are unused, and if it has been deleted.
 pub const end_mark: u8 = 0x00

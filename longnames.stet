@@ -10,11 +10,10 @@ must not panic
 
 import ./aliases { Basis }
 import ./cleanup
-import ./layout {
-  Slot, chain_matches, chain_size, details_of, end_mark, is_in_use, kind_of, short_name_of,
-}
+import ./index { Index }
+import ./layout { Slot, chain_size, details_of, end_mark, is_in_use, kind_of }
 import ./names { Name }
-import ./short_names { max_spelling_size, short_name_matches, short_text }
+import ./short_names { short_text }
 import ./survey { survey }
 
 pub const slot_size = layout.slot_size
@@ -33,7 +32,7 @@ pub data Entry { name: Text, alias: Text, details: Details, first_slot: Size, sl
 pub data Tidied { orphan_slots: Size, lost_long_names: List<Entry> }
 
 // `slots` stops at the end mark. The rest of the capacity has never been used.
-pub type Directory { slots: List<Slot>, pub readonly capacity: SlotCount }
+pub type Directory { slots: List<Slot>, pub readonly capacity: SlotCount, index: Index }
   where slots.size <= capacity
 
 pub type BadSize = partial_slot | too_many_slots
@@ -62,7 +61,9 @@ Refusal is Shown {
   }
 }
 
-pub fn Directory.new(capacity: SlotCount) -> Directory { Directory { slots: [], capacity } }
+pub fn Directory.new(capacity: SlotCount) -> Directory {
+  Directory { slots: [], capacity, index: Index.of([], capacity) }
+}
 
 // Reads a directory. Damaged slots aren't a failure, since the files around them are still good.
 pub fn Directory.from_bytes(bytes: [u8]) -> Directory fails BadSize {
@@ -77,7 +78,8 @@ pub fn Directory.from_bytes(bytes: [u8]) -> Directory fails BadSize {
     slots.push(slot)
   }
 
-  Directory { slots, capacity }
+  index = Index.of(slots, capacity)
+  Directory { slots, capacity, index }
 }
 
 // Returns the whole capacity. Everything from the end mark on is zeros.
@@ -98,7 +100,7 @@ pub fn Directory.entries(self) -> List<Entry> {
 }
 
 // Finds a file by its long name or its alias, in any case.
-pub fn Directory.find(self, name: Str) -> Entry? { entry_at(@slots, try locate(@slots, name)) }
+pub fn Directory.find(self, name: Str) -> Entry? { entry_at(@slots, try @locate(name)) }
 
 // Adds a file, in the first run of free slots that's long enough.
 pub fn Directory.add(edit self, name: Str, details: Details = Details {}) -> Entry fails Refusal {
@@ -116,14 +118,16 @@ pub fn Directory.add(edit self, name: Str, details: Details = Details {}) -> Ent
 // Gives a file a new name, and the alias and the slots that it would get if it were removed and
 // then added. The rest of its short entry is kept.
 pub fn Directory.rename(edit self, name: Str, new_name: Str) -> Entry fails Refusal {
-  claim if fails { identical(self, old self) }
+  tested claim if fails { @slots == old @slots and @capacity == old @capacity }
 
-  at = locate(@slots, name) else fail :missing
+  at = @locate(name) else fail :missing
   first = at - chain_size(@slots, at)
   saved = @slots[first..at + 1].list()
+  @index.remove(@slots, first, at)
   mark_deleted(edit @slots[first..at + 1])
   @store(new_name, saved[at - first]) catch refusal {
     @slots[first..at + 1].copy_from(saved)
+    @index.add(@slots, first, at)
     fail refusal
   }
 }
@@ -138,15 +142,16 @@ pub fn Directory.remove(edit self, name: Str) -> Entry fails Refusal {
     }
   }
 
-  at = locate(@slots, name) else fail :missing
+  at = @locate(name) else fail :missing
   entry = entry_at(@slots, at)
+  @index.remove(@slots, entry.first_slot, at)
   mark_deleted(edit @slots[entry.first_slot..at + 1])
   entry
 }
 
 // Replaces a file's details, as when it has grown.
 pub fn Directory.set_details(edit self, name: Str, details: Details) fails Refusal {
-  at = locate(@slots, name) else fail :missing
+  at = @locate(name) else fail :missing
   layout.set_details(edit @slots[at], details)
 }
 
@@ -164,11 +169,15 @@ pub fn Directory.tidy(edit self) -> Tidied {
     mark_deleted(edit @slots[entry.first_slot..entry.first_slot + entry.slot_count - 1])
   }
 
+  if not lost_long_names.is_empty() { @index = Index.of(@slots, @capacity) }
   Tidied { orphan_slots, lost_long_names }
 }
 
 // Raises the capacity to at least this, as when the caller has given the folder another cluster.
-pub fn Directory.grow_to(edit self, capacity: SlotCount) { @capacity = max(@capacity, capacity) }
+pub fn Directory.grow_to(edit self, capacity: SlotCount) {
+  @capacity = max(@capacity, capacity)
+  if @capacity > @index.limit { @index = Index.of(@slots, @capacity) }
+}
 
 // Gives a short entry its alias, and writes it after the name's chain.
 fn Directory.store(edit self, text: Str, take entry: Slot) -> Entry fails Refusal {
@@ -200,6 +209,7 @@ fn Directory.store(edit self, text: Str, take entry: Slot) -> Entry fails Refusa
   @slots.grow_to(end, entry)
   layout.write_chain(edit @slots[found.start..end - 1], name, found.alias)
   @slots[end - 1] = entry
+  @index.add(@slots, found.start, end - 1)
   entry_at(@slots, end - 1)
 }
 
@@ -207,23 +217,12 @@ fn mark_deleted(edit slots: [Slot]) {
   for edit slot in slots { slot[0] = layout.deleted_mark }
 }
 
-// Returns the position of a file's short entry. A short name wins over another file's long name,
-// so that an alias means the same file to us as it does to an old reader.
-fn locate(slots: [Slot], text: Str) -> Size? {
-  claim if result is some(at) { at < slots.size and kind_of(slots[at]) == :file }
+// Returns the position of a file's short entry.
+fn Directory.locate(self, text: Str) -> Size? {
+  tested claim if result is some(at) { at < @slots.size and kind_of(@slots[at]) == :file }
 
   name = Name.parse(text) catch _ { return none }
-  var by_long_name: Size? = none
-  for at, slot in slots {
-    if kind_of(slot) != :file { continue }
-    if short_name_matches(short_name_of(slot), name) { return at }
-    if by_long_name is none and chain_matches(slots[at - chain_size(slots, at)..at], name) {
-      if name.size > max_spelling_size { return at }
-      by_long_name = at
-    }
-  }
-
-  by_long_name
+  try @index.find(@slots, name)
 }
 
 fn entry_at(slots: [Slot], at: Size) -> Entry {

@@ -108,3 +108,10 @@ fn upper(piece: Piece) -> Piece {
 pub inline fn is_same(a: Piece, b: Piece) -> Bool {
   (a[0] ^ b[0]) | (a[1] ^ b[1]) | (a[2] ^ b[2]) | (a[3] ^ b[3]) == 0 or upper(a) == upper(b)
 }
+
+// Returns two words to hash, which are the same for pieces that differ only in case.
+pub inline fn without_case(piece: Piece) -> (u64, u64) {
+  words = if is_ascii(piece) { piece } else { upper(piece) }
+  mask = ~(0x2020 * each_unit)
+  ((words[0] ^ words[1].rotate_left(8)) & mask, (words[2] ^ (words[3] <<% 8)) & mask)
+}

@@ -1,4 +1,32 @@
+import ./numbers { Numbers }
 import ./short_names { as_short_name, short_text }
+
+const max_number = 99_999
+type Number = Int where 1 <= it <= max_number
+
+fn Basis.numbered(self, number: Number) -> ShortName {
+  digits = "{number}"
+  (blank, start) = @with_blank_number(digits.size, '*')
+  var short = blank.short_name()
+  short[start..start + digits.size].copy_from(digits)
+  short
+}
+
+// Returns the numbers with all of those below this one taken.
+fn Basis.taken_below(self, number: Number) -> Numbers {
+  var taken = Numbers.new()
+  for lower in 1..number { taken.add(Key.of(@numbered(lower))) }
+  taken
+}
+
+// Whether a name takes this number, which is the lowest unused. This leaves the numbers as they
+// were.
+fn takes(edit taken: Numbers, name: ShortName, basis: Basis, number: Number) -> Bool {
+  taken.add(Key.of(name))
+  is_taken = taken.lowest_unused(basis) != Key.of(basis.numbered(number))
+  taken.remove(Key.of(name))
+  is_taken
+}
 
 fn alias(name: Str, number: Number = 1) -> Text { short_text(Basis.of(name).numbered(number)) }
 
@@ -34,8 +62,16 @@ test "the stem gives way as the number grows" {
 
 test "every number is read back from its alias" {
   basis = Basis.of(each("Springfield.plt", "a+", "1 2 3 4", "~1~2~3~4"))
-  family = basis.family()
-  for number in 1..=max_number { expect family.number_in(basis.numbered(number)) == number }
+  var taken = Numbers.new()
+  for number in 1..=max_number {
+    expect taken.lowest_unused(basis).short_name() == basis.numbered(number)
+    taken.add(Key.of(basis.numbered(number)))
+  }
+
+  for number in [max_number, 54_321, 10_000, 9999, 1200, 100, 99, 10, 9, 1] {
+    taken.remove(Key.of(basis.numbered(number)))
+    expect taken.lowest_unused(basis).short_name() == basis.numbered(number)
+  }
 }
 
 test "a name that only resembles an alias has no number" {
@@ -52,13 +88,19 @@ test "a name that only resembles an alias has no number" {
     "SPRIN~1A.PLT",
     "~1.PLT",
   )
-  expect Basis.of("Springfield.plt").family().number_in(short(text)) is none
+  basis = Basis.of("Springfield.plt")
+  for number in [1, 10, 11, 12_345] {
+    var taken = basis.taken_below(number)
+    expect not takes(edit taken, short(text), basis, number)
+  }
 }
 
 test "a short name that was stored in lower case has its number too" {
   var stored = short("SPRING~7.PLT")
   stored.copy_from(stored.lower_ascii())
-  expect Basis.of("Springfield.plt").family().number_in(stored) == 7
+  basis = Basis.of("Springfield.plt")
+  var taken = basis.taken_below(7)
+  expect takes(edit taken, stored, basis, 7)
 }
 
 test "any name's alias is one that an old reader accepts" (name: Text, number: Number) {
@@ -67,16 +109,18 @@ test "any name's alias is one that an old reader accepts" (name: Text, number: N
 
 test "with any one byte changed, a name has a number just if it's that number's alias" {
   basis = Basis.of(each("Springfield.plt", "a+", "1 2 3 4", "~1~2~3~4.@"))
-  family = basis.family()
-  var numbers = Map<List<u8>, Number>()
-  for number in 1..=max_number { numbers[basis.numbered(number).list()] = number }
-
   for number in [1, 10, 123, 9999, 10_000] {
+    var taken = basis.taken_below(number)
+    lower = Set.of(List.filled_by(number - 1, i => Key.of(basis.numbered(i + 1))))
     for at in 0..short_name_size {
       for byte in u8(0)..=255 {
         var changed = basis.numbered(number)
         changed[at] = byte
-        expect family.number_in(changed) == numbers.get(changed.upper_ascii())
+        expect takes(edit taken, changed, basis, number)
+          == (changed.upper_ascii() == basis.numbered(number))
+
+        // It may be a lower number's alias, which has to stay taken.
+        if lower.has(Key.of(changed)) { taken.add(Key.of(changed)) }
       }
     }
   }

@@ -50,6 +50,19 @@ pub inline fn Buckets.first(self, hash: u32) -> u16? {
   if head & bit_of(hash) == 0 { none } else { u16.wrap(head) }
 }
 
+// Returns each bucket's positions in order, so that two tables can be compared.
+pub fn Buckets.contents(self) -> List<List<u16>> {
+  @heads.map(head => {
+    var positions = List<u16>(), next: u16? = if head == 0 { none } else { u16.wrap(head) }
+    while next is some(at) and at < @links.size and positions.size <= @links.size {
+      positions.push(at)
+      next = @next(at)
+    }
+
+    positions.sorted()
+  })
+}
+
 pub inline fn Buckets.next(self, at: Position) -> u16? {
   next = @links[at]
   if next == at { none } else { next }

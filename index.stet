@@ -1,9 +1,12 @@
 // What one pass over a directory finds out. It's kept up to date as files come and go, so that no
 // later call needs a pass of its own.
 
+import ./aliases { Basis }
 import ./buckets { Buckets }
+import ./free_runs { FreeRuns, RunSize }
 import ./layout { Position, Slot, chain_matches, chain_size, kind_of, max_slots, piece_in }
 import ./names { Name }
+import ./numbers { Numbers }
 import ./pieces { Piece }
 import ./short_names { Key, key_of, max_spelling_size }
 
@@ -11,7 +14,13 @@ import ./short_names { Key, key_of, max_spelling_size }
 // before that. A long name that's the same as its own alias is left out.
 //
 // If `may_clash` is false, no two files share a name. Only a cutter or damage can make them.
-pub type Index { names: Buckets, pub readonly limit: Size, pub readonly may_clash: Bool = false }
+pub type Index {
+  names: Buckets,
+  numbers: Numbers,
+  runs: FreeRuns,
+  pub readonly limit: Size,
+  pub readonly may_clash: Bool = false,
+}
 
 // Indexes the slots, with room for at least `capacity` of them. That's rounded up, so that a
 // directory that grows a little at a time is seldom indexed again.
@@ -19,52 +28,95 @@ pub fn Index.of(slots: [Slot], capacity: Size) -> Index {
   require slots.size <= capacity <= max_slots
 
   limit = min(1 << max(capacity - 1, 0).bit_width(), max_slots)
-  var index = Index { names: Buckets.new(limit), limit }
+  var names = Buckets.new(limit), numbers = Numbers.new(), used = free_runs.blank_bits(limit)
+  var may_clash = false
 
-  // Going backward, a short entry comes before its chain.
+  // Going backward, a short entry comes before its chain. A long name that's ignored takes no room.
   var end = slots.size
   while end > 0 {
     at = end - 1
-    if kind_of(slots[at]) != :file {
-      end = at
-      continue
+    end = at
+    match kind_of(slots[at]) {
+      :file => {
+        end -= chain_size(slots, at)
+        free_runs.flip(edit used, end, at + 1 - end)
+        each_name(slots, end, at, (position, hash, key) => {
+          if not may_clash and might_have(names, slots, hash) { may_clash = true }
+          names.add(position, hash)
+          if key is some(short) { numbers.add(short) }
+        })
+      }
+      :reserved => free_runs.flip(edit used, at, 1)
+      :free | :long_name => {}
     }
-
-    end = at - chain_size(slots, at)
-    each_name(slots, end, at, (position, hash) => {
-      if index.might_have(slots, hash) { index.may_clash = true }
-      index.names.add(position, hash)
-    })
   }
 
-  index
+  Index { names, numbers, runs: FreeRuns.of(used), limit, may_clash }
+}
+
+// Whether this says what a new pass over the slots would.
+pub spec fn Index.describes(self, slots: [Slot], capacity: Size) -> Bool {
+  if not slots.size <= capacity <= max_slots { return false }
+  fresh = Index.of(slots, capacity)
+  @limit == fresh.limit
+    and @runs == fresh.runs
+    and @numbers == fresh.numbers
+    and @names.contents() == fresh.names.contents()
+    and (@may_clash or not fresh.may_clash)
 }
 
 // Adds the file in the slots from `first` to `at`. No other file may have either of its names.
 pub fn Index.add(edit self, slots: [Slot], first: Position, at: Position) {
-  each_name(slots, first, at, (position, hash) => @names.add(position, hash))
+  @runs.flip(first, at + 1 - first)
+  each_name(slots, first, at, (position, hash, key) => {
+    @names.add(position, hash)
+    if key is some(short) { @numbers.add(short) }
+  })
 }
 
 // Removes a file, before its slots are changed.
 pub fn Index.remove(edit self, slots: [Slot], first: Position, at: Position) {
-  each_name(slots, first, at, (position, hash) => @names.remove(position, hash))
+  @runs.flip(first, at + 1 - first)
+  each_name(slots, first, at, (position, hash, key) => {
+    @names.remove(position, hash)
+    short = key else return
+    if not @may_clash or not @has_key(slots, short) { @numbers.remove(short) }
+  })
 }
+
+// Returns the start of the first free run that's long enough, which may go past the capacity.
+//
+// Since a run starts directly after a slot that's in use, a new short entry can never come after an
+// old chain and be taken for its owner.
+pub fn Index.first_fit(self, size: RunSize) -> Size { @runs.first_fit(size) }
+
+// The same, if the file from `first` to `at` were removed. This leaves the index as it was.
+pub fn Index.first_fit_without(edit self, size: RunSize, first: Position, at: Position) -> Size {
+  @runs.flip(first, at + 1 - first)
+  start = @runs.first_fit(size)
+  @runs.flip(first, at + 1 - first)
+  start
+}
+
+// Returns the alias with the lowest number that's neither a long nor a short name of any file.
+pub fn Index.unused_alias(self, basis: Basis) -> Key { @numbers.lowest_unused(basis) }
 
 // Returns the position of a file's short entry. A short name wins over another file's long name,
 // so that an alias means the same file to us as it does to an old reader. Otherwise the first wins.
-pub fn Index.find(self, slots: [Slot], name: Name) -> Position? {
+// The file at `except` is passed over.
+pub fn Index.find(self, slots: [Slot], name: Name, except: Int = -1) -> Position? {
   key = key_of(name)
   var by_alias: Position? = none, by_long_name: Position? = none
   var next = @names.first(if key is some(short) { hash_of_key(short) } else { hash_of_name(name) })
   while next is some(position) {
     if kind_of(slots[position]) == :file {
-      if key is some(short) and Key.of(slots[position]) == short {
+      if key is some(short) and position != except and Key.of(slots[position]) == short {
         if not @may_clash { return position }
         by_alias = min(Int(position), by_alias else position)
       }
     } else {
       at = Int(position) + 1
-      if chain_matches(slots[at - chain_size(slots, at)..at], name) {
+      if at != except and chain_matches(chain_at(slots, position), name) {
         if not @may_clash { return at }
         by_long_name = min(at, by_long_name else at)
       }
@@ -76,37 +128,58 @@ pub fn Index.find(self, slots: [Slot], name: Name) -> Position? {
   by_alias else by_long_name
 }
 
+// Whether any file has this key, for its short name or its long one.
+fn Index.has_key(self, slots: [Slot], key: Key) -> Bool {
+  var next = @names.first(hash_of_key(key))
+  while next is some(position) {
+    if key_at(slots, position) == key { return true }
+    next = @names.next(position)
+  }
+
+  false
+}
+
 // No bucket is this long by chance. Giving up on one keeps a hostile disk from being slow to read.
 const longest_search = 32
 
 // Whether a name with this hash may have been added.
-inline fn Index.might_have(self, slots: [Slot], hash: u32) -> Bool {
-  var next = @names.first(hash)
+inline fn might_have(names: Buckets, slots: [Slot], hash: u32) -> Bool {
+  var next = names.first(hash)
   for _ in 0..longest_search {
     position = next else return false
-    if @may_clash or hash_at(slots, position) == hash { return true }
-    next = @names.next(position)
+    if hash_at(slots, position) == hash { return true }
+    next = names.next(position)
   }
 
   true
 }
 
 fn hash_at(slots: [Slot], position: Position) -> u32 {
-  if kind_of(slots[position]) == :file { return hash_of_key(Key.of(slots[position])) }
-  chain = slots[position + 1 - chain_size(slots, position + 1)..position + 1]
-  if key_in(chain) is some(key) { hash_of_key(key) } else { hash_of_chain(chain) }
+  key = key_at(slots, position) else return hash_of_chain(chain_at(slots, position))
+  hash_of_key(key)
 }
 
-// Visits each name that the index has for a file, with its position and its hash.
-inline fn each_name(slots: [Slot], first: Position, at: Position, visit: fn(Position, u32)) {
+fn key_at(slots: [Slot], position: Position) -> Key? {
+  if kind_of(slots[position]) == :file { return Key.of(slots[position]) }
+  key_in(chain_at(slots, position))
+}
+
+// Returns the chain whose last slot this is.
+fn chain_at(slots: [Slot], position: Position) -> [Slot] {
+  slots[position + 1 - chain_size(slots, position + 1)..position + 1]
+}
+
+// Visits each name that the index has for a file, with its position, its hash and any key.
+inline fn each_name(slots: [Slot], first: Position, at: Position, visit: fn(Position, u32, Key?)) {
   alias = Key.of(slots[at])
-  visit(at, hash_of_key(alias))
+  visit(at, hash_of_key(alias), alias)
   if first == at { return }
 
   chain = slots[first..at]
-  key = key_in(chain)
-  if key == alias { return }
-  visit(at - 1, if key is some(short) { hash_of_key(short) } else { hash_of_chain(chain) })
+  match key_in(chain) {
+    none => visit(at - 1, hash_of_chain(chain), none)
+    some(key) => if key != alias { visit(at - 1, hash_of_key(key), key) }
+  }
 }
 
 // A long name that could be a short one is hashed by its key, so that one search finds both kinds.

@@ -16,8 +16,7 @@
 import ./names { Name, as_ascii_name, check_spelling, max_name_size }
 import ./pieces { Piece, piece_size }
 import ./short_names {
-  ShortName, as_short_name, checksum, max_spelling_size, short_name_for, short_name_size,
-  short_text,
+  ShortName, checksum, max_spelling_size, short_name_for, short_name_size, short_text,
 }
 
 pub const slot_size = 32
@@ -257,13 +256,4 @@ pub fn chain_matches(chain: [Slot], name: Name) -> Bool {
   }
 
   true
-}
-
-// Returns the short name that a chain's name equals, if that could be a numbered alias. Such a name
-// fits in one slot, and has a tilde.
-pub fn chain_as_alias(chain: [Slot]) -> ShortName? {
-  [slot] = chain else return none
-  if not slot.has('~') { return none }
-  piece = piece_in(slot)
-  as_short_name(pieces.units_of(piece)[..pieces.size_of(piece)])
 }

@@ -13,8 +13,7 @@ import ./cleanup
 import ./index { Index }
 import ./layout { Slot, chain_size, details_of, end_mark, is_in_use, kind_of }
 import ./names { Name }
-import ./short_names { short_text }
-import ./survey { survey }
+import ./short_names { short_name_for, short_text }
 
 pub const slot_size = layout.slot_size
 pub const max_slots = layout.max_slots
@@ -34,6 +33,7 @@ pub data Tidied { orphan_slots: Size, lost_long_names: List<Entry> }
 // `slots` stops at the end mark. The rest of the capacity has never been used.
 pub type Directory { slots: List<Slot>, pub readonly capacity: SlotCount, index: Index }
   where slots.size <= capacity
+  tested claim @index.describes(@slots, @capacity)
 
 pub type BadSize = partial_slot | too_many_slots
 
@@ -106,30 +106,37 @@ pub fn Directory.find(self, name: Str) -> Entry? { entry_at(@slots, try @locate(
 pub fn Directory.add(edit self, name: Str, details: Details = Details {}) -> Entry fails Refusal {
   claim if fails { identical(self, old self) }
   claim @slots.size >= old @slots.size
-  claim every i in 0..old @slots.size {
+  tested claim every i in 0..old @slots.size {
     if is_in_use(old @slots, i) { @slots[i] == (old @slots)[i] }
   }
 
+  parsed = Name.parse(name) catch problem { fail :bad_name(problem) }
+  if @index.find(@slots, parsed) is not none { fail :name_taken }
+  slot_count = layout.chain_size_for(parsed) + 1
+  start = @index.first_fit(slot_count)
+  if start + slot_count > @capacity { fail :no_room(slot_count) }
+
   var entry: Slot = [0; slot_size]
   layout.set_details(edit entry, details)
-  @store(name, entry)
+  @store(name, parsed, entry, start)
 }
 
 // Gives a file a new name, and the alias and the slots that it would get if it were removed and
 // then added. The rest of its short entry is kept.
 pub fn Directory.rename(edit self, name: Str, new_name: Str) -> Entry fails Refusal {
-  tested claim if fails { @slots == old @slots and @capacity == old @capacity }
+  tested claim if fails { identical(self, old self) }
 
   at = @locate(name) else fail :missing
   first = at - chain_size(@slots, at)
-  saved = @slots[first..at + 1].list()
-  @index.remove(@slots, first, at)
-  mark_deleted(edit @slots[first..at + 1])
-  @store(new_name, saved[at - first]) catch refusal {
-    @slots[first..at + 1].copy_from(saved)
-    @index.add(@slots, first, at)
-    fail refusal
-  }
+  parsed = Name.parse(new_name) catch problem { fail :bad_name(problem) }
+  if @index.find(@slots, parsed, except: at) is not none { fail :name_taken }
+  slot_count = layout.chain_size_for(parsed) + 1
+  start = @index.first_fit_without(slot_count, first, at)
+  if start + slot_count > @capacity { fail :no_room(slot_count) }
+
+  entry = @slots[at]
+  @delete(first, at)
+  @store(new_name, parsed, entry, start)
 }
 
 // Removes a file, and returns it so that the caller can free its clusters.
@@ -144,8 +151,7 @@ pub fn Directory.remove(edit self, name: Str) -> Entry fails Refusal {
 
   at = @locate(name) else fail :missing
   entry = entry_at(@slots, at)
-  @index.remove(@slots, entry.first_slot, at)
-  mark_deleted(edit @slots[entry.first_slot..at + 1])
+  @delete(entry.first_slot, at)
   entry
 }
 
@@ -179,38 +185,39 @@ pub fn Directory.grow_to(edit self, capacity: SlotCount) {
   if @capacity > @index.limit { @index = Index.of(@slots, @capacity) }
 }
 
-// Gives a short entry its alias, and writes it after the name's chain.
-fn Directory.store(edit self, text: Str, take entry: Slot) -> Entry fails Refusal {
+// Gives a short entry its alias, and writes it after the name's chain. The caller has seen that the
+// name isn't taken, and that there's room from `start` on.
+fn Directory.store(edit self, text: Str, name: Name, take entry: Slot, start: Size) -> Entry {
   require layout.has_file_attributes(entry)
 
   // Nobody who asks for the new file, by either of its names, gets one of the others.
-  tested claim if succeeds {
-    (old self).entries().all(other => {
-      [other.name, other.alias].all(
-        taken => not taken.equals_no_case_ascii(result.alias)
-          and not taken.equals_no_case_ascii(result.name)
-      )
-    })
+  tested claim (old self).entries().all(other => {
+    [other.name, other.alias].all(
+      taken => not taken.equals_no_case_ascii(result.alias)
+        and not taken.equals_no_case_ascii(result.name)
+    )
+  })
+
+  // A name that fits is its own alias, and that can't clash since the name didn't.
+  alias = short_name_for(name) else @index.unused_alias(Basis.of(text)).short_name()
+  layout.set_short_name(edit entry, alias)
+  at = start + layout.chain_size_for(name)
+  @slots.grow_to(at + 1, entry)
+  layout.write_chain(edit @slots[start..at], name, alias)
+  @slots[at] = entry
+  @index.add(@slots, start, at)
+  Entry {
+    name: text,
+    alias: short_text(alias),
+    details: details_of(entry),
+    first_slot: start,
+    slot_count: at + 1 - start,
   }
+}
 
-  claim if fails { identical(self, old self) }
-  claim @slots.size >= old @slots.size
-  claim every i in 0..old @slots.size {
-    if is_in_use(old @slots, i) { @slots[i] == (old @slots)[i] }
-  }
-
-  name = Name.parse(text) catch problem { fail :bad_name(problem) }
-  slot_count = layout.chain_size_for(name) + 1
-  found = survey(@slots, name, Basis.of(text), slot_count) else fail :name_taken
-  end = found.start + slot_count
-  if end > @capacity { fail :no_room(slot_count) }
-
-  layout.set_short_name(edit entry, found.alias)
-  @slots.grow_to(end, entry)
-  layout.write_chain(edit @slots[found.start..end - 1], name, found.alias)
-  @slots[end - 1] = entry
-  @index.add(@slots, found.start, end - 1)
-  entry_at(@slots, end - 1)
+fn Directory.delete(edit self, first: Size, at: Size) {
+  @index.remove(@slots, first, at)
+  mark_deleted(edit @slots[first..at + 1])
 }
 
 fn mark_deleted(edit slots: [Slot]) {

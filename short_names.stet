@@ -198,6 +198,13 @@ fn byte_for(unit: u16) -> u8? {
   u8(try upper_of_byte.find(upper_unit(unit)))
 }
 
+pub inline fn Key.short_name(self) -> ShortName {
+  var short: ShortName = [0; short_name_size]
+  short.store_le32(base_size - 1, @extension <<% 8)
+  short.store_le64(0, @base)
+  short
+}
+
 // Returns the bits of the base that are the same in every short name that has this key.
 pub fn Key.fixed_bits(self) -> u64 {
   var mask: u64 = 0

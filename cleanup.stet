@@ -1,9 +1,8 @@
 // Finds what an old writer leaves behind: chains that have lost their short entries, and long names
 // that it has reused because it couldn't see them.
 
-import ./layout {
-  Slot, chain_size, deleted_mark, is_chain, is_in_use, kind_of, max_chain_size, name_in,
-}
+import ./index { Index }
+import ./layout { Slot, chain_size, deleted_mark, is_in_use, kind_of, name_in }
 import ./pieces { upper_unit }
 import ./short_names { Key, short_text }
 
@@ -33,45 +32,17 @@ pub fn files_with_clashing_names(slots: [Slot]) -> List<Size> {
 fn key(units: [u16]) -> List<u16> { units.map(upper_unit) }
 
 // Frees each long-name slot that isn't in a file's chain, and returns how many there were.
-pub fn free_orphans(edit slots: [Slot]) -> Size {
-  claim every i in 0..slots.size { is_cleaned(old slots, slots, i) }
+pub fn free_orphans(edit slots: [Slot], edit index: Index) -> Size {
+  tested claim if (old index).describes(old slots, (old index).limit) {
+    every i in 0..slots.size { is_cleaned(old slots, slots, i) }
+  }
 
-  // Going backward, a short entry comes before its chain.
-  var freed: Size = 0, chain_start = slots.size
-  for at in reverse 0..slots.size {
-    invariant every i in 0..at { slots[i] == (old slots)[i] }
-
-    // Each slot that has been passed is as it should end up.
-    invariant every i in at..slots.size { is_cleaned(old slots, slots, i) }
-
-    // The slots from `chain_start` on are just those that a file behind us still owns.
-    invariant every i in chain_start..at { is_in_use(old slots, i) }
-    invariant every owner in at..slots.size {
-      every size in 1..=max_chain_size {
-        if kind_of((old slots)[owner]) == :file
-            and is_chain(old slots, owner, size)
-            and owner - size < at {
-          chain_start <= owner - size
-        }
-      }
-    }
-
-    match kind_of(slots[at]) {
-      :file => {
-        size = chain_size(slots, at)
-        prove size == 0 or is_chain(old slots, at, size)
-        prove every other in 1..=max_chain_size {
-          if is_chain(old slots, at, other) { is_chain(slots, at, other) }
-        }
-
-        chain_start = at - size
-      }
-      :long_name => if at < chain_start {
-        slots[at][0] = deleted_mark
-        freed += 1
-      }
-      :free | :reserved => {}
-    }
+  var freed: Size = 0
+  for at in index.take_orphans() {
+    // A file may have been put here since, and then removed.
+    if kind_of(slots[at]) != :long_name { continue }
+    slots[at][0] = deleted_mark
+    freed += 1
   }
 
   freed

@@ -69,3 +69,11 @@ test "a long name doesn't clash with its own alias" {
   var directory = Directory.from_bytes(file("Main.plt", "MAIN    PLT"))
   expect directory.tidy() == Tidied { orphan_slots: 0, lost_long_names: [] }
 }
+
+test "tidying leaves alone a file that was put in an ignored long name's slots" {
+  var directory = Directory.from_bytes(chain("Springfield Township Line Road", "SPRING~1   "))
+  _ = directory.add("Oak Road")
+  if each(false, true) { _ = directory.remove("Oak Road") }
+  before = directory.entries()
+  expect directory.tidy().orphan_slots == 1 and directory.entries() == before
+}

@@ -13,11 +13,15 @@ import ./short_names { Key, key_of, max_spelling_size }
 // `names` has each short name at the position of its entry, and each long name at the position
 // before that. A long name that's the same as its own alias is left out.
 //
+// `strays` has the slots of the long names that were being ignored when the pass was made. No
+// change of ours leaves another, but a new file may have been written over some.
+//
 // If `may_clash` is false, no two files share a name. Only a cutter or damage can make them.
 pub type Index {
   names: Buckets,
   numbers: Numbers,
   runs: FreeRuns,
+  strays: List<u16>,
   pub readonly limit: Size,
   pub readonly may_clash: Bool = false,
 }
@@ -29,7 +33,7 @@ pub fn Index.of(slots: [Slot], capacity: Size) -> Index {
 
   limit = min(1 << max(capacity - 1, 0).bit_width(), max_slots)
   var names = Buckets.new(limit), numbers = Numbers.new(), used = free_runs.blank_bits(limit)
-  var may_clash = false
+  var strays = List<u16>(), may_clash = false
 
   // Going backward, a short entry comes before its chain. A long name that's ignored takes no room.
   var end = slots.size
@@ -47,11 +51,12 @@ pub fn Index.of(slots: [Slot], capacity: Size) -> Index {
         })
       }
       :reserved => free_runs.flip(edit used, at, 1)
-      :free | :long_name => {}
+      :long_name => strays.push(u16(at))
+      :free => {}
     }
   }
 
-  Index { names, numbers, runs: FreeRuns.of(used), limit, may_clash }
+  Index { names, numbers, runs: FreeRuns.of(used), strays, limit, may_clash }
 }
 
 // Whether this says what a new pass over the slots would.
@@ -62,6 +67,7 @@ pub spec fn Index.describes(self, slots: [Slot], capacity: Size) -> Bool {
     and @runs == fresh.runs
     and @numbers == fresh.numbers
     and @names.contents() == fresh.names.contents()
+    and fresh.strays.all(at => @strays.has(at))
     and (@may_clash or not fresh.may_clash)
 }
 
@@ -96,6 +102,11 @@ pub fn Index.first_fit_without(edit self, size: RunSize, first: Position, at: Po
   start = @runs.first_fit(size)
   @runs.flip(first, at + 1 - first)
   start
+}
+
+// Returns the long-name slots that aren't in a file's chain, and forgets them.
+pub fn Index.take_orphans(edit self) -> List<u16> {
+  @strays.take().into_filtered(at => not @runs.is_used(at))
 }
 
 // Returns the alias with the lowest number that's neither a long nor a short name of any file.

@@ -169,13 +169,15 @@ pub fn Directory.tidy(edit self) -> Tidied {
   claim @slots.size == old @slots.size
   claim every i, slot in old @slots { kind_of(slot) == :long_name or @slots[i] == slot }
 
-  orphan_slots = cleanup.free_orphans(edit @slots)
+  orphan_slots = cleanup.free_orphans(edit @slots, edit @index)
+  if not @index.may_clash { return Tidied { orphan_slots, lost_long_names: [] } }
+
   lost_long_names = cleanup.files_with_clashing_names(@slots).map(at => entry_at(@slots, at))
   for entry in lost_long_names {
     mark_deleted(edit @slots[entry.first_slot..entry.first_slot + entry.slot_count - 1])
   }
 
-  if not lost_long_names.is_empty() { @index = Index.of(@slots, @capacity) }
+  @index = Index.of(@slots, @capacity)
   Tidied { orphan_slots, lost_long_names }
 }
 

@@ -37,10 +37,29 @@ fn abbreviate(text: Str, edit field: [u8]) -> Size {
   claim result <= field.size
   claim every i in 0..result { is_short_char(field[i]) }
 
-  // NFKD parts a letter from its accents, and turns "ﬁ" and "²" into "fi" and "2".
+  var size: Size = 0
+  for c in text.chars {
+    if size == field.size { break }
+    if Ascii.of(Int(c)) is some(byte) {
+      field[size] = byte.upper_ascii()
+      if is_short_char(field[size]) { size += 1 } else { field[size] = ' ' }
+    } else {
+      plain = in_ascii(c)
+      count = min(plain.size, field.size - size)
+      field[size..size + count].copy_from(plain[..count])
+      size += count
+    }
+  }
+
+  size
+}
+
+// NFKD parts a letter from its accents, and turns "ﬁ" and "²" into "fi" and "2".
+fn in_ascii(foreign: Char) -> List<u8> {
+  claim every byte in result { is_short_char(byte) }
+
   var plain = List<u8>()
-  for c in unicode.upper(unicode.nfkd(text)).chars {
-    if plain.size >= field.size { break }
+  for c in unicode.upper(unicode.nfkd("{foreign}")).chars {
     if u8.of(Int(c)) is some(byte) and is_short_char(byte) {
       plain.push(byte)
     } else {
@@ -48,9 +67,7 @@ fn abbreviate(text: Str, edit field: [u8]) -> Size {
     }
   }
 
-  size = min(plain.size, field.size)
-  field[..size].copy_from(plain[..size])
-  size
+  plain
 }
 
 // Spaces, accents and punctuation are left out, since there's little enough room for the letters.

@@ -1,4 +1,5 @@
 import ./numbers { Numbers }
+import ./plain
 import ./short_names { as_short_name, short_text }
 
 const max_number = 99_999
@@ -123,5 +124,12 @@ test "with any one byte changed, a name has a number just if it's that number's 
         if lower.has(Key.of(changed)) { taken.add(Key.of(changed)) }
       }
     }
+  }
+}
+
+// The plain version converts a whole name at once, which can reorder its accents.
+test "each letter of a name can be converted by itself" (text: Text) {
+  for name in [text, "{text}.{text}", "a\u{345}\u{301}{text}"] {
+    expect alias(name) == plain.numbered_alias(name, 1)
   }
 }

@@ -18,17 +18,17 @@ pub fn Buckets.new(slot_count: Size) -> Buckets {
   Buckets { heads: List.filled(slot_count / 2 + 1, 0), links: List.filled(slot_count, 0) }
 }
 
-inline fn Buckets.bucket_of(self, hash: u32) -> Size { (Int(hash) * @heads.size) >> 32 }
-inline fn bit_of(hash: u32) -> u32 { u32(0x1_0000) << Int(hash & 15) }
+inline fn Buckets.bucket_of(self, hash: u64) -> Size { (Int(hash >> 32) * @heads.size) >> 32 }
+inline fn bit_of(hash: u64) -> u32 { u32(0x1_0000) << Int((hash >> 32) & 15) }
 
-pub inline fn Buckets.add(edit self, at: Position, hash: u32) {
+pub inline fn Buckets.add(edit self, at: Position, hash: u64) {
   edit head = @heads[@bucket_of(hash)]
   @links[at] = if head == 0 { u16(at) } else { u16.wrap(head) }
   head = (head & 0xffff_0000) | bit_of(hash) | u32(at)
 }
 
 // Removes a position that was added with this hash.
-pub fn Buckets.remove(edit self, at: Position, hash: u32) {
+pub fn Buckets.remove(edit self, at: Position, hash: u64) {
   edit head = @heads[@bucket_of(hash)]
   next = @links[at]
   var before = u16.wrap(head)
@@ -45,7 +45,7 @@ pub fn Buckets.remove(edit self, at: Position, hash: u32) {
 }
 
 // Starts a list that has every position that was added with this hash, and maybe others.
-pub inline fn Buckets.first(self, hash: u32) -> u16? {
+pub inline fn Buckets.first(self, hash: u64) -> u16? {
   head = @heads[@bucket_of(hash)]
   if head & bit_of(hash) == 0 { none } else { u16.wrap(head) }
 }

@@ -1,4 +1,4 @@
-fn Buckets.listed(self, hash: u32) -> List<Int> {
+fn Buckets.listed(self, hash: u64) -> List<Int> {
   var positions = List<Int>(), next = @first(hash)
   while next is some(at) {
     positions.push(at)
@@ -10,10 +10,10 @@ fn Buckets.listed(self, hash: u32) -> List<Int> {
 
 // Each step adds a position, or removes it if it's there. The first and last positions are used.
 test "a position is listed under its hash until it's removed" (steps: [(u8, u8)]) {
-  var buckets = Buckets.new(max_slots), hashes = Map<Int, u32>()
+  var buckets = Buckets.new(max_slots), hashes = Map<Int, u64>()
   for (place, drawn) in steps {
     at = (max_slots - 4 + Int(place % 8)) % max_slots
-    hash = (u32(drawn % 2) << 31) | u32(drawn % 3)
+    hash = (u64(drawn % 2) << 63) | (u64(drawn % 3) << 32)
     if hashes.swap_remove(at) is some(added_with) {
       buckets.remove(at, added_with)
     } else {

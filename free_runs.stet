@@ -1,5 +1,6 @@
 // Which slots are in use, kept so that the first free run of a size can be found without a pass.
 
+import masks
 import ./layout { max_chain_size, max_slots }
 
 // How many slots a file may need.
@@ -62,11 +63,15 @@ pub fn FreeRuns.first_fit(self, size: RunSize) -> Size {
 }
 
 simd fn first_at_least(sizes: [u8], wanted: u8) -> Size {
-  for at, size in sizes {
-    if size >= wanted { return at }
+  var start: Size = 0
+  while start + 32 <= sizes.size {
+    block = sizes[start..start + 32]
+    found = masks.bitmask_x32(lane => block[lane] >= wanted)
+    if found != 0 { return start + found.trailing_zeros() }
+    start += 32
   }
 
-  panic("the last word is free")
+  start + (sizes[start..].find_where(size => size >= wanted) else panic("the last word is free"))
 }
 
 fn longest_run(word: u64, next: u64) -> u8 {

@@ -154,7 +154,7 @@ fn Index.has_key(self, slots: [Slot], key: Key) -> Bool {
 const longest_search = 32
 
 // Whether a name with this hash may have been added.
-inline fn might_have(names: Buckets, slots: [Slot], hash: u32) -> Bool {
+inline fn might_have(names: Buckets, slots: [Slot], hash: u64) -> Bool {
   var next = names.first(hash)
   for _ in 0..longest_search {
     position = next else return false
@@ -165,7 +165,7 @@ inline fn might_have(names: Buckets, slots: [Slot], hash: u32) -> Bool {
   true
 }
 
-fn hash_at(slots: [Slot], position: Position) -> u32 {
+fn hash_at(slots: [Slot], position: Position) -> u64 {
   key = key_at(slots, position) else return hash_of_chain(chain_at(slots, position))
   hash_of_key(key)
 }
@@ -181,7 +181,7 @@ fn chain_at(slots: [Slot], position: Position) -> [Slot] {
 }
 
 // Visits each name that the index has for a file, with its position, its hash and any key.
-inline fn each_name(slots: [Slot], first: Position, at: Position, visit: fn(Position, u32, Key?)) {
+inline fn each_name(slots: [Slot], first: Position, at: Position, visit: fn(Position, u64, Key?)) {
   alias = Key.of(slots[at])
   visit(at, hash_of_key(alias), alias)
   if first == at { return }
@@ -201,16 +201,16 @@ inline fn key_in(chain: [Slot]) -> Key? {
   if size > max_spelling_size { none } else { Key.of_name(pieces.units_of(piece)[..size]) }
 }
 
-inline fn hash_of_key(key: Key) -> u32 { finish(mix(0, key.base, key.extension)) }
+inline fn hash_of_key(key: Key) -> u64 { finish(mix(0, key.base, key.extension)) }
 
-inline fn hash_of_name(name: Name) -> u32 {
+inline fn hash_of_name(name: Name) -> u64 {
   var state: u64 = 0
   for piece in reverse name.pieces { state = mix_piece(state, piece) }
   finish(state)
 }
 
 // An empty piece leaves the starting state alone, so a slot with only a terminator doesn't count.
-inline fn hash_of_chain(chain: [Slot]) -> u32 {
+inline fn hash_of_chain(chain: [Slot]) -> u64 {
   var state = mix_piece(0, pieces.without_padding(piece_in(chain[0])))
   for slot in chain[1..] { state = mix_piece(state, piece_in(slot)) }
   finish(state)
@@ -226,4 +226,4 @@ inline fn mix(state: u64, low: u64, high: u64) -> u64 {
 }
 
 inline fn fold(a: u64, b: u64) -> u64 { (a *% b) ^ a.mul_high(b) }
-inline fn finish(state: u64) -> u32 { u32((state *% 0x9e37_79b9_7f4a_7c15) >> 32) }
+inline fn finish(state: u64) -> u64 { state *% 0x9e37_79b9_7f4a_7c15 }

@@ -53,7 +53,7 @@ pub const max_chain_size = (max_name_size + piece_size - 1) / piece_size
 // A reserved slot is a volume label, or a subfolder's "." or "..".
 pub type Kind = free | long_name | file | reserved
 
-pub fn kind_of(slot: Slot) -> Kind {
+pub inline fn kind_of(slot: Slot) -> Kind {
   if slot[0] == deleted_mark or slot[0] == end_mark { return :free }
   if slot[attributes_at] & defined_attributes == disguise { return :long_name }
   if slot[attributes_at] & volume_label != 0 or slot[0] == '.' { :reserved } else { :file }
@@ -61,7 +61,7 @@ pub fn kind_of(slot: Slot) -> Kind {
 
 pub fn has_file_attributes(entry: Slot) -> Bool { entry[attributes_at] & volume_label == 0 }
 
-pub fn short_name_of(slot: Slot) -> ShortName {
+pub inline fn short_name_of(slot: Slot) -> ShortName {
   var short: ShortName = [0; short_name_size]
   short.copy_from(slot[..short_name_size])
   short
@@ -94,7 +94,7 @@ pub data Details {
   time: u16 = 0,
 }
 
-pub fn details_of(entry: Slot) -> Details {
+pub inline fn details_of(entry: Slot) -> Details {
   require kind_of(entry) == :file
 
   cluster_high = u32(entry.load_le16(cluster_high_at))
@@ -124,7 +124,7 @@ pub fn set_short_name(edit entry: Slot, short: ShortName) {
 
 // Returns how many of the slots before a short entry hold its long name. That's 0 if they're
 // incomplete or any of them has another checksum.
-pub fn chain_size(slots: [Slot], at: Size) -> Size {
+pub inline fn chain_size(slots: [Slot], at: Size) -> Size {
   require at < slots.size
   claim result <= at and result <= max_chain_size
   claim result == 0 or is_chain(slots, at, result)

@@ -71,6 +71,7 @@ pub fn Directory.from_bytes(bytes: [u8]) -> Directory fails BadSize {
   capacity = SlotCount.of(bytes.size / slot_size) else fail :too_many_slots
 
   var slots = List<Slot>()
+  slots.reserve_exact(capacity)
   for at in 0..capacity {
     var slot: Slot = [0; slot_size]
     slot.copy_from(bytes[at * slot_size..(at + 1) * slot_size])
@@ -84,14 +85,17 @@ pub fn Directory.from_bytes(bytes: [u8]) -> Directory fails BadSize {
 
 // Returns the whole capacity. Everything from the end mark on is zeros.
 pub fn Directory.to_bytes(self) -> List<u8> {
-  var bytes = List.filled(@capacity * slot_size, end_mark)
-  for at, slot in @slots { bytes[at * slot_size..(at + 1) * slot_size].copy_from(slot) }
+  var bytes = List<u8>()
+  bytes.reserve_exact(@capacity * slot_size)
+  for slot in @slots { bytes.extend(slot) }
+  bytes.grow_to(@capacity * slot_size, end_mark)
   bytes
 }
 
 // Returns the files in the order of their slots. A volume label, "." and ".." aren't files.
 pub fn Directory.entries(self) -> List<Entry> {
   var entries = List<Entry>()
+  entries.reserve_exact(@slots.count(slot => kind_of(slot) == :file))
   for at, slot in @slots {
     if kind_of(slot) == :file { entries.push(entry_at(@slots, at)) }
   }

@@ -68,7 +68,7 @@ pub fn as_short_name(units: [u16]) -> ShortName? {
 }
 
 // The number that ties a long name's slots to their short entry.
-pub fn checksum(short: ShortName) -> u8 {
+pub inline fn checksum(short: ShortName) -> u8 {
   var sum: u8 = 0
   for byte in short { sum = sum.rotate_right(1) +% byte }
   sum
@@ -163,7 +163,7 @@ fn standard_bytes(is_first: Bool) -> [u8; 256] {
 }
 
 // It takes a slice so that it can read a slot in place.
-pub fn Key.of(short: [u8]) -> Key {
+pub inline fn Key.of(short: [u8]) -> Key {
   require short.size >= short_name_size
 
   var base = u64(standard_first_byte[short[0]]), extension: u32 = 0

@@ -7,7 +7,8 @@ pub module
 
 must not panic
 
-import ./layout { deleted_mark, end_mark, slot_size }
+import ./layout { deleted_mark, end_mark, seems_large, slot_size }
+import ./parts
 import ./short_names { Key, as_short_name, short_name_size, short_text }
 
 const attributes_at = 11
@@ -82,20 +83,38 @@ fn is_file(slot: [u8]) -> Bool {
 }
 
 // `at` is the offset of the first file that has the key.
-type Found { at: Size?, has_rival: Bool }
+type Found { at: Size? = none, has_rival: Bool = false, has_end: Bool = false }
 
 // Looks for a file, and in the same pass for any that has the rival's key.
 fn search(disk: [u8], key: Key, rival: Key?) -> Found {
   claim if result.at is some(at) { at + slot_size <= disk.size }
 
-  var found = Found { at: none, has_rival: false }, start: Size = 0
+  if not seems_large(disk) { return search_part(disk, 0, key, rival) }
+
+  var found = Found {}
+  for part in parts.map(
+    disk.size / slot_size,
+    (from, to) => search_part(disk[..to * slot_size], from * slot_size, key, rival),
+  ) {
+    found.at = found.at else part.at
+    if part.has_rival { found.has_rival = true }
+    if part.has_end { break }
+  }
+
+  found
+}
+
+fn search_part(disk: [u8], from: Size, key: Key, rival: Key?) -> Found {
+  claim if result.at is some(at) { at + slot_size <= disk.size }
+
+  var found = Found {}, start = from
   while start < disk.size {
     sought = if found.at is none { key } else { rival else break }
     start += skip_blocks(disk[start..], sought, rival else sought)
     end = min(start + block_size, disk.size)
     for at in start..=end - slot_size by slot_size {
       slot = disk[at..at + slot_size]
-      if slot[0] == end_mark { return found }
+      if slot[0] == end_mark { return Found { ..found, has_end: true } }
       if not is_file(slot) { continue }
       own = Key.of(slot)
       if own == key and found.at is none { found.at = at }

@@ -49,3 +49,35 @@ test "what the cutter refuses changes nothing" {
   expect create(edit disk, "ASH.PLT") fails :no_room
   expect disk == before
 }
+
+// Returns a disk that's searched in three parts, and has only these short entries.
+fn large_disk(entries: [(Int, Str)]) -> List<u8> {
+  var disk = List.filled((2 * parts.part_slots + 41) * slot_size, deleted_mark)
+  for (at, short) in entries {
+    disk[at * slot_size..][..slot_size].copy_from(short_entry(short))
+  }
+
+  disk
+}
+
+test "on a large disk, the cutter takes the first file of a name, and sees rivals in every part" {
+  last = 2 * parts.part_slots + 40
+  at = each(1, 31, 32, parts.part_slots - 1, parts.part_slots, last - 2)
+  var disk =
+    large_disk([(at, "oak     plt"), (last - 1, "OAK     PLT"), (each(0, last), "ELM        ")])
+  expect rename(edit disk, "OAK.PLT", "ELM") fails :name_taken
+  expect create(edit disk, "ELM") fails :name_taken
+  rename(edit disk, "OAK.PLT", "ASH")
+  expect disk[at * slot_size..].starts_with("ASH        ")
+  delete(edit disk, "OAK.PLT")
+  expect disk[(last - 1) * slot_size] == deleted_mark
+}
+
+test "on a large disk, the cutter sees nothing after the end mark" {
+  end = each(1, parts.part_slots - 1, parts.part_slots, 2 * parts.part_slots - 1)
+  var disk = large_disk([(0, "OAK        "), (end + 1, "ELM        "), (end + 40, "ASH        ")])
+  disk[end * slot_size] = end_mark
+  expect delete(edit disk, each("ELM", "ASH")) fails :missing
+  rename(edit disk, "OAK", "ASH")
+  expect list(disk) == ["ASH"]
+}

@@ -14,6 +14,7 @@
 // the name first. An old reader takes them for volume labels, and skips them.
 
 import ./names { Name, as_ascii_name, check_spelling, max_name_size }
+import ./parts { part_slots }
 import ./pieces { Piece, piece_size }
 import ./short_names {
   ShortName, checksum, max_spelling_size, short_name_for, short_name_size, short_text,
@@ -57,6 +58,12 @@ pub inline fn kind_of(slot: Slot) -> Kind {
   if slot[0] == deleted_mark or slot[0] == end_mark { return :free }
   if slot[attributes_at] & defined_attributes == disguise { return :long_name }
   if slot[attributes_at] & volume_label != 0 or slot[0] == '.' { :reserved } else { :file }
+}
+
+// Whether the end mark seems to come late enough for a search to be shared among cores. This only
+// affects speed, so it doesn't matter that old slots after the end mark can fool it.
+pub fn seems_large(disk: [u8]) -> Bool {
+  disk.get(2 * part_slots * slot_size) is some(byte) and byte != end_mark
 }
 
 pub fn has_file_attributes(entry: Slot) -> Bool { entry[attributes_at] & volume_label == 0 }

@@ -4,6 +4,7 @@
 import random
 import ./cutter
 import ./longnames { Details, Directory, Entry }
+import ./parts
 import ./plain
 import ./samples { checksum, file, short_entry, unused }
 
@@ -170,4 +171,29 @@ test "a directory that's kept open agrees with the plain version" (seed: u32, si
 
     expect directory.to_bytes() == disk
   }
+}
+
+// Files of every size lie across the joins between parts, and the end mark is in the last part.
+test "a directory that's large enough to share among cores agrees with the plain version" {
+  set_time_limit(120s)
+  var rng = random.new(1), disk = List<u8>()
+  while disk.size < (2 * parts.part_slots + 100) * 32 {
+    number = disk.size / 32
+    disk.extend(
+      file("{"Springfield Road ".repeat(rng.below(14))}{number}", "SP~{number}".pad_end(11))
+    )
+  }
+
+  listed = plain.entries(disk)
+  for _ in 0..20 { disk[rng.below(disk.size / 32) * 32] = 0xe5 }
+  disk += unused(1) + short_entry("GHOST      ") + unused(parts.part_slots)
+
+  var directory = Directory.from_bytes(disk)
+  disk = plain.reread(disk)
+  expect directory.entries() == plain.entries(disk) and directory.to_bytes() == disk
+  for entry in directory.entries() { expect directory.find(entry.name) == entry }
+
+  expect directory.remove(listed[0].alias) == plain.remove(edit disk, listed[0].alias)
+  expect directory.add("Sp +") == plain.add(edit disk, "Sp +", Details {})
+  expect directory.to_bytes() == disk
 }

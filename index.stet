@@ -7,6 +7,7 @@ import ./free_runs { FreeRuns, RunSize }
 import ./layout { Position, Slot, chain_matches, chain_size, kind_of, max_slots, piece_in }
 import ./names { Name }
 import ./numbers { Numbers }
+import ./parts
 import ./pieces { Piece }
 import ./short_names { Key, key_of, max_spelling_size }
 
@@ -32,31 +33,70 @@ pub fn Index.of(slots: [Slot], capacity: Size) -> Index {
   require slots.size <= capacity <= max_slots
 
   limit = min(1 << max(capacity - 1, 0).bit_width(), max_slots)
-  var names = Buckets.new(limit), numbers = Numbers.new(), used = free_runs.blank_bits(limit)
-  var strays = List<u16>(), may_clash = false
+  positions = layout.file_positions(slots)
+  files = parts.filled_by(positions.size, slots.size, i => {
+    at = Int(positions[i])
+    File.of(slots, at - chain_size(slots, at), at)
+  })
 
-  // Going backward, a short entry comes before its chain. A long name that's ignored takes no room.
-  var end = slots.size
-  while end > 0 {
-    at = end - 1
-    end = at
-    match kind_of(slots[at]) {
-      :file => {
-        end -= chain_size(slots, at)
-        free_runs.flip(edit used, end, at + 1 - end)
-        each_name(slots, end, at, (position, hash, key) => {
-          if not may_clash and might_have(names, slots, hash) { may_clash = true }
-          names.add(position, hash)
-          if key is some(short) { numbers.add(short) }
-        })
-      }
-      :reserved => free_runs.flip(edit used, at, 1)
-      :long_name => strays.push(u16(at))
-      :free => {}
-    }
+  ((names, may_clash), (numbers, runs, strays)) =
+    parts.both(slots.size, () => names_of(slots, files, limit), () => rest_of(slots, files, limit))
+  Index { names, numbers, runs, strays, limit, may_clash }
+}
+
+// What the index needs to know of a file. `chain_hash` is 0 if it has no chain.
+type File { alias_base: u64, chain_hash: u64, alias_extension: u32, first: u16, at: u16 }
+
+inline fn File.of(slots: [Slot], first: Position, at: Position) -> File {
+  alias = Key.of(slots[at])
+  File {
+    alias_base: alias.base,
+    chain_hash: if first == at { 0 } else { hash_of_chain(slots[first..at]) },
+    alias_extension: alias.extension,
+    first: u16(first),
+    at: u16(at),
+  }
+}
+
+// Returns the table of names, and whether two of them may be the same.
+fn names_of(slots: [Slot], files: [File], limit: Size) -> (Buckets, Bool) {
+  var names = Buckets.new(limit), may_clash = false
+  for file in files {
+    each_name(slots, file, (position, hash, _) => {
+      if not may_clash and might_have(names, slots, hash) { may_clash = true }
+      names.add(position, hash)
+    })
   }
 
-  Index { names, numbers, runs: FreeRuns.of(used), strays, limit, may_clash }
+  (names, may_clash)
+}
+
+// Returns the numbers that are taken, the free runs and the strays.
+fn rest_of(slots: [Slot], files: [File], limit: Size) -> (Numbers, FreeRuns, List<u16>) {
+  var numbers = Numbers.new(), used = free_runs.blank_bits(limit), strays = List<u16>()
+  var end: Size = 0
+  for file in files {
+    if end < file.first { note_gap(slots[..file.first], end, edit used, edit strays) }
+    end = Int(file.at) + 1
+    free_runs.flip(edit used, file.first, end - file.first)
+    each_name(slots, file, (_, _, key) => {
+      if key is some(short) { numbers.add(short) }
+    })
+  }
+
+  note_gap(slots, end, edit used, edit strays)
+  (numbers, FreeRuns.of(used), strays)
+}
+
+// Notes the slots from `start` on, which belong to no file. An ignored long name takes no room.
+fn note_gap(slots: [Slot], start: Size, edit used: [u64], edit strays: List<u16>) {
+  for at in start..slots.size {
+    match kind_of(slots[at]) {
+      :reserved => free_runs.flip(edit used, at, 1)
+      :long_name => strays.push(u16(at))
+      :free | :file => {}
+    }
+  }
 }
 
 // Whether this says what a new pass over the slots would.
@@ -74,7 +114,7 @@ pub spec fn Index.describes(self, slots: [Slot], capacity: Size) -> Bool {
 // Adds the file in the slots from `first` to `at`. No other file may have either of its names.
 pub fn Index.add(edit self, slots: [Slot], first: Position, at: Position) {
   @runs.flip(first, at + 1 - first)
-  each_name(slots, first, at, (position, hash, key) => {
+  each_name(slots, File.of(slots, first, at), (position, hash, key) => {
     @names.add(position, hash)
     if key is some(short) { @numbers.add(short) }
   })
@@ -83,7 +123,7 @@ pub fn Index.add(edit self, slots: [Slot], first: Position, at: Position) {
 // Removes a file, before its slots are changed.
 pub fn Index.remove(edit self, slots: [Slot], first: Position, at: Position) {
   @runs.flip(first, at + 1 - first)
-  each_name(slots, first, at, (position, hash, key) => {
+  each_name(slots, File.of(slots, first, at), (position, hash, key) => {
     @names.remove(position, hash)
     short = key else return
     if not @may_clash or not @has_key(slots, short) { @numbers.remove(short) }
@@ -181,15 +221,14 @@ fn chain_at(slots: [Slot], position: Position) -> [Slot] {
 }
 
 // Visits each name that the index has for a file, with its position, its hash and any key.
-inline fn each_name(slots: [Slot], first: Position, at: Position, visit: fn(Position, u64, Key?)) {
-  alias = Key.of(slots[at])
-  visit(at, hash_of_key(alias), alias)
-  if first == at { return }
+inline fn each_name(slots: [Slot], file: File, visit: fn(Position, u64, Key?)) {
+  alias = Key { base: file.alias_base, extension: file.alias_extension }
+  visit(file.at, hash_of_key(alias), alias)
+  if file.first == file.at { return }
 
-  chain = slots[first..at]
-  match key_in(chain) {
-    none => visit(at - 1, hash_of_chain(chain), none)
-    some(key) => if key != alias { visit(at - 1, hash_of_key(key), key) }
+  match key_in(slots[file.first..file.at]) {
+    none => visit(file.at - 1, file.chain_hash, none)
+    some(key) => if key != alias { visit(file.at - 1, hash_of_key(key), key) }
   }
 }
 

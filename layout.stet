@@ -66,6 +66,59 @@ pub fn seems_large(disk: [u8]) -> Bool {
   disk.get(2 * part_slots * slot_size) is some(byte) and byte != end_mark
 }
 
+// Returns how many whole slots come before the end mark.
+pub fn count_before_end(disk: [u8]) -> Size {
+  claim result <= disk.size / slot_size
+
+  count = disk.size / slot_size
+  if not seems_large(disk) { return find_end(disk, 0, count) else count }
+  parts.map(count, (from, to) => find_end(disk, from, to)).filter_map(end => end).first() else count
+}
+
+fn find_end(disk: [u8], from: Size, to: Size) -> Size? {
+  require to <= disk.size / slot_size
+
+  for at in from..to {
+    if disk[at * slot_size] == end_mark { return at }
+  }
+
+  none
+}
+
+// Returns the position of each file's short entry.
+pub fn file_positions(slots: [Slot]) -> List<u16> {
+  require slots.size <= max_slots
+
+  // Files come too irregularly for a branch to be predicted, so each slot first gets a bit.
+  words = parts.filled_by(slots.size.ceil_div(64), slots.size, word => {
+    var bits: u64 = 0
+    for i, slot in slots[word * 64..].first_items(64) { bits |= u64(Int(is_file(slot))) << i }
+    bits
+  })
+
+  var positions = List<u16>()
+  positions.reserve_exact(words.sum(bits => bits.count_ones()))
+  for word, all_bits in words {
+    var bits = all_bits
+    while bits != 0 {
+      positions.push(u16(word * 64 + bits.trailing_zeros()))
+      bits &= bits - 1
+    }
+  }
+
+  positions
+}
+
+// This is the same as asking for its kind, but has no branches.
+inline fn is_file(slot: Slot) -> Bool {
+  claim result == (kind_of(slot) == :file)
+
+  (slot[attributes_at] & volume_label == 0)
+    & (slot[0] != deleted_mark)
+    & (slot[0] != end_mark)
+    & (slot[0] != '.')
+}
+
 pub fn has_file_attributes(entry: Slot) -> Bool { entry[attributes_at] & volume_label == 0 }
 
 pub inline fn short_name_of(slot: Slot) -> ShortName {

@@ -13,6 +13,7 @@ import ./cleanup
 import ./index { Index }
 import ./layout { Slot, chain_size, details_of, end_mark, is_in_use, kind_of }
 import ./names { Name }
+import ./parts
 import ./short_names { short_name_for, short_text }
 
 pub const slot_size = layout.slot_size
@@ -70,15 +71,15 @@ pub fn Directory.from_bytes(bytes: [u8]) -> Directory fails BadSize {
   if bytes.size % slot_size != 0 { fail :partial_slot }
   capacity = SlotCount.of(bytes.size / slot_size) else fail :too_many_slots
 
-  var slots = List<Slot>()
-  slots.reserve_exact(capacity)
-  for at in 0..capacity {
+  // A directory that's over half full gets its whole capacity, so its slots never have to move.
+  count = layout.count_before_end(bytes)
+  var slots = parts.filled_by(if count > capacity / 2 { capacity } else { count }, count, at => {
     var slot: Slot = [0; slot_size]
     slot.copy_from(bytes[at * slot_size..(at + 1) * slot_size])
-    if slot[0] == end_mark { break }
-    slots.push(slot)
-  }
+    slot
+  })
 
+  slots.truncate(count)
   index = Index.of(slots, capacity)
   Directory { slots, capacity, index }
 }
@@ -94,13 +95,8 @@ pub fn Directory.to_bytes(self) -> List<u8> {
 
 // Returns the files in the order of their slots. A volume label, "." and ".." aren't files.
 pub fn Directory.entries(self) -> List<Entry> {
-  var entries = List<Entry>()
-  entries.reserve_exact(@slots.count(slot => kind_of(slot) == :file))
-  for at, slot in @slots {
-    if kind_of(slot) == :file { entries.push(entry_at(@slots, at)) }
-  }
-
-  entries
+  files = layout.file_positions(@slots)
+  parts.filled_by(files.size, @slots.size, i => entry_at(@slots, files[i]))
 }
 
 // Finds a file by its long name or its alias, in any case.

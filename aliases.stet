@@ -40,9 +40,10 @@ fn abbreviate(text: Str, edit field: [u8]) -> Size {
   var size: Size = 0
   for c in text.chars {
     if size == field.size { break }
-    if Ascii.of(Int(c)) is some(byte) {
-      field[size] = byte.upper_ascii()
-      if is_short_char(field[size]) { size += 1 } else { field[size] = ' ' }
+    if latin_letters.get(Int(c)) is some(letter) and letter != 0 {
+      if letter == ' ' { continue }
+      field[size] = letter
+      size += 1
     } else {
       plain = in_ascii(c)
       count = min(plain.size, field.size - size)
@@ -54,12 +55,21 @@ fn abbreviate(text: Str, edit field: [u8]) -> Size {
   size
 }
 
+// What each of the first characters becomes. It's a space for nothing, and 0 for several letters.
+const latin_letters: List<u8> = List.filled_by(0x180, code => {
+  match in_ascii(Char.of(u32(code)) else ' ') {
+    [] => ' '
+    [letter] => letter
+    else => 0
+  }
+})
+
 // NFKD parts a letter from its accents, and turns "ﬁ" and "²" into "fi" and "2".
-fn in_ascii(foreign: Char) -> List<u8> {
+fn in_ascii(character: Char) -> List<u8> {
   claim every byte in result { is_short_char(byte) }
 
   var plain = List<u8>()
-  for c in unicode.upper(unicode.nfkd("{foreign}")).chars {
+  for c in unicode.upper(unicode.nfkd("{character}")).chars {
     if u8.of(Int(c)) is some(byte) and is_short_char(byte) {
       plain.push(byte)
     } else {

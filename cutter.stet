@@ -128,7 +128,7 @@ fn search_part(disk: [u8], from: Size, key: Key, rival: Key?) -> Found {
 }
 
 const lanes = 8
-const block_slots = 32
+const block_slots = 64
 const block_size = block_slots * slot_size
 
 // Returns the size of the leading blocks that can't hold either key or the end mark. The cutter

@@ -160,6 +160,8 @@ pub fn Index.find(self, slots: [Slot], name: Name, except: Int = -1) -> Position
   var by_alias: Position? = none, by_long_name: Position? = none
   var next = @names.first(if key is some(short) { hash_of_key(short) } else { hash_of_name(name) })
   while next is some(position) {
+    // A file's slots are seldom in the cache, so all of them are asked for at once.
+    for offset in [1, -1, -3] { slots.prefetch(Int(position) + offset) }
     if kind_of(slots[position]) == :file {
       if key is some(short) and position != except and Key.of(slots[position]) == short {
         if not @may_clash { return position }

@@ -13,6 +13,7 @@
 // A long name's slots are its chain. They come directly before the short entry, with the end of
 // the name first. An old reader takes them for volume labels, and skips them.
 
+import masks
 import ./names { Name, as_ascii_name, check_spelling, max_name_size }
 import ./parts { part_slots }
 import ./pieces { Piece, piece_size }
@@ -198,7 +199,7 @@ pub inline fn chain_size(slots: [Slot], at: Size) -> Size {
   sum = checksum(short_name_of(slots[at]))
   for number in 1..=min(at, max_chain_size) {
     slot = slots[at - number]
-    if kind_of(slot) != :long_name or slot[checksum_at] != sum { break }
+    if slot[attributes_at] & defined_attributes != disguise or slot[checksum_at] != sum { break }
     if slot[0] == number + ends_name { return number }
     if slot[0] != number { break }
   }
@@ -271,26 +272,47 @@ pub inline fn piece_in(slot: Slot) -> Piece {
 
 // Returns the name in a chain. It's none if no file may have that name, so that a damaged or
 // hostile disk can't hand the caller one such as "../passwords".
-pub fn name_in(chain: [Slot]) -> Text? {
+pub simd fn name_in(chain: [Slot]) -> Text? {
   require chain.size <= max_chain_size
 
-  last = pieces.without_padding(piece_in(try chain.first()))
-  size = (chain.size - 1) * piece_size + pieces.size_of(last)
-  var bytes = [u8(0); max_chain_size * piece_size + 3], is_ascii = pieces.is_ascii(last)
-  for i in 0..chain.size - 1 {
-    piece = piece_in(chain[chain.size - 1 - i])
-    is_ascii &= pieces.is_ascii(piece)
-    pieces.write_ascii(piece, edit bytes[i * piece_size..][..16])
+  // Nearly every name is Latin-1, and so is just the low bytes of its units.
+  (last, last_high) = halves_in(try chain.first())
+  zeros = masks.bitmask_x16(lane => last[lane] | last_high[lane] == 0)
+  last_size = (zeros | (1 << piece_size)).trailing_zeros()
+  var is_wide = masks.bitmask_x16(lane => last_high[lane] != 0) & ((1 << last_size) - 1)
+  var bytes = [u8(0); max_chain_size * piece_size + 3], start: Size = 0
+  for slot in reverse chain[1..] {
+    (low, high) = halves_in(slot)
+    is_wide |= masks.bitmask_x16(lane => high[lane] != 0)
+    bytes[start..start + 16].copy_from(low)
+    start += piece_size
   }
 
-  pieces.write_ascii(last, edit bytes[(chain.size - 1) * piece_size..][..16])
-  if is_ascii { try as_ascii_name(bytes[..size]) } else { foreign_name_in(chain, size) }
+  bytes[start..start + 16].copy_from(last)
+  size = start + last_size
+  if not 1 <= size <= max_name_size { return none }
+  if is_wide != 0 { return foreign_name_in(chain, size) }
+  if as_ascii_name(bytes[..size]) is some(name) { return name }
+
+  text = Text.from_latin1(bytes[..size])
+  check_spelling(text) catch _ { return none }
+  text
+}
+
+// Where each unit is in a slot. The last lanes only fill out a vector.
+const unit_offsets: [u8; 16] = [1, 3, 5, 7, 9, 14, 16, 18, 20, 22, 24, 28, 30, 1, 1, 1]
+
+// Returns the low bytes of a slot's units, and their high bytes.
+inline fn halves_in(slot: Slot) -> ([u8; 16], [u8; 16]) {
+  var low = [u8(0); 16], high = [u8(0); 16]
+  for lane in 0..16 { low[lane] = slot[unit_offsets[lane]] }
+  for lane in 0..16 { high[lane] = slot[unit_offsets[lane] + 1] }
+  (low, high)
 }
 
 fn foreign_name_in(chain: [Slot], size: Size) -> Text? {
-  require chain.size <= max_chain_size
+  require chain.size <= max_chain_size, size <= max_name_size
 
-  if not 1 <= size <= max_name_size { return none }
   var units = [u16(0); max_chain_size * piece_size]
   for i, slot in chain {
     start = (chain.size - 1 - i) * piece_size

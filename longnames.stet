@@ -63,7 +63,10 @@ Refusal is Shown {
 }
 
 pub fn Directory.new(capacity: SlotCount) -> Directory {
-  Directory { slots: [], capacity, index: Index.of([], capacity) }
+  // The system gives this no memory until it's written, and the slots then never have to move.
+  var slots = List<Slot>()
+  slots.reserve_exact(capacity)
+  Directory { slots, capacity, index: Index.of([], capacity) }
 }
 
 // Reads a directory. Damaged slots aren't a failure, since the files around them are still good.

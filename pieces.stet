@@ -51,20 +51,7 @@ inline fn widen(bytes: u32) -> u64 {
   (pairs | (pairs << 8)) & 0x00ff_00ff_00ff_00ff
 }
 
-// Writes an ASCII piece as bytes, and zeros after it.
-pub inline fn write_ascii(piece: Piece, edit bytes: [u8]) {
-  require bytes.size == 16
-
-  bytes.store_le64(0, u64(narrow(piece[0])) | (u64(narrow(piece[1])) << 32))
-  bytes.store_le64(8, u64(narrow(piece[2])) | (u64(u8.wrap(piece[3])) << 32))
-}
-
-inline fn narrow(word: u64) -> u32 {
-  pairs = (word | (word >> 8)) & 0x0000_ffff_0000_ffff
-  u32.wrap(pairs | (pairs >> 16))
-}
-
-pub inline fn is_ascii(piece: Piece) -> Bool {
+inline fn is_ascii(piece: Piece) -> Bool {
   (piece[0] | piece[1] | piece[2] | piece[3]) & (0xff80 * each_unit) == 0
 }
 

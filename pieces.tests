@@ -21,12 +21,8 @@ test "a piece ends at its first zero, whatever follows" (drawn: [u16; piece_size
   }
 }
 
-test "ASCII of any size is widened, and narrowed again" {
+test "ASCII of any size is widened" {
   text = "Springfield Township"[..each(0..=20)]
   start = text.first_bytes(piece_size)
   expect of_ascii(text) == of_units(start.to_utf16())
-
-  var bytes = [u8(1); 16]
-  write_ascii(of_ascii(text), edit bytes)
-  expect bytes.utf8() == start.pad_end(16, '\0')
 }

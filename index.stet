@@ -1,6 +1,7 @@
 // What one pass over a directory finds out. It's kept up to date as files come and go, so that no
 // later call needs a pass of its own.
 
+import parallel
 import ./aliases { Basis }
 import ./buckets { Buckets }
 import ./free_runs { FreeRuns, RunSize }
@@ -39,8 +40,17 @@ pub fn Index.of(slots: [Slot], capacity: Size) -> Index {
     File.of(slots, at - chain_size(slots, at), at)
   })
 
-  ((names, may_clash), (numbers, runs, strays)) =
-    parts.both(slots.size, () => names_of(slots, files, limit), () => rest_of(slots, files, limit))
+  // These are allocated first, since another thread's heap would go on holding the memory.
+  var names = Buckets.new(limit), numbers = Numbers.new(files.size)
+  ((runs, strays), may_clash) = if parts.is_large(slots.size) {
+    parallel.both_complete(
+      () => add_numbers_and_slots(slots, files, limit, edit numbers),
+      () => add_names(slots, files, edit names),
+    )
+  } else {
+    (add_numbers_and_slots(slots, files, limit, edit numbers), add_names(slots, files, edit names))
+  }
+
   Index { names, numbers, runs, strays, limit, may_clash }
 }
 
@@ -58,9 +68,9 @@ inline fn File.of(slots: [Slot], first: Position, at: Position) -> File {
   }
 }
 
-// Returns the table of names, and whether two of them may be the same.
-fn names_of(slots: [Slot], files: [File], limit: Size) -> (Buckets, Bool) {
-  var names = Buckets.new(limit), may_clash = false
+// Returns whether two of the names may be the same.
+fn add_names(slots: [Slot], files: [File], edit names: Buckets) -> Bool {
+  var may_clash = false
   for file in files {
     each_name(slots, file, (position, hash, _) => {
       if not may_clash and might_have(names, slots, hash) { may_clash = true }
@@ -68,13 +78,17 @@ fn names_of(slots: [Slot], files: [File], limit: Size) -> (Buckets, Bool) {
     })
   }
 
-  (names, may_clash)
+  may_clash
 }
 
-// Returns the numbers that are taken, the free runs and the strays.
-fn rest_of(slots: [Slot], files: [File], limit: Size) -> (Numbers, FreeRuns, List<u16>) {
-  var numbers = Numbers.new(), used = free_runs.blank_bits(limit), strays = List<u16>()
-  var end: Size = 0
+// Notes the numbers that are taken, and returns the free runs and the strays.
+fn add_numbers_and_slots(
+  slots: [Slot],
+  files: [File],
+  limit: Size,
+  edit numbers: Numbers,
+) -> (FreeRuns, List<u16>) {
+  var used = free_runs.blank_bits(limit), strays = List<u16>(), end: Size = 0
   for file in files {
     if end < file.first { note_gap(slots[..file.first], end, edit used, edit strays) }
     end = Int(file.at) + 1
@@ -85,7 +99,7 @@ fn rest_of(slots: [Slot], files: [File], limit: Size) -> (Numbers, FreeRuns, Lis
   }
 
   note_gap(slots, end, edit used, edit strays)
-  (numbers, FreeRuns.of(used), strays)
+  (FreeRuns.of(used), strays)
 }
 
 // Notes the slots from `start` on, which belong to no file. An ignored long name takes no room.

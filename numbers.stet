@@ -15,7 +15,12 @@ const all_digits: u16 = 0x3ff
 // A node with no bits isn't stored.
 pub type Numbers { nodes: Map<Key, u16> = Map() }
 
-pub fn Numbers.new() -> Numbers { Numbers {} }
+// Ten numbers in a row share a node, so this many files seldom need more room.
+pub fn Numbers.new(file_count: Size = 0) -> Numbers {
+  var numbers = Numbers {}
+  numbers.nodes.reserve(file_count / 8)
+  numbers
+}
 
 // Notes that a file has this name, if it ends in a number.
 pub inline fn Numbers.add(edit self, name: Key) {

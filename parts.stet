@@ -21,12 +21,3 @@ pub inline fn map<T>(slot_count: Size, answer: pure fn(Size, Size) -> T) -> List
     answer(part * part_slots, min((part + 1) * part_slots, slot_count))
   })
 }
-
-// Does two jobs on this many slots.
-pub inline fn both<A: Owned, B: Owned>(
-  slot_count: Size,
-  a: pure fn() -> A,
-  b: pure fn() -> B,
-) -> (A, B) {
-  if is_large(slot_count) { parallel.both_complete(() => a(), () => b()) } else { (a(), b()) }
-}

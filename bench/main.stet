@@ -1,7 +1,7 @@
 // Fills the largest directory with similar names, one at a time, and times each kind of call on it.
 import longnames { Directory, max_slots }
 
-const repeats = 100
+const repeats = 10_000
 
 // Times the last file to go in, since that has the most names to avoid.
 fn measure(title: Str, name_of: fn(Int) -> Text) {
@@ -28,9 +28,11 @@ fn measure(title: Str, name_of: fn(Int) -> Text) {
   tidying = time_of(() => { _ = directory.tidy() })
   listing = time_of(() => { _ = directory.entries() })
   Console.print("{title}: {count} files fill it in {filling.ms()} ms")
-  Console.print("  add {(adding / repeats).micros()} us, remove {(removing / repeats).micros()} us")
+  Console.print("  add {nanos(adding)} ns, remove {nanos(removing)} ns")
   Console.print("  tidy {tidying.micros()} us, entries {listing.micros()} us")
 }
+
+fn nanos(total: Duration) -> Int { total.micros() * 1000 / repeats }
 
 fn time_of(work: fn()) -> Duration {
   start = Clock.monotonic()

@@ -1,11 +1,16 @@
 // Invents a readable alias for a name that doesn't fit a short entry, such as SPRING~1.PLT for
 // "Springfield Township.plt".
 
+must not panic
+
 import unicode
 import ./short_names { Key, ShortName, base_size, is_short_char, short_name_size, spaces }
 
 // Five digits are more than the largest directory can use up.
+pub const max_number = 99_999
 pub const max_digits = 5
+
+pub type Number = Int where 1 <= it <= max_number
 
 // The alias before it's given a number. Its stem is the first `stem_size` characters.
 pub type Basis { short: ShortName, stem_size: Int } where 1 <= stem_size <= base_size
@@ -106,4 +111,13 @@ pub inline fn Basis.with_blank_number(self, digits: Int, blank: u8) -> (Key, Int
   tail = '~' | (blanks <<% 8) | (spaces <<% (8 * (digits + 1)))
   extension = @short.load_le32(base_size - 1) >> 8
   (Key { base: stem | (tail <<% (8 * tilde)), extension }, tilde + 1)
+}
+
+// Returns the alias that has this number. Only claims and tests need to ask for one by its number.
+pub fn Basis.numbered(self, number: Number) -> ShortName {
+  digits = "{number}"
+  (blank, start) = @with_blank_number(digits.size, '0')
+  var short = blank.short_name()
+  short[start..start + digits.size].copy_from(digits)
+  short
 }

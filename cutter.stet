@@ -7,8 +7,8 @@ pub module
 
 must not panic
 
-import ./layout { deleted_mark, end_mark, seems_large, slot_size }
-import ./parts
+import ./layout { deleted_mark, end_mark, slot_size }
+import ./parts { seems_large }
 import ./short_names { Key, as_short_name, short_name_size, short_text }
 
 const attributes_at = 11

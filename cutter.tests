@@ -81,3 +81,10 @@ test "on a large disk, the cutter sees nothing after the end mark" {
   rename(edit disk, "OAK", "ASH")
   expect list(disk) == ["ASH"]
 }
+
+test "the cutter ignores part of a slot at the end of the disk" {
+  var disk =
+    large_disk([]).last_items(each(0, 64, 16_400) * slot_size) + short_entry("OAK        ")[..31]
+  expect delete(edit disk, "OAK") fails :missing
+  expect list(disk).is_empty()
+}

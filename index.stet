@@ -11,6 +11,7 @@ import ./numbers { Numbers }
 import ./parts
 import ./pieces { Piece }
 import ./short_names { Key, key_of, max_spelling_size }
+import ./sweeps
 
 // `names` has each short name at the position of its entry, and each long name at the position
 // before that. A long name that's the same as its own alias is left out.
@@ -34,8 +35,8 @@ pub fn Index.of(slots: [Slot], capacity: Size) -> Index {
   require slots.size <= capacity <= max_slots
 
   limit = min(1 << max(capacity - 1, 0).bit_width(), max_slots)
-  positions = layout.file_positions(slots)
-  files = parts.filled_by(positions.size, slots.size, i => {
+  positions = sweeps.file_positions(slots)
+  files = sweeps.filled_by(positions.size, slots.size, i => {
     at = Int(positions[i])
     File.of(slots, at - chain_size(slots, at), at)
   })

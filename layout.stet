@@ -13,9 +13,11 @@
 // A long name's slots are its chain. They come directly before the short entry, with the end of
 // the name first. An old reader takes them for volume labels, and skips them.
 
+// Any bytes may be on a disk, so every index and sum here and in the imports is proved safe.
+must not panic
+
 import masks
 import ./names { Name, as_ascii_name, check_spelling, max_name_size }
-import ./parts { part_slots }
 import ./pieces { Piece, piece_size }
 import ./short_names {
   ShortName, checksum, max_spelling_size, short_name_for, short_name_size, short_text,
@@ -61,57 +63,8 @@ pub inline fn kind_of(slot: Slot) -> Kind {
   if slot[attributes_at] & volume_label != 0 or slot[0] == '.' { :reserved } else { :file }
 }
 
-// Whether the end mark seems to come late enough for a search to be shared among cores. This only
-// affects speed, so it doesn't matter that old slots after the end mark can fool it.
-pub fn seems_large(disk: [u8]) -> Bool {
-  disk.get(2 * part_slots * slot_size) is some(byte) and byte != end_mark
-}
-
-// Returns how many whole slots come before the end mark.
-pub fn count_before_end(disk: [u8]) -> Size {
-  claim result <= disk.size / slot_size
-
-  count = disk.size / slot_size
-  if not seems_large(disk) { return find_end(disk, 0, count) else count }
-  parts.map(count, (from, to) => find_end(disk, from, to)).filter_map(end => end).first() else count
-}
-
-fn find_end(disk: [u8], from: Size, to: Size) -> Size? {
-  require to <= disk.size / slot_size
-
-  for at in from..to {
-    if disk[at * slot_size] == end_mark { return at }
-  }
-
-  none
-}
-
-// Returns the position of each file's short entry.
-pub fn file_positions(slots: [Slot]) -> List<u16> {
-  require slots.size <= max_slots
-
-  // Files come too irregularly for a branch to be predicted, so each slot first gets a bit.
-  words = parts.filled_by(slots.size.ceil_div(64), slots.size, word => {
-    var bits: u64 = 0
-    for i, slot in slots[word * 64..].first_items(64) { bits |= u64(Int(is_file(slot))) << i }
-    bits
-  })
-
-  var positions = List<u16>()
-  positions.reserve_exact(words.sum(bits => bits.count_ones()))
-  for word, all_bits in words {
-    var bits = all_bits
-    while bits != 0 {
-      positions.push(u16(word * 64 + bits.trailing_zeros()))
-      bits &= bits - 1
-    }
-  }
-
-  positions
-}
-
 // This is the same as asking for its kind, but has no branches.
-inline fn is_file(slot: Slot) -> Bool {
+pub inline fn is_file(slot: Slot) -> Bool {
   claim result == (kind_of(slot) == :file)
 
   (slot[attributes_at] & volume_label == 0)

@@ -5,16 +5,14 @@
 
 pub module
 
-// Any bytes may be on a disk, so every index and sum here and in the modules below is proved safe.
-must not panic
-
 import ./aliases { Basis }
 import ./cleanup
 import ./index { Index }
 import ./layout { Slot, chain_size, details_of, end_mark, is_in_use, kind_of }
 import ./names { Name }
-import ./parts
-import ./short_names { short_name_for, short_text }
+import ./rules { is_lowest_unused, is_taken }
+import ./short_names { Key, short_name_for, short_text }
+import ./sweeps
 
 pub const slot_size = layout.slot_size
 pub const max_slots = layout.max_slots
@@ -71,12 +69,14 @@ pub fn Directory.new(capacity: SlotCount) -> Directory {
 
 // Reads a directory. Damaged slots aren't a failure, since the files around them are still good.
 pub fn Directory.from_bytes(bytes: [u8]) -> Directory fails BadSize {
+  tested claim never panics
+
   if bytes.size % slot_size != 0 { fail :partial_slot }
   capacity = SlotCount.of(bytes.size / slot_size) else fail :too_many_slots
 
   // A directory that's over half full gets its whole capacity, so its slots never have to move.
-  count = layout.count_before_end(bytes)
-  var slots = parts.filled_by(if count > capacity / 2 { capacity } else { count }, count, at => {
+  count = sweeps.count_before_end(bytes)
+  var slots = sweeps.filled_by(if count > capacity / 2 { capacity } else { count }, count, at => {
     var slot: Slot = [0; slot_size]
     slot.copy_from(bytes[at * slot_size..(at + 1) * slot_size])
     slot
@@ -98,15 +98,23 @@ pub fn Directory.to_bytes(self) -> List<u8> {
 
 // Returns the files in the order of their slots. A volume label, "." and ".." aren't files.
 pub fn Directory.entries(self) -> List<Entry> {
-  files = layout.file_positions(@slots)
-  parts.filled_by(files.size, @slots.size, i => entry_at(@slots, files[i]))
+  tested claim never panics
+
+  files = sweeps.file_positions(@slots)
+  sweeps.filled_by(files.size, @slots.size, i => entry_at(@slots, files[i]))
 }
 
 // Finds a file by its long name or its alias, in any case.
-pub fn Directory.find(self, name: Str) -> Entry? { entry_at(@slots, try @locate(name)) }
+pub fn Directory.find(self, name: Str) -> Entry? {
+  tested claim never panics
+
+  entry_at(@slots, try @locate(name))
+}
 
 // Adds a file, in the first run of free slots that's long enough.
 pub fn Directory.add(edit self, name: Str, details: Details = Details {}) -> Entry fails Refusal {
+  tested claim never panics
+  tested claim (fails :name_taken) == (is_taken(old @slots, Name.parse(name)) catch _ { false })
   claim if fails { identical(self, old self) }
   claim @slots.size >= old @slots.size
   tested claim every i in 0..old @slots.size {
@@ -127,7 +135,9 @@ pub fn Directory.add(edit self, name: Str, details: Details = Details {}) -> Ent
 // Gives a file a new name, and the alias and the slots that it would get if it were removed and
 // then added. The rest of its short entry is kept.
 pub fn Directory.rename(edit self, name: Str, new_name: Str) -> Entry fails Refusal {
+  tested claim never panics
   tested claim if fails { identical(self, old self) }
+  claim if fails { @slots == old @slots and @capacity == old @capacity }
 
   at = @locate(name) else fail :missing
   first = at - chain_size(@slots, at)
@@ -144,6 +154,7 @@ pub fn Directory.rename(edit self, name: Str, new_name: Str) -> Entry fails Refu
 
 // Removes a file, and returns it so that the caller can free its clusters.
 pub fn Directory.remove(edit self, name: Str) -> Entry fails Refusal {
+  tested claim never panics
   claim if fails { identical(self, old self) }
   claim @slots.size == old @slots.size
   claim if succeeds {
@@ -160,6 +171,8 @@ pub fn Directory.remove(edit self, name: Str) -> Entry fails Refusal {
 
 // Replaces a file's details, as when it has grown.
 pub fn Directory.set_details(edit self, name: Str, details: Details) fails Refusal {
+  tested claim never panics
+
   at = @locate(name) else fail :missing
   layout.set_details(edit @slots[at], details)
 }
@@ -169,6 +182,7 @@ pub fn Directory.set_details(edit self, name: Str, details: Details) fails Refus
 // checksum. And if the cutter has given one file the long name of another, that other file goes by
 // its alias from now on. No short entry is changed.
 pub fn Directory.tidy(edit self) -> Tidied {
+  tested claim never panics
   claim @slots.size == old @slots.size
   claim every i, slot in old @slots { kind_of(slot) == :long_name or @slots[i] == slot }
 
@@ -202,6 +216,9 @@ fn Directory.store(edit self, text: Str, name: Name, take entry: Slot, start: Si
         and not taken.equals_no_case_ascii(result.name)
     )
   })
+
+  tested claim short_name_for(name) is not none
+    or is_lowest_unused(old @slots, Basis.of(text), Key.of(@slots[start + result.slot_count - 1]))
 
   // A name that fits is its own alias, and that can't clash since the name didn't.
   alias = short_name_for(name) else @index.unused_alias(Basis.of(text)).short_name()

@@ -2,6 +2,7 @@
 // core's cache, which the whole directory doesn't. A small directory starts no threads.
 
 import parallel
+import ./layout { end_mark, slot_size }
 
 // How many slots a core takes at a time.
 pub const part_slots = 8192
@@ -9,9 +10,10 @@ pub const part_slots = 8192
 // Whether this many slots are worth sharing. Fewer take less time than it does to wake a thread.
 pub fn is_large(slot_count: Size) -> Bool { slot_count > part_slots }
 
-// Makes a list like `List.filled_by`, from a directory of this many slots.
-pub inline fn filled_by<T>(count: Size, slot_count: Size, item: pure fn(Int) -> T) -> List<T> {
-  if is_large(slot_count) { parallel.filled_by(count, item) } else { List.filled_by(count, item) }
+// Whether the end mark seems to come late enough for a search to be shared among cores. This only
+// affects speed, so it doesn't matter that old slots after the end mark can fool it.
+pub fn seems_large(disk: [u8]) -> Bool {
+  disk.get(2 * part_slots * slot_size) is some(byte) and byte != end_mark
 }
 
 // Returns the answer for each part of the slots, given where it starts and ends.

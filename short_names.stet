@@ -1,6 +1,5 @@
 // Short names, which have a base of up to eight characters and an extension of up to three.
 
-import arrays
 import ./names { Name, is_forbidden }
 import ./pieces { upper_unit }
 
@@ -28,10 +27,17 @@ const upper_units: List<u16> = upper_half.to_utf16()
 const unit_of_byte: [u16; 256] = decoding_table()
 
 // This is 0 for a byte that isn't shown as ASCII.
-const ascii_of_byte: [Ascii; 256] = arrays.map(unit_of_byte, unit => Ascii.of(unit) else 0)
+const ascii_of_byte: [Ascii; 256] = table_of(Ascii(0), unit => Ascii.of(unit) else 0)
 
 // An empty base, as a word.
 pub const spaces: u64 = 0x2020_2020_2020_2020
+
+// Converts the unit that each byte is shown as.
+fn table_of<T: Plain>(blank: T, convert: fn(u16) -> T) -> [T; 256] {
+  var items = [blank; 256]
+  for byte, unit in unit_of_byte { items[byte] = convert(unit) }
+  items
+}
 
 fn decoding_table() -> [u16; 256] {
   var units = [replacement; 256]
@@ -144,7 +150,7 @@ pub inline fn key_of(name: Name) -> Key? {
 // have written is its own key. The first byte of each field is its lowest.
 pub data Key { base: u64, extension: u32 }
 
-const upper_of_byte: [u16; 256] = arrays.map(unit_of_byte, upper_unit)
+const upper_of_byte: [u16; 256] = table_of(u16(0), upper_unit)
 const standard_byte: [u8; 256] = standard_bytes(is_first: false)
 const standard_first_byte: [u8; 256] = standard_bytes(is_first: true)
 

@@ -5,49 +5,127 @@
 
 import ./layout { Position, max_slots }
 
+part proofs/buckets
+
 // A head's lower half is its bucket's first position, and the last position links to itself. Its
 // upper half has a bit for each hash that has been added since the bucket was empty, so that most
 // searches for an absent name end there.
-pub type Buckets { heads: List<u32>, links: List<u16> }
+//
+// `items` is only for proofs, and has what was added at each position.
+pub type Buckets { heads: List<u32>, links: List<u16>, items: ProofOnly<List<Item>> }
   where 1 <= heads.size <= max_slots, links.size <= max_slots
+  claim @items.size == @links.size
+  claim are_heads(@heads, @items) and are_links(@links, @items) and are_distinct(@items)
 
 // Makes a table for the positions below `slot_count`.
 pub fn Buckets.new(slot_count: Size) -> Buckets {
   require slot_count <= max_slots
+  claim result.size() == slot_count
+  claim every at in 0..slot_count { result.hash_at(at) is none }
 
-  Buckets { heads: List.filled(slot_count / 2 + 1, 0), links: List.filled(slot_count, 0) }
+  Buckets {
+    heads: List.filled(slot_count / 2 + 1, 0),
+    links: List.filled(slot_count, 0),
+    items: proof_only(range_list(0, slot_count).map(_ => Item {})),
+  }
 }
 
-inline fn Buckets.bucket_of(self, hash: u64) -> Size { (Int(hash >> 32) * @heads.size) >> 32 }
+pub spec fn Buckets.size(self) -> Int { @links.size }
+
+// The hash that a position was added with, if it's in the table.
+pub spec fn Buckets.hash_at(self, at: Int) -> u64? {
+  if is_listed(@items, at) { @items[at].hash } else { none }
+}
+
+// Whether a search that's at `from` has yet to pass this position.
+pub spec fn Buckets.leads_to(self, from: Int, at: Int) -> Bool {
+  is_listed(@items, from)
+    and is_listed(@items, at)
+    and @items[at].bucket == @items[from].bucket
+    and @items[at].rank <= @items[from].rank
+}
+
+// How many positions a search has yet to pass, if it's at this one.
+pub spec fn Buckets.left_from(self, next: u16?) -> Int {
+  if next is some(at) and is_listed(@items, at) { @items[at].rank + 1 } else { 0 }
+}
+
+inline fn bucket_of(hash: u64, count: Size) -> Size {
+  require 1 <= count <= max_slots
+  claim result < count
+
+  (Int(hash >> 32) * count) >> 32
+}
+
 inline fn bit_of(hash: u64) -> u32 { u32(0x1_0000) << Int((hash >> 32) & 15) }
 
 pub inline fn Buckets.add(edit self, at: Position, hash: u64) {
-  edit head = @heads[@bucket_of(hash)]
+  proved require at < @size() and @hash_at(at) is none
+  claim @size() == (old self).size()
+  claim every other in 0..@size() {
+    @hash_at(other) == if other == at { hash } else { (old self).hash_at(other) }
+  }
+
+  bucket = bucket_of(hash, @heads.size)
+  head = @heads[bucket]
   @links[at] = if head == 0 { u16(at) } else { u16.wrap(head) }
-  head = (head & 0xffff_0000) | bit_of(hash) | u32(at)
+  @heads[bucket] = (head & 0xffff_0000) | bit_of(hash) | u32(at)
+  proof added_head(head, hash, u16(at))
+  spec rank = if head == 0 { 0 } else { @items[first_of(head)].rank + 1 }
+  @items = proof_only(@items.with_item_at(at, Item { hash, bucket, rank }))
 }
 
 // Removes a position that was added with this hash.
 pub fn Buckets.remove(edit self, at: Position, hash: u64) {
-  edit head = @heads[@bucket_of(hash)]
+  proved require @hash_at(at) == hash
+  claim @size() == (old self).size()
+  claim every other in 0..@size() {
+    @hash_at(other) == if other == at { none } else { (old self).hash_at(other) }
+  }
+
+  bucket = bucket_of(hash, @heads.size)
+  head = @heads[bucket]
   next = @links[at]
   var before = u16.wrap(head)
   if before == at {
-    head = if next == at { 0 } else { (head & 0xffff_0000) | next }
-    return
+    @heads[bucket] = if next == at { 0 } else { (head & 0xffff_0000) | next }
+    proof moved_head(head, next)
+  } else {
+    while @links[before] != at {
+      invariant is_listed(@items, before) and @items[before].bucket == bucket
+      invariant @items[before].rank > @items[at].rank
+      decreases @items[before].rank
+
+      before = @links[before]
+    }
+
+    @links[before] = if next == at { before } else { next }
   }
 
-  while @links[before] != at {
-    before = @next(before) else panic("the position is in its bucket")
-  }
-
-  @links[before] = if next == at { before } else { next }
+  @items = proof_only(without(@items, at))
 }
 
 // Starts a list that has every position that was added with this hash, and maybe others.
 pub inline fn Buckets.first(self, hash: u64) -> u16? {
-  head = @heads[@bucket_of(hash)]
+  claim if result is some(first) { @hash_at(first) is not none }
+  claim every at in 0..@size() {
+    if @hash_at(at) == hash { result is some(first) and @leads_to(first, at) }
+  }
+
+  head = @heads[bucket_of(hash, @heads.size)]
   if head & bit_of(hash) == 0 { none } else { u16.wrap(head) }
+}
+
+pub inline fn Buckets.next(self, at: Position) -> u16? {
+  proved require @hash_at(at) is not none
+  claim if result is some(next) { @hash_at(next) is not none }
+  claim 0 <= @left_from(result) == @left_from(u16(at)) - 1
+  claim every later in 0..@size() {
+    if later != at and @leads_to(at, later) { result is some(next) and @leads_to(next, later) }
+  }
+
+  next = @links[at]
+  if next == at { none } else { next }
 }
 
 // Returns each bucket's positions in order, so that two tables can be compared.
@@ -56,14 +134,9 @@ pub fn Buckets.contents(self) -> List<List<u16>> {
     var positions = List<u16>(), next: u16? = if head == 0 { none } else { u16.wrap(head) }
     while next is some(at) and at < @links.size and positions.size <= @links.size {
       positions.push(at)
-      next = @next(at)
+      next = if @links[at] == at { none } else { @links[at] }
     }
 
     positions.sorted()
   })
-}
-
-pub inline fn Buckets.next(self, at: Position) -> u16? {
-  next = @links[at]
-  if next == at { none } else { next }
 }

@@ -1,0 +1,93 @@
+// What makes the heads and links of buckets.stet into lists.
+
+part of buckets
+
+// `rank` is how many positions follow this one in its bucket, or -1 if it's in none.
+spec data Item { hash: u64 = 0, bucket: Int = -1, rank: Int = -1 }
+
+spec fn is_listed(items: [Item], at: Int) -> Bool { 0 <= at < items.size and items[at].rank >= 0 }
+
+spec fn first_of(head: u32) -> Int { u16.wrap(head) }
+
+spec fn has_hash(head: u32, hash: u64) -> Bool {
+  opaque
+
+  claim if result { head != 0 }
+
+  head & bit_of(hash) != 0
+}
+
+// A bucket starts at its highest rank, and has a bit for each of its hashes.
+spec fn are_heads(heads: [u32], items: [Item]) -> Bool {
+  1 <= heads.size <= max_slots
+    and (every bucket, head in heads {
+      head == 0 or (is_listed(items, first_of(head)) and items[first_of(head)].bucket == bucket)
+    })
+    and every item in items {
+      if item.rank >= 0 {
+        item.bucket == bucket_of(item.hash, heads.size)
+          and has_hash(heads[item.bucket], item.hash)
+          and item.rank <= items[first_of(heads[item.bucket])].rank
+      }
+    }
+}
+
+// Each position links to the one whose rank is next below its own.
+spec fn are_links(links: [u16], items: [Item]) -> Bool {
+  links.size == items.size and every at, item in items {
+    next = links[at]
+    if item.rank == 0 {
+      next == at
+    } else {
+      item.rank < 0
+        or (next < items.size
+          and items[next].bucket == item.bucket
+          and items[next].rank == item.rank - 1)
+    }
+  }
+}
+
+spec fn are_distinct(items: [Item]) -> Bool {
+  every a in 0..items.size {
+    every b in 0..items.size {
+      a == b
+        or items[a].rank < 0
+        or items[a].bucket != items[b].bucket
+        or items[a].rank != items[b].rank
+    }
+  }
+}
+
+// The items once one has been removed, which leaves those ahead of it a step nearer the end.
+spec fn without(items: [Item], at: Int) -> List<Item> {
+  opaque
+
+  require 0 <= at < items.size
+  claim result.size == items.size
+  claim every i in 0..items.size {
+    result[i] == if i == at { Item {} } else { moved_up(items[i], items[at]) }
+  }
+
+  items.map(item => moved_up(item, items[at])).with_item_at(at, Item {})
+}
+
+spec fn moved_up(item: Item, gone: Item) -> Item {
+  is_ahead = item.bucket == gone.bucket and item.rank > gone.rank
+  Item { ..item, rank: if is_ahead { item.rank - 1 } else { item.rank } }
+}
+
+proof fn added_head(head: u32, hash: u64, at: u16) {
+  spec added = (head & 0xffff_0000) | bit_of(hash) | u32(at)
+  claim first_of(added) == at and has_hash(added, hash)
+  claim every other: u64 {
+    if has_hash(head, other) { has_hash(added, other) }
+  }
+}
+
+proof fn moved_head(head: u32, next: u16) {
+  spec moved = (head & 0xffff_0000) | next
+  claim first_of(moved) == next
+  claim every hash: u64 {
+    if has_hash(head, hash) { has_hash(moved, hash) }
+  }
+}

@@ -3,6 +3,8 @@
 import ./names { Name, is_forbidden }
 import ./pieces { upper_unit }
 
+part proofs/short_names
+
 pub const base_size = 8
 pub const extension_size = 3
 pub const short_name_size = base_size + extension_size
@@ -149,6 +151,36 @@ pub inline fn key_of(name: Name) -> Key? {
 // nothing but case. Each byte is the lowest that reads as the same letter, so a name that we could
 // have written is its own key. The first byte of each field is its lowest.
 pub data Key { base: u64, extension: u32 }
+
+// A key's bytes are numbered as a short name's are. It has a twelfth, which is 0.
+pub spec fn Key.byte(self, at: Int) -> u8 {
+  opaque
+
+  if 0 <= at < base_size {
+    u8.wrap(@base >> (8 * at))
+  } else if base_size <= at <= short_name_size {
+    u8.wrap(@extension >> (8 * (at - base_size)))
+  } else {
+    0
+  }
+}
+
+pub spec fn Key.has_bytes(self, bytes: [u8]) -> Bool {
+  bytes.size == short_name_size
+    and @byte(short_name_size) == 0
+    and every at in 0..short_name_size { @byte(at) == bytes[at] }
+}
+
+pub spec fn Key.of_bytes(bytes: [u8]) -> Key {
+  opaque
+
+  claim if bytes.size == short_name_size { result.has_bytes(bytes) } by {
+    if bytes.size == short_name_size { packs(bytes) }
+  }
+
+  if bytes.size != short_name_size { return Key { base: 0, extension: 0 } }
+  Key { base: bytes.load_le64(0), extension: bytes.load_le32(base_size - 1) >> 8 }
+}
 
 const upper_of_byte: [u16; 256] = table_of(u16(0), upper_unit)
 const standard_byte: [u8; 256] = standard_bytes(is_first: false)

@@ -1,7 +1,7 @@
 // Short names, which have a base of up to eight characters and an extension of up to three.
 
 import ./names { Name, is_forbidden }
-import ./pieces { upper_unit }
+import ./pieces { folded, upper_of, upper_unit }
 
 part proofs/short_names
 
@@ -56,30 +56,113 @@ pub fn is_short_char(unit: u16) -> Bool {
   unit is 'A'..='Z' | '0'..='9' | '!' | '#'..=')' | '-' | '@' | '^'..='`' | '{' | '}' | '~'
 }
 
+// Whether we could have written these bytes.
+pub spec fn is_plain(short: [u8]) -> Bool {
+  short.size == short_name_size
+    and is_short_char(short[0])
+    and every byte in short { is_short_char(byte) or byte == ' ' }
+}
+
+// A short name's UTF-16 units as people write it, with its dot and without its padding.
+pub spec fn spelling_of(short: [u8]) -> List<u16> {
+  opaque
+
+  require short.size == short_name_size
+
+  spec dot = max(padding_at(short[..base_size]), 1)
+  spec rest = padding_at(short[base_size..])
+  claim result.size == if rest == 0 { dot } else { dot + 1 + rest }
+  claim every at in 0..result.size {
+    result[at]
+      == if at == dot {
+        '.'
+      } else {
+        unit_shown(short, if at < dot { at } else { base_size + at - dot - 1 })
+      }
+  }
+
+  base = max(padding_at(short[..base_size]), 1)
+  extension = padding_at(short[base_size..])
+  units = range_list(0, short_name_size).map(at => unit_shown(short, at))
+  if extension == 0 {
+    units[..base]
+  } else {
+    units[..base] + ['.'] + units[base_size..base_size + extension]
+  }
+}
+
+// Where the spaces at the end of a field start.
+pub spec fn padding_at(field: [u8]) -> Int {
+  opaque
+
+  decreases field.size
+  claim 0 <= result <= field.size and (result == 0 or field[result - 1] != ' ')
+  claim every at in result..field.size { field[at] == ' ' }
+
+  if field.last() == ' ' { padding_at(field[..field.size - 1]) } else { field.size }
+}
+
+pub spec fn unit_shown(short: [u8], at: Int) -> u16 {
+  byte = short.get(at) else 0
+  if at == 0 and byte == ' ' { return replacement }
+  unit_of_byte[if at == 0 and byte == escaped_e5 { 0xe5 } else { byte }]
+}
+
 // Returns the short name that differs from a name only in case, if there is one.
 pub fn as_short_name(units: [u16]) -> ShortName? {
   claim if result is some(short) { is_short_char(short[0]) }
+  claim if result is some(short) {
+    is_plain(short) and folded(spelling_of(short)) == folded(units)
+  }
 
+  spec capitals = folded(units)
   dot = units.find('.') else units.size
+  prove dot == dot_in(capitals)
   if not 1 <= dot <= base_size or units.size - dot > extension_size + 1 { return none }
   if dot == units.size - 1 { return none }
 
   var short: ShortName = [' '; short_name_size]
   for i, unit in units {
+    invariant every earlier in 0..i { earlier == dot or is_short_char(capitals[earlier]) }
+    invariant every at in 0..short_name_size {
+      short[at] == if source_of(capitals, at) < i { capitals[source_of(capitals, at)] } else { ' ' }
+    }
+
     if i == dot { continue }
+    proof unfold upper_of(unit)
     upper = upper_unit(unit)
     if not is_short_char(upper) { return none }
     short[if i < dot { i } else { base_size + i - dot - 1 }] = u8(upper)
   }
 
+  proof spells_its_name(short, capitals)
   short
 }
 
 // The number that ties a long name's slots to their short entry.
 pub inline fn checksum(short: ShortName) -> u8 {
+  claim result == sum_of(short)
+
   var sum: u8 = 0
-  for byte in short { sum = sum.rotate_right(1) +% byte }
+  for i, byte in short {
+    invariant sum == sum_of(short[..i])
+
+    sum = sum.rotate_right(1) +% byte
+  }
+
   sum
+}
+
+// The checksum as VFAT defines it. Before each byte is added, the lowest bit moves to the top.
+pub spec fn sum_of(bytes: [u8]) -> Int {
+  opaque
+
+  decreases bytes.size
+  claim 0 <= result < 256
+
+  last = bytes.last() else return 0
+  sum = sum_of(bytes[..bytes.size - 1])
+  (sum % 2 * 128 + sum / 2 + last) % 256
 }
 
 // Returns the name as people write it. Whatever the bytes are, that's a name that a file may have.
@@ -136,15 +219,24 @@ pub fn short_name_matches(short: ShortName, name: Name) -> Bool { key_of(name) =
 
 // Returns the short name that differs from a name only in case, if there is one.
 pub fn short_name_for(name: Name) -> ShortName? {
-  claim if result is some(short) { is_short_char(short[0]) }
+  claim if result is some(short) { is_short_char(short[0]) and name.size <= max_spelling_size }
+  claim if result is some(short) {
+    is_plain(short) and folded(spelling_of(short)) == folded(name.units)
+  }
 
   if name.size > max_spelling_size { return none }
-  as_short_name(pieces.units_of(name.pieces[0])[..name.size])
+  units = pieces.units_of(name.pieces[0])
+  prove units[..name.size] == name.units
+  as_short_name(units[..name.size])
 }
 
 pub inline fn key_of(name: Name) -> Key? {
+  claim result == key_for(folded(name.units))
+
   if name.size > max_spelling_size { return none }
-  Key.of_name(pieces.units_of(name.pieces[0])[..name.size])
+  units = pieces.units_of(name.pieces[0])
+  prove units[..name.size] == name.units
+  Key.of_name(units[..name.size])
 }
 
 // A short name in one standard spelling, so that two have the same key just when they differ in
@@ -203,6 +295,7 @@ fn standard_bytes(is_first: Bool) -> [u8; 256] {
 // It takes a slice so that it can read a slot in place.
 pub inline fn Key.of(short: [u8]) -> Key {
   require short.size >= short_name_size
+  claim result == key_for(folded(spelling_of(short[..short_name_size])))
 
   var base = u64(standard_first_byte[short[0]]), extension: u32 = 0
   for i in 1..base_size { base |= u64(standard_byte[short[i]]) << (8 * i) }
@@ -210,25 +303,50 @@ pub inline fn Key.of(short: [u8]) -> Key {
     extension |= u32(standard_byte[short[base_size + i]]) << (8 * i)
   }
 
+  spec key = Key { base, extension }
+  prove key.byte(short_name_size) == 0
+  prove every at in 0..short_name_size { key.byte(at) == standard_at(short, at) } by { cases at }
+  proof has_its_key(short[..short_name_size], key)
   Key { base, extension }
 }
 
 // Returns the key of the short names that read as this name, if there are any.
 pub fn Key.of_name(units: [u16]) -> Key? {
+  claim result == key_for(folded(units))
+
+  spec capitals = folded(units)
+  proof unfold key_for(capitals)
   dot = units.find('.') else units.size
+  prove dot == dot_in(capitals)
   if not 1 <= dot <= base_size or units.size - dot > extension_size + 1 { return none }
   if units[0] == ' ' or units[dot - 1] == ' ' or units[units.size - 1] is ' ' | '.' { return none }
 
-  var base = spaces, extension: u32 = 0x20_2020
-  for i in 0..dot { base ^= u64((try byte_for(units[i])) ^ ' ') << (8 * i) }
-  for i in 0..units.size - dot - 1 {
-    extension ^= u32((try byte_for(units[dot + 1 + i])) ^ ' ') << (8 * i)
+  var key = Key { base: spaces, extension: 0x20_2020 }
+  proof starts_blank()
+  for i in 0..dot {
+    invariant is_filled_to(key, capitals, i)
+
+    byte = try byte_for(units[i])
+    proof fills_base(key, i, byte)
+    key.base ^= u64(byte ^ ' ') << (8 * i)
   }
 
-  Key { base, extension }
+  for i in 0..units.size - dot - 1 {
+    invariant is_filled_to(key, capitals, dot + 1 + i)
+
+    byte = try byte_for(units[dot + 1 + i])
+    proof fills_extension(key, i, byte)
+    key.extension ^= u32(byte ^ ' ') << (8 * i)
+  }
+
+  proof is_key_for(key, capitals)
+  key
 }
 
 fn byte_for(unit: u16) -> u8? {
+  claim result == byte_of(upper_of(unit))
+
+  proof finds_byte(unit)
   if unit < 0x80 {
     return if unit_of_byte[unit] == unit { standard_byte[unit] } else { none }
   }
@@ -237,6 +355,8 @@ fn byte_for(unit: u16) -> u8? {
 }
 
 pub inline fn Key.short_name(self) -> ShortName {
+  claim every at in 0..short_name_size { result[at] == @byte(at) } by { cases at }
+
   var short: ShortName = [0; short_name_size]
   short.store_le32(base_size - 1, @extension <<% 8)
   short.store_le64(0, @base)

@@ -18,10 +18,12 @@ must not panic
 
 import masks
 import ./names { Name, as_ascii_name, check_spelling, max_name_size }
-import ./pieces { Piece, piece_size }
+import ./pieces { Piece, folded, piece_at, piece_size, same_units_same_piece, unit_of, upper_of }
 import ./short_names {
-  ShortName, checksum, max_spelling_size, short_name_for, short_name_size, short_text,
+  ShortName, checksum, max_spelling_size, short_name_for, short_name_size, short_text, sum_of,
 }
+
+part proofs/layout
 
 pub const slot_size = 32
 pub type Slot = [u8; slot_size]
@@ -76,6 +78,8 @@ pub inline fn is_file(slot: Slot) -> Bool {
 pub fn has_file_attributes(entry: Slot) -> Bool { entry[attributes_at] & volume_label == 0 }
 
 pub inline fn short_name_of(slot: Slot) -> ShortName {
+  claim result == slot[..short_name_size]
+
   var short: ShortName = [0; short_name_size]
   short.copy_from(slot[..short_name_size])
   short
@@ -108,8 +112,17 @@ pub data Details {
   time: u16 = 0,
 }
 
+pub spec fn has_details(entry: Slot, details: Details) -> Bool {
+  details.attributes == entry[11]
+    and details.first_cluster == 0x1_0000 * entry.load_le16(20) + entry.load_le16(26)
+    and details.time == entry.load_le16(22)
+    and details.date == entry.load_le16(24)
+    and details.size == entry.load_le32(28)
+}
+
 pub inline fn details_of(entry: Slot) -> Details {
   require kind_of(entry) == :file
+  claim has_details(entry, result)
 
   cluster_high = u32(entry.load_le16(cluster_high_at))
   Details {
@@ -122,6 +135,9 @@ pub inline fn details_of(entry: Slot) -> Details {
 }
 
 pub fn set_details(edit entry: Slot, details: Details) {
+  claim entry[..short_name_size] == (old entry)[..short_name_size] and has_file_attributes(entry)
+  claim has_details(entry, details)
+
   entry[attributes_at] = details.attributes
   entry.store_le16(cluster_high_at, u16(details.first_cluster >> 16))
   entry.store_le16(cluster_low_at, u16(details.first_cluster & 0xffff))
@@ -132,6 +148,9 @@ pub fn set_details(edit entry: Slot, details: Details) {
 
 // The lower-case flags described the old name, so they're cleared.
 pub fn set_short_name(edit entry: Slot, short: ShortName) {
+  claim entry[..short_name_size] == short and entry[attributes_at] == (old entry)[attributes_at]
+  claim entry[case_flags_at + 1..] == (old entry)[case_flags_at + 1..]
+
   entry[..short_name_size].copy_from(short)
   entry[case_flags_at] &= ~(lower_case_base | lower_case_extension)
 }
@@ -145,6 +164,8 @@ pub inline fn chain_size(slots: [Slot], at: Size) -> Size {
   claim every size in 1..=max_chain_size {
     if is_chain(slots, at, size) { result == size }
   }
+
+  claim result == chain_length(slots, at)
 
   // The checksum is the slowest part, and many files have no chain.
   if at == 0 or kind_of(slots[at - 1]) != :long_name { return 0 }
@@ -166,8 +187,62 @@ pub spec fn is_chain(slots: [Slot], at: Int, size: Int) -> Bool {
   1 <= size <= at < slots.size and every i in at - size..at {
     kind_of(slots[i]) == :long_name
       and slots[i][0] == at - i + (if i == at - size { 0x40 } else { 0 })
-      and slots[i][13] == checksum(short_name_of(slots[at]))
+      and slots[i][13] == sum_of(slots[at][..short_name_size])
   }
+}
+
+// How many slots a short entry's chain has, or 0 if it has none that's whole.
+pub spec fn chain_length(slots: [Slot], at: Int) -> Int {
+  opaque
+
+  claim 0 <= result <= max_chain_size and (result == 0 or is_chain(slots, at, result))
+  claim if result == 0 {
+    every size in 1..=max_chain_size { not is_chain(slots, at, size) }
+  }
+
+  for size in 1..max_chain_size + 1 {
+    invariant every shorter in 1..size { not is_chain(slots, at, shorter) }
+
+    if is_chain(slots, at, size) { return size }
+  }
+
+  0
+}
+
+// A long name's UTF-16 units. It ends at the first 0 in the chain's first slot, if that has one.
+pub spec fn units_in(chain: [Slot]) -> List<u16> {
+  opaque
+
+  require chain.size > 0
+  claim result.size == (chain.size - 1) * piece_size + size_in(chain[0])
+  claim every at in 0..result.size {
+    result[at] == unit_in(chain[chain.size - 1 - at / piece_size], at % piece_size)
+  }
+
+  range_list(0, (chain.size - 1) * piece_size + size_in(chain[0]))
+    .map(at => unit_in(chain.get(chain.size - 1 - at / piece_size) else chain[0], at % piece_size))
+}
+
+pub spec fn unit_in(slot: Slot, at: Int) -> u16 {
+  opaque
+
+  if not 0 <= at < piece_size { return 0 }
+  slot.load_le16(2 * at + if at < 5 { 1 } else if at < 11 { 4 } else { 6 })
+}
+
+pub spec fn size_in(slot: Slot) -> Int {
+  opaque
+
+  claim 0 <= result <= piece_size and (result == piece_size or unit_in(slot, result) == 0)
+  claim every at in 0..result { unit_in(slot, at) != 0 }
+
+  for at in 0..piece_size {
+    invariant every earlier in 0..at { unit_in(slot, earlier) != 0 }
+
+    if unit_in(slot, at) == 0 { return at }
+  }
+
+  piece_size
 }
 
 // Whether a slot is reserved, or is a file's short entry or part of its chain.
@@ -181,17 +256,36 @@ pub spec fn is_in_use(slots: [Slot], i: Int) -> Bool {
 
 // A name that a short entry can hold exactly, such as "MAIN.PLT", needs no chain.
 pub fn chain_size_for(name: Name) -> Size {
+  claim result == name.pieces.size or (result == 0 and short_name_for(name) is not none)
+  claim if result == 0 { folded(name.units) == name.units }
+
   is_plain = short_name_for(name) is not none
     and pieces.units_of(name.pieces[0]).all(unit => pieces.upper_unit(unit) == unit)
+  prove if is_plain {
+    every at in 0..name.size { upper_of(name.units[at]) == name.units[at] }
+  } by {
+    prove every at in 0..name.size { upper_of(name.units[at]) == name.units[at] } by {
+      unfold upper_of(name.units[at])
+      prove pieces.units_of(name.pieces[0])[at] == name.units[at]
+    }
+  }
+
   if is_plain { 0 } else { name.pieces.size }
 }
 
 // Fills a chain, which has a slot for each of the name's pieces or else is empty.
 pub fn write_chain(edit chain: [Slot], name: Name, short: ShortName) {
   require chain.size <= name.pieces.size
+  claim every i in 0..chain.size {
+    is_written(chain[i], chain.size - i, i == 0, name, sum_of(short))
+  }
 
   sum = checksum(short)
   for i, edit slot in chain {
+    invariant every done in 0..i {
+      is_written(chain[done], chain.size - done, done == 0, name, sum)
+    }
+
     number = chain.size - i
     piece = name.pieces[number - 1]
     if i == 0 {
@@ -203,6 +297,9 @@ pub fn write_chain(edit chain: [Slot], name: Name, short: ShortName) {
 }
 
 inline fn write_piece(edit slot: Slot, mark: u8, piece: Piece, sum: u8) {
+  claim slot[0] == mark and slot[attributes_at] == disguise and slot[checksum_at] == sum
+  claim every at in 0..piece_size { unit_in(slot, at) == unit_of(piece, at) } by { cases at }
+
   fixed = (u64(disguise) << 24) | (u64(sum) << 40)
   slot.store_le64(0, u64(mark) | (piece[0] <<% 8))
   slot.store_le64(
@@ -215,6 +312,8 @@ inline fn write_piece(edit slot: Slot, mark: u8, piece: Piece, sum: u8) {
 
 // Returns the units in a slot, with any padding.
 pub inline fn piece_in(slot: Slot) -> Piece {
+  claim every at in 0..16 { unit_of(result, at) == unit_in(slot, at) } by { cases at }
+
   [
     slot.load_le64(1),
     u64(slot.load_le16(9)) | (slot.load_le64(14) <<% 16),
@@ -282,13 +381,23 @@ fn foreign_name_in(chain: [Slot], size: Size) -> Text? {
 // Whether a chain holds this name, in any case. A name that fills its slots may have one more, for
 // its terminator.
 pub fn chain_matches(chain: [Slot], name: Name) -> Bool {
+  claim result == (chain.size > 0 and folded(units_in(chain)) == folded(name.units))
+
   if not (chain.size - 1) * piece_size <= name.size <= chain.size * piece_size { return false }
 
+  spec units = units_in(chain)
+  proof has_piece(chain, 0)
+  proof compares_piece(units, name, chain.size - 1)
   last = pieces.without_padding(piece_in(chain[0]))
   if not pieces.is_same(last, name.pieces.get(chain.size - 1) else [0; 4]) { return false }
   for i in 1..chain.size {
+    invariant are_same_from(units, name.units, (chain.size - i) * piece_size)
+
+    proof has_piece(chain, i)
+    proof compares_piece(units, name, chain.size - 1 - i)
     if not pieces.is_same(piece_in(chain[i]), name.pieces[chain.size - 1 - i]) { return false }
   }
 
+  proof ends_with_name(chain, name)
   true
 }

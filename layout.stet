@@ -247,6 +247,10 @@ pub spec fn size_in(slot: Slot) -> Int {
 
 // Whether a slot is reserved, or is a file's short entry or part of its chain.
 pub spec fn is_in_use(slots: [Slot], i: Int) -> Bool {
+  opaque
+
+  claim if result { 0 <= i < slots.size }
+
   0 <= i < slots.size
     and (kind_of(slots[i]) is :file | :reserved or any at in i + 1..slots.size {
       kind_of(slots[at]) == :file

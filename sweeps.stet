@@ -1,6 +1,7 @@
 // Loops over a whole directory, which use several cores if it's large.
 
 import parallel
+import ./files { is_file_at }
 import ./layout { Slot, end_mark, is_file, max_slots, slot_size }
 import ./parts { is_large, seems_large }
 
@@ -31,23 +32,91 @@ fn find_end(disk: [u8], from: Size, to: Size) -> Size? {
 // Returns the position of each file's short entry.
 pub fn file_positions(slots: [Slot]) -> List<u16> {
   require slots.size <= max_slots
+  claim are_files_before(slots, result, slots.size) and result.size <= slots.size
 
   // Files come too irregularly for a branch to be predicted, so each slot first gets a bit.
-  words = filled_by(slots.size.ceil_div(64), slots.size, word => {
-    var bits: u64 = 0
-    for i, slot in slots[word * 64..].first_items(64) { bits |= u64(Int(is_file(slot))) << i }
-    bits
-  })
+  words = filled_by(slots.size.ceil_div(64), slots.size, word => file_bits(slots, word * 64))
 
   var positions = List<u16>()
   positions.reserve_exact(words.sum(bits => bits.count_ones()))
   for word, all_bits in words {
+    invariant are_files_before(slots, positions, word * 64)
+
     var bits = all_bits
+    spec var done = 0
     while bits != 0 {
+      invariant 0 <= done <= 64 and are_files_before(slots, positions, word * 64 + done)
+      invariant every i in 0..64 {
+        has_bit(bits, i) == (i >= done and is_file_at(slots, word * 64 + i))
+      }
+
+      proof drops_lowest_bit(bits)
+      proof skips(slots, positions, word * 64, done, bits)
+      spec done = bits.trailing_zeros() + 1
       positions.push(u16(word * 64 + bits.trailing_zeros()))
       bits &= bits - 1
     }
+
+    proof skips(slots, positions, word * 64, done, bits)
   }
 
   positions
+}
+
+// Returns a bit for each of the 64 slots from `start` on, which is set if that's a short entry.
+inline fn file_bits(slots: [Slot], start: Size) -> u64 {
+  require start <= slots.size
+  claim every i in 0..64 { has_bit(result, i) == is_file_at(slots, start + i) }
+
+  var bits: u64 = 0
+  for i, slot in slots[start..].first_items(64) {
+    invariant every k in 0..64 { has_bit(bits, k) == (k < i and is_file_at(slots, start + k)) }
+
+    proof set_bit_if(bits, i, is_file(slot))
+    bits |= u64(Int(is_file(slot))) << i
+  }
+
+  bits
+}
+
+// Whether these are the positions of the files before `end`, all of them and in order.
+pub spec fn are_files_before(slots: [Slot], positions: [u16], end: Int) -> Bool {
+  positions.size <= end_of(positions, positions.size) <= min(end, slots.size)
+    and has_no_file(slots, end_of(positions, positions.size), end)
+    and every i, at in positions {
+      end_of(positions, i) <= at
+        and is_file_at(slots, at)
+        and has_no_file(slots, end_of(positions, i), at)
+    }
+}
+
+// The slot after the first `count` files.
+pub spec fn end_of(positions: [u16], count: Int) -> Int {
+  if 1 <= count <= positions.size { positions[count - 1] + 1 } else { 0 }
+}
+
+pub spec fn has_no_file(slots: [Slot], from: Int, to: Int) -> Bool {
+  every at in from..to { not is_file_at(slots, at) }
+}
+
+proof fn drops_lowest_bit(bits: u64) {
+  require bits != 0
+  claim has_bit(bits, bits.trailing_zeros())
+  claim every i in 0..64 {
+    has_bit(bits & (bits -% 1), i) == (has_bit(bits, i) and i > bits.trailing_zeros())
+  }
+}
+
+proof fn skips(slots: [Slot], positions: [u16], start: Int, done: Int, bits: u64) {
+  require 0 <= done <= 64, are_files_before(slots, positions, start + done)
+  require every i in 0..64 {
+    has_bit(bits, i) == (i >= done and is_file_at(slots, start + i))
+  }
+
+  claim are_files_before(slots, positions, start + bits.trailing_zeros())
+
+  prove bits == 0 or has_bit(bits, bits.trailing_zeros())
+  prove every at in start + done..start + bits.trailing_zeros() { not is_file_at(slots, at) } by {
+    prove not has_bit(bits, at - start)
+  }
 }

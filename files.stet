@@ -1,0 +1,65 @@
+// The files in a directory's slots, for claims. Nothing here knows of the index.
+//
+// A file goes by the position of its short entry. Its names are given as capitals, so that two are
+// equal just if they differ in nothing but case.
+
+import ./layout { Slot, chain_length, is_chain, is_in_use, kind_of, max_chain_size, units_in }
+import ./pieces { folded }
+import ./short_names { short_name_size, spelling_of }
+
+part proofs/files
+
+pub spec fn is_file_at(slots: [Slot], at: Int) -> Bool {
+  0 <= at < slots.size and kind_of(slots[at]) == :file
+}
+
+pub spec fn first_slot_of(slots: [Slot], at: Int) -> Int { at - chain_length(slots, at) }
+
+pub spec fn alias_at(slots: [Slot], at: Int) -> List<u16> {
+  opaque
+
+  if 0 <= at < slots.size { folded(spelling_of(slots[at][..short_name_size])) } else { [] }
+}
+
+// This may be a name that no file may have, which isn't shown.
+pub spec fn long_name_at(slots: [Slot], at: Int) -> List<u16>? {
+  opaque
+
+  claim (result is none) == (chain_length(slots, at) == 0)
+
+  if chain_length(slots, at) == 0 {
+    none
+  } else {
+    folded(units_in(slots[first_slot_of(slots, at)..at]))
+  }
+}
+
+// Whether there's a file here, whose long or short name is this name.
+pub spec fn has_name(slots: [Slot], at: Int, name: [u16]) -> Bool {
+  is_file_at(slots, at) and (alias_at(slots, at) == name or long_name_at(slots, at) == name)
+}
+
+// Whether a slot is part of a long name that's being ignored.
+pub spec fn is_orphan(slots: [Slot], at: Int) -> Bool {
+  0 <= at < slots.size and kind_of(slots[at]) == :long_name and not is_in_use(slots, at)
+}
+
+// Whether there's a file here before and after a change, with the same slots and names.
+pub spec fn keeps_names(before: [Slot], after: [Slot], at: Int) -> Bool {
+  is_file_at(before, at)
+    and is_file_at(after, at)
+    and chain_length(after, at) == chain_length(before, at)
+    and alias_at(after, at) == alias_at(before, at)
+    and long_name_at(after, at) == long_name_at(before, at)
+}
+
+// Whether the same files and other slots are in use outside this range, under the same names.
+pub spec fn is_same_outside(before: [Slot], after: [Slot], from: Int, to: Int) -> Bool {
+  every at in 0..max(before.size, after.size) {
+    if not from <= at < to {
+      is_in_use(after, at) == is_in_use(before, at)
+        and (keeps_names(before, after, at)
+          or not (is_file_at(before, at) or is_file_at(after, at)))
+    }
+  }
+}

@@ -1,0 +1,217 @@
+// What each kind of change to the slots does to the files in them.
+
+part of files
+
+// The short entry of the file whose chain has this slot, or else -1.
+pub spec fn owner_of(slots: [Slot], i: Int) -> Int {
+  opaque
+
+  claim result == -1 or (is_file_at(slots, result) and first_slot_of(slots, result) <= i < result)
+  claim if result == -1 {
+    every at in 0..slots.size {
+      not (is_file_at(slots, at) and first_slot_of(slots, at) <= i < at)
+    }
+  }
+
+  for at in 0..slots.size {
+    invariant every other in 0..at {
+      not (is_file_at(slots, other) and first_slot_of(slots, other) <= i < other)
+    }
+
+    if is_file_at(slots, at) and first_slot_of(slots, at) <= i < at { return at }
+  }
+
+  -1
+}
+
+pub proof fn has_one_chain(slots: [Slot], at: Int, size: Int) {
+  require size <= max_chain_size, is_chain(slots, at, size)
+  claim chain_length(slots, at) == size
+
+  length = chain_length(slots, at)
+  prove length > 0
+  prove slots[at - min(size, length)][0] == min(size, length) + 0x40
+}
+
+pub proof fn says_why_in_use(slots: [Slot], i: Int) {
+  claim is_in_use(slots, i)
+    == (0 <= i < slots.size and (kind_of(slots[i]) is :file | :reserved or owner_of(slots, i) >= 0))
+  claim if owner_of(slots, i) >= 0 { 0 <= i and kind_of(slots[i]) == :long_name }
+
+  unfold is_in_use(slots, i)
+  owner = owner_of(slots, i)
+  if owner >= 0 {
+    prove is_chain(slots, owner, chain_length(slots, owner))
+  } else {
+    prove every at in max(i + 1, 0)..slots.size {
+      every size in at - i..=max_chain_size {
+        not (kind_of(slots[at]) == :file and is_chain(slots, at, size))
+      }
+    } by {
+      has_one_chain(slots, at, size)
+    }
+  }
+}
+
+pub proof fn uses_its_slots(slots: [Slot], at: Int) {
+  require is_file_at(slots, at)
+  claim first_slot_of(slots, at) >= 0
+  claim every i in first_slot_of(slots, at)..=at { is_in_use(slots, i) }
+  claim every i in first_slot_of(slots, at)..at { kind_of(slots[i]) == :long_name }
+
+  prove every i in first_slot_of(slots, at)..=at { is_in_use(slots, i) } by {
+    says_why_in_use(slots, i)
+  }
+}
+
+// A file keeps its names if neither its old chain nor any new one has a slot that changed.
+pub proof fn file_is_kept(before: [Slot], after: [Slot], at: Int) {
+  require is_file_at(before, at), is_file_at(after, at)
+  require after[at][..short_name_size] == before[at][..short_name_size]
+  require every i in first_slot_of(before, at)..at { after[i] == before[i] }
+  require every i in first_slot_of(after, at)..at { after[i] == before[i] }
+  claim keeps_names(before, after, at)
+
+  if chain_length(before, at) > 0 { has_one_chain(after, at, chain_length(before, at)) }
+  if chain_length(after, at) > 0 { has_one_chain(before, at, chain_length(after, at)) }
+  first = first_slot_of(before, at)
+  prove after[first..at] == before[first..at]
+  unfold alias_at(before, at)
+  unfold alias_at(after, at)
+  unfold long_name_at(before, at)
+  unfold long_name_at(after, at)
+}
+
+// Whether the files outside a range are kept, and none of them has a slot inside it.
+spec fn keeps_files_outside(before: [Slot], after: [Slot], from: Int, to: Int) -> Bool {
+  every at in 0..max(before.size, after.size) {
+    if is_file_at(before, at) or is_file_at(after, at) {
+      if from <= at < to {
+        (not is_file_at(before, at) or first_slot_of(before, at) >= from)
+          and (not is_file_at(after, at) or first_slot_of(after, at) >= from)
+      } else {
+        keeps_names(before, after, at)
+      }
+    }
+  }
+}
+
+spec fn is_reserved_at(slots: [Slot], at: Int) -> Bool {
+  0 <= at < slots.size and kind_of(slots[at]) == :reserved
+}
+
+proof fn use_is_kept(before: [Slot], after: [Slot], from: Int, to: Int) {
+  require keeps_files_outside(before, after, from, to)
+  require every i in 0..max(before.size, after.size) {
+    is_reserved_at(before, i) == is_reserved_at(after, i)
+  }
+
+  claim is_same_outside(before, after, from, to)
+
+  prove every i in 0..max(before.size, after.size) {
+    if not from <= i < to { is_in_use(after, i) == is_in_use(before, i) }
+  } by {
+    says_why_in_use(before, i)
+    says_why_in_use(after, i)
+    (was, now) = (owner_of(before, i), owner_of(after, i))
+    prove is_reserved_at(before, i) == is_reserved_at(after, i)
+    prove is_file_at(before, i) == is_file_at(after, i)
+    if was >= 0 { prove keeps_names(before, after, was) and now >= 0 }
+    if now >= 0 { prove keeps_names(before, after, now) and was >= 0 }
+  }
+}
+
+// Deleting a file's slots leaves the others as they were.
+pub proof fn deletes_one_file(before: [Slot], after: [Slot], at: Int) {
+  spec first = first_slot_of(before, at)
+
+  require is_file_at(before, at), after.size == before.size
+  require every i in 0..after.size {
+    if first <= i <= at { kind_of(after[i]) == :free } else { after[i] == before[i] }
+  }
+
+  claim is_same_outside(before, after, first, at + 1)
+  claim every i in first..=at { not is_in_use(after, i) and not is_file_at(after, i) }
+
+  uses_its_slots(before, at)
+  prove every other in 0..after.size {
+    if other != at and is_file_at(before, other) { keeps_names(before, after, other) }
+  } by {
+    uses_its_slots(before, other)
+    uses_its_slots(after, other)
+    prove other < first_slot_of(before, at) or first_slot_of(before, other) > at
+    file_is_kept(before, after, other)
+  }
+
+  use_is_kept(before, after, first_slot_of(before, at), at + 1)
+  prove every i in first_slot_of(before, at)..=at { not is_in_use(after, i) } by {
+    says_why_in_use(after, i)
+  }
+}
+
+// Whether a run of slots is free, and follows one that's in use.
+pub spec fn is_room(slots: [Slot], start: Int, end: Int) -> Bool {
+  (start == 0 or is_in_use(slots, start - 1)) and every i in start..end { not is_in_use(slots, i) }
+}
+
+// So does writing a file where there's room, and it gets no chain but its own.
+pub proof fn stores_one_file(before: [Slot], after: [Slot], start: Int, at: Int) {
+  require 0 <= start <= at <= start + max_chain_size,
+    start <= before.size,
+    is_room(before, start, at + 1)
+  require after.size == max(before.size, at + 1), is_file_at(after, at)
+  require start == at or is_chain(after, at, at - start)
+  require every i in 0..before.size { start <= i <= at or after[i] == before[i] }
+  claim is_same_outside(before, after, start, at + 1) and first_slot_of(after, at) == start
+  claim every i in start..=at { not is_file_at(before, i) }
+
+  if start < at {
+    has_one_chain(after, at, at - start)
+  } else if start > 0 {
+    says_why_in_use(before, start - 1)
+    if owner_of(before, start - 1) >= 0 { uses_its_slots(before, owner_of(before, start - 1)) }
+    prove kind_of(after[at - 1]) != :long_name
+  }
+
+  uses_its_slots(after, at)
+  prove every i in start..=at { not is_file_at(before, i) and not is_reserved_at(before, i) } by {
+    says_why_in_use(before, i)
+  }
+
+  prove every other in 0..before.size {
+    if is_file_at(before, other) { keeps_names(before, after, other) }
+  } by {
+    uses_its_slots(before, other)
+    uses_its_slots(after, other)
+    prove other < start or (other > at and first_slot_of(after, other) > at)
+    prove other < start or not is_in_use(before, at)
+    prove other < start or first_slot_of(before, other) > at
+    file_is_kept(before, after, other)
+  }
+
+  use_is_kept(before, after, start, at + 1)
+}
+
+// Freeing orphans changes no file, and nor do new details.
+pub proof fn changes_no_file(before: [Slot], after: [Slot]) {
+  require after.size == before.size
+  require every i in 0..after.size {
+    after[i] == before[i]
+      or (is_orphan(before, i) and kind_of(after[i]) == :free)
+      or (is_file_at(before, i)
+        and is_file_at(after, i)
+        and after[i][..short_name_size] == before[i][..short_name_size])
+  }
+
+  claim is_same_outside(before, after, 0, 0)
+
+  prove every at in 0..after.size {
+    if is_file_at(before, at) { keeps_names(before, after, at) }
+  } by {
+    uses_its_slots(before, at)
+    uses_its_slots(after, at)
+    file_is_kept(before, after, at)
+  }
+
+  use_is_kept(before, after, 0, 0)
+}

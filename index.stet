@@ -4,14 +4,19 @@
 import parallel
 import ./aliases { Basis }
 import ./buckets { Buckets }
+import ./files { alias_at, first_slot_of, is_file_at, long_name_at }
 import ./free_runs { FreeRuns, RunSize }
-import ./layout { Position, Slot, chain_matches, chain_size, kind_of, max_slots, piece_in }
+import ./layout {
+  Position, Slot, chain_matches, chain_size, kind_of, max_slots, piece_in, units_in,
+}
 import ./names { Name }
 import ./numbers { Numbers }
 import ./parts
-import ./pieces { Piece }
-import ./short_names { Key, key_of, max_spelling_size }
+import ./pieces { Piece, folded, is_upper_of, piece_at, piece_size }
+import ./short_names { Key, key_for, key_of, max_spelling_size, same_key_same_name }
 import ./sweeps
+
+part proofs/hashes
 
 // `names` has each short name at the position of its entry, and each long name at the position
 // before that. A long name that's the same as its own alias is left out.
@@ -223,17 +228,28 @@ inline fn might_have(names: Buckets, slots: [Slot], hash: u64) -> Bool {
 }
 
 fn hash_at(slots: [Slot], position: Position) -> u64 {
+  proved require name_at(slots, position) is not none
+  claim result == hash_for(name_at(slots, position))
+
   key = key_at(slots, position) else return hash_of_chain(chain_at(slots, position))
   hash_of_key(key)
 }
 
 fn key_at(slots: [Slot], position: Position) -> Key? {
+  proved require name_at(slots, position) is not none
+  claim result == key_in_name(name_at(slots, position))
+
+  proof unfold alias_at(slots, position)
   if kind_of(slots[position]) == :file { return Key.of(slots[position]) }
   key_in(chain_at(slots, position))
 }
 
 // Returns the chain whose last slot this is.
 fn chain_at(slots: [Slot], position: Position) -> [Slot] {
+  proved require name_at(slots, position) is not none and not is_file_at(slots, position)
+  claim result.size > 0 and name_at(slots, position) == folded(units_in(result))
+
+  proof unfold long_name_at(slots, position + 1)
   slots[position + 1 - chain_size(slots, position + 1)..position + 1]
 }
 
@@ -251,24 +267,53 @@ inline fn each_name(slots: [Slot], file: File, visit: fn(Position, u64, Key?)) {
 
 // A long name that could be a short one is hashed by its key, so that one search finds both kinds.
 inline fn key_in(chain: [Slot]) -> Key? {
+  require chain.size > 0
+  claim result == key_for(folded(units_in(chain)))
+
   [slot] = chain else return none
+  proof layout.has_piece(chain, 0)
   piece = piece_in(slot)
   size = pieces.size_of(piece)
+  prove pieces.units_of(piece)[..size] == units_in(chain)
   if size > max_spelling_size { none } else { Key.of_name(pieces.units_of(piece)[..size]) }
 }
 
-inline fn hash_of_key(key: Key) -> u64 { finish(mix(0, key.base, key.extension)) }
+inline fn hash_of_key(key: Key) -> u64 {
+  claim result == key_hash(key)
+
+  finish(mix(0, key.base, key.extension))
+}
 
 inline fn hash_of_name(name: Name) -> u64 {
+  claim result == long_hash(folded(name.units))
+
   var state: u64 = 0
-  for piece in reverse name.pieces { state = mix_piece(state, piece) }
+  for i, piece in reverse name.pieces {
+    invariant state == state_from(folded(name.units), i * piece_size)
+
+    proof mixes_piece(name.units, i * piece_size)
+    state = mix_piece(state, piece)
+  }
+
   finish(state)
 }
 
 // An empty piece leaves the starting state alone, so a slot with only a terminator doesn't count.
 inline fn hash_of_chain(chain: [Slot]) -> u64 {
+  require chain.size > 0
+  claim result == long_hash(folded(units_in(chain)))
+
+  proof layout.has_piece(chain, 0)
+  proof mixes_piece(units_in(chain), (chain.size - 1) * piece_size)
   var state = mix_piece(0, pieces.without_padding(piece_in(chain[0])))
-  for slot in chain[1..] { state = mix_piece(state, piece_in(slot)) }
+  for i, slot in chain[1..] {
+    invariant state == state_from(folded(units_in(chain)), (chain.size - 1 - i) * piece_size)
+
+    proof layout.has_piece(chain, i + 1)
+    proof mixes_piece(units_in(chain), (chain.size - 2 - i) * piece_size)
+    state = mix_piece(state, piece_in(slot))
+  }
+
   finish(state)
 }
 

@@ -1,0 +1,58 @@
+// A name's hash depends on nothing but its capitals, wherever it's read from.
+
+part of index
+
+// The name that the index keeps at a position.
+pub spec fn name_at(slots: [Slot], at: Int) -> List<u16>? {
+  if is_file_at(slots, at) { return alias_at(slots, at) }
+  has_own_name =
+    is_file_at(slots, at + 1) and long_name_at(slots, at + 1) != alias_at(slots, at + 1)
+  if has_own_name { long_name_at(slots, at + 1) } else { none }
+}
+
+spec fn key_in_name(name: List<u16>?) -> Key? { key_for(try name) }
+
+spec fn hash_for(name: List<u16>?) -> u64? {
+  capitals = try name
+  if key_for(capitals) is some(key) { key_hash(key) } else { long_hash(capitals) }
+}
+
+spec fn key_hash(key: Key) -> u64 {
+  opaque
+
+  finish(mix(0, key.base, key.extension))
+}
+
+spec fn long_hash(capitals: [u16]) -> u64 {
+  opaque
+
+  finish(state_from(capitals, 0))
+}
+
+// The state once the pieces from this unit on have been mixed in, last first.
+spec fn state_from(capitals: [u16], start: Int) -> u64 {
+  opaque
+
+  decreases capitals.size - start
+  claim if start >= capitals.size { result == 0 }
+
+  if start >= capitals.size { return 0 }
+  (low, high) = pieces.words_to_hash(piece_at(capitals, start))
+  mix(state_from(capitals, start + piece_size), low, high)
+}
+
+proof fn mixes_piece(units: [u16], start: Int) {
+  require start >= 0
+  claim mix_piece(state_from(folded(units), start + piece_size), piece_at(units, start))
+    == state_from(folded(units), start)
+
+  (piece, capitals) = (piece_at(units, start), piece_at(folded(units), start))
+  unfold state_from(folded(units), start)
+  prove is_upper_of(capitals, piece)
+  pieces.last_word_has_one_unit(piece)
+  prove pieces.without_case(piece) == pieces.words_to_hash(capitals)
+  if start >= units.size {
+    unfold piece_at(folded(units), start)
+    prove pieces.words_to_hash(capitals) == (0, 0)
+  }
+}

@@ -10,8 +10,6 @@ import ./short_names { Key, ShortName, base_size, is_short_char, packs, short_na
 pub const max_number = 99_999
 pub const max_digits = 5
 
-pub type Number = Int where 1 <= it <= max_number
-
 // The alias before it's given a number. Its stem is the first `stem_size` characters.
 pub type Basis { short: ShortName, stem_size: Int } where 1 <= stem_size <= base_size
   claim every at in 0..@stem_size { is_short_char(@short[at]) }
@@ -172,13 +170,4 @@ pub inline fn Basis.with_blank_number(self, digits: Int, blank: u8) -> (Key, Int
   }
 
   (key, tilde + 1)
-}
-
-// Returns the alias that has this number. Only claims and tests need to ask for one by its number.
-pub fn Basis.numbered(self, number: Number) -> ShortName {
-  digits = "{number}"
-  (blank, start) = @with_blank_number(digits.size, '0')
-  var short = blank.short_name()
-  short[start..start + digits.size].copy_from(digits)
-  short
 }

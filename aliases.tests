@@ -2,6 +2,16 @@ import ./numbers { Numbers }
 import ./plain
 import ./short_names { as_short_name, short_text }
 
+type Number = Int where 1 <= it <= max_number
+
+fn Basis.numbered(self, number: Number) -> ShortName {
+  digits = "{number}"
+  (blank, start) = @with_blank_number(digits.size, '0')
+  var short = blank.short_name()
+  short[start..start + digits.size].copy_from(digits)
+  short
+}
+
 // Returns the numbers with all of those below this one taken.
 fn Basis.taken_below(self, number: Number) -> Numbers {
   var taken = Numbers.new()

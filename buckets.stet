@@ -34,11 +34,17 @@ pub spec fn Buckets.size(self) -> Int { @links.size }
 
 // The hash that a position was added with, if it's in the table.
 pub spec fn Buckets.hash_at(self, at: Int) -> u64? {
+  opaque
+
+  claim if result is not none { 0 <= at < @size() }
+
   if is_listed(@items, at) { @items[at].hash } else { none }
 }
 
 // Whether a search that's at `from` has yet to pass this position.
 pub spec fn Buckets.leads_to(self, from: Int, at: Int) -> Bool {
+  opaque
+
   is_listed(@items, from)
     and is_listed(@items, at)
     and @items[at].bucket == @items[from].bucket
@@ -47,6 +53,8 @@ pub spec fn Buckets.leads_to(self, from: Int, at: Int) -> Bool {
 
 // How many positions a search has yet to pass, if it's at this one.
 pub spec fn Buckets.left_from(self, next: u16?) -> Int {
+  opaque
+
   if next is some(at) and is_listed(@items, at) { @items[at].rank + 1 } else { 0 }
 }
 
@@ -126,17 +134,4 @@ pub inline fn Buckets.next(self, at: Position) -> u16? {
 
   next = @links[at]
   if next == at { none } else { next }
-}
-
-// Returns each bucket's positions in order, so that two tables can be compared.
-pub fn Buckets.contents(self) -> List<List<u16>> {
-  @heads.map(head => {
-    var positions = List<u16>(), next: u16? = if head == 0 { none } else { u16.wrap(head) }
-    while next is some(at) and at < @links.size and positions.size <= @links.size {
-      positions.push(at)
-      next = if @links[at] == at { none } else { @links[at] }
-    }
-
-    positions.sorted()
-  })
 }

@@ -1,8 +1,9 @@
 // Finds what an old writer leaves behind: chains that have lost their short entries, and long names
 // that it has reused because it couldn't see them.
 
+import ./files { deleted, is_orphan, without_orphans }
 import ./index { Index }
-import ./layout { Slot, chain_size, deleted_mark, is_in_use, kind_of, name_in }
+import ./layout { Slot, chain_size, deleted_mark, kind_of, name_in }
 import ./pieces { upper_unit }
 import ./short_names { Key, short_text }
 
@@ -33,28 +34,29 @@ fn key(units: [u16]) -> List<u16> { units.map(upper_unit) }
 
 // Frees each long-name slot that isn't in a file's chain, and returns how many there were.
 pub fn free_orphans(edit slots: [Slot], edit index: Index) -> Size {
-  tested claim if (old index).describes(old slots, (old index).limit) {
-    every i in 0..slots.size { is_cleaned(old slots, slots, i) }
-  }
+  proved require index.slots == slots
+  claim slots == without_orphans(old slots) and index.slots == slots
+  claim index.limit == old index.limit and index.may_clash == old index.may_clash
 
   var freed: Size = 0
-  for at in index.take_orphans() {
+  orphans = index.take_orphans()
+  for done, at in orphans {
+    invariant freed <= done
+    invariant every i in 0..slots.size {
+      slots[i]
+        == if is_orphan(old slots, i) and orphans[..done].has(u16(i)) {
+          deleted((old slots)[i])
+        } else {
+          (old slots)[i]
+        }
+    }
+
     // A file may have been put here since, and then removed.
     if kind_of(slots[at]) != :long_name { continue }
     slots[at][0] = deleted_mark
+    prove slots[at] == deleted((old slots)[at])
     freed += 1
   }
 
   freed
-}
-
-// Whether a slot has been freed if it was an orphan, and left alone if it wasn't.
-spec fn is_cleaned(before: [Slot], after: [Slot], i: Int) -> Bool {
-  0 <= i < before.size
-    and i < after.size
-    and if kind_of(before[i]) == :long_name and not is_in_use(before, i) {
-      kind_of(after[i]) == :free
-    } else {
-      after[i] == before[i]
-    }
 }

@@ -3,7 +3,10 @@
 // A file goes by the position of its short entry. Its names are given as capitals, so that two are
 // equal just if they differ in nothing but case.
 
-import ./layout { Slot, chain_length, is_chain, is_in_use, kind_of, max_chain_size, units_in }
+import ./layout {
+  Slot, chain_length, deleted_mark, slot_size, is_chain, is_in_use, kind_of, max_chain_size,
+  units_in,
+}
 import ./pieces { folded }
 import ./short_names { short_name_size, spelling_of }
 
@@ -62,4 +65,48 @@ pub spec fn is_same_outside(before: [Slot], after: [Slot], from: Int, to: Int) -
           or not (is_file_at(before, at) or is_file_at(after, at)))
     }
   }
+}
+
+// Whether `more` has a file in these slots, where `fewer` has none, and they're otherwise the same.
+pub spec fn differ_by_file(fewer: [Slot], more: [Slot], first: Int, at: Int) -> Bool {
+  is_file_at(more, at)
+    and first == first_slot_of(more, at)
+    and is_same_outside(fewer, more, first, at + 1)
+    and (every i in first..=at { not is_in_use(fewer, i) and not is_file_at(fewer, i) })
+    and every i in 0..max(fewer.size, more.size) { first <= i <= at or fewer.get(i) == more.get(i) }
+}
+
+// A slot is deleted by changing its first byte, and no other.
+pub spec fn deleted(slot: Slot) -> Slot {
+  opaque
+
+  claim kind_of(result) == :free and result[0] == deleted_mark
+  claim every at in 1..slot_size { result[at] == slot[at] }
+
+  var marked = slot
+  marked[0] = deleted_mark
+  marked
+}
+
+pub spec fn without_file(slots: [Slot], at: Int) -> List<Slot> {
+  opaque
+
+  claim result.size == slots.size
+  claim every i, slot in slots {
+    result[i] == if first_slot_of(slots, at) <= i <= at { deleted(slot) } else { slot }
+  }
+
+  range_list(0, slots.size)
+    .map(i => if first_slot_of(slots, at) <= i <= at { deleted(slots[i]) } else { slots[i] })
+}
+
+pub spec fn without_orphans(slots: [Slot]) -> List<Slot> {
+  opaque
+
+  claim result.size == slots.size
+  claim every i, slot in slots {
+    result[i] == if is_orphan(slots, i) { deleted(slot) } else { slot }
+  }
+
+  range_list(0, slots.size).map(i => if is_orphan(slots, i) { deleted(slots[i]) } else { slots[i] })
 }

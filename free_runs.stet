@@ -20,11 +20,22 @@ pub type FreeRuns { pub readonly used: List<u64>, longest: List<u8> }
   claim every word in 0..@longest.size { is_longest(@used[word], @used[word + 1], @longest[word]) }
 
 pub spec fn is_set(bits: [u64], at: Int) -> Bool {
+  opaque
+
   0 <= at < bits.size * word_size and has_bit(bits[at / word_size], at % word_size)
 }
 
 pub spec fn is_clear(bits: [u64], start: Int, size: Int) -> Bool {
   every at in start..start + size { not is_set(bits, at) }
+}
+
+pub spec fn is_flipped(before: [u64], after: [u64], start: Size, size: RunSize) -> Bool {
+  after.size == before.size
+    and (every word in 0..after.size { after[word] == before[word] ^ mask_in(word, start, size) })
+    and (every word in max(after.size - 2, 0)..after.size { after[word] == before[word] })
+    and every at: Int {
+      is_set(after, at) == (is_set(before, at) != (start <= at < start + size))
+    }
 }
 
 // How many slots these bits have room for.
@@ -34,7 +45,8 @@ pub spec fn room_in(bits: [u64]) -> Int { (bits.size - 2) * word_size }
 pub fn blank_bits(slot_count: Size) -> List<u64> {
   require slot_count <= max_slots
   claim slot_count <= room_in(result) <= max_slots
-  claim every word in result { word == 0 }
+  claim result.size >= 2 and result[result.size - 2] == 0 and result[result.size - 1] == 0
+  claim every at: Int { not is_set(result, at) }
 
   List.filled(slot_count.ceil_div(word_size) + 2, 0)
 }
@@ -42,7 +54,7 @@ pub fn blank_bits(slot_count: Size) -> List<u64> {
 // Flips the bits for a file's slots.
 pub inline fn flip(edit bits: [u64], start: Size, size: RunSize) {
   proved require start + size <= room_in(bits)
-  claim every word in 0..bits.size { bits[word] == (old bits)[word] ^ mask_in(word, start, size) }
+  claim is_flipped(old bits, bits, start, size) by { flips_its_run(old bits, bits, start, size) }
 
   run = (u64(1) << size) - 1
   shift = start % word_size
@@ -70,10 +82,7 @@ pub fn FreeRuns.is_used(self, at: Size) -> Bool {
 // Takes slots that were all free, or frees slots that were all in use.
 pub fn FreeRuns.flip(edit self, start: Size, size: RunSize) {
   proved require start + size <= room_in(@used)
-  claim @used.size == old @used.size
-  claim every word in 0..@used.size {
-    @used[word] == (old @used)[word] ^ mask_in(word, start, size)
-  }
+  claim is_flipped(old @used, @used, start, size)
 
   flip(edit @used, start, size)
 

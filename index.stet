@@ -2,21 +2,29 @@
 // later call needs a pass of its own.
 
 import parallel
-import ./aliases { Basis }
+import ./aliases { Basis, max_number }
 import ./buckets { Buckets }
-import ./files { alias_at, first_slot_of, is_file_at, long_name_at }
-import ./free_runs { FreeRuns, RunSize }
+import ./files {
+  alias_at, first_slot_of, has_name, is_file_at, is_orphan, is_room, is_same_outside, long_name_at,
+  owner_of, without_file, without_orphans, deletes_one_file, frees_the_orphans, differ_by_file,
+  says_why_in_use, uses_its_slots,
+}
+import ./free_runs { FreeRuns, RunSize, is_set, room_in }
 import ./layout {
-  Position, Slot, chain_matches, chain_size, kind_of, max_slots, piece_in, units_in,
+  is_in_use, Position, Slot, chain_matches, chain_size, kind_of, max_slots, piece_in, units_in,
 }
 import ./names { Name }
-import ./numbers { Numbers }
+import ./numbers { Numbers, alias_key, has_number, is_name }
 import ./parts
 import ./pieces { Piece, folded, is_upper_of, piece_at, piece_size }
-import ./short_names { Key, key_for, key_of, max_spelling_size, same_key_same_name }
-import ./sweeps
+import ./short_names {
+  Key, key_for, key_of, max_spelling_size, same_key_same_name, ShortName, is_plain, short_name_size,
+  spelling_of,
+}
+import ./rules { is_first_room, is_found, is_lowest_unused, is_taken }
+import ./sweeps { are_files_before, end_of }
 
-part proofs/hashes
+part proofs/hashes, proofs/index
 
 // `names` has each short name at the position of its entry, and each long name at the position
 // before that. A long name that's the same as its own alias is left out.
@@ -25,6 +33,8 @@ part proofs/hashes
 // change of ours leaves another, but a new file may have been written over some.
 //
 // If `may_clash` is false, no two files share a name. Only a cutter or damage can make them.
+//
+// `slots` is only for proofs. It has the slots that all this describes, as the claims say.
 pub type Index {
   names: Buckets,
   numbers: Numbers,
@@ -32,12 +42,20 @@ pub type Index {
   strays: List<u16>,
   pub readonly limit: Size,
   pub readonly may_clash: Bool = false,
+  pub readonly slots: ProofOnly<List<Slot>>,
 }
+  claim @slots.size <= @limit <= room_in(@runs.used) and @limit <= max_slots
+  claim @names.size() == @limit and are_listed_before(@slots, @names, @limit)
+  claim are_counted_before(@slots, @numbers, @limit)
+  claim every at: Int { is_set(@runs.used, at) == is_in_use(@slots, at) }
+  claim are_strays(@slots, @strays, @slots.size)
+  claim @may_clash or differ_before(@slots, @limit)
 
 // Indexes the slots, with room for at least `capacity` of them. That's rounded up, so that a
 // directory that grows a little at a time is seldom indexed again.
 pub fn Index.of(slots: [Slot], capacity: Size) -> Index {
   require slots.size <= capacity <= max_slots
+  claim result.slots == slots and result.limit >= capacity
 
   limit = min(1 << max(capacity - 1, 0).bit_width(), max_slots)
   positions = sweeps.file_positions(slots)
@@ -45,6 +63,8 @@ pub fn Index.of(slots: [Slot], capacity: Size) -> Index {
     at = Int(positions[i])
     File.of(slots, at - chain_size(slots, at), at)
   })
+
+  prove are_files(slots, files) by { finds_the_files(slots, positions, files) }
 
   // These are allocated first, since another thread's heap would go on holding the memory.
   var names = Buckets.new(limit), numbers = Numbers.new(files.size)
@@ -57,13 +77,19 @@ pub fn Index.of(slots: [Slot], capacity: Size) -> Index {
     (add_numbers_and_slots(slots, files, limit, edit numbers), add_names(slots, files, edit names))
   }
 
-  Index { names, numbers, runs, strays, limit, may_clash }
+  Index { names, numbers, runs, strays, limit, may_clash, slots: proof_only(slots) }
 }
 
 // What the index needs to know of a file. `chain_hash` is 0 if it has no chain.
 type File { alias_base: u64, chain_hash: u64, alias_extension: u32, first: u16, at: u16 }
 
 inline fn File.of(slots: [Slot], first: Position, at: Position) -> File {
+  require first <= at < slots.size
+  claim result.first == first and result.at == at
+  claim if is_file_at(slots, at) and first == first_slot_of(slots, at) { is_file_in(slots, result) }
+
+  proof unfold alias_at(slots, at)
+  proof unfold long_name_at(slots, at)
   alias = Key.of(slots[at])
   File {
     alias_base: alias.base,
@@ -76,14 +102,26 @@ inline fn File.of(slots: [Slot], first: Position, at: Position) -> File {
 
 // Returns whether two of the names may be the same.
 fn add_names(slots: [Slot], files: [File], edit names: Buckets) -> Bool {
+  proved require are_files(slots, files) and slots.size <= names.size()
+  proved require are_listed_before(slots, names, 0)
+  claim names.size() == (old names).size() and are_listed_before(slots, names, names.size())
+  claim result or differ_before(slots, names.size())
+
   var may_clash = false
-  for file in files {
+  for i, file in files {
+    invariant names.size() == (old names).size()
+      and are_listed_before(slots, names, after(files, i))
+    invariant may_clash or differ_before(slots, after(files, i))
+
+    proof comes_next(slots, files, i)
+    proof has_its_names(slots, file)
     each_name(slots, file, (position, hash, _) => {
       if not may_clash and might_have(names, slots, hash) { may_clash = true }
       names.add(position, hash)
     })
   }
 
+  proof comes_next(slots, files, files.size)
   may_clash
 }
 
@@ -94,23 +132,47 @@ fn add_numbers_and_slots(
   limit: Size,
   edit numbers: Numbers,
 ) -> (FreeRuns, List<u16>) {
+  require slots.size <= limit <= max_slots
+  proved require are_files(slots, files) and every key: Key { not numbers.has(key) }
+  claim are_counted_before(slots, numbers, limit) and are_strays(slots, result.1, slots.size)
+  claim limit <= room_in(result.0.used)
+    and every at: Int { is_set(result.0.used, at) == is_in_use(slots, at) }
+
   var used = free_runs.blank_bits(limit), strays = List<u16>(), end: Size = 0
-  for file in files {
-    if end < file.first { note_gap(slots[..file.first], end, edit used, edit strays) }
+  for i, file in files {
+    invariant end == after(files, i) and end <= slots.size and limit <= room_in(used)
+    invariant are_marked_before(slots, used, end) and are_strays(slots, strays, end)
+    invariant are_counted_before(slots, numbers, end)
+
+    proof comes_next(slots, files, i)
+    proof has_its_names(slots, file)
+    proof uses_its_slots(slots, file.at)
+    if end < file.first { note_gap(slots, end, file.first, edit used, edit strays) }
     end = Int(file.at) + 1
     free_runs.flip(edit used, file.first, end - file.first)
+    spec before = numbers
     each_name(slots, file, (_, _, key) => {
       if key is some(short) { numbers.add(short) }
     })
+
+    proof counts_next_file(slots, before, numbers, after(files, i), file)
   }
 
-  note_gap(slots, end, edit used, edit strays)
+  proof comes_next(slots, files, files.size)
+  note_gap(slots, end, slots.size, edit used, edit strays)
   (FreeRuns.of(used), strays)
 }
 
-// Notes the slots from `start` on, which belong to no file. An ignored long name takes no room.
-fn note_gap(slots: [Slot], start: Size, edit used: [u64], edit strays: List<u16>) {
-  for at in start..slots.size {
+// Notes some slots that belong to no file. An ignored long name takes no room.
+fn note_gap(slots: [Slot], start: Size, end: Size, edit used: [u64], edit strays: List<u16>) {
+  require start <= end <= slots.size <= max_slots
+  proved require is_gap(slots, start, end) and end <= room_in(used)
+  proved require are_marked_before(slots, used, start) and are_strays(slots, strays, start)
+  claim are_marked_before(slots, used, end) and are_strays(slots, strays, end)
+
+  for at in start..end {
+    invariant are_marked_before(slots, used, at) and are_strays(slots, strays, at)
+
     match kind_of(slots[at]) {
       :reserved => free_runs.flip(edit used, at, 1)
       :long_name => strays.push(u16(at))
@@ -119,77 +181,191 @@ fn note_gap(slots: [Slot], start: Size, edit used: [u64], edit strays: List<u16>
   }
 }
 
-// Whether this says what a new pass over the slots would.
-pub spec fn Index.describes(self, slots: [Slot], capacity: Size) -> Bool {
-  if not slots.size <= capacity <= max_slots { return false }
-  fresh = Index.of(slots, capacity)
-  @limit == fresh.limit
-    and @runs == fresh.runs
-    and @numbers == fresh.numbers
-    and @names.contents() == fresh.names.contents()
-    and fresh.strays.all(at => @strays.has(at))
-    and (@may_clash or not fresh.may_clash)
-}
-
 // Adds the file in the slots from `first` to `at`. No other file may have either of its names.
 pub fn Index.add(edit self, slots: [Slot], first: Position, at: Position) {
+  proved require differ_by_file(@slots, slots, first, at) and @slots.size <= slots.size <= @limit
+  proved require not is_taken(@slots, alias_at(slots, at))
+  proved require if long_name_at(slots, at) is some(name) { not is_taken(@slots, name) }
+  claim @slots == slots and @limit == old @limit
+
+  file = File.of(slots, first, at)
+  proof has_its_names(slots, file)
+  proof keeps_other_names(@slots, slots, first, at)
   @runs.flip(first, at + 1 - first)
-  each_name(slots, File.of(slots, first, at), (position, hash, key) => {
+  each_name(slots, file, (position, hash, key) => {
     @names.add(position, hash)
     if key is some(short) { @numbers.add(short) }
   })
+
+  proof has_new_names(old self, slots, @numbers, file)
+  proof uses_its_slots(slots, at)
+  @slots = proof_only(slots)
 }
 
 // Removes a file, before its slots are changed.
 pub fn Index.remove(edit self, slots: [Slot], first: Position, at: Position) {
+  proved require @slots == slots and is_file_at(slots, at) and first == first_slot_of(slots, at)
+  claim @slots == without_file(slots, at) and @limit == old @limit
+
+  spec rest = without_file(slots, at)
+  file = File.of(slots, first, at)
+  proof counts_the_listed(slots, slots, @names, @numbers)
+  proof has_its_names(slots, file)
+  proof deletes_one_file(slots, at)
+  proof keeps_other_names(rest, slots, first, at)
   @runs.flip(first, at + 1 - first)
-  each_name(slots, File.of(slots, first, at), (position, hash, key) => {
-    @names.remove(position, hash)
-    short = key else return
-    if not @may_clash or not @has_key(slots, short) { @numbers.remove(short) }
+  each_name(slots, file, (position, hash, key) => {
+    forget(edit @names, edit @numbers, slots, position, hash, key, @may_clash)
   })
+
+  prove are_listed_before(rest, @names, @limit)
+  proof counts_the_listed(slots, rest, @names, @numbers)
+  proof uses_its_slots(slots, at)
+  @slots = proof_only(rest)
+}
+
+// Follows a change to a file's details. This is only for proofs, since the index has no details.
+pub inline fn Index.follow(edit self, slots: [Slot]) {
+  proved require slots.size == @slots.size and is_same_outside(@slots, slots, 0, 0)
+  proved require every at in 0..slots.size { kind_of(slots[at]) == kind_of(@slots[at]) }
+  claim @slots == slots and @limit == old @limit
+
+  proof keeps_every_name(self, slots)
+  @slots = proof_only(slots)
+}
+
+// A number stays taken if a cutter or damage has given another file the same name.
+inline fn forget(
+  edit names: Buckets,
+  edit numbers: Numbers,
+  slots: [Slot],
+  position: Position,
+  hash: u64,
+  key: Key?,
+  may_clash: Bool,
+) {
+  proved require are_some_listed(slots, names) and are_listed_counted(slots, names, numbers)
+  proved require names.hash_at(position) == hash and key == key_in_name(name_at(slots, position))
+  proved require may_clash or every other in 0..names.size() {
+    other == position or name_at(slots, other) != name_at(slots, position)
+  }
+
+  claim are_some_listed(slots, names) and are_listed_counted(slots, names, numbers)
+  claim names.size() == (old names).size() and every other in 0..names.size() {
+    names.hash_at(other) == if other == position { none } else { (old names).hash_at(other) }
+  }
+
+  names.remove(position, hash)
+  proof unlists_key(slots, old names, names, position)
+  short = key else return
+  proof key_is_name(name_at(slots, position))
+  if not may_clash or not has_key(names, slots, short) { numbers.remove(short) }
 }
 
 // Returns the start of the first free run that's long enough, which may go past the capacity.
 //
 // Since a run starts directly after a slot that's in use, a new short entry can never come after an
 // old chain and be taken for its owner.
-pub fn Index.first_fit(self, size: RunSize) -> Size { @runs.first_fit(size) }
+pub fn Index.first_fit(self, size: RunSize) -> Size {
+  claim is_first_room(@slots, result, size) and result <= @slots.size
 
-// The same, if the file from `first` to `at` were removed. This leaves the index as it was.
-pub fn Index.first_fit_without(edit self, size: RunSize, first: Position, at: Position) -> Size {
-  @runs.flip(first, at + 1 - first)
   start = @runs.first_fit(size)
-  @runs.flip(first, at + 1 - first)
+  proof is_first_fit(@slots, @runs.used, start, size)
   start
 }
 
-// Returns the long-name slots that aren't in a file's chain, and forgets them.
+// The same, if the file from `first` to `at` were removed. This leaves the index as it was.
+pub fn Index.first_fit_without(edit self, size: RunSize, first: Position, at: Position) -> Size {
+  proved require is_file_at(@slots, at) and first == first_slot_of(@slots, at)
+  claim is_first_room(without_file(@slots, at), result, size) and result <= @slots.size
+  claim identical(self, old self)
+
+  proof uses_its_slots(@slots, at)
+  proof deletes_one_file(@slots, at)
+  @runs.flip(first, at + 1 - first)
+  start = @runs.first_fit(size)
+  proof is_first_fit(without_file(@slots, at), @runs.used, start, size)
+  @runs.flip(first, at + 1 - first)
+  prove @runs.used == old @runs.used
+  proof free_runs.same_bits_same_runs(@runs, old @runs)
+  start
+}
+
+// Returns the long-name slots that aren't in a file's chain, for the caller to free. Some of those
+// that it returns may be free already.
 pub fn Index.take_orphans(edit self) -> List<u16> {
+  claim every at in result { at < old @slots.size and not is_in_use(old @slots, at) }
+  claim every at in 0..old @slots.size {
+    if is_orphan(old @slots, at) { result.has(u16(at)) }
+  }
+
+  claim @slots == without_orphans(old @slots)
+  claim @limit == old @limit and @may_clash == old @may_clash
+
+  proof frees_the_orphans(@slots)
+  proof keeps_every_name(self, without_orphans(@slots))
+  @slots = proof_only(without_orphans(@slots))
   @strays.take().into_filtered(at => not @runs.is_used(at))
 }
 
 // Returns the alias with the lowest number that's neither a long nor a short name of any file.
-pub fn Index.unused_alias(self, basis: Basis) -> Key { @numbers.lowest_unused(basis) }
+pub fn Index.unused_alias(self, basis: Basis) -> ShortName {
+  claim is_lowest_unused(@slots, basis, result) and is_plain(result)
+  claim not is_taken(@slots, folded(spelling_of(result)))
+
+  proof has_unused_number(self, basis)
+  key = @numbers.lowest_unused(basis)
+  short = key.short_name()
+  prove every number in 1..=max_number {
+    if @numbers.is_lowest_unused(basis, number) and key == alias_key(basis, number) {
+      is_lowest_unused(@slots, basis, short)
+        and is_plain(short)
+        and not is_taken(@slots, folded(spelling_of(short)))
+    }
+  } by {
+    is_lowest_in_slots(self, basis, number, short)
+  }
+
+  short
+}
 
 // Returns the position of a file's short entry. A short name wins over another file's long name,
 // so that an alias means the same file to us as it does to an old reader. Otherwise the first wins.
 // The file at `except` is passed over.
 pub fn Index.find(self, slots: [Slot], name: Name, except: Int = -1) -> Position? {
+  spec wanted = folded(name.units)
+  proved require @slots == slots
+  claim is_found(slots, wanted, result, except)
+
   key = key_of(name)
   var by_alias: Position? = none, by_long_name: Position? = none
   var next = @names.first(if key is some(short) { hash_of_key(short) } else { hash_of_name(name) })
   while next is some(position) {
+    invariant are_best_so_far(
+      slots,
+      @names,
+      folded(name.units),
+      except,
+      next,
+      by_alias,
+      by_long_name,
+    )
+    invariant if next is some(at) { @names.hash_at(at) is not none }
+    decreases @names.left_from(next)
+
     // A file's slots are seldom in the cache, so all of them are asked for at once.
     for offset in [1, -1, -3] { slots.prefetch(Int(position) + offset) }
     if kind_of(slots[position]) == :file {
+      proof has_key_of_alias(slots, position, folded(name.units))
       if key is some(short) and position != except and Key.of(slots[position]) == short {
+        proof is_only_match(self, position, except)
         if not @may_clash { return position }
         by_alias = min(Int(position), by_alias else position)
       }
     } else {
       at = Int(position) + 1
       if at != except and chain_matches(chain_at(slots, position), name) {
+        proof is_only_match(self, position, except)
         if not @may_clash { return at }
         by_long_name = min(at, by_long_name else at)
       }
@@ -198,15 +374,28 @@ pub fn Index.find(self, slots: [Slot], name: Name, except: Int = -1) -> Position
     next = @names.next(position)
   }
 
+  proof best_is_found(slots, @names, folded(name.units), except, by_alias, by_long_name)
   by_alias else by_long_name
 }
 
-// Whether any file has this key, for its short name or its long one.
-fn Index.has_key(self, slots: [Slot], key: Key) -> Bool {
-  var next = @names.first(hash_of_key(key))
+// Whether any name in the table has this key, be it a short name or a long one.
+fn has_key(names: Buckets, slots: [Slot], key: Key) -> Bool {
+  proved require are_some_listed(slots, names)
+  claim result == is_listed_key(slots, names, key)
+
+  var next = names.first(hash_of_key(key))
   while next is some(position) {
+    invariant if next is some(at) { names.hash_at(at) is not none }
+    invariant every at in 0..names.size() {
+      if names.hash_at(at) is not none and key_in_name(name_at(slots, at)) == key {
+        is_ahead(names, next, at)
+      }
+    }
+
+    decreases names.left_from(next)
+
     if key_at(slots, position) == key { return true }
-    next = @names.next(position)
+    next = names.next(position)
   }
 
   false
@@ -217,8 +406,16 @@ const longest_search = 32
 
 // Whether a name with this hash may have been added.
 inline fn might_have(names: Buckets, slots: [Slot], hash: u64) -> Bool {
+  proved require are_some_listed(slots, names)
+  claim result or every at in 0..names.size() { names.hash_at(at) != hash }
+
   var next = names.first(hash)
   for _ in 0..longest_search {
+    invariant if next is some(at) { names.hash_at(at) is not none }
+    invariant every at in 0..names.size() {
+      if names.hash_at(at) == hash { is_ahead(names, next, at) }
+    }
+
     position = next else return false
     if hash_at(slots, position) == hash { return true }
     next = names.next(position)

@@ -7,12 +7,18 @@ pub module
 
 import ./aliases { Basis }
 import ./cleanup
+import ./files {
+  deletes_one_file, differ_by_file, first_slot_of, is_file_at, without_file, alias_at, long_name_at,
+}
 import ./index { Index }
 import ./layout { Slot, chain_size, details_of, end_mark, is_in_use, kind_of }
-import ./names { Name }
-import ./rules { is_lowest_unused, is_taken }
-import ./short_names { Key, short_name_for, short_text }
+import ./names { Name, is_allowed }
+import ./pieces { folded }
+import ./rules { capitals_of, is_first_room, is_found, is_lowest_unused, is_taken }
+import ./short_names { short_name_for, short_name_size, short_text, spelling_of }
 import ./sweeps
+
+part proofs/longnames
 
 pub const slot_size = layout.slot_size
 pub const max_slots = layout.max_slots
@@ -32,7 +38,7 @@ pub data Tidied { orphan_slots: Size, lost_long_names: List<Entry> }
 // `slots` stops at the end mark. The rest of the capacity has never been used.
 pub type Directory { slots: List<Slot>, pub readonly capacity: SlotCount, index: Index }
   where slots.size <= capacity
-  tested claim @index.describes(@slots, @capacity)
+  claim @index.slots == @slots and @capacity <= @index.limit
 
 pub type BadSize = partial_slot | too_many_slots
 
@@ -114,10 +120,10 @@ pub fn Directory.find(self, name: Str) -> Entry? {
 // Adds a file, in the first run of free slots that's long enough.
 pub fn Directory.add(edit self, name: Str, details: Details = Details {}) -> Entry fails Refusal {
   tested claim never panics
-  tested claim (fails :name_taken) == (is_taken(old @slots, Name.parse(name)) catch _ { false })
+  claim (fails :name_taken) == (is_allowed(name) and is_taken(old @slots, capitals_of(name)))
   claim if fails { identical(self, old self) }
   claim @slots.size >= old @slots.size
-  tested claim every i in 0..old @slots.size {
+  claim every i in 0..old @slots.size {
     if is_in_use(old @slots, i) { @slots[i] == (old @slots)[i] }
   }
 
@@ -136,8 +142,7 @@ pub fn Directory.add(edit self, name: Str, details: Details = Details {}) -> Ent
 // then added. The rest of its short entry is kept.
 pub fn Directory.rename(edit self, name: Str, new_name: Str) -> Entry fails Refusal {
   tested claim never panics
-  tested claim if fails { identical(self, old self) }
-  claim if fails { @slots == old @slots and @capacity == old @capacity }
+  claim if fails { identical(self, old self) }
 
   at = @locate(name) else fail :missing
   first = at - chain_size(@slots, at)
@@ -148,6 +153,7 @@ pub fn Directory.rename(edit self, name: Str, new_name: Str) -> Entry fails Refu
   if start + slot_count > @capacity { fail :no_room(slot_count) }
 
   entry = @slots[at]
+  proof deletes_one_file(@slots, at)
   @delete(first, at)
   @store(new_name, parsed, entry, start)
 }
@@ -175,6 +181,8 @@ pub fn Directory.set_details(edit self, name: Str, details: Details) fails Refus
 
   at = @locate(name) else fail :missing
   layout.set_details(edit @slots[at], details)
+  proof files.changes_no_file(old @slots, @slots)
+  @index.follow(@slots)
 }
 
 // Cleans up after the cutter, and should be called whenever it has had the disk. This frees the
@@ -208,6 +216,11 @@ pub fn Directory.grow_to(edit self, capacity: SlotCount) {
 // name isn't taken, and that there's room from `start` on.
 fn Directory.store(edit self, text: Str, name: Name, take entry: Slot, start: Size) -> Entry {
   require layout.has_file_attributes(entry)
+  spec last = start + layout.chain_size_for(name)
+  proved require name.units == utf16_of_utf8(text) and not is_taken(@slots, folded(name.units))
+  proved require is_first_room(@slots, start, last + 1 - start)
+    and start <= @slots.size
+    and last < @capacity
 
   // Nobody who asks for the new file, by either of its names, gets one of the others.
   tested claim (old self).entries().all(other => {
@@ -217,16 +230,19 @@ fn Directory.store(edit self, text: Str, name: Name, take entry: Slot, start: Si
     )
   })
 
-  tested claim short_name_for(name) is not none
-    or is_lowest_unused(old @slots, Basis.of(text), Key.of(@slots[start + result.slot_count - 1]))
+  claim differ_by_file(old @slots, @slots, start, last)
+    and @slots.size == max(old @slots.size, last + 1)
+  claim short_name_for(name) is not none
+    or is_lowest_unused(old @slots, Basis.of(text), @slots[last][..short_name_size])
 
   // A name that fits is its own alias, and that can't clash since the name didn't.
-  alias = short_name_for(name) else @index.unused_alias(Basis.of(text)).short_name()
+  alias = short_name_for(name) else @index.unused_alias(Basis.of(text))
   layout.set_short_name(edit entry, alias)
   at = start + layout.chain_size_for(name)
   @slots.grow_to(at + 1, entry)
   layout.write_chain(edit @slots[start..at], name, alias)
   @slots[at] = entry
+  proof writes_its_names(old @slots, @slots, name, start, at)
   @index.add(@slots, start, at)
   Entry {
     name: text,
@@ -238,17 +254,27 @@ fn Directory.store(edit self, text: Str, name: Name, take entry: Slot, start: Si
 }
 
 fn Directory.delete(edit self, first: Size, at: Size) {
+  proved require is_file_at(@slots, at) and first == first_slot_of(@slots, at)
+  claim @slots == without_file(old @slots, at) and @capacity == old @capacity
+
   @index.remove(@slots, first, at)
   mark_deleted(edit @slots[first..at + 1])
 }
 
 fn mark_deleted(edit slots: [Slot]) {
+  claim every i in 0..slots.size { slots[i] == files.deleted((old slots)[i]) }
+
   for edit slot in slots { slot[0] = layout.deleted_mark }
 }
 
 // Returns the position of a file's short entry.
 fn Directory.locate(self, text: Str) -> Size? {
-  tested claim if result is some(at) { at < @slots.size and kind_of(@slots[at]) == :file }
+  claim if result is some(at) { at < @slots.size and kind_of(@slots[at]) == :file }
+  claim if is_allowed(text) {
+    is_found(@slots, capitals_of(text), result, -1)
+  } else {
+    result is none
+  }
 
   name = Name.parse(text) catch _ { return none }
   try @index.find(@slots, name)
@@ -260,6 +286,9 @@ fn entry_at(slots: [Slot], at: Size) -> Entry {
   // Without a whole chain that has its checksum, a file is only its short entry.
   claim (any size in 1..=at { layout.is_chain(slots, at, size) })
     or (result.slot_count == 1 and result.name == layout.name_without_chain(slots[at]))
+
+  claim result.first_slot == first_slot_of(slots, at)
+    and result.first_slot + result.slot_count == at + 1
 
   first_slot = at - chain_size(slots, at)
   Entry {

@@ -25,7 +25,11 @@ pub spec fn is_name(key: Key) -> Bool {
 }
 
 // Whether a name has been added and not removed. Only those that end in a number are kept.
-pub spec fn Numbers.has(self, name: Key) -> Bool { is_marked(@nodes, name) }
+pub spec fn Numbers.has(self, name: Key) -> Bool {
+  opaque
+
+  is_marked(@nodes, name)
+}
 
 pub spec fn alias_key(basis: Basis, number: Int) -> Key { Key.of_bytes(basis.with_number(number)) }
 

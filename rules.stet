@@ -1,34 +1,52 @@
-// The rules about names, stated from the slots alone, for claims about the index.
+// The rules about names and room, stated from the slots alone. Names are given as capitals.
 
 import ./aliases { Basis, max_number }
-import ./layout { Slot, chain_matches, chain_size, kind_of, max_slots, name_in, short_name_of }
-import ./names { Name }
-import ./short_names { Key, short_name_matches }
+import ./files { alias_at, has_name }
+import ./layout { Slot, is_in_use, max_slots }
+import ./pieces { folded }
+import ./short_names { spelling_of }
 
-// Whether a file's long or short name is this name, in any case.
-pub spec fn is_taken(slots: [Slot], name: Name) -> Bool {
-  slots.size <= max_slots and any at in 0..slots.size {
-    kind_of(slots[at]) == :file
-      and (short_name_matches(short_name_of(slots[at]), name)
-        or chain_matches(slots[at - chain_size(slots, at)..at], name))
+pub spec fn capitals_of(text: [u8]) -> List<u16> { folded(utf16_of_utf8(text)) }
+
+// Whether a file's long or short name is this name.
+pub spec fn is_taken(slots: [Slot], name: [u16]) -> Bool {
+  any at in 0..slots.size { has_name(slots, at, name) }
+}
+
+// Whether this is the file that a name means, or else none has the name. A short name wins over a
+// long one, and then the first wins. The file at `except` doesn't count.
+pub spec fn is_found(slots: [Slot], name: [u16], found: Int?, except: Int) -> Bool {
+  (if found is some(at) { at != except and has_name(slots, at, name) })
+    and every other in 0..slots.size {
+      if other != except and has_name(slots, other, name) {
+        found is some(at) and precedence(slots, at, name) <= precedence(slots, other, name)
+      }
+    }
+}
+
+spec fn precedence(slots: [Slot], at: Int, name: [u16]) -> Int {
+  if alias_at(slots, at) == name { at } else { slots.size + at }
+}
+
+pub spec fn is_number_taken(slots: [Slot], basis: Basis, number: Int) -> Bool {
+  is_taken(slots, folded(spelling_of(basis.with_number(number))))
+}
+
+pub spec fn is_lowest_unused(slots: [Slot], basis: Basis, alias: [u8]) -> Bool {
+  any number in 1..=max_number {
+    alias == basis.with_number(number)
+      and not is_number_taken(slots, basis, number)
+      and every lower in 1..number { is_number_taken(slots, basis, lower) }
   }
 }
 
-spec fn has_number(slots: [Slot], basis: Basis, number: Int) -> Bool {
-  1 <= number <= max_number and slots.size <= max_slots and any at in 0..slots.size {
-    alias = Key.of(basis.numbered(number))
-    kind_of(slots[at]) == :file
-      and (Key.of(slots[at]) == alias
-        or (name_in(slots[at - chain_size(slots, at)..at]) is some(long)
-          and Key.of_name(long.to_utf16()) == alias))
-  }
+// Whether this is the first run of free slots that's long enough, in a directory of any capacity.
+pub spec fn is_first_room(slots: [Slot], start: Int, size: Int) -> Bool {
+  start >= 0
+    and is_free(slots, start, size)
+    and every earlier in 0..start { not is_free(slots, earlier, size) }
 }
 
-// Each slot holds at most one name, so one of these numbers is unused.
-pub spec fn is_lowest_unused(slots: [Slot], basis: Basis, alias: Key) -> Bool {
-  slots.size <= max_slots and any number in 1..=slots.size + 1 {
-    alias == Key.of(basis.numbered(number))
-      and not has_number(slots, basis, number)
-      and every lower in 1..number { has_number(slots, basis, lower) }
-  }
+pub spec fn is_free(slots: [Slot], start: Int, size: Int) -> Bool {
+  every at in start..start + size { not is_in_use(slots, at) }
 }

@@ -122,17 +122,11 @@ proof fn use_is_kept(before: [Slot], after: [Slot], from: Int, to: Int) {
 }
 
 // Deleting a file's slots leaves the others as they were.
-pub proof fn deletes_one_file(before: [Slot], after: [Slot], at: Int) {
-  spec first = first_slot_of(before, at)
+pub proof fn deletes_one_file(before: [Slot], at: Int) {
+  require is_file_at(before, at)
+  claim differ_by_file(without_file(before, at), before, first_slot_of(before, at), at)
 
-  require is_file_at(before, at), after.size == before.size
-  require every i in 0..after.size {
-    if first <= i <= at { kind_of(after[i]) == :free } else { after[i] == before[i] }
-  }
-
-  claim is_same_outside(before, after, first, at + 1)
-  claim every i in first..=at { not is_in_use(after, i) and not is_file_at(after, i) }
-
+  after = without_file(before, at)
   uses_its_slots(before, at)
   prove every other in 0..after.size {
     if other != at and is_file_at(before, other) { keeps_names(before, after, other) }
@@ -162,8 +156,7 @@ pub proof fn stores_one_file(before: [Slot], after: [Slot], start: Int, at: Int)
   require after.size == max(before.size, at + 1), is_file_at(after, at)
   require start == at or is_chain(after, at, at - start)
   require every i in 0..before.size { start <= i <= at or after[i] == before[i] }
-  claim is_same_outside(before, after, start, at + 1) and first_slot_of(after, at) == start
-  claim every i in start..=at { not is_file_at(before, i) }
+  claim differ_by_file(before, after, start, at)
 
   if start < at {
     has_one_chain(after, at, at - start)
@@ -214,4 +207,11 @@ pub proof fn changes_no_file(before: [Slot], after: [Slot]) {
   }
 
   use_is_kept(before, after, 0, 0)
+}
+
+pub proof fn frees_the_orphans(slots: [Slot]) {
+  claim is_same_outside(slots, without_orphans(slots), 0, 0)
+  claim every at in 0..slots.size { not is_orphan(without_orphans(slots), at) }
+
+  changes_no_file(slots, without_orphans(slots))
 }

@@ -169,7 +169,7 @@ proof fn first_in_first_word(bits: [u64], longest: [u8], word: Int, start: Int, 
 }
 
 // What a flip does to each slot's bit.
-pub proof fn flips_its_run(before: [u64], after: [u64], start: Size, size: RunSize) {
+proof fn flips_its_run(before: [u64], after: [u64], start: Size, size: RunSize) {
   require after.size == before.size, start + size <= room_in(before)
   require every word in 0..after.size { after[word] == before[word] ^ mask_in(word, start, size) }
   claim every at: Int {

@@ -3,7 +3,11 @@
 part of index
 
 // The name that the index keeps at a position.
-pub spec fn name_at(slots: [Slot], at: Int) -> List<u16>? {
+spec fn name_at(slots: [Slot], at: Int) -> List<u16>? {
+  opaque
+
+  claim if result is not none { 0 <= at < slots.size }
+
   if is_file_at(slots, at) { return alias_at(slots, at) }
   has_own_name =
     is_file_at(slots, at + 1) and long_name_at(slots, at + 1) != alias_at(slots, at + 1)
@@ -13,6 +17,11 @@ pub spec fn name_at(slots: [Slot], at: Int) -> List<u16>? {
 spec fn key_in_name(name: List<u16>?) -> Key? { key_for(try name) }
 
 spec fn hash_for(name: List<u16>?) -> u64? {
+  opaque
+
+  claim (result is none) == (name is none)
+  claim if key_in_name(name) is some(key) { result == key_hash(key) }
+
   capitals = try name
   if key_for(capitals) is some(key) { key_hash(key) } else { long_hash(capitals) }
 }

@@ -427,6 +427,7 @@ proof fn first_is_lowest(numbers: Numbers, basis: Basis, number: Int) {
 pub proof fn alias_has_number(basis: Basis, number: Int) {
   require 1 <= number <= max_number
   claim is_name(alias_key(basis, number)) and has_number(alias_key(basis, number))
+  claim short_names.is_plain(basis.with_number(number))
 
   five_digits(number)
   is_child(basis, number, 0)

@@ -1,0 +1,539 @@
+// Why the index says what the slots do, when it's made and after each change.
+
+part of index
+
+// Whether the strays have every orphan before `end`.
+spec fn are_strays(slots: [Slot], strays: [u16], end: Int) -> Bool {
+  (every at in strays { at < slots.size }) and every at in 0..min(end, max_slots) {
+    if is_orphan(slots, at) { strays.has(u16(at)) }
+  }
+}
+
+proof fn key_is_name(name: List<u16>?) {
+  claim if key_in_name(name) is some(key) { is_name(key) }
+
+  if name is some(capitals) { short_names.key_has_no_star(capitals) }
+}
+
+spec fn is_file_in(slots: [Slot], file: File) -> Bool {
+  opaque
+
+  claim if result {
+    is_file_at(slots, file.at) and file.first == first_slot_of(slots, file.at)
+  }
+
+  is_file_at(slots, file.at)
+    and file.first == first_slot_of(slots, file.at)
+    and key_for(alias_at(slots, file.at))
+      == Key { base: file.alias_base, extension: file.alias_extension }
+    and if long_name_at(slots, file.at) is some(name) { file.chain_hash == long_hash(name) }
+}
+
+// What `each_name` visits is what `name_at` gives.
+proof fn has_its_names(slots: [Slot], file: File) {
+  require is_file_in(slots, file)
+
+  spec alias = Key { base: file.alias_base, extension: file.alias_extension }
+  spec long = name_at(slots, file.at - 1)
+  claim key_in_name(name_at(slots, file.at)) == alias and is_name(alias)
+  claim every at in file.first..file.at - 1 { name_at(slots, at) is none }
+  claim if file.first < file.at {
+    key = key_for(folded(units_in(slots[file.first..file.at])))
+    if key == alias {
+      long is none
+    } else {
+      long is not none
+        and long != name_at(slots, file.at)
+        and key_in_name(long) == key
+        and if key is some(short) { is_name(short) } else { hash_for(long) == file.chain_hash }
+    }
+  }
+
+  unfold is_file_in(slots, file)
+  uses_its_slots(slots, file.at)
+  unfold long_name_at(slots, file.at)
+  unfold name_at(slots, file.at)
+  unfold name_at(slots, file.at - 1)
+  key_is_name(name_at(slots, file.at))
+  key_is_name(name_at(slots, file.at - 1))
+  prove every at in file.first..file.at - 1 { name_at(slots, at) is none } by {
+    unfold name_at(slots, at)
+  }
+
+  if long_name_at(slots, file.at) is some(name)
+      and key_for(name) == key_for(alias_at(slots, file.at)) {
+    same_key_same_name(name, alias_at(slots, file.at))
+  }
+}
+
+// Making the index.
+
+// The slot after the first `count` files.
+spec fn after(files: [File], count: Int) -> Int {
+  if 1 <= count <= files.size { files[count - 1].at + 1 } else { 0 }
+}
+
+spec fn are_files(slots: [Slot], files: [File]) -> Bool {
+  opaque
+
+  after(files, files.size) <= slots.size
+    and sweeps.has_no_file(slots, after(files, files.size), slots.size)
+    and every i, file in files {
+      is_file_in(slots, file)
+        and after(files, i) <= file.at
+        and sweeps.has_no_file(slots, after(files, i), file.at)
+    }
+}
+
+proof fn finds_the_files(slots: [Slot], positions: [u16], files: [File]) {
+  require are_files_before(slots, positions, slots.size), files.size == positions.size
+  require every i, file in files { file.at == positions[i] and is_file_in(slots, file) }
+  claim are_files(slots, files)
+
+  prove every i in 0..=files.size { after(files, i) == end_of(positions, i) }
+
+  unfold are_files(slots, files)
+}
+
+// Whether no file has any of these slots.
+spec fn is_gap(slots: [Slot], start: Int, end: Int) -> Bool {
+  every at in start..end {
+    0 <= at < slots.size
+      and not is_file_at(slots, at)
+      and name_at(slots, at) is none
+      and is_in_use(slots, at) == (kind_of(slots[at]) == :reserved)
+  }
+}
+
+proof fn comes_next(slots: [Slot], files: [File], i: Int) {
+  require are_files(slots, files), 0 <= i <= files.size
+
+  spec start = if i < files.size { Int(files[i].first) } else { slots.size }
+  claim after(files, i) <= start and is_gap(slots, after(files, i), start)
+  claim if i < files.size { is_file_in(slots, files[i]) }
+
+  unfold are_files(slots, files)
+  end = if i < files.size { Int(files[i].first) } else { slots.size }
+  if i > 0 { prove is_file_at(slots, files[i - 1].at) }
+  if i < files.size { uses_its_slots(slots, files[i].at) }
+  prove after(files, i) <= end
+  prove every at in after(files, i)..end {
+    name_at(slots, at) is none and is_in_use(slots, at) == (kind_of(slots[at]) == :reserved)
+  } by {
+    says_why_in_use(slots, at)
+    if owner_of(slots, at) >= 0 { uses_its_slots(slots, owner_of(slots, at)) }
+    prove owner_of(slots, at) == -1
+    unfold name_at(slots, at)
+  }
+}
+
+spec fn are_listed_before(slots: [Slot], names: Buckets, end: Int) -> Bool {
+  every at in 0..names.size() {
+    names.hash_at(at) == if at < end { hash_for(name_at(slots, at)) } else { none }
+  }
+}
+
+spec fn differ_before(slots: [Slot], end: Int) -> Bool {
+  every b in 0..end {
+    every a in 0..b {
+      name_at(slots, a) is none or name_at(slots, a) != name_at(slots, b)
+    }
+  }
+}
+
+spec fn has_key_in(slots: [Slot], key: Key, end: Int) -> Bool {
+  any at in 0..end { key_in_name(name_at(slots, at)) == key }
+}
+
+spec fn are_counted_before(slots: [Slot], numbers: Numbers, end: Int) -> Bool {
+  every key: Key {
+    if is_name(key) {
+      numbers.has(key) == (has_number(key) and has_key_in(slots, key, end))
+    }
+  }
+}
+
+spec fn are_marked_before(slots: [Slot], used: [u64], end: Int) -> Bool {
+  2 <= used.size
+    and room_in(used) <= max_slots
+    and used[used.size - 2] == 0
+    and used[used.size - 1] == 0
+    and every at: Int { is_set(used, at) == (at < end and is_in_use(slots, at)) }
+}
+
+spec fn is_key_of(slots: [Slot], file: File, key: Key) -> Bool {
+  key_in_name(name_at(slots, file.at)) == key
+    or (file.first < file.at and key_in_name(name_at(slots, file.at - 1)) == key)
+}
+
+spec fn has_added(slots: [Slot], before: Numbers, after: Numbers, file: File) -> Bool {
+  every key: Key {
+    if is_name(key) {
+      after.has(key) == (before.has(key) or (has_number(key) and is_key_of(slots, file, key)))
+    }
+  }
+}
+
+proof fn counts_next_file(slots: [Slot], before: Numbers, after: Numbers, start: Int, file: File) {
+  require are_counted_before(slots, before, start),
+    0 <= start <= file.first,
+    is_gap(slots, start, file.first)
+  require is_file_in(slots, file), has_added(slots, before, after, file)
+  claim are_counted_before(slots, after, file.at + 1)
+
+  has_its_names(slots, file)
+  prove every key: Key {
+    has_key_in(slots, key, file.at + 1)
+      == (has_key_in(slots, key, start) or is_key_of(slots, file, key))
+  }
+}
+
+// Changing it.
+
+proof fn keeps_name_at(before: [Slot], after: [Slot], at: Int) {
+  require files.keeps_names(before, after, at)
+    or not (is_file_at(before, at) or is_file_at(after, at))
+  require is_file_at(before, at)
+    or files.keeps_names(before, after, at + 1)
+    or not (is_file_at(before, at + 1) or is_file_at(after, at + 1))
+  claim name_at(before, at) == name_at(after, at)
+
+  unfold name_at(before, at)
+  unfold name_at(after, at)
+}
+
+proof fn keeps_other_names(fewer: [Slot], more: [Slot], first: Int, at: Int) {
+  require differ_by_file(fewer, more, first, at)
+  claim every i in 0..max_slots {
+    name_at(fewer, i) == if first <= i <= at { none } else { name_at(more, i) }
+  }
+
+  uses_its_slots(more, at)
+  prove every i in 0..max_slots {
+    name_at(fewer, i) == if first <= i <= at { none } else { name_at(more, i) }
+  } by {
+    unfold name_at(fewer, i)
+    unfold name_at(more, i)
+    if is_file_at(fewer, i + 1) { uses_its_slots(fewer, i + 1) }
+  }
+}
+
+proof fn keeps_every_name(index: Index, slots: [Slot]) {
+  require is_same_outside(index.slots, slots, 0, 0)
+  claim every at in 0..max_slots { name_at(index.slots, at) == name_at(slots, at) }
+  claim are_counted_before(slots, index.numbers, index.limit)
+
+  prove every at in 0..max_slots { name_at(index.slots, at) == name_at(slots, at) } by {
+    keeps_name_at(index.slots, slots, at)
+  }
+
+  prove every key: Key {
+    has_key_in(slots, key, index.limit) == has_key_in(index.slots, key, index.limit)
+  }
+}
+
+proof fn taken_is_held(slots: [Slot], name: List<u16>) {
+  claim is_taken(slots, name) == any at in 0..slots.size { name_at(slots, at) == name }
+
+  prove every at in 0..slots.size {
+    if name_at(slots, at) == name { is_taken(slots, name) }
+  } by {
+    unfold name_at(slots, at)
+    prove has_name(slots, at, name) or has_name(slots, at + 1, name)
+  }
+
+  prove every at in 0..slots.size {
+    if has_name(slots, at, name) { name_at(slots, position_of(slots, at, name)) == name }
+  } by {
+    is_at_its_position(slots, at, name)
+  }
+}
+
+// Where the index keeps one of a file's names.
+spec fn position_of(slots: [Slot], at: Int, name: [u16]) -> Int {
+  if alias_at(slots, at) == name { at } else { at - 1 }
+}
+
+proof fn is_at_its_position(slots: [Slot], at: Int, name: List<u16>) {
+  require has_name(slots, at, name)
+  claim name_at(slots, position_of(slots, at, name)) == name
+  claim is_file_at(slots, position_of(slots, at, name)) == (alias_at(slots, at) == name)
+
+  uses_its_slots(slots, at)
+  unfold name_at(slots, position_of(slots, at, name))
+}
+
+proof fn has_new_names(index: Index, slots: [Slot], numbers: Numbers, file: File) {
+  require is_file_in(slots, file),
+    differ_by_file(index.slots, slots, file.first, file.at),
+    slots.size <= index.limit
+  require has_added(slots, index.numbers, numbers, file),
+    not is_taken(index.slots, alias_at(slots, file.at))
+  require if long_name_at(slots, file.at) is some(name) { not is_taken(index.slots, name) }
+  claim are_counted_before(slots, numbers, index.limit)
+  claim index.may_clash or differ_before(slots, index.limit)
+
+  has_its_names(slots, file)
+  keeps_other_names(index.slots, slots, file.first, file.at)
+  prove every key: Key {
+    has_key_in(slots, key, index.limit)
+      == (has_key_in(index.slots, key, index.limit) or is_key_of(slots, file, key))
+  }
+
+  prove every at in file.first..=file.at {
+    if name_at(slots, at) is some(name) {
+      every other in 0..index.limit { name_at(index.slots, other) != name }
+    }
+  } by {
+    unfold name_at(slots, at)
+    uses_its_slots(slots, file.at)
+    if name_at(slots, at) is some(own) { taken_is_held(index.slots, own) }
+  }
+}
+
+// Whether all that's in the table is in the slots.
+spec fn are_some_listed(slots: [Slot], names: Buckets) -> Bool {
+  every at in 0..names.size() {
+    names.hash_at(at) is none or names.hash_at(at) == hash_for(name_at(slots, at))
+  }
+}
+
+spec fn is_listed_key(slots: [Slot], names: Buckets, key: Key) -> Bool {
+  any at in 0..names.size() {
+    names.hash_at(at) is not none and key_in_name(name_at(slots, at)) == key
+  }
+}
+
+spec fn are_listed_counted(slots: [Slot], names: Buckets, numbers: Numbers) -> Bool {
+  every key: Key {
+    if is_name(key) {
+      numbers.has(key) == (has_number(key) and is_listed_key(slots, names, key))
+    }
+  }
+}
+
+proof fn unlists_key(slots: [Slot], before: Buckets, after: Buckets, position: Int) {
+  spec name = name_at(slots, position)
+
+  require after.size() == before.size()
+  require every at in 0..after.size() {
+    after.hash_at(at) == if at == position { none } else { before.hash_at(at) }
+  }
+
+  claim every key: Key {
+    key_in_name(name) == key
+      or is_listed_key(slots, after, key) == is_listed_key(slots, before, key)
+  }
+
+  claim if key_in_name(name) is some(key) and is_listed_key(slots, after, key) {
+    is_listed_key(slots, before, key)
+      and any other in 0..after.size() { other != position and name_at(slots, other) == name }
+  }
+
+  if name_at(slots, position) is some(own) and key_for(own) is not none {
+    prove every at in 0..after.size() {
+      if key_in_name(name_at(slots, at)) == key_for(own) { name_at(slots, at) == own }
+    } by {
+      same_key_same_name(own, name_at(slots, at) else [])
+    }
+  }
+}
+
+// `rest` has some of the names in `slots`, and the table has just those.
+proof fn counts_the_listed(slots: [Slot], rest: [Slot], names: Buckets, numbers: Numbers) {
+  require are_listed_before(rest, names, names.size())
+  require every at in 0..names.size() {
+    name_at(rest, at) is none or name_at(rest, at) == name_at(slots, at)
+  }
+
+  claim are_counted_before(rest, numbers, names.size()) == are_listed_counted(slots, names, numbers)
+
+  prove every key: Key {
+    has_key_in(rest, key, names.size()) == is_listed_key(slots, names, key)
+  }
+}
+
+// Asking it.
+
+proof fn is_first_fit(slots: [Slot], used: [u64], start: Size, size: RunSize) {
+  require free_runs.is_first_fit(used, start, size),
+    every at: Int { is_set(used, at) == is_in_use(slots, at) }
+  claim is_first_room(slots, start, size) and start <= slots.size
+
+  prove every at in 0..=start {
+    rules.is_free(slots, at, size) == free_runs.is_clear(used, at, size)
+  }
+
+  prove rules.is_free(slots, slots.size, size)
+}
+
+spec fn place_of(slots: [Slot], key: Key) -> Int {
+  opaque
+
+  claim if has_key_in(slots, key, max_slots) {
+    0 <= result < max_slots and key_in_name(name_at(slots, result)) == key
+  }
+
+  for at in 0..max_slots {
+    invariant not has_key_in(slots, key, at)
+
+    if key_in_name(name_at(slots, at)) == key { return at }
+  }
+
+  -1
+}
+
+// There are more numbers of five digits than there are positions.
+proof fn has_unused_number(index: Index, basis: Basis) {
+  claim any number in 1..=max_number { not index.numbers.has(alias_key(basis, number)) }
+
+  if every number in 1..=max_number { index.numbers.has(alias_key(basis, number)) } {
+    prove every number in 1..=max_number {
+      has_key_in(index.slots, alias_key(basis, number), max_slots)
+    } by {
+      numbers.alias_has_number(basis, number)
+    }
+
+    fit_in_slots(index.slots, basis, range_list(10_000, max_number + 1))
+  }
+}
+
+proof fn fit_in_slots(slots: [Slot], basis: Basis, all: [Int]) {
+  require every i, number in all {
+    number == 10_000 + i
+      and number <= max_number
+      and has_key_in(slots, alias_key(basis, number), max_slots)
+  }
+
+  claim all.size <= max_slots
+
+  prove every j in 0..all.size {
+    every i in 0..j {
+      place_of(slots, alias_key(basis, all[i])) != place_of(slots, alias_key(basis, all[j]))
+    }
+  } by {
+    numbers.aliases_differ(basis, all[i], all[j])
+  }
+
+  pigeonhole_in_range(all, number => place_of(slots, alias_key(basis, number)), 0, max_slots)
+}
+
+proof fn counts_its_number(index: Index, basis: Basis, number: Int) {
+  require 1 <= number <= max_number
+  claim index.numbers.has(alias_key(basis, number))
+    == rules.is_number_taken(index.slots, basis, number)
+  claim is_plain(basis.with_number(number))
+
+  name = folded(spelling_of(basis.with_number(number)))
+  key = alias_key(basis, number)
+  numbers.alias_has_number(basis, number)
+  short_names.plain_is_its_key(basis.with_number(number))
+  taken_is_held(index.slots, name)
+  prove every at in 0..index.limit {
+    (key_in_name(name_at(index.slots, at)) == key) == (name_at(index.slots, at) == name)
+  } by {
+    if key_in_name(name_at(index.slots, at)) == key {
+      same_key_same_name(name, name_at(index.slots, at) else [])
+    }
+  }
+}
+
+proof fn is_lowest_in_slots(index: Index, basis: Basis, number: Int, short: [u8]) {
+  require index.numbers.is_lowest_unused(basis, number), short.size == short_name_size
+  require every at in 0..short_name_size { short[at] == alias_key(basis, number).byte(at) }
+  claim is_lowest_unused(index.slots, basis, short) and is_plain(short)
+  claim not is_taken(index.slots, folded(spelling_of(short)))
+
+  prove short == basis.with_number(number)
+
+  counts_its_number(index, basis, number)
+  prove every lower in 1..number { rules.is_number_taken(index.slots, basis, lower) } by {
+    counts_its_number(index, basis, lower)
+  }
+}
+
+// Whether a search has yet to pass this position.
+spec fn is_ahead(names: Buckets, next: u16?, at: Int) -> Bool {
+  next is some(from) and names.leads_to(from, at)
+}
+
+spec fn are_best_so_far(
+  slots: [Slot],
+  names: Buckets,
+  name: List<u16>,
+  except: Int,
+  next: u16?,
+  by_alias: Int?,
+  by_long_name: Int?,
+) -> Bool {
+  (if by_alias is some(at) {
+    at != except and is_file_at(slots, at) and name_at(slots, at) == name
+  })
+    and (if by_long_name is some(at) {
+      at != except and not is_file_at(slots, at - 1) and name_at(slots, at - 1) == name
+    })
+    and every position in 0..slots.size {
+      if name_at(slots, position) == name and not is_ahead(names, next, position) {
+        if is_file_at(slots, position) {
+          position == except or (by_alias is some(at) and at <= position)
+        } else {
+          position + 1 == except or (by_long_name is some(at) and at <= position + 1)
+        }
+      }
+    }
+}
+
+proof fn best_is_found(
+  slots: [Slot],
+  names: Buckets,
+  name: List<u16>,
+  except: Int,
+  by_alias: Int?,
+  by_long_name: Int?,
+) {
+  require are_best_so_far(slots, names, name, except, none, by_alias, by_long_name)
+  claim is_found(slots, name, by_alias else by_long_name, except)
+
+  if by_alias is some(at) { unfold name_at(slots, at) }
+  if by_long_name is some(at) { unfold name_at(slots, at - 1) }
+  prove every at in 0..slots.size {
+    if has_name(slots, at, name) {
+      name_at(slots, position_of(slots, at, name)) == name
+        and is_file_at(slots, position_of(slots, at, name)) == (alias_at(slots, at) == name)
+    }
+  } by {
+    is_at_its_position(slots, at, name)
+  }
+}
+
+proof fn has_key_of_alias(slots: [Slot], at: Int, name: List<u16>) {
+  require is_file_at(slots, at)
+  claim (key_for(name) == Key.of(slots[at])) == (name_at(slots, at) == name)
+
+  unfold name_at(slots, at)
+  unfold alias_at(slots, at)
+  if key_for(name) == Key.of(slots[at]) { same_key_same_name(name, alias_at(slots, at)) }
+}
+
+proof fn is_only_match(index: Index, position: Int, except: Int) {
+  spec at = if is_file_at(index.slots, position) { position } else { position + 1 }
+
+  require at != except
+
+  claim if not index.may_clash and name_at(index.slots, position) is some(name) {
+    is_found(index.slots, name, at, except)
+  }
+
+  slots = index.slots
+  unfold name_at(slots, position)
+  if not index.may_clash and name_at(slots, position) is some(name) {
+    prove every other in 0..slots.size {
+      if has_name(slots, other, name) {
+        other == if is_file_at(slots, position) { position } else { position + 1 }
+      }
+    } by {
+      is_at_its_position(slots, other, name)
+      prove position_of(slots, other, name) == position
+    }
+  }
+}

@@ -4,7 +4,7 @@
 // equal just if they differ in nothing but case.
 
 import ./layout {
-  Slot, chain_length, deleted_mark, slot_size, is_chain, is_in_use, kind_of, max_chain_size,
+  Slot, chain_length, deleted_mark, slot_size, is_chain, is_in_use, kind_in, max_chain_size,
   units_in,
 }
 import ./pieces { folded }
@@ -13,7 +13,7 @@ import ./short_names { short_name_size, spelling_of }
 part proofs/files
 
 pub spec fn is_file_at(slots: [Slot], at: Int) -> Bool {
-  0 <= at < slots.size and kind_of(slots[at]) == :file
+  0 <= at < slots.size and kind_in(slots[at]) == :file
 }
 
 pub spec fn first_slot_of(slots: [Slot], at: Int) -> Int { at - chain_length(slots, at) }
@@ -44,7 +44,7 @@ pub spec fn has_name(slots: [Slot], at: Int, name: [u16]) -> Bool {
 
 // Whether a slot is part of a long name that's being ignored.
 pub spec fn is_orphan(slots: [Slot], at: Int) -> Bool {
-  0 <= at < slots.size and kind_of(slots[at]) == :long_name and not is_in_use(slots, at)
+  0 <= at < slots.size and kind_in(slots[at]) == :long_name and not is_in_use(slots, at)
 }
 
 // Whether there's a file here before and after a change, with the same slots and names.
@@ -80,7 +80,7 @@ pub spec fn differ_by_file(fewer: [Slot], more: [Slot], first: Int, at: Int) -> 
 pub spec fn deleted(slot: Slot) -> Slot {
   opaque
 
-  claim kind_of(result) == :free and result[0] == deleted_mark
+  claim kind_in(result) == :free and result[0] == deleted_mark
   claim every at in 1..slot_size { result[at] == slot[at] }
 
   var marked = slot

@@ -11,7 +11,8 @@ import ./files {
 }
 import ./free_runs { FreeRuns, RunSize, is_set, room_in }
 import ./layout {
-  is_in_use, Position, Slot, chain_matches, chain_size, kind_of, max_slots, piece_in, units_in,
+  is_in_use, Position, Slot, chain_matches, chain_size, kind_in, kind_of, max_slots, piece_in,
+  units_in,
 }
 import ./names { Name }
 import ./numbers { Numbers, alias_key, has_number, is_name }
@@ -59,10 +60,7 @@ pub fn Index.of(slots: [Slot], capacity: Size) -> Index {
 
   limit = min(1 << max(capacity - 1, 0).bit_width(), max_slots)
   positions = sweeps.file_positions(slots)
-  files = sweeps.filled_by(positions.size, slots.size, i => {
-    at = Int(positions[i])
-    File.of(slots, at - chain_size(slots, at), at)
-  })
+  files = sweeps.filled_by(positions.size, slots.size, i => file_at(slots, positions[i]))
 
   prove are_files(slots, files) by { finds_the_files(slots, positions, files) }
 
@@ -82,6 +80,13 @@ pub fn Index.of(slots: [Slot], capacity: Size) -> Index {
 
 // What the index needs to know of a file. `chain_hash` is 0 if it has no chain.
 type File { alias_base: u64, chain_hash: u64, alias_extension: u32, first: u16, at: u16 }
+
+fn file_at(slots: [Slot], at: Position) -> File {
+  proved require is_file_at(slots, at)
+  claim result.at == at and is_file_in(slots, result)
+
+  File.of(slots, at - chain_size(slots, at), at)
+}
 
 inline fn File.of(slots: [Slot], first: Position, at: Position) -> File {
   require first <= at < slots.size
@@ -227,7 +232,7 @@ pub fn Index.remove(edit self, slots: [Slot], first: Position, at: Position) {
 // Follows a change to a file's details. This is only for proofs, since the index has no details.
 pub inline fn Index.follow(edit self, slots: [Slot]) {
   proved require slots.size == @slots.size and is_same_outside(@slots, slots, 0, 0)
-  proved require every at in 0..slots.size { kind_of(slots[at]) == kind_of(@slots[at]) }
+  proved require every at in 0..slots.size { kind_in(slots[at]) == kind_in(@slots[at]) }
   claim @slots == slots and @limit == old @limit
 
   proof keeps_every_name(self, slots)
@@ -452,6 +457,8 @@ fn chain_at(slots: [Slot], position: Position) -> [Slot] {
 
 // Visits each name that the index has for a file, with its position, its hash and any key.
 inline fn each_name(slots: [Slot], file: File, visit: fn(Position, u64, Key?)) {
+  require file.first <= file.at < slots.size
+
   alias = Key { base: file.alias_base, extension: file.alias_extension }
   visit(file.at, hash_of_key(alias), alias)
   if file.first == file.at { return }
@@ -519,9 +526,17 @@ inline fn mix_piece(state: u64, piece: Piece) -> u64 {
   mix(state, low, high)
 }
 
+const golden: u64 = 0x9e37_79b9_7f4a_7c15
+const other_factor: u64 = 0xd6e8_feb8_6659_fd93
+
 inline fn mix(state: u64, low: u64, high: u64) -> u64 {
-  fold(state ^ low, 0x9e37_79b9_7f4a_7c15) ^ fold(high, 0xd6e8_feb8_6659_fd93)
+  fold(state ^ low, golden) ^ fold(high, other_factor)
 }
 
-inline fn fold(a: u64, b: u64) -> u64 { (a *% b) ^ a.mul_high(b) }
-inline fn finish(state: u64) -> u64 { state *% 0x9e37_79b9_7f4a_7c15 }
+inline fn fold(a: u64, b: u64) -> u64 {
+  claim result == product_of(a, b)
+
+  (a *% b) ^ a.mul_high(b)
+}
+
+inline fn finish(state: u64) -> u64 { state *% golden }

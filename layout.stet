@@ -20,7 +20,8 @@ import masks
 import ./names { Name, as_ascii_name, check_spelling, max_name_size }
 import ./pieces { Piece, folded, piece_at, piece_size, same_units_same_piece, unit_of, upper_of }
 import ./short_names {
-  ShortName, checksum, max_spelling_size, short_name_for, short_name_size, short_text, sum_of,
+  ShortName, checksum, fits_short_name, max_spelling_size, short_name_for, short_name_size,
+  short_text, sum_of,
 }
 
 part proofs/layout
@@ -59,7 +60,15 @@ pub const max_chain_size = (max_name_size + piece_size - 1) / piece_size
 // A reserved slot is a volume label, or a subfolder's "." or "..".
 pub type Kind = free | long_name | file | reserved
 
+pub spec fn kind_in(slot: Slot) -> Kind {
+  if slot[0] is 0x00 | 0xe5 { return :free }
+  if slot[11] & 0x3f == 0x0f { return :long_name }
+  if slot[11] & 0x08 != 0 or slot[0] == '.' { :reserved } else { :file }
+}
+
 pub inline fn kind_of(slot: Slot) -> Kind {
+  claim result == kind_in(slot)
+
   if slot[0] == deleted_mark or slot[0] == end_mark { return :free }
   if slot[attributes_at] & defined_attributes == disguise { return :long_name }
   if slot[attributes_at] & volume_label != 0 or slot[0] == '.' { :reserved } else { :file }
@@ -185,7 +194,7 @@ pub inline fn chain_size(slots: [Slot], at: Size) -> Size {
 // end of the name, and all have the entry's checksum.
 pub spec fn is_chain(slots: [Slot], at: Int, size: Int) -> Bool {
   1 <= size <= at < slots.size and every i in at - size..at {
-    kind_of(slots[i]) == :long_name
+    kind_in(slots[i]) == :long_name
       and slots[i][0] == at - i + (if i == at - size { 0x40 } else { 0 })
       and slots[i][13] == sum_of(slots[at][..short_name_size])
   }
@@ -252,26 +261,25 @@ pub spec fn is_in_use(slots: [Slot], i: Int) -> Bool {
   claim if result { 0 <= i < slots.size }
 
   0 <= i < slots.size
-    and (kind_of(slots[i]) is :file | :reserved or any at in i + 1..slots.size {
-      kind_of(slots[at]) == :file
+    and (kind_in(slots[i]) is :file | :reserved or any at in i + 1..slots.size {
+      kind_in(slots[at]) == :file
         and any size in at - i..=max_chain_size { is_chain(slots, at, size) }
     })
 }
 
+pub spec fn is_its_own_alias(name: Name) -> Bool {
+  fits_short_name(folded(name.units)) and folded(name.units) == name.units
+}
+
 // A name that a short entry can hold exactly, such as "MAIN.PLT", needs no chain.
 pub fn chain_size_for(name: Name) -> Size {
-  claim result == name.pieces.size or (result == 0 and short_name_for(name) is not none)
-  claim if result == 0 { folded(name.units) == name.units }
+  claim result <= max_chain_size
+  claim result == if is_its_own_alias(name) { 0 } else { name.pieces.size }
 
   is_plain = short_name_for(name) is not none
     and pieces.units_of(name.pieces[0]).all(unit => pieces.upper_unit(unit) == unit)
-  prove if is_plain {
-    every at in 0..name.size { upper_of(name.units[at]) == name.units[at] }
-  } by {
-    prove every at in 0..name.size { upper_of(name.units[at]) == name.units[at] } by {
-      unfold upper_of(name.units[at])
-      prove pieces.units_of(name.pieces[0])[at] == name.units[at]
-    }
+  prove if name.size <= piece_size {
+    every at in 0..name.size { pieces.units_of(name.pieces[0])[at] == name.units[at] }
   }
 
   if is_plain { 0 } else { name.pieces.size }

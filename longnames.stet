@@ -5,6 +5,9 @@
 
 pub module
 
+// Any bytes may be on a disk, so every index and sum here and in the modules below is proved safe.
+must not panic
+
 import ./aliases { Basis }
 import ./cleanup
 import ./files {
@@ -75,8 +78,6 @@ pub fn Directory.new(capacity: SlotCount) -> Directory {
 
 // Reads a directory. Damaged slots aren't a failure, since the files around them are still good.
 pub fn Directory.from_bytes(bytes: [u8]) -> Directory fails BadSize {
-  tested claim never panics
-
   if bytes.size % slot_size != 0 { fail :partial_slot }
   capacity = SlotCount.of(bytes.size / slot_size) else fail :too_many_slots
 
@@ -104,22 +105,15 @@ pub fn Directory.to_bytes(self) -> List<u8> {
 
 // Returns the files in the order of their slots. A volume label, "." and ".." aren't files.
 pub fn Directory.entries(self) -> List<Entry> {
-  tested claim never panics
-
   files = sweeps.file_positions(@slots)
   sweeps.filled_by(files.size, @slots.size, i => entry_at(@slots, files[i]))
 }
 
 // Finds a file by its long name or its alias, in any case.
-pub fn Directory.find(self, name: Str) -> Entry? {
-  tested claim never panics
-
-  entry_at(@slots, try @locate(name))
-}
+pub fn Directory.find(self, name: Str) -> Entry? { entry_at(@slots, try @locate(name)) }
 
 // Adds a file, in the first run of free slots that's long enough.
 pub fn Directory.add(edit self, name: Str, details: Details = Details {}) -> Entry fails Refusal {
-  tested claim never panics
   claim (fails :name_taken) == (is_allowed(name) and is_taken(old @slots, capitals_of(name)))
   claim if fails { identical(self, old self) }
   claim @slots.size >= old @slots.size
@@ -135,13 +129,12 @@ pub fn Directory.add(edit self, name: Str, details: Details = Details {}) -> Ent
 
   var entry: Slot = [0; slot_size]
   layout.set_details(edit entry, details)
-  @store(name, parsed, entry, start)
+  @store(name, parsed, entry, start, start + slot_count - 1)
 }
 
 // Gives a file a new name, and the alias and the slots that it would get if it were removed and
 // then added. The rest of its short entry is kept.
 pub fn Directory.rename(edit self, name: Str, new_name: Str) -> Entry fails Refusal {
-  tested claim never panics
   claim if fails { identical(self, old self) }
 
   at = @locate(name) else fail :missing
@@ -155,12 +148,11 @@ pub fn Directory.rename(edit self, name: Str, new_name: Str) -> Entry fails Refu
   entry = @slots[at]
   proof deletes_one_file(@slots, at)
   @delete(first, at)
-  @store(new_name, parsed, entry, start)
+  @store(new_name, parsed, entry, start, start + slot_count - 1)
 }
 
 // Removes a file, and returns it so that the caller can free its clusters.
 pub fn Directory.remove(edit self, name: Str) -> Entry fails Refusal {
-  tested claim never panics
   claim if fails { identical(self, old self) }
   claim @slots.size == old @slots.size
   claim if succeeds {
@@ -177,8 +169,6 @@ pub fn Directory.remove(edit self, name: Str) -> Entry fails Refusal {
 
 // Replaces a file's details, as when it has grown.
 pub fn Directory.set_details(edit self, name: Str, details: Details) fails Refusal {
-  tested claim never panics
-
   at = @locate(name) else fail :missing
   layout.set_details(edit @slots[at], details)
   proof files.changes_no_file(old @slots, @slots)
@@ -190,7 +180,6 @@ pub fn Directory.set_details(edit self, name: Str, details: Details) fails Refus
 // checksum. And if the cutter has given one file the long name of another, that other file goes by
 // its alias from now on. No short entry is changed.
 pub fn Directory.tidy(edit self) -> Tidied {
-  tested claim never panics
   claim @slots.size == old @slots.size
   claim every i, slot in old @slots { kind_of(slot) == :long_name or @slots[i] == slot }
 
@@ -214,13 +203,20 @@ pub fn Directory.grow_to(edit self, capacity: SlotCount) {
 
 // Gives a short entry its alias, and writes it after the name's chain. The caller has seen that the
 // name isn't taken, and that there's room from `start` on.
-fn Directory.store(edit self, text: Str, name: Name, take entry: Slot, start: Size) -> Entry {
+fn Directory.store(
+  edit self,
+  text: Str,
+  name: Name,
+  take entry: Slot,
+  start: Size,
+  at: Size,
+) -> Entry {
   require layout.has_file_attributes(entry)
-  spec last = start + layout.chain_size_for(name)
+  proved require at == start + name.pieces.size or (at == start and layout.is_its_own_alias(name))
   proved require name.units == utf16_of_utf8(text) and not is_taken(@slots, folded(name.units))
-  proved require is_first_room(@slots, start, last + 1 - start)
+  proved require is_first_room(@slots, start, at + 1 - start)
     and start <= @slots.size
-    and last < @capacity
+    and at < @capacity
 
   // Nobody who asks for the new file, by either of its names, gets one of the others.
   tested claim (old self).entries().all(other => {
@@ -230,15 +226,14 @@ fn Directory.store(edit self, text: Str, name: Name, take entry: Slot, start: Si
     )
   })
 
-  claim differ_by_file(old @slots, @slots, start, last)
-    and @slots.size == max(old @slots.size, last + 1)
+  claim differ_by_file(old @slots, @slots, start, at)
+    and @slots.size == max(old @slots.size, at + 1)
   claim short_name_for(name) is not none
-    or is_lowest_unused(old @slots, Basis.of(text), @slots[last][..short_name_size])
+    or is_lowest_unused(old @slots, Basis.of(text), @slots[at][..short_name_size])
 
   // A name that fits is its own alias, and that can't clash since the name didn't.
   alias = short_name_for(name) else @index.unused_alias(Basis.of(text))
   layout.set_short_name(edit entry, alias)
-  at = start + layout.chain_size_for(name)
   @slots.grow_to(at + 1, entry)
   layout.write_chain(edit @slots[start..at], name, alias)
   @slots[at] = entry
@@ -281,7 +276,7 @@ fn Directory.locate(self, text: Str) -> Size? {
 }
 
 fn entry_at(slots: [Slot], at: Size) -> Entry {
-  require at < slots.size, kind_of(slots[at]) == :file
+  proved require is_file_at(slots, at)
 
   // Without a whole chain that has its checksum, a file is only its short entry.
   claim (any size in 1..=at { layout.is_chain(slots, at, size) })

@@ -69,6 +69,7 @@ pub inline fn Numbers.add(edit self, name: Key) {
     spec child = node
     proof steps_up(child)
     node = with_byte(node, place, wild)
+    prove node == parent_of(child) and digit == digit_of(child)
     edit digits = @nodes.get_or_insert(node, 0)
     digits |= u16(1) << digit
     is_full = digits == all_digits
@@ -96,6 +97,7 @@ pub fn Numbers.remove(edit self, name: Key) {
     spec child = node
     proof steps_up(child)
     node = with_byte(node, place, wild)
+    prove node == parent_of(child) and digit == digit_of(child)
     edit digits = @nodes.get(node) else return
     was_full = digits == all_digits
     digits &= ~(u16(1) << digit)
@@ -159,15 +161,15 @@ inline fn last_place(name: Key) -> Int? {
 inline fn digit_at(key: Key, place: Int) -> Int? {
   require 0 <= place < base_size
 
+  claim result == if '0' <= key.byte(place) <= '9' { key.byte(place) - '0' } else { none }
+
   byte = u8.wrap(key.base >> (8 * place))
   if byte.is_digit() { Int(byte - '0') } else { none }
 }
 
 inline fn with_byte(key: Key, place: Int, byte: u8) -> Key {
   require 0 <= place < base_size
-  claim every at in 0..=short_name_size {
-    result.byte(at) == if at == place { byte } else { key.byte(at) }
-  }
+  claim result == replaced(key, place, byte)
 
   Key { ..key, base: (key.base & ~(u64(0xff) << (8 * place))) | (u64(byte) << (8 * place)) }
 }

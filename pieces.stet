@@ -15,15 +15,29 @@ const each_unit: u64 = 0x0001_0001_0001_0001
 // No capital comes before A, so a name's dots, spaces and size are the same in any case.
 type Capital = u16 where it >= 'A'
 
+// The capital of each unit after ASCII. Half of a surrogate pair has no case.
+//
+// It's a table so that `upper_of` needn't call code. test/importer.sh says why that matters.
+const capital_table: [Capital; 0x1_0000 - 0x80] = find_capitals()
+
+fn find_capitals() -> [Capital; 0x1_0000 - 0x80] {
+  var found = [Capital('A'); 0x1_0000 - 0x80]
+  for unit in u16(0x80)..=0xffff {
+    found[unit - 0x80] = if Char.of(unit) is some(c) {
+      Capital.of(Int(unicode.upper_char(c))) else unit
+    } else {
+      unit
+    }
+  }
+
+  found
+}
+
 // Names are compared in upper case, one unit at a time, as FAT does.
 pub fn upper_unit(unit: u16) -> u16 {
-  claim if unit < 'A' { result == unit } else { result >= 'A' }
+  claim result == upper_of(unit)
 
-  if unit < 0x80 { return u8(unit).upper_ascii() }
-
-  // Half of a surrogate pair has no case.
-  c = Char.of(unit) else return unit
-  Capital.of(Int(unicode.upper_char(c))) else unit
+  if unit < 0x80 { u8(unit).upper_ascii() } else { capital_table[unit - 0x80] }
 }
 
 // Two names are the same just if these are.
@@ -36,6 +50,7 @@ pub spec fn folded(units: [u16]) -> List<u16> {
   units.map(unit => upper_of(unit))
 }
 
+// What `upper_unit` returns.
 pub spec fn upper_of(unit: u16) -> u16 {
   opaque
 
@@ -44,7 +59,13 @@ pub spec fn upper_of(unit: u16) -> u16 {
     result == if 'a' <= unit <= 'z' { unit - 0x20 } else { unit }
   }
 
-  upper_unit(unit)
+  if unit >= 0x80 {
+    capital_table[unit - 0x80]
+  } else if 'a' <= unit <= 'z' {
+    unit - 0x20
+  } else {
+    unit
+  }
 }
 
 // A piece has room for sixteen units, and the last three are 0.
@@ -204,7 +225,6 @@ fn upper(piece: Piece) -> Piece {
       unit_of(changed, at) == if at < i { upper_of(unit_of(piece, at)) } else { 0 }
     }
 
-    proof unfold upper_of(unit)
     set_unit(edit changed, i, upper_unit(unit))
   }
 
@@ -229,11 +249,7 @@ pub inline fn without_case(piece: Piece) -> (u64, u64) {
     if is_ascii(piece) { ascii_differs_in_case_bits(piece, capitals) }
   }
 
-  words_to_hash(if is_ascii(piece) { piece } else { upper(piece) })
-}
-
-// An ASCII letter's case makes no difference to these.
-pub inline fn words_to_hash(words: Piece) -> (u64, u64) {
+  words = if is_ascii(piece) { piece } else { upper(piece) }
   mask = ~(0x2020 * each_unit)
   ((words[0] ^ words[1].rotate_left(8)) & mask, (words[2] ^ (words[3] <<% 8)) & mask)
 }

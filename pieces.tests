@@ -6,6 +6,13 @@ test "case is ignored, and accents aren't" {
   expect not is_same_unit(0xd83d, 0xd83e)
 }
 
+test "the table has Unicode's capital for every unit" {
+  for unit in u16(0)..=0xffff {
+    capital = if Char.of(unit) is some(c) { Int(unicode.upper_char(c)) } else { unit }
+    expect upper_unit(unit) == if capital > 0xffff { unit } else { capital }
+  }
+}
+
 test "a piece ends at its first zero, whatever follows" (drawn: [u16; piece_size]) {
   for end in 0..=piece_size {
     var units = drawn

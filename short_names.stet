@@ -108,8 +108,20 @@ pub spec fn unit_shown(short: [u8], at: Int) -> u16 {
   unit_of_byte[if at == 0 and byte == escaped_e5 { 0xe5 } else { byte }]
 }
 
+// Whether a name's capitals are 8.3, with only characters that we may put in a short name.
+pub spec fn fits_short_name(capitals: [u16]) -> Bool {
+  dot = dot_in(capitals)
+  1 <= dot <= base_size
+    and (dot == capitals.size or 1 <= capitals.size - dot - 1 <= extension_size)
+    and every at, unit in capitals {
+      at == dot
+        or unit is 'A'..='Z' | '0'..='9' | '!' | '#'..=')' | '-' | '@' | '^'..='`' | '{' | '}' | '~'
+    }
+}
+
 // Returns the short name that differs from a name only in case, if there is one.
 pub fn as_short_name(units: [u16]) -> ShortName? {
+  claim (result is not none) == fits_short_name(folded(units))
   claim if result is some(short) { is_short_char(short[0]) }
   claim if result is some(short) {
     is_plain(short) and folded(spelling_of(short)) == folded(units)
@@ -129,7 +141,6 @@ pub fn as_short_name(units: [u16]) -> ShortName? {
     }
 
     if i == dot { continue }
-    proof unfold upper_of(unit)
     upper = upper_unit(unit)
     if not is_short_char(upper) { return none }
     short[if i < dot { i } else { base_size + i - dot - 1 }] = u8(upper)
@@ -219,6 +230,7 @@ pub fn short_name_matches(short: ShortName, name: Name) -> Bool { key_of(name) =
 
 // Returns the short name that differs from a name only in case, if there is one.
 pub fn short_name_for(name: Name) -> ShortName? {
+  claim (result is not none) == fits_short_name(folded(name.units))
   claim if result is some(short) { is_short_char(short[0]) and name.size <= max_spelling_size }
   claim if result is some(short) {
     is_plain(short) and folded(spelling_of(short)) == folded(name.units)

@@ -35,8 +35,8 @@ pub proof fn has_one_chain(slots: [Slot], at: Int, size: Int) {
 
 pub proof fn says_why_in_use(slots: [Slot], i: Int) {
   claim is_in_use(slots, i)
-    == (0 <= i < slots.size and (kind_of(slots[i]) is :file | :reserved or owner_of(slots, i) >= 0))
-  claim if owner_of(slots, i) >= 0 { 0 <= i and kind_of(slots[i]) == :long_name }
+    == (0 <= i < slots.size and (kind_in(slots[i]) is :file | :reserved or owner_of(slots, i) >= 0))
+  claim if owner_of(slots, i) >= 0 { 0 <= i and kind_in(slots[i]) == :long_name }
 
   unfold is_in_use(slots, i)
   owner = owner_of(slots, i)
@@ -45,7 +45,7 @@ pub proof fn says_why_in_use(slots: [Slot], i: Int) {
   } else {
     prove every at in max(i + 1, 0)..slots.size {
       every size in at - i..=max_chain_size {
-        not (kind_of(slots[at]) == :file and is_chain(slots, at, size))
+        not (kind_in(slots[at]) == :file and is_chain(slots, at, size))
       }
     } by {
       has_one_chain(slots, at, size)
@@ -57,7 +57,7 @@ pub proof fn uses_its_slots(slots: [Slot], at: Int) {
   require is_file_at(slots, at)
   claim first_slot_of(slots, at) >= 0
   claim every i in first_slot_of(slots, at)..=at { is_in_use(slots, i) }
-  claim every i in first_slot_of(slots, at)..at { kind_of(slots[i]) == :long_name }
+  claim every i in first_slot_of(slots, at)..at { kind_in(slots[i]) == :long_name }
 
   prove every i in first_slot_of(slots, at)..=at { is_in_use(slots, i) } by {
     says_why_in_use(slots, i)
@@ -97,7 +97,7 @@ spec fn keeps_files_outside(before: [Slot], after: [Slot], from: Int, to: Int) -
 }
 
 spec fn is_reserved_at(slots: [Slot], at: Int) -> Bool {
-  0 <= at < slots.size and kind_of(slots[at]) == :reserved
+  0 <= at < slots.size and kind_in(slots[at]) == :reserved
 }
 
 proof fn use_is_kept(before: [Slot], after: [Slot], from: Int, to: Int) {
@@ -163,7 +163,7 @@ pub proof fn stores_one_file(before: [Slot], after: [Slot], start: Int, at: Int)
   } else if start > 0 {
     says_why_in_use(before, start - 1)
     if owner_of(before, start - 1) >= 0 { uses_its_slots(before, owner_of(before, start - 1)) }
-    prove kind_of(after[at - 1]) != :long_name
+    prove kind_in(after[at - 1]) != :long_name
   }
 
   uses_its_slots(after, at)
@@ -190,7 +190,7 @@ pub proof fn changes_no_file(before: [Slot], after: [Slot]) {
   require after.size == before.size
   require every i in 0..after.size {
     after[i] == before[i]
-      or (is_orphan(before, i) and kind_of(after[i]) == :free)
+      or (is_orphan(before, i) and kind_in(after[i]) == :free)
       or (is_file_at(before, i)
         and is_file_at(after, i)
         and after[i][..short_name_size] == before[i][..short_name_size])

@@ -2,13 +2,20 @@
 
 part of free_runs
 
+// The 64 bits that begin at this one.
+spec fn window_at(word: u64, next: u64, start: Int) -> u64 {
+  require 0 <= start < word_size
+
+  (word >> start) | ((next <<% 1) <<% (word_size - 1 - start))
+}
+
 // How many slots are free from this bit of a word on, up to `max_run`.
 spec fn run_at(word: u64, next: u64, at: Int) -> Int {
   opaque
 
   claim 0 <= result <= max_run
 
-  if 0 <= at < word_size { min(bits_from(word, next, at).trailing_zeros(), max_run) } else { 0 }
+  if 0 <= at < word_size { min(window_at(word, next, at).trailing_zeros(), max_run) } else { 0 }
 }
 
 spec fn is_longest(word: u64, next: u64, size: Int) -> Bool {
@@ -32,7 +39,7 @@ pub spec fn mask_in(word: Int, start: Size, size: RunSize) -> u64 {
 proof fn skips_run(word: u64, next: u64, start: Int) {
   require 0 <= start < word_size
 
-  spec run = bits_from(word, next, start).trailing_zeros()
+  spec run = window_at(word, next, start).trailing_zeros()
   claim run_at(word, next, start) == min(run, max_run)
   claim every at in start..min(start + run, word_size) { run_at(word, next, at) <= run }
 
@@ -49,12 +56,12 @@ proof fn skips_run(word: u64, next: u64, start: Int) {
 proof fn skips_used(word: u64, next: u64, start: Int) {
   require 0 <= start < word_size
 
-  spec count = (~bits_from(word, next, start)).trailing_zeros()
+  spec count = (~window_at(word, next, start)).trailing_zeros()
   claim every at in start..min(start + count, word_size) { run_at(word, next, at) == 0 }
 
   prove every at in start..min(start + count, word_size) { run_at(word, next, at) == 0 } by {
     unfold run_at(word, next, at)
-    leading_bits_are_set(bits_from(word, next, start), at - start)
+    leading_bits_are_set(window_at(word, next, start), at - start)
     window_bit(word, next, start, at - start)
     window_bit(word, next, at, 0)
   }
@@ -100,7 +107,7 @@ proof fn far_words_keep_their_runs(
   prove every at in 0..word_size { run_at(bits, next ^ mask, at) == run_at(bits, next, at) } by {
     unfold run_at(bits, next ^ mask, at)
     unfold run_at(bits, next, at)
-    (a, b) = (bits_from(bits, next ^ mask, at), bits_from(bits, next, at))
+    (a, b) = (window_at(bits, next ^ mask, at), window_at(bits, next, at))
     prove a & 0x1f_ffff == b & 0x1f_ffff by bits
     same_start_same_run(a, b)
   }
@@ -120,13 +127,13 @@ proof fn window_bit(word: u64, next: u64, start: Int, offset: Int) {
   require 0 <= start < word_size, 0 <= offset < word_size
 
   spec at = start + offset
-  claim has_bit(bits_from(word, next, start), offset)
+  claim has_bit(window_at(word, next, start), offset)
     == if at < word_size { has_bit(word, at) } else { has_bit(next, at - word_size) } by bits
 }
 
 proof fn bit_from(bits: [u64], word: Int, start: Int, offset: Int) {
   require 0 <= word < bits.size - 1, 0 <= start < word_size, 0 <= offset < word_size
-  claim has_bit(bits_from(bits[word], bits[word + 1], start), offset)
+  claim has_bit(window_at(bits[word], bits[word + 1], start), offset)
     == is_set(bits, word * word_size + start + offset)
 
   window_bit(bits[word], bits[word + 1], start, offset)
@@ -139,7 +146,7 @@ proof fn run_is_clear(bits: [u64], word: Int, start: Int, size: RunSize) {
     == is_clear(bits, word * word_size + start, size)
 
   unfold run_at(bits[word], bits[word + 1], start)
-  window = bits_from(bits[word], bits[word + 1], start)
+  window = window_at(bits[word], bits[word + 1], start)
   run = window.trailing_zeros()
   first = word * word_size + start
   if run >= size {

@@ -26,16 +26,29 @@ spec fn hash_for(name: List<u16>?) -> u64? {
   if key_for(capitals) is some(key) { key_hash(key) } else { long_hash(capitals) }
 }
 
+spec fn mixed(state: u64, low: u64, high: u64) -> u64 {
+  product_of(state ^ low, golden) ^ product_of(high, other_factor)
+}
+
+// The two halves of a product, folded together.
+spec fn product_of(a: u64, b: u64) -> u64 {
+  opaque
+
+  claim if a == 0 { result == 0 }
+
+  (a *% b) ^ u64(a * b / (1 << 64))
+}
+
 spec fn key_hash(key: Key) -> u64 {
   opaque
 
-  finish(mix(0, key.base, key.extension))
+  mixed(0, key.base, key.extension) *% golden
 }
 
 spec fn long_hash(capitals: [u16]) -> u64 {
   opaque
 
-  finish(state_from(capitals, 0))
+  state_from(capitals, 0) *% golden
 }
 
 // The state once the pieces from this unit on have been mixed in, last first.
@@ -47,7 +60,7 @@ spec fn state_from(capitals: [u16], start: Int) -> u64 {
 
   if start >= capitals.size { return 0 }
   (low, high) = pieces.words_to_hash(piece_at(capitals, start))
-  mix(state_from(capitals, start + piece_size), low, high)
+  mixed(state_from(capitals, start + piece_size), low, high)
 }
 
 proof fn mixes_piece(units: [u16], start: Int) {

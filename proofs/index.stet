@@ -101,7 +101,7 @@ spec fn is_gap(slots: [Slot], start: Int, end: Int) -> Bool {
     0 <= at < slots.size
       and not is_file_at(slots, at)
       and name_at(slots, at) is none
-      and is_in_use(slots, at) == (kind_of(slots[at]) == :reserved)
+      and is_in_use(slots, at) == (kind_in(slots[at]) == :reserved)
   }
 }
 
@@ -118,7 +118,7 @@ proof fn comes_next(slots: [Slot], files: [File], i: Int) {
   if i < files.size { uses_its_slots(slots, files[i].at) }
   prove after(files, i) <= end
   prove every at in after(files, i)..end {
-    name_at(slots, at) is none and is_in_use(slots, at) == (kind_of(slots[at]) == :reserved)
+    name_at(slots, at) is none and is_in_use(slots, at) == (kind_in(slots[at]) == :reserved)
   } by {
     says_why_in_use(slots, at)
     if owner_of(slots, at) >= 0 { uses_its_slots(slots, owner_of(slots, at)) }

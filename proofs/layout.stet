@@ -97,7 +97,7 @@ proof fn ends_with_name(chain: [Slot], name: Name) {
 pub spec fn is_written(slot: Slot, number: Int, is_end: Bool, name: Name, sum: Int) -> Bool {
   piece = piece_of(name, number - 1)
   count = if is_end { min(pieces.size_of(piece) + 1, piece_size) } else { piece_size }
-  kind_of(slot) == :long_name
+  kind_in(slot) == :long_name
     and slot[0] == number + (if is_end { 0x40 } else { 0 })
     and slot[checksum_at] == sum
     and every at in 0..count { unit_in(slot, at) == unit_of(piece, at) }

@@ -18,6 +18,24 @@ spec fn first_wild(key: Key) -> Int {
   base_size
 }
 
+// Where the last character of a base is, if it has a tilde, or else -1.
+spec fn end_of_base(key: Key) -> Int {
+  others = key.base ^ 0x7e7e_7e7e_7e7e_7e7e
+  has_tilde = (others -% 0x0101_0101_0101_0101) & ~others & 0x8080_8080_8080_8080 != 0
+  if has_tilde { base_size - 1 - (key.base ^ spaces).leading_zeros() / 8 } else { -1 }
+}
+
+spec fn replaced(key: Key, place: Int, byte: u8) -> Key {
+  opaque
+
+  require 0 <= place < base_size
+  claim every at in 0..=short_name_size {
+    result.byte(at) == if at == place { byte } else { key.byte(at) }
+  }
+
+  Key { ..key, base: (key.base & ~(u64(0xff) <<% (8 * place))) | (u64(byte) <<% (8 * place)) }
+}
+
 // Where the digit is that says which of its parent's bits a key has.
 spec fn place_of(key: Key) -> Int {
   opaque
@@ -25,7 +43,7 @@ spec fn place_of(key: Key) -> Int {
   claim -1 <= result < first_wild(key)
   claim first_wild(key) == base_size or result == first_wild(key) - 1
 
-  if first_wild(key) < base_size { first_wild(key) - 1 } else { last_place(key) else -1 }
+  if first_wild(key) < base_size { first_wild(key) - 1 } else { end_of_base(key) }
 }
 
 spec fn digit_of(key: Key) -> Int { key.byte(place_of(key)) - '0' }
@@ -36,7 +54,7 @@ pub spec fn has_number(key: Key) -> Bool { place_of(key) > 0 and 0 <= digit_of(k
 spec fn parent_of(key: Key) -> Key {
   opaque
 
-  with_byte(key, max(place_of(key), 0), wild)
+  replaced(key, max(place_of(key), 0), wild)
 }
 
 spec fn bits_in(nodes: Map<Key, u16>, node: Key) -> u16 { nodes.get(node) else 0 }
@@ -85,7 +103,7 @@ proof fn name_is_leaf(name: Key) {
 
 proof fn steps_up(key: Key) {
   require has_number(key)
-  claim parent_of(key) == with_byte(key, place_of(key), wild)
+  claim parent_of(key) == replaced(key, place_of(key), wild)
   claim first_wild(parent_of(key)) == place_of(key)
 
   unfold parent_of(key)
@@ -178,7 +196,7 @@ proof fn is_child(basis: Basis, prefix: Int, wilds: Int) {
 
   claim has_number(node) and digit_of(node) == prefix % 10 and parent_of(node) == parent
   claim (first_wild(node) < base_size) == (wilds > 0)
-  claim 2 <= place < base_size and node == with_byte(parent, place, u8('0' + prefix % 10))
+  claim 2 <= place < base_size and node == replaced(parent, place, u8('0' + prefix % 10))
 
   digit = u8('0' + prefix % 10)
   tail = digits_of(prefix) + repeated_byte(wild, wilds)
@@ -194,7 +212,7 @@ proof fn is_child(basis: Basis, prefix: Int, wilds: Int) {
   prove place_of(node) == place
   steps_up(node)
   same_bytes_same_key(parent_of(node), parent)
-  same_bytes_same_key(node, with_byte(parent, place, digit))
+  same_bytes_same_key(node, replaced(parent, place, digit))
 }
 
 proof fn tails_differ(basis: Basis, a: [u8], b: [u8], at: Int) {
@@ -232,7 +250,7 @@ proof fn wilds_follow(basis: Basis, digits: [u8], wilds: Int) {
 proof fn ends_at(key: Key, tilde: Int, place: Int) {
   require 0 <= tilde < place < base_size, key.byte(tilde) == '~', key.byte(place) != ' '
   require every at in place + 1..base_size { key.byte(at) == ' ' }
-  claim last_place(key) == place
+  claim end_of_base(key) == place
 
   others = key.base ^ 0x7e7e_7e7e_7e7e_7e7e
   prove (others -% 0x0101_0101_0101_0101) & ~others & 0x8080_8080_8080_8080 != 0 by { cases tilde }
@@ -334,7 +352,7 @@ proof fn takes_first_digit(nodes: Map<Key, u16>, basis: Basis, digits: Int, digi
     digits_of(digit).size == 1
       and is_first_unmarked(nodes, basis, digit, digits - 1)
       and node_for(basis, digit, digits - 1)
-        == with_byte(root, basis.tilde_at(digits) + 1, u8('0' + digit))
+        == replaced(root, basis.tilde_at(digits) + 1, u8('0' + digit))
   }
 
   bits = bits_in(nodes, root)
@@ -381,7 +399,7 @@ proof fn takes_next_digit(nodes: Map<Key, u16>, basis: Basis, prefix: Int, wilds
   claim digit <= 9 and digits_of(longer).size == size + 1
   claim is_first_unmarked(nodes, basis, longer, wilds - 1)
   claim node_for(basis, longer, wilds - 1)
-    == with_byte(node, basis.tilde_at(size + wilds) + size + 1, u8('0' + digit))
+    == replaced(node, basis.tilde_at(size + wilds) + size + 1, u8('0' + digit))
 
   unfold is_first_unmarked(nodes, basis, prefix, wilds)
   is_child(basis, prefix, wilds)

@@ -63,6 +63,12 @@ proof fn widens(low: u64, high: u64) {
   }
 }
 
+// An ASCII letter's case makes no difference to these.
+pub spec fn words_to_hash(words: Piece) -> (u64, u64) {
+  mask = ~(0x2020 * each_unit)
+  ((words[0] ^ words[1].rotate_left(8)) & mask, (words[2] ^ (words[3] <<% 8)) & mask)
+}
+
 spec fn without_case_bits(piece: Piece) -> Piece {
   mask = ~(0x20 * each_unit)
   [piece[0] & mask, piece[1] & mask, piece[2] & mask, piece[3] & mask]

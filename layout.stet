@@ -17,11 +17,11 @@
 must not panic
 
 import masks
-import ./names { Name, as_ascii_name, check_spelling, max_name_size }
+import ./names { Name, as_ascii_name, capitals_of, is_allowed, check_spelling, max_name_size }
 import ./pieces { Piece, folded, piece_at, piece_size, same_units_same_piece, unit_of, upper_of }
 import ./short_names {
   ShortName, checksum, fits_short_name, max_spelling_size, short_name_for, short_name_size,
-  short_text, sum_of,
+  short_text, spelling_of, sum_of,
 }
 
 part proofs/layout
@@ -96,6 +96,9 @@ pub inline fn short_name_of(slot: Slot) -> ShortName {
 
 // Windows gives a name such as "main.plt" no chain, and sets flags in its short entry instead.
 pub fn name_without_chain(entry: Slot) -> Text {
+  claim capitals_of(result) == folded(spelling_of(entry[..short_name_size]))
+  claim has_case_flags(entry) or utf16_of_utf8(result) == spelling_of(entry[..short_name_size])
+
   text = short_text(entry)
   flags = entry[case_flags_at]
   if flags & (lower_case_base | lower_case_extension) == 0 { return text }
@@ -105,8 +108,11 @@ pub fn name_without_chain(entry: Slot) -> Text {
   extension = text[dot..]
   var name: Text = if flags & lower_case_base != 0 { base.lower_ascii() } else { base }
   name.add(if flags & lower_case_extension != 0 { extension.lower_ascii() } else { extension })
+  proof names.has_same_capitals(text, name)
   name
 }
+
+pub spec fn has_case_flags(entry: Slot) -> Bool { entry[12] & 0x18 != 0 }
 
 // FAT's attribute bits. With the bit for a volume label, an entry would no longer be a file.
 pub type Attributes = u8 where it & volume_label == 0
@@ -158,6 +164,7 @@ pub fn set_details(edit entry: Slot, details: Details) {
 // The lower-case flags described the old name, so they're cleared.
 pub fn set_short_name(edit entry: Slot, short: ShortName) {
   claim entry[..short_name_size] == short and entry[attributes_at] == (old entry)[attributes_at]
+  claim not has_case_flags(entry)
   claim entry[case_flags_at + 1..] == (old entry)[case_flags_at + 1..]
 
   entry[..short_name_size].copy_from(short)
@@ -334,19 +341,43 @@ pub inline fn piece_in(slot: Slot) -> Piece {
   ]
 }
 
+// Whether this is the allowed name that has these units, or else there's no such name.
+pub spec fn is_name_for(name: [u8]?, units: [u16]) -> Bool {
+  if name is some(text) {
+    is_allowed(text) and utf16_of_utf8(text) == units
+  } else {
+    not (is_allowed(utf8_of_utf16(units)) and utf16_of_utf8(utf8_of_utf16(units)) == units)
+  }
+}
+
 // Returns the name in a chain. It's none if no file may have that name, so that a damaged or
 // hostile disk can't hand the caller one such as "../passwords".
 pub simd fn name_in(chain: [Slot]) -> Text? {
   require chain.size <= max_chain_size
+  claim if chain.size == 0 { result is none } else { is_name_for(result, units_in(chain)) }
 
-  // Nearly every name is Latin-1, and so is just the low bytes of its units.
+  // Nearly every name is ASCII, and so is just the low bytes of its units.
   (last, last_high) = halves_in(try chain.first())
   zeros = masks.bitmask_x16(lane => last[lane] | last_high[lane] == 0)
   last_size = (zeros | (1 << piece_size)).trailing_zeros()
+  proof ends_at_zero(chain[0], last, last_high, zeros)
   var is_wide = masks.bitmask_x16(lane => last_high[lane] != 0) & ((1 << last_size) - 1)
   var bytes = [u8(0); max_chain_size * piece_size + 3], start: Size = 0
-  for slot in reverse chain[1..] {
+  spec units = units_in(chain)
+  prove (is_wide == 0) == every lane in 0..last_size { last_high[lane] == 0 } by { cases last_size }
+  spec is_last_wide = is_wide != 0
+  for i, slot in reverse chain[1..] {
+    invariant start == (chain.size - 1 - i) * piece_size
+    invariant if is_wide == 0 {
+      not is_last_wide and every at in 0..start { bytes[at] == units[at] }
+    }
+
     (low, high) = halves_in(slot)
+    proof has_units(chain, i + 1)
+    prove if masks.bitmask_x16(lane => high[lane] != 0) == 0 {
+      every lane in 0..piece_size { high[lane] == 0 }
+    }
+
     is_wide |= masks.bitmask_x16(lane => high[lane] != 0)
     bytes[start..start + 16].copy_from(low)
     start += piece_size
@@ -356,11 +387,14 @@ pub simd fn name_in(chain: [Slot]) -> Text? {
   size = start + last_size
   if not 1 <= size <= max_name_size { return none }
   if is_wide != 0 { return foreign_name_in(chain, size) }
-  if as_ascii_name(bytes[..size]) is some(name) { return name }
+  proof has_units(chain, 0)
+  prove every at in 0..size { bytes[at] == units[at] }
+  if as_ascii_name(bytes[..size]) is some(name) {
+    proof names.ascii_in_utf16(name)
+    return name
+  }
 
-  text = Text.from_latin1(bytes[..size])
-  check_spelling(text) catch _ { return none }
-  text
+  foreign_name_in(chain, size)
 }
 
 // Where each unit is in a slot. The last lanes only fill out a vector.
@@ -368,6 +402,12 @@ const unit_offsets: [u8; 16] = [1, 3, 5, 7, 9, 14, 16, 18, 20, 22, 24, 28, 30, 1
 
 // Returns the low bytes of a slot's units, and their high bytes.
 inline fn halves_in(slot: Slot) -> ([u8; 16], [u8; 16]) {
+  claim every lane in 0..piece_size {
+    result.0[lane] + 0x100 * result.1[lane] == unit_in(slot, lane)
+  } by {
+    cases lane
+  }
+
   var low = [u8(0); 16], high = [u8(0); 16]
   for lane in 0..16 { low[lane] = slot[unit_offsets[lane]] }
   for lane in 0..16 { high[lane] = slot[unit_offsets[lane] + 1] }
@@ -376,14 +416,21 @@ inline fn halves_in(slot: Slot) -> ([u8; 16], [u8; 16]) {
 
 fn foreign_name_in(chain: [Slot], size: Size) -> Text? {
   require chain.size <= max_chain_size, size <= max_name_size
+  proved require chain.size > 0 and size >= 1 and size == units_in(chain).size
+  claim is_name_for(result, units_in(chain))
 
   var units = [u16(0); max_chain_size * piece_size]
   for i, slot in chain {
+    invariant every at in (chain.size - i) * piece_size..size { units[at] == units_in(chain)[at] }
+
+    proof has_units(chain, i)
     start = (chain.size - 1 - i) * piece_size
     units[start..start + piece_size].copy_from(pieces.units_of(piece_in(slot)))
   }
 
+  prove units[..size] == units_in(chain)
   text = Text.from_utf16(units[..size])
+  proof if not text.bytes.has(0xef) { names.units_round_trip(units_in(chain)) }
   check_spelling(text) catch _ { return none }
 
   // An unpaired surrogate has become U+FFFD, whose first byte is 0xef.

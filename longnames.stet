@@ -15,9 +15,9 @@ import ./files {
 }
 import ./index { Index }
 import ./layout { Slot, chain_size, details_of, end_mark, is_in_use, kind_of }
-import ./names { Name, is_allowed }
+import ./names { Name, capitals_of, is_allowed }
 import ./pieces { folded }
-import ./rules { capitals_of, is_first_room, is_found, is_lowest_unused, is_taken }
+import ./rules { is_first_room, is_found, is_lowest_unused, is_taken }
 import ./short_names { short_name_for, short_name_size, short_text, spelling_of }
 import ./sweeps
 

@@ -40,7 +40,6 @@ pub fn upper_unit(unit: u16) -> u16 {
   if unit < 0x80 { u8(unit).upper_ascii() } else { capital_table[unit - 0x80] }
 }
 
-// Two names are the same just if these are.
 pub spec fn folded(units: [u16]) -> List<u16> {
   opaque
 

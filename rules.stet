@@ -6,8 +6,6 @@ import ./layout { Slot, is_in_use, max_slots }
 import ./pieces { folded }
 import ./short_names { spelling_of }
 
-pub spec fn capitals_of(text: [u8]) -> List<u16> { folded(utf16_of_utf8(text)) }
-
 // Whether a file's long or short name is this name.
 pub spec fn is_taken(slots: [Slot], name: [u16]) -> Bool {
   any at in 0..slots.size { has_name(slots, at, name) }

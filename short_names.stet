@@ -179,11 +179,18 @@ pub spec fn sum_of(bytes: [u8]) -> Int {
 // Returns the name as people write it. Whatever the bytes are, that's a name that a file may have.
 pub fn short_text(short: [u8]) -> Text {
   require short.size >= short_name_size
+  claim utf16_of_utf8(result) == spelling_of(short[..short_name_size])
 
   base_end = base_size - (short.load_le64(0) ^ spaces).leading_zeros() / 8
   extension_end = 4 - ((short.load_le32(base_size - 1) >> 8) ^ 0x20_2020).leading_zeros() / 8
+  proof finds_padding(short[..short_name_size])
   var bytes = List<Ascii>.filled(max_spelling_size, 0), lowest: u8 = 0xff
   for i in 0..base_size {
+    invariant bytes.size == max_spelling_size
+    invariant every at in 0..i {
+      bytes[at] == ascii_of_byte[short[at]] and lowest <= bytes[at]
+    }
+
     shown = ascii_of_byte[short[i]]
     bytes[i] = shown
     lowest = min(lowest, shown)
@@ -191,6 +198,14 @@ pub fn short_text(short: [u8]) -> Text {
 
   bytes[base_end] = '.'
   for i in 0..extension_size {
+    invariant bytes.size == max_spelling_size and bytes[base_end] == '.'
+    invariant every at in 0..base_end { bytes[at] == ascii_of_byte[short[at]] }
+    invariant every at in base_end + 1..base_end + 1 + i {
+      bytes[at] == ascii_of_byte[short[at + base_size - base_end - 1]]
+    }
+
+    invariant every at in 0..base_size + i { lowest <= ascii_of_byte[short[at]] }
+
     shown = ascii_of_byte[short[base_size + i]]
     bytes[base_end + 1 + i] = shown
     lowest = min(lowest, shown)
@@ -198,12 +213,20 @@ pub fn short_text(short: [u8]) -> Text {
 
   if lowest == 0 or short[0] == ' ' { return foreign_text(short) }
   bytes.truncate(if extension_end == 0 { base_end } else { base_end + 1 + extension_end })
+  prove every at in 0..short_name_size {
+    unit_shown(short[..short_name_size], at) == ascii_of_byte[short[at]]
+  } by {
+    shows_ascii(short[at])
+  }
+
+  proof names.ascii_in_utf16(bytes)
   Text.of(bytes)
 }
 
 // Spells a short name that's damaged, or isn't ASCII.
 fn foreign_text(short: [u8]) -> Text {
   require short.size >= short_name_size
+  claim utf16_of_utf8(result) == spelling_of(short[..short_name_size])
 
   var units =
     short[..max(size_without_padding(short[..base_size]), 1)].map(byte => unit_of_byte[byte])
@@ -213,12 +236,23 @@ fn foreign_text(short: [u8]) -> Text {
   extension = short[base_size..short_name_size]
   size = size_without_padding(extension)
   if size > 0 { units.push('.') }
-  for byte in extension[..size] { units.push(unit_of_byte[byte]) }
+  spec start = units
+  for i, byte in extension[..size] {
+    invariant units == start + extension[..i].map(each => unit_of_byte[each])
+
+    units.push(unit_of_byte[byte])
+  }
+
+  prove short[..short_name_size][..base_size] == short[..base_size]
+    and short[..short_name_size][base_size..] == extension
+  prove units == spelling_of(short[..short_name_size])
+  prove every byte: u8 { not 0xd800 <= unit_of_byte[byte] < 0xe000 }
+  proof names.units_round_trip(units)
   Text.from_utf16(units)
 }
 
 fn size_without_padding(field: [u8]) -> Size {
-  claim result <= field.size
+  claim result <= field.size and result == padding_at(field)
 
   var size = field.size
   while size > 0 and field[size - 1] == ' ' { size -= 1 }

@@ -128,3 +128,24 @@ pub proof fn chain_reads_back(chain: [Slot], name: Name, sum: Int) {
     prove unit_of(name.pieces[number], at % piece_size) == name.units[at]
   }
 }
+
+proof fn has_units(chain: [Slot], i: Int) {
+  require 0 <= i < chain.size
+
+  spec start = (chain.size - 1 - i) * piece_size
+  claim every at in start..min(start + piece_size, units_in(chain).size) {
+    units_in(chain)[at] == unit_in(chain[i], at - start)
+  } by {
+    prove at / piece_size == chain.size - 1 - i and at % piece_size == at - start
+  }
+}
+
+proof fn ends_at_zero(slot: Slot, low: [u8; 16], high: [u8; 16], zeros: u16) {
+  require every lane in 0..piece_size { low[lane] + 0x100 * high[lane] == unit_in(slot, lane) }
+  require every lane in 0..16 { has_bit(zeros, lane) == (low[lane] | high[lane] == 0) }
+  claim (zeros | (1 << piece_size)).trailing_zeros() == size_in(slot)
+
+  prove every lane in 0..piece_size { has_bit(zeros, lane) == (unit_in(slot, lane) == 0) }
+
+  cases size_in(slot)
+}

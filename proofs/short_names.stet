@@ -325,3 +325,35 @@ proof fn spells_its_name(short: [u8], capitals: [u16]) {
   is_key_for(Key.of_bytes(short), capitals)
   same_key_same_name(capitals, folded(spelling_of(short)))
 }
+
+proof fn shows_ascii(byte: u8) {
+  claim ascii_of_byte[byte] == 0
+    or (ascii_of_byte[byte] == unit_of_byte[byte] and byte != escaped_e5)
+}
+
+// Counting a word's leading spaces finds the padding.
+proof fn finds_padding(short: [u8]) {
+  require short.size == short_name_size
+  claim padding_at(short[..base_size])
+    == base_size - (short.load_le64(0) ^ spaces).leading_zeros() / 8
+  claim padding_at(short[base_size..])
+    == 4 - ((short.load_le32(base_size - 1) >> 8) ^ 0x20_2020).leading_zeros() / 8
+
+  base = padding_at(short[..base_size])
+  extension = padding_at(short[base_size..])
+  prove every at in 0..short_name_size {
+    if base <= at < base_size or at >= base_size + extension { short[at] == ' ' }
+  }
+
+  prove base == base_size - (short.load_le64(0) ^ spaces).leading_zeros() / 8 by { cases base }
+  word = (short.load_le32(base_size - 1) >> 8) ^ 0x20_2020
+  prove (extension > 0 or short[8] == ' ')
+    and (extension > 1 or short[9] == ' ')
+    and (extension > 2 or short[10] == ' ')
+  prove extension == 0 or short[base_size + extension - 1] != ' '
+  prove word >> (8 * extension) == 0 and (extension == 0 or word >> (8 * extension - 8) != 0) by {
+    cases extension
+  }
+
+  prove extension == 4 - word.leading_zeros() / 8 by { cases extension }
+}

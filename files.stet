@@ -4,8 +4,8 @@
 // equal just if they differ in nothing but case.
 
 import ./layout {
-  Slot, chain_length, deleted_mark, slot_size, is_chain, is_in_use, kind_in, max_chain_size,
-  units_in,
+  Slot, chain_length, deleted_mark, slot_size, is_chain, is_name_for, is_in_use, kind_in,
+  max_chain_size, units_in,
 }
 import ./pieces { folded }
 import ./short_names { short_name_size, spelling_of }
@@ -35,6 +35,12 @@ pub spec fn long_name_at(slots: [Slot], at: Int) -> List<u16>? {
   } else {
     folded(units_in(slots[first_slot_of(slots, at)..at]))
   }
+}
+
+// Whether a file has a long name, and that's one that a file may have.
+pub spec fn shows_long_name(slots: [Slot], at: Int) -> Bool {
+  chain_length(slots, at) > 0
+    and not is_name_for(none, units_in(slots[first_slot_of(slots, at)..at]))
 }
 
 // Whether there's a file here, whose long or short name is this name.

@@ -152,6 +152,7 @@ pub inline fn details_of(entry: Slot) -> Details {
 pub fn set_details(edit entry: Slot, details: Details) {
   claim entry[..short_name_size] == (old entry)[..short_name_size] and has_file_attributes(entry)
   claim has_details(entry, details)
+  claim entry[case_flags_at..cluster_high_at] == (old entry)[case_flags_at..cluster_high_at]
 
   entry[attributes_at] = details.attributes
   entry.store_le16(cluster_high_at, u16(details.first_cluster >> 16))

@@ -11,13 +11,14 @@ must not panic
 import ./aliases { Basis }
 import ./cleanup
 import ./files {
-  deletes_one_file, differ_by_file, first_slot_of, is_file_at, without_file, alias_at, long_name_at,
+  is_same_outside, shows_long_name, deletes_one_file, differ_by_file, first_slot_of, is_file_at,
+  without_file, alias_at, long_name_at,
 }
 import ./index { Index }
 import ./layout { Slot, chain_size, details_of, end_mark, is_in_use, kind_of }
 import ./names { Name, capitals_of, is_allowed }
 import ./pieces { folded }
-import ./rules { is_first_room, is_found, is_lowest_unused, is_taken }
+import ./rules { keeps_others, is_first_room, is_found, is_lowest_unused, is_taken }
 import ./short_names { short_name_for, short_name_size, short_text, spelling_of }
 import ./sweeps
 
@@ -34,6 +35,28 @@ pub type BadName = names.BadName
 // A file. If it has no long name, or that's ignored, then `name` is its short name. Its slots are
 // those from `first_slot` on, and the last of them is its short entry.
 pub data Entry { name: Text, alias: Text, details: Details, first_slot: Size, slot_count: Size }
+
+spec fn Entry.at(self) -> Int { @first_slot + @slot_count - 1 }
+
+// Whether this is one of the files in these slots, with its names spelled as they're stored.
+spec fn Entry.is_in(self, slots: [Slot]) -> Bool {
+  opaque
+
+  claim if result {
+    is_file_at(slots, @at()) and @first_slot == first_slot_of(slots, @at())
+  }
+
+  if not is_file_at(slots, @at()) or @first_slot != first_slot_of(slots, @at()) { return false }
+  entry = slots[@at()]
+  short = spelling_of(entry[..short_name_size])
+  layout.has_details(entry, @details)
+    and utf16_of_utf8(@alias) == short
+    and if shows_long_name(slots, @at()) {
+      utf16_of_utf8(@name) == layout.units_in(slots[@first_slot..@at()])
+    } else {
+      capitals_of(@name) == folded(short) and (layout.has_case_flags(entry) or @name == @alias)
+    }
+}
 
 // What `tidy` did. `lost_long_names` has those files as they were before.
 pub data Tidied { orphan_slots: Size, lost_long_names: List<Entry> }
@@ -105,12 +128,29 @@ pub fn Directory.to_bytes(self) -> List<u8> {
 
 // Returns the files in the order of their slots. A volume label, "." and ".." aren't files.
 pub fn Directory.entries(self) -> List<Entry> {
-  files = sweeps.file_positions(@slots)
-  sweeps.filled_by(files.size, @slots.size, i => entry_at(@slots, files[i]))
+  claim every entry in result { entry.is_in(@slots) }
+  claim every at in 0..@slots.size {
+    if is_file_at(@slots, at) {
+      any entry in result { entry.at() == at }
+    }
+  }
+
+  claim every i in 1..result.size { result[i - 1].at() < result[i].at() }
+
+  positions = sweeps.file_positions(@slots)
+  proof sweeps.has_every_file(@slots, positions, positions.size)
+  sweeps.filled_by(positions.size, @slots.size, i => entry_at(@slots, positions[i]))
 }
 
 // Finds a file by its long name or its alias, in any case.
-pub fn Directory.find(self, name: Str) -> Entry? { entry_at(@slots, try @locate(name)) }
+pub fn Directory.find(self, name: Str) -> Entry? {
+  claim (result is not none) == (is_allowed(name) and is_taken(@slots, capitals_of(name)))
+  claim if result is some(file) {
+    file.is_in(@slots) and is_found(@slots, capitals_of(name), file.at(), -1)
+  }
+
+  entry_at(@slots, try @locate(name))
+}
 
 // Adds a file, in the first run of free slots that's long enough.
 pub fn Directory.add(edit self, name: Str, details: Details = Details {}) -> Entry fails Refusal {
@@ -153,7 +193,18 @@ pub fn Directory.rename(edit self, name: Str, new_name: Str) -> Entry fails Refu
 
 // Removes a file, and returns it so that the caller can free its clusters.
 pub fn Directory.remove(edit self, name: Str) -> Entry fails Refusal {
+  claim if (old self).find(name) is some(file) {
+    succeeds and result == file
+  } else {
+    fails :missing
+  }
+
   claim if fails { identical(self, old self) }
+  claim if succeeds {
+    @slots == without_file(old @slots, result.at())
+      and keeps_others(old @slots, @slots, result.at())
+  }
+
   claim @slots.size == old @slots.size
   claim if succeeds {
     every i in 0..@slots.size {
@@ -163,12 +214,24 @@ pub fn Directory.remove(edit self, name: Str) -> Entry fails Refusal {
 
   at = @locate(name) else fail :missing
   entry = entry_at(@slots, at)
+  proof keeps_the_rest(@slots, at)
   @delete(entry.first_slot, at)
   entry
 }
 
 // Replaces a file's details, as when it has grown.
 pub fn Directory.set_details(edit self, name: Str, details: Details) fails Refusal {
+  claim if fails { identical(self, old self) }
+  claim @slots.size == old @slots.size and is_same_outside(old @slots, @slots, 0, 0)
+  claim if (old self).find(name) is some(file) {
+    succeeds
+      and layout.has_details(@slots[file.at()], details)
+      and @slots[file.at()][12..20] == (old @slots)[file.at()][12..20]
+      and every i in 0..@slots.size { i == file.at() or @slots[i] == (old @slots)[i] }
+  } else {
+    fails :missing
+  }
+
   at = @locate(name) else fail :missing
   layout.set_details(edit @slots[at], details)
   proof files.changes_no_file(old @slots, @slots)
@@ -285,12 +348,18 @@ fn entry_at(slots: [Slot], at: Size) -> Entry {
   claim result.first_slot == first_slot_of(slots, at)
     and result.first_slot + result.slot_count == at + 1
 
+  claim result.is_in(slots)
+
   first_slot = at - chain_size(slots, at)
-  Entry {
+  entry = Entry {
     name: layout.name_in(slots[first_slot..at]) else layout.name_without_chain(slots[at]),
     alias: short_text(slots[at]),
     details: details_of(slots[at]),
     first_slot,
     slot_count: at + 1 - first_slot,
   }
+
+  proof utf16_round_trip(entry.name)
+  proof utf16_round_trip(entry.alias)
+  entry
 }

@@ -1,7 +1,7 @@
 // The rules about names and room, stated from the slots alone. Names are given as capitals.
 
 import ./aliases { Basis, max_number }
-import ./files { alias_at, has_name }
+import ./files { alias_at, first_slot_of, has_name, is_file_at, keeps_names }
 import ./layout { Slot, is_in_use, max_slots }
 import ./pieces { folded }
 import ./short_names { spelling_of }
@@ -47,4 +47,14 @@ pub spec fn is_first_room(slots: [Slot], start: Int, size: Int) -> Bool {
 
 pub spec fn is_free(slots: [Slot], start: Int, size: Int) -> Bool {
   every at in start..start + size { not is_in_use(slots, at) }
+}
+
+// Whether a change leaves alone every slot that's in use and every file's names, apart from those
+// of the file at `changed`.
+pub spec fn keeps_others(before: [Slot], after: [Slot], changed: Int) -> Bool {
+  before.size <= after.size and every i in 0..before.size {
+    if is_in_use(before, i) and not first_slot_of(before, changed) <= i <= changed {
+      after[i] == before[i] and (not is_file_at(before, i) or keeps_names(before, after, i))
+    }
+  }
 }

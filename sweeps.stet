@@ -99,6 +99,18 @@ pub spec fn has_no_file(slots: [Slot], from: Int, to: Int) -> Bool {
   every at in from..to { not is_file_at(slots, at) }
 }
 
+pub proof fn has_every_file(slots: [Slot], positions: [u16], count: Int) {
+  require are_files_before(slots, positions, slots.size), 0 <= count <= positions.size
+  decreases count
+  claim every at in 0..end_of(positions, count) {
+    if is_file_at(slots, at) {
+      any i in 0..count { positions[i] == at }
+    }
+  }
+
+  if count > 0 { has_every_file(slots, positions, count - 1) }
+}
+
 proof fn drops_lowest_bit(bits: u64) {
   require bits != 0
   claim has_bit(bits, bits.trailing_zeros())

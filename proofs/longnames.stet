@@ -34,3 +34,10 @@ proof fn writes_its_names(before: [Slot], after: [Slot], name: Name, start: Int,
   unfold alias_at(after, at)
   unfold long_name_at(after, at)
 }
+
+proof fn keeps_the_rest(slots: [Slot], at: Int) {
+  require is_file_at(slots, at)
+  claim keeps_others(slots, without_file(slots, at), at)
+
+  deletes_one_file(slots, at)
+}

@@ -275,14 +275,14 @@ pub spec fn is_in_use(slots: [Slot], i: Int) -> Bool {
     })
 }
 
-pub spec fn is_its_own_alias(name: Name) -> Bool {
-  fits_short_name(folded(name.units)) and folded(name.units) == name.units
+pub spec fn is_its_own_alias(units: [u16]) -> Bool {
+  fits_short_name(folded(units)) and folded(units) == units
 }
 
 // A name that a short entry can hold exactly, such as "MAIN.PLT", needs no chain.
 pub fn chain_size_for(name: Name) -> Size {
   claim result <= max_chain_size
-  claim result == if is_its_own_alias(name) { 0 } else { name.pieces.size }
+  claim result == if is_its_own_alias(name.units) { 0 } else { name.pieces.size }
 
   is_plain = short_name_for(name) is not none
     and pieces.units_of(name.pieces[0]).all(unit => pieces.upper_unit(unit) == unit)

@@ -11,15 +11,18 @@ must not panic
 import ./aliases { Basis }
 import ./cleanup
 import ./files {
-  is_same_outside, shows_long_name, deletes_one_file, differ_by_file, first_slot_of, is_file_at,
-  without_file, alias_at, long_name_at,
+  has_name, is_same_outside, shows_long_name, deletes_one_file, differ_by_file, first_slot_of,
+  is_file_at, without_file, alias_at, long_name_at,
 }
 import ./index { Index }
 import ./layout { Slot, chain_size, details_of, end_mark, is_in_use, kind_of }
 import ./names { Name, capitals_of, is_allowed }
 import ./pieces { folded }
-import ./rules { keeps_others, is_first_room, is_found, is_lowest_unused, is_taken }
-import ./short_names { short_name_for, short_name_size, short_text, spelling_of }
+import ./rules {
+  aliases_are_unique, can_hold, is_taken_by_other, keeps_others, slots_for, is_first_room, is_found,
+  is_lowest_unused, is_taken,
+}
+import ./short_names { fits_short_name, short_name_for, short_name_size, short_text, spelling_of }
 import ./sweeps
 
 part proofs/longnames
@@ -58,6 +61,29 @@ spec fn Entry.is_in(self, slots: [Slot]) -> Bool {
     }
 }
 
+// Whether this is the one file that was added, in the right place and with the right alias.
+spec fn Entry.is_added(self, before: [Slot], after: [Slot], name: Str) -> Bool {
+  @is_in(after)
+    and @name == name
+    and differ_by_file(before, after, @first_slot, @at())
+    and @slot_count == slots_for(name)
+    and is_first_room(before, @first_slot, @slot_count)
+    and not is_taken(before, capitals_of(@alias))
+    and if fits_short_name(capitals_of(name)) {
+      capitals_of(@alias) == capitals_of(name)
+    } else {
+      is_lowest_unused(before, Basis.of(name), after[@at()][..short_name_size])
+    }
+}
+
+spec fn Entry.shares_a_name(self, other: Entry) -> Bool {
+  (name, alias) = (capitals_of(other.name), capitals_of(other.alias))
+  capitals_of(@name) == name
+    or capitals_of(@name) == alias
+    or capitals_of(@alias) == name
+    or capitals_of(@alias) == alias
+}
+
 // What `tidy` did. `lost_long_names` has those files as they were before.
 pub data Tidied { orphan_slots: Size, lost_long_names: List<Entry> }
 
@@ -65,6 +91,10 @@ pub data Tidied { orphan_slots: Size, lost_long_names: List<Entry> }
 pub type Directory { slots: List<Slot>, pub readonly capacity: SlotCount, index: Index }
   where slots.size <= capacity
   claim @index.slots == @slots and @capacity <= @index.limit
+  // Only a cutter or damage can give an alias to two files.
+  claim every pub method {
+    if aliases_are_unique(old @slots) { aliases_are_unique(@slots) }
+  }
 
 pub type BadSize = partial_slot | too_many_slots
 
@@ -93,6 +123,8 @@ Refusal is Shown {
 }
 
 pub fn Directory.new(capacity: SlotCount) -> Directory {
+  claim result.slots.is_empty() and result.capacity == capacity
+
   // The system gives this no memory until it's written, and the slots then never have to move.
   var slots = List<Slot>()
   slots.reserve_exact(capacity)
@@ -154,41 +186,85 @@ pub fn Directory.find(self, name: Str) -> Entry? {
 
 // Adds a file, in the first run of free slots that's long enough.
 pub fn Directory.add(edit self, name: Str, details: Details = Details {}) -> Entry fails Refusal {
+  claim (fails :bad_name(_)) == (not is_allowed(name))
   claim (fails :name_taken) == (is_allowed(name) and is_taken(old @slots, capitals_of(name)))
+  claim succeeds == can_hold(old @slots, @capacity, name) and not fails :missing
   claim if fails { identical(self, old self) }
+  claim if succeeds {
+    result.is_added(old @slots, @slots, name) and result.details == details
+  }
+
+  // No other file is harmed or has either of the new names, and those find this one.
   claim @slots.size >= old @slots.size
   claim every i in 0..old @slots.size {
     if is_in_use(old @slots, i) { @slots[i] == (old @slots)[i] }
   }
 
+  claim if succeeds {
+    every other in (old self).entries() { not other.shares_a_name(result) }
+  }
+
+  claim if succeeds { @find(name) == result and @find(result.alias) == result }
+
   parsed = Name.parse(name) catch problem { fail :bad_name(problem) }
   if @index.find(@slots, parsed) is not none { fail :name_taken }
   slot_count = layout.chain_size_for(parsed) + 1
   start = @index.first_fit(slot_count)
+  proof fits_if_any_does(@slots, @capacity, name, start)
   if start + slot_count > @capacity { fail :no_room(slot_count) }
 
   var entry: Slot = [0; slot_size]
   layout.set_details(edit entry, details)
-  @store(name, parsed, entry, start, start + slot_count - 1)
+  added = @store(name, parsed, entry, start, start + slot_count - 1)
+  proof shares_no_name(old @slots, old @slots, -1, added)
+  added
 }
 
 // Gives a file a new name, and the alias and the slots that it would get if it were removed and
 // then added. The rest of its short entry is kept.
 pub fn Directory.rename(edit self, name: Str, new_name: Str) -> Entry fails Refusal {
+  claim (fails :missing) == ((old self).find(name) is none)
   claim if fails { identical(self, old self) }
+  claim if (old self).find(name) is some(file) {
+    rest = without_file(old @slots, file.at())
+    is_rival = is_taken_by_other(old @slots, capitals_of(new_name), file.at())
+    (fails :bad_name(_)) == (not is_allowed(new_name))
+      and (fails :name_taken) == (is_allowed(new_name) and is_rival)
+      and succeeds == can_hold(rest, @capacity, new_name)
+      and if succeeds {
+        result.is_added(rest, @slots, new_name) and result.details == file.details
+      }
+  }
+
+  // No other file is harmed or has either of the new names, and those find this one.
+  claim if (old self).find(name) is some(file) { keeps_others(old @slots, @slots, file.at()) }
+  claim if succeeds and (old self).find(name) is some(file) {
+    every other in (old self).entries() {
+      other.at() == file.at() or not other.shares_a_name(result)
+    }
+  }
+
+  claim if succeeds { @find(new_name) == result and @find(result.alias) == result }
 
   at = @locate(name) else fail :missing
+  spec rest = without_file(@slots, at)
+  prove @find(name) is some(file) and file.at() == at
+  proof frees_its_names(@slots, at, capitals_of(new_name))
   first = at - chain_size(@slots, at)
   parsed = Name.parse(new_name) catch problem { fail :bad_name(problem) }
   if @index.find(@slots, parsed, except: at) is not none { fail :name_taken }
   slot_count = layout.chain_size_for(parsed) + 1
   start = @index.first_fit_without(slot_count, first, at)
+  proof fits_if_any_does(rest, @capacity, new_name, start)
   if start + slot_count > @capacity { fail :no_room(slot_count) }
 
   entry = @slots[at]
-  proof deletes_one_file(@slots, at)
+  proof keeps_the_rest(@slots, at)
   @delete(first, at)
-  @store(new_name, parsed, entry, start, start + slot_count - 1)
+  renamed = @store(new_name, parsed, entry, start, start + slot_count - 1)
+  proof keeps_the_others(old @slots, @slots, at, renamed.first_slot, renamed.at())
+  proof shares_no_name(old @slots, rest, at, renamed)
+  renamed
 }
 
 // Removes a file, and returns it so that the caller can free its clusters.
@@ -247,13 +323,23 @@ pub fn Directory.tidy(edit self) -> Tidied {
   claim every i, slot in old @slots { kind_of(slot) == :long_name or @slots[i] == slot }
 
   orphan_slots = cleanup.free_orphans(edit @slots, edit @index)
+  proof only_loses_names(old @slots, @slots)
   if not @index.may_clash { return Tidied { orphan_slots, lost_long_names: [] } }
 
   lost_long_names = cleanup.files_with_clashing_names(@slots).map(at => entry_at(@slots, at))
+  prove every entry in lost_long_names {
+    every i in entry.first_slot..entry.at() { kind_of((old @slots)[i]) == :long_name }
+  } by {
+    files.uses_its_slots(@slots, entry.at())
+  }
+
   for entry in lost_long_names {
+    invariant deletes_only_long_names(old @slots, @slots)
+
     mark_deleted(edit @slots[entry.first_slot..entry.first_slot + entry.slot_count - 1])
   }
 
+  proof only_loses_names(old @slots, @slots)
   @index = Index.of(@slots, @capacity)
   Tidied { orphan_slots, lost_long_names }
 }
@@ -275,40 +361,39 @@ fn Directory.store(
   at: Size,
 ) -> Entry {
   require layout.has_file_attributes(entry)
-  proved require at == start + name.pieces.size or (at == start and layout.is_its_own_alias(name))
-  proved require name.units == utf16_of_utf8(text) and not is_taken(@slots, folded(name.units))
-  proved require is_first_room(@slots, start, at + 1 - start)
-    and start <= @slots.size
-    and at < @capacity
-
-  // Nobody who asks for the new file, by either of its names, gets one of the others.
-  tested claim (old self).entries().all(other => {
-    [other.name, other.alias].all(
-      taken => not taken.equals_no_case_ascii(result.alias)
-        and not taken.equals_no_case_ascii(result.name)
-    )
-  })
-
-  claim differ_by_file(old @slots, @slots, start, at)
-    and @slots.size == max(old @slots.size, at + 1)
-  claim short_name_for(name) is not none
-    or is_lowest_unused(old @slots, Basis.of(text), @slots[at][..short_name_size])
+  proved require is_allowed(text)
+    and name.units == utf16_of_utf8(text)
+    and at + 1 - start == slots_for(text)
+  proved require not is_taken(@slots, capitals_of(text))
+    and is_first_room(@slots, start, at + 1 - start)
+  proved require start <= @slots.size and at < @capacity
+  claim result.is_added(old @slots, @slots, text) and layout.has_details(entry, result.details)
+  claim @slots.size >= old @slots.size and @capacity == old @capacity
+  claim @find(text) == result and @find(result.alias) == result
+  claim if aliases_are_unique(old @slots) { aliases_are_unique(@slots) }
 
   // A name that fits is its own alias, and that can't clash since the name didn't.
   alias = short_name_for(name) else @index.unused_alias(Basis.of(text))
+  spec details = entry
   layout.set_short_name(edit entry, alias)
+  prove every i in 20..slot_size { entry[i] == details[i] }
   @slots.grow_to(at + 1, entry)
   layout.write_chain(edit @slots[start..at], name, alias)
   @slots[at] = entry
   proof writes_its_names(old @slots, @slots, name, start, at)
   @index.add(@slots, start, at)
-  Entry {
+  added = Entry {
     name: text,
     alias: short_text(alias),
     details: details_of(entry),
     first_slot: start,
     slot_count: at + 1 - start,
   }
+
+  proof reads_back(@slots, added)
+  proof stays_unique(old @slots, @slots, start, at)
+  proof is_found_again(old @slots, self, added)
+  added
 }
 
 fn Directory.delete(edit self, first: Size, at: Size) {

@@ -2,13 +2,25 @@
 
 import ./aliases { Basis, max_number }
 import ./files { alias_at, first_slot_of, has_name, is_file_at, keeps_names }
-import ./layout { Slot, is_in_use, max_slots }
+import ./layout { Slot, is_in_use, is_its_own_alias }
+import ./names { capitals_of, is_allowed }
 import ./pieces { folded }
 import ./short_names { spelling_of }
 
 // Whether a file's long or short name is this name.
 pub spec fn is_taken(slots: [Slot], name: [u16]) -> Bool {
   any at in 0..slots.size { has_name(slots, at, name) }
+}
+
+pub spec fn is_taken_by_other(slots: [Slot], name: [u16], except: Int) -> Bool {
+  any at in 0..slots.size { at != except and has_name(slots, at, name) }
+}
+
+// Whether no file's alias is another's long or short name.
+pub spec fn aliases_are_unique(slots: [Slot]) -> Bool {
+  every at in 0..slots.size {
+    if is_file_at(slots, at) { not is_taken_by_other(slots, alias_at(slots, at), at) }
+  }
 }
 
 // Whether this is the file that a name means, or else none has the name. A short name wins over a
@@ -47,6 +59,19 @@ pub spec fn is_first_room(slots: [Slot], start: Int, size: Int) -> Bool {
 
 pub spec fn is_free(slots: [Slot], start: Int, size: Int) -> Bool {
   every at in start..start + size { not is_in_use(slots, at) }
+}
+
+// A file has a short entry, and a slot for every thirteen units of any long name.
+pub spec fn slots_for(name: [u8]) -> Int {
+  units = utf16_of_utf8(name)
+  if is_its_own_alias(units) { 1 } else { 1 + (units.size + 12) / 13 }
+}
+
+// Whether a new file may have this name, and there's room for it.
+pub spec fn can_hold(slots: [Slot], capacity: Int, name: [u8]) -> Bool {
+  is_allowed(name)
+    and not is_taken(slots, capitals_of(name))
+    and any start in 0..=capacity - slots_for(name) { is_free(slots, start, slots_for(name)) }
 }
 
 // Whether a change leaves alone every slot that's in use and every file's names, apart from those

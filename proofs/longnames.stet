@@ -38,6 +38,182 @@ proof fn writes_its_names(before: [Slot], after: [Slot], name: Name, start: Int,
 proof fn keeps_the_rest(slots: [Slot], at: Int) {
   require is_file_at(slots, at)
   claim keeps_others(slots, without_file(slots, at), at)
+  claim if aliases_are_unique(slots) { aliases_are_unique(without_file(slots, at)) }
 
   deletes_one_file(slots, at)
+}
+
+proof fn fits_if_any_does(slots: [Slot], capacity: Int, name: [u8], start: Int) {
+  require is_allowed(name),
+    not is_taken(slots, capitals_of(name)),
+    is_first_room(slots, start, slots_for(name))
+  claim can_hold(slots, capacity, name) == (start + slots_for(name) <= capacity)
+}
+
+proof fn frees_its_names(slots: [Slot], at: Int, name: List<u16>) {
+  require is_file_at(slots, at)
+  claim is_taken(without_file(slots, at), name) == is_taken_by_other(slots, name, at)
+
+  keeps_other_files(slots, at)
+  prove every other in 0..slots.size {
+    has_name(without_file(slots, at), other, name) == (other != at and has_name(slots, other, name))
+  }
+}
+
+proof fn keeps_other_files(slots: [Slot], at: Int) {
+  require is_file_at(slots, at)
+  claim are_the_others(slots, without_file(slots, at), at)
+
+  deletes_one_file(slots, at)
+  differs_in_one(without_file(slots, at), slots, first_slot_of(slots, at), at)
+}
+
+// Whether `fewer` has all of these files but the one at `at`, and no more.
+spec fn are_the_others(slots: [Slot], fewer: [Slot], at: Int) -> Bool {
+  not is_file_at(fewer, at) and every other in 0..max(slots.size, fewer.size) {
+    other == at
+      or files.keeps_names(slots, fewer, other)
+      or not (is_file_at(slots, other) or is_file_at(fewer, other))
+  }
+}
+
+proof fn differs_in_one(fewer: [Slot], more: [Slot], first: Int, at: Int) {
+  require differ_by_file(fewer, more, first, at)
+  claim are_the_others(more, fewer, at)
+
+  files.uses_its_slots(more, at)
+}
+
+proof fn keeps_the_others(before: [Slot], after: [Slot], changed: Int, first: Int, at: Int) {
+  require is_file_at(before, changed),
+    differ_by_file(without_file(before, changed), after, first, at)
+  require after.size >= before.size
+  claim keeps_others(before, after, changed)
+
+  deletes_one_file(before, changed)
+}
+
+proof fn has_its_names(slots: [Slot], entry: Entry) {
+  require entry.is_in(slots)
+  claim has_name(slots, entry.at(), capitals_of(entry.name))
+  claim capitals_of(entry.alias) == alias_at(slots, entry.at())
+
+  unfold entry.is_in(slots)
+  unfold alias_at(slots, entry.at())
+  unfold long_name_at(slots, entry.at())
+}
+
+proof fn shares_no_name(slots: [Slot], rest: [Slot], except: Int, added: Entry) {
+  require rest == slots or (is_file_at(slots, except) and rest == without_file(slots, except))
+  require not is_taken(rest, capitals_of(added.name)), not is_taken(rest, capitals_of(added.alias))
+  claim every other: Entry {
+    if other.is_in(slots) and other.at() != except { not other.shares_a_name(added) }
+  } by {
+    has_its_names(slots, other)
+    if rest != slots { keeps_other_files(slots, except) }
+    prove has_name(rest, other.at(), capitals_of(other.name))
+      and has_name(rest, other.at(), capitals_of(other.alias))
+  }
+}
+
+proof fn reads_back(slots: [Slot], entry: Entry) {
+  spec at = entry.at()
+  spec short = slots[at][..short_name_size]
+  spec units = utf16_of_utf8(entry.name)
+
+  require is_file_at(slots, at),
+    entry.first_slot == first_slot_of(slots, at),
+    is_allowed(entry.name)
+  require layout.has_details(slots[at], entry.details), not layout.has_case_flags(slots[at])
+  require short_names.is_plain(short), utf16_of_utf8(entry.alias) == spelling_of(short)
+  require if entry.first_slot == at {
+    units == folded(spelling_of(short))
+  } else {
+    units == layout.units_in(slots[entry.first_slot..at])
+  }
+
+  claim entry.is_in(slots) and is_allowed(entry.alias)
+
+  short_names.plain_is_allowed(slots[entry.at()][..short_name_size], entry.alias)
+  utf16_round_trip(entry.name)
+  utf16_round_trip(entry.alias)
+  unfold entry.is_in(slots)
+}
+
+proof fn stays_unique(before: [Slot], after: [Slot], first: Int, at: Int) {
+  require differ_by_file(before, after, first, at), not is_taken(before, alias_at(after, at))
+  require if long_name_at(after, at) is some(name) { not is_taken(before, name) }
+  claim if aliases_are_unique(before) { aliases_are_unique(after) }
+
+  differs_in_one(before, after, first, at)
+  if aliases_are_unique(before) {
+    prove every a in 0..after.size {
+      every b in 0..after.size {
+        a == b or not is_file_at(after, a) or not has_name(after, b, alias_at(after, a))
+      }
+    } by {
+      prove a == at or has_name(before, a, alias_at(after, a))
+      prove b == at or has_name(before, b, alias_at(after, a))
+    }
+  }
+}
+
+proof fn is_one_entry(slots: [Slot], a: Entry, b: Entry) {
+  require a.is_in(slots), b.is_in(slots), a.at() == b.at(), not layout.has_case_flags(slots[a.at()])
+  claim a == b
+
+  unfold a.is_in(slots)
+  unfold b.is_in(slots)
+  utf16_round_trip(a.name)
+  utf16_round_trip(b.name)
+  utf16_round_trip(a.alias)
+  utf16_round_trip(b.alias)
+}
+
+proof fn is_found_again(before: [Slot], directory: Directory, entry: Entry) {
+  require entry.is_in(directory.slots),
+    differ_by_file(before, directory.slots, entry.first_slot, entry.at())
+  require is_allowed(entry.name), not is_taken(before, capitals_of(entry.name))
+  require is_allowed(entry.alias), not is_taken(before, capitals_of(entry.alias))
+  require not layout.has_case_flags(directory.slots[entry.at()])
+  claim directory.find(entry.name) == entry and directory.find(entry.alias) == entry
+
+  has_its_names(directory.slots, entry)
+  differs_in_one(before, directory.slots, entry.first_slot, entry.at())
+  if directory.find(entry.name) is some(found) {
+    prove found.at() == entry.at() or has_name(before, found.at(), capitals_of(entry.name))
+    is_one_entry(directory.slots, found, entry)
+  }
+
+  if directory.find(entry.alias) is some(found) {
+    prove found.at() == entry.at() or has_name(before, found.at(), capitals_of(entry.alias))
+    is_one_entry(directory.slots, found, entry)
+  }
+}
+
+spec fn deletes_only_long_names(before: [Slot], after: [Slot]) -> Bool {
+  after.size == before.size and every i, slot in before {
+    after[i] == slot or (kind_of(slot) == :long_name and kind_of(after[i]) == :free)
+  }
+}
+
+proof fn only_loses_names(before: [Slot], after: [Slot]) {
+  require deletes_only_long_names(before, after)
+  claim if aliases_are_unique(before) { aliases_are_unique(after) }
+
+  prove every at in 0..after.size {
+    if is_file_at(after, at) {
+      is_file_at(before, at)
+        and alias_at(after, at) == alias_at(before, at)
+        and (long_name_at(after, at) is none or long_name_at(after, at) == long_name_at(before, at))
+    }
+  } by {
+    unfold alias_at(before, at)
+    unfold alias_at(after, at)
+    files.uses_its_slots(after, at)
+    if layout.chain_length(after, at) > 0 {
+      files.has_one_chain(before, at, layout.chain_length(after, at))
+      files.file_is_kept(before, after, at)
+    }
+  }
 }

@@ -91,3 +91,12 @@ pub proof fn has_same_capitals(a: [u8], b: [u8]) {
 }
 
 proof fn folds_each(a: [u16], b: [u16]) { claim folded(a + b) == folded(a) + folded(b) }
+
+pub proof fn ascii_from_utf16(units: [u16]) {
+  require every unit in units { unit < 0x80 }
+  decreases units.size
+  claim utf8_of_utf16(units).size == units.size
+  claim every at in 0..units.size { utf8_of_utf16(units)[at] == units[at] }
+
+  if units.size > 0 { ascii_from_utf16(units[1..]) }
+}

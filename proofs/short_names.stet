@@ -357,3 +357,16 @@ proof fn finds_padding(short: [u8]) {
 
   prove extension == 4 - word.leading_zeros() / 8 by { cases extension }
 }
+
+// An alias that we write is in capitals, and is a name that a file may have.
+pub proof fn plain_is_allowed(short: [u8], text: Str) {
+  require is_plain(short), utf16_of_utf8(text) == spelling_of(short)
+  claim names.is_allowed(text) and folded(spelling_of(short)) == spelling_of(short)
+
+  units = spelling_of(short)
+  prove every at in 0..short_name_size { unit_shown(short, at) == short[at] }
+  prove every unit in units { is_short_char(unit) or unit is ' ' | '.' }
+  prove units[units.size - 1] is not (' ' | '.')
+  names.ascii_from_utf16(units)
+  utf16_round_trip(text)
+}

@@ -1,27 +1,50 @@
 // Finds what an old writer leaves behind: chains that have lost their short entries, and long names
 // that it has reused because it couldn't see them.
 
-import ./files { deleted, is_orphan, without_orphans }
+import ./files { alias_at, long_name_at, deleted, is_orphan, without_orphans }
 import ./index { Index }
 import ./layout { Slot, chain_size, deleted_mark, kind_of, name_in }
-import ./pieces { upper_unit }
+import ./pieces { folded, upper_unit }
+import ./rules { is_alias_before, is_long_name_before, must_yield, shown_name_at }
 import ./short_names { Key, short_text }
 
 // Returns the short entry of each file whose long name is another file's short name, or an earlier
 // file's long name.
 pub fn files_with_clashing_names(slots: [Slot]) -> List<Size> {
   claim every at in result { at < slots.size and kind_of(slots[at]) == :file }
+  claim every at in 0..slots.size { result.has(at) == must_yield(slots, at) }
 
   var short_keys = Set<List<u16>>()
-  for slot in slots {
+  for at, slot in slots {
+    invariant every name: List<u16> { short_keys.has(name) == is_alias_before(slots, name, at) }
+
+    proof unfold alias_at(slots, at)
     if kind_of(slot) == :file { short_keys.add(key(short_text(slot).to_utf16())) }
   }
 
   var long_keys = Set<List<u16>>(), clashing = List<Size>()
   for at, slot in slots {
+    invariant every other in clashing { other < at and kind_of(slots[other]) == :file }
+    invariant every other in 0..at { clashing.has(other) == must_yield(slots, other) }
+    invariant every name: List<u16> {
+      short_keys.has(name) or long_keys.has(name) == is_long_name_before(slots, name, at)
+    }
+
     if kind_of(slot) != :file { continue }
+    proof {
+      unfold must_yield(slots, at)
+      unfold alias_at(slots, at)
+      unfold long_name_at(slots, at)
+    }
+
     name = name_in(slots[at - chain_size(slots, at)..at]) else continue
     units = name.to_utf16()
+    proof utf16_round_trip(name)
+    prove shown_name_at(slots, at) == folded(units)
+    proof if Key.of_name(units) == Key.of(slot) {
+      short_names.same_key_same_name(folded(units), alias_at(slots, at))
+    }
+
     if Key.of_name(units) == Key.of(slot) { continue }
     long_key = key(units)
     if short_keys.has(long_key) or not long_keys.add(long_key) { clashing.push(at) }
@@ -30,7 +53,11 @@ pub fn files_with_clashing_names(slots: [Slot]) -> List<Size> {
   clashing
 }
 
-fn key(units: [u16]) -> List<u16> { units.map(upper_unit) }
+fn key(units: [u16]) -> List<u16> {
+  claim result == folded(units)
+
+  units.map(upper_unit)
+}
 
 // Frees each long-name slot that isn't in a file's chain, and returns how many there were.
 pub fn free_orphans(edit slots: [Slot], edit index: Index) -> Size {

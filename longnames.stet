@@ -11,16 +11,16 @@ must not panic
 import ./aliases { Basis }
 import ./cleanup
 import ./files {
-  has_name, is_same_outside, shows_long_name, deletes_one_file, differ_by_file, first_slot_of,
-  is_file_at, without_file, alias_at, long_name_at,
+  without_orphans, has_name, is_same_outside, shows_long_name, deletes_one_file, differ_by_file,
+  first_slot_of, is_file_at, without_file, alias_at, long_name_at,
 }
 import ./index { Index }
 import ./layout { Slot, chain_size, details_of, end_mark, is_in_use, kind_of }
 import ./names { Name, capitals_of, is_allowed }
 import ./pieces { folded }
 import ./rules {
-  aliases_are_unique, can_hold, is_taken_by_other, keeps_others, slots_for, is_first_room, is_found,
-  is_lowest_unused, is_taken,
+  must_yield, aliases_are_unique, can_hold, is_taken_by_other, keeps_others, slots_for,
+  is_first_room, is_found, is_lowest_unused, is_taken,
 }
 import ./short_names { fits_short_name, short_name_for, short_name_size, short_text, spelling_of }
 import ./sweeps
@@ -82,6 +82,10 @@ spec fn Entry.shares_a_name(self, other: Entry) -> Bool {
     or capitals_of(@name) == alias
     or capitals_of(@alias) == name
     or capitals_of(@alias) == alias
+}
+
+spec fn is_in_a_chain_of(entries: [Entry], i: Int) -> Bool {
+  any entry in entries { entry.first_slot <= i < entry.at() }
 }
 
 // What `tidy` did. `lost_long_names` has those files as they were before.
@@ -322,24 +326,56 @@ pub fn Directory.tidy(edit self) -> Tidied {
   claim @slots.size == old @slots.size
   claim every i, slot in old @slots { kind_of(slot) == :long_name or @slots[i] == slot }
 
-  orphan_slots = cleanup.free_orphans(edit @slots, edit @index)
-  proof only_loses_names(old @slots, @slots)
-  if not @index.may_clash { return Tidied { orphan_slots, lost_long_names: [] } }
-
-  lost_long_names = cleanup.files_with_clashing_names(@slots).map(at => entry_at(@slots, at))
-  prove every entry in lost_long_names {
-    every i in entry.first_slot..entry.at() { kind_of((old @slots)[i]) == :long_name }
-  } by {
-    files.uses_its_slots(@slots, entry.at())
+  // It frees the orphans, and then the long names that it returns, which are those that have to go.
+  spec swept = without_orphans(old @slots)
+  claim every i in 0..@slots.size {
+    @slots[i]
+      == if is_in_a_chain_of(result.lost_long_names, i) {
+        files.deleted(swept[i])
+      } else {
+        swept[i]
+      }
   }
 
-  for entry in lost_long_names {
-    invariant deletes_only_long_names(old @slots, @slots)
+  claim every entry in result.lost_long_names {
+    entry.is_in(swept) and must_yield(swept, entry.at())
+  }
 
+  claim every at in 0..@slots.size {
+    if must_yield(swept, at) {
+      any entry in result.lost_long_names { entry.at() == at }
+    }
+  }
+
+  orphan_slots = cleanup.free_orphans(edit @slots, edit @index)
+  proof only_loses_names(old @slots, @slots)
+  proof index.has_no_clash(@index)
+  if not @index.may_clash { return Tidied { orphan_slots, lost_long_names: [] } }
+
+  spec before = @slots
+  lost_long_names = cleanup.files_with_clashing_names(@slots).map(at => entry_at(@slots, at))
+  prove every entry in lost_long_names {
+    every i in entry.first_slot..entry.at() { kind_of(before[i]) == :long_name }
+  } by {
+    files.uses_its_slots(before, entry.at())
+  }
+
+  for done, entry in lost_long_names {
+    invariant deletes_only_long_names(before, @slots)
+    invariant every i in 0..@slots.size {
+      @slots[i]
+        == if is_in_a_chain_of(lost_long_names[..done], i) {
+          files.deleted(before[i])
+        } else {
+          before[i]
+        }
+    }
+
+    prove every slot: Slot { files.deleted(files.deleted(slot)) == files.deleted(slot) }
     mark_deleted(edit @slots[entry.first_slot..entry.first_slot + entry.slot_count - 1])
   }
 
-  proof only_loses_names(old @slots, @slots)
+  proof only_loses_names(before, @slots)
   @index = Index.of(@slots, @capacity)
   Tidied { orphan_slots, lost_long_names }
 }

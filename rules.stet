@@ -1,7 +1,9 @@
 // The rules about names and room, stated from the slots alone. Names are given as capitals.
 
 import ./aliases { Basis, max_number }
-import ./files { alias_at, first_slot_of, has_name, is_file_at, keeps_names }
+import ./files {
+  alias_at, first_slot_of, has_name, is_file_at, keeps_names, long_name_at, shows_long_name,
+}
 import ./layout { Slot, is_in_use, is_its_own_alias }
 import ./names { capitals_of, is_allowed }
 import ./pieces { folded }
@@ -82,4 +84,29 @@ pub spec fn keeps_others(before: [Slot], after: [Slot], changed: Int) -> Bool {
       after[i] == before[i] and (not is_file_at(before, i) or keeps_names(before, after, i))
     }
   }
+}
+
+// Whether a file has to give up its long name, which isn't just its own alias, because that's
+// another file's alias or an earlier file's long name.
+pub spec fn must_yield(slots: [Slot], at: Int) -> Bool {
+  opaque
+
+  claim if result { is_file_at(slots, at) }
+
+  is_file_at(slots, at)
+    and shown_name_at(slots, at) is some(name)
+    and name != alias_at(slots, at)
+    and (is_alias_before(slots, name, slots.size) or is_long_name_before(slots, name, at))
+}
+
+pub spec fn shown_name_at(slots: [Slot], at: Int) -> List<u16>? {
+  if shows_long_name(slots, at) { long_name_at(slots, at) } else { none }
+}
+
+pub spec fn is_alias_before(slots: [Slot], name: [u16], end: Int) -> Bool {
+  any at in 0..end { is_file_at(slots, at) and alias_at(slots, at) == name }
+}
+
+pub spec fn is_long_name_before(slots: [Slot], name: [u16], end: Int) -> Bool {
+  any at in 0..end { is_file_at(slots, at) and shown_name_at(slots, at) == name }
 }

@@ -537,3 +537,19 @@ proof fn is_only_match(index: Index, position: Int, except: Int) {
     }
   }
 }
+
+pub proof fn has_no_clash(index: Index) {
+  claim index.may_clash or every at in 0..index.slots.size { not rules.must_yield(index.slots, at) }
+
+  if index.may_clash { return }
+  slots = index.slots
+  prove every at in 0..slots.size { not rules.must_yield(slots, at) } by {
+    unfold rules.must_yield(slots, at)
+    name = long_name_at(slots, at) else []
+    is_at_its_position(slots, at, name)
+    prove every other in 0..slots.size { other == at or not has_name(slots, other, name) } by {
+      is_at_its_position(slots, other, name)
+      prove position_of(slots, other, name) == at - 1
+    }
+  }
+}

@@ -19,8 +19,8 @@ import ./layout { Slot, chain_size, details_of, end_mark, is_in_use, kind_of }
 import ./names { Name, capitals_of, is_allowed }
 import ./pieces { folded }
 import ./rules {
-  must_yield, aliases_are_unique, can_hold, is_taken_by_other, keeps_others, slots_for,
-  is_first_room, is_found, is_lowest_unused, is_taken,
+  are_slots_in, must_yield, aliases_are_unique, can_hold, is_taken_by_other, keeps_others,
+  slots_for, is_first_room, is_found, is_lowest_unused, is_taken,
 }
 import ./short_names { fits_short_name, short_name_for, short_name_size, short_text, spelling_of }
 import ./sweeps
@@ -95,6 +95,8 @@ pub data Tidied { orphan_slots: Size, lost_long_names: List<Entry> }
 pub type Directory { slots: List<Slot>, pub readonly capacity: SlotCount, index: Index }
   where slots.size <= capacity
   claim @index.slots == @slots and @capacity <= @index.limit
+  // An end mark here would hide all that follows it from the next reader.
+  claim every slot in @slots { slot[0] != end_mark }
   // Only a cutter or damage can give an alias to two files.
   claim every pub method {
     if aliases_are_unique(old @slots) { aliases_are_unique(@slots) }
@@ -137,6 +139,11 @@ pub fn Directory.new(capacity: SlotCount) -> Directory {
 
 // Reads a directory. Damaged slots aren't a failure, since the files around them are still good.
 pub fn Directory.from_bytes(bytes: [u8]) -> Directory fails BadSize {
+  claim succeeds == (bytes.size % slot_size == 0 and bytes.size <= max_slots * slot_size)
+  claim if succeeds {
+    result.capacity * slot_size == bytes.size and are_slots_in(result.slots, bytes)
+  }
+
   if bytes.size % slot_size != 0 { fail :partial_slot }
   capacity = SlotCount.of(bytes.size / slot_size) else fail :too_many_slots
 
@@ -155,11 +162,30 @@ pub fn Directory.from_bytes(bytes: [u8]) -> Directory fails BadSize {
 
 // Returns the whole capacity. Everything from the end mark on is zeros.
 pub fn Directory.to_bytes(self) -> List<u8> {
+  claim result.size == @capacity * slot_size and are_slots_in(@slots, result)
+  claim every at in @slots.size * slot_size..result.size { result[at] == 0 }
+
   var bytes = List<u8>()
   bytes.reserve_exact(@capacity * slot_size)
-  for slot in @slots { bytes.extend(slot) }
+  for at, slot in @slots {
+    invariant bytes.size == at * slot_size
+    invariant every i in 0..at { bytes[i * slot_size..(i + 1) * slot_size] == @slots[i] }
+
+    bytes.extend(slot)
+  }
+
   bytes.grow_to(@capacity * slot_size, end_mark)
   bytes
+}
+
+// A directory reads back as it was written.
+pub proof fn survives_the_disk(directory: Directory) {
+  claim Directory.from_bytes(directory.to_bytes()).slots == directory.slots
+  claim Directory.from_bytes(directory.to_bytes()).capacity == directory.capacity
+
+  if Directory.from_bytes(directory.to_bytes()) returns reread {
+    are_same_slots(reread.slots, directory.slots, directory.to_bytes())
+  }
 }
 
 // Returns the files in the order of their slots. A volume label, "." and ".." aren't files.

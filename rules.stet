@@ -4,10 +4,18 @@ import ./aliases { Basis, max_number }
 import ./files {
   alias_at, first_slot_of, has_name, is_file_at, keeps_names, long_name_at, shows_long_name,
 }
-import ./layout { Slot, is_in_use, is_its_own_alias }
+import ./layout { Slot, is_in_use, is_its_own_alias, slot_size }
 import ./names { capitals_of, is_allowed }
 import ./pieces { folded }
 import ./short_names { spelling_of }
+
+// Whether these slots are the first bytes, and are followed by an end mark or by nothing.
+pub spec fn are_slots_in(slots: [Slot], bytes: [u8]) -> Bool {
+  end = slots.size * slot_size
+  end <= bytes.size
+    and (every at, slot in slots { bytes[at * slot_size..(at + 1) * slot_size] == slot })
+    and (end == bytes.size or bytes[end] == 0)
+}
 
 // Whether a file's long or short name is this name.
 pub spec fn is_taken(slots: [Slot], name: [u16]) -> Bool {

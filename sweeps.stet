@@ -13,14 +13,28 @@ pub inline fn filled_by<T>(count: Size, slot_count: Size, item: pure fn(Int) -> 
 // Returns how many whole slots come before the end mark.
 pub fn count_before_end(disk: [u8]) -> Size {
   claim result <= disk.size / slot_size
+  claim has_no_end(disk, 0, result)
+    and (result == disk.size / slot_size or disk[result * slot_size] == end_mark)
 
   count = disk.size / slot_size
   if not seems_large(disk) { return find_end(disk, 0, count) else count }
-  parts.map(count, (from, to) => find_end(disk, from, to)).filter_map(end => end).first() else count
+  for part, end in parts.map(count, (from, to) => find_end(disk, from, to)) {
+    invariant has_no_end(disk, 0, min(part * parts.part_slots, count))
+
+    if end is some(at) { return at }
+  }
+
+  count
+}
+
+spec fn has_no_end(disk: [u8], from: Int, to: Int) -> Bool {
+  every at in from..to { disk.get(at * slot_size) != end_mark }
 }
 
 fn find_end(disk: [u8], from: Size, to: Size) -> Size? {
   require to <= disk.size / slot_size
+  claim has_no_end(disk, from, result else to)
+  claim if result is some(at) { from <= at < to and disk[at * slot_size] == end_mark }
 
   for at in from..to {
     if disk[at * slot_size] == end_mark { return at }

@@ -217,3 +217,13 @@ proof fn only_loses_names(before: [Slot], after: [Slot]) {
     }
   }
 }
+
+proof fn are_same_slots(a: [Slot], b: [Slot], bytes: [u8]) {
+  require are_slots_in(a, bytes), are_slots_in(b, bytes)
+  require every slot in a { slot[0] != end_mark }, every slot in b { slot[0] != end_mark }
+  claim a == b
+
+  if a.size < b.size { prove b[a.size][0] == bytes[a.size * slot_size] }
+  if b.size < a.size { prove a[b.size][0] == bytes[b.size * slot_size] }
+  prove a.size == b.size
+}

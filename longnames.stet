@@ -139,6 +139,7 @@ pub fn Directory.new(capacity: SlotCount) -> Directory {
 
 // Reads a directory. Damaged slots aren't a failure, since the files around them are still good.
 pub fn Directory.from_bytes(bytes: [u8]) -> Directory fails BadSize {
+  claim terminates
   claim succeeds == (bytes.size % slot_size == 0 and bytes.size <= max_slots * slot_size)
   claim if succeeds {
     result.capacity * slot_size == bytes.size and are_slots_in(result.slots, bytes)
@@ -190,6 +191,7 @@ pub proof fn survives_the_disk(directory: Directory) {
 
 // Returns the files in the order of their slots. A volume label, "." and ".." aren't files.
 pub fn Directory.entries(self) -> List<Entry> {
+  claim terminates
   claim every entry in result { entry.is_in(@slots) }
   claim every at in 0..@slots.size {
     if is_file_at(@slots, at) {
@@ -206,6 +208,7 @@ pub fn Directory.entries(self) -> List<Entry> {
 
 // Finds a file by its long name or its alias, in any case.
 pub fn Directory.find(self, name: Str) -> Entry? {
+  claim terminates
   claim (result is not none) == (is_allowed(name) and is_taken(@slots, capitals_of(name)))
   claim if result is some(file) {
     file.is_in(@slots) and is_found(@slots, capitals_of(name), file.at(), -1)
@@ -216,6 +219,7 @@ pub fn Directory.find(self, name: Str) -> Entry? {
 
 // Adds a file, in the first run of free slots that's long enough.
 pub fn Directory.add(edit self, name: Str, details: Details = Details {}) -> Entry fails Refusal {
+  claim terminates
   claim (fails :bad_name(_)) == (not is_allowed(name))
   claim (fails :name_taken) == (is_allowed(name) and is_taken(old @slots, capitals_of(name)))
   claim succeeds == can_hold(old @slots, @capacity, name) and not fails :missing
@@ -253,6 +257,7 @@ pub fn Directory.add(edit self, name: Str, details: Details = Details {}) -> Ent
 // Gives a file a new name, and the alias and the slots that it would get if it were removed and
 // then added. The rest of its short entry is kept.
 pub fn Directory.rename(edit self, name: Str, new_name: Str) -> Entry fails Refusal {
+  claim terminates
   claim (fails :missing) == ((old self).find(name) is none)
   claim if fails { identical(self, old self) }
   claim if (old self).find(name) is some(file) {
@@ -299,6 +304,7 @@ pub fn Directory.rename(edit self, name: Str, new_name: Str) -> Entry fails Refu
 
 // Removes a file, and returns it so that the caller can free its clusters.
 pub fn Directory.remove(edit self, name: Str) -> Entry fails Refusal {
+  claim terminates
   claim if (old self).find(name) is some(file) {
     succeeds and result == file
   } else {
@@ -327,6 +333,7 @@ pub fn Directory.remove(edit self, name: Str) -> Entry fails Refusal {
 
 // Replaces a file's details, as when it has grown.
 pub fn Directory.set_details(edit self, name: Str, details: Details) fails Refusal {
+  claim terminates
   claim if fails { identical(self, old self) }
   claim @slots.size == old @slots.size and is_same_outside(old @slots, @slots, 0, 0)
   claim if (old self).find(name) is some(file) {
@@ -349,6 +356,7 @@ pub fn Directory.set_details(edit self, name: Str, details: Details) fails Refus
 // checksum. And if the cutter has given one file the long name of another, that other file goes by
 // its alias from now on. No short entry is changed.
 pub fn Directory.tidy(edit self) -> Tidied {
+  claim terminates
   claim @slots.size == old @slots.size
   claim every i, slot in old @slots { kind_of(slot) == :long_name or @slots[i] == slot }
 
@@ -408,6 +416,9 @@ pub fn Directory.tidy(edit self) -> Tidied {
 
 // Raises the capacity to at least this, as when the caller has given the folder another cluster.
 pub fn Directory.grow_to(edit self, capacity: SlotCount) {
+  claim terminates
+  claim @slots == old @slots and @capacity == max(old @capacity, capacity)
+
   @capacity = max(@capacity, capacity)
   if @capacity > @index.limit { @index = Index.of(@slots, @capacity) }
 }

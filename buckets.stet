@@ -58,6 +58,15 @@ pub spec fn Buckets.left_from(self, next: u16?) -> Int {
   if next is some(at) and is_listed(@items, at) { @items[at].rank + 1 } else { 0 }
 }
 
+// How many positions the fullest bucket has, which is as many as any search visits.
+pub spec fn Buckets.longest(self) -> Int {
+  opaque
+
+  claim result >= 0 and every next: u16? { @left_from(next) <= result }
+
+  longest_in(@items)
+}
+
 inline fn bucket_of(hash: u64, count: Size) -> Size {
   require 1 <= count <= max_slots
   claim result < count
@@ -86,6 +95,7 @@ pub inline fn Buckets.add(edit self, at: Position, hash: u64) {
 // Removes a position that was added with this hash.
 pub fn Buckets.remove(edit self, at: Position, hash: u64) {
   proved require @hash_at(at) == hash
+  claim @longest() <= (old self).longest()
   claim @size() == (old self).size()
   claim every other in 0..@size() {
     @hash_at(other) == if other == at { none } else { (old self).hash_at(other) }

@@ -52,6 +52,13 @@ pub type Index {
   claim are_strays(@slots, @strays, @slots.size)
   claim @may_clash or differ_before(@slots, @limit)
 
+// How many names the fullest bucket has. That's a handful, unless they were chosen to collide.
+pub spec fn Index.crowd(self) -> Int {
+  claim 0 <= result <= @slots.size by { buckets.is_at_most_a_pass(@names, @slots.size) }
+
+  @names.longest()
+}
+
 // Indexes the slots, with room for at least `capacity` of them. That's rounded up, so that a
 // directory that grows a little at a time is seldom indexed again.
 pub fn Index.of(slots: [Slot], capacity: Size) -> Index {
@@ -211,6 +218,7 @@ pub fn Index.add(edit self, slots: [Slot], first: Position, at: Position) {
 pub fn Index.remove(edit self, slots: [Slot], first: Position, at: Position) {
   proved require @slots == slots and is_file_at(slots, at) and first == first_slot_of(slots, at)
   claim @slots == without_file(slots, at) and @limit == old @limit
+  claim kind_of.calls.size <= 4 * (old self).crowd()
 
   spec rest = without_file(slots, at)
   file = File.of(slots, first, at)
@@ -256,6 +264,7 @@ inline fn forget(
   }
 
   claim are_some_listed(slots, names) and are_listed_counted(slots, names, numbers)
+  claim kind_of.calls.size <= 2 * (old names).longest() and names.longest() <= (old names).longest()
   claim names.size() == (old names).size() and every other in 0..names.size() {
     names.hash_at(other) == if other == position { none } else { (old names).hash_at(other) }
   }
@@ -341,6 +350,7 @@ pub fn Index.find(self, slots: [Slot], name: Name, except: Int = -1) -> Position
   spec wanted = folded(name.units)
   proved require @slots == slots
   claim is_found(slots, wanted, result, except)
+  claim kind_of.calls.size <= 2 * @crowd()
 
   key = key_of(name)
   var by_alias: Position? = none, by_long_name: Position? = none
@@ -356,6 +366,7 @@ pub fn Index.find(self, slots: [Slot], name: Name, except: Int = -1) -> Position
       by_long_name,
     )
     invariant if next is some(at) { @names.hash_at(at) is not none }
+    invariant kind_of.calls.size <= 2 * (@crowd() - @names.left_from(next))
     decreases @names.left_from(next)
 
     // A file's slots are seldom in the cache, so all of them are asked for at once.
@@ -387,6 +398,7 @@ pub fn Index.find(self, slots: [Slot], name: Name, except: Int = -1) -> Position
 fn has_key(names: Buckets, slots: [Slot], key: Key) -> Bool {
   proved require are_some_listed(slots, names)
   claim result == is_listed_key(slots, names, key)
+  claim kind_of.calls.size <= 2 * names.longest()
 
   var next = names.first(hash_of_key(key))
   while next is some(position) {
@@ -397,6 +409,7 @@ fn has_key(names: Buckets, slots: [Slot], key: Key) -> Bool {
       }
     }
 
+    invariant kind_of.calls.size <= 2 * (names.longest() - names.left_from(next))
     decreases names.left_from(next)
 
     if key_at(slots, position) == key { return true }

@@ -24,3 +24,33 @@ test "files whose names were chosen to collide are all found, and all kept" {
     expect directory.remove(name).first_slot == at and directory.find(name) is none
   }
 }
+
+fn Index.fullest_bucket(self, slots: [Slot]) -> Size {
+  var most: Size = 0
+  for at, slot in slots {
+    if kind_of(slot) != :file { continue }
+    each_name(slots, file_at(slots, at), (_, hash, _) => {
+      var size: Size = 0, next = @names.first(hash)
+      while next is some(position) {
+        size += 1
+        next = @names.next(position)
+      }
+
+      most = max(most, size)
+    })
+  }
+
+  most
+}
+
+// The claims limit a call's work by the fullest bucket. This shows that the hash keeps that small.
+test "thousands of similar names are spread among the buckets" {
+  set_time_limit(120s)
+  pattern = each("Springfield Township Road #.plt", "# Springfield Township", "Улица #", "JOB#.PLT")
+  var directory = Directory.new(32_768)
+  for number in 1..=5000 { _ = directory.add(pattern.replace("#", "{number}")) }
+
+  var slots = List<Slot>.filled(directory.capacity, [0; 32])
+  for at, byte in directory.to_bytes() { slots[at / 32][at % 32] = byte }
+  expect Index.of(slots, slots.size).fullest_bucket(slots) <= 12
+}

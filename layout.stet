@@ -136,7 +136,7 @@ pub spec fn has_details(entry: Slot, details: Details) -> Bool {
 }
 
 pub inline fn details_of(entry: Slot) -> Details {
-  require kind_of(entry) == :file
+  require has_file_attributes(entry)
   claim has_details(entry, result)
 
   cluster_high = u32(entry.load_le16(cluster_high_at))

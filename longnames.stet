@@ -17,6 +17,7 @@ import ./files {
 import ./index { Index }
 import ./layout { Slot, chain_size, details_of, end_mark, is_in_use, kind_of }
 import ./names { Name, capitals_of, is_allowed }
+import ./numbers { Numbers }
 import ./pieces { folded }
 import ./rules {
   are_slots_in, must_yield, aliases_are_unique, can_hold, is_taken_by_other, keeps_others,
@@ -100,6 +101,14 @@ pub type Directory { slots: List<Slot>, pub readonly capacity: SlotCount, index:
   // Only a cutter or damage can give an alias to two files.
   claim every pub method {
     if aliases_are_unique(old @slots) { aliases_are_unique(@slots) }
+  }
+  // Changing a file takes no pass. It looks only at slots whose names share a bucket with its own,
+  // and at a few nodes of the tree of numbers.
+  claim every pub method except [tidy, grow_to] {
+    Index.of never called
+      and layout.is_file never called
+      and kind_of.calls.size <= 8 * (old @index).crowd() + 2
+      and Numbers.bits_of.calls.size < 10
   }
 
 pub type BadSize = partial_slot | too_many_slots
@@ -209,6 +218,7 @@ pub fn Directory.entries(self) -> List<Entry> {
 // Finds a file by its long name or its alias, in any case.
 pub fn Directory.find(self, name: Str) -> Entry? {
   claim terminates
+  claim layout.is_file never called and kind_of.calls.size <= 2 * @index.crowd() + 1
   claim (result is not none) == (is_allowed(name) and is_taken(@slots, capitals_of(name)))
   claim if result is some(file) {
     file.is_in(@slots) and is_found(@slots, capitals_of(name), file.at(), -1)

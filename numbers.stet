@@ -115,7 +115,11 @@ pub fn Numbers.lowest_unused(self, basis: Basis) -> Key {
     @is_lowest_unused(basis, number) and result == alias_key(basis, number)
   }
 
+  // It looks at a root for each size of number, and then at a node for each further digit.
+  claim Numbers.bits_of.calls.size < 2 * max_digits
+
   for digits in 1..max_digits + 1 {
+    invariant Numbers.bits_of.calls.size == digits - 1
     invariant are_taken(@nodes, basis, digits - 1)
 
     (root, first_place) = basis.with_blank_number(digits, wild)
@@ -132,6 +136,7 @@ pub fn Numbers.lowest_unused(self, basis: Basis) -> Key {
       invariant node == node_for(basis, number, first_place + digits - place)
       invariant is_first_unmarked(@nodes, basis, number, first_place + digits - place)
       invariant digits_of(number).size == place - first_place
+      invariant Numbers.bits_of.calls.size == digits + place - first_place - 1
 
       digit = (~@bits_of(node)).trailing_zeros()
       proof takes_next_digit(@nodes, basis, number, first_place + digits - place, digit)

@@ -91,3 +91,40 @@ proof fn moved_head(head: u32, next: u16) {
     if has_hash(head, hash) { has_hash(moved, hash) }
   }
 }
+
+spec fn longest_in(items: [Item]) -> Int {
+  opaque
+
+  decreases items.size
+  claim result >= 0 and every item in items { item.rank < result }
+  claim result == 0 or any item in items { item.rank + 1 == result }
+
+  last = items.last() else return 0
+  max(longest_in(items[..items.size - 1]), last.rank + 1)
+}
+
+// The positions that a search visits from this one on, last first.
+spec fn trail(buckets: Buckets, at: Int) -> List<Int> {
+  opaque
+
+  require is_listed(buckets.items, at)
+  decreases buckets.items[at].rank
+  claim result.size == buckets.items[at].rank + 1
+  claim every rank, place in result {
+    is_listed(buckets.items, place) and buckets.items[place].rank == rank
+  }
+
+  if buckets.items[at].rank == 0 { [at] } else { trail(buckets, buckets.links[at]) + [at] }
+}
+
+// No search visits a position twice.
+pub proof fn is_at_most_a_pass(buckets: Buckets, count: Int) {
+  require count >= 0, every at in 0..buckets.size() { at < count or buckets.hash_at(at) is none }
+  claim buckets.longest() <= count
+
+  unfold buckets.longest()
+  prove every at in 0..buckets.size() { buckets.items[at].rank < count } by {
+    prove every place in trail(buckets, at) { buckets.hash_at(place) is not none }
+    pigeonhole_in_range(trail(buckets, at), place => place, 0, count)
+  }
+}

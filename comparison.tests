@@ -137,39 +137,57 @@ fn use_cutter(edit disk: List<u8>, edit rng: random.Rng, listed: [Entry]) {
   expect disk == expected and cutter.list(disk) == plain.cutter_list(disk)
 }
 
+type Step = add | rename | remove | set_details | tidy | grow | reread
+
+// Takes a step in both versions. `disk` is the plain version's.
+fn take_step(edit directory: Directory, edit disk: List<u8>, edit rng: random.Rng, step: Step) {
+  listed = plain.entries(disk)
+  expect directory.entries() == listed
+  name = known_name(edit rng, listed)
+  other = if rng.below(6) == 0 { known_name(edit rng, listed) } else { new_name(edit rng) }
+  details = Details { size: u32(rng.below(1 << 32)), first_cluster: u32(rng.below(1 << 32)) }
+  expect directory.find(name) == plain.find(disk, name)
+  match step {
+    :add => expect outcome(() => directory.add(other, details))
+      == outcome(() => plain.add(edit disk, other, details))
+    :rename => expect outcome(() => directory.rename(name, other))
+      == outcome(() => plain.rename(edit disk, name, other))
+    :remove =>
+      expect outcome(() => directory.remove(name)) == outcome(() => plain.remove(edit disk, name))
+    :set_details => expect refusal_of(() => directory.set_details(name, details))
+      == refusal_of(() => plain.set_details(edit disk, name, details))
+    :tidy => expect directory.tidy() == plain.tidy(edit disk)
+    :grow => {
+      disk.extend(unused(rng.below(40)))
+      directory.grow_to(disk.size / 32)
+    }
+    :reread => {
+      for _ in 0..rng.below(4) { damage(edit disk, edit rng, listed) }
+      for _ in 0..rng.below(3) { use_cutter(edit disk, edit rng, listed) }
+      directory = Directory.from_bytes(disk)
+      disk = plain.reread(disk)
+    }
+  }
+
+  expect directory.to_bytes() == disk
+}
+
+table step_for(draw: Int) -> Step {
+  0..=10  => :add
+  11..=14 => :rename
+  15..=16 => :remove
+  17      => :set_details
+  18..=19 => :tidy
+  20      => :grow
+  else    => :reread
+}
+
 test "a directory that's kept open agrees with the plain version" (seed: u32, size: u8) {
   set_time_limit(120s)
   var rng = random.new(seed), disk = unused(size), directory = Directory.new(size)
   for _ in 0..70 {
-    listed = plain.entries(disk)
-    expect directory.entries() == listed
-    name = known_name(edit rng, listed)
-    other = if rng.below(6) == 0 { known_name(edit rng, listed) } else { new_name(edit rng) }
-    details = Details { size: u32(rng.below(1 << 32)), first_cluster: u32(rng.below(1 << 32)) }
-    expect directory.find(name) == plain.find(disk, name)
-    match rng.below(24) {
-      0..=10 => expect outcome(() => directory.add(other, details))
-        == outcome(() => plain.add(edit disk, other, details))
-      11..=14 => expect outcome(() => directory.rename(name, other))
-        == outcome(() => plain.rename(edit disk, name, other))
-      15 | 16 =>
-        expect outcome(() => directory.remove(name)) == outcome(() => plain.remove(edit disk, name))
-      17 => expect refusal_of(() => directory.set_details(name, details))
-        == refusal_of(() => plain.set_details(edit disk, name, details))
-      18 | 19 => expect directory.tidy() == plain.tidy(edit disk)
-      20 => {
-        disk.extend(unused(rng.below(40)))
-        directory.grow_to(disk.size / 32)
-      }
-      else => {
-        for _ in 0..rng.below(4) { damage(edit disk, edit rng, listed) }
-        for _ in 0..rng.below(3) { use_cutter(edit disk, edit rng, listed) }
-        directory = Directory.from_bytes(disk)
-        disk = plain.reread(disk)
-      }
-    }
-
-    expect directory.to_bytes() == disk
+    step = step_for(rng.below(24))
+    take_step(edit directory, edit disk, edit rng, step)
   }
 }
 
@@ -196,4 +214,44 @@ test "a directory that's large enough to share among cores agrees with the plain
   expect directory.remove(listed[0].alias) == plain.remove(edit disk, listed[0].alias)
   expect directory.add("Sp +") == plain.add(edit disk, "Sp +", Details {})
   expect directory.to_bytes() == disk
+}
+
+// Returns just this many slots. Most are deleted, since the plain version's tidy reads them all for
+// each file. The files are crowded around the joins between parts, and at the ends.
+fn sparse_disk(edit rng: random.Rng, slot_count: Size) -> List<u8> {
+  var disk = List<u8>(), number = 0
+  while disk.size < slot_count * 32 {
+    at = disk.size / 32
+    is_crowded = (at + 40) % parts.part_slots < 80 or at + 20 >= slot_count
+    if is_crowded or rng.below(400) == 0 {
+      number += 1
+      disk.extend(
+        file(new_name(edit rng) + "x", "{"SPRING".first_bytes(7 - "{number}".size)}~{number}PLT")
+      )
+    } else {
+      disk.extend(short_entry(concat([[0xe5], "ONE       "])))
+    }
+  }
+
+  disk.truncate(slot_count * 32)
+  disk
+}
+
+// The sizes are on each side of those at which the index and then the cutter start to use cores.
+test "every kind of step in a large, damaged directory agrees with the plain version" {
+  set_time_limit(120s)
+  slot_count = each(1, 2) * parts.part_slots + each(0, 1, 70)
+  var rng = random.new(u32(slot_count)), disk = sparse_disk(edit rng, slot_count)
+  disk.extend(unused(rng.below(3) * 20))
+  var directory = Directory.from_bytes(disk)
+  for _ in 0..2 {
+    for step in [Step.add, :rename, :remove, :tidy, :set_details, :rename, :grow, :add, :reread] {
+      take_step(edit directory, edit disk, edit rng, step)
+    }
+
+    listed = plain.entries(disk)
+    for _ in 0..8 { use_cutter(edit disk, edit rng, listed) }
+    directory = Directory.from_bytes(disk)
+    disk = plain.reread(disk)
+  }
 }

@@ -153,7 +153,6 @@ pub inline fn Basis.with_blank_number(self, digits: Int, blank: u8) -> (Key, Int
   key = Key { base: stem | (tail <<% (8 * tilde)), extension }
   spec plain = Key { base: @short.load_le64(0), extension }
   proof packs(@short)
-  prove key.byte(short_name_size) == 0
   prove every at in 0..short_name_size {
     key.byte(at)
       == if at < tilde or at >= base_size {
@@ -165,8 +164,6 @@ pub inline fn Basis.with_blank_number(self, digits: Int, blank: u8) -> (Key, Int
       } else {
         ' '
       }
-  } by {
-    cases digits, tilde
   }
 
   (key, tilde + 1)

@@ -68,7 +68,6 @@ pub fn free_orphans(edit slots: [Slot], edit index: Index) -> Size {
   var freed: Size = 0
   orphans = index.take_orphans()
   for done, at in orphans {
-    invariant freed <= done
     invariant every i in 0..slots.size {
       slots[i]
         == if is_orphan(old slots, i) and orphans[..done].has(u16(i)) {
@@ -81,7 +80,6 @@ pub fn free_orphans(edit slots: [Slot], edit index: Index) -> Size {
     // A file may have been put here since, and then removed.
     if kind_of(slots[at]) != :long_name { continue }
     slots[at][0] = deleted_mark
-    prove slots[at] == deleted((old slots)[at])
     freed += 1
   }
 

@@ -103,11 +103,6 @@ pub fn FreeRuns.flip(edit self, start: Size, size: RunSize) {
   }
 
   for word in max(start - max_run, 0) / word_size..(start + size - 1) / word_size + 1 {
-    invariant @longest.size == old @longest.size
-    invariant every other in 0..@longest.size {
-      word <= other <= last or is_longest(@used[other], @used[other + 1], @longest[other])
-    }
-
     @longest[word] = longest_run(@used[word], @used[word + 1])
   }
 }
@@ -116,10 +111,8 @@ pub fn FreeRuns.flip(edit self, start: Size, size: RunSize) {
 pub fn FreeRuns.first_fit(self, size: RunSize) -> Size {
   claim is_first_fit(@used, result, size)
 
-  prove @longest[@longest.size - 1] >= size by {
-    empty_words_have_a_run(@longest[@longest.size - 1])
-  }
-
+  // The last two words are empty, so the search always ends.
+  prove @longest[@longest.size - 1] >= size
   word = first_at_least(@longest, u8(size))
   start = first_run(@used[word], @used[word + 1], size)
   proof first_in_first_word(@used, @longest, word, start, size)
@@ -140,7 +133,6 @@ inline fn first_run(word: u64, next: u64, size: RunSize) -> Size {
 
   var start = 0
   loop {
-    invariant 0 <= start < word_size
     invariant every at in 0..start { run_at(word, next, at) < size }
 
     // Each step passes over slots in use, and then over a run that's too short.
@@ -160,8 +152,6 @@ simd fn first_at_least(sizes: [u8], wanted: u8) -> Size {
 
   var start: Size = 0
   while start + 32 <= sizes.size {
-    invariant start <= sizes.size and every at in 0..start { sizes[at] < wanted }
-
     block = sizes[start..start + 32]
     found = masks.bitmask_x32(lane => block[lane] >= wanted)
     if found != 0 { return start + found.trailing_zeros() }
@@ -177,7 +167,6 @@ fn longest_run(word: u64, next: u64) -> u8 {
   var longest = 0, start = (~word).trailing_zeros()
   proof skips_used_in_word(word, next, 0)
   while start < word_size {
-    invariant start >= 0 and longest >= 0
     invariant every at in 0..min(start, word_size) { run_at(word, next, at) <= longest }
     invariant longest == 0
       or any at in 0..word_size { run_at(word, next, at) == min(longest, max_run) }
@@ -192,7 +181,6 @@ fn longest_run(word: u64, next: u64) -> u8 {
     }
   }
 
-  prove run_at(word, next, 0) >= 0
   u8(min(longest, max_run))
 }
 

@@ -101,7 +101,6 @@ inline fn File.of(slots: [Slot], first: Position, at: Position) -> File {
   claim if is_file_at(slots, at) and first == first_slot_of(slots, at) { is_file_in(slots, result) }
 
   proof unfold alias_at(slots, at)
-  proof unfold long_name_at(slots, at)
   alias = Key.of(slots[at])
   File {
     alias_base: alias.base,
@@ -133,7 +132,6 @@ fn add_names(slots: [Slot], files: [File], edit names: Buckets) -> Bool {
     })
   }
 
-  proof comes_next(slots, files, files.size)
   may_clash
 }
 
@@ -158,19 +156,14 @@ fn add_numbers_and_slots(
 
     proof comes_next(slots, files, i)
     proof has_its_names(slots, file)
-    proof uses_its_slots(slots, file.at)
     if end < file.first { note_gap(slots, end, file.first, edit used, edit strays) }
     end = Int(file.at) + 1
     free_runs.flip(edit used, file.first, end - file.first)
-    spec before = numbers
     each_name(slots, file, (_, _, key) => {
       if key is some(short) { numbers.add(short) }
     })
-
-    proof counts_next_file(slots, before, numbers, after(files, i), file)
   }
 
-  proof comes_next(slots, files, files.size)
   note_gap(slots, end, slots.size, edit used, edit strays)
   (FreeRuns.of(used), strays)
 }
@@ -183,8 +176,6 @@ fn note_gap(slots: [Slot], start: Size, end: Size, edit used: [u64], edit strays
   claim are_marked_before(slots, used, end) and are_strays(slots, strays, end)
 
   for at in start..end {
-    invariant are_marked_before(slots, used, at) and are_strays(slots, strays, at)
-
     match kind_of(slots[at]) {
       :reserved => free_runs.flip(edit used, at, 1)
       :long_name => strays.push(u16(at))
@@ -294,12 +285,13 @@ pub fn Index.first_fit_without(edit self, size: RunSize, first: Position, at: Po
   claim is_first_room(without_file(@slots, at), result, size) and result <= @slots.size
   claim identical(self, old self)
 
-  proof uses_its_slots(@slots, at)
   proof deletes_one_file(@slots, at)
   @runs.flip(first, at + 1 - first)
   start = @runs.first_fit(size)
   proof is_first_fit(without_file(@slots, at), @runs.used, start, size)
   @runs.flip(first, at + 1 - first)
+
+  // The second flip has undone the first, and the rest of the table follows from its bits.
   prove @runs.used == old @runs.used
   proof free_runs.same_bits_same_runs(@runs, old @runs)
   start
@@ -454,7 +446,6 @@ fn key_at(slots: [Slot], position: Position) -> Key? {
   proved require name_at(slots, position) is not none
   claim result == key_in_name(name_at(slots, position))
 
-  proof unfold alias_at(slots, position)
   if kind_of(slots[position]) == :file { return Key.of(slots[position]) }
   key_in(chain_at(slots, position))
 }
@@ -488,7 +479,6 @@ inline fn key_in(chain: [Slot]) -> Key? {
   claim result == key_for(folded(units_in(chain)))
 
   [slot] = chain else return none
-  proof layout.has_piece(chain, 0)
   piece = piece_in(slot)
   size = pieces.size_of(piece)
   prove pieces.units_of(piece)[..size] == units_in(chain)

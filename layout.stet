@@ -302,10 +302,6 @@ pub fn write_chain(edit chain: [Slot], name: Name, short: ShortName) {
 
   sum = checksum(short)
   for i, edit slot in chain {
-    invariant every done in 0..i {
-      is_written(chain[done], chain.size - done, done == 0, name, sum)
-    }
-
     number = chain.size - i
     piece = name.pieces[number - 1]
     if i == 0 {
@@ -318,7 +314,7 @@ pub fn write_chain(edit chain: [Slot], name: Name, short: ShortName) {
 
 inline fn write_piece(edit slot: Slot, mark: u8, piece: Piece, sum: u8) {
   claim slot[0] == mark and slot[attributes_at] == disguise and slot[checksum_at] == sum
-  claim every at in 0..piece_size { unit_in(slot, at) == unit_of(piece, at) } by { cases at }
+  claim every at in 0..piece_size { unit_in(slot, at) == unit_of(piece, at) }
 
   fixed = (u64(disguise) << 24) | (u64(sum) << 40)
   slot.store_le64(0, u64(mark) | (piece[0] <<% 8))
@@ -332,7 +328,7 @@ inline fn write_piece(edit slot: Slot, mark: u8, piece: Piece, sum: u8) {
 
 // Returns the units in a slot, with any padding.
 pub inline fn piece_in(slot: Slot) -> Piece {
-  claim every at in 0..16 { unit_of(result, at) == unit_in(slot, at) } by { cases at }
+  claim every at in 0..16 { unit_of(result, at) == unit_in(slot, at) }
 
   [
     slot.load_le64(1),
@@ -365,7 +361,7 @@ pub simd fn name_in(chain: [Slot]) -> Text? {
   var is_wide = masks.bitmask_x16(lane => last_high[lane] != 0) & ((1 << last_size) - 1)
   var bytes = [u8(0); max_chain_size * piece_size + 3], start: Size = 0
   spec units = units_in(chain)
-  prove (is_wide == 0) == every lane in 0..last_size { last_high[lane] == 0 } by { cases last_size }
+  prove (is_wide == 0) == every lane in 0..last_size { last_high[lane] == 0 }
   spec is_last_wide = is_wide != 0
   for i, slot in reverse chain[1..] {
     invariant start == (chain.size - 1 - i) * piece_size
@@ -375,9 +371,6 @@ pub simd fn name_in(chain: [Slot]) -> Text? {
 
     (low, high) = halves_in(slot)
     proof has_units(chain, i + 1)
-    prove if masks.bitmask_x16(lane => high[lane] != 0) == 0 {
-      every lane in 0..piece_size { high[lane] == 0 }
-    }
 
     is_wide |= masks.bitmask_x16(lane => high[lane] != 0)
     bytes[start..start + 16].copy_from(low)
@@ -388,8 +381,6 @@ pub simd fn name_in(chain: [Slot]) -> Text? {
   size = start + last_size
   if not 1 <= size <= max_name_size { return none }
   if is_wide != 0 { return foreign_name_in(chain, size) }
-  proof has_units(chain, 0)
-  prove every at in 0..size { bytes[at] == units[at] }
   if as_ascii_name(bytes[..size]) is some(name) {
     proof names.ascii_in_utf16(name)
     return name
@@ -405,8 +396,6 @@ const unit_offsets: [u8; 16] = [1, 3, 5, 7, 9, 14, 16, 18, 20, 22, 24, 28, 30, 1
 inline fn halves_in(slot: Slot) -> ([u8; 16], [u8; 16]) {
   claim every lane in 0..piece_size {
     result.0[lane] + 0x100 * result.1[lane] == unit_in(slot, lane)
-  } by {
-    cases lane
   }
 
   var low = [u8(0); 16], high = [u8(0); 16]
@@ -424,12 +413,10 @@ fn foreign_name_in(chain: [Slot], size: Size) -> Text? {
   for i, slot in chain {
     invariant every at in (chain.size - i) * piece_size..size { units[at] == units_in(chain)[at] }
 
-    proof has_units(chain, i)
     start = (chain.size - 1 - i) * piece_size
     units[start..start + piece_size].copy_from(pieces.units_of(piece_in(slot)))
   }
 
-  prove units[..size] == units_in(chain)
   text = Text.from_utf16(units[..size])
   proof if not text.bytes.has(0xef) { names.units_round_trip(units_in(chain)) }
   check_spelling(text) catch _ { return none }

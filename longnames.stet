@@ -179,7 +179,6 @@ pub fn Directory.to_bytes(self) -> List<u8> {
   bytes.reserve_exact(@capacity * slot_size)
   for at, slot in @slots {
     invariant bytes.size == at * slot_size
-    invariant every i in 0..at { bytes[i * slot_size..(i + 1) * slot_size] == @slots[i] }
 
     bytes.extend(slot)
   }
@@ -400,8 +399,6 @@ pub fn Directory.tidy(edit self) -> Tidied {
   lost_long_names = cleanup.files_with_clashing_names(@slots).map(at => entry_at(@slots, at))
   prove every entry in lost_long_names {
     every i in entry.first_slot..entry.at() { kind_of(before[i]) == :long_name }
-  } by {
-    files.uses_its_slots(before, entry.at())
   }
 
   for done, entry in lost_long_names {
@@ -419,7 +416,6 @@ pub fn Directory.tidy(edit self) -> Tidied {
     mark_deleted(edit @slots[entry.first_slot..entry.first_slot + entry.slot_count - 1])
   }
 
-  proof only_loses_names(before, @slots)
   @index = Index.of(@slots, @capacity)
   Tidied { orphan_slots, lost_long_names }
 }
@@ -457,9 +453,7 @@ fn Directory.store(
 
   // A name that fits is its own alias, and that can't clash since the name didn't.
   alias = short_name_for(name) else @index.unused_alias(Basis.of(text))
-  spec details = entry
   layout.set_short_name(edit entry, alias)
-  prove every i in 20..slot_size { entry[i] == details[i] }
   @slots.grow_to(at + 1, entry)
   layout.write_chain(edit @slots[start..at], name, alias)
   @slots[at] = entry
@@ -528,6 +522,5 @@ fn entry_at(slots: [Slot], at: Size) -> Entry {
   }
 
   proof utf16_round_trip(entry.name)
-  proof utf16_round_trip(entry.alias)
   entry
 }

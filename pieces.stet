@@ -146,11 +146,9 @@ pub inline fn of_ascii(text: [u8]) -> Piece {
     (text.load_le64_padded(), u64(0))
   }
 
-  prove every at in 0..8 { byte_of(low, at) == (text.get(at) else 0) } by { cases at }
+  prove every at in 0..8 { byte_of(low, at) == (text.get(at) else 0) }
   prove every at in 0..8 {
     byte_of(high, at) == if at + 8 < min(text.size, piece_size) { text[at + 8] } else { 0 }
-  } by {
-    cases min(text.size, piece_size), at
   }
 
   proof widens(low, high)
@@ -180,8 +178,6 @@ pub inline fn size_of(piece: Piece) -> Size {
 
   prove every at in 0..piece_size {
     if at <= zeros.trailing_zeros() { (unit_of(piece, at) == 0) == (at == zeros.trailing_zeros()) }
-  } by {
-    cases at
   }
 
   min(zeros.trailing_zeros(), piece_size)
@@ -195,8 +191,6 @@ const masks: List<Piece> =
 pub inline fn without_padding(piece: Piece) -> Piece {
   claim every at in 0..16 {
     unit_of(result, at) == if at < size_of(piece) { unit_of(piece, at) } else { 0 }
-  } by {
-    cases size_of(piece), at
   }
 
   mask = masks[size_of(piece)]

@@ -186,7 +186,6 @@ pub fn short_text(short: [u8]) -> Text {
   proof finds_padding(short[..short_name_size])
   var bytes = List<Ascii>.filled(max_spelling_size, 0), lowest: u8 = 0xff
   for i in 0..base_size {
-    invariant bytes.size == max_spelling_size
     invariant every at in 0..i {
       bytes[at] == ascii_of_byte[short[at]] and lowest <= bytes[at]
     }
@@ -243,8 +242,6 @@ fn foreign_text(short: [u8]) -> Text {
     units.push(unit_of_byte[byte])
   }
 
-  prove short[..short_name_size][..base_size] == short[..base_size]
-    and short[..short_name_size][base_size..] == extension
   prove units == spelling_of(short[..short_name_size])
   prove every byte: u8 { not 0xd800 <= unit_of_byte[byte] < 0xe000 }
   proof names.units_round_trip(units)
@@ -350,8 +347,6 @@ pub inline fn Key.of(short: [u8]) -> Key {
   }
 
   spec key = Key { base, extension }
-  prove key.byte(short_name_size) == 0
-  prove every at in 0..short_name_size { key.byte(at) == standard_at(short, at) } by { cases at }
   proof has_its_key(short[..short_name_size], key)
   Key { base, extension }
 }
@@ -361,14 +356,12 @@ pub fn Key.of_name(units: [u16]) -> Key? {
   claim result == key_for(folded(units))
 
   spec capitals = folded(units)
-  proof unfold key_for(capitals)
   dot = units.find('.') else units.size
   prove dot == dot_in(capitals)
   if not 1 <= dot <= base_size or units.size - dot > extension_size + 1 { return none }
   if units[0] == ' ' or units[dot - 1] == ' ' or units[units.size - 1] is ' ' | '.' { return none }
 
   var key = Key { base: spaces, extension: 0x20_2020 }
-  proof starts_blank()
   for i in 0..dot {
     invariant is_filled_to(key, capitals, i)
 
@@ -401,7 +394,7 @@ fn byte_for(unit: u16) -> u8? {
 }
 
 pub inline fn Key.short_name(self) -> ShortName {
-  claim every at in 0..short_name_size { result[at] == @byte(at) } by { cases at }
+  claim every at in 0..short_name_size { result[at] == @byte(at) }
 
   var short: ShortName = [0; short_name_size]
   short.store_le32(base_size - 1, @extension <<% 8)

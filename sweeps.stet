@@ -54,8 +54,6 @@ pub fn file_positions(slots: [Slot]) -> List<u16> {
   var positions = List<u16>()
   positions.reserve_exact(words.sum(bits => bits.count_ones()))
   for word, all_bits in words {
-    invariant are_files_before(slots, positions, word * 64)
-
     var bits = all_bits
     spec var done = 0
     while bits != 0 {
@@ -64,14 +62,11 @@ pub fn file_positions(slots: [Slot]) -> List<u16> {
         has_bit(bits, i) == (i >= done and is_file_at(slots, word * 64 + i))
       }
 
-      proof drops_lowest_bit(bits)
       proof skips(slots, positions, word * 64, done, bits)
       spec done = bits.trailing_zeros() + 1
       positions.push(u16(word * 64 + bits.trailing_zeros()))
       bits &= bits - 1
     }
-
-    proof skips(slots, positions, word * 64, done, bits)
   }
 
   positions
@@ -83,12 +78,7 @@ inline fn file_bits(slots: [Slot], start: Size) -> u64 {
   claim every i in 0..64 { has_bit(result, i) == is_file_at(slots, start + i) }
 
   var bits: u64 = 0
-  for i, slot in slots[start..].first_items(64) {
-    invariant every k in 0..64 { has_bit(bits, k) == (k < i and is_file_at(slots, start + k)) }
-
-    proof set_bit_if(bits, i, is_file(slot))
-    bits |= u64(Int(is_file(slot))) << i
-  }
+  for i, slot in slots[start..].first_items(64) { bits |= u64(Int(is_file(slot))) << i }
 
   bits
 }
@@ -125,14 +115,6 @@ pub proof fn has_every_file(slots: [Slot], positions: [u16], count: Int) {
   if count > 0 { has_every_file(slots, positions, count - 1) }
 }
 
-proof fn drops_lowest_bit(bits: u64) {
-  require bits != 0
-  claim has_bit(bits, bits.trailing_zeros())
-  claim every i in 0..64 {
-    has_bit(bits & (bits -% 1), i) == (has_bit(bits, i) and i > bits.trailing_zeros())
-  }
-}
-
 proof fn skips(slots: [Slot], positions: [u16], start: Int, done: Int, bits: u64) {
   require 0 <= done <= 64, are_files_before(slots, positions, start + done)
   require every i in 0..64 {
@@ -140,9 +122,4 @@ proof fn skips(slots: [Slot], positions: [u16], start: Int, done: Int, bits: u64
   }
 
   claim are_files_before(slots, positions, start + bits.trailing_zeros())
-
-  prove bits == 0 or has_bit(bits, bits.trailing_zeros())
-  prove every at in start + done..start + bits.trailing_zeros() { not is_file_at(slots, at) } by {
-    prove not has_bit(bits, at - start)
-  }
 }

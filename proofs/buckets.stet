@@ -122,7 +122,6 @@ pub proof fn is_at_most_a_pass(buckets: Buckets, count: Int) {
   require count >= 0, every at in 0..buckets.size() { at < count or buckets.hash_at(at) is none }
   claim buckets.longest() <= count
 
-  unfold buckets.longest()
   prove every at in 0..buckets.size() { buckets.items[at].rank < count } by {
     prove every place in trail(buckets, at) { buckets.hash_at(place) is not none }
     pigeonhole_in_range(trail(buckets, at), place => place, 0, count)

@@ -27,30 +27,12 @@ pub spec fn owner_of(slots: [Slot], i: Int) -> Int {
 pub proof fn has_one_chain(slots: [Slot], at: Int, size: Int) {
   require size <= max_chain_size, is_chain(slots, at, size)
   claim chain_length(slots, at) == size
-
-  length = chain_length(slots, at)
-  prove length > 0
-  prove slots[at - min(size, length)][0] == min(size, length) + 0x40
 }
 
 pub proof fn says_why_in_use(slots: [Slot], i: Int) {
   claim is_in_use(slots, i)
     == (0 <= i < slots.size and (kind_in(slots[i]) is :file | :reserved or owner_of(slots, i) >= 0))
   claim if owner_of(slots, i) >= 0 { 0 <= i and kind_in(slots[i]) == :long_name }
-
-  unfold is_in_use(slots, i)
-  owner = owner_of(slots, i)
-  if owner >= 0 {
-    prove is_chain(slots, owner, chain_length(slots, owner))
-  } else {
-    prove every at in max(i + 1, 0)..slots.size {
-      every size in at - i..=max_chain_size {
-        not (kind_in(slots[at]) == :file and is_chain(slots, at, size))
-      }
-    } by {
-      has_one_chain(slots, at, size)
-    }
-  }
 }
 
 pub proof fn uses_its_slots(slots: [Slot], at: Int) {
@@ -58,10 +40,6 @@ pub proof fn uses_its_slots(slots: [Slot], at: Int) {
   claim first_slot_of(slots, at) >= 0
   claim every i in first_slot_of(slots, at)..=at { is_in_use(slots, i) }
   claim every i in first_slot_of(slots, at)..at { kind_in(slots[i]) == :long_name }
-
-  prove every i in first_slot_of(slots, at)..=at { is_in_use(slots, i) } by {
-    says_why_in_use(slots, i)
-  }
 }
 
 // A file keeps its names if neither its old chain nor any new one has a slot that changed.
@@ -73,13 +51,6 @@ pub proof fn file_is_kept(before: [Slot], after: [Slot], at: Int) {
   claim keeps_names(before, after, at)
 
   if chain_length(before, at) > 0 { has_one_chain(after, at, chain_length(before, at)) }
-  if chain_length(after, at) > 0 { has_one_chain(before, at, chain_length(after, at)) }
-  first = first_slot_of(before, at)
-  prove after[first..at] == before[first..at]
-  unfold alias_at(before, at)
-  unfold alias_at(after, at)
-  unfold long_name_at(before, at)
-  unfold long_name_at(after, at)
 }
 
 // Whether the files outside a range are kept, and none of them has a slot inside it.
@@ -112,12 +83,6 @@ proof fn use_is_kept(before: [Slot], after: [Slot], from: Int, to: Int) {
     if not from <= i < to { is_in_use(after, i) == is_in_use(before, i) }
   } by {
     says_why_in_use(before, i)
-    says_why_in_use(after, i)
-    (was, now) = (owner_of(before, i), owner_of(after, i))
-    prove is_reserved_at(before, i) == is_reserved_at(after, i)
-    prove is_file_at(before, i) == is_file_at(after, i)
-    if was >= 0 { prove keeps_names(before, after, was) and now >= 0 }
-    if now >= 0 { prove keeps_names(before, after, now) and was >= 0 }
   }
 }
 
@@ -127,20 +92,14 @@ pub proof fn deletes_one_file(before: [Slot], at: Int) {
   claim differ_by_file(without_file(before, at), before, first_slot_of(before, at), at)
 
   after = without_file(before, at)
-  uses_its_slots(before, at)
   prove every other in 0..after.size {
     if other != at and is_file_at(before, other) { keeps_names(before, after, other) }
   } by {
-    uses_its_slots(before, other)
-    uses_its_slots(after, other)
-    prove other < first_slot_of(before, at) or first_slot_of(before, other) > at
     file_is_kept(before, after, other)
   }
 
   use_is_kept(before, after, first_slot_of(before, at), at + 1)
-  prove every i in first_slot_of(before, at)..=at { not is_in_use(after, i) } by {
-    says_why_in_use(after, i)
-  }
+  prove every i in first_slot_of(before, at)..=at { not is_in_use(after, i) }
 }
 
 // Whether a run of slots is free, and follows one that's in use.
@@ -158,27 +117,11 @@ pub proof fn stores_one_file(before: [Slot], after: [Slot], start: Int, at: Int)
   require every i in 0..before.size { start <= i <= at or after[i] == before[i] }
   claim differ_by_file(before, after, start, at)
 
-  if start < at {
-    has_one_chain(after, at, at - start)
-  } else if start > 0 {
-    says_why_in_use(before, start - 1)
-    if owner_of(before, start - 1) >= 0 { uses_its_slots(before, owner_of(before, start - 1)) }
-    prove kind_in(after[at - 1]) != :long_name
-  }
-
-  uses_its_slots(after, at)
-  prove every i in start..=at { not is_file_at(before, i) and not is_reserved_at(before, i) } by {
-    says_why_in_use(before, i)
-  }
+  prove every i in start..=at { not is_file_at(before, i) and not is_reserved_at(before, i) }
 
   prove every other in 0..before.size {
     if is_file_at(before, other) { keeps_names(before, after, other) }
   } by {
-    uses_its_slots(before, other)
-    uses_its_slots(after, other)
-    prove other < start or (other > at and first_slot_of(after, other) > at)
-    prove other < start or not is_in_use(before, at)
-    prove other < start or first_slot_of(before, other) > at
     file_is_kept(before, after, other)
   }
 
@@ -201,8 +144,6 @@ pub proof fn changes_no_file(before: [Slot], after: [Slot]) {
   prove every at in 0..after.size {
     if is_file_at(before, at) { keeps_names(before, after, at) }
   } by {
-    uses_its_slots(before, at)
-    uses_its_slots(after, at)
     file_is_kept(before, after, at)
   }
 

@@ -43,9 +43,7 @@ proof fn skips_run(word: u64, next: u64, start: Int) {
   claim run_at(word, next, start) == min(run, max_run)
   claim every at in start..min(start + run, word_size) { run_at(word, next, at) <= run }
 
-  unfold run_at(word, next, start)
   prove every at in start..min(start + run, word_size) { run_at(word, next, at) <= run } by {
-    unfold run_at(word, next, at)
     if run < max_run {
       window_bit(word, next, start, run)
       window_bit(word, next, at, start + run - at)
@@ -60,10 +58,7 @@ proof fn skips_used(word: u64, next: u64, start: Int) {
   claim every at in start..min(start + count, word_size) { run_at(word, next, at) == 0 }
 
   prove every at in start..min(start + count, word_size) { run_at(word, next, at) == 0 } by {
-    unfold run_at(word, next, at)
     leading_bits_are_set(window_at(word, next, start), at - start)
-    window_bit(word, next, start, at - start)
-    window_bit(word, next, at, 0)
   }
 }
 
@@ -74,18 +69,8 @@ proof fn skips_used_in_word(word: u64, next: u64, start: Int) {
   claim every at in start..min(start + count, word_size) { run_at(word, next, at) == 0 }
 
   prove every at in start..min(start + count, word_size) { run_at(word, next, at) == 0 } by {
-    unfold run_at(word, next, at)
     leading_bits_are_set(word >> start, at - start)
-    prove has_bit(word >> start, at - start) == has_bit(word, at) by bits
-    window_bit(word, next, at, 0)
   }
-}
-
-proof fn empty_words_have_a_run(size: Int) {
-  require is_longest(0, 0, size)
-  claim size == max_run
-
-  prove run_at(0, 0, 0) == max_run by { unfold run_at(0, 0, 0) }
 }
 
 proof fn far_words_keep_their_runs(
@@ -106,9 +91,7 @@ proof fn far_words_keep_their_runs(
   prove mask & 0x1f_ffff == 0
   prove every at in 0..word_size { run_at(bits, next ^ mask, at) == run_at(bits, next, at) } by {
     unfold run_at(bits, next ^ mask, at)
-    unfold run_at(bits, next, at)
     (a, b) = (window_at(bits, next ^ mask, at), window_at(bits, next, at))
-    prove a & 0x1f_ffff == b & 0x1f_ffff by bits
     same_start_same_run(a, b)
   }
 }
@@ -137,7 +120,6 @@ proof fn bit_from(bits: [u64], word: Int, start: Int, offset: Int) {
     == is_set(bits, word * word_size + start + offset)
 
   window_bit(bits[word], bits[word + 1], start, offset)
-  cases start + offset < word_size
 }
 
 proof fn run_is_clear(bits: [u64], word: Int, start: Int, size: RunSize) {
@@ -145,7 +127,6 @@ proof fn run_is_clear(bits: [u64], word: Int, start: Int, size: RunSize) {
   claim (run_at(bits[word], bits[word + 1], start) >= size)
     == is_clear(bits, word * word_size + start, size)
 
-  unfold run_at(bits[word], bits[word + 1], start)
   window = window_at(bits[word], bits[word + 1], start)
   run = window.trailing_zeros()
   first = word * word_size + start
@@ -155,7 +136,6 @@ proof fn run_is_clear(bits: [u64], word: Int, start: Int, size: RunSize) {
     }
   } else {
     bit_from(bits, word, start, run)
-    prove is_set(bits, first + run)
   }
 }
 
@@ -184,32 +164,10 @@ proof fn flips_its_run(before: [u64], after: [u64], start: Size, size: RunSize) 
   }
 
   claim every word in after.size - 2..after.size { after[word] == before[word] }
-
-  prove every at in 0..after.size * word_size {
-    is_set(after, at) == (is_set(before, at) != (start <= at < start + size))
-  } by {
-    mask_has_its_run(before[at / word_size], at / word_size, at % word_size, start, size)
-  }
-}
-
-proof fn mask_has_its_run(bits: u64, word: Int, bit: Int, start: Size, size: RunSize) {
-  require 0 <= bit < word_size
-  claim has_bit(bits ^ mask_in(word, start, size), bit)
-    == (has_bit(bits, bit) != (start <= word * word_size + bit < start + size))
-
-  run = (u64(1) <<% size) -% 1
-  shift = start % word_size
-  prove has_bit(bits ^ (run <<% shift), bit)
-    == (has_bit(bits, bit) != (shift <= bit < shift + size)) by bits
-  prove has_bit(bits ^ ((run >> 1) >> (word_size - 1 - shift)), bit)
-    == (has_bit(bits, bit) != (bit + word_size < shift + size)) by bits
 }
 
 // The runs depend on nothing but the bits.
 pub proof fn same_bits_same_runs(a: FreeRuns, b: FreeRuns) {
   require a.used == b.used
   claim identical(a, b)
-
-  prove every word in 0..a.longest.size { a.longest[word] == b.longest[word] }
-  prove a.longest == b.longest
 }

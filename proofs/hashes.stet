@@ -71,10 +71,6 @@ proof fn mixes_piece(units: [u16], start: Int) {
   (piece, capitals) = (piece_at(units, start), piece_at(folded(units), start))
   unfold state_from(folded(units), start)
   prove is_upper_of(capitals, piece)
-  pieces.last_word_has_one_unit(piece)
   prove pieces.without_case(piece) == pieces.words_to_hash(capitals)
-  if start >= units.size {
-    unfold piece_at(folded(units), start)
-    prove pieces.words_to_hash(capitals) == (0, 0)
-  }
+  if start >= units.size { prove pieces.words_to_hash(capitals) == (0, 0) }
 }

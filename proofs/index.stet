@@ -49,16 +49,8 @@ proof fn has_its_names(slots: [Slot], file: File) {
     }
   }
 
-  unfold is_file_in(slots, file)
   uses_its_slots(slots, file.at)
-  unfold long_name_at(slots, file.at)
-  unfold name_at(slots, file.at)
-  unfold name_at(slots, file.at - 1)
   key_is_name(name_at(slots, file.at))
-  key_is_name(name_at(slots, file.at - 1))
-  prove every at in file.first..file.at - 1 { name_at(slots, at) is none } by {
-    unfold name_at(slots, at)
-  }
 
   if long_name_at(slots, file.at) is some(name)
       and key_for(name) == key_for(alias_at(slots, file.at)) {
@@ -89,10 +81,6 @@ proof fn finds_the_files(slots: [Slot], positions: [u16], files: [File]) {
   require are_files_before(slots, positions, slots.size), files.size == positions.size
   require every i, file in files { file.at == positions[i] and is_file_in(slots, file) }
   claim are_files(slots, files)
-
-  prove every i in 0..=files.size { after(files, i) == end_of(positions, i) }
-
-  unfold are_files(slots, files)
 }
 
 // Whether no file has any of these slots.
@@ -112,18 +100,11 @@ proof fn comes_next(slots: [Slot], files: [File], i: Int) {
   claim after(files, i) <= start and is_gap(slots, after(files, i), start)
   claim if i < files.size { is_file_in(slots, files[i]) }
 
-  unfold are_files(slots, files)
   end = if i < files.size { Int(files[i].first) } else { slots.size }
-  if i > 0 { prove is_file_at(slots, files[i - 1].at) }
-  if i < files.size { uses_its_slots(slots, files[i].at) }
-  prove after(files, i) <= end
   prove every at in after(files, i)..end {
     name_at(slots, at) is none and is_in_use(slots, at) == (kind_in(slots[at]) == :reserved)
   } by {
     says_why_in_use(slots, at)
-    if owner_of(slots, at) >= 0 { uses_its_slots(slots, owner_of(slots, at)) }
-    prove owner_of(slots, at) == -1
-    unfold name_at(slots, at)
   }
 }
 
@@ -174,20 +155,6 @@ spec fn has_added(slots: [Slot], before: Numbers, after: Numbers, file: File) ->
   }
 }
 
-proof fn counts_next_file(slots: [Slot], before: Numbers, after: Numbers, start: Int, file: File) {
-  require are_counted_before(slots, before, start),
-    0 <= start <= file.first,
-    is_gap(slots, start, file.first)
-  require is_file_in(slots, file), has_added(slots, before, after, file)
-  claim are_counted_before(slots, after, file.at + 1)
-
-  has_its_names(slots, file)
-  prove every key: Key {
-    has_key_in(slots, key, file.at + 1)
-      == (has_key_in(slots, key, start) or is_key_of(slots, file, key))
-  }
-}
-
 // Changing it.
 
 proof fn keeps_name_at(before: [Slot], after: [Slot], at: Int) {
@@ -197,24 +164,12 @@ proof fn keeps_name_at(before: [Slot], after: [Slot], at: Int) {
     or files.keeps_names(before, after, at + 1)
     or not (is_file_at(before, at + 1) or is_file_at(after, at + 1))
   claim name_at(before, at) == name_at(after, at)
-
-  unfold name_at(before, at)
-  unfold name_at(after, at)
 }
 
 proof fn keeps_other_names(fewer: [Slot], more: [Slot], first: Int, at: Int) {
   require differ_by_file(fewer, more, first, at)
   claim every i in 0..max_slots {
     name_at(fewer, i) == if first <= i <= at { none } else { name_at(more, i) }
-  }
-
-  uses_its_slots(more, at)
-  prove every i in 0..max_slots {
-    name_at(fewer, i) == if first <= i <= at { none } else { name_at(more, i) }
-  } by {
-    unfold name_at(fewer, i)
-    unfold name_at(more, i)
-    if is_file_at(fewer, i + 1) { uses_its_slots(fewer, i + 1) }
   }
 }
 
@@ -226,26 +181,13 @@ proof fn keeps_every_name(index: Index, slots: [Slot]) {
   prove every at in 0..max_slots { name_at(index.slots, at) == name_at(slots, at) } by {
     keeps_name_at(index.slots, slots, at)
   }
-
-  prove every key: Key {
-    has_key_in(slots, key, index.limit) == has_key_in(index.slots, key, index.limit)
-  }
 }
 
 proof fn taken_is_held(slots: [Slot], name: List<u16>) {
   claim is_taken(slots, name) == any at in 0..slots.size { name_at(slots, at) == name }
 
   prove every at in 0..slots.size {
-    if name_at(slots, at) == name { is_taken(slots, name) }
-  } by {
-    unfold name_at(slots, at)
-    prove has_name(slots, at, name) or has_name(slots, at + 1, name)
-  }
-
-  prove every at in 0..slots.size {
     if has_name(slots, at, name) { name_at(slots, position_of(slots, at, name)) == name }
-  } by {
-    is_at_its_position(slots, at, name)
   }
 }
 
@@ -258,9 +200,6 @@ proof fn is_at_its_position(slots: [Slot], at: Int, name: List<u16>) {
   require has_name(slots, at, name)
   claim name_at(slots, position_of(slots, at, name)) == name
   claim is_file_at(slots, position_of(slots, at, name)) == (alias_at(slots, at) == name)
-
-  uses_its_slots(slots, at)
-  unfold name_at(slots, position_of(slots, at, name))
 }
 
 proof fn has_new_names(index: Index, slots: [Slot], numbers: Numbers, file: File) {
@@ -285,7 +224,6 @@ proof fn has_new_names(index: Index, slots: [Slot], numbers: Numbers, file: File
       every other in 0..index.limit { name_at(index.slots, other) != name }
     }
   } by {
-    unfold name_at(slots, at)
     uses_its_slots(slots, file.at)
     if name_at(slots, at) is some(own) { taken_is_held(index.slots, own) }
   }
@@ -359,12 +297,6 @@ proof fn is_first_fit(slots: [Slot], used: [u64], start: Size, size: RunSize) {
   require free_runs.is_first_fit(used, start, size),
     every at: Int { is_set(used, at) == is_in_use(slots, at) }
   claim is_first_room(slots, start, size) and start <= slots.size
-
-  prove every at in 0..=start {
-    rules.is_free(slots, at, size) == free_runs.is_clear(used, at, size)
-  }
-
-  prove rules.is_free(slots, slots.size, size)
 }
 
 spec fn place_of(slots: [Slot], key: Key) -> Int {
@@ -444,8 +376,6 @@ proof fn is_lowest_in_slots(index: Index, basis: Basis, number: Int, short: [u8]
   claim is_lowest_unused(index.slots, basis, short) and is_plain(short)
   claim not is_taken(index.slots, folded(spelling_of(short)))
 
-  prove short == basis.with_number(number)
-
   counts_its_number(index, basis, number)
   prove every lower in 1..number { rules.is_number_taken(index.slots, basis, lower) } by {
     counts_its_number(index, basis, lower)
@@ -494,15 +424,11 @@ proof fn best_is_found(
   require are_best_so_far(slots, names, name, except, none, by_alias, by_long_name)
   claim is_found(slots, name, by_alias else by_long_name, except)
 
-  if by_alias is some(at) { unfold name_at(slots, at) }
-  if by_long_name is some(at) { unfold name_at(slots, at - 1) }
   prove every at in 0..slots.size {
     if has_name(slots, at, name) {
       name_at(slots, position_of(slots, at, name)) == name
         and is_file_at(slots, position_of(slots, at, name)) == (alias_at(slots, at) == name)
     }
-  } by {
-    is_at_its_position(slots, at, name)
   }
 }
 
@@ -510,8 +436,6 @@ proof fn has_key_of_alias(slots: [Slot], at: Int, name: List<u16>) {
   require is_file_at(slots, at)
   claim (key_for(name) == Key.of(slots[at])) == (name_at(slots, at) == name)
 
-  unfold name_at(slots, at)
-  unfold alias_at(slots, at)
   if key_for(name) == Key.of(slots[at]) { same_key_same_name(name, alias_at(slots, at)) }
 }
 
@@ -525,7 +449,6 @@ proof fn is_only_match(index: Index, position: Int, except: Int) {
   }
 
   slots = index.slots
-  unfold name_at(slots, position)
   if not index.may_clash and name_at(slots, position) is some(name) {
     prove every other in 0..slots.size {
       if has_name(slots, other, name) {
@@ -533,7 +456,6 @@ proof fn is_only_match(index: Index, position: Int, except: Int) {
       }
     } by {
       is_at_its_position(slots, other, name)
-      prove position_of(slots, other, name) == position
     }
   }
 }
@@ -544,12 +466,10 @@ pub proof fn has_no_clash(index: Index) {
   if index.may_clash { return }
   slots = index.slots
   prove every at in 0..slots.size { not rules.must_yield(slots, at) } by {
-    unfold rules.must_yield(slots, at)
     name = long_name_at(slots, at) else []
     is_at_its_position(slots, at, name)
     prove every other in 0..slots.size { other == at or not has_name(slots, other, name) } by {
       is_at_its_position(slots, other, name)
-      prove position_of(slots, other, name) == at - 1
     }
   }
 }

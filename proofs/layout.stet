@@ -14,14 +14,11 @@ pub proof fn has_piece(chain: [Slot], i: Int) {
   start = (chain.size - 1 - i) * piece_size
   stored = piece_in(chain[i])
   expected = if i == 0 { pieces.without_padding(stored) } else { stored }
-  prove pieces.size_of(stored) == size_in(chain[i])
   prove every at in 0..16 {
     unit_of(piece_at(units_in(chain), start), at) == unit_of(expected, at)
   } by {
     if at < piece_size {
       prove (start + at) / piece_size == chain.size - 1 - i and (start + at) % piece_size == at
-    } else {
-      unfold unit_in(chain[i], at)
     }
   }
 
@@ -52,8 +49,6 @@ proof fn compares_piece(units: [u16], name: Name, number: Int) {
   (own, wanted) = (piece_at(units, number * piece_size), piece_of(name, number))
   prove every at in 0..piece_size {
     unit_of(wanted, at) == pieces.unit_or_zero(name.units, number * piece_size + at)
-  } by {
-    if number >= name.pieces.size { cases at }
   }
 
   if pieces.is_same(own, wanted) {
@@ -82,7 +77,6 @@ proof fn ends_with_name(chain: [Slot], name: Name) {
   units = units_in(chain)
   if units.size < name.size { prove is_same_at(units, name.units, units.size) }
   if units.size > name.size {
-    prove is_same_at(units, name.units, name.size)
     prove name.size / piece_size == chain.size - 1
     prove units[name.size] != 0
   }
@@ -113,20 +107,7 @@ pub proof fn chain_reads_back(chain: [Slot], name: Name, sum: Int) {
   prove is_written(chain[0], chain.size, true, name, sum)
   prove last == piece_at(name.units, (chain.size - 1) * piece_size)
   prove every at in 0..piece_size { (unit_of(last, at) == 0) == (at >= rest) }
-  prove pieces.size_of(last) == rest
   prove rest == piece_size or unit_in(chain[0], rest) == 0
-  prove size_in(chain[0]) == rest
-  prove every at in 0..name.size { units_in(chain)[at] == name.units[at] } by {
-    number = at / piece_size
-    prove is_written(
-      chain[chain.size - 1 - number],
-      number + 1,
-      number == chain.size - 1,
-      name,
-      sum,
-    )
-    prove unit_of(name.pieces[number], at % piece_size) == name.units[at]
-  }
 }
 
 proof fn has_units(chain: [Slot], i: Int) {
@@ -135,8 +116,6 @@ proof fn has_units(chain: [Slot], i: Int) {
   spec start = (chain.size - 1 - i) * piece_size
   claim every at in start..min(start + piece_size, units_in(chain).size) {
     units_in(chain)[at] == unit_in(chain[i], at - start)
-  } by {
-    prove at / piece_size == chain.size - 1 - i and at % piece_size == at - start
   }
 }
 
@@ -144,8 +123,4 @@ proof fn ends_at_zero(slot: Slot, low: [u8; 16], high: [u8; 16], zeros: u16) {
   require every lane in 0..piece_size { low[lane] + 0x100 * high[lane] == unit_in(slot, lane) }
   require every lane in 0..16 { has_bit(zeros, lane) == (low[lane] | high[lane] == 0) }
   claim (zeros | (1 << piece_size)).trailing_zeros() == size_in(slot)
-
-  prove every lane in 0..piece_size { has_bit(zeros, lane) == (unit_in(slot, lane) == 0) }
-
-  cases size_in(slot)
 }

@@ -21,7 +21,6 @@ proof fn writes_its_names(before: [Slot], after: [Slot], name: Name, start: Int,
   claim start == at or layout.units_in(after[start..at]) == name.units
 
   prove start == 0 or not rules.is_free(before, start - 1, at + 1 - start)
-  prove is_file_at(after, at)
   files.stores_one_file(before, after, start, at)
   if start < at {
     layout.chain_reads_back(
@@ -30,9 +29,6 @@ proof fn writes_its_names(before: [Slot], after: [Slot], name: Name, start: Int,
       short_names.sum_of(after[at][..short_name_size]),
     )
   }
-
-  unfold alias_at(after, at)
-  unfold long_name_at(after, at)
 }
 
 proof fn keeps_the_rest(slots: [Slot], at: Int) {
@@ -55,9 +51,6 @@ proof fn frees_its_names(slots: [Slot], at: Int, name: List<u16>) {
   claim is_taken(without_file(slots, at), name) == is_taken_by_other(slots, name, at)
 
   keeps_other_files(slots, at)
-  prove every other in 0..slots.size {
-    has_name(without_file(slots, at), other, name) == (other != at and has_name(slots, other, name))
-  }
 }
 
 proof fn keeps_other_files(slots: [Slot], at: Int) {
@@ -65,7 +58,6 @@ proof fn keeps_other_files(slots: [Slot], at: Int) {
   claim are_the_others(slots, without_file(slots, at), at)
 
   deletes_one_file(slots, at)
-  differs_in_one(without_file(slots, at), slots, first_slot_of(slots, at), at)
 }
 
 // Whether `fewer` has all of these files but the one at `at`, and no more.
@@ -80,8 +72,6 @@ spec fn are_the_others(slots: [Slot], fewer: [Slot], at: Int) -> Bool {
 proof fn differs_in_one(fewer: [Slot], more: [Slot], first: Int, at: Int) {
   require differ_by_file(fewer, more, first, at)
   claim are_the_others(more, fewer, at)
-
-  files.uses_its_slots(more, at)
 }
 
 proof fn keeps_the_others(before: [Slot], after: [Slot], changed: Int, first: Int, at: Int) {
@@ -97,10 +87,6 @@ proof fn has_its_names(slots: [Slot], entry: Entry) {
   require entry.is_in(slots)
   claim has_name(slots, entry.at(), capitals_of(entry.name))
   claim capitals_of(entry.alias) == alias_at(slots, entry.at())
-
-  unfold entry.is_in(slots)
-  unfold alias_at(slots, entry.at())
-  unfold long_name_at(slots, entry.at())
 }
 
 proof fn shares_no_name(slots: [Slot], rest: [Slot], except: Int, added: Entry) {
@@ -109,10 +95,7 @@ proof fn shares_no_name(slots: [Slot], rest: [Slot], except: Int, added: Entry) 
   claim every other: Entry {
     if other.is_in(slots) and other.at() != except { not other.shares_a_name(added) }
   } by {
-    has_its_names(slots, other)
     if rest != slots { keeps_other_files(slots, except) }
-    prove has_name(rest, other.at(), capitals_of(other.name))
-      and has_name(rest, other.at(), capitals_of(other.alias))
   }
 }
 
@@ -136,34 +119,18 @@ proof fn reads_back(slots: [Slot], entry: Entry) {
 
   short_names.plain_is_allowed(slots[entry.at()][..short_name_size], entry.alias)
   utf16_round_trip(entry.name)
-  utf16_round_trip(entry.alias)
-  unfold entry.is_in(slots)
 }
 
 proof fn stays_unique(before: [Slot], after: [Slot], first: Int, at: Int) {
   require differ_by_file(before, after, first, at), not is_taken(before, alias_at(after, at))
   require if long_name_at(after, at) is some(name) { not is_taken(before, name) }
   claim if aliases_are_unique(before) { aliases_are_unique(after) }
-
-  differs_in_one(before, after, first, at)
-  if aliases_are_unique(before) {
-    prove every a in 0..after.size {
-      every b in 0..after.size {
-        a == b or not is_file_at(after, a) or not has_name(after, b, alias_at(after, a))
-      }
-    } by {
-      prove a == at or has_name(before, a, alias_at(after, a))
-      prove b == at or has_name(before, b, alias_at(after, a))
-    }
-  }
 }
 
 proof fn is_one_entry(slots: [Slot], a: Entry, b: Entry) {
   require a.is_in(slots), b.is_in(slots), a.at() == b.at(), not layout.has_case_flags(slots[a.at()])
   claim a == b
 
-  unfold a.is_in(slots)
-  unfold b.is_in(slots)
   utf16_round_trip(a.name)
   utf16_round_trip(b.name)
   utf16_round_trip(a.alias)
@@ -187,7 +154,6 @@ proof fn is_found_again(before: [Slot], directory: Directory, entry: Entry) {
 
   if directory.find(entry.alias) is some(found) {
     prove found.at() == entry.at() or has_name(before, found.at(), capitals_of(entry.alias))
-    is_one_entry(directory.slots, found, entry)
   }
 }
 
@@ -208,9 +174,6 @@ proof fn only_loses_names(before: [Slot], after: [Slot]) {
         and (long_name_at(after, at) is none or long_name_at(after, at) == long_name_at(before, at))
     }
   } by {
-    unfold alias_at(before, at)
-    unfold alias_at(after, at)
-    files.uses_its_slots(after, at)
     if layout.chain_length(after, at) > 0 {
       files.has_one_chain(before, at, layout.chain_length(after, at))
       files.file_is_kept(before, after, at)
@@ -225,5 +188,4 @@ proof fn are_same_slots(a: [Slot], b: [Slot], bytes: [u8]) {
 
   if a.size < b.size { prove b[a.size][0] == bytes[a.size * slot_size] }
   if b.size < a.size { prove a[b.size][0] == bytes[b.size * slot_size] }
-  prove a.size == b.size
 }

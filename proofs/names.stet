@@ -8,7 +8,6 @@ pub proof fn ascii_in_utf16(text: [u8]) {
   claim utf16_of_utf8(text).size == text.size
   claim every at in 0..text.size { utf16_of_utf8(text)[at] == text[at] }
 
-  unfold utf16_of_utf8(text)
   if text.size > 0 { ascii_in_utf16(text[1..]) }
 }
 
@@ -18,7 +17,6 @@ proof fn has_no_zero(text: [u8]) {
     every unit in utf16_of_utf8(text) { unit != 0 }
   }
 
-  unfold utf16_of_utf8(text)
   if text.size > 0 and utf8_whole(text, 0) { has_no_zero(text[utf8_width(text[0])..]) }
 }
 
@@ -44,9 +42,6 @@ pub proof fn units_round_trip(units: [u16]) {
   }
 
   rest = utf8_of_utf16(units[count..])
-  prove utf8_of_utf16(units) == utf8_of(code) + rest
-  prove utf8_of_utf16(units)[0] == utf8_of(code)[0]
-  prove utf16_of(code) == units[..count]
   units_round_trip(units[count..])
   decodes_first(code, rest)
 }
@@ -54,16 +49,6 @@ pub proof fn units_round_trip(units: [u16]) {
 proof fn decodes_first(code: Int, rest: [u8]) {
   require 0 <= code < 0x11_0000, not 0xd800 <= code < 0xe000
   claim utf16_of_utf8(utf8_of(code) + rest) == utf16_of(code) + utf16_of_utf8(rest)
-
-  text = utf8_of(code) + rest
-  unfold utf16_of_utf8(text)
-  prove utf8_whole(text, 0)
-      and utf8_point(text, 0) == code
-      and utf8_width(text[0]) == utf8_of(code).size by {
-    cases utf8_of(code).size
-  }
-
-  prove text[utf8_width(text[0])..] == rest
 }
 
 // Changing the case of ASCII letters doesn't make another name.
@@ -79,15 +64,11 @@ pub proof fn has_same_capitals(a: [u8], b: [u8]) {
   unfold utf16_of_utf8(a)
   unfold utf16_of_utf8(b)
   if a.size == 0 { return }
-  prove utf8_whole(a, 0) == utf8_whole(b, 0)
   if not utf8_whole(a, 0) { return }
   width = utf8_width(a[0])
   has_same_capitals(a[width..], b[width..])
   (first, second) = (utf16_of(utf8_point(a, 0)), utf16_of(utf8_point(b, 0)))
-  prove a[0] < 0x80 or utf8_point(a, 0) == utf8_point(b, 0)
-  prove folded(first) == folded(second)
   folds_each(first, utf16_of_utf8(a[width..]))
-  folds_each(second, utf16_of_utf8(b[width..]))
 }
 
 proof fn folds_each(a: [u16], b: [u16]) { claim folded(a + b) == folded(a) + folded(b) }

@@ -97,17 +97,12 @@ spec fn is_changing(
 proof fn name_is_leaf(name: Key) {
   require is_name(name)
   claim first_wild(name) == base_size and place_of(name) == (last_place(name) else -1)
-
-  unfold place_of(name)
 }
 
 proof fn steps_up(key: Key) {
   require has_number(key)
   claim parent_of(key) == replaced(key, place_of(key), wild)
   claim first_wild(parent_of(key)) == place_of(key)
-
-  unfold parent_of(key)
-  prove parent_of(key).byte(place_of(key)) == wild
 }
 
 proof fn has_its_own_bit(a: Key, b: Key) {
@@ -116,11 +111,7 @@ proof fn has_its_own_bit(a: Key, b: Key) {
 
   steps_up(a)
   steps_up(b)
-  prove every at in 0..=short_name_size { a.byte(at) == b.byte(at) } by {
-    prove parent_of(a).byte(at) == parent_of(b).byte(at)
-  }
-
-  same_bytes_same_key(a, b)
+  prove every at in 0..=short_name_size { a.byte(at) == b.byte(at) }
 }
 
 spec fn with_bit(bits: u16, digit: Int, mark: Bool) -> u16 {
@@ -169,8 +160,6 @@ proof fn changes_one_bit(
     }
   }
 
-  steps_up(child)
-  prove parent != child and is_sound(before, parent)
   sets_its_bit(bits_in(before, parent), digit_of(child), mark)
   prove every key: Key {
     is_marked(after, key) == if key == child { mark } else { is_marked(before, key) }
@@ -201,16 +190,11 @@ proof fn is_child(basis: Basis, prefix: Int, wilds: Int) {
   digit = u8('0' + prefix % 10)
   tail = digits_of(prefix) + repeated_byte(wild, wilds)
   above = digits_of(prefix / 10) + repeated_byte(wild, wilds + 1)
-  prove digits_of(prefix) == digits_of(prefix / 10) + [digit]
   tails_differ(basis, tail, above, size - 1)
   wilds_follow(basis, digits_of(prefix), wilds)
-  if wilds == 0 {
-    ends_at(node, basis.tilde_at(size), place)
-    unfold place_of(node)
-  }
+  if wilds == 0 { ends_at(node, basis.tilde_at(size), place) }
 
   prove place_of(node) == place
-  steps_up(node)
   same_bytes_same_key(parent_of(node), parent)
   same_bytes_same_key(node, replaced(parent, place, digit))
 }
@@ -239,12 +223,6 @@ proof fn wilds_follow(basis: Basis, digits: [u8], wilds: Int) {
   claim first_wild(node) == if wilds == 0 { base_size } else { tilde + digits.size + 1 }
   claim node.byte(tilde) == '~'
     and every at in tilde + digits.size + wilds + 1..base_size { node.byte(at) == ' ' }
-
-  prove every at in 0..base_size {
-    (node.byte(at) == wild) == (0 < at - tilde - digits.size <= wilds)
-  }
-
-  prove wilds == 0 or node.byte(tilde + digits.size + 1) == wild
 }
 
 proof fn ends_at(key: Key, tilde: Int, place: Int) {
@@ -253,15 +231,14 @@ proof fn ends_at(key: Key, tilde: Int, place: Int) {
   claim end_of_base(key) == place
 
   others = key.base ^ 0x7e7e_7e7e_7e7e_7e7e
-  prove (others -% 0x0101_0101_0101_0101) & ~others & 0x8080_8080_8080_8080 != 0 by { cases tilde }
+  prove (others -% 0x0101_0101_0101_0101) & ~others & 0x8080_8080_8080_8080 != 0
   prove place >= 2 or key.byte(2) == ' '
   prove place >= 3 or key.byte(3) == ' '
   prove place >= 4 or key.byte(4) == ' '
   prove place >= 5 or key.byte(5) == ' '
   prove place >= 6 or key.byte(6) == ' '
   prove place >= 7 or key.byte(7) == ' '
-  prove (key.base ^ spaces) >> (8 * place) is 1..=255 by { cases place }
-  prove (key.base ^ spaces).leading_zeros() / 8 == base_size - 1 - place by { cases place }
+  prove (key.base ^ spaces) >> (8 * place) is 1..=255
 }
 
 // Whether every number of up to this many digits is taken.
@@ -289,8 +266,6 @@ spec fn is_first_unmarked(nodes: Map<Key, u16>, basis: Basis, prefix: Int, wilds
 
 proof fn five_digits(number: Int) {
   claim (digits_of(number).size <= max_digits) == (number <= max_number)
-
-  unfold digits_of(number) 6
 }
 
 proof fn lower_is_no_longer(lower: Int, number: Int) {
@@ -309,8 +284,6 @@ proof fn inherits_mark(nodes: Map<Key, u16>, basis: Basis, prefix: Int, wilds: I
   claim is_marked(nodes, node_for(basis, prefix, wilds))
 
   is_child(basis, prefix, wilds)
-  is_child(basis, prefix / 10, wilds + 1)
-  prove is_sound(nodes, node_for(basis, prefix / 10, wilds + 1))
   prove every digit in 0..10 { has_bit(all_digits, digit) }
 }
 
@@ -356,35 +329,21 @@ proof fn takes_first_digit(nodes: Map<Key, u16>, basis: Basis, digits: Int, digi
   }
 
   bits = bits_in(nodes, root)
-  prove is_sound(nodes, root)
   is_first_gap(bits | 1, digit)
   prove has_bit(bits | 1, 0)
     and every other in 1..11 { has_bit(bits | 1, other) == has_bit(bits, other) }
   if digit > 9 {
-    unfold are_taken(nodes, basis, digits - 1)
-    unfold are_taken(nodes, basis, digits)
     prove every number in 1..=max_number {
       if digits_of(number).size == digits { is_marked(nodes, alias_key(basis, number)) }
     } by {
       is_under_full_root(nodes, basis, number, 0)
-      is_leaf(basis, number)
     }
   } else {
-    prove digits_of(digit).size == 1
     is_child(basis, digit, digits - 1)
     prove every lower in 1..digit { is_marked(nodes, node_for(basis, lower, digits - 1)) } by {
-      prove digits_of(lower).size == 1
       is_child(basis, lower, digits - 1)
     }
-
-    unfold is_first_unmarked(nodes, basis, digit, digits - 1)
   }
-}
-
-proof fn is_leaf(basis: Basis, number: Int) {
-  claim node_for(basis, number, 0) == alias_key(basis, number)
-
-  prove digits_of(number) + repeated_byte(wild, 0) == digits_of(number)
 }
 
 proof fn takes_next_digit(nodes: Map<Key, u16>, basis: Basis, prefix: Int, wilds: Int, digit: Int) {
@@ -401,25 +360,19 @@ proof fn takes_next_digit(nodes: Map<Key, u16>, basis: Basis, prefix: Int, wilds
   claim node_for(basis, longer, wilds - 1)
     == replaced(node, basis.tilde_at(size + wilds) + size + 1, u8('0' + digit))
 
-  unfold is_first_unmarked(nodes, basis, prefix, wilds)
   is_child(basis, prefix, wilds)
-  prove is_sound(nodes, node)
   is_first_gap(bits_in(nodes, node), digit)
   prove digit <= 9 and longer / 10 == prefix and longer % 10 == digit
-  prove digits_of(longer).size == size + 1
   is_child(basis, longer, wilds - 1)
   prove every lower in 1..longer {
     if digits_of(lower).size == size + 1 { is_marked(nodes, node_for(basis, lower, wilds - 1)) }
   } by {
-    prove digits_of(lower / 10).size == size
     if lower / 10 < prefix {
       inherits_mark(nodes, basis, lower, wilds - 1)
     } else {
       is_child(basis, lower, wilds - 1)
     }
   }
-
-  unfold is_first_unmarked(nodes, basis, longer, wilds - 1)
 }
 
 proof fn first_is_lowest(numbers: Numbers, basis: Basis, number: Int) {
@@ -431,13 +384,9 @@ proof fn first_is_lowest(numbers: Numbers, basis: Basis, number: Int) {
   claim numbers.is_lowest_unused(basis, number)
     and node_for(basis, number, 0) == alias_key(basis, number)
 
-  unfold is_first_unmarked(numbers.nodes, basis, number, 0)
-  unfold are_taken(numbers.nodes, basis, digits - 1)
   five_digits(number)
-  is_leaf(basis, number)
   prove every lower in 1..number { numbers.has(alias_key(basis, lower)) } by {
     lower_is_no_longer(lower, number)
-    is_leaf(basis, lower)
   }
 }
 
@@ -447,9 +396,7 @@ pub proof fn alias_has_number(basis: Basis, number: Int) {
   claim is_name(alias_key(basis, number)) and has_number(alias_key(basis, number))
   claim short_names.is_plain(basis.with_number(number))
 
-  five_digits(number)
   is_child(basis, number, 0)
-  is_leaf(basis, number)
 }
 
 pub proof fn aliases_differ(basis: Basis, a: Int, b: Int) {
@@ -460,8 +407,6 @@ pub proof fn aliases_differ(basis: Basis, a: Int, b: Int) {
 
   unfold digits_of(a) 6
   unfold digits_of(b) 6
-  is_leaf(basis, a)
-  is_leaf(basis, b)
   nodes_differ(basis, a, b, 0)
 }
 

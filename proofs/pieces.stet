@@ -21,30 +21,10 @@ pub spec fn is_upper_of(capitals: Piece, piece: Piece) -> Bool {
 
 pub proof fn same_units_same_piece(a: Piece, b: Piece) {
   claim if every at in 0..16 { unit_of(a, at) == unit_of(b, at) } { a == b }
-
-  if every at in 0..16 { unit_of(a, at) == unit_of(b, at) } {
-    prove every word in 0..4 { a[word] == b[word] } by {
-      has_four_units(a, word)
-      has_four_units(b, word)
-    }
-  }
-}
-
-proof fn has_four_units(piece: Piece, word: Int) {
-  require 0 <= word < 4
-  claim piece[word]
-      == unit_of(piece, 4 * word)
-        + 0x1_0000 * unit_of(piece, 4 * word + 1)
-        + 0x1_0000_0000 * unit_of(piece, 4 * word + 2)
-        + 0x1_0000_0000_0000 * unit_of(piece, 4 * word + 3) by {
-    cases word
-  }
 }
 
 pub proof fn last_word_has_one_unit(piece: Piece) {
   claim (piece[3] <= 0xffff) == every at in piece_size..16 { unit_of(piece, at) == 0 }
-
-  has_four_units(piece, 3)
 }
 
 spec fn widened(low: u64, high: u64) -> Piece {
@@ -58,8 +38,6 @@ proof fn widens(low: u64, high: u64) {
 
   claim every at in 0..16 {
     unit_of(piece, at) == if at < 8 { byte_of(low, at) } else { byte_of(high, at - 8) }
-  } by {
-    cases at
   }
 }
 
@@ -83,7 +61,6 @@ proof fn ascii_differs_in_case_bits(piece: Piece, capitals: Piece) {
   prove every at in 0..16 { unit_of(a, at) == unit_of(b, at) } by {
     drops_case_bit(piece, at)
     drops_case_bit(capitals, at)
-    prove unit_of(piece, at) & 0xffdf == unit_of(capitals, at) & 0xffdf
   }
 
   same_units_same_piece(a, b)
@@ -93,6 +70,6 @@ proof fn ascii_differs_in_case_bits(piece: Piece, capitals: Piece) {
 
 proof fn drops_case_bit(piece: Piece, at: Int) {
   require 0 <= at < 16
-  claim unit_of(without_case_bits(piece), at) == unit_of(piece, at) & 0xffdf by { cases at }
-  claim if is_ascii(piece) { unit_of(piece, at) < 0x80 } by { cases at }
+  claim unit_of(without_case_bits(piece), at) == unit_of(piece, at) & 0xffdf
+  claim if is_ascii(piece) { unit_of(piece, at) < 0x80 }
 }

@@ -7,30 +7,11 @@ pub proof fn packs(bytes: [u8]) {
   claim Key { base: bytes.load_le64(0), extension: bytes.load_le32(base_size - 1) >> 8 }.has_bytes(
     bytes
   )
-
-  key = Key { base: bytes.load_le64(0), extension: bytes.load_le32(base_size - 1) >> 8 }
-  prove key.byte(short_name_size) == 0
-  prove every at in 0..short_name_size { key.byte(at) == bytes[at] } by { cases at }
 }
 
 pub proof fn same_bytes_same_key(a: Key, b: Key) {
   require every at in 0..=short_name_size { a.byte(at) == b.byte(at) }
   claim a == b
-
-  prove a.byte(0) == b.byte(0)
-    and a.byte(1) == b.byte(1)
-    and a.byte(2) == b.byte(2)
-    and a.byte(3) == b.byte(3)
-  prove a.byte(4) == b.byte(4)
-    and a.byte(5) == b.byte(5)
-    and a.byte(6) == b.byte(6)
-    and a.byte(7) == b.byte(7)
-  prove a.byte(8) == b.byte(8)
-    and a.byte(9) == b.byte(9)
-    and a.byte(10) == b.byte(10)
-    and a.byte(11) == b.byte(11)
-  prove a.base == b.base by bits
-  prove a.extension == b.extension by bits
 }
 
 // Where a name's first dot is, or else its size.
@@ -106,23 +87,12 @@ proof fn is_key_for(key: Key, capitals: [u16]) {
   if key_for(capitals) is some(other) { same_bytes_same_key(key, other) }
 }
 
-proof fn starts_blank() {
-  claim every at in 0..=short_name_size {
-    Key { base: spaces, extension: 0x20_2020 }.byte(at)
-      == if at < short_name_size { ' ' } else { 0 }
-  } by {
-    cases at
-  }
-}
-
 proof fn fills_base(key: Key, place: Int, byte: u8) {
   require 0 <= place < base_size, key.byte(place) == ' '
 
   spec filled = Key { ..key, base: key.base ^ (u64(byte ^ ' ') <<% (8 * place)) }
   claim every at in 0..=short_name_size {
     filled.byte(at) == if at == place { byte } else { key.byte(at) }
-  } by {
-    cases place, at
   }
 }
 
@@ -132,14 +102,12 @@ proof fn fills_extension(key: Key, place: Int, byte: u8) {
   spec filled = Key { ..key, extension: key.extension ^ (u32(byte ^ ' ') <<% (8 * place)) }
   claim every at in 0..=short_name_size {
     filled.byte(at) == if at == base_size + place { byte } else { key.byte(at) }
-  } by {
-    cases place, at
   }
 }
 
 proof fn standard_is_lowest(byte: u8, other: u8) {
   require upper_of_byte[other] == upper_of_byte[byte]
-  claim standard_byte[byte] <= other by { cases byte }
+  claim standard_byte[byte] <= other
 }
 
 // What the tables say of each byte.
@@ -175,13 +143,10 @@ proof fn finds_byte(unit: u16) {
   claim upper_of(unit) == upper_unit(unit)
   claim byte_of(upper_of(unit)) == upper_of_byte.find(upper_of(unit))
 
-  unfold upper_of(unit)
-  unfold byte_of(upper_of(unit))
   if unit < 0x80 {
     reads_as(u8(unit))
     if byte_of(upper_of(unit)) is some(byte) {
       prove upper_of_byte[byte] >= 0x80 or unit_of_byte[upper_of_byte[byte]] == upper_of_byte[byte]
-      prove unit_of_byte[unit] == unit
     }
   }
 }
@@ -235,10 +200,6 @@ pub proof fn plain_is_its_key(short: [u8]) {
   require is_plain(short)
   claim key_for(folded(spelling_of(short))) == Key.of_bytes(short)
 
-  prove every at in 0..short_name_size { standard_at(short, at) == short[at] } by {
-    reads_as(short[at])
-  }
-
   has_its_key(short, Key.of_bytes(short))
 }
 
@@ -247,7 +208,6 @@ pub proof fn same_key_same_name(a: [u16], b: [u16]) {
   claim a == b
 
   key = key_for(a) else never
-  reads_as(' ')
   is_start_of(key, a, b)
   is_start_of(key, b, a)
 }
@@ -269,19 +229,15 @@ proof fn is_start_of(key: Key, a: [u16], b: [u16]) {
   has_unit(key, a, dot_in(a) - 1)
   has_unit(key, b, dot_in(a) - 1)
   has_unit(key, a, dot_in(b) - 1)
-  has_unit(key, b, dot_in(b) - 1)
   dot = dot_in(a)
-  prove dot_in(b) == dot
   if a.size > dot {
     has_unit(key, a, base_size + a.size - dot - 2)
     has_unit(key, b, base_size + a.size - dot - 2)
   }
 
-  prove a.size <= b.size
   prove every at in 0..a.size { a[at] == b[at] } by {
     if at != dot {
       has_unit(key, a, if at < dot { at } else { base_size + at - dot - 1 })
-      has_unit(key, b, if at < dot { at } else { base_size + at - dot - 1 })
     }
   }
 }
@@ -292,10 +248,7 @@ pub proof fn key_has_no_star(capitals: [u16]) {
   }
 
   if key_for(capitals) is some(key) {
-    prove every at in 0..base_size { key.byte(at) != '*' } by {
-      has_unit(key, capitals, at)
-      reads_as(key.byte(at))
-    }
+    prove every at in 0..base_size { key.byte(at) != '*' } by { has_unit(key, capitals, at) }
   }
 }
 
@@ -316,7 +269,6 @@ proof fn spells_its_name(short: [u8], capitals: [u16]) {
 
   claim is_plain(short) and folded(spelling_of(short)) == capitals
 
-  prove is_plain(short)
   plain_is_its_key(short)
   prove every at in 0..capitals.size { at == dot or byte_of(capitals[at]) == u8(capitals[at]) } by {
     reads_as(u8(capitals[at]))
@@ -339,23 +291,13 @@ proof fn finds_padding(short: [u8]) {
   claim padding_at(short[base_size..])
     == 4 - ((short.load_le32(base_size - 1) >> 8) ^ 0x20_2020).leading_zeros() / 8
 
-  base = padding_at(short[..base_size])
   extension = padding_at(short[base_size..])
-  prove every at in 0..short_name_size {
-    if base <= at < base_size or at >= base_size + extension { short[at] == ' ' }
-  }
 
-  prove base == base_size - (short.load_le64(0) ^ spaces).leading_zeros() / 8 by { cases base }
   word = (short.load_le32(base_size - 1) >> 8) ^ 0x20_2020
   prove (extension > 0 or short[8] == ' ')
     and (extension > 1 or short[9] == ' ')
     and (extension > 2 or short[10] == ' ')
-  prove extension == 0 or short[base_size + extension - 1] != ' '
-  prove word >> (8 * extension) == 0 and (extension == 0 or word >> (8 * extension - 8) != 0) by {
-    cases extension
-  }
-
-  prove extension == 4 - word.leading_zeros() / 8 by { cases extension }
+  prove word >> (8 * extension) == 0 and (extension == 0 or word >> (8 * extension - 8) != 0)
 }
 
 // An alias that we write is in capitals, and is a name that a file may have.

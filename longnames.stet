@@ -102,6 +102,7 @@ pub type Directory { slots: List<Slot>, pub readonly capacity: SlotCount, index:
   claim every pub method {
     if aliases_are_unique(old @slots) { aliases_are_unique(@slots) }
   }
+  claim every pub method except [grow_to] { @capacity == old @capacity }
   // Changing a file takes no pass. It looks only at slots whose names share a bucket with its own,
   // and at a few nodes of the tree of numbers.
   claim every pub method except [tidy, grow_to] {
@@ -232,6 +233,7 @@ pub fn Directory.add(edit self, name: Str, details: Details = Details {}) -> Ent
   claim (fails :bad_name(_)) == (not is_allowed(name))
   claim (fails :name_taken) == (is_allowed(name) and is_taken(old @slots, capitals_of(name)))
   claim succeeds == can_hold(old @slots, @capacity, name) and not fails :missing
+  claim if fails :no_room(needed) { needed == slots_for(name) }
   claim if fails { identical(self, old self) }
   claim if succeeds {
     result.is_added(old @slots, @slots, name) and result.details == details
@@ -276,7 +278,9 @@ pub fn Directory.rename(edit self, name: Str, new_name: Str) -> Entry fails Refu
       and (fails :name_taken) == (is_allowed(new_name) and is_rival)
       and succeeds == can_hold(rest, @capacity, new_name)
       and if succeeds {
-        result.is_added(rest, @slots, new_name) and result.details == file.details
+        result.is_added(rest, @slots, new_name)
+          and result.details == file.details
+          and @slots[result.at()][13..] == (old @slots)[file.at()][13..]
       }
   }
 
@@ -448,6 +452,7 @@ fn Directory.store(
   proved require start <= @slots.size and at < @capacity
   claim result.is_added(old @slots, @slots, text) and layout.has_details(entry, result.details)
   claim @slots.size >= old @slots.size and @capacity == old @capacity
+  claim result.at() == at and @slots[at][13..] == entry[13..]
   claim @find(text) == result and @find(result.alias) == result
   claim if aliases_are_unique(old @slots) { aliases_are_unique(@slots) }
 

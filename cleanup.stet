@@ -1,7 +1,7 @@
 // Finds what an old writer leaves behind: chains that have lost their short entries, and long names
 // that it has reused because it couldn't see them.
 
-import ./files { alias_at, long_name_at, deleted, is_orphan, without_orphans }
+import ./files { alias_at, deleted, is_orphan, long_name_at, without_orphans }
 import ./index { Index }
 import ./layout { Slot, chain_size, deleted_mark, kind_of, name_in }
 import ./pieces { folded, upper_unit }

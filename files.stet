@@ -4,8 +4,8 @@
 // equal just if they differ in nothing but case.
 
 import ./layout {
-  Slot, chain_length, deleted_mark, slot_size, is_chain, is_name_for, is_in_use, kind_in,
-  max_chain_size, units_in,
+  Slot, chain_length, deleted_mark, is_chain, is_in_use, is_name_for, kind_in, max_chain_size,
+  slot_size, units_in,
 }
 import ./pieces { folded }
 import ./short_names { short_name_size, spelling_of }

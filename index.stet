@@ -5,25 +5,25 @@ import parallel
 import ./aliases { Basis, max_number }
 import ./buckets { Buckets }
 import ./files {
-  alias_at, first_slot_of, has_name, is_file_at, is_orphan, is_room, is_same_outside, long_name_at,
-  owner_of, without_file, without_orphans, deletes_one_file, frees_the_orphans, differ_by_file,
-  says_why_in_use, uses_its_slots,
+  alias_at, deletes_one_file, differ_by_file, first_slot_of, frees_the_orphans, has_name,
+  is_file_at, is_orphan, is_same_outside, long_name_at, says_why_in_use, uses_its_slots,
+  without_file, without_orphans,
 }
 import ./free_runs { FreeRuns, RunSize, is_set, room_in }
 import ./layout {
-  is_in_use, Position, Slot, chain_matches, chain_size, kind_in, kind_of, max_slots, piece_in,
+  Position, Slot, chain_matches, chain_size, is_in_use, kind_in, kind_of, max_slots, piece_in,
   units_in,
 }
 import ./names { Name }
 import ./numbers { Numbers, alias_key, has_number, is_name }
 import ./parts
 import ./pieces { Piece, folded, is_upper_of, piece_at, piece_size }
+import ./rules { is_first_room, is_found, is_lowest_unused, is_taken }
 import ./short_names {
-  Key, key_for, key_of, max_spelling_size, same_key_same_name, ShortName, is_plain, short_name_size,
+  Key, ShortName, is_plain, key_for, key_of, max_spelling_size, same_key_same_name, short_name_size,
   spelling_of,
 }
-import ./rules { is_first_room, is_found, is_lowest_unused, is_taken }
-import ./sweeps { are_files_before, end_of }
+import ./sweeps { are_files_before }
 
 part proofs/hashes, proofs/index
 

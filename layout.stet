@@ -17,11 +17,11 @@
 must not panic
 
 import masks
-import ./names { Name, as_ascii_name, capitals_of, is_allowed, check_spelling, max_name_size }
+import ./names { Name, as_ascii_name, capitals_of, check_spelling, is_allowed, max_name_size }
 import ./pieces { Piece, folded, piece_at, piece_size, same_units_same_piece, unit_of, upper_of }
 import ./short_names {
-  ShortName, checksum, fits_short_name, max_spelling_size, short_name_for, short_name_size,
-  short_text, spelling_of, sum_of,
+  ShortName, checksum, fits_short_name, short_name_for, short_name_size, short_text, spelling_of,
+  sum_of,
 }
 
 part proofs/layout
@@ -371,7 +371,6 @@ pub simd fn name_in(chain: [Slot]) -> Text? {
 
     (low, high) = halves_in(slot)
     proof has_units(chain, i + 1)
-
     is_wide |= masks.bitmask_x16(lane => high[lane] != 0)
     bytes[start..start + 16].copy_from(low)
     start += piece_size
@@ -380,8 +379,7 @@ pub simd fn name_in(chain: [Slot]) -> Text? {
   bytes[start..start + 16].copy_from(last)
   size = start + last_size
   if not 1 <= size <= max_name_size { return none }
-  if is_wide != 0 { return foreign_name_in(chain, size) }
-  if as_ascii_name(bytes[..size]) is some(name) {
+  if is_wide == 0 and as_ascii_name(bytes[..size]) is some(name) {
     proof names.ascii_in_utf16(name)
     return name
   }

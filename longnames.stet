@@ -11,8 +11,8 @@ must not panic
 import ./aliases { Basis }
 import ./cleanup
 import ./files {
-  without_orphans, has_name, is_same_outside, shows_long_name, deletes_one_file, differ_by_file,
-  first_slot_of, is_file_at, without_file, alias_at, long_name_at,
+  alias_at, deletes_one_file, differ_by_file, first_slot_of, has_name, is_file_at, is_same_outside,
+  long_name_at, shows_long_name, without_file, without_orphans,
 }
 import ./index { Index }
 import ./layout { Slot, chain_size, details_of, end_mark, is_in_use, kind_of }
@@ -20,8 +20,8 @@ import ./names { Name, capitals_of, is_allowed }
 import ./numbers { Numbers }
 import ./pieces { folded }
 import ./rules {
-  are_slots_in, must_yield, aliases_are_unique, can_hold, is_taken_by_other, keeps_others,
-  slots_for, is_first_room, is_found, is_lowest_unused, is_taken,
+  aliases_are_unique, are_slots_in, can_hold, is_first_room, is_found, is_lowest_unused, is_taken,
+  is_taken_by_other, keeps_others, must_yield, slots_for,
 }
 import ./short_names { fits_short_name, short_name_for, short_name_size, short_text, spelling_of }
 import ./sweeps
@@ -39,55 +39,6 @@ pub type BadName = names.BadName
 // A file. If it has no long name, or that's ignored, then `name` is its short name. Its slots are
 // those from `first_slot` on, and the last of them is its short entry.
 pub data Entry { name: Text, alias: Text, details: Details, first_slot: Size, slot_count: Size }
-
-spec fn Entry.at(self) -> Int { @first_slot + @slot_count - 1 }
-
-// Whether this is one of the files in these slots, with its names spelled as they're stored.
-spec fn Entry.is_in(self, slots: [Slot]) -> Bool {
-  opaque
-
-  claim if result {
-    is_file_at(slots, @at()) and @first_slot == first_slot_of(slots, @at())
-  }
-
-  if not is_file_at(slots, @at()) or @first_slot != first_slot_of(slots, @at()) { return false }
-  entry = slots[@at()]
-  short = spelling_of(entry[..short_name_size])
-  layout.has_details(entry, @details)
-    and utf16_of_utf8(@alias) == short
-    and if shows_long_name(slots, @at()) {
-      utf16_of_utf8(@name) == layout.units_in(slots[@first_slot..@at()])
-    } else {
-      capitals_of(@name) == folded(short) and (layout.has_case_flags(entry) or @name == @alias)
-    }
-}
-
-// Whether this is the one file that was added, in the right place and with the right alias.
-spec fn Entry.is_added(self, before: [Slot], after: [Slot], name: Str) -> Bool {
-  @is_in(after)
-    and @name == name
-    and differ_by_file(before, after, @first_slot, @at())
-    and @slot_count == slots_for(name)
-    and is_first_room(before, @first_slot, @slot_count)
-    and not is_taken(before, capitals_of(@alias))
-    and if fits_short_name(capitals_of(name)) {
-      capitals_of(@alias) == capitals_of(name)
-    } else {
-      is_lowest_unused(before, Basis.of(name), after[@at()][..short_name_size])
-    }
-}
-
-spec fn Entry.shares_a_name(self, other: Entry) -> Bool {
-  (name, alias) = (capitals_of(other.name), capitals_of(other.alias))
-  capitals_of(@name) == name
-    or capitals_of(@name) == alias
-    or capitals_of(@alias) == name
-    or capitals_of(@alias) == alias
-}
-
-spec fn is_in_a_chain_of(entries: [Entry], i: Int) -> Bool {
-  any entry in entries { entry.first_slot <= i < entry.at() }
-}
 
 // What `tidy` did. `lost_long_names` has those files as they were before.
 pub data Tidied { orphan_slots: Size, lost_long_names: List<Entry> }
@@ -528,4 +479,56 @@ fn entry_at(slots: [Slot], at: Size) -> Entry {
 
   proof utf16_round_trip(entry.name)
   entry
+}
+
+// The rest is for the claims above, as are files.stet and rules.stet.
+
+// The position of its short entry.
+spec fn Entry.at(self) -> Int { @first_slot + @slot_count - 1 }
+
+// Whether this is one of the files in these slots, with its names spelled as they're stored.
+spec fn Entry.is_in(self, slots: [Slot]) -> Bool {
+  opaque
+
+  claim if result {
+    is_file_at(slots, @at()) and @first_slot == first_slot_of(slots, @at())
+  }
+
+  if not is_file_at(slots, @at()) or @first_slot != first_slot_of(slots, @at()) { return false }
+  entry = slots[@at()]
+  short = spelling_of(entry[..short_name_size])
+  layout.has_details(entry, @details)
+    and utf16_of_utf8(@alias) == short
+    and if shows_long_name(slots, @at()) {
+      utf16_of_utf8(@name) == layout.units_in(slots[@first_slot..@at()])
+    } else {
+      capitals_of(@name) == folded(short) and (layout.has_case_flags(entry) or @name == @alias)
+    }
+}
+
+// Whether this is the one file that was added, in the right place and with the right alias.
+spec fn Entry.is_added(self, before: [Slot], after: [Slot], name: Str) -> Bool {
+  @is_in(after)
+    and @name == name
+    and differ_by_file(before, after, @first_slot, @at())
+    and @slot_count == slots_for(name)
+    and is_first_room(before, @first_slot, @slot_count)
+    and not is_taken(before, capitals_of(@alias))
+    and if fits_short_name(capitals_of(name)) {
+      capitals_of(@alias) == capitals_of(name)
+    } else {
+      is_lowest_unused(before, Basis.of(name), after[@at()][..short_name_size])
+    }
+}
+
+spec fn Entry.shares_a_name(self, other: Entry) -> Bool {
+  (name, alias) = (capitals_of(other.name), capitals_of(other.alias))
+  capitals_of(@name) == name
+    or capitals_of(@name) == alias
+    or capitals_of(@alias) == name
+    or capitals_of(@alias) == alias
+}
+
+spec fn is_in_a_chain_of(entries: [Entry], i: Int) -> Bool {
+  any entry in entries { entry.first_slot <= i < entry.at() }
 }

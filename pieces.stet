@@ -17,7 +17,7 @@ type Capital = u16 where it >= 'A'
 
 // The capital of each unit after ASCII. Half of a surrogate pair has no case.
 //
-// It's a table so that `upper_of` needn't call code. test/importer.sh says why that matters.
+// It's a table so that `upper_of` needn't call code. slow/importer.sh says why that matters.
 const capital_table: [Capital; 0x1_0000 - 0x80] = find_capitals()
 
 fn find_capitals() -> [Capital; 0x1_0000 - 0x80] {

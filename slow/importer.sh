@@ -3,6 +3,8 @@
 #
 # That asks more than the package's own proof does. An importer can't use a `proved require` that
 # calls ordinary code, even by way of a spec function, so this fails if one ever does.
+#
+# Run it from the top of the project. It takes about three minutes with nothing cached.
 set -e
 package=$PWD
 folder=$(mktemp -d)

@@ -162,8 +162,9 @@ pub fn Directory.entries(self) -> List<Entry> {
   claim every i in 1..result.size { result[i - 1].at() < result[i].at() }
 
   positions = sweeps.file_positions(@slots)
-  proof sweeps.has_every_file(@slots, positions, positions.size)
-  sweeps.filled_by(positions.size, @slots.size, i => entry_at(@slots, positions[i]))
+  listed = entries_at(@slots, positions)
+  proof lists_every_file(@slots, positions, listed)
+  listed
 }
 
 // Finds a file by its long name or its alias, in any case.
@@ -404,6 +405,7 @@ fn Directory.store(
   claim result.is_added(old @slots, @slots, text) and layout.has_details(entry, result.details)
   claim @slots.size >= old @slots.size and @capacity == old @capacity
   claim result.at() == at and @slots[at][13..] == entry[13..]
+  claim kind_of.calls.size == 0 and Numbers.bits_of.calls.size < 10
   claim @find(text) == result and @find(result.alias) == result
   claim if aliases_are_unique(old @slots) { aliases_are_unique(@slots) }
 
@@ -432,6 +434,7 @@ fn Directory.store(
 fn Directory.delete(edit self, first: Size, at: Size) {
   proved require is_file_at(@slots, at) and first == first_slot_of(@slots, at)
   claim @slots == without_file(old @slots, at) and @capacity == old @capacity
+  claim kind_of.calls.size <= 4 * (old @index).crowd()
 
   @index.remove(@slots, first, at)
   mark_deleted(edit @slots[first..at + 1])
@@ -446,6 +449,7 @@ fn mark_deleted(edit slots: [Slot]) {
 // Returns the position of a file's short entry.
 fn Directory.locate(self, text: Str) -> Size? {
   claim if result is some(at) { at < @slots.size and kind_of(@slots[at]) == :file }
+  claim kind_of.calls.size <= 2 * @index.crowd()
   claim if is_allowed(text) {
     is_found(@slots, capitals_of(text), result, -1)
   } else {
@@ -454,6 +458,14 @@ fn Directory.locate(self, text: Str) -> Size? {
 
   name = Name.parse(text) catch _ { return none }
   try @index.find(@slots, name)
+}
+
+fn entries_at(slots: [Slot], positions: [u16]) -> List<Entry> {
+  proved require every at in positions { is_file_at(slots, at) }
+  claim result.size == positions.size
+  claim every i, entry in result { entry.at() == positions[i] and entry.is_in(slots) }
+
+  sweeps.filled_by(positions.size, slots.size, i => entry_at(slots, positions[i]))
 }
 
 fn entry_at(slots: [Slot], at: Size) -> Entry {

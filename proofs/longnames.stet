@@ -189,3 +189,17 @@ proof fn are_same_slots(a: [Slot], b: [Slot], bytes: [u8]) {
   if a.size < b.size { prove b[a.size][0] == bytes[a.size * slot_size] }
   if b.size < a.size { prove a[b.size][0] == bytes[b.size * slot_size] }
 }
+
+proof fn lists_every_file(slots: [Slot], positions: [u16], listed: [Entry]) {
+  require sweeps.are_files_before(slots, positions, slots.size), listed.size == positions.size
+  require every i, entry in listed { entry.at() == positions[i] }
+  claim every at in 0..slots.size {
+    if is_file_at(slots, at) {
+      any entry in listed { entry.at() == at }
+    }
+  }
+
+  claim every i in 1..listed.size { listed[i - 1].at() < listed[i].at() }
+
+  sweeps.has_every_file(slots, positions, positions.size)
+}

@@ -49,18 +49,31 @@ On a directory with more than 8,192 slots in use, `from_bytes` and `entries` sha
 | bench/odd.stet | Tiny folders, other alphabets, growth and damage | 2 µs for three jobs in 16 slots |
 
 ## What's proved
-- No bytes or names can make the cutter panic, short of running out of memory. The same goes for checking a name, abbreviating it, and reading or writing one file's slots.
-- A listed file's long name is ignored unless all of its slots are there, in order, with the short entry's checksum. The checksum's formula is only tested.
-- An add, a rename or a removal that's refused changes no slot. A removal changes only the slots of the entry that it returns.
-- Tidying changes no short entry, so it loses no file.
+These hold for any bytes, names and series of calls, on any number of cores. The claims are on the calls in longnames.stet. They speak of the slots alone, in the words of files.stet and rules.stet, and proofs/ has the lemmas.
+
+- **No crashes.** No call of the package can panic, short of running out of memory, so a program that says `must not panic` can make them all. Reading, listing, finding, changing and tidying always end.
+- **Unique aliases.** After an add or a rename, neither of the file's names is another file's long name or alias, in any case. If no alias in a folder is another file's name, no call of a Directory can make one so.
+- **The lowest number.** A name that fits 8.3 is its own alias. Any other gets the lowest number whose alias isn't a file's long or short name. Which letters come before the number and after the dot is only tested.
+- **Refusals.** An add or a rename is refused just when the name isn't allowed, it's another file's, or there's no room. A file is missing just when none has that name. A refused change alters nothing.
+- **Room.** A file goes in the first run of free slots that's long enough.
+- **Reading back.** A file that's added or renamed is found by either name, spelled as it was given and with its details. `from_bytes` gives back the slots that `to_bytes` wrote.
+- **Other files.** Adding, renaming, removing and `set_details` leave every other file's slots and names alone, and a volume label's slot too.
+- **Listing and finding.** `entries` has every file once, in order. `find` prefers an alias to a long name, and then the first file. A long name is shown just when all of its slots are there, in order, with VFAT's checksum of the short entry, and it's a name that a file may have.
+- **Tidying** changes no short entry, so it loses no file. It frees just the slots of ignored long names, and the long names that it reports. Those are just the ones that are another file's alias or an earlier file's long name, unless they're also the file's own alias.
+- **No pass.** Choosing a number looks at fewer than ten entries of a table. Finding or changing a file never makes the index again, and looks at the kinds of at most eight slots for each name in the fullest bucket of a hash table, and two more. This counts those calls and not time, so it wouldn't notice a loop that read the slots some other way. It also leaves out the search for room, which scans a byte for every 64 slots.
+
+The claims and the code share two tables, which are only tested: Unicode's capitals, for every unit, and code page 437.
 
 ## What's only tested
-Nothing about the index is proved yet. So it's only tested that a Directory's calls never panic, that a name is refused just when it's taken, that an alias is unique and has the lowest unused number, and that adding a file leaves the others' slots alone. A program that says `must not panic` can't be released with those calls.
+- Similar names keep the buckets short: 5,000 of them put no more than 12 in one. Names that were chosen to collide can make a search as long as a pass.
+- The letters of an alias, which reason a bad name is given, the number of slots that `tidy` says it freed, and the case that Windows's flags give a short name.
+- The bytes that no reader here looks at, such as the padding after a name.
+- The cutter's answers.
 
-Also tested are that names read back as they were given, the spelling of aliases, the choice of the first free run, renaming, which slots and long names `tidy` drops, and the cutter's answers.
-- comparison.tests keeps a directory open through random changes, odd names and damage, and compares every answer and byte with those of plain.tests, which has no index. The index is also compared with one that's made afresh.
+These tests cover those, and the proved rules too.
+- comparison.tests keeps a directory open through random changes, odd names and damage, and compares every answer and byte with those of plain.tests, which has no index. It also takes every kind of step at the sizes where the work starts to be shared among cores.
 - model.tests does the like with a second plain version, which was written from the rules.
-- Adds and renames in the tests check that neither of the new names is another file's.
 - test/full_size.stet runs 5,000 similar names, and a directory of 65,536 slots. test/archive.sh runs the archive benchmark on real threads, and checks a digest of its answers.
+- slow/importer.sh adds the package to a program that says `must not panic`, and proves that. The gate doesn't run it.
 
 The bytes are checked against examples that were worked by hand, and not against a real cutter or another FAT driver.

@@ -54,6 +54,10 @@ test "letters outside ASCII stay readable where they can" {
   expect alias("🚧.plt") == "_~1.PLT"
 }
 
+test "a sharp s is spelled out in capitals too" {
+  expect alias(each("Große Straße.plt", "GROẞE STRAẞE.plt")) == "GROSSE~1.PLT"
+}
+
 test "the stem gives way as the number grows" {
   expect [9, 10, 100, 1000, 65_537].map(number => alias("Springfield", number))
     == ["SPRING~9", "SPRIN~10", "SPRI~100", "SPR~1000", "SP~65537"]

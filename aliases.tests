@@ -58,6 +58,17 @@ test "a sharp s is spelled out in capitals too" {
   expect alias(each("Große Straße.plt", "GROẞE STRAẞE.plt")) == "GROSSE~1.PLT"
 }
 
+test "every letter gives the same alias in either case" {
+  for code in u32(0)..=0x10_ffff {
+    c = Char.of(code) else continue
+    for other in [unicode.lower_char(c), unicode.upper_char(c)] {
+      if other != c {
+        expect alias("{c} Road.{c}") == alias("{other} Road.{other}")
+      }
+    }
+  }
+}
+
 test "the stem gives way as the number grows" {
   expect [9, 10, 100, 1000, 65_537].map(number => alias("Springfield", number))
     == ["SPRING~9", "SPRIN~10", "SPRI~100", "SPR~1000", "SP~65537"]

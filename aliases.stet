@@ -130,6 +130,7 @@ fn stand_in(c: Char) -> Str {
   match c {
     'Æ' => "AE"
     'Œ' => "OE"
+    'ẞ' => "SS"
     'Þ' => "TH"
     'Ð' | 'Đ' => "D"
     'Ħ' => "H"

@@ -65,6 +65,7 @@ fn abbreviate(text: Str) -> Text {
     plain.add(match c {
       'Æ' => "AE"
       'Œ' => "OE"
+      'ẞ' => "SS"
       'Þ' => "TH"
       'Ð' | 'Đ' => "D"
       'Ħ' => "H"

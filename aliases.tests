@@ -50,6 +50,9 @@ test "letters outside ASCII stay readable where they can" {
   expect alias("Straße") == "STRASS~1"
   expect alias("Łódź") == "LODZ~1"
   expect alias("Ærø") == "AERO~1"
+  expect ["Œuilly", "Þórshöfn", "Garður", "Đakovo", "Ħamrun"].map(name => alias(name))
+    == ["OEUILL~1", "THORSH~1", "GARDUR~1", "DAKOVO~1", "HAMRUN~1"]
+  expect alias("Route ٦٦") == "ROUTE_~1"
   expect alias("東京 Road") == "__ROAD~1"
   expect alias("🚧.plt") == "_~1.PLT"
 }

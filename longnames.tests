@@ -87,6 +87,14 @@ test "an added file is written as another system would write it" {
   expect directory.to_bytes() == file("Springfield Township.plt", "SPRING~1PLT") + unused(2)
 }
 
+test "a file with no details is empty, and dated 1 January 1980" {
+  var directory = Directory.new(1)
+  _ = directory.add("MAIN.PLT")
+  var expected = short_entry("MAIN    PLT")
+  expected.store_le16(24, (1 << 5) | 1)  // The month is above the day, and 1980 is year 0.
+  expect directory.to_bytes() == expected
+}
+
 test "details read back" (details: Details) {
   var directory = Directory.new(2)
   _ = directory.add("a", details)

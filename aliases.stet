@@ -14,6 +14,7 @@ pub const max_digits = 5
 pub type Basis { short: ShortName, stem_size: Int } where 1 <= stem_size <= base_size
   claim every at in 0..@stem_size { is_short_char(@short[at]) }
   claim every at in base_size..short_name_size { is_short_char(@short[at]) or @short[at] == ' ' }
+  claim every at in base_size + 1..short_name_size { @short[at - 1] != ' ' or @short[at] == ' ' }
 
 // The alias that has this number, as it's stored.
 pub spec fn Basis.with_number(self, number: Int) -> [u8] { @with_tail(digits_of(number)) }

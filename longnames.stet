@@ -518,13 +518,16 @@ spec fn Entry.is_in(self, slots: [Slot]) -> Bool {
     }
 }
 
-// Whether this is the one file that was added, in the right place and with the right alias.
+// Whether this is the one file that was added, in the right place and with the right alias. That's
+// one that the cutter can read: 8.3, in capitals, and with no character that a short name can't
+// hold.
 spec fn Entry.is_added(self, before: [Slot], after: [Slot], name: Str) -> Bool {
   @is_in(after)
     and @name == name
     and differ_by_file(before, after, @first_slot, @at())
     and @slot_count == slots_for(name)
     and is_first_room(before, @first_slot, @slot_count)
+    and fits_short_name(utf16_of_utf8(@alias))
     and not is_taken(before, capitals_of(@alias))
     and if fits_short_name(capitals_of(name)) {
       capitals_of(@alias) == capitals_of(name)

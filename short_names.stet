@@ -56,11 +56,14 @@ pub fn is_short_char(unit: u16) -> Bool {
   unit is 'A'..='Z' | '0'..='9' | '!' | '#'..=')' | '-' | '@' | '^'..='`' | '{' | '}' | '~'
 }
 
-// Whether we could have written these bytes.
+// Whether we could have written these bytes. Their only spaces are padding.
 pub spec fn is_plain(short: [u8]) -> Bool {
   short.size == short_name_size
     and is_short_char(short[0])
-    and every byte in short { is_short_char(byte) or byte == ' ' }
+    and (every byte in short { is_short_char(byte) or byte == ' ' })
+    and every at in 1..short_name_size {
+      at == base_size or short[at - 1] != ' ' or short[at] == ' '
+    }
 }
 
 // A short name's UTF-16 units as people write it, with its dot and without its padding.

@@ -115,7 +115,9 @@ proof fn reads_back(slots: [Slot], entry: Entry) {
     units == layout.units_in(slots[entry.first_slot..at])
   }
 
-  claim entry.is_in(slots) and is_allowed(entry.alias)
+  claim entry.is_in(slots)
+    and is_allowed(entry.alias)
+    and fits_short_name(utf16_of_utf8(entry.alias))
 
   short_names.plain_is_allowed(slots[entry.at()][..short_name_size], entry.alias)
   utf16_round_trip(entry.name)

@@ -300,10 +300,11 @@ proof fn finds_padding(short: [u8]) {
   prove word >> (8 * extension) == 0 and (extension == 0 or word >> (8 * extension - 8) != 0)
 }
 
-// An alias that we write is in capitals, and is a name that a file may have.
+// An alias that we write is 8.3 and in capitals, and is a name that a file may have.
 pub proof fn plain_is_allowed(short: [u8], text: Str) {
   require is_plain(short), utf16_of_utf8(text) == spelling_of(short)
   claim names.is_allowed(text) and folded(spelling_of(short)) == spelling_of(short)
+  claim fits_short_name(spelling_of(short))
 
   units = spelling_of(short)
   prove every at in 0..short_name_size { unit_shown(short, at) == short[at] }

@@ -222,6 +222,7 @@ pub fn Directory.add(edit self, name: Str, details: Details = Details {}) -> Ent
 pub fn Directory.rename(edit self, name: Str, new_name: Str) -> Entry fails Refusal {
   claim terminates
   claim (fails :missing) == ((old self).find(name) is none)
+  claim if fails :no_room(needed) { needed == slots_for(new_name) }
   claim if fails { identical(self, old self) }
   claim if (old self).find(name) is some(file) {
     rest = without_file(old @slots, file.at())
@@ -304,6 +305,7 @@ pub fn Directory.set_details(edit self, name: Str, details: Details) fails Refus
   claim if (old self).find(name) is some(file) {
     succeeds
       and layout.has_details(@slots[file.at()], details)
+      and @slots[file.at()][..short_name_size] == (old @slots)[file.at()][..short_name_size]
       and @slots[file.at()][12..20] == (old @slots)[file.at()][12..20]
       and every i in 0..@slots.size { i == file.at() or @slots[i] == (old @slots)[i] }
   } else {

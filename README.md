@@ -35,7 +35,7 @@ demo/main.stet is a longer example.
 | `grow_to(capacity)` | Makes more room, after a change has failed with `:no_room`. |
 | `cutter.list`, `rename`, `delete`, `create` | Simulate the cutter, on raw bytes. It sees only short entries. |
 
-The checksum is one byte, so about one in 256 of the cutter's renames goes unnoticed, and the file keeps its long name. NOTES.md has the smaller rules.
+The checksum is one byte, so about one in 256 of the cutter's renames goes unnoticed, and the file keeps its long name. And if the cutter deletes a file and creates another in its slot before you tidy, the new file gets the old one's long name about once in 256 times, and always if it has the same short name. NOTES.md has the smaller rules.
 
 ## Speed
 `from_bytes` makes one pass over the slots, and keeps an index of the names, the numbers that are taken and the free runs. After that, finding or changing a file needs no pass, and takes about half a microsecond even among thousands of similar names. So keep a Directory open, and don't read it again for each change. The cutter has only the bytes, so each of its calls searches them.
@@ -51,7 +51,7 @@ On a directory with more than 8,192 slots in use, `from_bytes` and `entries` sha
 ## What's proved
 These hold for any bytes, names and series of calls, on any number of cores. The claims are on the calls in longnames.stet. They speak of the slots alone, in the words of files.stet and rules.stet, and proofs/ has the lemmas.
 
-- **No crashes.** No call of the package can panic, short of running out of memory, so a program that says `must not panic` can make them all. Reading, listing, finding, changing and tidying always end.
+- **No crashes.** No call of the package can panic, short of running out of memory, so a program that says `must not panic` can make them all. Reading, listing, finding, changing and tidying always end. A capacity has to be from 0 to 65,536, so check one that you work out with `SlotCount.of`, or your own call will panic.
 - **Unique aliases.** After an add or a rename, neither of the file's names is another file's long name or alias, in any case. If no alias in a folder is another file's name, no call of a Directory can make one so.
 - **Readable aliases.** The alias that an add or a rename gives is 8.3 and in capitals, and has only the ASCII characters that a short name may hold.
 - **The lowest number.** A name that fits 8.3 is its own alias. Any other gets the lowest number whose alias isn't a file's long or short name. Which letters come before the number and after the dot is only tested.
@@ -61,12 +61,12 @@ These hold for any bytes, names and series of calls, on any number of cores. The
 - **Other files.** Adding, renaming, removing and `set_details` leave every other file's slots and names alone, and a volume label's slot too.
 - **Listing and finding.** `entries` has every file once, in order. `find` prefers an alias to a long name, and then the first file. A long name is shown just when all of its slots are there, in order, with VFAT's checksum of the short entry, and it's a name that a file may have.
 - **Tidying** changes no short entry, so it loses no file. It frees just the slots of ignored long names, and the long names that it reports. Those are just the ones that are another file's alias or an earlier file's long name, unless they're also the file's own alias.
-- **No pass.** Choosing a number looks at fewer than ten entries of a table. Finding or changing a file never makes the index again, and looks at the kinds of at most eight slots for each name in the fullest bucket of a hash table, and two more. This counts those calls and not time, so it wouldn't notice a loop that read the slots some other way. It also leaves out the search for room, which scans a byte for every 64 slots.
+- **No pass.** Choosing a number looks at fewer than ten entries of a table. Finding or changing a file never makes the index again, and looks at the kinds of at most eight slots for each name in the fullest bucket of a hash table, and two more. This counts those calls and not time, so it wouldn't notice a loop that read the slots some other way. It also leaves out the search for room, which scans a byte for every 64 slots. No claim limits the work of `from_bytes` or `tidy`, which only the benchmarks measure.
 
 The claims and the code share two tables, which are only tested: Unicode's capitals, for every unit, and code page 437.
 
 ## What's only tested
-- Similar names keep the buckets short: 5,000 of them put no more than 12 in one. Names that were chosen to collide can make a search as long as a pass.
+- Similar names keep the buckets short: 5,000 of them put no more than 12 in one. Names that were chosen to collide can make a search as long as a pass, and they're easy to make: adding 8,192 that differ only in `[` and `{` takes seconds.
 - The letters of an alias, which reason a bad name is given, the number of slots that `tidy` says it freed, and the case that Windows's flags give a short name.
 - The bytes that no reader here looks at, such as the padding after a name.
 - The cutter's answers.

@@ -1,5 +1,5 @@
 import ./longnames { Directory }
-import ./samples { chain, file, short_entry, unused }
+import ./samples { chain, file, russian_disk, short_entry, unused }
 
 fn names_on(disk: [u8]) -> List<Text> {
   Directory.from_bytes(disk).entries().map(entry => entry.name)
@@ -48,6 +48,19 @@ test "what the cutter refuses changes nothing" {
   expect create(edit disk, "elm.plt") fails :name_taken
   expect create(edit disk, "ASH.PLT") fails :no_room
   expect disk == before
+}
+
+test "the cutter deletes or renames the file whose alias was spelled" {
+  var disk = russian_disk(), expected = russian_disk()
+  if each(true, false) {
+    delete(edit disk, "ÆÄè.PLT")
+    expected[32] = 0xe5
+  } else {
+    rename(edit disk, "ÆÄè.PLT", "TOK.PLT")
+    expected[32..43].copy_from("TOK     PLT")
+  }
+
+  expect disk == expected
 }
 
 // Returns a disk that's searched in three parts, and has only these short entries.

@@ -1,4 +1,4 @@
-import ./samples { chain, file, short_entry, unused }
+import ./samples { chain, file, russian_disk, short_entry, unused }
 
 fn Directory.names(self) -> List<Text> { @entries().map(entry => entry.name) }
 
@@ -31,6 +31,43 @@ test "a short name wins over another file's long name" {
 
   longest = Directory.from_bytes(file("Township.plt", "OTHER   PLT") + short_entry("TOWNSHIPPLT"))
   expect longest.find("Township.plt")?.alias == "TOWNSHIP.PLT"
+}
+
+test "of short names that differ only in case, the exact spelling is found, or else the first" {
+  directory = Directory.from_bytes(russian_disk())
+  expect directory.find("ÆÄè.PLT")?.details.first_cluster == 3
+  expect directory.find(each("æÄè.PLT", "ÆÄè.plt"))?.details.first_cluster == 2
+}
+
+test "the file that's removed, renamed or given details is the one whose alias was spelled" {
+  var directory = Directory.from_bytes(russian_disk()), expected = russian_disk()
+  match each("remove", "rename", "set_details") {
+    "remove" => {
+      expect directory.remove("ÆÄè.PLT").details.first_cluster == 3
+      expected[32] = 0xe5
+    }
+    "rename" => {
+      expect directory.rename("ÆÄè.PLT", "Tok.plt").alias == "TOK.PLT"
+      expected[32..96].copy_from(file("Tok.plt", "TOK     PLT"))
+      expected.store_le16(64 + 26, 3)
+    }
+    else => {
+      directory.set_details("ÆÄè.PLT", Details { first_cluster: 9, date: 0 })
+      expected.store_le16(32 + 26, 9)
+    }
+  }
+
+  expect directory.to_bytes() == expected
+}
+
+test "of long names that differ only in case, the exact spelling is found, but the first is kept" {
+  var directory = Directory.from_bytes(
+    file("Kırık Yolu.plt", "KIRIKY~1PLT") + file("Kirik Yolu.plt", "KIRIKY~2PLT") + unused(10)
+  )
+  expect directory.find("Kirik Yolu.plt")?.alias == "KIRIKY~2.PLT"
+  expect directory.find(each("Kırık Yolu.plt", "KIRIK YOLU.PLT"))?.alias == "KIRIKY~1.PLT"
+  expect directory.tidy().lost_long_names.map(entry => entry.name) == ["Kirik Yolu.plt"]
+  expect directory.names() == ["Kırık Yolu.plt", "KIRIKY~2.PLT"]
 }
 
 test "a file whose long name is ignored goes by its short name" {

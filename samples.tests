@@ -37,3 +37,16 @@ pub fn chain(name: Str, short: [u8]) -> List<u8> {
 pub fn file(name: Str, short: [u8]) -> List<u8> { chain(name, short) + short_entry(short) }
 
 pub fn unused(slot_count: Size) -> List<u8> { List.filled(slot_count * 32, u8(0)) }
+
+// СОК.PLT and ТОК.PLT, which code page 437 shows as æÄè.PLT and ÆÄè.PLT, in clusters 2 and 3.
+pub fn russian_disk() -> List<u8> {
+  var bytes = concat([
+    short_entry(concat([[0x91, 0x8e, 0x8a], "     PLT"])),
+    short_entry(concat([[0x92, 0x8e, 0x8a], "     PLT"])),
+    unused(14),
+  ])
+
+  bytes.store_le16(26, 2)
+  bytes.store_le16(32 + 26, 3)
+  bytes
+}

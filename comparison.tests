@@ -97,7 +97,8 @@ fn damage(edit disk: List<u8>, edit rng: random.Rng, listed: [Entry]) {
     }
     else => {
       other = listed[rng.below(listed.size)]
-      short = disk[(other.first_slot + other.slot_count - 1) * 32..][..11].list()
+      var short = disk[(other.first_slot + other.slot_count - 1) * 32..][..11].list()
+      if rng.below(2) == 0 { short = short.lower_ascii() }
       name = known_name(edit rng, listed)
       bytes = match rng.below(3) {
         0 => short_entry(short)
@@ -254,4 +255,83 @@ test "every kind of step in a large, damaged directory agrees with the plain ver
     directory = Directory.from_bytes(disk)
     disk = plain.reread(disk)
   }
+}
+
+// Bytes that read as one letter in two cases, such as æ and Æ, or as the same character, as do the
+// ones that no name may hold.
+const twin_bytes: [u8] = ['a', 'A', 0x91, 0x92, 0x05, 0xe4, '?', '*']
+
+// Returns a disk whose files have few names between them, in many spellings. Each file's cluster is
+// its own. The files are `gap` deleted slots apart.
+fn disk_of_twins(edit rng: random.Rng, gap: Size) -> List<u8> {
+  var disk = List<u8>()
+  for cluster in u16(0)..12 {
+    short =
+      concat([[twin_bytes[rng.below(twin_bytes.size)]], "       ", ["PLT", "plt"][rng.below(2)]])
+    name = ["Kırık Yolu", "Kirik Yolu", "KIRIK YOLU", "a.plt", "Æ.plt"][rng.below(5)]
+    disk.extend(if rng.below(2) == 0 { file(name, short) } else { short_entry(short) })
+    disk.store_le16(disk.size - 32 + 26, cluster)
+    disk[disk.size - 32 + 12] = [u8(0), 0x08, 0x18][rng.below(3)]
+    disk.extend(short_entry(concat([[0xe5], "ONE       "])).repeat(gap))
+  }
+
+  disk + unused(1)
+}
+
+// Gives each call every alias that's listed just once. This doesn't use the plain version, which
+// could share a mistake in the rule.
+fn expect_aliases_to_mean_their_files(disk: [u8]) {
+  directory = Directory.from_bytes(disk)
+  listed = directory.entries()
+  for entry in listed {
+    if listed.count(other => other.alias == entry.alias) > 1 { continue }
+    expect directory.find(entry.alias) == entry
+
+    var removed = copy directory, renamed = copy directory, resized = copy directory
+    _ = removed.remove(entry.alias)
+    _ = renamed.rename(entry.alias, "NEW")
+    resized.set_details(entry.alias, Details { size: 1 })
+    var cut = copy disk, recut = copy disk
+    cutter.delete(edit cut, entry.alias)
+    cutter.rename(edit recut, entry.alias, "NEW")
+    others = listed.filter(other => other != entry)
+    for changed in [
+      removed,
+      renamed,
+      resized,
+      Directory.from_bytes(cut),
+      Directory.from_bytes(recut),
+    ] {
+      expect changed.entries().filter(other => listed.has(other)) == others
+    }
+  }
+}
+
+fn expect_twins_to_agree(take disk: List<u8>, edit rng: random.Rng) {
+  expect_aliases_to_mean_their_files(disk)
+  for _ in 0..4 { use_cutter(edit disk, edit rng, plain.entries(disk)) }
+  var directory = Directory.from_bytes(disk)
+  for entry in plain.entries(disk) {
+    for name in [entry.name, entry.name.lower_ascii(), entry.alias, entry.alias.upper_ascii()] {
+      expect directory.find(name) == plain.find(disk, name)
+    }
+  }
+
+  for step in [Step.set_details, :rename, :remove, :add, :tidy] {
+    take_step(edit directory, edit disk, edit rng, step)
+  }
+}
+
+// With a gap, the cutter has whole blocks to skip.
+test "among names that differ only in case, each call picks the right file" (seed: u32) {
+  set_time_limit(120s)
+  var rng = random.new(seed)
+  gap = [0, 0, 1, 70][rng.below(4)]
+  expect_twins_to_agree(disk_of_twins(edit rng, gap), edit rng)
+}
+
+test "it does so too when they're spread over the parts of a large directory" {
+  set_time_limit(120s)
+  var rng = random.new(each(1, 2, 3))
+  expect_twins_to_agree(disk_of_twins(edit rng, parts.part_slots / 5), edit rng)
 }

@@ -48,6 +48,18 @@ pub spec fn has_name(slots: [Slot], at: Int, name: [u16]) -> Bool {
   is_file_at(slots, at) and (alias_at(slots, at) == name or long_name_at(slots, at) == name)
 }
 
+// Whether there's a file here whose alias has just these units, in the same case.
+pub spec fn is_alias_spelled(slots: [Slot], at: Int, spelling: [u16]) -> Bool {
+  is_file_at(slots, at) and spelling_of(slots[at][..short_name_size]) == spelling
+}
+
+// The same, of its long name.
+pub spec fn is_long_name_spelled(slots: [Slot], at: Int, spelling: [u16]) -> Bool {
+  is_file_at(slots, at)
+    and chain_length(slots, at) > 0
+    and units_in(slots[first_slot_of(slots, at)..at]) == spelling
+}
+
 // Whether a slot is part of a long name that's being ignored.
 pub spec fn is_orphan(slots: [Slot], at: Int) -> Bool {
   0 <= at < slots.size and kind_in(slots[at]) == :long_name and not is_in_use(slots, at)

@@ -339,9 +339,8 @@ pub fn Index.unused_alias(self, basis: Basis) -> ShortName {
 // so that an alias means the same file to us as it does to an old reader. Otherwise the first wins.
 // The file at `except` is passed over.
 pub fn Index.find(self, slots: [Slot], name: Name, except: Int = -1) -> Position? {
-  spec wanted = folded(name.units)
   proved require @slots == slots
-  claim is_found(slots, wanted, result, except)
+  claim is_found(slots, name.units, result, except)
   claim kind_of.calls.size <= 2 * @crowd()
 
   key = key_of(name)

@@ -20,8 +20,8 @@ import ./names { Name, capitals_of, is_allowed }
 import ./numbers { Numbers }
 import ./pieces { folded }
 import ./rules {
-  aliases_are_unique, are_slots_in, can_hold, is_first_room, is_found, is_lowest_unused, is_taken,
-  is_taken_by_other, keeps_others, must_yield, slots_for,
+  aliases_are_unique, are_slots_in, can_hold, is_first_room, is_found, is_lowest_unused,
+  is_only_alias_spelled, is_taken, is_taken_by_other, keeps_others, must_yield, slots_for,
 }
 import ./short_names { fits_short_name, short_name_for, short_name_size, short_text, spelling_of }
 import ./sweeps
@@ -173,7 +173,14 @@ pub fn Directory.find(self, name: Str) -> Entry? {
   claim layout.is_file never called and kind_of.calls.size <= 2 * @index.crowd() + 1
   claim (result is not none) == (is_allowed(name) and is_taken(@slots, capitals_of(name)))
   claim if result is some(file) {
-    file.is_in(@slots) and is_found(@slots, capitals_of(name), file.at(), -1)
+    file.is_in(@slots) and is_found(@slots, utf16_of_utf8(name), file.at(), -1)
+  }
+
+  // An alias that's listed for just one file means that file, here and in the calls that change it.
+  claim every at in 0..@slots.size {
+    if is_only_alias_spelled(@slots, at, utf16_of_utf8(name)) {
+      result is some(file) and file.at() == at
+    }
   }
 
   entry_at(@slots, try @locate(name))
@@ -453,7 +460,7 @@ fn Directory.locate(self, text: Str) -> Size? {
   claim if result is some(at) { at < @slots.size and kind_of(@slots[at]) == :file }
   claim kind_of.calls.size <= 2 * @index.crowd()
   claim if is_allowed(text) {
-    is_found(@slots, capitals_of(text), result, -1)
+    is_found(@slots, utf16_of_utf8(text), result, -1)
   } else {
     result is none
   }

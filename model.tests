@@ -48,6 +48,15 @@ fn files_on(disk: [u8]) -> List<File> {
 
 fn file_called(disk: [u8], name: Str) -> File? {
   files = files_on(disk)
+  at = files.find_where(file => file.short == name)
+    else files.find_where(file => file.short.equals_no_case_ascii(name))
+    else files.find_where(file => file.long == name)
+    else files.find_where(file => file.is_called(name))
+  files[try at]
+}
+
+// The file that a name belongs to when several have it, however they spell it.
+fn owner_of(files: [File], name: Str) -> File? {
   by_alias = files.find_where(file => file.short.equals_no_case_ascii(name))
   files[try (by_alias else files.find_where(file => file.is_called(name)))]
 }
@@ -104,7 +113,7 @@ fn plain_tidy(edit disk: List<u8>) {
   for file in files {
     kept.add(file.last)
     long = file.long else continue
-    if file_called(disk, long) == file {
+    if owner_of(files, long) == file {
       kept.extend(List.filled_by(file.last - file.first, i => file.first + i))
     }
   }

@@ -159,20 +159,17 @@ pub fn reread(take disk: List<u8>) -> List<u8> {
   disk
 }
 
-fn by_alias(disk: [u8], name: Str) -> Int? {
+// Of the files that have this name in any case, the first that's spelled so, or else the first.
+fn pick(disk: [u8], name: Str, name_of: fn(Int) -> Text?) -> Int? {
   wanted = folded(name)
-  all = files(disk)
-  all[try all.find_where(at => folded(alias_in(slot_at(disk, at))) == wanted)]
+  matches = files(disk).filter(at => name_of(at) is some(own) and folded(own) == wanted)
+  matches.get(matches.find_where(at => name_of(at) == name) else 0)
 }
 
-pub fn find(disk: [u8], name: Str) -> Entry? {
-  if by_alias(disk, name) is some(at) { return entry_at(disk, at) }
-  wanted = folded(name)
-  for at in files(disk) {
-    if long_name(disk, at) is some(long) and folded(long) == wanted { return entry_at(disk, at) }
-  }
+fn by_alias(disk: [u8], name: Str) -> Int? { pick(disk, name, at => alias_in(slot_at(disk, at))) }
 
-  none
+pub fn find(disk: [u8], name: Str) -> Entry? {
+  entry_at(disk, try (by_alias(disk, name) else pick(disk, name, at => long_name(disk, at))))
 }
 
 fn slots_in_use(disk: [u8]) -> List<Bool> {
@@ -251,8 +248,13 @@ pub fn tidy(edit disk: List<u8>) -> Tidied {
     orphan_slots += 1
   }
 
-  lost_long_names = entries(disk).filter(entry => {
-    folded(entry.name) != folded(entry.alias) and find(disk, entry.name) != entry
+  listed = entries(disk)
+  lost_long_names = listed.filter(entry => {
+    name = folded(entry.name)
+    name != folded(entry.alias) and listed.any(other => {
+      folded(other.alias) == name
+        or (other.first_slot < entry.first_slot and folded(other.name) == name)
+    })
   })
 
   for entry in lost_long_names {

@@ -1,8 +1,10 @@
-// The rules about names and room, stated from the slots alone. Names are given as capitals.
+// The rules about names and room, stated from the slots alone. Names are given as capitals,
+// and spellings as they were written.
 
 import ./aliases { Basis, max_number }
 import ./files {
-  alias_at, first_slot_of, has_name, is_file_at, keeps_names, long_name_at, shows_long_name,
+  alias_at, first_slot_of, has_name, is_alias_spelled, is_file_at, is_long_name_spelled,
+  keeps_names, long_name_at, shows_long_name,
 }
 import ./layout { Slot, is_in_use, is_its_own_alias, slot_size }
 import ./names { capitals_of, is_allowed }
@@ -33,19 +35,34 @@ pub spec fn aliases_are_unique(slots: [Slot]) -> Bool {
   }
 }
 
-// Whether this is the file that a name means, or else none has the name. A short name wins over a
-// long one, and then the first wins. The file at `except` doesn't count.
-pub spec fn is_found(slots: [Slot], name: [u16], found: Int?, except: Int) -> Bool {
+// Whether this is the file that a name means when it's spelled so, or else none has the name. The
+// file at `except` doesn't count.
+pub spec fn is_found(slots: [Slot], spelling: [u16], found: Int?, except: Int) -> Bool {
+  name = folded(spelling)
   (if found is some(at) { at != except and has_name(slots, at, name) })
     and every other in 0..slots.size {
       if other != except and has_name(slots, other, name) {
-        found is some(at) and precedence(slots, at, name) <= precedence(slots, other, name)
+        found is some(at) and precedence(slots, at, spelling) <= precedence(slots, other, spelling)
       }
     }
 }
 
-spec fn precedence(slots: [Slot], at: Int, name: [u16]) -> Int {
-  if alias_at(slots, at) == name { at } else { slots.size + at }
+// The lowest wins. A short name comes before a long one, then an exact spelling before any other,
+// and then the first file.
+spec fn precedence(slots: [Slot], at: Int, spelling: [u16]) -> Int {
+  if alias_at(slots, at) == folded(spelling) {
+    if is_alias_spelled(slots, at, spelling) { at } else { slots.size + at }
+  } else if is_long_name_spelled(slots, at, spelling) {
+    2 * slots.size + at
+  } else {
+    3 * slots.size + at
+  }
+}
+
+// Whether there's a file here that's listed with exactly this alias, and no other file is.
+pub spec fn is_only_alias_spelled(slots: [Slot], at: Int, spelling: [u16]) -> Bool {
+  is_alias_spelled(slots, at, spelling)
+    and every other in 0..slots.size { other == at or not is_alias_spelled(slots, other, spelling) }
 }
 
 pub spec fn is_number_taken(slots: [Slot], basis: Basis, number: Int) -> Bool {

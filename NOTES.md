@@ -3,7 +3,6 @@
 ## Open questions about the spec
 - **Should files after an end mark be kept?** One damaged byte can make an end mark, and the files after it are then silently erased by `to_bytes`. `from_bytes` could refuse such a disk, but it would also refuse sound ones that have old slots there.
 - **Does the cutter run DOS?** `Con.plt` gets the alias `CON.PLT`, and likewise for `AUX`, `NUL`, `PRN`, `COM1` and `LPT1`. DOS would take those for devices. They could be given a number, as in `CON~1.PLT`.
-- **Which file does an alias mean?** On a disk in another code page, two short names can read as one name in two cases. Russian `СОК.PLT` and `ТОК.PLT` are listed as `æÄè.PLT` and `ÆÄè.PLT`, and removing the second by that alias removes the first. Their long names work. An exact spelling could be made to win.
 
 ## Rules that must always hold
 1. An alias never equals another file's long or short name in that folder, whatever their case.
@@ -13,13 +12,14 @@
 5. A file keeps the name that I gave it. Changing one file never harms another, and a refused change alters nothing.
 6. Cleaning up after the cutter never loses a file.
 7. No bytes on a disk can crash the package.
+8. An alias that's listed for just one file always means that file, when I give it exactly as listed.
 
 ## Other rules
 - The format is VFAT, with 8.3 aliases. The limits are VFAT's too: 255 UTF-16 units in a name, and 65,536 slots in a directory.
 - VFAT's checksum is all that ties a long name to its file, with the limit that README.md gives.
 - A name can't be empty, hold a character below U+0020 or any of `" * / : < > ? \ |`, or end in a dot or a space. So `Mill Rd.` is refused, and `Mill Rd.plt` isn't. As in VFAT, the control characters from U+007F to U+009F are allowed.
 - Names are compared in upper case, one UTF-16 unit at a time. Accents count, and names aren't normalized. `ı` and `i` are one letter, since both have the capital `I`.
-- A new name is refused if it's another file's long name or alias. Files that are already there never get new aliases to make way for it.
+- A new name is refused if it's another file's long name or alias, in any case. Files that are already there never get new aliases to make way for it.
 - A name that fits 8.3 in upper case is its own alias, and has a long name only if that's needed to keep its case.
 - A name that had to be changed in more than its case gets a number even before it clashes. `Oak Rd.plt` is `OAKRD~1.PLT`, which leaves `OAKRD.PLT` for a file that's really called that.
 - An alias is ASCII. It drops spaces, accents and the punctuation that a short name can't hold, spells out letters such as ß and Æ in either case, and has `_` for other letters or if nothing is left.
@@ -27,8 +27,8 @@
 - The stem shortens as the number grows: `SPRING~9`, `SPRIN~10`.
 - A rename chooses the alias and the slots afresh, and the file's old ones count as unused.
 - The slots of an ignored long name count as free, even before tidying. Files are never moved to join free runs.
-- If the cutter gives a file another's long name, that name means the cutter's file, and tidying drops it from the other. Of two files with the same long name, the first keeps it.
+- If the cutter gives a file another's long name, that name means the cutter's file, and tidying drops it from the other. Of two files with the same long name in any case, the first keeps it.
 - A long name on disk that no file may have, such as `../boot`, isn't shown. The file goes by its alias, and keeps those slots.
-- Short names are read as code page 437, whichever one they were written in, with Windows's lower-case flags, and a byte that no name may hold is shown as U+FFFD. If damage has left two files with one short name, it means the first, which can be renamed.
+- Short names are read as code page 437, whichever one they were written in, with Windows's lower-case flags, and a byte that no name may hold is shown as U+FFFD.
 - A volume label, `.` and `..` keep their slots, but aren't files and don't take names.
 - Whatever follows the end mark is dropped, and written back as zeros.

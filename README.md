@@ -35,6 +35,8 @@ demo/main.stet is a longer example.
 | `grow_to(capacity)` | Makes more room, after a change has failed with `:no_room`. |
 | `cutter.list`, `rename`, `delete`, `create` | Simulate the cutter, on raw bytes. It sees only short entries. |
 
+Another code page or damage can leave files whose names differ only in case, such as `æÄè.PLT` and `ÆÄè.PLT`. Wherever a name picks a file, in the office or on the cutter, an alias that matches in any case comes before a long name. Of several aliases that match, or else of several long names, it picks the first that's spelled exactly as you gave it, or the first of them if none is. Two files that are listed with the very same spelling can't be told apart by it. It picks the first, so rename that one, or use the other's other name.
+
 The checksum is one byte, so about one in 256 of the cutter's renames goes unnoticed, and the file keeps its long name. And if the cutter deletes a file and creates another in its slot before you tidy, the new file gets the old one's long name about once in 256 times, and always if it has the same short name. NOTES.md has the smaller rules.
 
 ## Speed
@@ -59,7 +61,7 @@ These hold for any bytes, names and series of calls, on any number of cores. The
 - **Room.** A file goes in the first run of free slots that's long enough.
 - **Reading back.** A file that's added or renamed is found by either name, spelled as it was given and with its details. `from_bytes` gives back the slots that `to_bytes` wrote.
 - **Other files.** Adding, renaming, removing and `set_details` leave every other file's slots and names alone, and a volume label's slot too.
-- **Listing and finding.** `entries` has every file once, in order. `find` prefers an alias to a long name, and then the first file. A long name is shown just when all of its slots are there, in order, with VFAT's checksum of the short entry, and it's a name that a file may have.
+- **Listing and finding.** `entries` has every file once, in order. `find` prefers an alias to a long name, then an exact spelling, and then the first file, and `rename`, `remove` and `set_details` take the file that it gives. So an alias that's listed for just one file means that file, if it's given as listed. A long name is shown just when all of its slots are there, in order, with VFAT's checksum of the short entry, and it's a name that a file may have.
 - **Tidying** changes no short entry, so it loses no file. It frees just the slots of ignored long names, and the long names that it reports. Those are just the ones that are another file's alias or an earlier file's long name, unless they're also the file's own alias.
 - **No pass.** Choosing a number looks at fewer than ten entries of a table. Finding or changing a file never makes the index again, and looks at the kinds of at most eight slots for each name in the fullest bucket of a hash table, and two more. This counts those calls and not time, so it wouldn't notice a loop that read the slots some other way. It also leaves out the search for room, which scans a byte for every 64 slots. No claim limits the work of `from_bytes` or `tidy`, which only the benchmarks measure.
 
@@ -69,10 +71,10 @@ The claims and the code share two tables, which are only tested: Unicode's capit
 - Similar names keep the buckets short: 5,000 of them put no more than 12 in one. Names that were chosen to collide can make a search as long as a pass, and they're easy to make: adding 8,192 that differ only in `[` and `{` takes seconds.
 - The letters of an alias, which reason a bad name is given, the number of slots that `tidy` says it freed, and the case that Windows's flags give a short name.
 - The bytes that no reader here looks at, such as the padding after a name.
-- The cutter's answers.
+- The cutter's answers, such as which file a name picks.
 
 These tests cover those, and the proved rules too.
-- comparison.tests keeps a directory open through random changes, odd names and damage, and compares every answer and byte with those of plain.tests, which has no index. It also takes every kind of step at the sizes where the work starts to be shared among cores.
+- comparison.tests keeps a directory open through random changes, odd names and damage, and compares every answer and byte with those of plain.tests, which has no index. It also takes every kind of step at the sizes where the work starts to be shared among cores. And on disks whose names differ only in case, it checks that each call, the cutter's too, changes the file whose alias it was given.
 - model.tests does the like with a second plain version, which was written from the rules.
 - test/full_size.stet runs 5,000 similar names, and a directory of 65,536 slots. test/archive.sh runs the archive benchmark on real threads, and checks a digest of its answers.
 - slow/importer.sh adds the package to a program that says `must not panic`, and proves that. The gate doesn't run it.

@@ -43,8 +43,8 @@ pub fn list(disk: [u8]) -> List<Text> {
 pub fn rename(edit disk: [u8], name: Str, new_name: Str) fails Refusal {
   key = key_of(name) else fail :missing
   short = as_short_name(new_name.to_utf16())
-  found = search(disk, key, if short is some(wanted) { Key.of(wanted) } else { none })
-  at = found.at else fail :missing
+  found = search(disk, name, key, if short is some(wanted) { Key.of(wanted) } else { none })
+  at = found.best() else fail :missing
   new_short = short else fail :not_a_short_name
   if found.has_rival { fail :name_taken }
   disk[at..at + short_name_size].copy_from(new_short)
@@ -53,7 +53,7 @@ pub fn rename(edit disk: [u8], name: Str, new_name: Str) fails Refusal {
 // Marks the short entry as deleted, and nothing else.
 pub fn delete(edit disk: [u8], name: Str) fails Refusal {
   key = key_of(name) else fail :missing
-  at = search(disk, key, none).at else fail :missing
+  at = search(disk, name, key, none).best() else fail :missing
   disk[at] = deleted_mark
 }
 
@@ -61,7 +61,7 @@ pub fn delete(edit disk: [u8], name: Str) fails Refusal {
 // one that's in use.
 pub fn create(edit disk: [u8], name: Str) fails Refusal {
   short = as_short_name(name.to_utf16()) else fail :not_a_short_name
-  if search(disk, Key.of(short), none).at is not none { fail :name_taken }
+  if search(disk, name, Key.of(short), none).first is not none { fail :name_taken }
   for at in 0..=disk.size - slot_size by slot_size {
     if disk[at] != deleted_mark and disk[at] != end_mark { continue }
     if disk[at] == end_mark and at + slot_size < disk.size { disk[at + slot_size] = end_mark }
@@ -82,21 +82,31 @@ fn is_file(slot: [u8]) -> Bool {
   slot[attributes_at] & volume_label == 0 and slot[0] != deleted_mark and slot[0] != '.'
 }
 
-// `at` is the offset of the first file that has the key.
-type Found { at: Size? = none, has_rival: Bool = false, has_end: Bool = false }
+// `first` is the offset of the first file that has the name in any case, and `exact` is that of the
+// first that's listed just as the name was spelled.
+type Found {
+  first: Size? = none,
+  exact: Size? = none,
+  has_rival: Bool = false,
+  has_end: Bool = false,
+}
 
-// Looks for a file, and in the same pass for any that has the rival's key.
-fn search(disk: [u8], key: Key, rival: Key?) -> Found {
-  claim if result.at is some(at) { at + slot_size <= disk.size }
+fn Found.best(self) -> Size? { @exact else @first }
 
-  if not seems_large(disk) { return search_part(disk, 0, key, rival) }
+// Looks for a file by its name and that name's key, and in the same pass for any that has the
+// rival's.
+fn search(disk: [u8], name: Str, key: Key, rival: Key?) -> Found {
+  claim if result.best() is some(at) { at + slot_size <= disk.size }
+
+  if not seems_large(disk) { return search_part(disk, 0, name, key, rival) }
 
   var found = Found {}
   for part in parts.map(
     disk.size / slot_size,
-    (from, to) => search_part(disk[..to * slot_size], from * slot_size, key, rival),
+    (from, to) => search_part(disk[..to * slot_size], from * slot_size, name, key, rival),
   ) {
-    found.at = found.at else part.at
+    found.first = found.first else part.first
+    found.exact = found.exact else part.exact
     if part.has_rival { found.has_rival = true }
     if part.has_end { break }
   }
@@ -104,12 +114,12 @@ fn search(disk: [u8], key: Key, rival: Key?) -> Found {
   found
 }
 
-fn search_part(disk: [u8], from: Size, key: Key, rival: Key?) -> Found {
-  claim if result.at is some(at) { at + slot_size <= disk.size }
+fn search_part(disk: [u8], from: Size, name: Str, key: Key, rival: Key?) -> Found {
+  claim if result.best() is some(at) { at + slot_size <= disk.size }
 
   var found = Found {}, start = from
   while start < disk.size {
-    sought = if found.at is none { key } else { rival else break }
+    sought = if found.exact is none { key } else { rival else break }
     start += skip_blocks(disk[start..], sought, rival else sought)
     end = min(start + block_size, disk.size)
     for at in start..=end - slot_size by slot_size {
@@ -117,7 +127,11 @@ fn search_part(disk: [u8], from: Size, key: Key, rival: Key?) -> Found {
       if slot[0] == end_mark { return Found { ..found, has_end: true } }
       if not is_file(slot) { continue }
       own = Key.of(slot)
-      if own == key and found.at is none { found.at = at }
+      if own == key and found.exact is none {
+        found.first = found.first else at
+        if short_text(slot) == name { found.exact = at }
+      }
+
       if own == rival { found.has_rival = true }
     }
 

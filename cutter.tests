@@ -73,17 +73,18 @@ fn large_disk(entries: [(Int, Str)]) -> List<u8> {
   disk
 }
 
-test "on a large disk, the cutter takes the first file of a name, and sees rivals in every part" {
+test "on a large disk, the cutter takes the exact spelling or else the first, and sees every rival" {
   last = 2 * parts.part_slots + 40
   at = each(1, 31, 32, parts.part_slots - 1, parts.part_slots, last - 2)
   var disk =
     large_disk([(at, "oak     plt"), (last - 1, "OAK     PLT"), (each(0, last), "ELM        ")])
   expect rename(edit disk, "OAK.PLT", "ELM") fails :name_taken
   expect create(edit disk, "ELM") fails :name_taken
-  rename(edit disk, "OAK.PLT", "ASH")
-  expect disk[at * slot_size..].starts_with("ASH        ")
-  delete(edit disk, "OAK.PLT")
-  expect disk[(last - 1) * slot_size] == deleted_mark
+  (name, picked, other) = each(("Oak.plt", at, last - 1), ("OAK.PLT", last - 1, at))
+  rename(edit disk, name, "ASH")
+  expect disk[picked * slot_size..].starts_with("ASH        ")
+  delete(edit disk, name)
+  expect disk[other * slot_size] == deleted_mark
 }
 
 test "on a large disk, the cutter sees nothing after the end mark" {

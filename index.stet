@@ -6,22 +6,22 @@ import ./aliases { Basis, max_number }
 import ./buckets { Buckets }
 import ./files {
   alias_at, deletes_one_file, differ_by_file, first_slot_of, frees_the_orphans, has_name,
-  is_file_at, is_orphan, is_same_outside, long_name_at, says_why_in_use, uses_its_slots,
-  without_file, without_orphans,
+  is_alias_spelled, is_file_at, is_long_name_spelled, is_orphan, is_same_outside, long_name_at,
+  says_why_in_use, uses_its_slots, without_file, without_orphans,
 }
 import ./free_runs { FreeRuns, RunSize, is_set, room_in }
 import ./layout {
   Position, Slot, chain_matches, chain_size, is_in_use, kind_in, kind_of, max_slots, piece_in,
   units_in,
 }
-import ./names { Name }
+import ./names { Name, is_allowed }
 import ./numbers { Numbers, alias_key, has_number, is_name }
 import ./parts
 import ./pieces { Piece, folded, is_upper_of, piece_at, piece_size }
 import ./rules { is_first_room, is_found, is_lowest_unused, is_taken }
 import ./short_names {
   Key, ShortName, is_plain, key_for, key_of, max_spelling_size, same_key_same_name, short_name_size,
-  spelling_of,
+  short_text, spelling_of,
 }
 import ./sweeps { are_files_before }
 
@@ -336,26 +336,18 @@ pub fn Index.unused_alias(self, basis: Basis) -> ShortName {
 }
 
 // Returns the position of a file's short entry. A short name wins over another file's long name,
-// so that an alias means the same file to us as it does to an old reader. Otherwise the first wins.
-// The file at `except` is passed over.
-pub fn Index.find(self, slots: [Slot], name: Name, except: Int = -1) -> Position? {
-  proved require @slots == slots
+// so that an alias means the same file to us as it does to an old reader. Otherwise the first
+// that's spelled as `text` is wins, or else the first. The file at `except` is passed over.
+pub fn Index.find(self, slots: [Slot], text: Str, name: Name, except: Int = -1) -> Position? {
+  proved require @slots == slots and is_allowed(text) and name.units == utf16_of_utf8(text)
   claim is_found(slots, name.units, result, except)
   claim kind_of.calls.size <= 2 * @crowd()
 
   key = key_of(name)
-  var by_alias: Position? = none, by_long_name: Position? = none
+  var by_alias = Matches {}, by_long_name = Matches {}
   var next = @names.first(if key is some(short) { hash_of_key(short) } else { hash_of_name(name) })
   while next is some(position) {
-    invariant are_best_so_far(
-      slots,
-      @names,
-      folded(name.units),
-      except,
-      next,
-      by_alias,
-      by_long_name,
-    )
+    invariant are_best_so_far(slots, @names, name.units, except, next, by_alias, by_long_name)
     invariant if next is some(at) { @names.hash_at(at) is not none }
     invariant kind_of.calls.size <= 2 * (@crowd() - @names.left_from(next))
     decreases @names.left_from(next)
@@ -365,24 +357,56 @@ pub fn Index.find(self, slots: [Slot], name: Name, except: Int = -1) -> Position
     if kind_of(slots[position]) == :file {
       proof has_key_of_alias(slots, position, folded(name.units))
       if key is some(short) and position != except and Key.of(slots[position]) == short {
-        proof is_only_match(self, position, except)
+        proof is_only_match(self, position, name.units, except)
         if not @may_clash { return position }
-        by_alias = min(Int(position), by_alias else position)
+        by_alias.add(position, is_exact: spells_alias(slots, position, text))
       }
     } else {
       at = Int(position) + 1
-      if at != except and chain_matches(chain_at(slots, position), name) {
-        proof is_only_match(self, position, except)
+      chain = chain_at(slots, position)
+      if at != except and chain_matches(chain, name) {
+        proof is_only_match(self, position, name.units, except)
         if not @may_clash { return at }
-        by_long_name = min(at, by_long_name else at)
+        by_long_name.add(at, is_exact: spells_long_name(chain, text))
       }
     }
 
     next = @names.next(position)
   }
 
-  proof best_is_found(slots, @names, folded(name.units), except, by_alias, by_long_name)
-  by_alias else by_long_name
+  proof best_is_found(slots, @names, name.units, except, by_alias, by_long_name)
+  by_alias.best() else by_long_name.best()
+}
+
+// The first file that has a name in any case, and the first that has it exactly as it was spelled.
+type Matches { first: Position? = none, exact: Position? = none }
+
+inline fn Matches.add(edit self, at: Position, is_exact: Bool) {
+  @first = min(at, @first else at)
+  if is_exact { @exact = min(at, @exact else at) }
+}
+
+inline fn Matches.best(self) -> Position? { @exact else @first }
+
+fn spells_alias(slots: [Slot], at: Position, text: Str) -> Bool {
+  proved require is_file_at(slots, at)
+  claim result == is_alias_spelled(slots, at, utf16_of_utf8(text))
+
+  alias = short_text(slots[at])
+  proof utf16_round_trip(alias)
+  proof utf16_round_trip(text)
+  alias == text
+}
+
+fn spells_long_name(chain: [Slot], text: Str) -> Bool {
+  require chain.size <= layout.max_chain_size
+  proved require chain.size > 0 and is_allowed(text)
+  claim result == (units_in(chain) == utf16_of_utf8(text))
+
+  name = layout.name_in(chain)
+  proof utf16_round_trip(text)
+  proof if name is some(shown) { utf16_round_trip(shown) }
+  name == text
 }
 
 // Whether any name in the table has this key, be it a short name or a long one.
@@ -453,6 +477,7 @@ fn key_at(slots: [Slot], position: Position) -> Key? {
 fn chain_at(slots: [Slot], position: Position) -> [Slot] {
   proved require name_at(slots, position) is not none and not is_file_at(slots, position)
   claim result.size > 0 and name_at(slots, position) == folded(units_in(result))
+  claim result == slots[first_slot_of(slots, position + 1)..position + 1]
 
   proof unfold long_name_at(slots, position + 1)
   slots[position + 1 - chain_size(slots, position + 1)..position + 1]

@@ -167,7 +167,8 @@ pub fn Directory.entries(self) -> List<Entry> {
   listed
 }
 
-// Finds a file by its long name or its alias, in any case.
+// Finds a file by its long name or its alias, in any case. If several match, an alias comes before
+// a long name, then an exact spelling before any other, and then the first file.
 pub fn Directory.find(self, name: Str) -> Entry? {
   claim terminates
   claim layout.is_file never called and kind_of.calls.size <= 2 * @index.crowd() + 1
@@ -183,6 +184,7 @@ pub fn Directory.find(self, name: Str) -> Entry? {
     }
   }
 
+  proof can_be_asked_for(@slots, name)
   entry_at(@slots, try @locate(name))
 }
 
@@ -211,7 +213,7 @@ pub fn Directory.add(edit self, name: Str, details: Details = Details {}) -> Ent
   claim if succeeds { @find(name) == result and @find(result.alias) == result }
 
   parsed = Name.parse(name) catch problem { fail :bad_name(problem) }
-  if @index.find(@slots, parsed) is not none { fail :name_taken }
+  if @index.find(@slots, name, parsed) is not none { fail :name_taken }
   slot_count = layout.chain_size_for(parsed) + 1
   start = @index.first_fit(slot_count)
   proof fits_if_any_does(@slots, @capacity, name, start)
@@ -260,7 +262,7 @@ pub fn Directory.rename(edit self, name: Str, new_name: Str) -> Entry fails Refu
   proof frees_its_names(@slots, at, capitals_of(new_name))
   first = at - chain_size(@slots, at)
   parsed = Name.parse(new_name) catch problem { fail :bad_name(problem) }
-  if @index.find(@slots, parsed, except: at) is not none { fail :name_taken }
+  if @index.find(@slots, new_name, parsed, except: at) is not none { fail :name_taken }
   slot_count = layout.chain_size_for(parsed) + 1
   start = @index.first_fit_without(slot_count, first, at)
   proof fits_if_any_does(rest, @capacity, new_name, start)
@@ -466,7 +468,7 @@ fn Directory.locate(self, text: Str) -> Size? {
   }
 
   name = Name.parse(text) catch _ { return none }
-  try @index.find(@slots, name)
+  try @index.find(@slots, text, name)
 }
 
 fn entries_at(slots: [Slot], positions: [u16]) -> List<Entry> {

@@ -390,40 +390,59 @@ spec fn is_ahead(names: Buckets, next: u16?, at: Int) -> Bool {
 spec fn are_best_so_far(
   slots: [Slot],
   names: Buckets,
-  name: List<u16>,
+  spelling: List<u16>,
   except: Int,
   next: u16?,
-  by_alias: Int?,
-  by_long_name: Int?,
+  by_alias: Matches,
+  by_long_name: Matches,
 ) -> Bool {
-  (if by_alias is some(at) {
+  name = folded(spelling)
+  (if by_alias.first is some(at) {
     at != except and is_file_at(slots, at) and name_at(slots, at) == name
   })
-    and (if by_long_name is some(at) {
+    and (if by_alias.exact is some(at) { at != except and is_alias_spelled(slots, at, spelling) })
+    and (if by_long_name.first is some(at) {
       at != except and not is_file_at(slots, at - 1) and name_at(slots, at - 1) == name
+    })
+    and (if by_long_name.exact is some(at) {
+      at != except
+        and not is_file_at(slots, at - 1)
+        and name_at(slots, at - 1) == name
+        and is_long_name_spelled(slots, at, spelling)
     })
     and every position in 0..slots.size {
       if name_at(slots, position) == name and not is_ahead(names, next, position) {
         if is_file_at(slots, position) {
-          position == except or (by_alias is some(at) and at <= position)
+          position == except
+            or by_alias.covers(position, is_alias_spelled(slots, position, spelling))
         } else {
-          position + 1 == except or (by_long_name is some(at) and at <= position + 1)
+          position + 1 == except
+            or by_long_name.covers(
+              position + 1,
+              is_long_name_spelled(slots, position + 1, spelling),
+            )
         }
       }
     }
 }
 
+// Whether adding this match would change nothing.
+spec fn Matches.covers(self, at: Int, is_exact: Bool) -> Bool {
+  (@first is some(first) and first <= at) and if is_exact { @exact is some(exact) and exact <= at }
+}
+
 proof fn best_is_found(
   slots: [Slot],
   names: Buckets,
-  name: List<u16>,
+  spelling: List<u16>,
   except: Int,
-  by_alias: Int?,
-  by_long_name: Int?,
+  by_alias: Matches,
+  by_long_name: Matches,
 ) {
-  require are_best_so_far(slots, names, name, except, none, by_alias, by_long_name)
-  claim is_found(slots, name, by_alias else by_long_name, except)
+  require are_best_so_far(slots, names, spelling, except, none, by_alias, by_long_name)
+  claim is_found(slots, spelling, by_alias.best() else by_long_name.best(), except)
 
+  name = folded(spelling)
   prove every at in 0..slots.size {
     if has_name(slots, at, name) {
       name_at(slots, position_of(slots, at, name)) == name
@@ -439,17 +458,16 @@ proof fn has_key_of_alias(slots: [Slot], at: Int, name: List<u16>) {
   if key_for(name) == Key.of(slots[at]) { same_key_same_name(name, alias_at(slots, at)) }
 }
 
-proof fn is_only_match(index: Index, position: Int, except: Int) {
+proof fn is_only_match(index: Index, position: Int, spelling: List<u16>, except: Int) {
   spec at = if is_file_at(index.slots, position) { position } else { position + 1 }
 
-  require at != except
+  require at != except and name_at(index.slots, position) == folded(spelling)
 
-  claim if not index.may_clash and name_at(index.slots, position) is some(name) {
-    is_found(index.slots, name, at, except)
-  }
+  claim index.may_clash or is_found(index.slots, spelling, at, except)
 
   slots = index.slots
-  if not index.may_clash and name_at(slots, position) is some(name) {
+  name = folded(spelling)
+  if not index.may_clash {
     prove every other in 0..slots.size {
       if has_name(slots, other, name) {
         other == if is_file_at(slots, position) { position } else { position + 1 }

@@ -139,6 +139,17 @@ proof fn is_one_entry(slots: [Slot], a: Entry, b: Entry) {
   utf16_round_trip(b.alias)
 }
 
+// Any alias that's listed can be asked for.
+proof fn can_be_asked_for(slots: [Slot], name: Str) {
+  claim every at in 0..slots.size {
+    if files.is_alias_spelled(slots, at, utf16_of_utf8(name)) {
+      is_allowed(name) and alias_at(slots, at) == capitals_of(name)
+    }
+  } by {
+    short_names.listed_is_allowed(slots[at][..short_name_size], name)
+  }
+}
+
 proof fn is_found_again(before: [Slot], directory: Directory, entry: Entry) {
   require entry.is_in(directory.slots),
     differ_by_file(before, directory.slots, entry.first_slot, entry.at())

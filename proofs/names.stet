@@ -81,3 +81,23 @@ pub proof fn ascii_from_utf16(units: [u16]) {
 
   if units.size > 0 { ascii_from_utf16(units[1..]) }
 }
+
+// What a name may not hold or end in is all ASCII, so its units show that as well as its bytes do.
+pub proof fn spelling_carries_over(units: [u16]) {
+  spec text = utf8_of_utf16(units)
+
+  require has_no_surrogate(units), every unit in units { may_hold(unit) }
+  decreases units.size
+
+  claim every byte in text { may_hold(byte) }
+  claim (text.size == 0) == (units.size == 0)
+  claim units.size == 0
+    or units[units.size - 1] is '.' | ' '
+    or text[text.size - 1] is not ('.' | ' ')
+
+  if units.size > 0 { spelling_carries_over(units[1..]) }
+}
+
+pub spec fn may_hold(unit: Int) -> Bool {
+  unit >= ' ' and unit is not ('"' | '*' | '/' | ':' | '<' | '>' | '?' | '\\' | '|')
+}

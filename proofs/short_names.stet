@@ -313,3 +313,31 @@ pub proof fn plain_is_allowed(short: [u8], text: Str) {
   names.ascii_from_utf16(units)
   utf16_round_trip(text)
 }
+
+proof fn shows_what_a_name_may_hold(byte: u8) {
+  spec unit = unit_of_byte[byte]
+  claim names.may_hold(unit) and not 0xd800 <= unit < 0xe000
+  claim unit != '.' and (unit == ' ') == (byte == ' ')
+}
+
+// Whatever its bytes, a short name is listed as a name that a file may have.
+pub proof fn listed_is_allowed(short: [u8], text: Str) {
+  require short.size == short_name_size, utf16_of_utf8(text) == spelling_of(short)
+  claim names.is_allowed(text)
+
+  units = spelling_of(short)
+  prove every at in 0..short_name_size {
+    unit = unit_shown(short, at)
+    names.may_hold(unit)
+      and not 0xd800 <= unit < 0xe000
+      and unit != '.'
+      and (unit == ' ') == (at > 0 and short[at] == ' ')
+  } by {
+    shows_what_a_name_may_hold(short[at])
+    shows_what_a_name_may_hold(0xe5)
+  }
+
+  prove units[units.size - 1] is not (' ' | '.')
+  names.spelling_carries_over(units)
+  utf16_round_trip(text)
+}

@@ -38,6 +38,15 @@ test "the cutter moves the end mark" {
   expect list(disk) == ["A"]
 }
 
+test "the cutter itself accepts a device's name" {
+  var disk = unused(2)
+  create(edit disk, "Con.plt")
+  rename(edit disk, "CON.PLT", "nul")
+  expect list(disk) == ["NUL"]
+  delete(edit disk, "NUL")
+  expect list(disk).is_empty()
+}
+
 test "what the cutter refuses changes nothing" {
   before = file("Oak Road.plt", "OAKROA~1PLT") + short_entry("ELM     PLT")
   var disk = copy before

@@ -146,6 +146,41 @@ test "a name that fits is its own alias, and has a chain only to keep its case" 
   expect directory.names() == ["MAIN.PLT", "Elm.plt", "ıce"]
 }
 
+test "a device's name gets a number, and is kept as a long name" {
+  given: List<Text> = ["Con .plt", "Con.plt", "AUX.PLT", "prn", "lpt9.txt", "CLOCK$"]
+  var directory = Directory.new(16)
+  added = given.map(name => directory.add(name))
+  expect added.map(entry => entry.alias)
+    == ["CON~1.PLT", "CON~2.PLT", "AUX~1.PLT", "PRN~1", "LPT9~1.TXT", "CLOCK$~1"]
+  expect added.all(entry => entry.slot_count == 2) and directory.names() == given
+  expect directory.find("CON.PLT") == added[1]
+  expect directory.add("CON.PLT") fails :name_taken
+}
+
+test "a name that only resembles a device's is its own alias" {
+  var directory = Directory.new(16)
+  expect ["Cone.plt", "COM0.PLT", "COM10.plt", "Oak.con"].map(name => directory.add(name).alias)
+    == ["CONE.PLT", "COM0.PLT", "COM10.PLT", "OAK.CON"]
+}
+
+test "a device's name needs two slots, even in capitals" {
+  var directory = Directory.new(16)
+  for number in 1..=15 { _ = directory.add("JOB{number}") }
+  expect directory.add("NUL.PLT") fails :no_room(2)
+}
+
+test "a file that has a device's name as its alias keeps it until it's renamed" {
+  bytes = file("Con.plt", "CON     PLT") + unused(14)
+  var directory = Directory.from_bytes(bytes)
+  expect directory.entries().map(entry => (entry.name, entry.alias)) == [("Con.plt", "CON.PLT")]
+  expect directory.find(each("Con.plt", "CON.PLT"))?.alias == "CON.PLT"
+  expect directory.tidy() == Tidied { orphan_slots: 0, lost_long_names: [] }
+  expect directory.to_bytes() == bytes
+
+  expect directory.rename("Con.plt", "Con.plt").alias == "CON~1.PLT"
+  expect directory.to_bytes() == file("Con.plt", "CON~1   PLT") + unused(14)
+}
+
 test "clashing aliases take the lowest unused number" {
   var directory =
     Directory.from_bytes(short_entry("SPRING~2PLT") + short_entry("SPRIN~10PLT") + unused(40))

@@ -53,7 +53,7 @@ fn odd_text(edit rng: random.Rng, size: Int) -> Text {
 
 fn new_name(edit rng: random.Rng) -> Text {
   n = rng.below(30)
-  match rng.below(14) {
+  match rng.below(15) {
     0..=3 => "Springfield {"Road ".repeat(rng.below(7))}{n}.plt"
     4 => "Sprinkler {n}.plt"
     5 => if n < 10 { "SPRING~{n}.PLT" } else { "Sprin~{n}.plt" }
@@ -62,6 +62,7 @@ fn new_name(edit rng: random.Rng) -> Text {
     8 => "{odd_text(edit rng, rng.below(10))}.{odd_text(edit rng, rng.below(5))}"
     9 => "x".repeat([12, 13, 25, 26, 247, 254, 255][n % 7]) + odd_text(edit rng, rng.below(3))
     10 => "Elm{n % 4}.plt"
+    11 => ["Con", "CON", "con ", "Con~1", "LPT{n}"][rng.below(5)] + ["", ".PLT"][n % 2]
     else => "JOB{n}"
   }
 }

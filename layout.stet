@@ -20,7 +20,7 @@ import masks
 import ./names { Name, as_ascii_name, capitals_of, check_spelling, is_allowed, max_name_size }
 import ./pieces { Piece, folded, piece_at, piece_size, same_units_same_piece, unit_of, upper_of }
 import ./short_names {
-  ShortName, checksum, fits_short_name, short_name_for, short_name_size, short_text, spelling_of,
+  ShortName, can_be_alias, checksum, short_name_for, short_name_size, short_text, spelling_of,
   sum_of,
 }
 
@@ -276,7 +276,7 @@ pub spec fn is_in_use(slots: [Slot], i: Int) -> Bool {
 }
 
 pub spec fn is_its_own_alias(units: [u16]) -> Bool {
-  fits_short_name(folded(units)) and folded(units) == units
+  can_be_alias(folded(units)) and folded(units) == units
 }
 
 // A name that a short entry can hold exactly, such as "MAIN.PLT", needs no chain.

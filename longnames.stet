@@ -23,7 +23,10 @@ import ./rules {
   aliases_are_unique, are_slots_in, can_hold, is_first_room, is_found, is_lowest_unused,
   is_only_alias_spelled, is_taken, is_taken_by_other, keeps_others, must_yield, slots_for,
 }
-import ./short_names { fits_short_name, short_name_for, short_name_size, short_text, spelling_of }
+import ./short_names {
+  can_be_alias, fits_short_name, is_device, short_name_for, short_name_size, short_text,
+  spelling_of,
+}
 import ./sweeps
 
 part proofs/longnames
@@ -530,8 +533,8 @@ spec fn Entry.is_in(self, slots: [Slot]) -> Bool {
 }
 
 // Whether this is the one file that was added, in the right place and with the right alias. That's
-// one that the cutter can read: 8.3, in capitals, and with no character that a short name can't
-// hold.
+// one that the cutter can read: 8.3, in capitals, with no character that a short name can't
+// hold, and not a device's name.
 spec fn Entry.is_added(self, before: [Slot], after: [Slot], name: Str) -> Bool {
   @is_in(after)
     and @name == name
@@ -539,8 +542,9 @@ spec fn Entry.is_added(self, before: [Slot], after: [Slot], name: Str) -> Bool {
     and @slot_count == slots_for(name)
     and is_first_room(before, @first_slot, @slot_count)
     and fits_short_name(utf16_of_utf8(@alias))
+    and not is_device(capitals_of(@alias))
     and not is_taken(before, capitals_of(@alias))
-    and if fits_short_name(capitals_of(name)) {
+    and if can_be_alias(capitals_of(name)) {
       capitals_of(@alias) == capitals_of(name)
     } else {
       is_lowest_unused(before, Basis.of(name), after[@at()][..short_name_size])

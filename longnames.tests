@@ -1,4 +1,4 @@
-import ./samples { chain, file, russian_disk, short_entry, unused }
+import ./samples { chain, devices, file, russian_disk, short_entry, unused }
 
 fn Directory.names(self) -> List<Text> { @entries().map(entry => entry.name) }
 
@@ -155,6 +155,32 @@ test "a device's name gets a number, and is kept as a long name" {
   expect added.all(entry => entry.slot_count == 2) and directory.names() == given
   expect directory.find("CON.PLT") == added[1]
   expect directory.add("CON.PLT") fails :name_taken
+}
+
+// Each device is tried as it is, and with every character put in, taken out or changed.
+test "no add or rename gives a device's name, and any other name that fits is its own alias" {
+  all = Set.of(devices())
+  device = each(devices())
+  var bases = [device, device.lower_ascii()].list()
+  for at in 0..=device.size {
+    (before, after) = (device[..at], device[min(at + 1, device.size)..])
+    bases.push(before + after)
+    for c in "0123456789ABCDEFGHIJKLMNOPQRSTUVWXYZaz$~".chars {
+      bases.extend(["{before}{c}{after}", "{before}{c}{device[at..]}"])
+    }
+  }
+
+  for base in bases {
+    for extension in ["", ".A", ".plt"] {
+      name = base + extension
+      tail = if all.has(base.upper_ascii()) { "~1" } else { "" }
+      var directory = Directory.new(2)
+      added = directory.add(name)
+      expect added.alias == "{base}{tail}{extension}".upper_ascii() and directory.names() == [name]
+      _ = directory.rename(name, "Oak Road")
+      expect directory.rename("Oak Road", name) == added
+    }
+  }
 }
 
 test "a name that only resembles a device's is its own alias" {

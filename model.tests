@@ -4,7 +4,7 @@
 import random
 import ./cutter
 import ./longnames { Details, Directory }
-import ./samples { chain, checksum, short_entry, unused }
+import ./samples { chain, checksum, devices, short_entry, unused }
 
 data File { long: Text?, short: Text, first: Int, last: Int }
 
@@ -64,9 +64,10 @@ fn owner_of(files: [File], name: Str) -> File? {
 // The names below are all ASCII, and have at most one dot.
 fn alias_for(name: Str, files: [File]) -> Text {
   upper = name.upper_ascii()
-  if not upper.has(' ') and upper.cut('.').0.size <= 8 { return upper }
+  base = upper.cut('.').0
+  if not upper.has(' ') and base.size <= 8 and not devices().has(base) { return upper }
 
-  stem = upper.cut('.').0.replace(" ", "")
+  stem = base.replace(" ", "")
   var number = 1
   loop {
     tail = "~{number}"
@@ -126,12 +127,13 @@ fn plain_tidy(edit disk: List<u8>) {
 // Names that overlap in many ways. Long ones and their aliases are the commonest.
 fn some_name(edit rng: random.Rng) -> Text {
   n = rng.below(16)
-  match rng.below(12) {
+  match rng.below(13) {
     0..=3 => "Springfield {n}.plt"
     4 => "SPRINKLER {"LANE ".repeat(n)}{n}.PLT"
     5 => "Elm {n % 3}"
     6 => "Spring~{n % 10}.plt"
     7 => "springfield {n}.PLT"
+    8 => ["Con.plt", "CON.PLT", "Con .plt", "CON~1.PLT"][n % 4]
     else => some_short_name(edit rng)
   }
 }

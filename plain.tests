@@ -5,7 +5,7 @@ import unicode
 import ./cutter
 import ./longnames { Details, Entry, Refusal, Tidied }
 import ./names { BadName }
-import ./samples { chain, checksum, short_entry }
+import ./samples { chain, checksum, devices, short_entry }
 
 fn upper_unit(unit: u16) -> u16 {
   c = Char.of(unit) else return unit
@@ -57,6 +57,11 @@ fn stored(name: Str) -> Text? {
   if not 1 <= base.size <= 8 or extension.size > 3 or rest == "" { return none }
   if not (base + extension).bytes.all(byte => is_short_char(byte)) { return none }
   base.pad_end(8) + extension.pad_end(3)
+}
+
+fn is_device(name: Str) -> Bool {
+  base = folded(name.cut('.').0)
+  devices().any(device => device.to_utf16() == base)
 }
 
 fn abbreviate(text: Str) -> Text {
@@ -190,7 +195,8 @@ fn store(edit disk: List<u8>, name: Str, take entry: List<u8>) -> Entry fails Re
 
   var number = 1
   while taken.has(folded(numbered_alias(name, number))) { number += 1 }
-  short = stored(name) else stored(numbered_alias(name, number)) else panic("it isn't short")
+  own = if is_device(name) { none } else { stored(name) }
+  short = own else stored(numbered_alias(name, number)) else panic("it isn't short")
   entry[..11].copy_from(short)
   entry[12] &= ~0x18
   bytes = if alias_in(entry) == name { entry } else { chain(name, short) + entry }

@@ -50,3 +50,10 @@ pub fn russian_disk() -> List<u8> {
   bytes.store_le16(32 + 26, 3)
   bytes
 }
+
+// The names that DOS keeps for its devices.
+pub fn devices() -> List<Text> {
+  var all: List<Text> = ["CON", "PRN", "AUX", "NUL", "CLOCK$"]
+  for number in 1..=9 { all.extend(["COM{number}", "LPT{number}"]) }
+  all
+}

@@ -122,6 +122,22 @@ pub spec fn fits_short_name(capitals: [u16]) -> Bool {
     }
 }
 
+// Whether DOS would take a name with these capitals for a device. Its extension doesn't matter.
+pub spec fn is_device(capitals: [u16]) -> Bool {
+  capitals[..dot_in(capitals)] is ['C', 'O', 'N']
+    | ['P', 'R', 'N']
+    | ['A', 'U', 'X']
+    | ['N', 'U', 'L']
+    | ['C', 'L', 'O', 'C', 'K', '$']
+    | ['C', 'O', 'M', '1'..='9']
+    | ['L', 'P', 'T', '1'..='9']
+}
+
+// Whether a name's capitals can be its alias, with no number.
+pub spec fn can_be_alias(capitals: [u16]) -> Bool {
+  fits_short_name(capitals) and not is_device(capitals)
+}
+
 // Returns the short name that differs from a name only in case, if there is one.
 pub fn as_short_name(units: [u16]) -> ShortName? {
   claim (result is not none) == fits_short_name(folded(units))

@@ -2,7 +2,6 @@
 
 ## Open questions about the spec
 - **Should files after an end mark be kept?** One damaged byte can make an end mark, and the files after it are then silently erased by `to_bytes`. `from_bytes` could refuse such a disk, but it would also refuse sound ones that have old slots there.
-- **Does the cutter run DOS?** `Con.plt` gets the alias `CON.PLT`, and likewise for `AUX`, `NUL`, `PRN`, `COM1` and `LPT1`. DOS would take those for devices. They could be given a number, as in `CON~1.PLT`.
 
 ## Rules that must always hold
 1. An alias never equals another file's long or short name in that folder, whatever their case.
@@ -13,6 +12,7 @@
 6. Cleaning up after the cutter never loses a file.
 7. No bytes on a disk can crash the package.
 8. An alias that's listed for just one file always means that file, when I give it exactly as listed.
+9. No add or rename gives an alias that DOS would take for a device.
 
 ## Other rules
 - The format is VFAT, with 8.3 aliases. The limits are VFAT's too: 255 UTF-16 units in a name, and 65,536 slots in a directory.
@@ -21,6 +21,8 @@
 - Names are compared in upper case, one UTF-16 unit at a time. Accents count, and names aren't normalized. `ı` and `i` are one letter, since both have the capital `I`.
 - A new name is refused if it's another file's long name or alias, in any case. Files that are already there never get new aliases to make way for it.
 - A name that fits 8.3 in upper case is its own alias, and has a long name only if that's needed to keep its case.
+- The exception is a name whose part before the dot is a DOS device, in any case and with any extension or none: `CON`, `PRN`, `AUX`, `NUL`, `CLOCK$`, `COM1` to `COM9` or `LPT1` to `LPT9`. It gets the lowest unused number, as in `CON~1.PLT`, and keeps its long name even if that's all capitals, so it needs two slots.
+- A file that already has a device's name as its alias keeps it until it's renamed, and is found by it. The simulated cutter accepts such names.
 - A name that had to be changed in more than its case gets a number even before it clashes. `Oak Rd.plt` is `OAKRD~1.PLT`, which leaves `OAKRD.PLT` for a file that's really called that.
 - An alias is ASCII. It drops spaces, accents and the punctuation that a short name can't hold, spells out letters such as ß and Æ in either case, and has `_` for other letters or if nothing is left.
 - The extension is what follows the last dot, unless that has a space in it or only dots come before it.

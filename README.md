@@ -55,8 +55,8 @@ These hold for any bytes, names and series of calls, on any number of cores. The
 
 - **No crashes.** No call of the package can panic, short of running out of memory, so a program that says `must not panic` can make them all. Reading, listing, finding, changing and tidying always end. A capacity has to be from 0 to 65,536, so check one that you work out with `SlotCount.of`, or your own call will panic.
 - **Unique aliases.** After an add or a rename, neither of the file's names is another file's long name or alias, in any case. If no alias in a folder is another file's name, no call of a Directory can make one so.
-- **Readable aliases.** The alias that an add or a rename gives is 8.3 and in capitals, and has only the ASCII characters that a short name may hold.
-- **The lowest number.** A name that fits 8.3 is its own alias. Any other gets the lowest number whose alias isn't a file's long or short name. Which letters come before the number and after the dot is only tested.
+- **Readable aliases.** The alias that an add or a rename gives is 8.3 and in capitals, and has only the ASCII characters that a short name may hold. It's never a name that DOS takes for a device, such as `CON.PLT`.
+- **The lowest number.** A name that fits 8.3 is its own alias, unless it's a device's. Any other gets the lowest number whose alias isn't a file's long or short name. Which letters come before the number and after the dot is only tested.
 - **Refusals.** An add or a rename is refused just when the name isn't allowed, it's another file's, or there's no room. A file is missing just when none has that name. A refused change alters nothing.
 - **Room.** A file goes in the first run of free slots that's long enough.
 - **Reading back.** A file that's added or renamed is found by either name, spelled as it was given and with its details. `from_bytes` gives back the slots that `to_bytes` wrote.

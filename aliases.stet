@@ -1,4 +1,4 @@
-// Invents a readable alias for a name that doesn't fit a short entry, such as SPRING~1.PLT for
+// Invents a readable alias for a name that can't be its own, such as SPRING~1.PLT for
 // "Springfield Township.plt".
 
 must not panic

@@ -279,7 +279,7 @@ pub spec fn is_its_own_alias(units: [u16]) -> Bool {
   can_be_alias(folded(units)) and folded(units) == units
 }
 
-// A name that a short entry can hold exactly, such as "MAIN.PLT", needs no chain.
+// A name that's exactly its own alias, such as "MAIN.PLT", needs no chain.
 pub fn chain_size_for(name: Name) -> Size {
   claim result <= max_chain_size
   claim result == if is_its_own_alias(name.units) { 0 } else { name.pieces.size }

@@ -423,8 +423,9 @@ fn Directory.store(
   claim @find(text) == result and @find(result.alias) == result
   claim if aliases_are_unique(old @slots) { aliases_are_unique(@slots) }
 
-  // A name that fits is its own alias, and that can't clash since the name didn't.
+  // If a name is its own alias, that can't clash since the name didn't.
   alias = short_name_for(name) else @index.unused_alias(Basis.of(text))
+  proof numbered_is_no_device(@slots, Basis.of(text), alias)
   layout.set_short_name(edit entry, alias)
   @slots.grow_to(at + 1, entry)
   layout.write_chain(edit @slots[start..at], name, alias)

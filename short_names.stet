@@ -278,9 +278,9 @@ fn size_without_padding(field: [u8]) -> Size {
 // Whether a short name differs from a name in nothing but case.
 pub fn short_name_matches(short: ShortName, name: Name) -> Bool { key_of(name) == Key.of(short) }
 
-// Returns the short name that differs from a name only in case, if there is one.
+// Returns the short name that differs from a name only in case, if there's one that DOS can open.
 pub fn short_name_for(name: Name) -> ShortName? {
-  claim (result is not none) == fits_short_name(folded(name.units))
+  claim (result is not none) == can_be_alias(folded(name.units))
   claim if result is some(short) { is_short_char(short[0]) and name.size <= max_spelling_size }
   claim if result is some(short) {
     is_plain(short) and folded(spelling_of(short)) == folded(name.units)
@@ -289,7 +289,15 @@ pub fn short_name_for(name: Name) -> ShortName? {
   if name.size > max_spelling_size { return none }
   units = pieces.units_of(name.pieces[0])
   prove units[..name.size] == name.units
-  as_short_name(units[..name.size])
+  short = try as_short_name(units[..name.size])
+  proof has_its_base(short)
+  if has_device_base(short) { none } else { short }
+}
+
+fn has_device_base(short: ShortName) -> Bool {
+  base = short[..base_size]
+  base is "CON     " | "PRN     " | "AUX     " | "NUL     " | "CLOCK$  "
+    or (base[..3] is "COM" | "LPT" and base[3] is '1'..='9' and base[4..] == "    ")
 }
 
 pub inline fn key_of(name: Name) -> Key? {

@@ -123,6 +123,17 @@ proof fn reads_back(slots: [Slot], entry: Entry) {
   utf16_round_trip(entry.name)
 }
 
+// No device has a ~ in its name.
+proof fn numbered_is_no_device(slots: [Slot], basis: Basis, short: [u8]) {
+  require short_names.is_plain(short)
+  claim if is_lowest_unused(slots, basis, short) { not is_device(folded(spelling_of(short))) }
+
+  short_names.has_its_base(short)
+  prove if is_lowest_unused(slots, basis, short) {
+    any at in 0..8 { short[at] == '~' }
+  }
+}
+
 proof fn stays_unique(before: [Slot], after: [Slot], first: Int, at: Int) {
   require differ_by_file(before, after, first, at), not is_taken(before, alias_at(after, at))
   require if long_name_at(after, at) is some(name) { not is_taken(before, name) }

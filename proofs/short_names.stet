@@ -314,6 +314,19 @@ pub proof fn plain_is_allowed(short: [u8], text: Str) {
   utf16_round_trip(text)
 }
 
+// What comes before the dot in an alias that we write is its base, without the padding.
+pub proof fn has_its_base(short: [u8]) {
+  require is_plain(short)
+
+  spec capitals = folded(spelling_of(short))
+  claim 1 <= dot_in(capitals) <= base_size
+  claim every at in 0..dot_in(capitals) { capitals[at] == short[at] and short[at] != ' ' }
+  claim every at in dot_in(capitals)..base_size { short[at] == ' ' }
+
+  prove every at in 0..short_name_size { unit_shown(short, at) == short[at] }
+  prove dot_in(folded(spelling_of(short))) == padding_at(short[..base_size])
+}
+
 proof fn shows_what_a_name_may_hold(byte: u8) {
   spec unit = unit_of_byte[byte]
   claim names.may_hold(unit) and not 0xd800 <= unit < 0xe000

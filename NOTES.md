@@ -1,7 +1,7 @@
 # Notes
 
 ## Open questions about the spec
-- **Should files after an end mark be kept?** One damaged byte can make an end mark, and the files after it are then silently erased by `to_bytes`. `from_bytes` could refuse such a disk, but it would also refuse sound ones that have old slots there.
+None.
 
 ## Rules that must always hold
 1. An alias never equals another file's long or short name in that folder, whatever their case.
@@ -34,3 +34,4 @@
 - Short names are read as code page 437, whichever one they were written in, with Windows's lower-case flags, and a byte that no name may hold is shown as U+FFFD.
 - A volume label, `.` and `..` keep their slots, but aren't files and don't take names.
 - Whatever follows the end mark is dropped, and written back as zeros.
+- `count_hidden_slots` takes bytes of any size, and doesn't count part of a slot at their end.

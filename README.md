@@ -28,12 +28,15 @@ demo/main.stet is a longer example.
 | Call | What it does |
 |-|-|
 | `Directory.new(capacity)`, `Directory.from_bytes(bytes)`, `to_bytes()` | Make, read and write a directory. |
+| `longnames.count_hidden_slots(bytes)` | Counts the slots after the end mark that look in use, which writing would erase. |
 | `entries()`, `find(name)` | List the files, or find one. Any call takes a long name or an alias, in any case. |
 | `add(name, details)` | Gives a file an alias, and the first run of free slots that's long enough. |
 | `rename(name, new_name)`, `remove(name)`, `set_details(name, details)` | Change one file. |
 | `tidy()` | Cleans up after the cutter. Call it whenever the cutter has had the disk. |
 | `grow_to(capacity)` | Makes more room, after a change has failed with `:no_room`. |
 | `cutter.list`, `rename`, `delete`, `create` | Simulate the cutter, on raw bytes. It sees only short entries. |
+
+One damaged byte can make an end mark. The files after it aren't listed, and `to_bytes` gives zeros in their place. So each time that you read a folder, and before you write it back, call `count_hidden_slots` on the bytes that you read. It counts the slots after the first end mark whose first byte is neither 0x00 nor 0xE5, and gives 0 if there's no end mark. **A count above 0 is a reason to keep a copy of the disk,** since a repair tool may be able to save those files. It doesn't prove damage, because a sound disk can have old slots there too. Asking about the bytes from `to_bytes` is too late, and always gives 0.
 
 Another code page or damage can leave files whose names differ only in case, such as `æÄè.PLT` and `ÆÄè.PLT`. Wherever a name picks a file, in the office or on the cutter, an alias that matches in any case comes before a long name. Of several aliases that match, or else of several long names, it picks the first that's spelled exactly as you gave it, or the first of them if none is. Two files that are listed with the very same spelling can't be told apart by it. It picks the first, so rename that one, or use the other's other name.
 
@@ -60,6 +63,7 @@ These hold for any bytes, names and series of calls, on any number of cores. The
 - **Refusals.** An add or a rename is refused just when the name isn't allowed, it's another file's, or there's no room. A file is missing just when none has that name. A refused change alters nothing.
 - **Room.** A file goes in the first run of free slots that's long enough.
 - **Reading back.** A file that's added or renamed is found by either name, spelled as it was given and with its details. `from_bytes` gives back the slots that `to_bytes` wrote.
+- **Hidden slots.** `count_hidden_slots` counts just the slots that come after an end mark and look in use.
 - **Other files.** Adding, renaming, removing and `set_details` leave every other file's slots and names alone, and a volume label's slot too.
 - **Listing and finding.** `entries` has every file once, in order. `find` prefers an alias to a long name, then an exact spelling, and then the first file, and `rename`, `remove` and `set_details` take the file that it gives. So an alias that's listed for just one file means that file, if it's given as listed. A long name is shown just when all of its slots are there, in order, with VFAT's checksum of the short entry, and it's a name that a file may have.
 - **Tidying** changes no short entry, so it loses no file. It frees just the slots of ignored long names, and the long names that it reports. Those are just the ones that are another file's alias or an earlier file's long name, unless they're also the file's own alias.

@@ -20,7 +20,7 @@ import ./names { Name, capitals_of, is_allowed }
 import ./numbers { Numbers }
 import ./pieces { folded }
 import ./rules {
-  aliases_are_unique, are_slots_in, can_hold, is_first_room, is_found, is_lowest_unused,
+  aliases_are_unique, are_slots_in, can_hold, is_first_room, is_found, is_hidden, is_lowest_unused,
   is_only_alias_spelled, is_taken, is_taken_by_other, keeps_others, must_yield, slots_for,
 }
 import ./short_names {
@@ -123,6 +123,24 @@ pub fn Directory.from_bytes(bytes: [u8]) -> Directory fails BadSize {
   slots.truncate(count)
   index = Index.of(slots, capacity)
   Directory { slots, capacity, index }
+}
+
+// Returns how many whole slots come after the first end mark and look in use. `from_bytes` drops
+// those, and writing the directory back erases them, so ask this first, of the bytes that were
+// read.
+pub fn count_hidden_slots(bytes: [u8]) -> Size {
+  claim terminates
+  claim result == range_list(0, bytes.size / slot_size).count(at => is_hidden(bytes, at))
+
+  end = sweeps.count_before_end(bytes)
+  var count: Size = 0
+  for at in end..bytes.size / slot_size {
+    invariant count == range_list(0, at).count(earlier => is_hidden(bytes, earlier))
+
+    if bytes[at * slot_size] is not (layout.end_mark | layout.deleted_mark) { count += 1 }
+  }
+
+  count
 }
 
 // Returns the whole capacity. Everything from the end mark on is zeros.

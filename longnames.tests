@@ -106,6 +106,29 @@ test "what follows the end mark isn't part of the directory" {
   expect directory.entries().is_empty() and directory.to_bytes() == unused(2)
 }
 
+test "the slots that a damaged byte hides are counted, until they're written over" {
+  var bytes = with_files(16, ["Oak Road.plt", "Elm Street.plt", "Mill Street.plt"]).to_bytes()
+  expect count_hidden_slots(bytes) == 0
+
+  bytes[2 * slot_size] = 0x00
+  expect Directory.from_bytes(bytes).names() == ["Oak Road.plt"] and count_hidden_slots(bytes) == 5
+
+  bytes[7 * slot_size] = 0xe5
+  expect count_hidden_slots(bytes) == 4
+  expect count_hidden_slots(Directory.from_bytes(bytes).to_bytes()) == 0
+}
+
+test "nothing is hidden without an end mark" {
+  expect count_hidden_slots(short_entry("OAK        ").repeat(each(0, 1, 16))) == 0
+}
+
+test "a slot of any kind is hidden, even after a second end mark, but part of a slot isn't" {
+  label = short_entry("SIGNS      ", 0x08)
+  bytes =
+    concat([unused(1), label, deleted(1), unused(2), chain("Oak", "OAK        "), label[..31]])
+  expect count_hidden_slots(bytes) == 2
+}
+
 test "bytes of an impossible size are refused" {
   expect Directory.from_bytes("x") fails :partial_slot
   expect Directory.from_bytes(unused(65_537)) fails :too_many_slots

@@ -19,6 +19,13 @@ pub spec fn are_slots_in(slots: [Slot], bytes: [u8]) -> Bool {
     and (end == bytes.size or bytes[end] == 0)
 }
 
+// Whether a slot of these bytes looks in use, but comes after an end mark.
+pub spec fn is_hidden(bytes: [u8], at: Int) -> Bool {
+  bytes.get(at * slot_size) is some(first)
+    and first is not (0x00 | 0xe5)
+    and any earlier in 0..at { bytes.get(earlier * slot_size) == 0x00 }
+}
+
 // Whether a file's long or short name is this name.
 pub spec fn is_taken(slots: [Slot], name: [u16]) -> Bool {
   any at in 0..slots.size { has_name(slots, at, name) }

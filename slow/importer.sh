@@ -15,11 +15,12 @@ mkdir src
 cat > src/main.stet <<'END'
 must not panic
 
-import shop/longnames { Details, Directory, SlotCount }
+import shop/longnames { Details, Directory, SlotCount, count_hidden_slots }
 import shop/longnames/cutter
 
 fn make_every_call(bytes: [u8], name: Str, new_name: Str, capacity: SlotCount) -> List<u8> {
   var directory = Directory.from_bytes(bytes) catch _ { Directory.new(capacity) }
+  Console.print("{count_hidden_slots(bytes)} hidden")
   directory.grow_to(capacity)
   _ = directory.add(name) catch refusal { Console.print("{refusal}") }
   _ = directory.rename(name, new_name) catch _ {}

@@ -1,5 +1,5 @@
 // Runs each call on thousands of similar names, and on the largest directory that there can be.
-import longnames { Directory, max_slots, slot_size }
+import longnames { Directory, count_hidden_slots, max_slots, slot_size }
 import longnames/cutter
 
 fn check(holds: Bool, what: Str) {
@@ -45,6 +45,13 @@ fn the_largest_directory() {
   check(directory.tidy().orphan_slots == 0, "there's nothing to tidy")
   check(directory.entries().size == count, "every file is listed")
   check(cutter.list(directory.to_bytes()).size == count, "the cutter sees every file")
+
+  check(count_hidden_slots(disk) == 0, "a sound disk hides nothing")
+  for end in [40_000, 0] {
+    var damaged = copy disk
+    damaged[end * slot_size] = 0
+    check(count_hidden_slots(damaged) == count - end - 1, "every file after slot {end} is hidden")
+  }
 }
 
 fn main() {

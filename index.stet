@@ -100,7 +100,6 @@ inline fn File.of(slots: [Slot], first: Position, at: Position) -> File {
   claim result.first == first and result.at == at
   claim if is_file_at(slots, at) and first == first_slot_of(slots, at) { is_file_in(slots, result) }
 
-  proof unfold alias_at(slots, at)
   alias = Key.of(slots[at])
   File {
     alias_base: alias.base,
@@ -291,8 +290,10 @@ pub fn Index.first_fit_without(edit self, size: RunSize, first: Position, at: Po
   proof is_first_fit(without_file(@slots, at), @runs.used, start, size)
   @runs.flip(first, at + 1 - first)
 
-  // The second flip has undone the first, and the rest of the table follows from its bits.
+  // The second flip has undone the first.
   prove @runs.used == old @runs.used
+
+  // The rest of the table follows from its bits.
   proof free_runs.same_bits_same_runs(@runs, old @runs)
   start
 }
@@ -394,7 +395,6 @@ fn spells_alias(slots: [Slot], at: Position, text: Str) -> Bool {
 
   alias = short_text(slots[at])
   proof utf16_round_trip(alias)
-  proof utf16_round_trip(text)
   alias == text
 }
 
@@ -405,7 +405,6 @@ fn spells_long_name(chain: [Slot], text: Str) -> Bool {
 
   name = layout.name_in(chain)
   proof utf16_round_trip(text)
-  proof if name is some(shown) { utf16_round_trip(shown) }
   name == text
 }
 

@@ -237,6 +237,8 @@ pub fn Directory.add(edit self, name: Str, details: Details = Details {}) -> Ent
   if @index.find(@slots, name, parsed) is not none { fail :name_taken }
   slot_count = layout.chain_size_for(parsed) + 1
   start = @index.first_fit(slot_count)
+
+  // If the first run goes past the capacity, so does every later one.
   proof fits_if_any_does(@slots, @capacity, name, start)
   if start + slot_count > @capacity { fail :no_room(slot_count) }
 

@@ -62,7 +62,6 @@ pub fn file_positions(slots: [Slot]) -> List<u16> {
         has_bit(bits, i) == (i >= done and is_file_at(slots, word * 64 + i))
       }
 
-      proof skips(slots, positions, word * 64, done, bits)
       spec done = bits.trailing_zeros() + 1
       positions.push(u16(word * 64 + bits.trailing_zeros()))
       bits &= bits - 1
@@ -113,13 +112,4 @@ pub proof fn has_every_file(slots: [Slot], positions: [u16], count: Int) {
   }
 
   if count > 0 { has_every_file(slots, positions, count - 1) }
-}
-
-proof fn skips(slots: [Slot], positions: [u16], start: Int, done: Int, bits: u64) {
-  require 0 <= done <= 64, are_files_before(slots, positions, start + done)
-  require every i in 0..64 {
-    has_bit(bits, i) == (i >= done and is_file_at(slots, start + i))
-  }
-
-  claim are_files_before(slots, positions, start + bits.trailing_zeros())
 }

@@ -123,7 +123,6 @@ pub proof fn is_at_most_a_pass(buckets: Buckets, count: Int) {
   claim buckets.longest() <= count
 
   prove every at in 0..buckets.size() { buckets.items[at].rank < count } by {
-    prove every place in trail(buckets, at) { buckets.hash_at(place) is not none }
     pigeonhole_in_range(trail(buckets, at), place => place, 0, count)
   }
 }

@@ -99,7 +99,6 @@ pub proof fn deletes_one_file(before: [Slot], at: Int) {
   }
 
   use_is_kept(before, after, first_slot_of(before, at), at + 1)
-  prove every i in first_slot_of(before, at)..=at { not is_in_use(after, i) }
 }
 
 // Whether a run of slots is free, and follows one that's in use.
@@ -116,8 +115,6 @@ pub proof fn stores_one_file(before: [Slot], after: [Slot], start: Int, at: Int)
   require start == at or is_chain(after, at, at - start)
   require every i in 0..before.size { start <= i <= at or after[i] == before[i] }
   claim differ_by_file(before, after, start, at)
-
-  prove every i in start..=at { not is_file_at(before, i) and not is_reserved_at(before, i) }
 
   prove every other in 0..before.size {
     if is_file_at(before, other) { keeps_names(before, after, other) }

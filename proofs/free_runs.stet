@@ -44,10 +44,7 @@ proof fn skips_run(word: u64, next: u64, start: Int) {
   claim every at in start..min(start + run, word_size) { run_at(word, next, at) <= run }
 
   prove every at in start..min(start + run, word_size) { run_at(word, next, at) <= run } by {
-    if run < max_run {
-      window_bit(word, next, start, run)
-      window_bit(word, next, at, start + run - at)
-    }
+    if run < max_run { window_bit(word, next, at, start + run - at) }
   }
 }
 

@@ -69,7 +69,6 @@ proof fn mixes_piece(units: [u16], start: Int) {
     == state_from(folded(units), start)
 
   (piece, capitals) = (piece_at(units, start), piece_at(folded(units), start))
-  unfold state_from(folded(units), start)
   prove is_upper_of(capitals, piece)
   prove pieces.without_case(piece) == pieces.words_to_hash(capitals)
   if start >= units.size { prove pieces.words_to_hash(capitals) == (0, 0) }

@@ -157,15 +157,6 @@ spec fn has_added(slots: [Slot], before: Numbers, after: Numbers, file: File) ->
 
 // Changing it.
 
-proof fn keeps_name_at(before: [Slot], after: [Slot], at: Int) {
-  require files.keeps_names(before, after, at)
-    or not (is_file_at(before, at) or is_file_at(after, at))
-  require is_file_at(before, at)
-    or files.keeps_names(before, after, at + 1)
-    or not (is_file_at(before, at + 1) or is_file_at(after, at + 1))
-  claim name_at(before, at) == name_at(after, at)
-}
-
 proof fn keeps_other_names(fewer: [Slot], more: [Slot], first: Int, at: Int) {
   require differ_by_file(fewer, more, first, at)
   claim every i in 0..max_slots {
@@ -177,10 +168,6 @@ proof fn keeps_every_name(index: Index, slots: [Slot]) {
   require is_same_outside(index.slots, slots, 0, 0)
   claim every at in 0..max_slots { name_at(index.slots, at) == name_at(slots, at) }
   claim are_counted_before(slots, index.numbers, index.limit)
-
-  prove every at in 0..max_slots { name_at(index.slots, at) == name_at(slots, at) } by {
-    keeps_name_at(index.slots, slots, at)
-  }
 }
 
 proof fn taken_is_held(slots: [Slot], name: List<u16>) {
@@ -225,7 +212,6 @@ proof fn has_new_names(index: Index, slots: [Slot], numbers: Numbers, file: File
     }
   } by {
     uses_its_slots(slots, file.at)
-    if name_at(slots, at) is some(own) { taken_is_held(index.slots, own) }
   }
 }
 

@@ -76,10 +76,6 @@ proof fn ends_with_name(chain: [Slot], name: Name) {
 
   units = units_in(chain)
   if units.size < name.size { prove is_same_at(units, name.units, units.size) }
-  if units.size > name.size {
-    prove name.size / piece_size == chain.size - 1
-    prove units[name.size] != 0
-  }
 
   prove units.size == name.size
   prove every at in 0..units.size { folded(units)[at] == folded(name.units)[at] } by {

@@ -33,22 +33,7 @@ pub proof fn units_round_trip(units: [u16]) {
   if units.size == 0 { return }
   is_pair = units.size >= 2 and 0xd800 <= units[0] < 0xdc00 and 0xdc00 <= units[1] < 0xe000
   count = if is_pair { 2 } else { 1 }
-  code = if is_pair {
-    0x1_0000 + (units[0] - 0xd800) * 0x400 + (units[1] - 0xdc00)
-  } else if 0xd800 <= units[0] < 0xe000 {
-    0xfffd
-  } else {
-    units[0]
-  }
-
-  rest = utf8_of_utf16(units[count..])
   units_round_trip(units[count..])
-  decodes_first(code, rest)
-}
-
-proof fn decodes_first(code: Int, rest: [u8]) {
-  require 0 <= code < 0x11_0000, not 0xd800 <= code < 0xe000
-  claim utf16_of_utf8(utf8_of(code) + rest) == utf16_of(code) + utf16_of_utf8(rest)
 }
 
 // Changing the case of ASCII letters doesn't make another name.
@@ -67,11 +52,7 @@ pub proof fn has_same_capitals(a: [u8], b: [u8]) {
   if not utf8_whole(a, 0) { return }
   width = utf8_width(a[0])
   has_same_capitals(a[width..], b[width..])
-  (first, second) = (utf16_of(utf8_point(a, 0)), utf16_of(utf8_point(b, 0)))
-  folds_each(first, utf16_of_utf8(a[width..]))
 }
-
-proof fn folds_each(a: [u16], b: [u16]) { claim folded(a + b) == folded(a) + folded(b) }
 
 pub proof fn ascii_from_utf16(units: [u16]) {
   require every unit in units { unit < 0x80 }

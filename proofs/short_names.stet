@@ -294,9 +294,6 @@ proof fn finds_padding(short: [u8]) {
   extension = padding_at(short[base_size..])
 
   word = (short.load_le32(base_size - 1) >> 8) ^ 0x20_2020
-  prove (extension > 0 or short[8] == ' ')
-    and (extension > 1 or short[9] == ' ')
-    and (extension > 2 or short[10] == ' ')
   prove word >> (8 * extension) == 0 and (extension == 0 or word >> (8 * extension - 8) != 0)
 }
 
@@ -347,10 +344,8 @@ pub proof fn listed_is_allowed(short: [u8], text: Str) {
       and (unit == ' ') == (at > 0 and short[at] == ' ')
   } by {
     shows_what_a_name_may_hold(short[at])
-    shows_what_a_name_may_hold(0xe5)
   }
 
-  prove units[units.size - 1] is not (' ' | '.')
   names.spelling_carries_over(units)
   utf16_round_trip(text)
 }

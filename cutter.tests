@@ -105,6 +105,14 @@ test "on a large disk, the cutter sees nothing after the end mark" {
   expect list(disk) == ["ASH"]
 }
 
+test "an exact spelling after the end mark doesn't win" {
+  end = each(1, parts.part_slots - 1, parts.part_slots, 2 * parts.part_slots - 1)
+  var disk = large_disk([(0, "oak        "), (end + 1, "OAK        ")])
+  disk[end * slot_size] = end_mark
+  delete(edit disk, "OAK")
+  expect list(disk).is_empty() and disk[(end + 1) * slot_size] == 'O'
+}
+
 test "the cutter ignores part of a slot at the end of the disk" {
   var disk =
     large_disk([]).last_items(each(0, 64, 16_400) * slot_size) + short_entry("OAK        ")[..31]

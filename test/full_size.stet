@@ -1,5 +1,5 @@
 // Runs each call on thousands of similar names, and on the largest directory that there can be.
-import longnames { Directory, count_hidden_slots, max_slots, slot_size }
+import longnames { Details, Directory, count_hidden_slots, max_slots, slot_size }
 import longnames/cutter
 
 fn check(holds: Bool, what: Str) {
@@ -54,7 +54,30 @@ fn the_largest_directory() {
   }
 }
 
+// Every slot holds the same short name, and only the last has it in lower case.
+fn the_largest_directory_of_twins() {
+  last = max_slots - 1
+  var disk = List.filled(max_slots * slot_size, u8(0))
+  for at in 0..max_slots {
+    disk[at * slot_size..][..11].copy_from(if at == last { "oak     plt" } else { "OAK     PLT" })
+  }
+
+  var directory = Directory.from_bytes(disk)
+  directory.set_details("oak.plt", Details { size: 7 })
+  check(directory.find("oak.plt")?.details.size == 7, "the exact spelling gets the details")
+  check(directory.remove("Oak.plt").first_slot == 0, "any other spelling means the first file")
+  check(directory.remove("OAK.PLT").first_slot == 1, "so does one that many files have")
+  renamed = directory.rename("oak.plt", "CON.PLT")
+  check(renamed.alias == "CON~1.PLT" and renamed.details.size == 7, "the last file is renamed")
+
+  cutter.rename(edit disk, "oak.plt", "ELM.PLT")
+  check(cutter.list(disk)[last] == "ELM.PLT", "the cutter renames the last file too")
+  cutter.delete(edit disk, "oak.plt")
+  check(disk[0] == 0xe5, "the cutter takes the first file once none is spelled so")
+}
+
 fn main() {
   thousands_of_similar_names()
   the_largest_directory()
+  the_largest_directory_of_twins()
 }

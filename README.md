@@ -38,12 +38,12 @@ demo/main.stet is a longer example.
 
 One damaged byte can make an end mark. The files after it aren't listed, and `to_bytes` gives zeros in their place. So each time that you read a folder, and before you write it back, call `count_hidden_slots` on the bytes that you read. It counts the slots after the first end mark whose first byte is neither 0x00 nor 0xE5, and gives 0 if there's no end mark. **A count above 0 is a reason to keep a copy of the disk,** since a repair tool may be able to save those files. It doesn't prove damage, because a sound disk can have old slots there too. Asking about the bytes from `to_bytes` is too late, and always gives 0.
 
-Another code page or damage can leave files whose names differ only in case, such as `æÄè.PLT` and `ÆÄè.PLT`. Wherever a name picks a file, in the office or on the cutter, an alias that matches in any case comes before a long name. Of several aliases that match, or else of several long names, it picks the first that's spelled exactly as you gave it, or the first of them if none is. Two files that are listed with the very same spelling can't be told apart by it. It picks the first, so rename that one, or use the other's other name.
+Another system, another code page or damage can leave files whose names differ only in case, such as `æÄè.PLT` and `ÆÄè.PLT`. Wherever a name picks a file, in the office or on the cutter, an alias that matches in any case comes before a long name. Of several aliases that match, or else of several long names, it picks the first that's spelled exactly as you gave it, or the first of them if none is. Two files that are listed with the very same spelling can't be told apart by it. It picks the first, so rename that one to reach the second.
 
 The checksum is one byte, so about one in 256 of the cutter's renames goes unnoticed, and the file keeps its long name. And if the cutter deletes a file and creates another in its slot before you tidy, the new file gets the old one's long name about once in 256 times, and always if it has the same short name. NOTES.md has the smaller rules.
 
 ## Speed
-`from_bytes` makes one pass over the slots, and keeps an index of the names, the numbers that are taken and the free runs. After that, finding or changing a file needs no pass, and takes about half a microsecond even among thousands of similar names. So keep a Directory open, and don't read it again for each change. The cutter has only the bytes, so each of its calls searches them.
+`from_bytes` makes one pass over the slots, and keeps an index of the names, the numbers that are taken and the free runs. After that, finding or changing a file needs no pass, and takes about half a microsecond even among thousands of similar names. So keep a Directory open, and don't read it again for each change. The cutter has only the bytes, so each of its calls searches them, and stops early only at an exact spelling.
 
 On a directory with more than 8,192 slots in use, `from_bytes` and `entries` share their work among the processor's cores, and above 16,384 so does the cutter. The answers are the same on any number of cores. `STET_CORES=1` keeps a program to one.
 
@@ -75,7 +75,7 @@ The claims and the code share two tables, which are only tested: Unicode's capit
 - Similar names keep the buckets short: 5,000 of them put no more than 12 in one. Names that were chosen to collide can make a search as long as a pass, and they're easy to make: adding 8,192 that differ only in `[` and `{` takes seconds.
 - The letters of an alias, which reason a bad name is given, the number of slots that `tidy` says it freed, and the case that Windows's flags give a short name.
 - The bytes that no reader here looks at, such as the padding after a name.
-- The cutter's answers, such as which file a name picks.
+- The cutter's answers. So on the cutter it's only tested that an alias means the file that's listed with it.
 
 These tests cover those, and the proved rules too.
 - comparison.tests keeps a directory open through random changes, odd names and damage, and compares every answer and byte with those of plain.tests, which has no index. It also takes every kind of step at the sizes where the work starts to be shared among cores. And on disks whose names differ only in case, it checks that each call, the cutter's too, changes the file whose alias it was given.

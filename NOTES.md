@@ -13,6 +13,9 @@ None.
 7. No bytes on a disk can crash the package.
 8. An alias that's listed for just one file always means that file, when I give it exactly as listed.
 9. No add or rename gives an alias that DOS would take for a device.
+10. Catching up changes no short entry, and gives a long name only to the job that had it in the copy.
+11. A name that's given back is no other file's name, and finds that job.
+12. Catching up again with the same copy changes nothing.
 
 ## Other rules
 - The format is VFAT, with 8.3 aliases. The limits are VFAT's too: 255 UTF-16 units in a name, and 65,536 slots in a directory.
@@ -35,3 +38,8 @@ None.
 - A volume label, `.` and `..` keep their slots, but aren't files and don't take names.
 - Whatever follows the end mark is dropped, and written back as zeros.
 - `count_hidden_slots` takes bytes of any size, and doesn't count part of a slot at their end.
+- In catching up, "the long name that the copy shows" is one that's stored in slots of its own. A short name isn't one, even if Windows's flags list it in lower case, and nor is a name that no file may have.
+- A name that's given back gets the very bytes that its slots have in the copy, apart from the checksum. So it takes as many slots as it did, even if another system gave it a spare one.
+- A job that has another long name by now keeps that one, unless tidying drops it. If that's a name that no file may have, it keeps its slots, so there's no room for the old one.
+- A file that lost a name in catching up is reported as it was before. A job that did or didn't get its name back is reported as it's listed afterwards.
+- Each catching up reports the names that it couldn't give back, even if an earlier one did too.

@@ -15,6 +15,7 @@ import ./files {
   long_name_at, shows_long_name, without_file, without_orphans,
 }
 import ./index { Index }
+import ./jobs
 import ./layout { Slot, chain_size, details_of, end_mark, is_in_use, kind_of }
 import ./names { Name, capitals_of, is_allowed }
 import ./numbers { Numbers }
@@ -45,6 +46,13 @@ pub data Entry { name: Text, alias: Text, details: Details, first_slot: Size, sl
 
 // What `tidy` did. `lost_long_names` has those files as they were before.
 pub data Tidied { orphan_slots: Size, lost_long_names: List<Entry> }
+
+// What has happened to a file since a copy was saved. A deleted file is as the copy lists it, and a
+// new one is as the folder does.
+pub type Change = deleted(Entry) | new(Entry) | changed(Versions) | renamed(Versions)
+
+// One job, as the copy lists it and as the folder does.
+pub data Versions { before: Entry, after: Entry }
 
 // `slots` stops at the end mark. The rest of the capacity has never been used.
 pub type Directory { slots: List<Slot>, pub readonly capacity: SlotCount, index: Index }
@@ -410,6 +418,27 @@ pub fn Directory.tidy(edit self) -> Tidied {
   Tidied { orphan_slots, lost_long_names }
 }
 
+// Returns what has happened to the files since `saved` was written, in the order of their short
+// entries. In one slot, a deleted file comes before a new one. Long names play no part.
+pub fn Directory.changes_since(self, saved: Directory) -> List<Change> {
+  claim terminates
+
+  var changes = List<Change>()
+  for at in 0..max(saved.slots.size, @slots.size) {
+    match jobs.likeness_at(saved.slots, @slots, at) {
+      :unchanged => {}
+      :changed => changes.push(:changed(versions_at(saved.slots, @slots, at)))
+      :renamed => changes.push(:renamed(versions_at(saved.slots, @slots, at)))
+      :unrelated => {
+        if jobs.has_file(saved.slots, at) { changes.push(:deleted(entry_at(saved.slots, at))) }
+        if jobs.has_file(@slots, at) { changes.push(:new(entry_at(@slots, at))) }
+      }
+    }
+  }
+
+  changes
+}
+
 // Raises the capacity to at least this, as when the caller has given the folder another cluster.
 pub fn Directory.grow_to(edit self, capacity: SlotCount) {
   claim terminates
@@ -501,6 +530,12 @@ fn entries_at(slots: [Slot], positions: [u16]) -> List<Entry> {
   claim every i, entry in result { entry.at() == positions[i] and entry.is_in(slots) }
 
   sweeps.filled_by(positions.size, slots.size, i => entry_at(slots, positions[i]))
+}
+
+fn versions_at(saved: [Slot], slots: [Slot], at: Size) -> Versions {
+  proved require is_file_at(saved, at) and is_file_at(slots, at)
+
+  Versions { before: entry_at(saved, at), after: entry_at(slots, at) }
 }
 
 fn entry_at(slots: [Slot], at: Size) -> Entry {

@@ -1,0 +1,32 @@
+// Tells which files of a folder are the jobs in a copy that was saved earlier. The cutter never
+// moves a short entry, so a file is only compared with the one in the same slot.
+
+import ./files { is_file_at }
+import ./layout { Slot, details_of, kind_of, short_name_of }
+
+// What a slot has in the folder, compared with the copy. It's `unrelated` unless both have a short
+// entry there, and those are the same job's.
+pub type Likeness = unchanged | changed | renamed | unrelated
+
+pub fn likeness_at(saved: [Slot], slots: [Slot], at: Size) -> Likeness {
+  if not has_file(saved, at) or not has_file(slots, at) { return :unrelated }
+  before = details_of(saved[at])
+  after = details_of(slots[at])
+  if short_name_of(saved[at]) == short_name_of(slots[at]) {
+    return if before == after { :unchanged } else { :changed }
+  }
+
+  // Every empty file has a cluster of 0, so that doesn't tell one from another.
+  has_same_contents = before.first_cluster != 0
+    and before.first_cluster == after.first_cluster
+    and before.size == after.size
+    and before.date == after.date
+    and before.time == after.time
+  if has_same_contents { :renamed } else { :unrelated }
+}
+
+pub fn has_file(slots: [Slot], at: Size) -> Bool {
+  claim result == is_file_at(slots, at)
+
+  at < slots.size and kind_of(slots[at]) == :file
+}

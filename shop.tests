@@ -1,0 +1,46 @@
+// The office's copy of a folder of five jobs, and what others do to its disk.
+
+import ./cutter
+import ./longnames { Details, Directory, Entry }
+
+// The short entries are in slots 1, 4, 7, 9 and 10 of 16, and the clusters are 2 to 6.
+pub fn five_jobs() -> Directory {
+  var saved = Directory.new(16)
+  for i, name in [
+    "Oak Road.plt",
+    "Springfield Township.plt",
+    "Springfield Road.plt",
+    "Elm.plt",
+    "MILL.PLT",
+  ] {
+    _ = saved.add(name, Details { first_cluster: u32(i + 2), size: 100 })
+  }
+
+  saved
+}
+
+// Each step is a line such as "rename ELM.PLT DONE1.PLT", "delete ELM.PLT" or "create TEST.PLT".
+pub fn after_cutter(folder: Directory, steps: [Str]) -> Directory {
+  var disk = folder.to_bytes()
+  for step in steps {
+    match step.words().list() {
+      ["rename", name, new_name] => cutter.rename(edit disk, name, new_name)
+      ["delete", name] => cutter.delete(edit disk, name)
+      ["create", name] => cutter.create(edit disk, name)
+      else => panic("the cutter can't {step}")
+    }
+  }
+
+  Directory.from_bytes(disk)
+}
+
+// Returns the folder as it reads once one byte of a slot has been changed.
+pub fn with_byte(folder: Directory, slot: Size, offset: Size, byte: u8) -> Directory {
+  var disk = folder.to_bytes()
+  disk[slot * 32 + offset] = byte
+  Directory.from_bytes(disk)
+}
+
+pub fn listed_as(folder: Directory, name: Str) -> Entry {
+  folder.entries().first_where(entry => entry.name == name) else panic("{name} isn't listed")
+}

@@ -393,28 +393,8 @@ pub fn Directory.tidy(edit self) -> Tidied {
   proof index.has_no_clash(@index)
   if not @index.may_clash { return Tidied { orphan_slots, lost_long_names: [] } }
 
-  spec before = @slots
   lost_long_names = cleanup.files_with_clashing_names(@slots).map(at => entry_at(@slots, at))
-  prove every entry in lost_long_names {
-    every i in entry.first_slot..entry.at() { kind_of(before[i]) == :long_name }
-  }
-
-  for done, entry in lost_long_names {
-    invariant deletes_only_long_names(before, @slots)
-    invariant every i in 0..@slots.size {
-      @slots[i]
-        == if is_in_a_chain_of(lost_long_names[..done], i) {
-          files.deleted(before[i])
-        } else {
-          before[i]
-        }
-    }
-
-    prove every slot: Slot { files.deleted(files.deleted(slot)) == files.deleted(slot) }
-    mark_deleted(edit @slots[entry.first_slot..entry.first_slot + entry.slot_count - 1])
-  }
-
-  @index = Index.of(@slots, @capacity)
+  @drop_long_names(lost_long_names)
   Tidied { orphan_slots, lost_long_names }
 }
 
@@ -502,6 +482,33 @@ fn Directory.delete(edit self, first: Size, at: Size) {
 
   @index.remove(@slots, first, at)
   mark_deleted(edit @slots[first..at + 1])
+}
+
+// Frees these files' chains, so that they go by their aliases.
+fn Directory.drop_long_names(edit self, entries: [Entry]) {
+  proved require every entry in entries { entry.is_in(@slots) }
+  claim @capacity == old @capacity and deletes_only_long_names(old @slots, @slots)
+  claim every i, slot in old @slots {
+    @slots[i] == if is_in_a_chain_of(entries, i) { files.deleted(slot) } else { slot }
+  }
+
+  spec before = @slots
+  prove every entry in entries {
+    every i in entry.first_slot..entry.at() { kind_of(before[i]) == :long_name }
+  }
+
+  for done, entry in entries {
+    invariant deletes_only_long_names(before, @slots)
+    invariant every i in 0..@slots.size {
+      @slots[i]
+        == if is_in_a_chain_of(entries[..done], i) { files.deleted(before[i]) } else { before[i] }
+    }
+
+    prove every slot: Slot { files.deleted(files.deleted(slot)) == files.deleted(slot) }
+    mark_deleted(edit @slots[entry.first_slot..entry.first_slot + entry.slot_count - 1])
+  }
+
+  @index = Index.of(@slots, @capacity)
 }
 
 fn mark_deleted(edit slots: [Slot]) {

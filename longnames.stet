@@ -20,6 +20,7 @@ import ./layout { Slot, chain_size, details_of, end_mark, is_in_use, kind_of }
 import ./names { Name, capitals_of, is_allowed }
 import ./numbers { Numbers }
 import ./pieces { folded }
+import ./recovery
 import ./rules {
   aliases_are_unique, are_slots_in, can_hold, is_first_room, is_found, is_hidden, is_lowest_unused,
   is_only_alias_spelled, is_taken, is_taken_by_other, keeps_others, must_yield, slots_for,
@@ -54,6 +55,9 @@ pub type Change = deleted(Entry) | new(Entry) | changed(Versions) | renamed(Vers
 // One job, as the copy lists it and as the folder does.
 pub data Versions { before: Entry, after: Entry }
 
+// What `catch_up` did. `lost_inherited_names` has those files as they were before.
+pub data CaughtUp { lost_inherited_names: List<Entry>, tidied: Tidied }
+
 // `slots` stops at the end mark. The rest of the capacity has never been used.
 pub type Directory { slots: List<Slot>, pub readonly capacity: SlotCount, index: Index }
   where slots.size <= capacity
@@ -67,7 +71,7 @@ pub type Directory { slots: List<Slot>, pub readonly capacity: SlotCount, index:
   claim every pub method except [grow_to] { @capacity == old @capacity }
   // Changing a file takes no pass. It looks only at slots whose names share a bucket with its own,
   // and at a few nodes of the tree of numbers.
-  claim every pub method except [tidy, grow_to] {
+  claim every pub method except [tidy, catch_up, grow_to] {
     Index.of never called
       and layout.is_file never called
       and kind_of.calls.size <= 8 * (old @index).crowd() + 2
@@ -417,6 +421,19 @@ pub fn Directory.changes_since(self, saved: Directory) -> List<Change> {
   }
 
   changes
+}
+
+// Takes the place of `tidy` for a caller who has kept a copy of the folder as it was written. It
+// takes away each long name that a new file has inherited from the one that was in its slot, and
+// then tidies. No short entry is changed.
+pub fn Directory.catch_up(edit self, saved: Directory) -> CaughtUp {
+  claim terminates
+
+  heirs = recovery.files_with_inherited_names(saved.slots, @slots)
+  lost_inherited_names = heirs.map(at => entry_at(@slots, at))
+  if not heirs.is_empty() { @drop_long_names(lost_inherited_names) }
+  tidied = @tidy()
+  CaughtUp { lost_inherited_names, tidied }
 }
 
 // Raises the capacity to at least this, as when the caller has given the folder another cluster.

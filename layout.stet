@@ -312,6 +312,17 @@ pub fn write_chain(edit chain: [Slot], name: Name, short: ShortName) {
   }
 }
 
+// Fills a chain from another, and ties it to this short name.
+pub fn copy_chain(edit chain: [Slot], source: [Slot], short: ShortName) {
+  require chain.size == source.size
+
+  sum = checksum(short)
+  for i, edit slot in chain {
+    slot = source[i]
+    slot[checksum_at] = sum
+  }
+}
+
 inline fn write_piece(edit slot: Slot, mark: u8, piece: Piece, sum: u8) {
   claim slot[0] == mark and slot[attributes_at] == disguise and slot[checksum_at] == sum
   claim every at in 0..piece_size { unit_in(slot, at) == unit_of(piece, at) }
@@ -336,6 +347,17 @@ pub inline fn piece_in(slot: Slot) -> Piece {
     (slot.load_le64(18) >> 16) | (u64(slot.load_le16(28)) << 48),
     u64(slot.load_le16(30)),
   ]
+}
+
+// Returns the units in a chain, even if no file may have that name.
+pub fn units_of_chain(chain: [Slot]) -> List<u16> {
+  require 1 <= chain.size <= max_chain_size
+
+  size = (chain.size - 1) * piece_size + pieces.size_of(piece_in(chain[0]))
+  List.filled_by(
+    size,
+    at => pieces.units_of(piece_in(chain[chain.size - 1 - at / piece_size]))[at % piece_size],
+  )
 }
 
 // Whether this is the allowed name that has these units, or else there's no such name.

@@ -40,6 +40,7 @@ pub type SlotCount = Int where 0 <= it <= max_slots
 pub type Attributes = layout.Attributes
 pub type Details = layout.Details
 pub type BadName = names.BadName
+pub type Obstacle = recovery.Obstacle
 
 // A file. If it has no long name, or that's ignored, then `name` is its short name. Its slots are
 // those from `first_slot` on, and the last of them is its short entry.
@@ -55,8 +56,17 @@ pub type Change = deleted(Entry) | new(Entry) | changed(Versions) | renamed(Vers
 // One job, as the copy lists it and as the folder does.
 pub data Versions { before: Entry, after: Entry }
 
-// What `catch_up` did. `lost_inherited_names` has those files as they were before.
-pub data CaughtUp { lost_inherited_names: List<Entry>, tidied: Tidied }
+// What `catch_up` did. `lost_inherited_names` has those files as they were before, and the last two
+// lists have the jobs as they are now. Each list is in the order of the slots.
+pub data CaughtUp {
+  lost_inherited_names: List<Entry>,
+  tidied: Tidied,
+  restored: List<Entry>,
+  not_restored: List<NotRestored>,
+}
+
+// A job that goes by its alias, and the long name that it has in the copy.
+pub data NotRestored { job: Entry, name: Text, reason: Obstacle }
 
 // `slots` stops at the end mark. The rest of the capacity has never been used.
 pub type Directory { slots: List<Slot>, pub readonly capacity: SlotCount, index: Index }
@@ -425,7 +435,8 @@ pub fn Directory.changes_since(self, saved: Directory) -> List<Change> {
 
 // Takes the place of `tidy` for a caller who has kept a copy of the folder as it was written. It
 // takes away each long name that a new file has inherited from the one that was in its slot, and
-// then tidies. No short entry is changed.
+// tidies. Then each job that has lost its long name gets that back in the same slots, unless it's
+// another file's name by then or those slots aren't free. No short entry is changed.
 pub fn Directory.catch_up(edit self, saved: Directory) -> CaughtUp {
   claim terminates
 
@@ -433,7 +444,17 @@ pub fn Directory.catch_up(edit self, saved: Directory) -> CaughtUp {
   lost_inherited_names = heirs.map(at => entry_at(@slots, at))
   if not heirs.is_empty() { @drop_long_names(lost_inherited_names) }
   tidied = @tidy()
-  CaughtUp { lost_inherited_names, tidied }
+
+  (given, blocked) = recovery.give_names_back(saved.slots, edit @slots)
+  @index = Index.of(@slots, @capacity)
+  restored = given.map(at => entry_at(@slots, at))
+  not_restored = blocked.map(job => NotRestored {
+    job: entry_at(@slots, job.at),
+    name: entry_at(saved.slots, job.at).name,
+    reason: job.reason,
+  })
+
+  CaughtUp { lost_inherited_names, tidied, restored, not_restored }
 }
 
 // Raises the capacity to at least this, as when the caller has given the folder another cluster.

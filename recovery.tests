@@ -1,14 +1,25 @@
-import ./longnames { CaughtUp, Directory, Tidied }
-import ./samples { file, short_entry }
-import ./shop { after_cutter, five_jobs, listed_as }
+import ./longnames { CaughtUp, Details, Directory, Entry, NotRestored, Tidied }
+import ./samples { chain, file, short_entry, unused }
+import ./shop { after_cutter, five_jobs, listed_as, with_byte }
 
 fn only_orphans(orphan_slots: Size) -> CaughtUp {
-  CaughtUp { lost_inherited_names: [], tidied: Tidied { orphan_slots, lost_long_names: [] } }
+  CaughtUp {
+    lost_inherited_names: [],
+    tidied: Tidied { orphan_slots, lost_long_names: [] },
+    restored: [],
+    not_restored: [],
+  }
 }
 
 fn free_slots(folder: Directory) -> List<Int> {
   disk = folder.to_bytes()
   List.filled_by(folder.capacity, at => at).filter(at => disk[at * 32] == 0xe5)
+}
+
+fn names_in(entries: [Entry]) -> List<Text> { entries.map(entry => entry.name) }
+
+fn reasons_in(report: CaughtUp) -> List<Text> {
+  report.not_restored.map(item => "{item.name} ({item.job.alias}): {item.reason.name}")
 }
 
 test "a new file loses the long name that it inherited from a deleted job" {
@@ -62,4 +73,155 @@ test "with an empty copy, catching up is tidying" {
   var folder = after_cutter(Directory.from_bytes(disk), ["delete ELM"]), tidied = copy folder
   expect folder.catch_up(Directory.new(0)) == CaughtUp { ..only_orphans(0), tidied: tidied.tidy() }
   expect folder.to_bytes() == tidied.to_bytes() and free_slots(folder) == [2, 4, 5]
+}
+
+test "a renamed job gets its long name back, and that's then like any other" {
+  saved = five_jobs()
+  var folder = after_cutter(saved, [
+    "rename SPRING~1.PLT DONE1.PLT",
+    "rename MILL.PLT DONE2.PLT",
+    "delete OAKROA~1.PLT",
+  ])
+  job = Entry {
+    name: "Springfield Township.plt",
+    alias: "DONE1.PLT",
+    details: Details { first_cluster: 3, size: 100 },
+    first_slot: 2,
+    slot_count: 3,
+  }
+
+  expect folder.catch_up(saved) == CaughtUp { ..only_orphans(3), restored: [job] }
+  if each(false, true) { folder = Directory.from_bytes(folder.to_bytes()) }
+  expect names_in(folder.entries()) == [job.name, "Springfield Road.plt", "Elm.plt", "DONE2.PLT"]
+  expect folder.find(each("SPRINGFIELD TOWNSHIP.PLT", "DONE1.PLT")) == job
+  expect free_slots(folder) == [0, 1]
+  expect folder.add("Springfield Township.plt") fails :name_taken
+  fair = folder.add("Springfield Fair.plt")
+  expect (fair.alias, fair.first_slot, fair.slot_count) == ("SPRING~1.PLT", 11, 3)
+  expect folder.remove(job.name) == job and free_slots(folder) == [0, 1, 2, 3, 4]
+}
+
+test "jobs that have swapped short names each get their own long name" {
+  var folder = after_cutter(five_jobs(), [
+    "rename SPRING~1.PLT T",
+    "rename SPRING~2.PLT SPRING~1.PLT",
+    "rename T SPRING~2.PLT",
+  ])
+
+  restored = folder.catch_up(five_jobs()).restored
+  expect restored == folder.entries()[1..3]
+  expect restored.map(job => (job.name, job.alias, job.details.first_cluster)) == [
+    ("Springfield Township.plt", "SPRING~2.PLT", 3),
+    ("Springfield Road.plt", "SPRING~1.PLT", 4),
+  ]
+}
+
+test "a name that's now another file's alias isn't given back" {
+  var folder = after_cutter(five_jobs(), ["rename ELM.PLT DONE1.PLT", "create ELM.PLT"])
+  missed = NotRestored { job: listed_as(folder, "DONE1.PLT"), name: "Elm.plt", reason: :taken }
+  expect folder.catch_up(five_jobs()) == CaughtUp { ..only_orphans(1), not_restored: [missed] }
+  expect free_slots(folder) == [8] and folder.find("Elm.plt")?.first_slot == 11
+}
+
+test "a name is given back even after tidying, unless a file has been put in its slots" {
+  var folder = after_cutter(five_jobs(), ["rename SPRING~1.PLT DONE1.PLT"])
+  _ = folder.tidy()
+  var crowded = after_cutter(folder, ["create TEST.PLT"])
+  expect names_in(folder.catch_up(five_jobs()).restored) == ["Springfield Township.plt"]
+
+  disk = crowded.to_bytes()
+  expect reasons_in(crowded.catch_up(five_jobs()))
+    == ["Springfield Township.plt (DONE1.PLT): no_room"]
+  expect crowded.to_bytes() == disk and disk[11 * 32..] == unused(5)
+}
+
+test "a job that was saved over keeps its name, but doesn't get it back if it was also renamed" {
+  var folder = with_byte(five_jobs(), 7, 28, 200)
+  expect folder.catch_up(five_jobs()) == only_orphans(0)
+  expect folder.find("Springfield Road.plt")?.details.size == 200
+
+  folder = after_cutter(folder, ["rename SPRING~2.PLT DONE1.PLT"])
+  expect folder.catch_up(five_jobs()) == only_orphans(2)
+    and folder.find("Springfield Road.plt") is none
+}
+
+test "a job with no cluster doesn't get its name back after a rename" {
+  var saved = five_jobs()
+  saved.set_details("OAKROA~1.PLT", Details { size: 100 })
+  var folder = after_cutter(saved, ["rename OAKROA~1.PLT DONE1.PLT"])
+  expect folder.catch_up(saved) == only_orphans(1) and folder.find("Oak Road.plt") is none
+}
+
+test "a damaged long name is mended, and another computer's new file keeps its own" {
+  var folder = five_jobs()
+  ash = folder.add("Ash Lane.plt")
+  folder = with_byte(folder, 5, 0, 0xe5)
+  expect folder.catch_up(five_jobs())
+    == CaughtUp { ..only_orphans(1), restored: [listed_as(five_jobs(), "Springfield Road.plt")] }
+  expect folder.find("Ash Lane.plt") == ash and ash.first_slot == 11
+  expect folder.to_bytes()[..11 * 32] == five_jobs().to_bytes()[..11 * 32]
+}
+
+test "a job's own alias isn't in the way of its name, unless another file has that too" {
+  var folder = with_byte(five_jobs(), 8, 0, 0xe5)
+  var twins = Directory.from_bytes(folder.to_bytes()[..11 * 32] + short_entry("elm     plt"))
+  expect names_in(folder.catch_up(five_jobs()).restored) == ["Elm.plt"]
+  expect reasons_in(twins.catch_up(five_jobs())) == ["Elm.plt (ELM.PLT): taken"]
+}
+
+test "a name that's taken and has no room is reported as taken" {
+  var folder = after_cutter(five_jobs(), ["rename ELM.PLT DONE1.PLT"])
+  _ = folder.tidy()
+  folder = after_cutter(folder, ["create ELM.PLT"])
+  expect folder.find("ELM.PLT")?.first_slot == 8
+  expect reasons_in(folder.catch_up(five_jobs())) == ["Elm.plt (DONE1.PLT): taken"]
+}
+
+test "a name that's now another file's long name isn't given back" {
+  var folder = after_cutter(five_jobs(), ["rename SPRING~1.PLT DONE1.PLT"])
+  folder = Directory.from_bytes(
+    folder.to_bytes()[..11 * 32] + file("SPRINGFIELD township.plt", "OTHER   PLT")
+  )
+  expect reasons_in(folder.catch_up(five_jobs())) == ["Springfield Township.plt (DONE1.PLT): taken"]
+}
+
+test "of two jobs that have one name in the copy, the first gets it back" {
+  saved = Directory.from_bytes(file("Côte Road", "COTERO~1   ") + file("CÔTE ROAD", "COTERO~2   "))
+  var folder = with_byte(with_byte(saved, 0, 0, 0xe5), 2, 0, 0xe5)
+  report = folder.catch_up(saved)
+  expect names_in(report.restored) == ["Côte Road"]
+  expect reasons_in(report) == ["CÔTE ROAD (COTERO~2): taken"]
+}
+
+test "a job that has another long name keeps it, unless tidying drops that" {
+  saved = Directory.from_bytes(file("Oak Road", "OAKROA~1   "))
+  var folder = Directory.from_bytes(file("Elm", "OAKROA~1   ") + unused(1))
+  var clashing = after_cutter(folder, ["create ELM"])
+  expect folder.catch_up(saved) == only_orphans(0) and names_in(folder.entries()) == ["Elm"]
+
+  report = clashing.catch_up(saved)
+  expect names_in(report.tidied.lost_long_names) == ["Elm"] and report.restored == saved.entries()
+}
+
+test "a name that no file may have is never given back, and keeps its slots" {
+  good = Directory.from_bytes(file("Oak Road", "OAKROA~1   "))
+  var bad = Directory.from_bytes(file("../boot", "OAKROA~1   ")), bare = with_byte(bad, 0, 0, 0xe5)
+  expect bare.catch_up(bad) == only_orphans(0) and free_slots(bare) == [0]
+  expect reasons_in(bad.catch_up(good)) == ["Oak Road (OAKROA~1): no_room"]
+}
+
+test "a name that had a spare slot for its terminator gets that back too" {
+  saved = Directory.from_bytes(chain("Thirteen unit\0", "THIRTE~1   ") + short_entry("THIRTE~1   "))
+  var folder = with_byte(saved, 0, 0, 0xe5)
+  expect folder.catch_up(saved).restored.map(job => (job.name, job.slot_count))
+    == [("Thirteen unit", 3)]
+  expect folder.to_bytes() == saved.to_bytes()
+}
+
+test "a name that's given back keeps its number from new aliases" {
+  var saved = Directory.new(8)
+  _ = saved.add("Spring~1.plt", Details { first_cluster: 2 })
+  var folder = after_cutter(saved, ["rename SPRING~1.PLT DONE1.PLT"])
+  _ = folder.catch_up(saved)
+  expect folder.add("Springfield.plt").alias == "SPRING~2.PLT"
 }

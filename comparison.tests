@@ -3,7 +3,7 @@
 
 import random
 import ./cutter
-import ./longnames { Details, Directory, Entry }
+import ./longnames { CaughtUp, Details, Directory, Entry }
 import ./parts
 import ./plain
 import ./samples { checksum, file, short_entry, unused }
@@ -335,4 +335,109 @@ test "it does so too when they're spread over the parts of a large directory" {
   set_time_limit(120s)
   var rng = random.new(each(1, 2, 3))
   expect_twins_to_agree(disk_of_twins(edit rng, parts.part_slots / 5), edit rng)
+}
+
+// Gives a short entry another name, and maybe another size. Half of the time its chain still fits,
+// as happens by chance once in 256 times.
+fn replace_short_entry(edit disk: List<u8>, edit rng: random.Rng, listed: [Entry]) {
+  if listed.is_empty() { return }
+  entry = listed[rng.below(listed.size)]
+  last = (entry.first_slot + entry.slot_count - 1) * 32
+  short = ["JOB{rng.below(30)}".pad_end(11), "ELM{rng.below(4)}    PLT"][rng.below(2)]
+  disk[last..last + 11].copy_from(short)
+  if rng.below(3) == 0 { disk[last + 28] ^= 1 }
+  if rng.below(2) == 0 {
+    for slot in entry.first_slot * 32..last by 32 { disk[slot + 13] = checksum(short) }
+  }
+}
+
+// Returns the disk as it comes back from the cutter, other computers and damage.
+fn after_a_trip(take disk: List<u8>, edit rng: random.Rng, step_count: Size) -> List<u8> {
+  saved = plain.entries(disk)
+  for _ in 0..step_count {
+    listed = plain.entries(disk)
+    match rng.below(10) {
+      0..=2 => use_cutter(edit disk, edit rng, listed)
+      3..=5 => replace_short_entry(edit disk, edit rng, listed)
+      6 => damage(edit disk, edit rng, listed)
+      7 => _ = plain.tidy(edit disk)
+      else => _ = outcome(() => plain.add(edit disk, known_name(edit rng, saved), Details {}))
+    }
+
+    disk = plain.reread(disk)
+  }
+
+  disk
+}
+
+// Catches up, and checks the harm that it must never do. This doesn't use the plain version, which
+// could share a mistake in the rules.
+fn catch_up_harmlessly(edit directory: Directory, saved: Directory) -> CaughtUp {
+  (before, listed) = (directory.to_bytes(), directory.entries())
+  report = directory.catch_up(saved)
+  after = directory.to_bytes()
+  expect cutter.list(after) == cutter.list(before)
+  for i, entry in directory.entries() {
+    last = (entry.first_slot + entry.slot_count - 1) * 32
+    expect after[last..last + 32] == before[last..last + 32]
+    expect entry == listed[i] or entry.slot_count == 1 or report.restored.has(entry)
+  }
+
+  for job in report.restored {
+    owner = saved.entries().first_where(entry => entry.first_slot == job.first_slot)
+      else panic("it's new")
+    expect owner.name == job.name and owner.slot_count == job.slot_count
+    expect owner.alias == job.alias or owner.details.first_cluster == job.details.first_cluster
+    expect directory.find(job.name) == job
+    var rest = copy directory
+    expect rest.remove(job.name) == job and rest.find(job.name) is none
+  }
+
+  var again = Directory.from_bytes(after)
+  expect again.catch_up(saved).restored.is_empty() and again.to_bytes() == after
+  report
+}
+
+fn expect_catching_up_to_agree(saved: [u8], take disk: List<u8>, edit rng: random.Rng) {
+  office = Directory.from_bytes(saved)
+  var directory = Directory.from_bytes(disk)
+  expect directory.changes_since(office) == plain.changes(disk, saved)
+  expect catch_up_harmlessly(edit directory, office) == plain.catch_up(edit disk, saved)
+  expect directory.to_bytes() == disk
+  for step in [Step.add, :rename, :remove, :add, :tidy] {
+    take_step(edit directory, edit disk, edit rng, step)
+  }
+}
+
+// The copy may be damaged and untidy too, and either of the two may be the larger.
+test "comparing with a copy and catching up agree with the plain version" (seed: u32) {
+  set_time_limit(120s)
+  var rng = random.new(seed), saved = unused(10 + rng.below(60))
+  for _ in 0..16 {
+    details = Details { first_cluster: u32(rng.below(8)), size: u32(rng.below(2)) }
+    _ = outcome(() => plain.add(edit saved, new_name(edit rng), details))
+  }
+
+  saved = after_a_trip(saved, edit rng, [0, 3][rng.below(2)])
+  var disk = copy saved
+  disk.truncate(disk.size - [0, 0, 5][rng.below(3)] * 32)
+  disk = after_a_trip(disk + unused(rng.below(3) * 8), edit rng, rng.below(16))
+  expect_catching_up_to_agree(saved, disk, edit rng)
+}
+
+test "they do so too among names that differ only in case" (seed: u32) {
+  set_time_limit(120s)
+  var rng = random.new(seed)
+  saved = disk_of_twins(edit rng, rng.below(2))
+  expect_catching_up_to_agree(saved, after_a_trip(saved, edit rng, 10), edit rng)
+}
+
+test "they do so too in a directory that's large enough to share among cores" {
+  set_time_limit(120s)
+  var rng = random.new(1), saved = sparse_disk(edit rng, parts.part_slots + 70)
+  for entry in plain.entries(saved) {
+    saved[(entry.first_slot + entry.slot_count - 1) * 32 + 26] = 2
+  }
+
+  expect_catching_up_to_agree(saved, after_a_trip(saved, edit rng, 30), edit rng)
 }

@@ -3,7 +3,7 @@
 
 import unicode
 import ./cutter
-import ./longnames { Details, Entry, Refusal, Tidied }
+import ./longnames { CaughtUp, Change, Details, Entry, NotRestored, Refusal, Tidied, Versions }
 import ./names { BadName }
 import ./samples { chain, checksum, devices, short_entry }
 
@@ -268,6 +268,75 @@ pub fn tidy(edit disk: List<u8>) -> Tidied {
   }
 
   Tidied { orphan_slots, lost_long_names }
+}
+
+fn file_in_slot(disk: [u8], used: Int, at: Int) -> Entry? {
+  if at < used and is_file(slot_at(disk, at)) { entry_at(disk, at) } else { none }
+}
+
+pub fn changes(disk: [u8], saved: [u8]) -> List<Change> {
+  (used, saved_used) = (used_slots(disk), used_slots(saved))
+  var found = List<Change>()
+  for at in 0..max(used, saved_used) {
+    (then, now) = (file_in_slot(saved, saved_used, at), file_in_slot(disk, used, at))
+    if then is some(before) and now is some(after) {
+      if slot_at(saved, at)[..11] == slot_at(disk, at)[..11] {
+        if before.details != after.details { found.push(:changed(Versions { before, after })) }
+        continue
+      }
+
+      if after.details.first_cluster != 0
+          and after.details == Details { ..before.details, attributes: after.details.attributes } {
+        found.push(:renamed(Versions { before, after }))
+        continue
+      }
+    }
+
+    if then is some(before) { found.push(:deleted(before)) }
+    if now is some(after) { found.push(:new(after)) }
+  }
+
+  found
+}
+
+pub fn catch_up(edit disk: List<u8>, saved: [u8]) -> CaughtUp {
+  report = changes(disk, saved)
+  var lost_inherited_names = List<Entry>()
+  for entry in entries(disk) {
+    at = entry.last_slot()
+    name = long_name(disk, at) else continue
+    if report.has(:new(entry)) and files(saved).has(at) and long_name(saved, at) == name {
+      for slot in entry.first_slot..at { disk[slot * 32] = 0xe5 }
+      lost_inherited_names.push(entry)
+    }
+  }
+
+  tidied = tidy(edit disk)
+  var restored = List<Entry>(), not_restored = List<NotRestored>()
+  for before in entries(saved) {
+    at = before.last_slot()
+    name = long_name(saved, at) else continue
+    if report.has(:deleted(before)) or long_name(disk, at) is not none { continue }
+
+    job = entry_at(disk, at)
+    others = entries(disk).filter(other => other != job)
+    if others.any(
+      other => folded(other.name) == folded(name) or folded(other.alias) == folded(name)
+    ) {
+      not_restored.push(NotRestored { job, name, reason: :taken })
+    } else if slots_in_use(disk)[before.first_slot..at].has(true) {
+      not_restored.push(NotRestored { job, name, reason: :no_room })
+    } else {
+      for slot in before.first_slot..at {
+        disk[slot * 32..(slot + 1) * 32].copy_from(slot_at(saved, slot))
+        disk[slot * 32 + 13] = checksum(slot_at(disk, at)[..11])
+      }
+
+      restored.push(entry_at(disk, at))
+    }
+  }
+
+  CaughtUp { lost_inherited_names, tidied, restored, not_restored }
 }
 
 fn unused_name(disk: [u8], name: Str) -> Text fails cutter.Refusal {

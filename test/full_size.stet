@@ -76,8 +76,58 @@ fn the_largest_directory_of_twins() {
   check(disk[0] == 0xe5, "the cutter takes the first file once none is spelled so")
 }
 
+// Returns the folder with its jobs renamed to D1.PLT, D2.PLT and so on. The cutter itself would
+// search the disk for each.
+fn with_every_job_renamed(saved: Directory) -> Directory {
+  var disk = saved.to_bytes()
+  for i, entry in saved.entries() {
+    at = entry.first_slot + entry.slot_count - 1
+    disk[at * slot_size..][..11].copy_from("D{i + 1}".pad_end(8) + "PLT")
+  }
+
+  Directory.from_bytes(disk)
+}
+
+fn every_job_is_renamed() {
+  count = max_slots / 4
+  var saved = Directory.new(max_slots)
+  for number in 1..=count {
+    _ = saved.add(job(number), Details { first_cluster: u32(number + 1), size: 100 })
+  }
+
+  var folder = with_every_job_renamed(saved)
+  changes = folder.changes_since(saved)
+  check(changes.size == count and changes.all(change => change is :renamed(_)), "all are renamed")
+  check(folder.catch_up(saved).not_restored.is_empty(), "no name is held back")
+  listed = folder.entries()
+  check(listed.size == count, "every job is still listed")
+  for i, entry in listed {
+    check(entry.name == job(i + 1) and entry.alias == "D{i + 1}.PLT", "job {i + 1} has its name")
+    check(folder.find(entry.name) == entry, "job {i + 1} is found by it")
+  }
+
+  disk = folder.to_bytes()
+  check(folder.catch_up(saved).restored.is_empty() and folder.to_bytes() == disk, "once is enough")
+}
+
+// Every job has the same long name in the copy, and then that's every job's alias.
+fn every_name_is_taken() {
+  var one = Directory.new(2)
+  _ = one.add("Oak.plt", Details { first_cluster: 2 })
+  var disk = one.to_bytes().repeat(max_slots / 2)
+  saved = Directory.from_bytes(disk)
+  for at in 0..max_slots by 2 { disk[at * slot_size] = 0xe5 }
+
+  var folder = Directory.from_bytes(disk)
+  missed = folder.catch_up(saved).not_restored
+  check(missed.count(item => item.reason == :taken) == max_slots / 2, "every name is taken")
+  check(folder.to_bytes() == disk, "no name is given back")
+}
+
 fn main() {
   thousands_of_similar_names()
   the_largest_directory()
   the_largest_directory_of_twins()
+  every_job_is_renamed()
+  every_name_is_taken()
 }

@@ -8,7 +8,26 @@ import ./layout { Slot, details_of, kind_of, short_name_of }
 // entry there, and those are the same job's.
 pub type Likeness = unchanged | changed | renamed | unrelated
 
+// A short entry's name is its first 11 bytes, and its attributes are the next. The last 12 are its
+// cluster, time, date and size.
+pub spec fn likeness_in(saved: [Slot], slots: [Slot], at: Int) -> Likeness {
+  opaque
+
+  claim result == :unrelated or (is_file_at(saved, at) and is_file_at(slots, at))
+
+  if not is_file_at(saved, at) or not is_file_at(slots, at) { return :unrelated }
+  (before, after) = (saved[at], slots[at])
+  has_cluster = before[20..22] != [0, 0] or before[26..28] != [0, 0]
+  if before[..11] == after[..11] {
+    if before[11] == after[11] and before[20..] == after[20..] { :unchanged } else { :changed }
+  } else {
+    if has_cluster and before[20..] == after[20..] { :renamed } else { :unrelated }
+  }
+}
+
 pub fn likeness_at(saved: [Slot], slots: [Slot], at: Size) -> Likeness {
+  claim result == likeness_in(saved, slots, at)
+
   if not has_file(saved, at) or not has_file(slots, at) { return :unrelated }
   before = details_of(saved[at])
   after = details_of(slots[at])

@@ -15,7 +15,7 @@ import ./files {
   long_name_at, shows_long_name, without_file, without_orphans,
 }
 import ./index { Index }
-import ./jobs
+import ./jobs { likeness_in }
 import ./layout { Slot, chain_size, details_of, end_mark, is_in_use, kind_of }
 import ./names { Name, capitals_of, is_allowed }
 import ./numbers { Numbers }
@@ -416,9 +416,21 @@ pub fn Directory.tidy(edit self) -> Tidied {
 // entries. In one slot, a deleted file comes before a new one. Long names play no part.
 pub fn Directory.changes_since(self, saved: Directory) -> List<Change> {
   claim terminates
+  claim every change in result { change.is_between(saved.slots, @slots) }
+  claim every i in 1..result.size { result[i - 1].place() < result[i].place() }
+  claim every at in 0..max(saved.slots.size, @slots.size) {
+    is_reported(saved.slots, @slots, result, at)
+  }
 
   var changes = List<Change>()
   for at in 0..max(saved.slots.size, @slots.size) {
+    invariant every change in changes {
+      change.is_between(saved.slots, @slots) and change.place() < 2 * at
+    }
+
+    invariant every i in 1..changes.size { changes[i - 1].place() < changes[i].place() }
+    invariant every earlier in 0..at { is_reported(saved.slots, @slots, changes, earlier) }
+
     match jobs.likeness_at(saved.slots, @slots, at) {
       :unchanged => {}
       :changed => changes.push(:changed(versions_at(saved.slots, @slots, at)))
@@ -579,6 +591,7 @@ fn entries_at(slots: [Slot], positions: [u16]) -> List<Entry> {
 
 fn versions_at(saved: [Slot], slots: [Slot], at: Size) -> Versions {
   proved require is_file_at(saved, at) and is_file_at(slots, at)
+  claim result.are_in(saved, slots) and result.before.at() == at
 
   Versions { before: entry_at(saved, at), after: entry_at(slots, at) }
 }
@@ -662,4 +675,41 @@ spec fn Entry.shares_a_name(self, other: Entry) -> Bool {
 
 spec fn is_in_a_chain_of(entries: [Entry], i: Int) -> Bool {
   any entry in entries { entry.first_slot <= i < entry.at() }
+}
+
+spec fn Versions.are_in(self, saved: [Slot], slots: [Slot]) -> Bool {
+  @before.is_in(saved) and @after.is_in(slots) and @before.at() == @after.at()
+}
+
+// Whether this is what has happened to a file.
+spec fn Change.is_between(self, saved: [Slot], slots: [Slot]) -> Bool {
+  match self {
+    :deleted(file) => file.is_in(saved) and likeness_in(saved, slots, file.at()) == :unrelated
+    :new(file) => file.is_in(slots) and likeness_in(saved, slots, file.at()) == :unrelated
+    :changed(job) =>
+      job.are_in(saved, slots) and likeness_in(saved, slots, job.before.at()) == :changed
+    :renamed(job) =>
+      job.are_in(saved, slots) and likeness_in(saved, slots, job.before.at()) == :renamed
+  }
+}
+
+// Each slot has two places in a report. The first is for the copy's file, and the second is for a
+// new one.
+spec fn Change.place(self) -> Int {
+  match self {
+    :deleted(file) => 2 * file.at()
+    :changed(job) | :renamed(job) => 2 * job.before.at()
+    :new(file) => 2 * file.at() + 1
+  }
+}
+
+// Whether a report has all that has happened in this slot.
+spec fn is_reported(saved: [Slot], slots: [Slot], changes: [Change], at: Int) -> Bool {
+  likeness = likeness_in(saved, slots, at)
+  (if is_file_at(saved, at) and likeness != :unchanged {
+    any change in changes { change.place() == 2 * at }
+  })
+    and if is_file_at(slots, at) and likeness == :unrelated {
+      any change in changes { change.place() == 2 * at + 1 }
+    }
 }

@@ -4,7 +4,7 @@
 import ./files { alias_at, deleted, is_orphan, long_name_at, without_orphans }
 import ./index { Index }
 import ./layout { Slot, chain_size, deleted_mark, kind_of, name_in }
-import ./pieces { folded, upper_unit }
+import ./pieces { folded, upper_units }
 import ./rules { is_alias_before, is_long_name_before, must_yield, shown_name_at }
 import ./short_names { Key, short_text }
 
@@ -19,7 +19,7 @@ pub fn files_with_clashing_names(slots: [Slot]) -> List<Size> {
     invariant every name: List<u16> { short_keys.has(name) == is_alias_before(slots, name, at) }
 
     proof unfold alias_at(slots, at)
-    if kind_of(slot) == :file { short_keys.add(key(short_text(slot).to_utf16())) }
+    if kind_of(slot) == :file { short_keys.add(upper_units(short_text(slot).to_utf16())) }
   }
 
   var long_keys = Set<List<u16>>(), clashing = List<Size>()
@@ -46,17 +46,11 @@ pub fn files_with_clashing_names(slots: [Slot]) -> List<Size> {
     }
 
     if Key.of_name(units) == Key.of(slot) { continue }
-    long_key = key(units)
+    long_key = upper_units(units)
     if short_keys.has(long_key) or not long_keys.add(long_key) { clashing.push(at) }
   }
 
   clashing
-}
-
-fn key(units: [u16]) -> List<u16> {
-  claim result == folded(units)
-
-  units.map(upper_unit)
 }
 
 // Frees each long-name slot that isn't in a file's chain, and returns how many there were.

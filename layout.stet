@@ -312,9 +312,15 @@ pub fn write_chain(edit chain: [Slot], name: Name, short: ShortName) {
   }
 }
 
+// Whether a slot has this checksum, and is otherwise the same as `source`.
+pub spec fn is_tied_copy(slot: Slot, source: Slot, sum: Int) -> Bool {
+  slot[13] == sum and every at in 0..slot_size { at == 13 or slot[at] == source[at] }
+}
+
 // Fills a chain from another, and ties it to this short name.
 pub fn copy_chain(edit chain: [Slot], source: [Slot], short: ShortName) {
   require chain.size == source.size
+  claim every i in 0..chain.size { is_tied_copy(chain[i], source[i], sum_of(short)) }
 
   sum = checksum(short)
   for i, edit slot in chain {
@@ -352,7 +358,9 @@ pub inline fn piece_in(slot: Slot) -> Piece {
 // Returns the units in a chain, even if no file may have that name.
 pub fn units_of_chain(chain: [Slot]) -> List<u16> {
   require 1 <= chain.size <= max_chain_size
+  claim result == units_in(chain)
 
+  proof has_piece(chain, 0)
   size = (chain.size - 1) * piece_size + pieces.size_of(piece_in(chain[0]))
   List.filled_by(
     size,

@@ -1,18 +1,49 @@
 // Which file has each name, long or short and in any case. Unlike the index, this answers in one
 // step even if thousands of files share a name, or their names were chosen to collide.
 
+import ./files { alias_at, has_name, long_name_at }
 import ./layout { Slot, chain_size, kind_of, units_of_chain }
-import ./pieces { upper_unit }
+import ./pieces { folded, upper_units }
+import ./rules { is_taken_by_other }
 import ./short_names { short_text }
 
 type Owner = one(Size) | several
 
 pub type Owners { by_capitals: Map<List<u16>, Owner> = Map() }
 
+// Whether these capitals have been noted for any file but the one at `at`.
+pub spec fn Owners.has_rival(self, name: List<u16>, at: Int) -> Bool {
+  opaque
+
+  match @by_capitals.get(name) {
+    none => false
+    some(:one(owner)) => owner != at
+    some(:several) => true
+  }
+}
+
+// Whether these are the names of the files in these slots.
+pub spec fn Owners.describe(self, slots: [Slot]) -> Bool {
+  every name: List<u16> {
+    every at in 0..slots.size { @has_rival(name, at) == is_taken_by_other(slots, name, at) }
+  }
+}
+
 pub fn Owners.of(slots: [Slot]) -> Owners {
+  claim result.describe(slots)
+
   var owners = Owners {}
   for at, slot in slots {
+    invariant every name: List<u16> {
+      every except in 0..slots.size {
+        owners.has_rival(name, except)
+          == any other in 0..at { other != except and has_name(slots, other, name) }
+      }
+    }
+
     if kind_of(slot) != :file { continue }
+    proof unfold alias_at(slots, at)
+    proof unfold long_name_at(slots, at)
     owners.add(short_text(slot).to_utf16(), at)
     first = at - chain_size(slots, at)
     if first < at { owners.add(units_of_chain(slots[first..at]), at) }
@@ -23,11 +54,20 @@ pub fn Owners.of(slots: [Slot]) -> Owners {
 
 // Notes that the file at `at` has this name.
 pub fn Owners.add(edit self, units: [u16], at: Size) {
-  edit owner = @by_capitals.get_or_insert(units.map(upper_unit), :one(at))
+  claim every name: List<u16> {
+    every except: Int {
+      @has_rival(name, except)
+        == ((old self).has_rival(name, except) or (name == folded(units) and at != except))
+    }
+  }
+
+  edit owner = @by_capitals.get_or_insert(upper_units(units), :one(at))
   if owner != :one(at) { owner = :several }
 }
 
 // Whether any file but the one at `at` has this name.
 pub fn Owners.has_other(self, units: [u16], at: Size) -> Bool {
-  @by_capitals.get(units.map(upper_unit)) is some(owner) and owner != :one(at)
+  claim result == @has_rival(folded(units), at)
+
+  @by_capitals.get(upper_units(units)) is some(owner) and owner != :one(at)
 }

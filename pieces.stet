@@ -40,6 +40,12 @@ pub fn upper_unit(unit: u16) -> u16 {
   if unit < 0x80 { u8(unit).upper_ascii() } else { capital_table[unit - 0x80] }
 }
 
+pub fn upper_units(units: [u16]) -> List<u16> {
+  claim result == folded(units)
+
+  units.map(upper_unit)
+}
+
 pub spec fn folded(units: [u16]) -> List<u16> {
   opaque
 

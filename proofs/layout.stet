@@ -120,3 +120,15 @@ proof fn ends_at_zero(slot: Slot, low: [u8; 16], high: [u8; 16], zeros: u16) {
   require every lane in 0..16 { has_bit(zeros, lane) == (low[lane] | high[lane] == 0) }
   claim (zeros | (1 << piece_size)).trailing_zeros() == size_in(slot)
 }
+
+pub proof fn copy_reads_back(chain: [Slot], source: [Slot], sum: Int) {
+  require chain.size == source.size, chain.size > 0
+  require every i in 0..chain.size { is_tied_copy(chain[i], source[i], sum) }
+  claim units_in(chain) == units_in(source)
+
+  prove every i in 0..chain.size {
+    every at in 0..piece_size { unit_in(chain[i], at) == unit_in(source[i], at) }
+  }
+
+  prove size_in(chain[0]) == size_in(source[0])
+}

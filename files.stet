@@ -43,6 +43,21 @@ pub spec fn shows_long_name(slots: [Slot], at: Int) -> Bool {
     and not is_name_for(none, units_in(slots[first_slot_of(slots, at)..at]))
 }
 
+// The units of the long name that's shown for the file here, in their own case.
+pub spec fn shown_spelling_at(slots: [Slot], at: Int) -> List<u16>? {
+  opaque
+
+  claim if result is some(units) {
+    is_file_at(slots, at) and long_name_at(slots, at) == folded(units)
+  }
+
+  if is_file_at(slots, at) and shows_long_name(slots, at) {
+    units_in(slots[first_slot_of(slots, at)..at])
+  } else {
+    none
+  }
+}
+
 // Whether there's a file here, whose long or short name is this name.
 pub spec fn has_name(slots: [Slot], at: Int, name: [u16]) -> Bool {
   is_file_at(slots, at) and (alias_at(slots, at) == name or long_name_at(slots, at) == name)
@@ -72,6 +87,19 @@ pub spec fn keeps_names(before: [Slot], after: [Slot], at: Int) -> Bool {
     and chain_length(after, at) == chain_length(before, at)
     and alias_at(after, at) == alias_at(before, at)
     and long_name_at(after, at) == long_name_at(before, at)
+}
+
+// The same, and any long name is shown just as it was.
+pub spec fn keeps_spelling(before: [Slot], after: [Slot], at: Int) -> Bool {
+  keeps_names(before, after, at) and shown_spelling_at(after, at) == shown_spelling_at(before, at)
+}
+
+// Whether each slot that has changed was free or part of a long name, and still is one of those.
+pub spec fn keeps_short_entries(before: [Slot], after: [Slot]) -> Bool {
+  after.size == before.size and every i, slot in before {
+    after[i] == slot
+      or (kind_in(slot) is :free | :long_name and kind_in(after[i]) is :free | :long_name)
+  }
 }
 
 // Whether the same files and other slots are in use outside this range, under the same names.

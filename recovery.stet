@@ -1,20 +1,37 @@
 // Puts long names right with the help of a saved copy, which knows whose each one was.
 
-import ./files { is_file_at }
-import ./jobs { has_file, likeness_at }
-import ./layout { Slot, chain_size, copy_chain, kind_of, name_in, short_name_of, units_of_chain }
+import ./files {
+  alias_at, first_slot_of, has_name, is_file_at, is_orphan, keeps_short_entries, keeps_spelling,
+  long_name_at, shown_spelling_at,
+}
+import ./jobs { has_file, likeness_at, likeness_in }
+import ./layout {
+  Slot, chain_size, copy_chain, kind_in, kind_of, name_in, short_name_of, units_of_chain,
+}
 import ./owners { Owners }
+import ./pieces
+import ./rules { aliases_are_unique, is_taken_by_other, is_tidy, must_yield }
+import ./short_names
+
+part proofs/recovery
 
 // Returns the short entry of each new file whose long name is spelled just like the one that the
 // copy shows in its slot.
 pub fn files_with_inherited_names(saved: [Slot], slots: [Slot]) -> List<Size> {
   claim every at in result { is_file_at(slots, at) }
+  claim every at in 0..slots.size { result.has(at) == is_heir(saved, slots, at) }
 
   var heirs = List<Size>()
   for at in 0..slots.size {
+    invariant every other in heirs { other < at and is_file_at(slots, other) }
+    invariant every other in 0..at { heirs.has(other) == is_heir(saved, slots, other) }
+
     if likeness_at(saved, slots, at) != :unrelated { continue }
     name = shown_name(slots, at) else continue
-    if shown_name(saved, at) == name { heirs.push(at) }
+    old_name = shown_name(saved, at) else continue
+    proof utf16_round_trip(name)
+    proof utf16_round_trip(old_name)
+    if name == old_name { heirs.push(at) }
   }
 
   heirs
@@ -28,18 +45,33 @@ pub data Blocked { at: Size, reason: Obstacle }
 // Gives each job that has lost its long name the chain that it has in the copy, if nothing is in
 // the way. Returns the short entries of those that got it, and of those that didn't.
 pub fn give_names_back(saved: [Slot], edit slots: [Slot]) -> (List<Size>, List<Blocked>) {
+  claim has_given_back(saved, old slots, slots, result.0)
+  claim are_blocked_before(saved, slots, result.1, slots.size)
+  claim if is_caught_up(saved, old slots) { slots == old slots }
+
   var owners = Owners.of(slots), restored = List<Size>(), blocked = List<Blocked>()
+  proof gives_none_back(saved, slots, restored)
   for at in 0..slots.size {
+    invariant owners.describe(slots) and slots.size == (old slots).size
+    invariant has_given_back(saved, old slots, slots, restored)
+    invariant are_blocked_before(saved, slots, blocked, at)
+    invariant if is_caught_up(saved, old slots) { slots == old slots }
+
     if not has_lost_its_name(saved, slots, at) { continue }
     first = at - chain_size(saved, at)
     name = units_of_chain(saved[first..at])
+    prove long_name_at(saved, at) == pieces.folded(name)
     if owners.has_other(name, at) {
       blocked.push(Blocked { at, reason: :taken })
     } else if slots[first..at].any(slot => kind_of(slot) != :free) {
       blocked.push(Blocked { at, reason: :no_room })
     } else {
+      spec before = slots
       short = short_name_of(slots[at])
       copy_chain(edit slots[first..at], saved[first..at], short)
+      proof ties_one_name(saved, before, slots, at)
+      proof gives_one_more(saved, old slots, before, slots, restored, at)
+      proof stay_blocked(saved, before, slots, blocked, at)
       owners.add(name, at)
       restored.push(at)
     }
@@ -49,6 +81,8 @@ pub fn give_names_back(saved: [Slot], edit slots: [Slot]) -> (List<Size>, List<B
 }
 
 fn has_lost_its_name(saved: [Slot], slots: [Slot], at: Size) -> Bool {
+  claim result == lacks_its_name(saved, slots, at)
+
   likeness_at(saved, slots, at) != :unrelated
     and shown_name(slots, at) is none
     and shown_name(saved, at) is not none
@@ -56,5 +90,65 @@ fn has_lost_its_name(saved: [Slot], slots: [Slot], at: Size) -> Bool {
 
 // Returns the long name that's shown for the file here, if there's a file and it has one.
 fn shown_name(slots: [Slot], at: Size) -> Text? {
+  claim if result is some(name) {
+    shown_spelling_at(slots, at) == utf16_of_utf8(name)
+  } else {
+    shown_spelling_at(slots, at) is none
+  }
+
+  proof if has_file(slots, at) and name_in(slots[at - chain_size(slots, at)..at]) is some(name) {
+    utf16_round_trip(name)
+  }
+
   if has_file(slots, at) { name_in(slots[at - chain_size(slots, at)..at]) } else { none }
+}
+
+// The rest is for claims.
+
+// Whether there's a new file here, with just the long name that the copy shows in its slot.
+pub spec fn is_heir(saved: [Slot], slots: [Slot], at: Int) -> Bool {
+  likeness_in(saved, slots, at) == :unrelated
+    and shown_spelling_at(slots, at) is not none
+    and shown_spelling_at(slots, at) == shown_spelling_at(saved, at)
+}
+
+// Whether there's a job here that shows a long name in the copy.
+pub spec fn had_long_name(saved: [Slot], slots: [Slot], at: Int) -> Bool {
+  likeness_in(saved, slots, at) != :unrelated and shown_spelling_at(saved, at) is not none
+}
+
+pub spec fn lacks_its_name(saved: [Slot], slots: [Slot], at: Int) -> Bool {
+  had_long_name(saved, slots, at) and shown_spelling_at(slots, at) is none
+}
+
+// Whether such a job has that name, spelled as it was and in the same slots, and no other file has
+// it in any case.
+pub spec fn has_its_name_back(saved: [Slot], slots: [Slot], at: Int) -> Bool {
+  had_long_name(saved, slots, at)
+    and shown_spelling_at(slots, at) == shown_spelling_at(saved, at)
+    and first_slot_of(slots, at) == first_slot_of(saved, at)
+    and not is_in_the_way(saved, slots, at, :taken)
+}
+
+// Whether the job here can't have the name that it has in the copy, for this reason.
+pub spec fn is_in_the_way(saved: [Slot], slots: [Slot], at: Int, obstacle: Obstacle) -> Bool {
+  match obstacle {
+    :taken => long_name_at(saved, at) is some(name) and is_taken_by_other(slots, name, at)
+    :no_room => any i in first_slot_of(saved, at)..at {
+      0 <= i < slots.size and kind_in(slots[i]) != :free
+    }
+  }
+}
+
+pub spec fn can_have_its_name_back(saved: [Slot], slots: [Slot], at: Int) -> Bool {
+  lacks_its_name(saved, slots, at)
+    and not is_in_the_way(saved, slots, at, :taken)
+    and not is_in_the_way(saved, slots, at, :no_room)
+}
+
+// Whether none of the three steps of catching up has anything to do.
+pub spec fn is_caught_up(saved: [Slot], slots: [Slot]) -> Bool {
+  is_tidy(slots) and every at in 0..slots.size {
+    not is_heir(saved, slots, at) and not can_have_its_name_back(saved, slots, at)
+  }
 }

@@ -3,7 +3,7 @@
 
 import ./aliases { Basis, max_number }
 import ./files {
-  alias_at, first_slot_of, has_name, is_alias_spelled, is_file_at, is_long_name_spelled,
+  alias_at, first_slot_of, has_name, is_alias_spelled, is_file_at, is_long_name_spelled, is_orphan,
   keeps_names, long_name_at, shows_long_name,
 }
 import ./layout { Slot, is_in_use, is_its_own_alias, slot_size }
@@ -129,6 +129,11 @@ pub spec fn must_yield(slots: [Slot], at: Int) -> Bool {
     and shown_name_at(slots, at) is some(name)
     and name != alias_at(slots, at)
     and (is_alias_before(slots, name, slots.size) or is_long_name_before(slots, name, at))
+}
+
+// Whether tidying has nothing to do.
+pub spec fn is_tidy(slots: [Slot]) -> Bool {
+  every at in 0..slots.size { not is_orphan(slots, at) and not must_yield(slots, at) }
 }
 
 pub spec fn shown_name_at(slots: [Slot], at: Int) -> List<u16>? {

@@ -53,6 +53,16 @@ pub proof fn file_is_kept(before: [Slot], after: [Slot], at: Int) {
   if chain_length(before, at) > 0 { has_one_chain(after, at, chain_length(before, at)) }
 }
 
+pub proof fn spelling_is_kept(before: [Slot], after: [Slot], at: Int) {
+  require is_file_at(before, at), is_file_at(after, at), after[at] == before[at]
+  require every i in first_slot_of(before, at)..at { after[i] == before[i] }
+  require every i in first_slot_of(after, at)..at { after[i] == before[i] }
+  claim keeps_spelling(before, after, at)
+
+  file_is_kept(before, after, at)
+  prove after[first_slot_of(after, at)..at] == before[first_slot_of(before, at)..at]
+}
+
 // Whether the files outside a range are kept, and none of them has a slot inside it.
 spec fn keeps_files_outside(before: [Slot], after: [Slot], from: Int, to: Int) -> Bool {
   every at in 0..max(before.size, after.size) {

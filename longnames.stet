@@ -12,7 +12,8 @@ import ./aliases { Basis }
 import ./cleanup
 import ./files {
   alias_at, deletes_one_file, differ_by_file, first_slot_of, has_name, is_file_at, is_same_outside,
-  long_name_at, shows_long_name, without_file, without_orphans,
+  keeps_short_entries, keeps_spelling, long_name_at, shown_spelling_at, shows_long_name,
+  without_file, without_orphans,
 }
 import ./index { Index }
 import ./jobs { likeness_in }
@@ -20,10 +21,10 @@ import ./layout { Slot, chain_size, details_of, end_mark, is_in_use, kind_of }
 import ./names { Name, capitals_of, is_allowed }
 import ./numbers { Numbers }
 import ./pieces { folded }
-import ./recovery
+import ./recovery { is_caught_up, is_heir, lacks_its_name }
 import ./rules {
   aliases_are_unique, are_slots_in, can_hold, is_first_room, is_found, is_hidden, is_lowest_unused,
-  is_only_alias_spelled, is_taken, is_taken_by_other, keeps_others, must_yield, slots_for,
+  is_only_alias_spelled, is_taken, is_taken_by_other, is_tidy, keeps_others, must_yield, slots_for,
 }
 import ./short_names {
   can_be_alias, fits_short_name, is_device, short_name_for, short_name_size, short_text,
@@ -31,7 +32,7 @@ import ./short_names {
 }
 import ./sweeps
 
-part proofs/longnames
+part proofs/catching_up, proofs/longnames
 
 pub const slot_size = layout.slot_size
 pub const max_slots = layout.max_slots
@@ -402,6 +403,13 @@ pub fn Directory.tidy(edit self) -> Tidied {
     }
   }
 
+  // Every other file keeps its long name, and tidying again would change nothing.
+  claim has_lost_names(old @slots, @slots, result.lost_long_names)
+      and is_tidy(@slots)
+      and (if is_tidy(old @slots) { @slots == old @slots }) by {
+    ends_tidy(old @slots, @slots, result.lost_long_names)
+  }
+
   orphan_slots = cleanup.free_orphans(edit @slots, edit @index)
   proof only_loses_names(old @slots, @slots)
   proof index.has_no_clash(@index)
@@ -451,22 +459,43 @@ pub fn Directory.changes_since(self, saved: Directory) -> List<Change> {
 // another file's name by then or those slots aren't free. No short entry is changed.
 pub fn Directory.catch_up(edit self, saved: Directory) -> CaughtUp {
   claim terminates
+  claim keeps_short_entries(old @slots, @slots)
 
-  heirs = recovery.files_with_inherited_names(saved.slots, @slots)
-  lost_inherited_names = heirs.map(at => entry_at(@slots, at))
-  if not heirs.is_empty() { @drop_long_names(lost_inherited_names) }
+  // A file's long name only changes if the report says so.
+  claim every at in 0..@slots.size {
+    if is_file_at(@slots, at) and not has_entry_at(result.restored, at) {
+      if has_entry_at(result.lost_inherited_names, at)
+          or has_entry_at(result.tidied.lost_long_names, at) {
+        layout.chain_length(@slots, at) == 0
+      } else {
+        keeps_spelling(old @slots, @slots, at)
+      }
+    }
+  }
+
+  claim are_the_heirs(saved.slots, old @slots, result.lost_inherited_names)
+  claim are_restored(saved.slots, @slots, result.restored)
+  claim every job in result.restored { @find(job.name) is some(found) and found.at() == job.at() }
+  claim are_not_restored(saved.slots, @slots, result.not_restored)
+
+  // These two say that catching up again changes nothing.
+  claim is_caught_up(saved.slots, @slots)
+  claim if is_caught_up(saved.slots, old @slots) { @slots == old @slots }
+
+  lost_inherited_names = @drop_inherited_names(saved.slots)
+  spec untidy = @slots
   tidied = @tidy()
+  spec tidy = @slots
+  (restored, not_restored) = @restore_names(saved.slots)
+  report = CaughtUp { lost_inherited_names, tidied, restored, not_restored }
+  proof catches_up(saved.slots, old @slots, untidy, tidy, @slots, report)
+  prove every job in report.restored {
+    @find(job.name) is some(found) and found.at() == job.at()
+  } by {
+    finds_its_job(saved.slots, self, job)
+  }
 
-  (given, blocked) = recovery.give_names_back(saved.slots, edit @slots)
-  @index = Index.of(@slots, @capacity)
-  restored = given.map(at => entry_at(@slots, at))
-  not_restored = blocked.map(job => NotRestored {
-    job: entry_at(@slots, job.at),
-    name: entry_at(saved.slots, job.at).name,
-    reason: job.reason,
-  })
-
-  CaughtUp { lost_inherited_names, tidied, restored, not_restored }
+  report
 }
 
 // Raises the capacity to at least this, as when the caller has given the folder another cluster.
@@ -532,6 +561,39 @@ fn Directory.delete(edit self, first: Size, at: Size) {
 
   @index.remove(@slots, first, at)
   mark_deleted(edit @slots[first..at + 1])
+}
+
+// Returns the files that lost their names, as they were before.
+fn Directory.drop_inherited_names(edit self, saved: [Slot]) -> List<Entry> {
+  claim @capacity == old @capacity and are_the_heirs(saved, old @slots, result)
+  claim has_lost_names(old @slots, @slots, result)
+  claim if is_caught_up(saved, old @slots) { @slots == old @slots }
+
+  heirs = recovery.files_with_inherited_names(saved, @slots).map(at => entry_at(@slots, at))
+  prove heirs.size == 0 or is_heir(saved, @slots, heirs[0].at())
+  if not heirs.is_empty() { @drop_long_names(heirs) }
+  proof loses_just_those(old @slots, @slots, heirs)
+  heirs
+}
+
+fn Directory.restore_names(edit self, saved: [Slot]) -> (List<Entry>, List<NotRestored>) {
+  claim @capacity == old @capacity
+  claim recovery.has_given_back(saved, old @slots, @slots, result.0.map(job => job.at()))
+  claim are_restored(saved, @slots, result.0) and are_not_restored(saved, @slots, result.1)
+  claim if is_caught_up(saved, old @slots) { @slots == old @slots }
+
+  (given, blocked) = recovery.give_names_back(saved, edit @slots)
+  proof unfold recovery.has_given_back(saved, old @slots, @slots, given)
+  @index = Index.of(@slots, @capacity)
+  restored = given.map(at => entry_at(@slots, at))
+  prove restored.map(job => job.at()) == given
+  not_restored = blocked.map(job => NotRestored {
+    job: entry_at(@slots, job.at),
+    name: entry_at(saved, job.at).name,
+    reason: job.reason,
+  })
+
+  (restored, not_restored)
 }
 
 // Frees these files' chains, so that they go by their aliases.
@@ -711,5 +773,39 @@ spec fn is_reported(saved: [Slot], slots: [Slot], changes: [Change], at: Int) ->
   })
     and if is_file_at(slots, at) and likeness == :unrelated {
       any change in changes { change.place() == 2 * at + 1 }
+    }
+}
+
+spec fn has_entry_at(entries: [Entry], at: Int) -> Bool {
+  any entry in entries { entry.at() == at }
+}
+
+// Whether these are just the new files that have inherited a long name.
+spec fn are_the_heirs(saved: [Slot], slots: [Slot], entries: [Entry]) -> Bool {
+  (every entry in entries { entry.is_in(slots) and is_heir(saved, slots, entry.at()) })
+    and every at in 0..slots.size {
+      if is_heir(saved, slots, at) { has_entry_at(entries, at) }
+    }
+}
+
+spec fn are_restored(saved: [Slot], slots: [Slot], entries: [Entry]) -> Bool {
+  every job in entries {
+    job.is_in(slots) and recovery.has_its_name_back(saved, slots, job.at())
+  }
+}
+
+// Whether these are just the jobs that lack their long names, each with that name and a true
+// reason.
+spec fn are_not_restored(saved: [Slot], slots: [Slot], items: [NotRestored]) -> Bool {
+  (every item in items {
+    item.job.is_in(slots)
+      and lacks_its_name(saved, slots, item.job.at())
+      and shown_spelling_at(saved, item.job.at()) == utf16_of_utf8(item.name)
+      and recovery.is_in_the_way(saved, slots, item.job.at(), item.reason)
+  })
+    and every at in 0..slots.size {
+      if lacks_its_name(saved, slots, at) {
+        any item in items { item.job.at() == at }
+      }
     }
 }

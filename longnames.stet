@@ -24,7 +24,8 @@ import ./pieces { folded }
 import ./recovery { is_caught_up, is_heir, lacks_its_name }
 import ./rules {
   aliases_are_unique, are_slots_in, can_hold, is_first_room, is_found, is_hidden, is_lowest_unused,
-  is_only_alias_spelled, is_taken, is_taken_by_other, is_tidy, keeps_others, must_yield, slots_for,
+  is_only_alias_spelled, is_taken, is_taken_by_other, is_tidy, keeps_others, must_yield,
+  shares_its_long_name, slots_for,
 }
 import ./short_names {
   can_be_alias, fits_short_name, is_device, short_name_for, short_name_size, short_text,
@@ -474,6 +475,15 @@ pub fn Directory.catch_up(edit self, saved: Directory) -> CaughtUp {
   }
 
   claim are_the_heirs(saved.slots, old @slots, result.lost_inherited_names)
+  claim every entry in result.tidied.lost_long_names {
+    shares_its_long_name(old @slots, entry.at())
+  }
+
+  claim every job in result.restored {
+    shown_spelling_at(old @slots, job.at()) is none
+      or has_entry_at(result.tidied.lost_long_names, job.at())
+  }
+
   claim are_restored(saved.slots, @slots, result.restored)
   claim every job in result.restored { @find(job.name) is some(found) and found.at() == job.at() }
   claim are_not_restored(saved.slots, @slots, result.not_restored)
@@ -485,6 +495,7 @@ pub fn Directory.catch_up(edit self, saved: Directory) -> CaughtUp {
   lost_inherited_names = @drop_inherited_names(saved.slots)
   spec untidy = @slots
   tidied = @tidy()
+  proof had_clashed(old @slots, untidy, lost_inherited_names, tidied.lost_long_names)
   spec tidy = @slots
   (restored, not_restored) = @restore_names(saved.slots)
   report = CaughtUp { lost_inherited_names, tidied, restored, not_restored }

@@ -131,6 +131,11 @@ pub spec fn must_yield(slots: [Slot], at: Int) -> Bool {
     and (is_alias_before(slots, name, slots.size) or is_long_name_before(slots, name, at))
 }
 
+// Whether the file here has a long name that's also another file's long name or alias.
+pub spec fn shares_its_long_name(slots: [Slot], at: Int) -> Bool {
+  long_name_at(slots, at) is some(name) and is_taken_by_other(slots, name, at)
+}
+
 // Whether tidying has nothing to do.
 pub spec fn is_tidy(slots: [Slot]) -> Bool {
   every at in 0..slots.size { not is_orphan(slots, at) and not must_yield(slots, at) }

@@ -88,6 +88,24 @@ proof fn ends_tidy(before: [Slot], after: [Slot], lost: [Entry]) {
   if is_tidy(before) { prove swept == before }
 }
 
+proof fn had_clashed(before: [Slot], untidy: [Slot], heirs: [Entry], lost: [Entry]) {
+  require has_lost_names(before, untidy, heirs)
+  require every entry in lost { must_yield(without_orphans(untidy), entry.at()) }
+  claim every entry in lost { shares_its_long_name(before, entry.at()) } by {
+    sweeps_up(untidy)
+    prove deletes_only_long_names(before, without_orphans(untidy))
+    had_to_share(before, without_orphans(untidy), entry.at())
+  }
+}
+
+proof fn had_to_share(before: [Slot], after: [Slot], at: Int) {
+  require deletes_only_long_names(before, after), must_yield(after, at)
+  claim shares_its_long_name(before, at)
+
+  only_loses_names(before, after)
+  prove shares_its_long_name(after, at)
+}
+
 proof fn catches_up(
   saved: [Slot],
   before: [Slot],
@@ -106,6 +124,10 @@ proof fn catches_up(
 
   claim keeps_short_entries(before, after) and is_caught_up(saved, after)
   claim if aliases_are_unique(before) { aliases_are_unique(after) }
+  claim every job in report.restored {
+    shown_spelling_at(before, job.at()) is none or has_entry_at(lost, job.at())
+  }
+
   claim every at in 0..after.size {
     if is_file_at(after, at) and not has_entry_at(report.restored, at) {
       if has_entry_at(heirs, at) or has_entry_at(lost, at) {

@@ -190,8 +190,7 @@ spec fn deletes_only_long_names(before: [Slot], after: [Slot]) -> Bool {
 proof fn only_loses_names(before: [Slot], after: [Slot]) {
   require deletes_only_long_names(before, after)
   claim if aliases_are_unique(before) { aliases_are_unique(after) }
-
-  prove every at in 0..after.size {
+  claim every at in 0..after.size {
     if is_file_at(after, at) {
       is_file_at(before, at)
         and alias_at(after, at) == alias_at(before, at)

@@ -404,13 +404,6 @@ pub fn Directory.tidy(edit self) -> Tidied {
     }
   }
 
-  // Every other file keeps its long name, and tidying again would change nothing.
-  claim has_lost_names(old @slots, @slots, result.lost_long_names)
-      and is_tidy(@slots)
-      and (if is_tidy(old @slots) { @slots == old @slots }) by {
-    ends_tidy(old @slots, @slots, result.lost_long_names)
-  }
-
   orphan_slots = cleanup.free_orphans(edit @slots, edit @index)
   proof only_loses_names(old @slots, @slots)
   proof index.has_no_clash(@index)
@@ -418,6 +411,9 @@ pub fn Directory.tidy(edit self) -> Tidied {
 
   lost_long_names = cleanup.files_with_clashing_names(@slots).map(at => entry_at(@slots, at))
   @drop_long_names(lost_long_names)
+
+  // The prover doesn't reliably find for itself that the aliases stay unique.
+  proof only_loses_names(old @slots, @slots)
   Tidied { orphan_slots, lost_long_names }
 }
 
@@ -495,6 +491,7 @@ pub fn Directory.catch_up(edit self, saved: Directory) -> CaughtUp {
   lost_inherited_names = @drop_inherited_names(saved.slots)
   spec untidy = @slots
   tidied = @tidy()
+  proof ends_tidy(untidy, @slots, tidied.lost_long_names)
   proof had_clashed(old @slots, untidy, lost_inherited_names, tidied.lost_long_names)
   spec tidy = @slots
   (restored, not_restored) = @restore_names(saved.slots)

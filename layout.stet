@@ -360,7 +360,6 @@ pub fn units_of_chain(chain: [Slot]) -> List<u16> {
   require 1 <= chain.size <= max_chain_size
   claim result == units_in(chain)
 
-  proof has_piece(chain, 0)
   size = (chain.size - 1) * piece_size + pieces.size_of(piece_in(chain[0]))
   List.filled_by(
     size,

@@ -433,7 +433,6 @@ pub fn Directory.changes_since(self, saved: Directory) -> List<Change> {
       change.is_between(saved.slots, @slots) and change.place() < 2 * at
     }
 
-    invariant every i in 1..changes.size { changes[i - 1].place() < changes[i].place() }
     invariant every earlier in 0..at { is_reported(saved.slots, @slots, changes, earlier) }
 
     match jobs.likeness_at(saved.slots, @slots, at) {
@@ -591,10 +590,8 @@ fn Directory.restore_names(edit self, saved: [Slot]) -> (List<Entry>, List<NotRe
   claim if is_caught_up(saved, old @slots) { @slots == old @slots }
 
   (given, blocked) = recovery.give_names_back(saved, edit @slots)
-  proof unfold recovery.has_given_back(saved, old @slots, @slots, given)
   @index = Index.of(@slots, @capacity)
   restored = given.map(at => entry_at(@slots, at))
-  prove restored.map(job => job.at()) == given
   not_restored = blocked.map(job => NotRestored {
     job: entry_at(@slots, job.at),
     name: entry_at(saved, job.at).name,
@@ -612,19 +609,7 @@ fn Directory.drop_long_names(edit self, entries: [Entry]) {
     @slots[i] == if is_in_a_chain_of(entries, i) { files.deleted(slot) } else { slot }
   }
 
-  spec before = @slots
-  prove every entry in entries {
-    every i in entry.first_slot..entry.at() { kind_of(before[i]) == :long_name }
-  }
-
-  for done, entry in entries {
-    invariant deletes_only_long_names(before, @slots)
-    invariant every i in 0..@slots.size {
-      @slots[i]
-        == if is_in_a_chain_of(entries[..done], i) { files.deleted(before[i]) } else { before[i] }
-    }
-
-    prove every slot: Slot { files.deleted(files.deleted(slot)) == files.deleted(slot) }
+  for entry in entries {
     mark_deleted(edit @slots[entry.first_slot..entry.first_slot + entry.slot_count - 1])
   }
 

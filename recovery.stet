@@ -50,12 +50,12 @@ pub fn give_names_back(saved: [Slot], edit slots: [Slot]) -> (List<Size>, List<B
   claim if is_caught_up(saved, old slots) { slots == old slots }
 
   var owners = Owners.of(slots), restored = List<Size>(), blocked = List<Blocked>()
-  proof gives_none_back(saved, slots, restored)
   for at in 0..slots.size {
     invariant owners.describe(slots) and slots.size == (old slots).size
+
+    // A name that's given back only fills free slots, so it undoes no earlier answer.
     invariant has_given_back(saved, old slots, slots, restored)
-    invariant are_blocked_before(saved, slots, blocked, at)
-    invariant if is_caught_up(saved, old slots) { slots == old slots }
+      and are_blocked_before(saved, slots, blocked, at)
 
     if not has_lost_its_name(saved, slots, at) { continue }
     first = at - chain_size(saved, at)

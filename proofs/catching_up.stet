@@ -55,8 +55,6 @@ proof fn sweeps_up(slots: [Slot]) {
   claim every at in 0..slots.size {
     if is_file_at(slots, at) { keeps_spelling(slots, without_orphans(slots), at) }
   } by {
-    files.frees_the_orphans(slots)
-    files.uses_its_slots(slots, at)
     files.spelling_is_kept(slots, without_orphans(slots), at)
   }
 }
@@ -92,8 +90,6 @@ proof fn had_clashed(before: [Slot], untidy: [Slot], heirs: [Entry], lost: [Entr
   require has_lost_names(before, untidy, heirs)
   require every entry in lost { must_yield(without_orphans(untidy), entry.at()) }
   claim every entry in lost { shares_its_long_name(before, entry.at()) } by {
-    sweeps_up(untidy)
-    prove deletes_only_long_names(before, without_orphans(untidy))
     had_to_share(before, without_orphans(untidy), entry.at())
   }
 }

@@ -60,7 +60,6 @@ pub proof fn spelling_is_kept(before: [Slot], after: [Slot], at: Int) {
   claim keeps_spelling(before, after, at)
 
   file_is_kept(before, after, at)
-  prove after[first_slot_of(after, at)..at] == before[first_slot_of(before, at)..at]
 }
 
 // Whether the files outside a range are kept, and none of them has a slot inside it.

@@ -129,6 +129,4 @@ pub proof fn copy_reads_back(chain: [Slot], source: [Slot], sum: Int) {
   prove every i in 0..chain.size {
     every at in 0..piece_size { unit_in(chain[i], at) == unit_in(source[i], at) }
   }
-
-  prove size_in(chain[0]) == size_in(source[0])
 }

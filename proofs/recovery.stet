@@ -112,11 +112,6 @@ proof fn stays_tidy(saved: [Slot], before: [Slot], after: [Slot], at: Int) {
   }
 }
 
-proof fn gives_none_back(saved: [Slot], slots: [Slot], restored: [Int]) {
-  require restored.size == 0
-  claim has_given_back(saved, slots, slots, restored)
-}
-
 proof fn gives_one_more(
   saved: [Slot],
   start: [Slot],

@@ -35,6 +35,10 @@ fn make_every_call(bytes: [u8], name: Str, new_name: Str, capacity: SlotCount) -
   cutter.rename(edit disk, name, new_name) catch _ {}
   cutter.delete(edit disk, new_name) catch _ {}
   for alias in cutter.list(disk) { Console.print(alias) }
+
+  var returned = Directory.from_bytes(disk) catch _ { Directory.new(capacity) }
+  Console.print("{returned.changes_since(directory).size} changes")
+  for item in returned.catch_up(directory).not_restored { Console.print(item.reason.name) }
   disk
 }
 

@@ -32,7 +32,9 @@ demo/main.stet is a longer example.
 | `entries()`, `find(name)` | List the files, or find one. Any call takes a long name or an alias, in any case. |
 | `add(name, details)` | Gives a file an alias, and the first run of free slots that's long enough. |
 | `rename(name, new_name)`, `remove(name)`, `set_details(name, details)` | Change one file. |
-| `tidy()` | Cleans up after the cutter. Call it whenever the cutter has had the disk. |
+| `tidy()` | Cleans up after the cutter. Call it, or `catch_up`, whenever the cutter has had the disk. |
+| `changes_since(saved)` | Reports the files that are deleted, new, changed or renamed since a copy was saved. |
+| `catch_up(saved)` | Tidies with the help of that copy, and gives the jobs their long names back. |
 | `grow_to(capacity)` | Makes more room, after a change has failed with `:no_room`. |
 | `cutter.list`, `rename`, `delete`, `create` | Simulate the cutter, on raw bytes. It sees only short entries. |
 
@@ -40,10 +42,66 @@ One damaged byte can make an end mark. The files after it aren't listed, and `to
 
 Another system, another code page or damage can leave files whose names differ only in case, such as `æÄè.PLT` and `ÆÄè.PLT`. Wherever a name picks a file, in the office or on the cutter, an alias that matches in any case comes before a long name. Of several aliases that match, or else of several long names, it picks the first that's spelled exactly as you gave it, or the first of them if none is. Two files that are listed with the very same spelling can't be told apart by it. It picks the first, so rename that one to reach the second.
 
-The checksum is one byte, so about one in 256 of the cutter's renames goes unnoticed, and the file keeps its long name. And if the cutter deletes a file and creates another in its slot before you tidy, the new file gets the old one's long name about once in 256 times, and always if it has the same short name. NOTES.md has the smaller rules.
+The checksum is one byte, so about one in 256 of the cutter's renames goes unnoticed, and the file keeps its long name. And if the cutter deletes a file and creates another in its slot before you tidy, the new file gets the old one's long name about once in 256 times, and always if it has the same short name. With a saved copy, as below, the rename is reported, and a new file with another short name loses the name that it inherited. NOTES.md has the smaller rules.
+
+## A round trip with a copy
+Each time that you write the folder, keep a copy of it. When the disk comes back, ask what happened, and then catch up in place of tidying. Neither call changes the copy, and its capacity needn't be the folder's.
+
+```stet
+import shop/longnames { Details, Directory, count_hidden_slots }
+import shop/longnames/cutter
+
+fn main() {
+  var folder = Directory.new(512)
+  _ = folder.add("Oak Road.plt", Details { first_cluster: 2, size: 100 })
+  _ = folder.add("Springfield Township.plt", Details { first_cluster: 3, size: 100 })
+  kept = folder.to_bytes()  // The office keeps these bytes, and writes them to the disk.
+
+  var disk = copy kept
+  cutter.delete(edit disk, "OAKROA~1.PLT")
+  cutter.rename(edit disk, "SPRING~1.PLT", "DONE1.PLT")
+
+  if count_hidden_slots(disk) > 0 { Console.print("Some jobs may be hidden, and not deleted.") }
+  saved = Directory.from_bytes(kept)
+  folder = Directory.from_bytes(disk)
+  for change in folder.changes_since(saved) {
+    Console.print(match change {
+      :deleted(file) => "Deleted: {file.name}"  // Oak Road.plt
+      :new(file) => "New: {file.name}"
+      :changed(job) => "Changed: {job.before.name}"
+      :renamed(job) => "Bill for: {job.before.name}"  // Springfield Township.plt
+    })
+  }
+
+  report = folder.catch_up(saved)
+  for job in report.restored { Console.print("{job.alias} has its name back") }  // DONE1.PLT
+  for item in report.not_restored { Console.print("{item.name}: {item.reason.name}") }
+  disk = folder.to_bytes()  // This is the next copy, too.
+}
+```
+
+`changes_since` compares the files whose short entries are in the same slot of both, since the cutter never moves one. Long names play no part.
+- With the same short name, byte for byte, they're the same job. It's `changed` if any of its details differ, and otherwise isn't reported.
+- With different short names they're the same job, `renamed`, if the first cluster, size, date and time agree and that cluster isn't 0.
+- Every other file of the copy is `deleted`, and every other file of the folder is `new`.
+
+The report is in the order of the short entries, with deleted before new in one slot. A changed or renamed job has `before`, as the copy lists it, and `after`, as the folder does.
+
+`catch_up` never fails. It takes three steps, and reports each in slot order:
+1. A new file loses its long name if that's spelled exactly like the one that the copy shows in its slot (`lost_inherited_names`).
+2. The folder is tidied (`tidied`).
+3. Each job that shows a long name in the copy, and none now, gets it back in the slots that it had, and keeps the short name that it has now (`restored`). It goes by its alias instead (`not_restored`) if the name is by then another file's long name or alias in any case (`:taken`), or else if any of those slots isn't free (`:no_room`).
+
+**The limits:**
+- A job that was both renamed and saved over, or renamed with no cluster, counts as deleted and new.
+- A file that's made in a deleted job's slot under its short name counts as that job.
+- Jobs behind a damaged end mark count as deleted, so count the hidden slots first.
+- Your own changes since the copy was saved look like anyone else's, so catch up before you make any.
 
 ## Speed
 `from_bytes` makes one pass over the slots, and keeps an index of the names, the numbers that are taken and the free runs. After that, finding or changing a file needs no pass, and takes about half a microsecond even among thousands of similar names. So keep a Directory open, and don't read it again for each change. The cutter has only the bytes, so each of its calls searches them, and stops early only at an exact spelling.
+
+`changes_since` and `catch_up` read every slot, and `catch_up` makes the index again.
 
 On a directory with more than 8,192 slots in use, `from_bytes` and `entries` share their work among the processor's cores, and above 16,384 so does the cutter. The answers are the same on any number of cores. `STET_CORES=1` keeps a program to one.
 
@@ -51,12 +109,13 @@ On a directory with more than 8,192 slots in use, `from_bytes` and `entries` sha
 |-|-|-|
 | bench/archive.stet | 12,000 jobs, and then ten rounds between the office and the cutter | 60 to 95 ms, over a third of it in the cutter, and 19 MB. On one core, 140 to 190 ms and 16 MB |
 | bench/main.stet | Filling all 65,536 slots, one file at a time | Under 15 ms |
+| bench/catch_up.stet | 65,536 slots with every job renamed | Under 15 ms for `changes_since`, and 15 to 40 ms for `catch_up` |
 | bench/odd.stet | Tiny folders, other alphabets, growth and damage | 2 µs for three jobs in 16 slots |
 
 ## What's proved
-These hold for any bytes, names and series of calls, on any number of cores. The claims are on the calls in longnames.stet. They speak of the slots alone, in the words of files.stet and rules.stet, and proofs/ has the lemmas.
+These hold for any bytes, names and series of calls, on any number of cores. The claims are on the calls in longnames.stet. They speak of the slots alone, in the words of files.stet, rules.stet, jobs.stet and recovery.stet, and proofs/ has the lemmas.
 
-- **No crashes.** No call of the package can panic, short of running out of memory, so a program that says `must not panic` can make them all. Reading, listing, finding, changing and tidying always end. A capacity has to be from 0 to 65,536, so check one that you work out with `SlotCount.of`, or your own call will panic.
+- **No crashes.** No call of the package can panic, short of running out of memory, so a program that says `must not panic` can make them all. Reading, listing, finding, changing, tidying, comparing with a copy and catching up always end. A capacity has to be from 0 to 65,536, so check one that you work out with `SlotCount.of`, or your own call will panic.
 - **Unique aliases.** After an add or a rename, neither of the file's names is another file's long name or alias, in any case. If no alias in a folder is another file's name, no call of a Directory can make one so.
 - **Readable aliases.** The alias that an add or a rename gives is 8.3 and in capitals, and has only the ASCII characters that a short name may hold. It's never a name that DOS takes for a device, such as `CON.PLT`.
 - **The lowest number.** A name that fits 8.3 is its own alias, unless it's a device's. Any other gets the lowest number whose alias isn't a file's long or short name. Which letters come before the number and after the dot is only tested.
@@ -67,20 +126,25 @@ These hold for any bytes, names and series of calls, on any number of cores. The
 - **Other files.** Adding, renaming, removing and `set_details` leave every other file's slots and names alone, and a volume label's slot too.
 - **Listing and finding.** `entries` has every file once, in order. `find` prefers an alias to a long name, then an exact spelling, and then the first file, and `rename`, `remove` and `set_details` take the file that it gives. So an alias that's listed for just one file means that file, if it's given as listed. A long name is shown just when all of its slots are there, in order, with VFAT's checksum of the short entry, and it's a name that a file may have.
 - **Tidying** changes no short entry, so it loses no file. It frees just the slots of ignored long names, and the long names that it reports. Those are just the ones that are another file's alias or an earlier file's long name, unless they're also the file's own alias.
-- **No pass.** Choosing a number looks at fewer than ten entries of a table. Finding or changing a file never makes the index again, and looks at the kinds of at most eight slots for each name in the fullest bucket of a hash table, and two more. This counts those calls and not time, so it wouldn't notice a loop that read the slots some other way. It also leaves out the search for room, which scans a byte for every 64 slots. No claim limits the work of `from_bytes` or `tidy`, which only the benchmarks measure.
+- **What changed.** `changes_since` reports just what the rules above say, once each and in order, with each file as it's listed.
+- **Catching up** changes no short entry, and makes none. A file gets a long name only if it's the job that had it in the copy, and then it's spelled as it was and in the same slots. That name is no other file's, in any case, and finds that job.
+- **No name is lost unreported.** Step 1 takes just the inherited names, and step 2 only names that another file had too. Apart from those and the jobs in `restored`, every file's long name is as it was. Each job that still lacks its name is in `not_restored`, with that name and a reason that's true.
+- **Once is enough.** Catching up again with the same copy changes no slot.
+- **No pass.** Choosing a number looks at fewer than ten entries of a table. Finding or changing a file never makes the index again, and looks at the kinds of at most eight slots for each name in the fullest bucket of a hash table, and two more. This counts those calls and not time, so it wouldn't notice a loop that read the slots some other way. It also leaves out the search for room, which scans a byte for every 64 slots. No claim limits the work of `from_bytes`, `tidy`, `changes_since` or `catch_up`, which only the benchmarks measure.
 
 The claims and the code share two tables, which are only tested: Unicode's capitals, for every unit, and code page 437.
 
 ## What's only tested
 - Similar names keep the buckets short: 5,000 of them put no more than 12 in one. Names that were chosen to collide can make a search as long as a pass, and they're easy to make: adding 8,192 that differ only in `[` and `{` takes seconds.
 - The letters of an alias, which reason a bad name is given, the number of slots that `tidy` says it freed, and the case that Windows's flags give a short name.
+- In catching up: the order of the lists, that `tidied` is just what `tidy` would report, which of two jobs gets a name that both had, and that `:taken` comes before `:no_room`.
 - The bytes that no reader here looks at, such as the padding after a name.
 - The cutter's answers. So on the cutter it's only tested that an alias means the file that's listed with it.
 
 These tests cover those, and the proved rules too.
-- comparison.tests keeps a directory open through random changes, odd names and damage, and compares every answer and byte with those of plain.tests, which has no index. It also takes every kind of step at the sizes where the work starts to be shared among cores. And on disks whose names differ only in case, it checks that each call, the cutter's too, changes the file whose alias it was given.
+- comparison.tests keeps a directory open through random changes, odd names and damage, and compares every answer and byte with those of plain.tests, which has no index. It also takes every kind of step at the sizes where the work starts to be shared among cores. And on disks whose names differ only in case, it checks that each call, the cutter's too, changes the file whose alias it was given. It sends copies on random trips too, and compares what changed and how they catch up.
 - model.tests does the like with a second plain version, which was written from the rules.
-- test/full_size.stet runs 5,000 similar names, and a directory of 65,536 slots. test/archive.sh runs the archive benchmark on real threads, and checks a digest of its answers.
+- test/full_size.stet runs 5,000 similar names, and a directory of 65,536 slots, in which it also catches up with every job renamed. test/archive.sh runs the archive benchmark on real threads, and checks a digest of its answers.
 - slow/importer.sh adds the package to a program that says `must not panic`, and proves that. The gate doesn't run it.
 
 The bytes are checked against examples that were worked by hand, and not against a real cutter or another FAT driver.

@@ -1,7 +1,7 @@
 # Notes
 
 ## Open questions about the spec
-None.
+- Should catching up know a job with no cluster after I've chosen its alias? Against a copy from before the choice it counts as deleted and new, as after the cutter's rename, so catching up takes its long name for an inherited one. That's left so, since the ticket says that the other calls don't change. A copy that's kept after the choice avoids it.
 
 ## Rules that must always hold
 1. An alias never equals another file's long or short name in that folder, whatever their case.
@@ -12,10 +12,12 @@ None.
 6. Cleaning up after the cutter never loses a file.
 7. No bytes on a disk can crash the package.
 8. An alias that's listed for just one file always means that file, when I give it exactly as listed.
-9. No add or rename gives an alias that DOS would take for a device.
+9. No add, rename or choice of mine gives an alias that DOS would take for a device.
 10. Catching up changes no short entry, and gives a long name only to the job that had it in the copy.
 11. A name that's given back is no other file's name, and finds that job.
 12. Catching up again with the same copy changes nothing.
+13. Choosing a job's alias never costs it its long name, its details or its slots, and the new alias finds that job.
+14. Choosing an alias never brings an ignored long name back.
 
 ## Other rules
 - The format is VFAT, with 8.3 aliases. The limits are VFAT's too: 255 UTF-16 units in a name, and 65,536 slots in a directory.
@@ -25,12 +27,18 @@ None.
 - A new name is refused if it's another file's long name or alias, in any case. Files that are already there never get new aliases to make way for it.
 - A name that fits 8.3 in upper case is its own alias, and has a long name only if that's needed to keep its case.
 - The exception is a name whose part before the dot is a DOS device, in any case and with any extension or none: `CON`, `PRN`, `AUX`, `NUL`, `CLOCK$`, `COM1` to `COM9` or `LPT1` to `LPT9`. It gets the lowest unused number, as in `CON~1.PLT`, and keeps its long name even if that's all capitals, so it needs two slots.
-- A file that already has a device's name as its alias keeps it until it's renamed, and is found by it. The simulated cutter accepts such names.
+- A file that already has a device's name as its alias keeps it until it's renamed or given another, and is found by it. The simulated cutter accepts such names.
 - A name that had to be changed in more than its case gets a number even before it clashes. `Oak Rd.plt` is `OAKRD~1.PLT`, which leaves `OAKRD.PLT` for a file that's really called that.
 - An alias is ASCII. It drops spaces, accents and the punctuation that a short name can't hold, spells out letters such as ß and Æ in either case, and has `_` for other letters or if nothing is left.
 - The extension is what follows the last dot, unless that has a space in it or only dots come before it.
 - The stem shortens as the number grows: `SPRING~9`, `SPRIN~10`.
 - A rename chooses the alias and the slots afresh, and the file's old ones count as unused.
+- An alias that I choose is also refused as taken if it's another file's long name. The ticket names only aliases, but rule 1 outranks it. It may be the job's own long name.
+- An alias that I choose is put in capitals as names are compared, so `ıce` gives `ICE`.
+- A job already has an alias if that differs only in case. It's then left as it is, even if it's stored or listed in lower case. Asking for it is still refused if it's a bad name or another file's alias too, but not for being another file's long name, since that makes no new clash.
+- A job's old alias stays in use if it's also that job's long name, as with `Elm.plt`.
+- If an ignored long name would fit the alias that I choose, its slots are freed. Any other is left for tidying.
+- Choosing an alias keeps a long name that isn't shown, and one that another file has too. Tidying then settles who keeps a shared one, by the aliases as they are by then.
 - The slots of an ignored long name count as free, even before tidying. Files are never moved to join free runs.
 - If the cutter gives a file another's long name, that name means the cutter's file, and tidying drops it from the other. Of two files with the same long name in any case, the first keeps it.
 - A long name on disk that no file may have, such as `../boot`, isn't shown. The file goes by its alias, and keeps those slots.

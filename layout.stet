@@ -329,6 +329,14 @@ pub fn copy_chain(edit chain: [Slot], source: [Slot], short: ShortName) {
   }
 }
 
+// Ties a chain to another short name.
+pub fn tie_chain(edit chain: [Slot], short: ShortName) {
+  claim every i in 0..chain.size { is_tied_copy(chain[i], (old chain)[i], sum_of(short)) }
+
+  sum = checksum(short)
+  for edit slot in chain { slot[checksum_at] = sum }
+}
+
 inline fn write_piece(edit slot: Slot, mark: u8, piece: Piece, sum: u8) {
   claim slot[0] == mark and slot[attributes_at] == disguise and slot[checksum_at] == sum
   claim every at in 0..piece_size { unit_in(slot, at) == unit_of(piece, at) }

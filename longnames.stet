@@ -17,7 +17,7 @@ import ./files {
 }
 import ./index { Index }
 import ./jobs { likeness_in }
-import ./layout { Slot, chain_size, details_of, end_mark, is_in_use, kind_of }
+import ./layout { Slot, chain_size, details_of, end_mark, is_in_use, kind_of, short_name_of }
 import ./names { Name, capitals_of, is_allowed }
 import ./numbers { Numbers }
 import ./pieces { folded }
@@ -28,8 +28,8 @@ import ./rules {
   shares_its_long_name, slots_for,
 }
 import ./short_names {
-  can_be_alias, fits_short_name, is_device, short_name_for, short_name_size, short_text,
-  spelling_of,
+  ShortName, as_short_name, can_be_alias, fits_short_name, is_device, short_name_for,
+  short_name_matches, short_name_size, short_text, spelling_of,
 }
 import ./sweeps
 
@@ -324,6 +324,27 @@ pub fn Directory.rename(edit self, name: Str, new_name: Str) -> Entry fails Refu
   renamed
 }
 
+// Gives a file the alias that the caller has chosen, in capitals, and returns it as it's then
+// listed. It keeps its long name, its details and its slots. If it has that alias already, in any
+// case, nothing changes.
+pub fn Directory.set_alias(edit self, name: Str, alias: Str) -> Entry fails Refusal {
+  at = @locate(name) else fail :missing
+  parsed = Name.parse(alias) catch problem { fail :bad_name(problem) }
+  short = short_name_for(parsed)
+    else fail :bad_name(if as_short_name(alias.to_utf16()) is none { :not_short } else { :device })
+
+  // Another file's long name is in the way too, unless the two clash already.
+  is_new = not short_name_matches(short_name_of(@slots[at]), parsed)
+  if @index.find(@slots, alias, parsed, except: at) is some(rival)
+      and (is_new or short_name_matches(short_name_of(@slots[rival]), parsed)) {
+    fail :name_taken
+  }
+
+  first = at - chain_size(@slots, at)
+  if is_new { @replace_alias(first, at, short) }
+  entry_in(@slots, first, at)
+}
+
 // Removes a file, and returns it so that the caller can free its clusters.
 pub fn Directory.remove(edit self, name: Str) -> Entry fails Refusal {
   claim terminates
@@ -570,6 +591,17 @@ fn Directory.delete(edit self, first: Size, at: Size) {
   mark_deleted(edit @slots[first..at + 1])
 }
 
+// The caller has seen that no other file has this name.
+fn Directory.replace_alias(edit self, first: Size, at: Size, short: ShortName) {
+  @index.remove(@slots, first, at)
+  layout.set_short_name(edit @slots[at], short)
+  layout.tie_chain(edit @slots[first..at], short)
+
+  // An ignored long name would come back if it had the new checksum, so it's freed.
+  mark_deleted(edit @slots[at - chain_size(@slots, at)..first])
+  @index.add(@slots, first, at)
+}
+
 // Returns the files that lost their names, as they were before.
 fn Directory.drop_inherited_names(edit self, saved: [Slot]) -> List<Entry> {
   claim @capacity == old @capacity and are_the_heirs(saved, old @slots, result)
@@ -663,7 +695,12 @@ fn entry_at(slots: [Slot], at: Size) -> Entry {
 
   claim result.is_in(slots)
 
-  first_slot = at - chain_size(slots, at)
+  entry_in(slots, at - chain_size(slots, at), at)
+}
+
+inline fn entry_in(slots: [Slot], first_slot: Size, at: Size) -> Entry {
+  proved require is_file_at(slots, at) and first_slot == first_slot_of(slots, at)
+
   entry = Entry {
     name: layout.name_in(slots[first_slot..at]) else layout.name_without_chain(slots[at]),
     alias: short_text(slots[at]),

@@ -29,7 +29,8 @@ pub spec fn is_well_spelled(text: [u8]) -> Bool {
   }
 }
 
-pub type BadName = empty | too_long | forbidden(Char) | ends_in_dot_or_space
+// The last two are only given for an alias that the caller has chosen.
+pub type BadName = empty | too_long | forbidden(Char) | ends_in_dot_or_space | not_short | device
 
 BadName is Shown {
   fn text(self) -> Text {
@@ -38,6 +39,8 @@ BadName is Shown {
       :too_long => "a name can't be longer than {max_name_size} UTF-16 units"
       :forbidden(c) => "a name can't hold the character U+{Int(c).hex(4).upper_ascii()}"
       :ends_in_dot_or_space => "a name can't end in a dot or a space"
+      :not_short => "an alias has to fit 8.3, with only A to Z, digits and !#$%&'()-@^_`\{}~"
+      :device => "an alias can't be the name of a DOS device"
     }
   }
 }

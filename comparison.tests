@@ -3,7 +3,7 @@
 
 import random
 import ./cutter
-import ./longnames { CaughtUp, Details, Directory, Entry }
+import ./longnames { CaughtUp, Details, Directory, Entry, Refusal }
 import ./parts
 import ./plain
 import ./samples { checksum, file, short_entry, unused }
@@ -139,7 +139,43 @@ fn use_cutter(edit disk: List<u8>, edit rng: random.Rng, listed: [Entry]) {
   expect disk == expected and cutter.list(disk) == plain.cutter_list(disk)
 }
 
-type Step = add | rename | remove | set_details | tidy | grow | reread
+// Mostly one that's allowed, and often one that a file has or had.
+fn new_alias(edit rng: random.Rng, listed: [Entry]) -> Text {
+  match rng.below(6) {
+    0 | 1 => "spring~{1 + rng.below(9)}.plt"
+    2 => "Elm{rng.below(4)}.plt"
+    3 => "job{rng.below(40)}"
+    4 => known_name(edit rng, listed)
+    else => new_name(edit rng)
+  }
+}
+
+// Chooses an alias, and checks the harm that it must never do. This doesn't use the plain version,
+// which could share a mistake in the rules.
+fn set_alias_harmlessly(edit directory: Directory, name: Str, alias: Str) -> Entry fails Refusal {
+  (before, listed) = (directory.to_bytes(), directory.entries())
+  found = directory.find(name)
+  chosen = directory.set_alias(name, alias) catch refusal {
+    expect directory.to_bytes() == before
+    fail refusal
+  }
+
+  job = found else panic("it was missing")
+  expect chosen == Entry { ..job, name: chosen.name, alias: chosen.alias }
+  expect chosen.name == job.name
+    or (chosen.name == chosen.alias and plain.folded(job.name) == plain.folded(job.alias))
+  expect directory.find(alias) == chosen
+  expect Directory.from_bytes(directory.to_bytes()).entries()
+    == listed.map(entry => if entry == job { chosen } else { entry })
+  if chosen != job {
+    var rest = copy directory
+    expect rest.remove(alias) == chosen and rest.find(alias) is none
+  }
+
+  chosen
+}
+
+type Step = add | rename | set_alias | remove | set_details | tidy | grow | reread
 
 // Takes a step in both versions. `disk` is the plain version's.
 fn take_step(edit directory: Directory, edit disk: List<u8>, edit rng: random.Rng, step: Step) {
@@ -154,6 +190,11 @@ fn take_step(edit directory: Directory, edit disk: List<u8>, edit rng: random.Rn
       == outcome(() => plain.add(edit disk, other, details))
     :rename => expect outcome(() => directory.rename(name, other))
       == outcome(() => plain.rename(edit disk, name, other))
+    :set_alias => {
+      alias = new_alias(edit rng, listed)
+      expect outcome(() => set_alias_harmlessly(edit directory, name, alias))
+        == outcome(() => plain.set_alias(edit disk, name, alias))
+    }
     :remove =>
       expect outcome(() => directory.remove(name)) == outcome(() => plain.remove(edit disk, name))
     :set_details => expect refusal_of(() => directory.set_details(name, details))
@@ -181,14 +222,15 @@ table step_for(draw: Int) -> Step {
   17      => :set_details
   18..=19 => :tidy
   20      => :grow
-  else    => :reread
+  21..=23 => :reread
+  else    => :set_alias
 }
 
 test "a directory that's kept open agrees with the plain version" (seed: u32, size: u8) {
   set_time_limit(120s)
   var rng = random.new(seed), disk = unused(size), directory = Directory.new(size)
-  for _ in 0..70 {
-    step = step_for(rng.below(24))
+  for _ in 0..85 {
+    step = step_for(rng.below(29))
     take_step(edit directory, edit disk, edit rng, step)
   }
 }
@@ -247,7 +289,18 @@ test "every kind of step in a large, damaged directory agrees with the plain ver
   disk.extend(unused(rng.below(3) * 20))
   var directory = Directory.from_bytes(disk)
   for _ in 0..2 {
-    for step in [Step.add, :rename, :remove, :tidy, :set_details, :rename, :grow, :add, :reread] {
+    for step in [
+      Step.add,
+      :rename,
+      :set_alias,
+      :remove,
+      :tidy,
+      :set_details,
+      :rename,
+      :grow,
+      :add,
+      :reread,
+    ] {
       take_step(edit directory, edit disk, edit rng, step)
     }
 
@@ -292,6 +345,8 @@ fn expect_aliases_to_mean_their_files(disk: [u8]) {
     _ = removed.remove(entry.alias)
     _ = renamed.rename(entry.alias, "NEW")
     resized.set_details(entry.alias, Details { size: 1 })
+    var chosen = copy directory
+    _ = chosen.set_alias(entry.alias, "NEW")
     var cut = copy disk, recut = copy disk
     cutter.delete(edit cut, entry.alias)
     cutter.rename(edit recut, entry.alias, "NEW")
@@ -300,6 +355,7 @@ fn expect_aliases_to_mean_their_files(disk: [u8]) {
       removed,
       renamed,
       resized,
+      chosen,
       Directory.from_bytes(cut),
       Directory.from_bytes(recut),
     ] {
@@ -318,7 +374,7 @@ fn expect_twins_to_agree(take disk: List<u8>, edit rng: random.Rng) {
     }
   }
 
-  for step in [Step.set_details, :rename, :remove, :add, :tidy] {
+  for step in [Step.set_details, :set_alias, :rename, :set_alias, :remove, :add, :tidy] {
     take_step(edit directory, edit disk, edit rng, step)
   }
 }
@@ -404,7 +460,7 @@ fn expect_catching_up_to_agree(saved: [u8], take disk: List<u8>, edit rng: rando
   expect directory.changes_since(office) == plain.changes(disk, saved)
   expect catch_up_harmlessly(edit directory, office) == plain.catch_up(edit disk, saved)
   expect directory.to_bytes() == disk
-  for step in [Step.add, :rename, :remove, :add, :tidy] {
+  for step in [Step.add, :rename, :set_alias, :remove, :add, :tidy] {
     take_step(edit directory, edit disk, edit rng, step)
   }
 }

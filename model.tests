@@ -108,6 +108,25 @@ fn plain_rename(edit disk: List<u8>, name: Str, new_name: Str) -> Bool {
   true
 }
 
+// The aliases below are all allowed.
+fn plain_set_alias(edit disk: List<u8>, name: Str, alias: Str) -> Bool {
+  job = file_called(disk, name) else return false
+  others = files_on(disk).filter(file => file != job)
+  if job.short == alias { return others.all(file => file.short != alias) }
+  if others.any(file => file.is_called(alias)) { return false }
+
+  (base, extension) = alias.cut('.')
+  short = base.pad_end(8) + (extension else "").pad_end(3)
+  disk[job.last * 32..][..11].copy_from(short)
+  if job.long is some(long) {
+    disk[job.first * 32..job.last * 32].copy_from(chain(long, short))
+  } else if files_on(disk).first_where(file => file.last == job.last) is some(revived) {
+    for at in revived.first..revived.last { disk[at * 32] = 0xe5 }
+  }
+
+  true
+}
+
 fn plain_tidy(edit disk: List<u8>) {
   var kept = Set<Int>()
   files = files_on(disk)
@@ -169,12 +188,12 @@ fn rename_unnoticed(edit disk: List<u8>, name: Str, new_name: Str, is_reused: Bo
 test "every change writes the same bytes as the plain version" (seed: u32, is_roomy: Bool) {
   details = Details { date: 0 }
   var rng = random.new(seed), disk = unused(if is_roomy { 96 } else { 20 })
-  for _ in 0..60 {
+  for _ in 0..70 {
     var directory = Directory.from_bytes(disk)
     name = some_name(edit rng)
     other = some_name(edit rng)
     short = some_short_name(edit rng)
-    match rng.below(16) {
+    match rng.below(19) {
       0..=6 =>
         expect plain_add(edit disk, name) == is_made(() => { _ = directory.add(name, details) })
       7 => expect plain_remove(edit disk, name) == is_made(() => { _ = directory.remove(name) })
@@ -185,6 +204,8 @@ test "every change writes the same bytes as the plain version" (seed: u32, is_ro
         _ = directory.tidy()
         expect every_name_is_unique(disk)
       }
+      11..=13 => expect plain_set_alias(edit disk, name, short)
+        == is_made(() => { _ = directory.set_alias(name, short) })
       else => {
         match rng.below(7) {
           0 => cutter.create(edit disk, short) catch _ {}

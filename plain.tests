@@ -241,6 +241,25 @@ pub fn rename(edit disk: List<u8>, name: Str, new_name: Str) -> Entry fails Refu
   entry
 }
 
+pub fn set_alias(edit disk: List<u8>, name: Str, alias: Str) -> Entry fails Refusal {
+  job = find(disk, name) else fail :missing
+  if problem_with(alias) is some(problem) { fail :bad_name(problem) }
+  short = stored(alias) else fail :bad_name(:not_short)
+  if is_device(alias) { fail :bad_name(:device) }
+
+  others = entries(disk).filter(other => other != job)
+  if others.any(other => folded(other.alias) == folded(alias)) { fail :name_taken }
+  if folded(job.alias) == folded(alias) { return job }
+  if others.any(other => folded(other.name) == folded(alias)) { fail :name_taken }
+
+  at = job.last_slot()
+  disk[at * 32..at * 32 + 11].copy_from(short)
+  disk[at * 32 + 12] &= ~0x18
+  for slot in job.first_slot..at { disk[slot * 32 + 13] = checksum(short) }
+  for slot in entry_at(disk, at).first_slot..job.first_slot { disk[slot * 32] = 0xe5 }
+  entry_at(disk, at)
+}
+
 pub fn set_details(edit disk: List<u8>, name: Str, details: Details) fails Refusal {
   entry = find(disk, name) else fail :missing
   write_details(edit disk[entry.last_slot() * 32..], details)

@@ -1,5 +1,5 @@
 // Runs each call on thousands of similar names, and on the largest directory that there can be.
-import longnames { Details, Directory, count_hidden_slots, max_slots, slot_size }
+import longnames { Details, Directory, Entry, count_hidden_slots, max_slots, slot_size }
 import longnames/cutter
 
 fn check(holds: Bool, what: Str) {
@@ -124,10 +124,34 @@ fn every_name_is_taken() {
   check(folder.to_bytes() == disk, "no name is given back")
 }
 
+fn every_alias_is_chosen() {
+  count = max_slots / 4
+  var folder = Directory.new(max_slots)
+  for number in 1..=count {
+    _ = folder.add(job(number), Details { first_cluster: u32(number + 1) })
+  }
+
+  before = folder.entries()
+
+  start = Clock.monotonic()
+  for number in 1..=count { _ = folder.set_alias(job(number), "S{number}.PLT") }
+  check(Clock.monotonic() - start < 1s, "choosing every alias takes under a second")
+
+  listed = Directory.from_bytes(folder.to_bytes()).entries()
+  check(listed.size == count and listed == folder.entries(), "every job is still listed")
+  for i, entry in listed {
+    check(entry == Entry { ..before[i], alias: "S{i + 1}.PLT" }, "job {i + 1} has its new alias")
+    check(folder.find(entry.alias) == entry, "job {i + 1} is found by it")
+  }
+
+  check(folder.rename(job(count), job(0)).alias == alias(1), "the old aliases are unused")
+}
+
 fn main() {
   thousands_of_similar_names()
   the_largest_directory()
   the_largest_directory_of_twins()
   every_job_is_renamed()
   every_name_is_taken()
+  every_alias_is_chosen()
 }

@@ -497,3 +497,25 @@ test "they do so too in a directory that's large enough to share among cores" {
 
   expect_catching_up_to_agree(saved, after_a_trip(saved, edit rng, 30), edit rng)
 }
+
+// A job's old alias is the likeliest to fit an ignored long name, which other random ones seldom
+// do.
+test "giving each job its old alias after a trip agrees with the plain version" (seed: u32) {
+  set_time_limit(120s)
+  var rng = random.new(seed), saved = unused(40)
+  for _ in 0..12 {
+    _ = outcome(() => plain.add(edit saved, new_name(edit rng), Details {}))
+  }
+
+  var disk = after_a_trip(saved, edit rng, 10), directory = Directory.from_bytes(disk)
+  for job in plain.entries(disk) {
+    before = plain.entries(saved)
+      .first_where(entry => entry.first_slot + entry.slot_count == job.first_slot + job.slot_count)
+    alias = before?.alias else continue
+    expect outcome(() => set_alias_harmlessly(edit directory, job.alias, alias))
+      == outcome(() => plain.set_alias(edit disk, job.alias, alias))
+    expect directory.to_bytes() == disk
+  }
+
+  for step in [Step.add, :tidy, :add] { take_step(edit directory, edit disk, edit rng, step) }
+}

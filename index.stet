@@ -183,11 +183,15 @@ fn note_gap(slots: [Slot], start: Size, end: Size, edit used: [u64], edit strays
   }
 }
 
-// Adds the file in the slots from `first` to `at`. No other file may have either of its names.
+// Adds the file in the slots from `first` to `at`. No other file may have its alias, or its long
+// name unless names may clash already.
 pub fn Index.add(edit self, slots: [Slot], first: Position, at: Position) {
   proved require differ_by_file(@slots, slots, first, at) and @slots.size <= slots.size <= @limit
   proved require not is_taken(@slots, alias_at(slots, at))
-  proved require if long_name_at(slots, at) is some(name) { not is_taken(@slots, name) }
+  proved require if long_name_at(slots, at) is some(name) {
+    @may_clash or not is_taken(@slots, name)
+  }
+
   claim @slots == slots and @limit == old @limit
 
   file = File.of(slots, first, at)
@@ -207,7 +211,7 @@ pub fn Index.add(edit self, slots: [Slot], first: Position, at: Position) {
 // Removes a file, before its slots are changed.
 pub fn Index.remove(edit self, slots: [Slot], first: Position, at: Position) {
   proved require @slots == slots and is_file_at(slots, at) and first == first_slot_of(slots, at)
-  claim @slots == without_file(slots, at) and @limit == old @limit
+  claim @slots == without_file(slots, at) and @limit == old @limit and @may_clash == old @may_clash
   claim kind_of.calls.size <= 4 * (old self).crowd()
 
   spec rest = without_file(slots, at)
@@ -227,11 +231,15 @@ pub fn Index.remove(edit self, slots: [Slot], first: Position, at: Position) {
   @slots = proof_only(rest)
 }
 
-// Follows a change to a file's details. This is only for proofs, since the index has no details.
-pub inline fn Index.follow(edit self, slots: [Slot]) {
+// Follows a change to a file's details, or to slots that aren't in use. This is only for proofs,
+// since the index has neither.
+pub inline fn Index.follow(edit self, slots: ProofOnly<List<Slot>>) {
   proved require slots.size == @slots.size and is_same_outside(@slots, slots, 0, 0)
-  proved require every at in 0..slots.size { kind_in(slots[at]) == kind_in(@slots[at]) }
-  claim @slots == slots and @limit == old @limit
+  proved require every at in 0..slots.size {
+    kind_in(slots[at]) == kind_in(@slots[at]) or kind_in(slots[at]) == :free
+  }
+
+  claim @slots == slots and @limit == old @limit and @may_clash == old @may_clash
 
   proof keeps_every_name(self, slots)
   @slots = proof_only(slots)

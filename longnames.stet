@@ -24,8 +24,8 @@ import ./pieces { folded }
 import ./recovery { is_caught_up, is_heir, lacks_its_name }
 import ./rules {
   aliases_are_unique, are_slots_in, can_hold, is_first_room, is_found, is_hidden, is_lowest_unused,
-  is_only_alias_spelled, is_taken, is_taken_by_other, is_tidy, keeps_others, must_yield,
-  shares_its_long_name, slots_for,
+  is_alias_taken, is_only_alias_spelled, keeps_all_but_an_alias, is_taken, is_taken_by_other,
+  is_tidy, keeps_others, must_yield, shares_its_long_name, slots_for,
 }
 import ./short_names {
   ShortName, as_short_name, can_be_alias, fits_short_name, is_device, short_name_for,
@@ -33,7 +33,7 @@ import ./short_names {
 }
 import ./sweeps
 
-part proofs/catching_up, proofs/longnames
+part proofs/catching_up, proofs/choosing, proofs/longnames
 
 pub const slot_size = layout.slot_size
 pub const max_slots = layout.max_slots
@@ -328,21 +328,61 @@ pub fn Directory.rename(edit self, name: Str, new_name: Str) -> Entry fails Refu
 // listed. It keeps its long name, its details and its slots. If it has that alias already, in any
 // case, nothing changes.
 pub fn Directory.set_alias(edit self, name: Str, alias: Str) -> Entry fails Refusal {
+  spec wanted = capitals_of(alias)
+  spec is_good = is_allowed(alias) and can_be_alias(wanted)
+
+  claim terminates
+  claim (fails :missing) == ((old self).find(name) is none) and not fails :no_room(_)
+  claim if fails { identical(self, old self) }
+  claim if (old self).find(name) is some(file) {
+    (fails :bad_name(_)) == (not is_good)
+      and (fails :name_taken) == (is_good and is_alias_taken(old @slots, wanted, file.at()))
+  }
+
+  claim if succeeds and (old self).find(name) is some(file) {
+    if capitals_of(file.alias) == wanted {
+      identical(self, old self) and result == file
+    } else {
+      utf16_of_utf8(result.alias) == wanted
+        and not is_taken_by_other(@slots, wanted, file.at())
+        and result.name
+          == if shows_long_name(old @slots, file.at()) { file.name } else { result.alias }
+    }
+  }
+
+  // No file gains or loses a long name or a slot, no other is harmed, and the alias finds this one.
+  claim if succeeds and (old self).find(name) is some(file) {
+    result.is_in(@slots)
+      and result.at() == file.at()
+      and result.details == file.details
+      and @slots[file.at()][13..] == (old @slots)[file.at()][13..]
+      and keeps_all_but_an_alias(old @slots, @slots, file.at())
+  }
+
+  claim if succeeds { @find(alias) is some(found) and found.at() == result.at() }
+
   at = @locate(name) else fail :missing
+  prove @find(name) is some(file) and file.at() == at
+  spec listed = @find(name) else never
   parsed = Name.parse(alias) catch problem { fail :bad_name(problem) }
   short = short_name_for(parsed)
     else fail :bad_name(if as_short_name(alias.to_utf16()) is none { :not_short } else { :device })
 
   // Another file's long name is in the way too, unless the two clash already.
   is_new = not short_name_matches(short_name_of(@slots[at]), parsed)
-  if @index.find(@slots, alias, parsed, except: at) is some(rival)
-      and (is_new or short_name_matches(short_name_of(@slots[rival]), parsed)) {
+  rival = @index.find(@slots, alias, parsed, except: at)
+  proof rival_decides(@slots, parsed.units, rival, at)
+  if rival is some(other) and (is_new or short_name_matches(short_name_of(@slots[other]), parsed)) {
     fail :name_taken
   }
 
   first = at - chain_size(@slots, at)
   if is_new { @replace_alias(first, at, short) }
-  entry_in(@slots, first, at)
+  chosen = entry_in(@slots, first, at)
+  proof if is_new { is_listed_anew(old @slots, @slots, listed, chosen, short) }
+
+  proof finds_by_alias(old @slots, self, alias, at, short)
+  chosen
 }
 
 // Removes a file, and returns it so that the caller can free its clusters.
@@ -392,7 +432,7 @@ pub fn Directory.set_details(edit self, name: Str, details: Details) fails Refus
   at = @locate(name) else fail :missing
   layout.set_details(edit @slots[at], details)
   proof files.changes_no_file(old @slots, @slots)
-  @index.follow(@slots)
+  @index.follow(proof_only(@slots))
 }
 
 // Cleans up after the cutter, and should be called whenever it has had the disk. This frees the
@@ -593,12 +633,25 @@ fn Directory.delete(edit self, first: Size, at: Size) {
 
 // The caller has seen that no other file has this name.
 fn Directory.replace_alias(edit self, first: Size, at: Size, short: ShortName) {
+  proved require is_file_at(@slots, at) and first == first_slot_of(@slots, at)
+  proved require short_names.is_plain(short)
+    and not is_taken_by_other(@slots, folded(spelling_of(short)), at)
+  claim has_new_alias(old @slots, @slots, at, short) and @capacity == old @capacity
+  claim kind_of.calls.size <= 4 * (old @index).crowd() + 1
+  claim if aliases_are_unique(old @slots) { aliases_are_unique(@slots) }
+
+  proof index.shares_no_long_name(@index, at)
   @index.remove(@slots, first, at)
   layout.set_short_name(edit @slots[at], short)
   layout.tie_chain(edit @slots[first..at], short)
 
   // An ignored long name would come back if it had the new checksum, so it's freed.
+  spec tied = @slots
+  proof keeps_its_chain(old @slots, tied, at, short)
   mark_deleted(edit @slots[at - chain_size(@slots, at)..first])
+  proof changes_one_alias(old @slots, tied, @slots, at, short)
+  proof leaves_the_rest(old @slots, @slots, at, short)
+  @index.follow(proof_only(without_file(@slots, at)))
   @index.add(@slots, first, at)
 }
 
@@ -700,6 +753,8 @@ fn entry_at(slots: [Slot], at: Size) -> Entry {
 
 inline fn entry_in(slots: [Slot], first_slot: Size, at: Size) -> Entry {
   proved require is_file_at(slots, at) and first_slot == first_slot_of(slots, at)
+  claim result.is_in(slots) and result.at() == at
+  claim first_slot < at or result.name == layout.name_without_chain(slots[at])
 
   entry = Entry {
     name: layout.name_in(slots[first_slot..at]) else layout.name_without_chain(slots[at]),

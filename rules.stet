@@ -4,7 +4,7 @@
 import ./aliases { Basis, max_number }
 import ./files {
   alias_at, first_slot_of, has_name, is_alias_spelled, is_file_at, is_long_name_spelled, is_orphan,
-  keeps_names, long_name_at, shows_long_name,
+  keeps_names, long_name_at, shown_spelling_at, shows_long_name,
 }
 import ./layout { Slot, is_in_use, is_its_own_alias, slot_size }
 import ./names { capitals_of, is_allowed }
@@ -115,6 +115,31 @@ pub spec fn keeps_others(before: [Slot], after: [Slot], changed: Int) -> Bool {
     if is_in_use(before, i) and not first_slot_of(before, changed) <= i <= changed {
       after[i] == before[i] and (not is_file_at(before, i) or keeps_names(before, after, i))
     }
+  }
+}
+
+// Whether the same files are in the same slots and show the same long names, and only the one at
+// `changed` may have other bytes or another alias.
+pub spec fn keeps_all_but_an_alias(before: [Slot], after: [Slot], changed: Int) -> Bool {
+  after.size == before.size
+    and keeps_others(before, after, changed)
+    and every at in 0..before.size {
+      is_file_at(after, at) == is_file_at(before, at)
+        and if is_file_at(before, at) {
+          first_slot_of(after, at) == first_slot_of(before, at)
+            and long_name_at(after, at) == long_name_at(before, at)
+            and shown_spelling_at(after, at) == shown_spelling_at(before, at)
+        }
+    }
+}
+
+// Whether the file here can't have this alias. That's so if it's another file's alias, or if it's
+// another's long name and would be new.
+pub spec fn is_alias_taken(slots: [Slot], alias: [u16], at: Int) -> Bool {
+  any other in 0..slots.size {
+    other != at
+      and has_name(slots, other, alias)
+      and (alias_at(slots, other) == alias or alias_at(slots, at) != alias)
   }
 }
 

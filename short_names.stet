@@ -276,7 +276,15 @@ fn size_without_padding(field: [u8]) -> Size {
 }
 
 // Whether a short name differs from a name in nothing but case.
-pub fn short_name_matches(short: ShortName, name: Name) -> Bool { key_of(name) == Key.of(short) }
+pub fn short_name_matches(short: ShortName, name: Name) -> Bool {
+  claim result == (folded(spelling_of(short)) == folded(name.units))
+
+  proof if key_of(name) == Key.of(short) {
+    same_key_same_name(folded(spelling_of(short)), folded(name.units))
+  }
+
+  key_of(name) == Key.of(short)
+}
 
 // Returns the short name that differs from a name only in case, if there's one that DOS can open.
 pub fn short_name_for(name: Name) -> ShortName? {

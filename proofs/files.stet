@@ -139,7 +139,7 @@ pub proof fn changes_no_file(before: [Slot], after: [Slot]) {
   require after.size == before.size
   require every i in 0..after.size {
     after[i] == before[i]
-      or (is_orphan(before, i) and kind_in(after[i]) == :free)
+      or ((is_orphan(before, i) or kind_in(before[i]) == :free) and kind_in(after[i]) == :free)
       or (is_file_at(before, i)
         and is_file_at(after, i)
         and after[i][..short_name_size] == before[i][..short_name_size])

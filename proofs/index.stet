@@ -195,7 +195,10 @@ proof fn has_new_names(index: Index, slots: [Slot], numbers: Numbers, file: File
     slots.size <= index.limit
   require has_added(slots, index.numbers, numbers, file),
     not is_taken(index.slots, alias_at(slots, file.at))
-  require if long_name_at(slots, file.at) is some(name) { not is_taken(index.slots, name) }
+  require if long_name_at(slots, file.at) is some(name) {
+    index.may_clash or not is_taken(index.slots, name)
+  }
+
   claim are_counted_before(slots, numbers, index.limit)
   claim index.may_clash or differ_before(slots, index.limit)
 
@@ -206,6 +209,7 @@ proof fn has_new_names(index: Index, slots: [Slot], numbers: Numbers, file: File
       == (has_key_in(index.slots, key, index.limit) or is_key_of(slots, file, key))
   }
 
+  if index.may_clash { return }
   prove every at in file.first..=file.at {
     if name_at(slots, at) is some(name) {
       every other in 0..index.limit { name_at(index.slots, other) != name }
@@ -475,5 +479,18 @@ pub proof fn has_no_clash(index: Index) {
     prove every other in 0..slots.size { other == at or not has_name(slots, other, name) } by {
       is_at_its_position(slots, other, name)
     }
+  }
+}
+
+pub proof fn shares_no_long_name(index: Index, at: Int) {
+  require is_file_at(index.slots, at)
+  claim index.may_clash or not rules.shares_its_long_name(index.slots, at)
+
+  if index.may_clash { return }
+  slots = index.slots
+  name = long_name_at(slots, at) else return
+  is_at_its_position(slots, at, name)
+  prove every other in 0..slots.size { other == at or not has_name(slots, other, name) } by {
+    if has_name(slots, other, name) { is_at_its_position(slots, other, name) }
   }
 }

@@ -1,0 +1,206 @@
+// Why choosing one file's alias changes no long name, and harms no other file.
+
+part of longnames
+
+// A search prefers an alias, so the one file that it finds says whether any is in the way.
+proof fn rival_decides(slots: [Slot], spelling: [u16], rival: Int?, at: Int) {
+  spec alias = folded(spelling)
+  spec is_new = folded(spelling_of(slots[at][..short_name_size])) != alias
+
+  require is_file_at(slots, at), is_found(slots, spelling, rival, at)
+
+  claim is_new == (alias_at(slots, at) != alias)
+  claim is_alias_taken(slots, alias, at)
+    == (rival is some(other)
+      and (is_new or folded(spelling_of(slots[other][..short_name_size])) == alias))
+
+  unfold alias_at(slots, at)
+  if rival is some(other) { unfold alias_at(slots, other) }
+}
+
+// Whether the file here has been given this short name and its chain the new checksum, and nothing
+// else has changed.
+spec fn is_retied(before: [Slot], tied: [Slot], at: Int, short: [u8]) -> Bool {
+  is_file_at(before, at)
+    and short_names.is_plain(short)
+    and tied.size == before.size
+    and is_renamed(before[at], tied[at], short)
+    and every i in 0..before.size {
+      if first_slot_of(before, at) <= i < at {
+        layout.is_tied_copy(tied[i], before[i], short_names.sum_of(short))
+      } else {
+        i == at or tied[i] == before[i]
+      }
+    }
+}
+
+spec fn is_renamed(before: Slot, after: Slot, short: [u8]) -> Bool {
+  after[..short_name_size] == short
+    and after[11] == before[11]
+    and not layout.has_case_flags(after)
+    and after[13..] == before[13..]
+}
+
+// A file that had no chain may have gained one, but only of slots that weren't in use.
+proof fn keeps_its_chain(before: [Slot], tied: [Slot], at: Int, short: [u8]) {
+  require is_retied(before, tied, at, short)
+
+  spec first = first_slot_of(before, at)
+  claim is_file_at(tied, at) and 0 <= first_slot_of(tied, at) <= first
+  claim first == at or first_slot_of(tied, at) == first
+  claim every i in first_slot_of(tied, at)..first { files.is_orphan(before, i) }
+
+  start = first_slot_of(before, at)
+  if start < at {
+    prove layout.is_chain(before, at, at - start)
+    prove every i in start..at {
+      layout.kind_in(tied[i]) == :long_name and tied[i][0] == before[i][0]
+    }
+
+    prove layout.is_chain(tied, at, at - start)
+    files.has_one_chain(tied, at, at - start)
+  } else {
+    prove every i in first_slot_of(tied, at)..at { files.is_orphan(before, i) } by {
+      files.says_why_in_use(before, i)
+    }
+  }
+}
+
+// Whether the file here has this short name, and any other slot that has changed is in its chain or
+// was an orphan.
+spec fn has_new_alias(before: [Slot], after: [Slot], at: Int, short: [u8]) -> Bool {
+  is_file_at(before, at)
+    and keeps_all_but_an_alias(before, after, at)
+    and is_renamed(before[at], after[at], short)
+    and alias_at(after, at) == folded(spelling_of(short))
+    and every i in 0..before.size {
+      first_slot_of(before, at) <= i <= at
+        or after[i] == before[i]
+        or (files.is_orphan(before, i) and layout.kind_in(after[i]) == :free)
+    }
+}
+
+proof fn changes_one_alias(before: [Slot], tied: [Slot], after: [Slot], at: Int, short: [u8]) {
+  require is_retied(before, tied, at, short), after.size == tied.size
+  require every i in 0..tied.size {
+    after[i]
+      == if first_slot_of(tied, at) <= i < first_slot_of(before, at) {
+        files.deleted(tied[i])
+      } else {
+        tied[i]
+      }
+  }
+
+  claim has_new_alias(before, after, at, short)
+
+  keeps_its_chain(before, tied, at, short)
+  first = first_slot_of(before, at)
+  prove is_file_at(after, at)
+  if first < at {
+    prove after == tied
+    layout.copy_reads_back(after[first..at], before[first..at], short_names.sum_of(short))
+  } else if first_slot_of(tied, at) == at {
+    prove after == tied
+  } else {
+    prove layout.kind_in(after[at - 1]) == :free
+  }
+
+  prove first_slot_of(after, at) == first
+  prove long_name_at(after, at) == long_name_at(before, at) by {
+    unfold long_name_at(after, at)
+    unfold long_name_at(before, at)
+  }
+
+  prove shown_spelling_at(after, at) == shown_spelling_at(before, at) by {
+    unfold shown_spelling_at(after, at)
+    unfold shown_spelling_at(before, at)
+  }
+
+  prove alias_at(after, at) == folded(spelling_of(short)) by { unfold alias_at(after, at) }
+  files.uses_its_slots(before, at)
+  files.uses_its_slots(after, at)
+  prove every i in 0..before.size { is_file_at(after, i) == is_file_at(before, i) }
+  prove every other in 0..before.size {
+    if other != at and is_file_at(before, other) { keeps_spelling(before, after, other) }
+  } by {
+    files.uses_its_slots(before, other)
+    files.uses_its_slots(after, other)
+    files.spelling_is_kept(before, after, other)
+  }
+}
+
+// What the index needs, to take the file out and put it back.
+proof fn leaves_the_rest(before: [Slot], after: [Slot], at: Int, short: [u8]) {
+  require has_new_alias(before, after, at, short)
+  require not is_taken_by_other(before, folded(spelling_of(short)), at)
+
+  spec rest = without_file(after, at)
+  claim differ_by_file(rest, after, first_slot_of(before, at), at)
+  claim is_same_outside(without_file(before, at), rest, 0, 0)
+  claim every i in 0..rest.size {
+    layout.kind_in(rest[i]) == layout.kind_in(without_file(before, at)[i])
+      or layout.kind_in(rest[i]) == :free
+  }
+
+  claim not is_taken(rest, alias_at(after, at))
+  claim if long_name_at(after, at) is some(name) {
+    shares_its_long_name(before, at) or not is_taken(rest, name)
+  }
+
+  claim if aliases_are_unique(before) { aliases_are_unique(after) }
+
+  deletes_one_file(before, at)
+  deletes_one_file(after, at)
+  files.changes_no_file(without_file(before, at), without_file(after, at))
+  keeps_other_names(before, after, at)
+  frees_its_names(after, at, alias_at(after, at))
+  if long_name_at(after, at) is some(name) { frees_its_names(after, at, name) }
+}
+
+proof fn keeps_other_names(before: [Slot], after: [Slot], at: Int) {
+  require is_file_at(before, at), keeps_all_but_an_alias(before, after, at)
+  claim every other in 0..before.size {
+    if other != at and is_file_at(before, other) { files.keeps_names(before, after, other) }
+  } by {
+    files.uses_its_slots(before, at)
+    files.uses_its_slots(before, other)
+  }
+}
+
+proof fn is_listed_anew(before: [Slot], after: [Slot], file: Entry, chosen: Entry, short: [u8]) {
+  spec at = file.at()
+  spec alias = folded(spelling_of(short))
+
+  require short_names.is_plain(short), has_new_alias(before, after, at, short)
+  require not is_taken_by_other(before, alias, at)
+  require file.is_in(before), chosen.is_in(after), chosen.at() == at
+
+  claim utf16_of_utf8(chosen.alias) == alias and not is_taken_by_other(after, alias, at)
+  claim chosen.name == if shows_long_name(before, at) { file.name } else { chosen.alias }
+
+  unfold file.is_in(before)
+  unfold chosen.is_in(after)
+  unfold shown_spelling_at(before, file.at())
+  unfold shown_spelling_at(after, file.at())
+  short_names.plain_is_allowed(short, chosen.alias)
+  keeps_other_names(before, after, file.at())
+  utf16_round_trip(file.name)
+  utf16_round_trip(chosen.name)
+}
+
+proof fn finds_by_alias(before: [Slot], directory: Directory, alias: Str, at: Int, short: [u8]) {
+  spec wanted = capitals_of(alias)
+
+  require is_allowed(alias), is_file_at(before, at), not is_alias_taken(before, wanted, at)
+  require short.size == short_name_size, folded(spelling_of(short)) == wanted
+  require if alias_at(before, at) == wanted {
+    directory.slots == before
+  } else {
+    has_new_alias(before, directory.slots, at, short)
+  }
+
+  claim directory.find(alias) is some(found) and found.at() == at
+
+  if alias_at(before, at) != capitals_of(alias) { keeps_other_names(before, directory.slots, at) }
+  prove has_name(directory.slots, at, capitals_of(alias))
+}

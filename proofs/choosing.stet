@@ -14,7 +14,6 @@ proof fn rival_decides(slots: [Slot], spelling: [u16], rival: Int?, at: Int) {
     == (rival is some(other)
       and (is_new or folded(spelling_of(slots[other][..short_name_size])) == alias))
 
-  unfold alias_at(slots, at)
   if rival is some(other) { unfold alias_at(slots, other) }
 }
 
@@ -52,17 +51,8 @@ proof fn keeps_its_chain(before: [Slot], tied: [Slot], at: Int, short: [u8]) {
 
   start = first_slot_of(before, at)
   if start < at {
-    prove layout.is_chain(before, at, at - start)
-    prove every i in start..at {
-      layout.kind_in(tied[i]) == :long_name and tied[i][0] == before[i][0]
-    }
-
     prove layout.is_chain(tied, at, at - start)
     files.has_one_chain(tied, at, at - start)
-  } else {
-    prove every i in first_slot_of(tied, at)..at { files.is_orphan(before, i) } by {
-      files.says_why_in_use(before, i)
-    }
   }
 }
 
@@ -99,32 +89,20 @@ proof fn changes_one_alias(before: [Slot], tied: [Slot], after: [Slot], at: Int,
   if first < at {
     prove after == tied
     layout.copy_reads_back(after[first..at], before[first..at], short_names.sum_of(short))
-  } else if first_slot_of(tied, at) == at {
-    prove after == tied
-  } else {
+  } else if first_slot_of(tied, at) < at {
+    // Freeing the slot before the short entry is what keeps an ignored name from coming back.
     prove layout.kind_in(after[at - 1]) == :free
   }
 
   prove first_slot_of(after, at) == first
-  prove long_name_at(after, at) == long_name_at(before, at) by {
-    unfold long_name_at(after, at)
-    unfold long_name_at(before, at)
-  }
-
-  prove shown_spelling_at(after, at) == shown_spelling_at(before, at) by {
-    unfold shown_spelling_at(after, at)
-    unfold shown_spelling_at(before, at)
-  }
-
-  prove alias_at(after, at) == folded(spelling_of(short)) by { unfold alias_at(after, at) }
+  prove long_name_at(after, at) == long_name_at(before, at)
+  prove shown_spelling_at(after, at) == shown_spelling_at(before, at)
+  prove alias_at(after, at) == folded(spelling_of(short))
   files.uses_its_slots(before, at)
-  files.uses_its_slots(after, at)
   prove every i in 0..before.size { is_file_at(after, i) == is_file_at(before, i) }
   prove every other in 0..before.size {
     if other != at and is_file_at(before, other) { keeps_spelling(before, after, other) }
   } by {
-    files.uses_its_slots(before, other)
-    files.uses_its_slots(after, other)
     files.spelling_is_kept(before, after, other)
   }
 }
@@ -149,7 +127,6 @@ proof fn leaves_the_rest(before: [Slot], after: [Slot], at: Int, short: [u8]) {
 
   claim if aliases_are_unique(before) { aliases_are_unique(after) }
 
-  deletes_one_file(before, at)
   deletes_one_file(after, at)
   files.changes_no_file(without_file(before, at), without_file(after, at))
   keeps_other_names(before, after, at)
@@ -161,9 +138,6 @@ proof fn keeps_other_names(before: [Slot], after: [Slot], at: Int) {
   require is_file_at(before, at), keeps_all_but_an_alias(before, after, at)
   claim every other in 0..before.size {
     if other != at and is_file_at(before, other) { files.keeps_names(before, after, other) }
-  } by {
-    files.uses_its_slots(before, at)
-    files.uses_its_slots(before, other)
   }
 }
 
@@ -178,8 +152,6 @@ proof fn is_listed_anew(before: [Slot], after: [Slot], file: Entry, chosen: Entr
   claim utf16_of_utf8(chosen.alias) == alias and not is_taken_by_other(after, alias, at)
   claim chosen.name == if shows_long_name(before, at) { file.name } else { chosen.alias }
 
-  unfold file.is_in(before)
-  unfold chosen.is_in(after)
   unfold shown_spelling_at(before, file.at())
   unfold shown_spelling_at(after, file.at())
   short_names.plain_is_allowed(short, chosen.alias)

@@ -202,7 +202,6 @@ proof fn has_new_names(index: Index, slots: [Slot], numbers: Numbers, file: File
   claim are_counted_before(slots, numbers, index.limit)
   claim index.may_clash or differ_before(slots, index.limit)
 
-  has_its_names(slots, file)
   keeps_other_names(index.slots, slots, file.first, file.at)
   prove every key: Key {
     has_key_in(slots, key, index.limit)

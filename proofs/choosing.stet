@@ -21,7 +21,8 @@ proof fn rival_decides(slots: [Slot], spelling: [u16], rival: Int?, at: Int) {
 // else has changed.
 spec fn is_retied(before: [Slot], tied: [Slot], at: Int, short: [u8]) -> Bool {
   is_file_at(before, at)
-    and short_names.is_plain(short)
+    and short.size == short_name_size
+    and short[0] is not (0x00 | 0xe5 | '.')
     and tied.size == before.size
     and is_renamed(before[at], tied[at], short)
     and every i in 0..before.size {

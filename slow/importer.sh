@@ -25,6 +25,7 @@ fn make_every_call(bytes: [u8], name: Str, new_name: Str, capacity: SlotCount) -
   _ = directory.add(name) catch refusal { Console.print("{refusal}") }
   _ = directory.rename(name, new_name) catch _ {}
   directory.set_details(new_name, Details { size: 1 }) catch _ {}
+  _ = directory.set_alias(new_name, name) catch refusal { Console.print("{refusal}") }
   if directory.find(new_name) is some(entry) { Console.print(entry.alias) }
   _ = directory.remove(name) catch _ {}
   _ = directory.tidy()

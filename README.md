@@ -32,6 +32,7 @@ demo/main.stet is a longer example.
 | `entries()`, `find(name)` | List the files, or find one. Any call takes a long name or an alias, in any case. |
 | `add(name, details)` | Gives a file an alias, and the first run of free slots that's long enough. |
 | `rename(name, new_name)`, `remove(name)`, `set_details(name, details)` | Change one file. |
+| `set_alias(name, alias)` | Gives a file the alias that you choose, and keeps its long name. |
 | `tidy()` | Cleans up after the cutter. Call it, or `catch_up`, whenever the cutter has had the disk. |
 | `changes_since(saved)` | Reports the files that are deleted, new, changed or renamed since a copy was saved. |
 | `catch_up(saved)` | Tidies with the help of that copy, and gives the jobs their long names back. |
@@ -43,6 +44,34 @@ One damaged byte can make an end mark. The files after it aren't listed, and `to
 Another system, another code page or damage can leave files whose names differ only in case, such as `æÄè.PLT` and `ÆÄè.PLT`. Wherever a name picks a file, in the office or on the cutter, an alias that matches in any case comes before a long name. Of several aliases that match, or else of several long names, it picks the first that's spelled exactly as you gave it, or the first of them if none is. Two files that are listed with the very same spelling can't be told apart by it. It picks the first, so rename that one to reach the second.
 
 The checksum is one byte, so about one in 256 of the cutter's renames goes unnoticed, and the file keeps its long name. And if the cutter deletes a file and creates another in its slot before you tidy, the new file gets the old one's long name about once in 256 times, and always if it has the same short name. With a saved copy, as below, the rename is reported, and a new file with another short name loses the name that it inherited. NOTES.md has the smaller rules.
+
+## Choosing what the cutter shows
+On the cutter's panel, COUNTY~1.PLT is easy to take for COUNTY~2.PLT. `set_alias` gives a job the alias that you want, and returns the job as it's then listed.
+
+```stet
+import shop/longnames { Details, Directory }
+import shop/longnames/cutter
+
+fn main() {
+  var folder = Directory.new(512)
+  _ = folder.add("County Road 12.plt", Details { first_cluster: 2 })
+  _ = folder.add("County Road 21.plt", Details { first_cluster: 3 })
+
+  job = folder.set_alias("County Road 12.plt", "cr12.plt")
+  Console.print("{job.name} is {job.alias}")  // County Road 12.plt is CR12.PLT
+  _ = folder.set_alias("COUNTY~2.PLT", "CR21.PLT")
+  Console.print(cutter.list(folder.to_bytes()).join(" "))  // CR12.PLT CR21.PLT
+}
+```
+
+Type the alias in any case. It's stored in capitals, and is never shortened or numbered for you. The job keeps its long name, its details and its slots, so this works in a full folder. A job that shows no long name goes by its new alias, and an ignored long name doesn't come back. Asking for the alias that a job already has changes nothing.
+
+The call fails with the first of these that applies:
+- `:missing`, if there's no such job.
+- `:bad_name`, if the alias doesn't fit 8.3, is a device's name such as `CON.PLT`, or has a character other than A to Z, a digit or one of ``!#$%&'()-@^_`{}~``.
+- `:name_taken`, if it's another file's alias or long name. So while `Elm.plt` is `E1.PLT`, no other job can be `ELM.PLT`.
+
+The old alias is free for another file, unless it's also the job's long name, and a chosen one such as `COUNTY~3.PLT` uses up that number. A later `rename` chooses the alias afresh. Against an earlier copy, the job is reported as if the cutter had renamed it, so **keep a new copy after you choose,** as the limits below explain.
 
 ## A round trip with a copy
 Each time that you write the folder, keep a copy of it. When the disk comes back, ask what happened, and then catch up in place of tidying. Neither call changes the copy, and its capacity needn't be the folder's.
@@ -97,6 +126,7 @@ The report is in the order of the short entries, with deleted before new in one 
 - A file that's made in a deleted job's slot under its short name counts as that job.
 - Jobs behind a damaged end mark count as deleted, so count the hidden slots first.
 - Your own changes since the copy was saved look like anyone else's, so catch up before you make any.
+- So if you choose an alias for a job with no cluster, or choose one and change its details, it counts as deleted and new against an earlier copy. Catching up with that copy then takes its long name, in step 1.
 
 ## Speed
 `from_bytes` makes one pass over the slots, and keeps an index of the names, the numbers that are taken and the free runs. After that, finding or changing a file needs no pass, and takes about half a microsecond even among thousands of similar names. So keep a Directory open, and don't read it again for each change. The cutter has only the bytes, so each of its calls searches them, and stops early only at an exact spelling.
@@ -110,6 +140,7 @@ On a directory with more than 8,192 slots in use, `from_bytes` and `entries` sha
 | bench/archive.stet | 12,000 jobs, and then ten rounds between the office and the cutter | 60 to 95 ms, over a third of it in the cutter, and 19 MB. On one core, 140 to 190 ms and 16 MB |
 | bench/main.stet | Filling all 65,536 slots, one file at a time | Under 15 ms |
 | bench/catch_up.stet | 65,536 slots with every job renamed | Under 15 ms for `changes_since`, and 15 to 40 ms for `catch_up` |
+| bench/set_alias.stet | Choosing an alias for every job in 65,536 slots | Under 20 ms for 16,384 similar names, and about as long as renaming them |
 | bench/odd.stet | Tiny folders, other alphabets, growth and damage | 2 µs for three jobs in 16 slots |
 
 ## What's proved
@@ -122,9 +153,10 @@ These hold for any bytes, names and series of calls, on any number of cores. The
 - **Refusals.** An add or a rename is refused just when the name isn't allowed, it's another file's, or there's no room. A file is missing just when none has that name. A refused change alters nothing.
 - **Room.** A file goes in the first run of free slots that's long enough.
 - **Reading back.** A file that's added or renamed is found by either name, spelled as it was given and with its details. `from_bytes` gives back the slots that `to_bytes` wrote.
+- **Choosing an alias.** `set_alias` is refused just for the reasons above, in that order, and then alters nothing. Nor does asking for the alias that a job has. Otherwise the job gets just that alias, in capitals, and it's no other file's name. The job keeps its slots and details, and the alias finds it. No file's long name is lost, changed or brought back, and every other file's slots are left alone.
 - **Hidden slots.** `count_hidden_slots` counts just the slots that come after an end mark and look in use.
 - **Other files.** Adding, renaming, removing and `set_details` leave every other file's slots and names alone, and a volume label's slot too.
-- **Listing and finding.** `entries` has every file once, in order. `find` prefers an alias to a long name, then an exact spelling, and then the first file, and `rename`, `remove` and `set_details` take the file that it gives. So an alias that's listed for just one file means that file, if it's given as listed. A long name is shown just when all of its slots are there, in order, with VFAT's checksum of the short entry, and it's a name that a file may have.
+- **Listing and finding.** `entries` has every file once, in order. `find` prefers an alias to a long name, then an exact spelling, and then the first file, and `rename`, `set_alias`, `remove` and `set_details` take the file that it gives. So an alias that's listed for just one file means that file, if it's given as listed. A long name is shown just when all of its slots are there, in order, with VFAT's checksum of the short entry, and it's a name that a file may have.
 - **Tidying** changes no short entry, so it loses no file. It frees just the slots of ignored long names, and the long names that it reports. Those are just the ones that are another file's alias or an earlier file's long name, unless they're also the file's own alias.
 - **What changed.** `changes_since` reports just what the rules above say, once each and in order, with each file as it's listed.
 - **Catching up** changes no short entry, and makes none. A file gets a long name only if it's the job that had it in the copy, and then it's spelled as it was and in the same slots. That name is no other file's, in any case, and finds that job.
@@ -138,13 +170,14 @@ The claims and the code share two tables, which are only tested: Unicode's capit
 - Similar names keep the buckets short: 5,000 of them put no more than 12 in one. Names that were chosen to collide can make a search as long as a pass, and they're easy to make: adding 8,192 that differ only in `[` and `{` takes seconds.
 - The letters of an alias, which reason a bad name is given, the number of slots that `tidy` says it freed, and the case that Windows's flags give a short name.
 - In catching up: the order of the lists, that `tidied` is just what `tidy` would report, which of two jobs gets a name that both had, and that `:taken` comes before `:no_room`.
+- That `set_alias` frees an ignored long name only if it would have come back.
 - The bytes that no reader here looks at, such as the padding after a name.
 - The cutter's answers. So on the cutter it's only tested that an alias means the file that's listed with it.
 
 These tests cover those, and the proved rules too.
 - comparison.tests keeps a directory open through random changes, odd names and damage, and compares every answer and byte with those of plain.tests, which has no index. It also takes every kind of step at the sizes where the work starts to be shared among cores. And on disks whose names differ only in case, it checks that each call, the cutter's too, changes the file whose alias it was given. It sends copies on random trips too, and compares what changed and how they catch up.
 - model.tests does the like with a second plain version, which was written from the rules.
-- test/full_size.stet runs 5,000 similar names, and a directory of 65,536 slots, in which it also catches up with every job renamed. test/archive.sh runs the archive benchmark on real threads, and checks a digest of its answers.
+- test/full_size.stet runs 5,000 similar names, and a directory of 65,536 slots, in which it also catches up with every job renamed, and chooses every job's alias. test/archive.sh runs the archive benchmark on real threads, and checks a digest of its answers.
 - slow/importer.sh adds the package to a program that says `must not panic`, and proves that. The gate doesn't run it.
 
 The bytes are checked against examples that were worked by hand, and not against a real cutter or another FAT driver.

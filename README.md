@@ -69,7 +69,7 @@ Type the alias in any case. It's stored in capitals, and is never shortened or n
 The call fails with the first of these that applies:
 - `:missing`, if there's no such job.
 - `:bad_name`, if the alias doesn't fit 8.3, is a device's name such as `CON.PLT`, or has a character other than A to Z, a digit or one of ``!#$%&'()-@^_`{}~``.
-- `:name_taken`, if it's another file's alias or long name. So while `Elm.plt` is `E1.PLT`, no other job can be `ELM.PLT`.
+- `:name_taken`, if it's another file's alias, or if it's another file's long name and isn't the job's alias already. So while `Elm.plt` is `E1.PLT`, no other job can be `ELM.PLT`.
 
 The old alias is free for another file, unless it's also the job's long name, and a chosen one such as `COUNTY~3.PLT` uses up that number. A later `rename` chooses the alias afresh. Against an earlier copy, the job is reported as if the cutter had renamed it, so **keep a new copy after you choose,** as the limits below explain.
 
@@ -126,7 +126,7 @@ The report is in the order of the short entries, with deleted before new in one 
 - A file that's made in a deleted job's slot under its short name counts as that job.
 - Jobs behind a damaged end mark count as deleted, so count the hidden slots first.
 - Your own changes since the copy was saved look like anyone else's, so catch up before you make any.
-- So if you choose an alias for a job with no cluster, or choose one and change its details, it counts as deleted and new against an earlier copy. Catching up with that copy then takes its long name, in step 1.
+- So if you choose an alias for a job with no cluster, or for one that's also saved over, it counts as deleted and new against an earlier copy. Catching up with that copy then takes its long name, in step 1.
 
 ## Speed
 `from_bytes` makes one pass over the slots, and keeps an index of the names, the numbers that are taken and the free runs. After that, finding or changing a file needs no pass, and takes about half a microsecond even among thousands of similar names. So keep a Directory open, and don't read it again for each change. The cutter has only the bytes, so each of its calls searches them, and stops early only at an exact spelling.

@@ -146,28 +146,30 @@ On a directory with more than 8,192 slots in use, `from_bytes` and `entries` sha
 ## What's proved
 These hold for any bytes, names and series of calls, on any number of cores. The claims are on the calls in longnames.stet. They speak of the slots alone, in the words of files.stet, rules.stet, jobs.stet and recovery.stet, and proofs/ has the lemmas.
 
-- **No crashes.** No call of the package can panic, short of running out of memory, so a program that says `must not panic` can make them all. Reading, listing, finding, changing, tidying, comparing with a copy and catching up always end. A capacity has to be from 0 to 65,536, so check one that you work out with `SlotCount.of`, or your own call will panic.
+- **No crashes.** No call of the package can panic, short of running out of memory, so a program that says `must not panic` can make them all. Reading, listing, finding, changing, tidying, comparing with a copy and catching up always end. Your own code will panic if it gives a capacity outside 0 to 65,536, or attributes with the volume label's bit, 0x08. Check a value that you work out with `SlotCount.of` or `Attributes.of`.
 - **Unique aliases.** After an add or a rename, neither of the file's names is another file's long name or alias, in any case. If no alias in a folder is another file's name, no call of a Directory can make one so.
 - **Readable aliases.** The alias that an add or a rename gives is 8.3 and in capitals, and has only the ASCII characters that a short name may hold. It's never a name that DOS takes for a device, such as `CON.PLT`.
-- **The lowest number.** A name that fits 8.3 is its own alias, unless it's a device's. Any other gets the lowest number whose alias isn't a file's long or short name. Which letters come before the number and after the dot is only tested.
+- **The lowest number.** In an add or a rename, a name that fits 8.3 is its own alias, unless it's a device's. Any other gets the lowest number whose alias isn't a file's long or short name. Which letters come before the number and after the dot is only tested.
 - **Refusals.** An add or a rename is refused just when the name isn't allowed, it's another file's, or there's no room. A file is missing just when none has that name. A refused change alters nothing.
 - **Room.** A file goes in the first run of free slots that's long enough.
 - **Reading back.** A file that's added or renamed is found by either name, spelled as it was given and with its details. `from_bytes` gives back the slots that `to_bytes` wrote.
-- **Choosing an alias.** `set_alias` is refused just for the reasons above, in that order, and then alters nothing. Nor does asking for the alias that a job has. Otherwise the job gets just that alias, in capitals, and it's no other file's name. The job keeps its slots and details, and the alias finds it. No file's long name is lost, changed or brought back, and every other file's slots are left alone.
-- **Hidden slots.** `count_hidden_slots` counts just the slots that come after an end mark and look in use.
+- **Choosing an alias.** `set_alias` is refused just for the reasons above, in that order. A refusal changes nothing, and nor does asking for the alias that a job has. Otherwise the job gets just that alias, in capitals, which finds it and is no other file's name. The job keeps its slots and details, and every other file's slots are left alone. The call itself loses, changes and brings back no long name, but see the gap below.
+- **Hidden slots.** `count_hidden_slots` counts just the slots that come after an end mark and look in use. A count of 0 doesn't prove that no file is lost: if damage turns the last file's short entry into the end mark, nothing comes after it.
 - **Other files.** Adding, renaming, removing and `set_details` leave every other file's slots and names alone, and a volume label's slot too.
 - **Listing and finding.** `entries` has every file once, in order. `find` prefers an alias to a long name, then an exact spelling, and then the first file, and `rename`, `set_alias`, `remove` and `set_details` take the file that it gives. So an alias that's listed for just one file means that file, if it's given as listed. A long name is shown just when all of its slots are there, in order, with VFAT's checksum of the short entry, and it's a name that a file may have.
-- **Tidying** changes no short entry, so it loses no file. It frees just the slots of ignored long names, and the long names that it reports. Those are just the ones that are another file's alias or an earlier file's long name, unless they're also the file's own alias.
+- **Tidying** changes no short entry, so it loses no file. It frees the slots of ignored long names. It also drops and reports each long name that's another file's alias or an earlier file's long name, unless that's the file's own alias too. It changes nothing else.
 - **What changed.** `changes_since` reports just what the rules above say, once each and in order, with each file as it's listed.
 - **Catching up** changes no short entry, and makes none. A file gets a long name only if it's the job that had it in the copy, and then it's spelled as it was and in the same slots. That name is no other file's, in any case, and finds that job.
-- **No name is lost unreported.** Step 1 takes just the inherited names, and step 2 only names that another file had too. Apart from those and the jobs in `restored`, every file's long name is as it was. Each job that still lacks its name is in `not_restored`, with that name and a reason that's true.
+- **Catching up reports each long name that it takes or gives.** Step 1 takes a name just when a new file has the one that the copy shows in its slot. Step 2 takes only names that another file had too, and frees those that were already ignored without listing them. Apart from those and the jobs in `restored`, every file's long name is as it was. Each job that still lacks its name is in `not_restored`, with that name and a reason that's true.
 - **Once is enough.** Catching up again with the same copy changes no slot.
-- **No pass.** Choosing a number looks at fewer than ten entries of a table. Finding or changing a file never makes the index again, and looks at the kinds of at most eight slots for each name in the fullest bucket of a hash table, and two more. This counts those calls and not time, so it wouldn't notice a loop that read the slots some other way. It also leaves out the search for room, which scans a byte for every 64 slots. No claim limits the work of `from_bytes`, `tidy`, `changes_since` or `catch_up`, which only the benchmarks measure.
+- **No pass to pick a number.** That takes fewer than ten looks at a table, however large the folder is, and finding or changing a file never makes the index again. That a whole call is quick is only tested. The proof limits how many slots a search checks, but by the fullest bucket of the index's hash table, which could hold every file. It also leaves out the search for room, and any loop that reads the slots another way. Nothing is proved about the speed of `from_bytes`, `grow_to`, `tidy`, `changes_since` or `catch_up`.
+
+**The gap in comparing with a copy.** In these rules, "the same job" and "a new file" mean what `changes_since` takes them to be, and that can be wrong, as the limits above say. So it isn't proved that a real job keeps its long name over a round trip. A job that's taken for a new file can lose its name, even if it was you who chose its alias, and isn't in `not_restored`. A file that's taken for a deleted job can get that job's name.
 
 The claims and the code share two tables, which are only tested: Unicode's capitals, for every unit, and code page 437.
 
 ## What's only tested
-- Similar names keep the buckets short: 5,000 of them put no more than 12 in one. Names that were chosen to collide can make a search as long as a pass, and they're easy to make: adding 8,192 that differ only in `[` and `{` takes seconds.
+- Similar names keep the buckets short: 5,000 of them put no more than 12 in one. Names that were chosen to collide can make a search as long as a pass, and they're easy to make: adding 8,192 that differ only in `[` and `{` takes seconds. Damage that gives thousands of files one name does the same.
 - The letters of an alias, which reason a bad name is given, the number of slots that `tidy` says it freed, and the case that Windows's flags give a short name.
 - In catching up: the order of the lists, that `tidied` is just what `tidy` would report, which of two jobs gets a name that both had, and that `:taken` comes before `:no_room`.
 - That `set_alias` frees an ignored long name only if it would have come back.

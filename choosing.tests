@@ -3,20 +3,16 @@
 import ./cutter
 import ./longnames { Details, Directory, Entry, Tidied, Versions }
 import ./samples { chain, devices, file, short_entry, unused }
-import ./shop { after_cutter, listed_as, with_byte }
-
-// The short entries are in slots 2, 5, 7 and 8, and the clusters are 2 to 5.
-fn county_jobs(capacity: Size = 16) -> Directory {
-  var folder = Directory.new(capacity)
-  for i, name in ["County Road 12.plt", "County Road 21.plt", "Elm.plt", "MILL.PLT"] {
-    _ = folder.add(name, Details { first_cluster: u32(i + 2) })
-  }
-
-  folder
-}
+import ./shop { after_cutter, county_jobs, listed_as, with_byte }
 
 fn job(name: Str, alias: Str, cluster: u32, first_slot: Size, slot_count: Size) -> Entry {
-  Entry { name, alias, details: Details { first_cluster: cluster }, first_slot, slot_count }
+  Entry {
+    name,
+    alias,
+    details: Details { first_cluster: cluster, size: 100 },
+    first_slot,
+    slot_count,
+  }
 }
 
 // The folder as it's kept open, and then as it's written and read.
@@ -36,7 +32,8 @@ test "a job keeps its long name, its details and its slots under the alias that 
   expect folder.find("COUNTY~1.PLT") is none
   expect folder.tidy() == Tidied { orphan_slots: 0, lost_long_names: [] }
   expect folder.add("Cr12.plt") fails :name_taken
-  expect folder.add("County Road 1.plt") == job("County Road 1.plt", "COUNTY~1.PLT", 0, 9, 3)
+  expect folder.add("County Road 1.plt", Details { size: 100 })
+    == job("County Road 1.plt", "COUNTY~1.PLT", 0, 9, 3)
 }
 
 test "a chosen alias uses up its number, and frees the old one" {

@@ -1,6 +1,6 @@
 import ./longnames { CaughtUp, Details, Directory, Entry, NotRestored, Tidied }
 import ./samples { chain, file, short_entry, unused }
-import ./shop { after_cutter, five_jobs, listed_as, with_byte }
+import ./shop { after_cutter, county_jobs, five_jobs, listed_as, with_byte }
 
 fn only_orphans(orphan_slots: Size) -> CaughtUp {
   CaughtUp {
@@ -30,6 +30,43 @@ test "a new file loses the long name that it inherited from a deleted job" {
   expect listed_as(folder, "JOB2013.PLT").first_slot == 4 and free_slots(folder) == [2, 3]
   expect folder.find("Springfield Township.plt") is none
   expect folder.add("Oak Lane.plt").first_slot == 2
+}
+
+test "a job whose alias I chose keeps its long name, even if it counts as deleted and new" {
+  name = "County Road 12.plt"
+  has_cluster = each(true, false)
+  var saved = county_jobs()
+  if not has_cluster { saved.set_details(name, Details { size: 100 }) }
+
+  var folder = copy saved
+  _ = folder.set_alias(name, "CR12.PLT")
+  if has_cluster {
+    folder.set_details(name, Details { first_cluster: 2, size: 200 })
+  }
+
+  job = listed_as(folder, name)
+  expect folder.changes_since(saved) == [:deleted(listed_as(saved, name)), :new(job)]
+
+  disk = folder.to_bytes()
+  expect folder.catch_up(saved) == only_orphans(0) and folder.to_bytes() == disk
+  expect folder.find(name) == job and job.alias == "CR12.PLT"
+}
+
+// JOB2016.PLT has the same checksum as COUNTY~1.PLT.
+test "a new file with the old checksum loses the long name, even if it was I who chose its alias" {
+  name = "County Road 12.plt"
+  var folder = county_jobs()
+  if each(false, true) {
+    _ = folder.set_alias(name, "JOB2016.PLT")
+    folder.set_details(name, Details { first_cluster: 2, size: 200 })
+  } else {
+    folder = after_cutter(folder, ["delete COUNTY~1.PLT", "create JOB2016.PLT"])
+  }
+
+  heir = listed_as(folder, name)
+  expect folder.catch_up(county_jobs())
+    == CaughtUp { ..only_orphans(0), lost_inherited_names: [heir] }
+  expect listed_as(folder, "JOB2016.PLT").first_slot == 2 and folder.find(name) is none
 }
 
 test "a job that kept its long name through a rename is left alone" {

@@ -1,4 +1,4 @@
-// The office's copy of a folder of five jobs, and what others do to its disk.
+// The office's copies of two folders, and what others do to their disks.
 
 import ./cutter
 import ./longnames { Details, Directory, Entry }
@@ -17,6 +17,16 @@ pub fn five_jobs() -> Directory {
   }
 
   saved
+}
+
+// The short entries are in slots 2, 5, 7 and 8, and the clusters are 2 to 5.
+pub fn county_jobs(capacity: Size = 16) -> Directory {
+  var folder = Directory.new(capacity)
+  for i, name in ["County Road 12.plt", "County Road 21.plt", "Elm.plt", "MILL.PLT"] {
+    _ = folder.add(name, Details { first_cluster: u32(i + 2), size: 100 })
+  }
+
+  folder
 }
 
 // Each step is a line such as "rename ELM.PLT DONE1.PLT", "delete ELM.PLT" or "create TEST.PLT".

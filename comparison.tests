@@ -519,3 +519,36 @@ test "giving each job its old alias after a trip agrees with the plain version" 
 
   for step in [Step.add, :tidy, :add] { take_step(edit directory, edit disk, edit rng, step) }
 }
+
+// This doesn't use the plain version, which could share a mistake in the rules.
+test "after my own changes, catching up takes no long name that has a new checksum" (seed: u32) {
+  set_time_limit(120s)
+  var rng = random.new(seed), saved = Directory.new(40)
+  for _ in 0..10 {
+    _ = outcome(() => saved.add(new_name(edit rng), Details { first_cluster: u32(rng.below(3)) }))
+  }
+
+  var folder = copy saved
+  for _ in 0..rng.below(12) {
+    listed = folder.entries()
+    name = known_name(edit rng, listed)
+    other = known_name(edit rng, saved.entries())
+    details = Details { first_cluster: u32(rng.below(3)), size: u32(rng.below(2)) }
+    match rng.below(7) {
+      0..=2 => _ = outcome(() => folder.set_alias(name, new_alias(edit rng, listed)))
+      3 => _ = refusal_of(() => folder.set_details(name, details))
+      4 => _ = outcome(() => folder.rename(name, other))
+      5 => _ = outcome(() => folder.remove(name))
+      else => _ = outcome(() => folder.add(other, details))
+    }
+  }
+
+  (kept, disk) = (saved.to_bytes(), folder.to_bytes())
+  tied_anew = folder.entries().filter(job => {
+    checksum_at = job.first_slot * 32 + 13
+    job.slot_count > 1 and disk[checksum_at] != kept[checksum_at]
+  })
+
+  _ = catch_up_harmlessly(edit folder, saved)
+  for job in tied_anew { expect folder.find(job.name) == job }
+}

@@ -21,7 +21,7 @@ import ./layout { Slot, chain_size, details_of, end_mark, is_in_use, kind_of, sh
 import ./names { Name, capitals_of, is_allowed }
 import ./numbers { Numbers }
 import ./pieces { folded }
-import ./recovery { is_caught_up, is_heir, lacks_its_name }
+import ./recovery { is_caught_up, is_heir, is_tied_anew, lacks_its_name }
 import ./rules {
   aliases_are_unique, are_slots_in, can_hold, is_first_room, is_found, is_hidden, is_lowest_unused,
   is_alias_taken, is_only_alias_spelled, keeps_all_but_an_alias, is_taken, is_taken_by_other,
@@ -527,6 +527,13 @@ pub fn Directory.catch_up(edit self, saved: Directory) -> CaughtUp {
       } else {
         keeps_spelling(old @slots, @slots, at)
       }
+    }
+  }
+
+  // A long name that was tied to its file on purpose is kept, unless another file has it too.
+  claim every at in 0..@slots.size {
+    if is_tied_anew(saved.slots, old @slots, at) and not shares_its_long_name(old @slots, at) {
+      keeps_spelling(old @slots, @slots, at)
     }
   }
 

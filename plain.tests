@@ -324,7 +324,10 @@ pub fn catch_up(edit disk: List<u8>, saved: [u8]) -> CaughtUp {
   for entry in entries(disk) {
     at = entry.last_slot()
     name = long_name(disk, at) else continue
-    if report.has(:new(entry)) and files(saved).has(at) and long_name(saved, at) == name {
+    if report.has(:new(entry))
+        and files(saved).has(at)
+        and long_name(saved, at) == name
+        and checksum(slot_at(saved, at)[..11]) == checksum(slot_at(disk, at)[..11]) {
       for slot in entry.first_slot..at { disk[slot * 32] = 0xe5 }
       lost_inherited_names.push(entry)
     }

@@ -105,11 +105,21 @@ fn shown_name(slots: [Slot], at: Size) -> Text? {
 
 // The rest is for claims.
 
-// Whether there's a new file here, with just the long name that the copy shows in its slot.
+// Whether there's a new file here, with just the long name and the checksum that the copy has in
+// its slot.
 pub spec fn is_heir(saved: [Slot], slots: [Slot], at: Int) -> Bool {
   likeness_in(saved, slots, at) == :unrelated
     and shown_spelling_at(slots, at) is not none
     and shown_spelling_at(slots, at) == shown_spelling_at(saved, at)
+    and short_names.sum_of(slots[at][..11]) == short_names.sum_of(saved[at][..11])
+}
+
+// Whether the file here shows a long name that was tied to it after the copy was saved. Byte 13 of
+// a long name's slot is its checksum, which the cutter never writes.
+pub spec fn is_tied_anew(saved: [Slot], slots: [Slot], at: Int) -> Bool {
+  shown_spelling_at(slots, at) is not none
+    and 1 <= at < slots.size
+    and (at > saved.size or slots[at - 1][13] != saved[at - 1][13])
 }
 
 // Whether there's a job here that shows a long name in the copy.

@@ -1,7 +1,7 @@
 # Notes
 
 ## Open questions about the spec
-- Should catching up know a job with no cluster after I've chosen its alias? Against a copy from before the choice it counts as deleted and new, as after the cutter's rename, so catching up takes its long name for an inherited one. That's left so, since the ticket says that the other calls don't change. A copy that's kept after the choice avoids it.
+None.
 
 ## Rules that must always hold
 1. An alias never equals another file's long or short name in that folder, whatever their case.
@@ -18,6 +18,7 @@
 12. Catching up again with the same copy changes nothing.
 13. Choosing a job's alias never costs it its long name, its details or its slots, and the new alias finds that job.
 14. Choosing an alias never brings an ignored long name back.
+15. Catching up never takes a long name that has been given a new checksum since the copy was saved, unless another file has that name too.
 
 ## Other rules
 - The format is VFAT, with 8.3 aliases. The limits are VFAT's too: 255 UTF-16 units in a name, and 65,536 slots in a directory.

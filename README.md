@@ -117,7 +117,7 @@ fn main() {
 The report is in the order of the short entries, with deleted before new in one slot. A changed or renamed job has `before`, as the copy lists it, and `after`, as the folder does.
 
 `catch_up` never fails. It takes three steps, and reports each in slot order:
-1. A new file loses its long name if that's spelled exactly like the one that the copy shows in its slot (`lost_inherited_names`).
+1. A new file loses its long name if that's spelled exactly like the one that the copy shows in its slot, and has the same checksum as in the copy (`lost_inherited_names`).
 2. The folder is tidied (`tidied`).
 3. Each job that shows a long name in the copy, and none now, gets it back in the slots that it had, and keeps the short name that it has now (`restored`). It goes by its alias instead (`not_restored`) if the name is by then another file's long name or alias in any case (`:taken`), or else if any of those slots isn't free (`:no_room`).
 
@@ -126,7 +126,7 @@ The report is in the order of the short entries, with deleted before new in one 
 - A file that's made in a deleted job's slot under its short name counts as that job.
 - Jobs behind a damaged end mark count as deleted, so count the hidden slots first.
 - Your own changes since the copy was saved look like anyone else's, so catch up before you make any.
-- So if you choose an alias for a job with no cluster, or for one that's also saved over, it counts as deleted and new against an earlier copy. Catching up with that copy then takes its long name, in step 1.
+- So if you choose an alias for a job with no cluster, or for one that's also saved over, it counts as deleted and new against an earlier copy. It usually keeps its long name. But about one chosen alias in 256 has the old one's checksum, and then looks like the cutter's file, so step 1 takes the name. A copy that's kept after the choice avoids that.
 
 ## Speed
 `from_bytes` makes one pass over the slots, and keeps an index of the names, the numbers that are taken and the free runs. After that, finding or changing a file needs no pass, and takes about half a microsecond even among thousands of similar names. So keep a Directory open, and don't read it again for each change. The cutter has only the bytes, so each of its calls searches them, and stops early only at an exact spelling.
@@ -160,11 +160,12 @@ These hold for any bytes, names and series of calls, on any number of cores. The
 - **Tidying** changes no short entry, so it loses no file. It frees the slots of ignored long names. It also drops and reports each long name that's another file's alias or an earlier file's long name, unless that's the file's own alias too. It changes nothing else.
 - **What changed.** `changes_since` reports just what the rules above say, once each and in order, with each file as it's listed.
 - **Catching up** changes no short entry, and makes none. A file gets a long name only if it's the job that had it in the copy, and then it's spelled as it was and in the same slots. That name is no other file's, in any case, and finds that job.
-- **Catching up reports each long name that it takes or gives.** Step 1 takes a name just when a new file has the one that the copy shows in its slot. Step 2 takes only names that another file had too, and frees those that were already ignored without listing them. Apart from those and the jobs in `restored`, every file's long name is as it was. Each job that still lacks its name is in `not_restored`, with that name and a reason that's true.
+- **Catching up reports each long name that it takes or gives.** Step 1 takes a name just when a new file has the one that the copy shows in its slot, with the same checksum. Step 2 takes only names that another file had too, and frees those that were already ignored without listing them. Apart from those and the jobs in `restored`, every file's long name is as it was. Each job that still lacks its name is in `not_restored`, with that name and a reason that's true.
+- **A long name with a new checksum is kept** in catching up, unless another file has that name too.
 - **Once is enough.** Catching up again with the same copy changes no slot.
 - **No pass to pick a number.** That takes fewer than ten looks at a table, however large the folder is, and finding or changing a file never makes the index again. That a whole call is quick is only tested. The proof limits how many slots a search checks, but by the fullest bucket of the index's hash table, which could hold every file. It also leaves out the search for room, and any loop that reads the slots another way. Nothing is proved about the speed of `from_bytes`, `grow_to`, `tidy`, `changes_since` or `catch_up`.
 
-**The gap in comparing with a copy.** In these rules, "the same job" and "a new file" mean what `changes_since` takes them to be, and that can be wrong, as the limits above say. So it isn't proved that a real job keeps its long name over a round trip. A job that's taken for a new file can lose its name, even if it was you who chose its alias, and isn't in `not_restored`. A file that's taken for a deleted job can get that job's name.
+**The gap in comparing with a copy.** In these rules, "the same job" and "a new file" mean what `changes_since` takes them to be, and that can be wrong, as the limits above say. So it isn't proved that a real job keeps its long name over a round trip. A job that's taken for a new file can lose its name, and isn't in `not_restored`. That can happen after the cutter's rename, or if you chose an alias with the old one's checksum. A file that's taken for a deleted job can get that job's name.
 
 The claims and the code share two tables, which are only tested: Unicode's capitals, for every unit, and code page 437.
 
@@ -177,7 +178,7 @@ The claims and the code share two tables, which are only tested: Unicode's capit
 - The cutter's answers. So on the cutter it's only tested that an alias means the file that's listed with it.
 
 These tests cover those, and the proved rules too.
-- comparison.tests keeps a directory open through random changes, odd names and damage, and compares every answer and byte with those of plain.tests, which has no index. It also takes every kind of step at the sizes where the work starts to be shared among cores. And on disks whose names differ only in case, it checks that each call, the cutter's too, changes the file whose alias it was given. It sends copies on random trips too, and compares what changed and how they catch up.
+- comparison.tests keeps a directory open through random changes, odd names and damage, and compares every answer and byte with those of plain.tests, which has no index. It also takes every kind of step at the sizes where the work starts to be shared among cores. And on disks whose names differ only in case, it checks that each call, the cutter's too, changes the file whose alias it was given. It sends copies on random trips too, and compares what changed and how they catch up. And it catches up after random changes of the office's own.
 - model.tests does the like with a second plain version, which was written from the rules.
 - test/full_size.stet runs 5,000 similar names, and a directory of 65,536 slots, in which it also catches up with every job renamed, and chooses every job's alias. test/archive.sh runs the archive benchmark on real threads, and checks a digest of its answers.
 - slow/importer.sh adds the package to a program that says `must not panic`, and proves that. The gate doesn't run it.

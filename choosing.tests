@@ -182,5 +182,5 @@ test "a job with no cluster counts as new against a copy from before the choice"
   chosen = folder.set_alias("Oak Road", "OAK")
   expect folder.changes_since(earlier) == [:deleted(earlier.entries()[0]), :new(chosen)]
   expect folder.catch_up(copy folder).lost_inherited_names.is_empty()
-  expect folder.catch_up(earlier).lost_inherited_names == [chosen]
+  expect folder.catch_up(earlier).lost_inherited_names.is_empty() and folder.entries() == [chosen]
 }

@@ -393,17 +393,23 @@ test "it does so too when they're spread over the parts of a large directory" {
   expect_twins_to_agree(disk_of_twins(edit rng, parts.part_slots / 5), edit rng)
 }
 
-// Gives a short entry another name, and maybe another size. Half of the time its chain still fits,
-// as happens by chance once in 256 times.
+// Gives a short entry another name, and maybe another size. Its chain may be ignored, or be tied to
+// the new name, or still fit, as happens by chance once in 256 times.
 fn replace_short_entry(edit disk: List<u8>, edit rng: random.Rng, listed: [Entry]) {
   if listed.is_empty() { return }
   entry = listed[rng.below(listed.size)]
   last = (entry.first_slot + entry.slot_count - 1) * 32
   short = ["JOB{rng.below(30)}".pad_end(11), "ELM{rng.below(4)}    PLT"][rng.below(2)]
+  old_sum = checksum(disk[last..last + 11])
   disk[last..last + 11].copy_from(short)
   if rng.below(3) == 0 { disk[last + 28] ^= 1 }
-  if rng.below(2) == 0 {
-    for slot in entry.first_slot * 32..last by 32 { disk[slot + 13] = checksum(short) }
+  match rng.below(4) {
+    0 | 1 => {}
+    2 => {
+      for slot in entry.first_slot * 32..last by 32 { disk[slot + 13] = checksum(short) }
+    }
+    // A name's last byte is just added to its checksum.
+    else => disk[last + 10] = disk[last + 10] +% old_sum -% checksum(short)
   }
 }
 

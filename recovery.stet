@@ -11,12 +11,13 @@ import ./layout {
 import ./owners { Owners }
 import ./pieces
 import ./rules { aliases_are_unique, is_taken_by_other, is_tidy, must_yield }
-import ./short_names
+import ./short_names { checksum }
 
 part proofs/recovery
 
 // Returns the short entry of each new file whose long name is spelled just like the one that the
-// copy shows in its slot.
+// copy shows in its slot, and has the same checksum. With another, it was tied to that file on
+// purpose, as when the office chooses an alias.
 pub fn files_with_inherited_names(saved: [Slot], slots: [Slot]) -> List<Size> {
   claim every at in result { is_file_at(slots, at) }
   claim every at in 0..slots.size { result.has(at) == is_heir(saved, slots, at) }
@@ -31,7 +32,8 @@ pub fn files_with_inherited_names(saved: [Slot], slots: [Slot]) -> List<Size> {
     old_name = shown_name(saved, at) else continue
     proof utf16_round_trip(name)
     proof utf16_round_trip(old_name)
-    if name == old_name { heirs.push(at) }
+    has_old_checksum = checksum(short_name_of(slots[at])) == checksum(short_name_of(saved[at]))
+    if name == old_name and has_old_checksum { heirs.push(at) }
   }
 
   heirs

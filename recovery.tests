@@ -75,30 +75,33 @@ test "a job that kept its long name through a rename is left alone" {
   expect folder.catch_up(five_jobs()) == only_orphans(0) and folder.to_bytes() == disk
 }
 
+// T79 has the same checksum as OAKROA~1.
 test "a new file keeps a long name that's spelled another way, or was in another slot" {
   saved = Directory.from_bytes(file("Oak Road", "OAKROA~1   "))
   disk = if each(false, true) {
-    file("OAK ROAD", "OAKROA~2   ")
+    file("OAK ROAD", "T79        ")
   } else {
-    short_entry("TEST       ") + file("Oak Road", "OAKROA~2   ")
+    short_entry("TEST       ") + file("Oak Road", "T79        ")
   }
 
   var folder = Directory.from_bytes(disk)
   expect folder.catch_up(saved) == only_orphans(0) and folder.to_bytes() == disk
 }
 
+// T2100 has the same checksum as OAK.
 test "a new file keeps a long name that was only the short name of the file in its slot" {
   saved = Directory.from_bytes(short_entry("ELM        ") + short_entry("OAK        "))
-  var folder = Directory.from_bytes(file("OAK", "OAK~1      "))
-  expect folder.catch_up(saved) == only_orphans(0) and folder.find("OAK")?.alias == "OAK~1"
+  var folder = Directory.from_bytes(file("OAK", "T2100      "))
+  expect folder.catch_up(saved) == only_orphans(0) and folder.find("OAK")?.alias == "T2100"
 }
 
+// T79 has the same checksum as OAKROA~1.
 test "an inherited name goes before tidying, so a later file doesn't have to yield to it" {
   saved = Directory.from_bytes(file("Oak Road", "OAKROA~1   "))
   var folder =
-    Directory.from_bytes(file("Oak Road", "TEST       ") + file("Oak Road", "OAKROA~2   "))
+    Directory.from_bytes(file("Oak Road", "T79        ") + file("Oak Road", "OAKROA~2   "))
   expect folder.catch_up(saved).tidied.lost_long_names.is_empty()
-  expect folder.entries().map(entry => entry.name) == ["TEST", "Oak Road"]
+  expect folder.entries().map(entry => entry.name) == ["T79", "Oak Road"]
 }
 
 test "with an empty copy, catching up is tidying" {

@@ -151,6 +151,17 @@ test "a job's own alias is refused if another file has it, but not for another's
   expect folder.set_alias("MAIN.PLT", "main.plt") fails :name_taken
 }
 
+test "it's refused too if a third file's long name is spelled just as I gave the alias" {
+  alias = each("main.plt", "MAIN.PLT")
+  var folder = Directory.from_bytes(concat([
+    file(alias, "OTHER   PLT"),
+    file("Main Road.plt", "MAIN    PLT"),
+    short_entry("Main    PLT"),
+  ]))
+
+  expect folder.set_alias("Main Road.plt", alias) fails :name_taken
+}
+
 test "a job that's listed in lower case stays so until it gets another alias" {
   var folder = each(
     with_byte(Directory.from_bytes(short_entry("MAIN    PLT")), 0, 12, 0x18),

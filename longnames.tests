@@ -1,4 +1,5 @@
 import ./samples { chain, devices, file, russian_disk, short_entry, unused }
+import ./shop { after_cutter, county_jobs }
 
 fn Directory.names(self) -> List<Text> { @entries().map(entry => entry.name) }
 
@@ -68,6 +69,58 @@ test "of long names that differ only in case, the exact spelling is found, but t
   expect directory.find(each("Kırık Yolu.plt", "KIRIK YOLU.PLT"))?.alias == "KIRIKY~1.PLT"
   expect directory.tidy().lost_long_names.map(entry => entry.name) == ["Kirik Yolu.plt"]
   expect directory.names() == ["Kırık Yolu.plt", "KIRIKY~2.PLT"]
+}
+
+// The job Elm.plt is in slots 6 and 7, and the cutter's ELM.PLT is in slot 9.
+fn two_elms() -> Directory {
+  var folder = county_jobs()
+  _ = folder.set_alias("Elm.plt", "E1.PLT")
+  after_cutter(folder, ["create ELM.PLT"])
+}
+
+test "a long name that's spelled exactly is found before an alias in another case" {
+  expect two_elms().find("Elm.plt").map(job => (job.first_slot, job.slot_count)) == (6, 2)
+  expect two_elms().find(each("ELM.PLT", "elm.plt"))?.first_slot == 9
+}
+
+test "the job that's changed is the one whose long name was spelled, and not the cutter's file" {
+  var folder = two_elms(), expected = folder.to_bytes()
+  job = folder.entries()[2]
+  match each("remove", "set_details", "set_alias", "rename") {
+    "remove" => {
+      expect folder.remove("Elm.plt") == job
+      for slot in [6, 7] { expected[slot * 32] = 0xe5 }
+    }
+    "set_details" => {
+      folder.set_details("Elm.plt", Details { ..job.details, size: 200 })
+      expected[7 * 32 + 28] = 200
+    }
+    "set_alias" => {
+      expect folder.set_alias("Elm.plt", "E2.PLT") == Entry { ..job, alias: "E2.PLT" }
+      expected[6 * 32..][..32 + 11].copy_from(file("Elm.plt", "E2      PLT")[..32 + 11])
+    }
+    else => {
+      expect folder.rename("Elm.plt", "Elm Road.plt")
+        == Entry { ..job, name: "Elm Road.plt", alias: "ELMROA~1.PLT" }
+      expected[6 * 32..][..32 + 11].copy_from(file("Elm Road.plt", "ELMROA~1PLT")[..32 + 11])
+    }
+  }
+
+  expect folder.to_bytes() == expected
+}
+
+test "a long name that's the cutter's file's alias is still taken, and tidying still drops it" {
+  var folder = two_elms()
+  job = folder.entries()[2]
+  expect folder.rename("Elm.plt", "Elm.plt") fails :name_taken
+  expect folder.tidy().lost_long_names == [job] and job.alias == "E1.PLT"
+  expect folder.find("Elm.plt")?.first_slot == 9
+}
+
+test "a long name that's spelled exactly is found even if it's both files' alias" {
+  folder = Directory.from_bytes(short_entry("ELM     PLT") + file("Elm.plt", "ELM     PLT"))
+  expect folder.find("Elm.plt")?.first_slot == 1
+  expect folder.find(each("ELM.PLT", "elm.plt"))?.first_slot == 0
 }
 
 test "a file whose long name is ignored goes by its short name" {

@@ -164,7 +164,10 @@ fn set_alias_harmlessly(edit directory: Directory, name: Str, alias: Str) -> Ent
   expect chosen == Entry { ..job, name: chosen.name, alias: chosen.alias }
   expect chosen.name == job.name
     or (chosen.name == chosen.alias and plain.folded(job.name) == plain.folded(job.alias))
-  expect directory.find(alias) == chosen
+  expect directory.find(chosen.alias) == chosen
+  namesake = listed.first_where(entry => entry.slot_count > 1 and entry.name == alias)
+  expect directory.find(alias)
+    == if alias == chosen.alias or chosen != job { chosen } else { namesake else chosen }
   expect Directory.from_bytes(directory.to_bytes()).entries()
     == listed.map(entry => if entry == job { chosen } else { entry })
   if chosen != job {
@@ -332,40 +335,51 @@ fn disk_of_twins(edit rng: random.Rng, gap: Size) -> List<u8> {
   disk + unused(1)
 }
 
-// Gives each call every alias that's listed just once. This doesn't use the plain version, which
+// Returns the folder as each of the office's calls leaves it, when it's given this name.
+fn after_each_call(directory: Directory, name: Str) -> List<Directory> {
+  var removed = copy directory, renamed = copy directory, resized = copy directory
+  _ = removed.remove(name)
+  _ = renamed.rename(name, "NEW")
+  resized.set_details(name, Details { size: 1 })
+  var chosen = copy directory
+  _ = chosen.set_alias(name, "NEW")
+  [removed, renamed, resized, chosen]
+}
+
+// Gives each call every name that's listed just once. This doesn't use the plain version, which
 // could share a mistake in the rule.
-fn expect_aliases_to_mean_their_files(disk: [u8]) {
+fn expect_names_to_mean_their_files(disk: [u8]) {
   directory = Directory.from_bytes(disk)
   listed = directory.entries()
   for entry in listed {
-    if listed.count(other => other.alias == entry.alias) > 1 { continue }
-    expect directory.find(entry.alias) == entry
-
-    var removed = copy directory, renamed = copy directory, resized = copy directory
-    _ = removed.remove(entry.alias)
-    _ = renamed.rename(entry.alias, "NEW")
-    resized.set_details(entry.alias, Details { size: 1 })
-    var chosen = copy directory
-    _ = chosen.set_alias(entry.alias, "NEW")
-    var cut = copy disk, recut = copy disk
-    cutter.delete(edit cut, entry.alias)
-    cutter.rename(edit recut, entry.alias, "NEW")
     others = listed.filter(other => other != entry)
-    for changed in [
-      removed,
-      renamed,
-      resized,
-      chosen,
-      Directory.from_bytes(cut),
-      Directory.from_bytes(recut),
-    ] {
+    var outcomes = List<Directory>()
+    if others.all(other => other.alias != entry.alias) {
+      expect directory.find(entry.alias) == entry
+      var cut = copy disk, recut = copy disk
+      cutter.delete(edit cut, entry.alias)
+      cutter.rename(edit recut, entry.alias, "NEW")
+      outcomes += after_each_call(directory, entry.alias)
+      outcomes += [Directory.from_bytes(cut), Directory.from_bytes(recut)]
+    }
+
+    has_namesake = others.any(other => {
+      other.alias == entry.name or (other.slot_count > 1 and other.name == entry.name)
+    })
+
+    if entry.slot_count > 1 and not has_namesake {
+      expect directory.find(entry.name) == entry
+      outcomes += after_each_call(directory, entry.name)
+    }
+
+    for changed in outcomes {
       expect changed.entries().filter(other => listed.has(other)) == others
     }
   }
 }
 
 fn expect_twins_to_agree(take disk: List<u8>, edit rng: random.Rng) {
-  expect_aliases_to_mean_their_files(disk)
+  expect_names_to_mean_their_files(disk)
   for _ in 0..4 { use_cutter(edit disk, edit rng, plain.entries(disk)) }
   var directory = Directory.from_bytes(disk)
   for entry in plain.entries(disk) {

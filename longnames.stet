@@ -11,9 +11,9 @@ must not panic
 import ./aliases { Basis }
 import ./cleanup
 import ./files {
-  alias_at, deletes_one_file, differ_by_file, first_slot_of, has_name, is_file_at, is_same_outside,
-  keeps_short_entries, keeps_spelling, long_name_at, shown_spelling_at, shows_long_name,
-  without_file, without_orphans,
+  alias_at, deletes_one_file, differ_by_file, first_slot_of, has_name, is_file_at,
+  is_long_name_spelled, is_same_outside, keeps_short_entries, keeps_spelling, long_name_at,
+  shown_spelling_at, shows_long_name, without_file, without_orphans,
 }
 import ./index { Index }
 import ./jobs { likeness_in }
@@ -24,8 +24,8 @@ import ./pieces { folded }
 import ./recovery { is_caught_up, is_heir, is_tied_anew, lacks_its_name }
 import ./rules {
   aliases_are_unique, are_slots_in, can_hold, is_first_room, is_found, is_hidden, is_lowest_unused,
-  is_alias_taken, is_only_alias_spelled, keeps_all_but_an_alias, is_taken, is_taken_by_other,
-  is_tidy, keeps_others, must_yield, shares_its_long_name, slots_for,
+  is_alias_taken, is_only_alias_spelled, is_only_long_name_spelled, keeps_all_but_an_alias,
+  is_taken, is_taken_by_other, is_tidy, keeps_others, must_yield, shares_its_long_name, slots_for,
 }
 import ./short_names {
   ShortName, as_short_name, can_be_alias, fits_short_name, is_device, short_name_for,
@@ -222,9 +222,10 @@ pub fn Directory.find(self, name: Str) -> Entry? {
     file.is_in(@slots) and is_found(@slots, utf16_of_utf8(name), file.at(), -1)
   }
 
-  // An alias that's listed for just one file means that file, here and in the calls that change it.
+  // A name that's listed for just one file means that file, here and in the calls that change it.
   claim every at in 0..@slots.size {
-    if is_only_alias_spelled(@slots, at, utf16_of_utf8(name)) {
+    if is_only_alias_spelled(@slots, at, utf16_of_utf8(name))
+        or is_only_long_name_spelled(@slots, at, utf16_of_utf8(name)) {
       result is some(file) and file.at() == at
     }
   }
@@ -359,7 +360,16 @@ pub fn Directory.set_alias(edit self, name: Str, alias: Str) -> Entry fails Refu
       and keeps_all_but_an_alias(old @slots, @slots, file.at())
   }
 
-  claim if succeeds { @find(alias) is some(found) and found.at() == result.at() }
+  claim if succeeds {
+    @find(result.alias) is some(found) and found.at() == result.at()
+  }
+
+  // So does the spelling that was given, unless that's exactly another file's long name.
+  claim if succeeds {
+    @find(alias) is some(found)
+      and (found.at() == result.at()
+        or is_long_name_spelled(@slots, found.at(), utf16_of_utf8(alias)))
+  }
 
   at = @locate(name) else fail :missing
   prove @find(name) is some(file) and file.at() == at

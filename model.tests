@@ -49,8 +49,8 @@ fn files_on(disk: [u8]) -> List<File> {
 fn file_called(disk: [u8], name: Str) -> File? {
   files = files_on(disk)
   at = files.find_where(file => file.short == name)
-    else files.find_where(file => file.short.equals_no_case_ascii(name))
     else files.find_where(file => file.long == name)
+    else files.find_where(file => file.short.equals_no_case_ascii(name))
     else files.find_where(file => file.is_called(name))
   files[try at]
 }

@@ -174,7 +174,12 @@ fn pick(disk: [u8], name: Str, name_of: fn(Int) -> Text?) -> Int? {
 fn by_alias(disk: [u8], name: Str) -> Int? { pick(disk, name, at => alias_in(slot_at(disk, at))) }
 
 pub fn find(disk: [u8], name: Str) -> Entry? {
-  entry_at(disk, try (by_alias(disk, name) else pick(disk, name, at => long_name(disk, at))))
+  all = files(disk)
+  at = all.first_where(at => alias_in(slot_at(disk, at)) == name)
+    else all.first_where(at => long_name(disk, at) == name)
+    else by_alias(disk, name)
+    else pick(disk, name, at => long_name(disk, at))
+  entry_at(disk, try at)
 }
 
 fn slots_in_use(disk: [u8]) -> List<Bool> {

@@ -54,12 +54,14 @@ pub spec fn is_found(slots: [Slot], spelling: [u16], found: Int?, except: Int) -
     }
 }
 
-// The lowest wins. A short name comes before a long one, then an exact spelling before any other,
+// The lowest wins. An exact spelling comes before any other, then a short name before a long one,
 // and then the first file.
 spec fn precedence(slots: [Slot], at: Int, spelling: [u16]) -> Int {
-  if alias_at(slots, at) == folded(spelling) {
-    if is_alias_spelled(slots, at, spelling) { at } else { slots.size + at }
+  if is_alias_spelled(slots, at, spelling) {
+    at
   } else if is_long_name_spelled(slots, at, spelling) {
+    slots.size + at
+  } else if alias_at(slots, at) == folded(spelling) {
     2 * slots.size + at
   } else {
     3 * slots.size + at
@@ -70,6 +72,16 @@ spec fn precedence(slots: [Slot], at: Int, spelling: [u16]) -> Int {
 pub spec fn is_only_alias_spelled(slots: [Slot], at: Int, spelling: [u16]) -> Bool {
   is_alias_spelled(slots, at, spelling)
     and every other in 0..slots.size { other == at or not is_alias_spelled(slots, other, spelling) }
+}
+
+// Whether there's a file here that's listed with exactly this long name, and no other file is
+// listed with that as its long name or its alias.
+pub spec fn is_only_long_name_spelled(slots: [Slot], at: Int, spelling: [u16]) -> Bool {
+  shown_spelling_at(slots, at) == spelling and every other in 0..slots.size {
+    other == at
+      or not (is_alias_spelled(slots, other, spelling)
+        or shown_spelling_at(slots, other) == spelling)
+  }
 }
 
 pub spec fn is_number_taken(slots: [Slot], basis: Basis, number: Int) -> Bool {

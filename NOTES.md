@@ -1,7 +1,7 @@
 # Notes
 
 ## Open questions about the spec
-None.
+- Is the lower-case spelling that Windows's flags give a short name "its long name or its alias"? It's taken to be neither, as in catching up. So if `MAIN.PLT` is listed as `main.plt`, that spelling only matches its alias in any case, and picks an earlier file that has the same alias, if damage has made one.
 
 ## Rules that must always hold
 1. An alias never equals another file's long or short name in that folder, whatever their case.
@@ -11,7 +11,7 @@ None.
 5. A file keeps the name that I gave it. Changing one file never harms another, and a refused change alters nothing.
 6. Cleaning up after the cutter never loses a file.
 7. No bytes on a disk can crash the package.
-8. An alias that's listed for just one file always means that file, when I give it exactly as listed.
+8. A name that's listed for just one file, as its long name or its alias, always means that file when I give it exactly as listed. So does an alias that's listed for just one file, even if it's another's long name.
 9. No add, rename or choice of mine gives an alias that DOS would take for a device.
 10. Catching up changes no short entry, and gives a long name only to the job that had it in the copy.
 11. A name that's given back is no other file's name, and finds that job.
@@ -36,12 +36,12 @@ None.
 - A rename chooses the alias and the slots afresh, and the file's old ones count as unused.
 - An alias that I choose is also refused as taken if it's another file's long name. The ticket names only aliases, but rule 1 outranks it. It may be the job's own long name.
 - An alias that I choose is put in capitals as names are compared, so `ıce` gives `ICE`.
-- A job already has an alias if that differs only in case. It's then left as it is, even if it's stored or listed in lower case. Asking for it is still refused if it's a bad name or another file's alias too, but not for being another file's long name, since that makes no new clash.
+- A job already has an alias if that differs only in case. It's then left as it is, even if it's stored or listed in lower case. Asking for it is still refused if it's a bad name or another file's alias too, but not for being another file's long name, since that makes no new clash. That long name's exact spelling goes on meaning the other file, unless it's the alias as listed too.
 - A job's old alias stays in use if it's also that job's long name, as with `Elm.plt`.
 - If an ignored long name would fit the alias that I choose, its slots are freed. Any other is left for tidying.
 - Choosing an alias keeps a long name that isn't shown, and one that another file has too. Tidying then settles who keeps a shared one, by the aliases as they are by then.
 - The slots of an ignored long name count as free, even before tidying. Files are never moved to join free runs.
-- If the cutter gives a file another's long name, that name means the cutter's file, and tidying drops it from the other. Of two files with the same long name in any case, the first keeps it.
+- If the cutter gives a file another's long name in any case, tidying drops it from the other, and from then on it means the cutter's file in every spelling. Of two files with the same long name in any case, the first keeps it.
 - A long name on disk that no file may have, such as `../boot`, isn't shown. The file goes by its alias, and keeps those slots.
 - Short names are read as code page 437, whichever one they were written in, with Windows's lower-case flags, and a byte that no name may hold is shown as U+FFFD.
 - A volume label, `.` and `..` keep their slots, but aren't files and don't take names.

@@ -41,7 +41,13 @@ demo/main.stet is a longer example.
 
 One damaged byte can make an end mark. The files after it aren't listed, and `to_bytes` gives zeros in their place. So each time that you read a folder, and before you write it back, call `count_hidden_slots` on the bytes that you read. It counts the slots after the first end mark whose first byte is neither 0x00 nor 0xE5, and gives 0 if there's no end mark. **A count above 0 is a reason to keep a copy of the disk,** since a repair tool may be able to save those files. It doesn't prove damage, because a sound disk can have old slots there too. Asking about the bytes from `to_bytes` is too late, and always gives 0.
 
-Another system, another code page or damage can leave files whose names differ only in case, such as `æÄè.PLT` and `ÆÄè.PLT`. Wherever a name picks a file, in the office or on the cutter, an alias that matches in any case comes before a long name. Of several aliases that match, or else of several long names, it picks the first that's spelled exactly as you gave it, or the first of them if none is. Two files that are listed with the very same spelling can't be told apart by it. It picks the first, so rename that one to reach the second.
+The cutter, another system, another code page or damage can leave files whose names differ only in case, such as `Elm.plt` and `ELM.PLT`, or `æÄè.PLT` and `ÆÄè.PLT`. In the office, every call picks the first file of the first of these kinds that has one:
+1. Its alias is spelled exactly as you gave it.
+2. Its long name is spelled exactly as you gave it.
+3. Its alias matches in any case.
+4. Its long name matches in any case.
+
+The cutter sees no long names, so it goes by 1 and 3. Two files that are listed with the very same spelling can't be told apart by it, so rename the one that's picked to reach the other.
 
 The checksum is one byte, so about one in 256 of the cutter's renames goes unnoticed, and the file keeps its long name. And if the cutter deletes a file and creates another in its slot before you tidy, the new file gets the old one's long name about once in 256 times, and always if it has the same short name. With a saved copy, as below, the rename is reported, and a new file with another short name loses the name that it inherited. NOTES.md has the smaller rules.
 
@@ -156,7 +162,7 @@ These hold for any bytes, names and series of calls, on any number of cores. The
 - **Choosing an alias.** `set_alias` is refused just for the reasons above, in that order. A refusal changes nothing, and nor does asking for the alias that a job has. Otherwise the job gets just that alias, in capitals, which finds it and is no other file's name. The job keeps its slots and details, and every other file's slots are left alone. The call itself loses, changes and brings back no long name, but see the gap below.
 - **Hidden slots.** `count_hidden_slots` counts just the slots that come after an end mark and look in use. A count of 0 doesn't prove that no file is lost: if damage turns the last file's short entry into the end mark, nothing comes after it.
 - **Other files.** Adding, renaming, removing and `set_details` leave every other file's slots and names alone, and a volume label's slot too.
-- **Listing and finding.** `entries` has every file once, in order. `find` prefers an alias to a long name, then an exact spelling, and then the first file, and `rename`, `set_alias`, `remove` and `set_details` take the file that it gives. So an alias that's listed for just one file means that file, if it's given as listed. A long name is shown just when all of its slots are there, in order, with VFAT's checksum of the short entry, and it's a name that a file may have.
+- **Listing and finding.** `entries` has every file once, in order. `find` picks a file in the order above, and `rename`, `set_alias`, `remove` and `set_details` take the file that it gives. So a name that's listed for just one file, as its long name or its alias, means that file if it's given as listed. That leaves out the lower-case spelling that Windows's flags give a file with no long name, so use its alias. A long name is shown just when all of its slots are there, in order, with VFAT's checksum of the short entry, and it's a name that a file may have.
 - **Tidying** changes no short entry, so it loses no file. It frees the slots of ignored long names. It also drops and reports each long name that's another file's alias or an earlier file's long name, unless that's the file's own alias too. It changes nothing else.
 - **What changed.** `changes_since` reports just what the rules above say, once each and in order, with each file as it's listed.
 - **Catching up** changes no short entry, and makes none. A file gets a long name only if it's the job that had it in the copy, and then it's spelled as it was and in the same slots. That name is no other file's, in any case, and finds that job.
@@ -178,7 +184,7 @@ The claims and the code share two tables, which are only tested: Unicode's capit
 - The cutter's answers. So on the cutter it's only tested that an alias means the file that's listed with it.
 
 These tests cover those, and the proved rules too.
-- comparison.tests keeps a directory open through random changes, odd names and damage, and compares every answer and byte with those of plain.tests, which has no index. It also takes every kind of step at the sizes where the work starts to be shared among cores. And on disks whose names differ only in case, it checks that each call, the cutter's too, changes the file whose alias it was given. It sends copies on random trips too, and compares what changed and how they catch up. And it catches up after random changes of the office's own.
+- comparison.tests keeps a directory open through random changes, odd names and damage, and compares every answer and byte with those of plain.tests, which has no index. It also takes every kind of step at the sizes where the work starts to be shared among cores. And on disks whose names differ only in case, it checks that each call, the cutter's too, changes the file whose name it was given. It sends copies on random trips too, and compares what changed and how they catch up. And it catches up after random changes of the office's own.
 - model.tests does the like with a second plain version, which was written from the rules.
 - test/full_size.stet runs 5,000 similar names, and a directory of 65,536 slots, in which it also catches up with every job renamed, and chooses every job's alias. test/archive.sh runs the archive benchmark on real threads, and checks a digest of its answers.
 - slow/importer.sh adds the package to a program that says `must not panic`, and proves that. The gate doesn't run it.

@@ -151,7 +151,13 @@ test "a job's own alias is refused if another file has it, but not for another's
   expect folder.set_alias("MAIN.PLT", "main.plt") fails :name_taken
 }
 
-test "it's refused too if a third file's long name is spelled just as I gave the alias" {
+test "asking for a job's own alias doesn't take that spelling from another's long name" {
+  var folder = Directory.from_bytes(file("main.plt", "OTHER   PLT") + short_entry("MAIN    PLT"))
+  chosen = folder.set_alias("MAIN.PLT", "main.plt")
+  expect folder.find(chosen.alias) == chosen and folder.find("main.plt")?.alias == "OTHER.PLT"
+}
+
+test "a job's own alias is refused even if a third file's long name is spelled just as I gave the alias" {
   alias = each("main.plt", "MAIN.PLT")
   var folder = Directory.from_bytes(concat([
     file(alias, "OTHER   PLT"),

@@ -344,9 +344,9 @@ pub fn Index.unused_alias(self, basis: Basis) -> ShortName {
   short
 }
 
-// Returns the position of a file's short entry. A short name wins over another file's long name,
-// so that an alias means the same file to us as it does to an old reader. Otherwise the first
-// that's spelled as `text` is wins, or else the first. The file at `except` is passed over.
+// Returns the position of a file's short entry. A name that's spelled as `text` is wins over one in
+// another case, then a short name over a long one, and then the first file. The file at `except` is
+// passed over.
 pub fn Index.find(self, slots: [Slot], text: Str, name: Name, except: Int = -1) -> Position? {
   proved require @slots == slots and is_allowed(text) and name.units == utf16_of_utf8(text)
   claim is_found(slots, name.units, result, except)
@@ -369,6 +369,12 @@ pub fn Index.find(self, slots: [Slot], text: Str, name: Name, except: Int = -1) 
         proof is_only_match(self, position, name.units, except)
         if not @may_clash { return position }
         by_alias.add(position, is_exact: spells_alias(slots, position, text))
+
+        // A long name that's its own alias isn't in the table, but may have the exact spelling.
+        chain = slots[position - chain_size(slots, position)..position]
+        if chain.size > 0 and spells_long_name(chain, text) {
+          by_long_name.add(position, is_exact: true)
+        }
       }
     } else {
       at = Int(position) + 1
@@ -384,7 +390,7 @@ pub fn Index.find(self, slots: [Slot], text: Str, name: Name, except: Int = -1) 
   }
 
   proof best_is_found(slots, @names, name.units, except, by_alias, by_long_name)
-  by_alias.best() else by_long_name.best()
+  best_of(by_alias, by_long_name)
 }
 
 // The first file that has a name in any case, and the first that has it exactly as it was spelled.
@@ -395,7 +401,9 @@ inline fn Matches.add(edit self, at: Position, is_exact: Bool) {
   if is_exact { @exact = min(at, @exact else at) }
 }
 
-inline fn Matches.best(self) -> Position? { @exact else @first }
+inline fn best_of(by_alias: Matches, by_long_name: Matches) -> Position? {
+  by_alias.exact else by_long_name.exact else by_alias.first else by_long_name.first
+}
 
 fn spells_alias(slots: [Slot], at: Position, text: Str) -> Bool {
   proved require is_file_at(slots, at)
@@ -414,6 +422,39 @@ fn spells_long_name(chain: [Slot], text: Str) -> Bool {
   name = layout.name_in(chain)
   proof utf16_round_trip(text)
   name == text
+}
+
+// Whether any file but the one at `at` has the same alias as that, in any case.
+pub fn Index.shares_alias(self, slots: [Slot], at: Position) -> Bool {
+  proved require @slots == slots and is_file_at(slots, at)
+  claim result == any other in 0..slots.size {
+    other != at and is_file_at(slots, other) and alias_at(slots, other) == alias_at(slots, at)
+  }
+
+  claim kind_of.calls.size <= @crowd()
+
+  key = Key.of(slots[at])
+  var next = @names.first(hash_of_key(key))
+  while next is some(position) {
+    invariant if next is some(other) { @names.hash_at(other) is not none }
+    invariant every other in 0..slots.size {
+      if other != at and is_file_at(slots, other) and name_at(slots, other) == alias_at(slots, at) {
+        is_ahead(@names, next, other)
+      }
+    }
+
+    invariant kind_of.calls.size <= @crowd() - @names.left_from(next)
+    decreases @names.left_from(next)
+
+    if position != at and kind_of(slots[position]) == :file {
+      proof has_key_of_alias(slots, position, alias_at(slots, at))
+      if Key.of(slots[position]) == key { return true }
+    }
+
+    next = @names.next(position)
+  }
+
+  false
 }
 
 // Whether any name in the table has this key, be it a short name or a long one.

@@ -212,8 +212,8 @@ pub fn Directory.entries(self) -> List<Entry> {
   listed
 }
 
-// Finds a file by its long name or its alias, in any case. If several match, an alias comes before
-// a long name, then an exact spelling before any other, and then the first file.
+// Finds a file by its long name or its alias, in any case. If several match, an exact spelling
+// comes before any other, then an alias before a long name, and then the first file.
 pub fn Directory.find(self, name: Str) -> Entry? {
   claim terminates
   claim layout.is_file never called and kind_of.calls.size <= 2 * @index.crowd() + 1
@@ -380,18 +380,22 @@ pub fn Directory.set_alias(edit self, name: Str, alias: Str) -> Entry fails Refu
 
   // Another file's long name is in the way too, unless the two clash already.
   is_new = not short_name_matches(short_name_of(@slots[at]), parsed)
-  rival = @index.find(@slots, alias, parsed, except: at)
-  proof rival_decides(@slots, parsed.units, rival, at)
-  if rival is some(other) and (is_new or short_name_matches(short_name_of(@slots[other]), parsed)) {
-    fail :name_taken
+  has_rival = if is_new {
+    @index.find(@slots, alias, parsed, except: at) is not none
+  } else {
+    @index.shares_alias(@slots, at)
   }
+
+  prove is_new == (alias_at(@slots, at) != wanted) by { unfold alias_at(@slots, at) }
+  prove has_rival == is_alias_taken(@slots, wanted, at)
+  if has_rival { fail :name_taken }
 
   first = at - chain_size(@slots, at)
   if is_new { @replace_alias(first, at, short) }
   chosen = entry_in(@slots, first, at)
   proof if is_new { is_listed_anew(old @slots, @slots, listed, chosen, short) }
 
-  proof finds_by_alias(old @slots, self, alias, at, short)
+  proof finds_by_alias(old @slots, self, alias, chosen, short)
   chosen
 }
 

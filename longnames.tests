@@ -26,12 +26,17 @@ test "a file is found by either name, in any case" {
   expect directory.find(each("Cote Road.plt", "Côte Road", "COTERO~1", "", "a/b")) is none
 }
 
-test "a short name wins over another file's long name" {
+test "a short name wins over another file's long name, unless only that is spelled exactly" {
   directory = Directory.from_bytes(file("Main.plt", "OTHER   PLT") + short_entry("MAIN    PLT"))
-  expect directory.find("Main.plt")?.alias == "MAIN.PLT"
+  expect directory.find(each("MAIN.PLT", "main.plt"))?.alias == "MAIN.PLT"
+  expect directory.find("Main.plt")?.alias == "OTHER.PLT"
 
   longest = Directory.from_bytes(file("Township.plt", "OTHER   PLT") + short_entry("TOWNSHIPPLT"))
-  expect longest.find("Township.plt")?.alias == "TOWNSHIP.PLT"
+  expect longest.find("township.plt")?.alias == "TOWNSHIP.PLT"
+  expect longest.find("Township.plt")?.alias == "OTHER.PLT"
+
+  same = Directory.from_bytes(file("MAIN.PLT", "OTHER   PLT") + short_entry("MAIN    PLT"))
+  expect same.find("MAIN.PLT")?.alias == "MAIN.PLT"
 }
 
 test "of short names that differ only in case, the exact spelling is found, or else the first" {

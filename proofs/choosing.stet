@@ -2,21 +2,6 @@
 
 part of longnames
 
-// A search prefers an alias, so the one file that it finds says whether any is in the way.
-proof fn rival_decides(slots: [Slot], spelling: [u16], rival: Int?, at: Int) {
-  spec alias = folded(spelling)
-  spec is_new = folded(spelling_of(slots[at][..short_name_size])) != alias
-
-  require is_file_at(slots, at), is_found(slots, spelling, rival, at)
-
-  claim is_new == (alias_at(slots, at) != alias)
-  claim is_alias_taken(slots, alias, at)
-    == (rival is some(other)
-      and (is_new or folded(spelling_of(slots[other][..short_name_size])) == alias))
-
-  if rival is some(other) { unfold alias_at(slots, other) }
-}
-
 // Whether the file here has been given this short name and its chain the new checksum, and nothing
 // else has changed.
 spec fn is_retied(before: [Slot], tied: [Slot], at: Int, short: [u8]) -> Bool {
@@ -161,19 +146,27 @@ proof fn is_listed_anew(before: [Slot], after: [Slot], file: Entry, chosen: Entr
   utf16_round_trip(chosen.name)
 }
 
-proof fn finds_by_alias(before: [Slot], directory: Directory, alias: Str, at: Int, short: [u8]) {
+proof fn finds_by_alias(before: [Slot], directory: Directory, alias: Str, job: Entry, short: [u8]) {
   spec wanted = capitals_of(alias)
+  spec at = job.at()
 
   require is_allowed(alias), is_file_at(before, at), not is_alias_taken(before, wanted, at)
   require short.size == short_name_size, folded(spelling_of(short)) == wanted
+  require job.is_in(directory.slots)
   require if alias_at(before, at) == wanted {
     directory.slots == before
   } else {
     has_new_alias(before, directory.slots, at, short)
   }
 
-  claim directory.find(alias) is some(found) and found.at() == at
+  claim is_only_alias_spelled(directory.slots, at, utf16_of_utf8(job.alias))
+  claim directory.find(alias) is some(found)
+    and (found.at() == at
+      or is_long_name_spelled(directory.slots, found.at(), utf16_of_utf8(alias)))
 
-  if alias_at(before, at) != capitals_of(alias) { keeps_other_names(before, directory.slots, at) }
-  prove has_name(directory.slots, at, capitals_of(alias))
+  if alias_at(before, job.at()) != capitals_of(alias) {
+    keeps_other_names(before, directory.slots, job.at())
+  }
+
+  prove has_name(directory.slots, job.at(), capitals_of(alias))
 }

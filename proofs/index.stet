@@ -390,20 +390,18 @@ spec fn are_best_so_far(
     at != except and is_file_at(slots, at) and name_at(slots, at) == name
   })
     and (if by_alias.exact is some(at) { at != except and is_alias_spelled(slots, at, spelling) })
-    and (if by_long_name.first is some(at) {
-      at != except and not is_file_at(slots, at - 1) and name_at(slots, at - 1) == name
-    })
+    and (if by_long_name.first is some(at) { at != except and has_name(slots, at, name) })
     and (if by_long_name.exact is some(at) {
-      at != except
-        and not is_file_at(slots, at - 1)
-        and name_at(slots, at - 1) == name
-        and is_long_name_spelled(slots, at, spelling)
+      at != except and is_long_name_spelled(slots, at, spelling)
     })
     and every position in 0..slots.size {
       if name_at(slots, position) == name and not is_ahead(names, next, position) {
         if is_file_at(slots, position) {
           position == except
-            or by_alias.covers(position, is_alias_spelled(slots, position, spelling))
+            or (by_alias.covers(position, is_alias_spelled(slots, position, spelling))
+              and if is_long_name_spelled(slots, position, spelling) {
+                by_long_name.covers(position, true)
+              })
         } else {
           position + 1 == except
             or by_long_name.covers(
@@ -429,7 +427,7 @@ proof fn best_is_found(
   by_long_name: Matches,
 ) {
   require are_best_so_far(slots, names, spelling, except, none, by_alias, by_long_name)
-  claim is_found(slots, spelling, by_alias.best() else by_long_name.best(), except)
+  claim is_found(slots, spelling, best_of(by_alias, by_long_name), except)
 
   name = folded(spelling)
   prove every at in 0..slots.size {

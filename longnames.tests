@@ -1,3 +1,4 @@
+import ./cutter
 import ./samples { chain, devices, file, russian_disk, short_entry, unused }
 import ./shop { after_cutter, county_jobs }
 
@@ -174,6 +175,32 @@ test "the slots that a damaged byte hides are counted, until they're written ove
   bytes[7 * slot_size] = 0xe5
   expect count_hidden_slots(bytes) == 4
   expect count_hidden_slots(Directory.from_bytes(bytes).to_bytes()) == 0
+}
+
+test "a job whose own short entry has become the end mark is counted" {
+  var bytes = county_jobs().to_bytes()
+  expect count_hidden_slots(bytes) == 0
+
+  bytes[8 * slot_size] = 0x00
+  expect Directory.from_bytes(bytes).find("MILL.PLT") is none and count_hidden_slots(bytes) == 1
+}
+
+test "a job is still counted once the cutter has moved the end mark onto it" {
+  var bytes = county_jobs().to_bytes()
+  bytes[7 * slot_size] = 0x00
+  expect count_hidden_slots(bytes) == 2
+
+  cutter.create(edit bytes, "NEW.PLT")
+  expect count_hidden_slots(bytes) == 1
+}
+
+test "one stray byte after the end mark is counted, unless its slot is marked deleted" {
+  var bytes = county_jobs().to_bytes()
+  bytes[12 * slot_size + each(0..slot_size)] = 1
+  expect count_hidden_slots(bytes) == 1
+
+  bytes[12 * slot_size] = 0xe5
+  expect count_hidden_slots(bytes) == 0
 }
 
 test "nothing is hidden without an end mark" {

@@ -194,6 +194,16 @@ pub proof fn survives_the_disk(directory: Directory) {
   }
 }
 
+// If no slot is hidden, reading a folder and writing it back changes only slots that are deleted.
+pub proof fn erases_nothing_uncounted(bytes: [u8], at: Int) {
+  require bytes.size % slot_size == 0, bytes.size <= max_slots * slot_size
+  require 0 <= at < bytes.size / slot_size
+  claim if count_hidden_slots(bytes) == 0 and bytes[at * slot_size] != 0xe5 {
+    Directory.from_bytes(bytes).to_bytes()[at * slot_size..(at + 1) * slot_size]
+      == bytes[at * slot_size..(at + 1) * slot_size]
+  }
+}
+
 // Returns the files in the order of their slots. A volume label, "." and ".." aren't files.
 pub fn Directory.entries(self) -> List<Entry> {
   claim terminates

@@ -214,6 +214,32 @@ test "a slot of any kind is hidden, even after a second end mark, but part of a 
   expect count_hidden_slots(bytes) == 2
 }
 
+// Each patch damages a slot's first byte, and each stray is a byte anywhere. The cutter may then
+// create a file.
+test "the count is of just the slots that writing back would change, apart from deleted ones" (
+  patches: [(u8, Bool)],
+  strays: [(u16, u8)],
+  is_used: Bool,
+) {
+  var bytes = county_jobs().to_bytes()
+  for (at, byte) in strays { bytes[Int(at) % bytes.size] = byte }
+  for (slot, is_end) in patches {
+    bytes[Int(slot) % 16 * slot_size] = if is_end { 0x00 } else { 0xe5 }
+  }
+
+  if is_used {
+    cutter.create(edit bytes, "NEW.PLT") catch _ {}
+  }
+
+  written = Directory.from_bytes(bytes).to_bytes()
+  var erased = 0
+  for at in 0..bytes.size by slot_size {
+    if bytes[at] != 0xe5 and written[at..][..slot_size] != bytes[at..][..slot_size] { erased += 1 }
+  }
+
+  expect count_hidden_slots(bytes) == erased
+}
+
 test "bytes of an impossible size are refused" {
   expect Directory.from_bytes("x") fails :partial_slot
   expect Directory.from_bytes(unused(65_537)) fails :too_many_slots

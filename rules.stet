@@ -19,11 +19,13 @@ pub spec fn are_slots_in(slots: [Slot], bytes: [u8]) -> Bool {
     and (end == bytes.size or bytes[end] == 0)
 }
 
-// Whether a slot of these bytes looks in use, but comes after an end mark.
+// Whether a slot of these bytes is neither deleted nor blank, but has an end mark or comes after
+// one.
 pub spec fn is_hidden(bytes: [u8], at: Int) -> Bool {
-  bytes.get(at * slot_size) is some(first)
-    and first is not (0x00 | 0xe5)
-    and any earlier in 0..at { bytes.get(earlier * slot_size) == 0x00 }
+  0 <= at < bytes.size / slot_size
+    and bytes[at * slot_size] != 0xe5
+    and (any i in at * slot_size..(at + 1) * slot_size { bytes[i] != 0 })
+    and any mark in 0..=at { bytes[mark * slot_size] == 0x00 }
 }
 
 // Whether a file's long or short name is this name.

@@ -19,6 +19,7 @@
 13. Choosing a job's alias never costs it its long name, its details or its slots, and the new alias finds that job.
 14. Choosing an alias never brings an ignored long name back.
 15. Catching up never takes a long name that has been given a new checksum since the copy was saved, unless another file has that name too.
+16. If the count of hidden slots is 0, reading a folder and writing it back changes no slot but those marked deleted.
 
 ## Other rules
 - The format is VFAT, with 8.3 aliases. The limits are VFAT's too: 255 UTF-16 units in a name, and 65,536 slots in a directory.
@@ -45,7 +46,7 @@
 - A long name on disk that no file may have, such as `../boot`, isn't shown. The file goes by its alias, and keeps those slots.
 - Short names are read as code page 437, whichever one they were written in, with Windows's lower-case flags, and a byte that no name may hold is shown as U+FFFD.
 - A volume label, `.` and `..` keep their slots, but aren't files and don't take names.
-- Whatever follows the end mark is dropped, and written back as zeros.
+- The end mark's own slot and whatever follows it are dropped, and written back as zeros.
 - `count_hidden_slots` takes bytes of any size, and doesn't count part of a slot at their end.
 - In catching up, "the long name that the copy shows" is one that's stored in slots of its own. A short name isn't one, even if Windows's flags list it in lower case, and nor is a name that no file may have.
 - A name that's given back gets the very bytes that its slots have in the copy, apart from the checksum. So it takes as many slots as it did, even if another system gave it a spare one.

@@ -28,7 +28,7 @@ demo/main.stet is a longer example.
 | Call | What it does |
 |-|-|
 | `Directory.new(capacity)`, `Directory.from_bytes(bytes)`, `to_bytes()` | Make, read and write a directory. |
-| `longnames.count_hidden_slots(bytes)` | Counts the slots after the end mark that look in use, which writing would erase. |
+| `longnames.count_hidden_slots(bytes)` | Counts the slots from the end mark on that hold something, which writing would erase. |
 | `entries()`, `find(name)` | List the files, or find one. Any call takes a long name or an alias, in any case. |
 | `add(name, details)` | Gives a file an alias, and the first run of free slots that's long enough. |
 | `rename(name, new_name)`, `remove(name)`, `set_details(name, details)` | Change one file. |
@@ -39,7 +39,7 @@ demo/main.stet is a longer example.
 | `grow_to(capacity)` | Makes more room, after a change has failed with `:no_room`. |
 | `cutter.list`, `rename`, `delete`, `create` | Simulate the cutter, on raw bytes. It sees only short entries. |
 
-One damaged byte can make an end mark. The files after it aren't listed, and `to_bytes` gives zeros in their place. So each time that you read a folder, and before you write it back, call `count_hidden_slots` on the bytes that you read. It counts the slots after the first end mark whose first byte is neither 0x00 nor 0xE5, and gives 0 if there's no end mark. **A count above 0 is a reason to keep a copy of the disk,** since a repair tool may be able to save those files. It doesn't prove damage, because a sound disk can have old slots there too. Asking about the bytes from `to_bytes` is too late, and always gives 0.
+One damaged byte can make an end mark. The files from there on aren't listed, and `to_bytes` gives zeros in their place. So each time that you read a folder, and before you write it back, call `count_hidden_slots` on the bytes that you read. Of the first end mark's own slot and those after it, it counts each one whose first byte isn't 0xE5 and whose 32 bytes aren't all zero. It gives 0 if there's no end mark. **A count above 0 is a reason to keep a copy of the disk,** since a repair tool may be able to save those files. It doesn't prove damage, because a sound disk can have old slots there too. Asking about the bytes from `to_bytes` is too late, and always gives 0.
 
 The cutter, another system, another code page or damage can leave files whose names differ only in case, such as `Elm.plt` and `ELM.PLT`, or `æÄè.PLT` and `ÆÄè.PLT`. In the office, every call picks the first file of the first of these kinds that has one:
 1. Its alias is spelled exactly as you gave it.
@@ -160,7 +160,7 @@ These hold for any bytes, names and series of calls, on any number of cores. The
 - **Room.** A file goes in the first run of free slots that's long enough.
 - **Reading back.** A file that's added or renamed is found by either name, spelled as it was given and with its details. `from_bytes` gives back the slots that `to_bytes` wrote.
 - **Choosing an alias.** `set_alias` is refused just for the reasons above, in that order. A refusal changes nothing, and nor does asking for the alias that a job has. Otherwise the job gets just that alias, in capitals, which finds it and is no other file's name. The job keeps its slots and details, and every other file's slots are left alone. The call itself loses, changes and brings back no long name, but see the gap below.
-- **Hidden slots.** `count_hidden_slots` counts just the slots that come after an end mark and look in use. A count of 0 doesn't prove that no file is lost: if damage turns the last file's short entry into the end mark, nothing comes after it.
+- **Hidden slots.** `count_hidden_slots` counts just the slots that are described above. If it gives 0, reading the folder and writing it back changes no slot but those marked deleted. That doesn't prove that there's no damage, which can mark a job deleted too.
 - **Other files.** Adding, renaming, removing and `set_details` leave every other file's slots and names alone, and a volume label's slot too.
 - **Listing and finding.** `entries` has every file once, in order. `find` picks a file in the order above, and `rename`, `set_alias`, `remove` and `set_details` take the file that it gives. So a name that's listed for just one file, as its long name or its alias, means that file if it's given as listed. That leaves out the lower-case spelling that Windows's flags give a file with no long name, so use its alias. A long name is shown just when all of its slots are there, in order, with VFAT's checksum of the short entry, and it's a name that a file may have.
 - **Tidying** changes no short entry, so it loses no file. It frees the slots of ignored long names. It also drops and reports each long name that's another file's alias or an earlier file's long name, unless that's the file's own alias too. It changes nothing else.

@@ -149,9 +149,9 @@ pub fn Directory.from_bytes(bytes: [u8]) -> Directory fails BadSize {
   Directory { slots, capacity, index }
 }
 
-// Returns how many whole slots come after the first end mark and look in use. `from_bytes` drops
-// those, and writing the directory back erases them, so ask this first, of the bytes that were
-// read.
+// Returns how many whole slots are neither deleted nor all zeros, from the first end mark's own
+// slot on. `from_bytes` drops those, and writing the directory back erases them, so ask this first,
+// of the bytes that were read.
 pub fn count_hidden_slots(bytes: [u8]) -> Size {
   claim terminates
   claim result == range_list(0, bytes.size / slot_size).count(at => is_hidden(bytes, at))
@@ -161,7 +161,8 @@ pub fn count_hidden_slots(bytes: [u8]) -> Size {
   for at in end..bytes.size / slot_size {
     invariant count == range_list(0, at).count(earlier => is_hidden(bytes, earlier))
 
-    if bytes[at * slot_size] is not (layout.end_mark | layout.deleted_mark) { count += 1 }
+    slot = bytes[at * slot_size..(at + 1) * slot_size]
+    if slot[0] != layout.deleted_mark and slot != [0; slot_size] { count += 1 }
   }
 
   count
@@ -201,6 +202,12 @@ pub proof fn erases_nothing_uncounted(bytes: [u8], at: Int) {
   claim if count_hidden_slots(bytes) == 0 and bytes[at * slot_size] != 0xe5 {
     Directory.from_bytes(bytes).to_bytes()[at * slot_size..(at + 1) * slot_size]
       == bytes[at * slot_size..(at + 1) * slot_size]
+  }
+
+  if count_hidden_slots(bytes) == 0 and Directory.from_bytes(bytes) returns directory {
+    prove range_list(0, bytes.size / slot_size)[at] == at
+    prove not is_hidden(bytes, at)
+    is_written_back(directory.slots, bytes, directory.to_bytes(), at)
   }
 }
 

@@ -170,10 +170,10 @@ test "the slots that a damaged byte hides are counted, until they're written ove
   expect count_hidden_slots(bytes) == 0
 
   bytes[2 * slot_size] = 0x00
-  expect Directory.from_bytes(bytes).names() == ["Oak Road.plt"] and count_hidden_slots(bytes) == 5
+  expect Directory.from_bytes(bytes).names() == ["Oak Road.plt"] and count_hidden_slots(bytes) == 6
 
   bytes[7 * slot_size] = 0xe5
-  expect count_hidden_slots(bytes) == 4
+  expect count_hidden_slots(bytes) == 5
   expect count_hidden_slots(Directory.from_bytes(bytes).to_bytes()) == 0
 }
 

@@ -213,6 +213,18 @@ proof fn are_same_slots(a: [Slot], b: [Slot], bytes: [u8]) {
   if b.size < a.size { prove a[b.size][0] == bytes[b.size * slot_size] }
 }
 
+proof fn is_written_back(slots: [Slot], bytes: [u8], written: [u8], at: Int) {
+  require written.size == bytes.size, are_slots_in(slots, bytes), are_slots_in(slots, written)
+  require every i in slots.size * slot_size..written.size { written[i] == 0 }
+  require 0 <= at < bytes.size / slot_size, not is_hidden(bytes, at)
+  claim bytes[at * slot_size] == 0xe5
+    or written[at * slot_size..(at + 1) * slot_size] == bytes[at * slot_size..(at + 1) * slot_size]
+
+  if at < slots.size {
+    prove written[at * slot_size..(at + 1) * slot_size] == slots[at]
+  }
+}
+
 proof fn lists_every_file(slots: [Slot], positions: [u16], listed: [Entry]) {
   require sweeps.are_files_before(slots, positions, slots.size), listed.size == positions.size
   require every i, entry in listed { entry.at() == positions[i] }

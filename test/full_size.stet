@@ -50,7 +50,7 @@ fn the_largest_directory() {
   for end in [40_000, 0] {
     var damaged = copy disk
     damaged[end * slot_size] = 0
-    check(count_hidden_slots(damaged) == count - end - 1, "every file after slot {end} is hidden")
+    check(count_hidden_slots(damaged) == count - end, "every file from slot {end} on is hidden")
   }
 }
 

@@ -6,7 +6,7 @@ import ./layout { Slot, details_of, kind_of, short_name_of }
 
 // What a slot has in the folder, compared with the copy. It's `unrelated` unless both have a short
 // entry there, and those are the same job's.
-pub type Likeness = unchanged | changed | renamed | unrelated
+pub type Likeness = same_short_name | renamed | unrelated
 
 // A short entry's name is its first 11 bytes, and its attributes are the next. The last 12 are its
 // cluster, time, date and size.
@@ -19,7 +19,7 @@ pub spec fn likeness_in(saved: [Slot], slots: [Slot], at: Int) -> Likeness {
   (before, after) = (saved[at], slots[at])
   has_cluster = before[20..22] != [0, 0] or before[26..28] != [0, 0]
   if before[..11] == after[..11] {
-    if before[11] == after[11] and before[20..] == after[20..] { :unchanged } else { :changed }
+    :same_short_name
   } else {
     if has_cluster and before[20..] == after[20..] { :renamed } else { :unrelated }
   }
@@ -29,11 +29,9 @@ pub fn likeness_at(saved: [Slot], slots: [Slot], at: Size) -> Likeness {
   claim result == likeness_in(saved, slots, at)
 
   if not has_file(saved, at) or not has_file(slots, at) { return :unrelated }
+  if short_name_of(saved[at]) == short_name_of(slots[at]) { return :same_short_name }
   before = details_of(saved[at])
   after = details_of(slots[at])
-  if short_name_of(saved[at]) == short_name_of(slots[at]) {
-    return if before == after { :unchanged } else { :changed }
-  }
 
   // Every empty file has a cluster of 0, so that doesn't tell one from another.
   has_same_contents = before.first_cluster != 0
@@ -42,6 +40,23 @@ pub fn likeness_at(saved: [Slot], slots: [Slot], at: Size) -> Likeness {
     and before.date == after.date
     and before.time == after.time
   if has_same_contents { :renamed } else { :unrelated }
+}
+
+// Whether there's a job here that has kept its short name, but has changed in another way.
+pub spec fn is_changed_in(saved: [Slot], slots: [Slot], at: Int) -> Bool {
+  opaque
+
+  claim if result { likeness_in(saved, slots, at) == :same_short_name }
+
+  likeness_in(saved, slots, at) == :same_short_name
+    and (saved[at][11] != slots[at][11] or saved[at][20..] != slots[at][20..])
+}
+
+pub fn has_changed(saved: [Slot], slots: [Slot], at: Size) -> Bool {
+  proved require likeness_in(saved, slots, at) == :same_short_name
+  claim result == is_changed_in(saved, slots, at)
+
+  details_of(saved[at]) != details_of(slots[at])
 }
 
 pub fn has_file(slots: [Slot], at: Size) -> Bool {

@@ -16,7 +16,7 @@ import ./files {
   shown_spelling_at, shows_long_name, without_file, without_orphans,
 }
 import ./index { Index }
-import ./jobs { likeness_in }
+import ./jobs { is_changed_in, likeness_in }
 import ./layout { Slot, chain_size, details_of, end_mark, is_in_use, kind_of, short_name_of }
 import ./names { Name, capitals_of, is_allowed }
 import ./numbers { Numbers }
@@ -528,8 +528,9 @@ pub fn Directory.changes_since(self, saved: Directory) -> List<Change> {
     invariant every earlier in 0..at { is_reported(saved.slots, @slots, changes, earlier) }
 
     match jobs.likeness_at(saved.slots, @slots, at) {
-      :unchanged => {}
-      :changed => changes.push(:changed(versions_at(saved.slots, @slots, at)))
+      :same_short_name => if jobs.has_changed(saved.slots, @slots, at) {
+        changes.push(:changed(versions_at(saved.slots, @slots, at)))
+      }
       :renamed => changes.push(:renamed(versions_at(saved.slots, @slots, at)))
       :unrelated => {
         if jobs.has_file(saved.slots, at) { changes.push(:deleted(entry_at(saved.slots, at))) }
@@ -871,8 +872,7 @@ spec fn Change.is_between(self, saved: [Slot], slots: [Slot]) -> Bool {
   match self {
     :deleted(file) => file.is_in(saved) and likeness_in(saved, slots, file.at()) == :unrelated
     :new(file) => file.is_in(slots) and likeness_in(saved, slots, file.at()) == :unrelated
-    :changed(job) =>
-      job.are_in(saved, slots) and likeness_in(saved, slots, job.before.at()) == :changed
+    :changed(job) => job.are_in(saved, slots) and is_changed_in(saved, slots, job.before.at())
     :renamed(job) =>
       job.are_in(saved, slots) and likeness_in(saved, slots, job.before.at()) == :renamed
   }
@@ -891,7 +891,7 @@ spec fn Change.place(self) -> Int {
 // Whether a report has all that has happened in this slot.
 spec fn is_reported(saved: [Slot], slots: [Slot], changes: [Change], at: Int) -> Bool {
   likeness = likeness_in(saved, slots, at)
-  (if is_file_at(saved, at) and likeness != :unchanged {
+  (if is_file_at(saved, at) and (likeness != :same_short_name or is_changed_in(saved, slots, at)) {
     any change in changes { change.place() == 2 * at }
   })
     and if is_file_at(slots, at) and likeness == :unrelated {

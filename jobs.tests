@@ -1,6 +1,6 @@
 import ./longnames { Details, Directory, Versions }
 import ./samples { short_entry, unused }
-import ./shop { after_cutter, five_jobs, listed_as, with_byte }
+import ./shop { after_cutter, county_jobs, five_jobs, listed_as, with_byte }
 
 fn report(folder: Directory, saved: Directory) -> List<Text> {
   folder.changes_since(saved).map(change => match change {
@@ -117,7 +117,49 @@ test "short names are compared byte for byte" {
     == ["renamed MILL.PLT to MILL.PLt"]
 }
 
-test "a damaged long name is no change" {
+test "a job that comes back under another long name is changed, and keeps that name" {
+  saved = county_jobs()
+  var folder = copy saved
+  if each(false, true) {
+    _ = folder.rename("County Road 12.plt", "County Road 13.plt")
+  } else {
+    folder = with_byte(saved, 0, 1, '3')
+  }
+
+  before = listed_as(saved, "County Road 12.plt")
+  after = listed_as(folder, "County Road 13.plt")
+  expect folder.changes_since(saved) == [:changed(Versions { before, after })]
+
+  disk = folder.to_bytes()
+  _ = folder.catch_up(saved)
+  expect folder.to_bytes() == disk
+}
+
+test "so is one whose long name differs only in case, or has been cut short" {
+  (offset, byte, name) = each((1, u8('c'), "county Road 12.plt"), (0, 0x41, "County Road 1"))
+  saved = county_jobs()
+  folder = with_byte(saved, 1, offset, byte)
+  expect folder.changes_since(saved)
+    == [:changed(Versions { before: saved.entries()[0], after: listed_as(folder, name) })]
+}
+
+test "so is one that shows a long name, and showed none in the copy" {
+  saved = with_byte(county_jobs(), 0, each(0, 1), '/')
+  expect report(county_jobs(), saved) == ["changed COUNTY~1.PLT"]
+}
+
+test "a job that has lost its long name is no change, and gets it back" {
+  var folder = with_byte(county_jobs(), 0, 0, 0xe5)
+  expect report(folder, county_jobs()).is_empty()
+  expect folder.catch_up(county_jobs()).restored == [county_jobs().entries()[0]]
+}
+
+// Byte 1 is the name's first letter, and byte 30 is padding.
+test "nor is a long name that can't be shown, or one that's only padded differently" {
+  expect report(with_byte(county_jobs(), 6, each(1, 30), '/'), county_jobs()).is_empty()
+}
+
+test "an ignored long name is no change" {
   var folder = five_jobs()
   _ = folder.add("Ash Lane.plt")
   expect report(with_byte(folder, 5, 0, 0xe5), five_jobs()) == ["new Ash Lane.plt"]

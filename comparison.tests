@@ -7,6 +7,7 @@ import ./longnames { CaughtUp, Details, Directory, Entry, Refusal }
 import ./parts
 import ./plain
 import ./samples { checksum, file, short_entry, unused }
+import ./shop { county_jobs, with_byte }
 
 // Letters whose cases are odd, or that a short name stores or spells in a way of its own.
 const odd_letters = [
@@ -474,9 +475,37 @@ fn catch_up_harmlessly(edit directory: Directory, saved: Directory) -> CaughtUp 
   report
 }
 
+// Checks that no file shows a long name that neither the copy nor the report has for it. This
+// doesn't use the plain version, which could share a mistake in the rules.
+fn expect_new_names_to_be_reported(directory: Directory, saved: Directory) {
+  reported = directory.changes_since(saved).filter_map(change => match change {
+    :deleted(_) => none
+    :new(file) => file
+    :changed(job) | :renamed(job) => job.after
+  })
+
+  known = saved.entries().map(job => (job.name, job.first_slot + job.slot_count))
+  for job in directory.entries() {
+    if job.slot_count == 1 or plain.folded(job.name) == plain.folded(job.alias) { continue }
+    expect known.has((job.name, job.first_slot + job.slot_count)) or reported.has(job)
+  }
+}
+
+test "no one damaged byte gives a job another long name without a report" {
+  set_time_limit(120s)
+  saved = county_jobs()
+  slot = each(0..9)
+  for offset in 0..32 {
+    for byte in u8(0)..=255 {
+      expect_new_names_to_be_reported(with_byte(saved, slot, offset, byte), saved)
+    }
+  }
+}
+
 fn expect_catching_up_to_agree(saved: [u8], take disk: List<u8>, edit rng: random.Rng) {
   office = Directory.from_bytes(saved)
   var directory = Directory.from_bytes(disk)
+  expect_new_names_to_be_reported(directory, office)
   expect directory.changes_since(office) == plain.changes(disk, saved)
   expect catch_up_harmlessly(edit directory, office) == plain.catch_up(edit disk, saved)
   expect directory.to_bytes() == disk

@@ -1,7 +1,7 @@
 // Tells which files of a folder are the jobs in a copy that was saved earlier. The cutter never
 // moves a short entry, so a file is only compared with the one in the same slot.
 
-import ./files { is_file_at }
+import ./files { is_file_at, shown_spelling_at }
 import ./layout { Slot, details_of, kind_of, short_name_of }
 
 // What a slot has in the folder, compared with the copy. It's `unrelated` unless both have a short
@@ -49,7 +49,9 @@ pub spec fn is_changed_in(saved: [Slot], slots: [Slot], at: Int) -> Bool {
   claim if result { likeness_in(saved, slots, at) == :same_short_name }
 
   likeness_in(saved, slots, at) == :same_short_name
-    and (saved[at][11] != slots[at][11] or saved[at][20..] != slots[at][20..])
+    and (saved[at][11] != slots[at][11]
+      or saved[at][20..] != slots[at][20..]
+      or (shown_spelling_at(slots, at) is some(name) and shown_spelling_at(saved, at) != name))
 }
 
 pub fn has_changed(saved: [Slot], slots: [Slot], at: Size) -> Bool {

@@ -519,6 +519,15 @@ pub fn Directory.changes_since(self, saved: Directory) -> List<Change> {
     is_reported(saved.slots, @slots, result, at)
   }
 
+  // If another long name has come back in a job's place, the report has that job as it was saved.
+  claim every at in 0..saved.slots.size {
+    if is_file_at(saved.slots, at)
+        and shown_spelling_at(@slots, at) is some(name)
+        and shown_spelling_at(saved.slots, at) != name {
+      any change in result { change.place() == 2 * at }
+    }
+  }
+
   var changes = List<Change>()
   for at in 0..max(saved.slots.size, @slots.size) {
     invariant every change in changes {

@@ -305,7 +305,11 @@ pub fn changes(disk: [u8], saved: [u8]) -> List<Change> {
     (then, now) = (file_in_slot(saved, saved_used, at), file_in_slot(disk, used, at))
     if then is some(before) and now is some(after) {
       if slot_at(saved, at)[..11] == slot_at(disk, at)[..11] {
-        if before.details != after.details { found.push(:changed(Versions { before, after })) }
+        has_another_name = long_name(disk, at) is some(name) and long_name(saved, at) != name
+        if before.details != after.details or has_another_name {
+          found.push(:changed(Versions { before, after }))
+        }
+
         continue
       }
 

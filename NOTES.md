@@ -20,6 +20,7 @@
 14. Choosing an alias never brings an ignored long name back.
 15. Catching up never takes a long name that has been given a new checksum since the copy was saved, unless another file has that name too.
 16. If the count of hidden slots is 0, reading a folder and writing it back changes no slot but those marked deleted.
+17. A job that comes back under another long name is always in the report of what changed.
 
 ## Other rules
 - The format is VFAT, with 8.3 aliases. The limits are VFAT's too: 255 UTF-16 units in a name, and 65,536 slots in a directory.
@@ -48,7 +49,7 @@
 - A volume label, `.` and `..` keep their slots, but aren't files and don't take names.
 - The end mark's own slot and whatever follows it are dropped, and written back as zeros.
 - `count_hidden_slots` takes bytes of any size, and doesn't count part of a slot at their end.
-- In catching up, "the long name that the copy shows" is one that's stored in slots of its own. A short name isn't one, even if Windows's flags list it in lower case, and nor is a name that no file may have.
+- In the report and in catching up, a long name that a job or the copy "shows" is one that's stored in slots of its own. A short name isn't one, even if Windows's flags list it in lower case, and nor is a name that no file may have.
 - A name that's given back gets the very bytes that its slots have in the copy, apart from the checksum. So it takes as many slots as it did, even if another system gave it a spare one.
 - A job that has another long name by now keeps that one, unless tidying drops it. If that's a name that no file may have, it keeps its slots, so there's no room for the old one.
 - A file that lost a name in catching up is reported as it was before. A job that did or didn't get its name back is reported as it's listed afterwards.

@@ -103,7 +103,7 @@ fn main() {
     Console.print(match change {
       :deleted(file) => "Deleted: {file.name}"  // Oak Road.plt
       :new(file) => "New: {file.name}"
-      :changed(job) => "Changed: {job.before.name}"
+      :changed(job) => "Changed: {job.before.name}, now {job.after.name}"
       :renamed(job) => "Bill for: {job.before.name}"  // Springfield Township.plt
     })
   }
@@ -115,8 +115,8 @@ fn main() {
 }
 ```
 
-`changes_since` compares the files whose short entries are in the same slot of both, since the cutter never moves one. Long names play no part.
-- With the same short name, byte for byte, they're the same job. It's `changed` if any of its details differ, and otherwise isn't reported.
+`changes_since` compares the files whose short entries are in the same slot of both, since the cutter never moves one. Long names play no part in which files are the same job.
+- With the same short name, byte for byte, they're the same job. It's `changed` if any of its details differ, or if it shows a long name and the copy doesn't show exactly that spelling for it. Otherwise it isn't reported, even if it has lost its long name.
 - With different short names they're the same job, `renamed`, if the first cluster, size, date and time agree and that cluster isn't 0.
 - Every other file of the copy is `deleted`, and every other file of the folder is `new`.
 
@@ -130,6 +130,7 @@ The report is in the order of the short entries, with deleted before new in one 
 **The limits:**
 - A job that was both renamed and saved over, or renamed with no cluster, counts as deleted and new.
 - A file that's made in a deleted job's slot under its short name counts as that job.
+- One damaged byte can give a job another long name, as `County Road 13.plt` for `County Road 12.plt`. Catching up leaves the job the name that it has now, since a real rename can give the very same bytes. `changes_since` has the old name in `before`, so compare that with `after`, and rename the job if it's wrong.
 - Jobs behind a damaged end mark count as deleted, so count the hidden slots first.
 - Your own changes since the copy was saved look like anyone else's, so catch up before you make any.
 - So if you choose an alias for a job with no cluster, or for one that's also saved over, it counts as deleted and new against an earlier copy. It usually keeps its long name. But about one chosen alias in 256 has the old one's checksum, and then looks like the cutter's file, so step 1 takes the name. A copy that's kept after the choice avoids that.
@@ -145,7 +146,7 @@ On a directory with more than 8,192 slots in use, `from_bytes` and `entries` sha
 |-|-|-|
 | bench/archive.stet | 12,000 jobs, and then ten rounds between the office and the cutter | 60 to 95 ms, over a third of it in the cutter, and 19 MB. On one core, 140 to 190 ms and 16 MB |
 | bench/main.stet | Filling all 65,536 slots, one file at a time | Under 15 ms |
-| bench/catch_up.stet | 65,536 slots with every job renamed | Under 15 ms for `changes_since`, and 15 to 40 ms for `catch_up` |
+| bench/catch_up.stet | 65,536 slots with every job renamed, or none | Under 15 ms for `changes_since`, and 15 to 40 ms for `catch_up` |
 | bench/set_alias.stet | Choosing an alias for every job in 65,536 slots | Under 20 ms for 16,384 similar names, and about as long as renaming them |
 | bench/odd.stet | Tiny folders, other alphabets, growth and damage | 2 µs for three jobs in 16 slots |
 
@@ -164,7 +165,7 @@ These hold for any bytes, names and series of calls, on any number of cores. The
 - **Other files.** Adding, renaming, removing and `set_details` leave every other file's slots and names alone, and a volume label's slot too.
 - **Listing and finding.** `entries` has every file once, in order. `find` picks a file in the order above, and `rename`, `set_alias`, `remove` and `set_details` take the file that it gives. So a name that's listed for just one file, as its long name or its alias, means that file if it's given as listed. That leaves out the lower-case spelling that Windows's flags give a file with no long name, so use its alias. A long name is shown just when all of its slots are there, in order, with VFAT's checksum of the short entry, and it's a name that a file may have.
 - **Tidying** changes no short entry, so it loses no file. It frees the slots of ignored long names. It also drops and reports each long name that's another file's alias or an earlier file's long name, unless that's the file's own alias too. It changes nothing else.
-- **What changed.** `changes_since` reports just what the rules above say, once each and in order, with each file as it's listed.
+- **What changed.** `changes_since` reports just what the rules above say, once each and in order, with each file as it's listed. If another long name comes back in a job's place, the report always has that job as the copy lists it.
 - **Catching up** changes no short entry, and makes none. A file gets a long name only if it's the job that had it in the copy, and then it's spelled as it was and in the same slots. That name is no other file's, in any case, and finds that job.
 - **Catching up reports each long name that it takes or gives.** Step 1 takes a name just when a new file has the one that the copy shows in its slot, with the same checksum. Step 2 takes only names that another file had too, and frees those that were already ignored without listing them. Apart from those and the jobs in `restored`, every file's long name is as it was. Each job that still lacks its name is in `not_restored`, with that name and a reason that's true.
 - **A long name with a new checksum is kept** in catching up, unless another file has that name too.

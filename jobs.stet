@@ -2,7 +2,7 @@
 // moves a short entry, so a file is only compared with the one in the same slot.
 
 import ./files { is_file_at, shown_spelling_at }
-import ./layout { Slot, details_of, kind_of, short_name_of }
+import ./layout { Slot, chain_size, details_of, kind_of, name_in, short_name_of }
 
 // What a slot has in the folder, compared with the copy. It's `unrelated` unless both have a short
 // entry there, and those are the same job's.
@@ -42,7 +42,8 @@ pub fn likeness_at(saved: [Slot], slots: [Slot], at: Size) -> Likeness {
   if has_same_contents { :renamed } else { :unrelated }
 }
 
-// Whether there's a job here that has kept its short name, but has changed in another way.
+// Whether there's a job here that has kept its short name, but has other details, or shows a
+// long name that the copy doesn't show for it.
 pub spec fn is_changed_in(saved: [Slot], slots: [Slot], at: Int) -> Bool {
   opaque
 
@@ -58,11 +59,31 @@ pub fn has_changed(saved: [Slot], slots: [Slot], at: Size) -> Bool {
   proved require likeness_in(saved, slots, at) == :same_short_name
   claim result == is_changed_in(saved, slots, at)
 
-  details_of(saved[at]) != details_of(slots[at])
+  if details_of(saved[at]) != details_of(slots[at]) { return true }
+  name = shown_name(slots, at) else return false
+  old_name = shown_name(saved, at) else return true
+  proof utf16_round_trip(name)
+  proof utf16_round_trip(old_name)
+  name != old_name
 }
 
 pub fn has_file(slots: [Slot], at: Size) -> Bool {
   claim result == is_file_at(slots, at)
 
   at < slots.size and kind_of(slots[at]) == :file
+}
+
+// Returns the long name that's shown for the file here, if there's a file and it has one.
+pub fn shown_name(slots: [Slot], at: Size) -> Text? {
+  claim if result is some(name) {
+    shown_spelling_at(slots, at) == utf16_of_utf8(name)
+  } else {
+    shown_spelling_at(slots, at) is none
+  }
+
+  proof if has_file(slots, at) and name_in(slots[at - chain_size(slots, at)..at]) is some(name) {
+    utf16_round_trip(name)
+  }
+
+  if has_file(slots, at) { name_in(slots[at - chain_size(slots, at)..at]) } else { none }
 }

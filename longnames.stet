@@ -510,7 +510,8 @@ pub fn Directory.tidy(edit self) -> Tidied {
 }
 
 // Returns what has happened to the files since `saved` was written, in the order of their short
-// entries. In one slot, a deleted file comes before a new one. Long names play no part.
+// entries. In one slot, a deleted file comes before a new one. A job that has kept its short name
+// is changed if its details differ, or if it shows a long name that the copy doesn't show for it.
 pub fn Directory.changes_since(self, saved: Directory) -> List<Change> {
   claim terminates
   claim every change in result { change.is_between(saved.slots, @slots) }

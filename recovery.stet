@@ -4,10 +4,8 @@ import ./files {
   alias_at, first_slot_of, has_name, is_file_at, is_orphan, keeps_short_entries, keeps_spelling,
   long_name_at, shown_spelling_at,
 }
-import ./jobs { has_file, likeness_at, likeness_in }
-import ./layout {
-  Slot, chain_size, copy_chain, kind_in, kind_of, name_in, short_name_of, units_of_chain,
-}
+import ./jobs { likeness_at, likeness_in, shown_name }
+import ./layout { Slot, chain_size, copy_chain, kind_in, kind_of, short_name_of, units_of_chain }
 import ./owners { Owners }
 import ./pieces
 import ./rules { aliases_are_unique, is_taken_by_other, is_tidy, must_yield }
@@ -88,21 +86,6 @@ fn has_lost_its_name(saved: [Slot], slots: [Slot], at: Size) -> Bool {
   likeness_at(saved, slots, at) != :unrelated
     and shown_name(slots, at) is none
     and shown_name(saved, at) is not none
-}
-
-// Returns the long name that's shown for the file here, if there's a file and it has one.
-fn shown_name(slots: [Slot], at: Size) -> Text? {
-  claim if result is some(name) {
-    shown_spelling_at(slots, at) == utf16_of_utf8(name)
-  } else {
-    shown_spelling_at(slots, at) is none
-  }
-
-  proof if has_file(slots, at) and name_in(slots[at - chain_size(slots, at)..at]) is some(name) {
-    utf16_round_trip(name)
-  }
-
-  if has_file(slots, at) { name_in(slots[at - chain_size(slots, at)..at]) } else { none }
 }
 
 // The rest is for claims.

@@ -1,4 +1,5 @@
-// Renames every job in the largest directory, and times the two calls that take a saved copy.
+// Renames every job in the largest directory, and times the two calls that take a saved copy. It
+// also times a report that finds nothing, which has to compare every long name.
 import longnames { Details, Directory, max_slots, slot_size }
 
 fn measure(title: Str, name_of: fn(Int) -> Text) {
@@ -25,6 +26,12 @@ fn measure(title: Str, name_of: fn(Int) -> Text) {
   end = Clock.monotonic()
   Console.print("{title}: {changes.size} changes in {(compared - start).ms()} ms")
   Console.print("  {report.restored.size} names given back in {(end - compared).ms()} ms")
+
+  untouched = Directory.from_bytes(saved.to_bytes())
+  restart = Clock.monotonic()
+  change_count = untouched.changes_since(saved).size
+  micros = (Clock.monotonic() - restart).micros()
+  Console.print("  {change_count} changes in {micros} µs if no job is touched")
 }
 
 fn main() {

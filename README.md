@@ -185,9 +185,9 @@ The claims and the code share two tables, which are only tested: Unicode's capit
 - The cutter's answers. So on the cutter it's only tested that an alias means the file that's listed with it.
 
 These tests cover those, and the proved rules too.
-- comparison.tests keeps a directory open through random changes, odd names and damage, and compares every answer and byte with those of plain.tests, which has no index. It also takes every kind of step at the sizes where the work starts to be shared among cores. And on disks whose names differ only in case, it checks that each call, the cutter's too, changes the file whose name it was given. It sends copies on random trips too, and compares what changed and how they catch up. And it catches up after random changes of the office's own.
+- comparison.tests keeps a directory open through random changes, odd names and damage, and compares every answer and byte with those of plain.tests, which has no index. It also takes every kind of step at the sizes where the work starts to be shared among cores. And on disks whose names differ only in case, it checks that each call, the cutter's too, changes the file whose name it was given. It sends copies on random trips too, and compares what changed and how they catch up. And it catches up after random changes of the office's own, and checks that no change of one byte gives a job another long name without a report.
 - model.tests does the like with a second plain version, which was written from the rules.
-- test/full_size.stet runs 5,000 similar names, and a directory of 65,536 slots, in which it also catches up with every job renamed, and chooses every job's alias. test/archive.sh runs the archive benchmark on real threads, and checks a digest of its answers.
+- test/full_size.stet runs 5,000 similar names, and a directory of 65,536 slots, in which it also catches up with every job renamed, chooses every job's alias, and damages every long name. test/archive.sh runs the archive benchmark on real threads, and checks a digest of its answers.
 - slow/importer.sh adds the package to a program that says `must not panic`, and proves that. The gate doesn't run it.
 
 The bytes are checked against examples that were worked by hand, and not against a real cutter or another FAT driver.

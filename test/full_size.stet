@@ -147,6 +147,50 @@ fn every_alias_is_chosen() {
   check(folder.rename(job(count), job(0)).alias == alias(1), "the old aliases are unused")
 }
 
+// The jobs have no clusters, so each counts as deleted and new once its alias is chosen.
+fn every_job_keeps_its_name_unless_the_checksum_fits() {
+  count = max_slots / 4
+  var saved = Directory.new(max_slots)
+  for number in 1..=count { _ = saved.add(job(number)) }
+
+  var folder = copy saved
+  for number in 1..=count { _ = folder.set_alias(job(number), "S{number}.PLT") }
+  (kept, disk, listed) = (saved.to_bytes(), folder.to_bytes(), folder.entries())
+  look_inherited = listed.filter(entry => {
+    checksum_at = entry.first_slot * slot_size + 13
+    disk[checksum_at] == kept[checksum_at]
+  })
+
+  check(folder.catch_up(saved).lost_inherited_names == look_inherited, "only those lose names")
+  named = listed.count(entry => folder.find(entry.name) == entry)
+  check(named == count - look_inherited.size, "the others keep theirs")
+}
+
+fn every_long_name_is_damaged() {
+  count = max_slots / 4
+  var saved = Directory.new(max_slots)
+  for number in 1..=count { _ = saved.add(job(number)) }
+
+  var disk = saved.to_bytes()
+  check(Directory.from_bytes(disk).changes_since(saved).is_empty(), "nothing has changed yet")
+  for at in 2..max_slots by 4 { disk[at * slot_size + 1] = 's' }
+  changes = Directory.from_bytes(disk).changes_since(saved)
+  check(changes.size == count and changes.all(change => change is :changed(_)), "all are changed")
+}
+
+// Every job's alias is OAK.PLT, and only the last has the long name oak.plt.
+fn every_long_name_is_its_alias() {
+  var one = Directory.new(2)
+  _ = one.add("Oak.plt")
+  var disk = one.to_bytes().repeat(max_slots / 2)
+  last = max_slots - 2
+  disk[last * slot_size + 1] = 'o'
+
+  var folder = Directory.from_bytes(disk)
+  check(folder.find("Oak.plt")?.first_slot == 0, "a spelling that many have means the first")
+  check(folder.remove("oak.plt").first_slot == last, "the exact long name means the last")
+}
+
 fn main() {
   thousands_of_similar_names()
   the_largest_directory()
@@ -154,4 +198,7 @@ fn main() {
   every_job_is_renamed()
   every_name_is_taken()
   every_alias_is_chosen()
+  every_job_keeps_its_name_unless_the_checksum_fits()
+  every_long_name_is_damaged()
+  every_long_name_is_its_alias()
 }

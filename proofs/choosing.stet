@@ -73,7 +73,6 @@ proof fn changes_one_alias(before: [Slot], tied: [Slot], after: [Slot], at: Int,
   first = first_slot_of(before, at)
   prove is_file_at(after, at)
   if first < at {
-    prove after == tied
     layout.copy_reads_back(after[first..at], before[first..at], short_names.sum_of(short))
   } else if first_slot_of(tied, at) < at {
     // Freeing the slot before the short entry is what keeps an ignored name from coming back.

@@ -207,15 +207,6 @@ proof fn has_new_names(index: Index, slots: [Slot], numbers: Numbers, file: File
     has_key_in(slots, key, index.limit)
       == (has_key_in(index.slots, key, index.limit) or is_key_of(slots, file, key))
   }
-
-  if index.may_clash { return }
-  prove every at in file.first..=file.at {
-    if name_at(slots, at) is some(name) {
-      every other in 0..index.limit { name_at(index.slots, other) != name }
-    }
-  } by {
-    uses_its_slots(slots, file.at)
-  }
 }
 
 // Whether all that's in the table is in the slots.

@@ -219,10 +219,6 @@ proof fn is_written_back(slots: [Slot], bytes: [u8], written: [u8], at: Int) {
   require 0 <= at < bytes.size / slot_size, not is_hidden(bytes, at)
   claim bytes[at * slot_size] == 0xe5
     or written[at * slot_size..(at + 1) * slot_size] == bytes[at * slot_size..(at + 1) * slot_size]
-
-  if at < slots.size {
-    prove written[at * slot_size..(at + 1) * slot_size] == slots[at]
-  }
 }
 
 proof fn lists_every_file(slots: [Slot], positions: [u16], listed: [Entry]) {

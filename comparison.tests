@@ -7,7 +7,7 @@ import ./longnames { CaughtUp, Details, Directory, Entry, Refusal }
 import ./parts
 import ./plain
 import ./samples { checksum, file, short_entry, unused }
-import ./shop { county_jobs, with_byte }
+import ./shop { county_jobs, refusal_of, with_byte }
 
 // Letters whose cases are odd, or that a short name stores or spells in a way of its own.
 const odd_letters = [
@@ -117,11 +117,6 @@ fn damage(edit disk: List<u8>, edit rng: random.Rng, listed: [Entry]) {
 fn outcome<T: Shown, E: Shown>(call: fn() -> T fails E) -> Text {
   answer = call() catch refusal { return "refused: {refusal}" }
   "{answer}"
-}
-
-fn refusal_of<E: Shown>(call: fn() fails E) -> Text? {
-  call() catch refusal { return "{refusal}" }
-  none
 }
 
 fn use_cutter(edit disk: List<u8>, edit rng: random.Rng, listed: [Entry]) {

@@ -1,6 +1,6 @@
 import ./cutter
 import ./samples { chain, devices, file, russian_disk, short_entry, unused }
-import ./shop { after_cutter, county_jobs }
+import ./shop { after_cutter, county_jobs, listed_as, refusal_of }
 
 fn Directory.names(self) -> List<Text> { @entries().map(entry => entry.name) }
 
@@ -477,4 +477,44 @@ test "a damaged directory loses no file, and takes new ones" (patches: [(u16, u8
   expect directory.entries().filter(entry => entry != added) == tidied
   expect directory.find(added.alias) == added and directory.find(added.name) == added
   expect directory.remove(added.name) == added and directory.entries() == tidied
+}
+
+test "each refusal is put in words" {
+  var folder = county_jobs(), disk = folder.to_bytes()
+  expect refusal_of(() => { _ = folder.add("elm.plt") }) == "another file has that name or alias"
+  expect refusal_of(() => { _ = folder.remove("Ash.plt") }) == "no file has that name or alias"
+  expect refusal_of(() => { _ = folder.add("a?") }) == "a name can't hold the character U+003F"
+  expect refusal_of(() => cutter.delete(edit disk, "County Road 12.plt"))
+    == "the cutter has no file of that name"
+  expect refusal_of(() => { _ = folder.add("x".repeat(79)) })
+    == "the directory has no run of 8 free slots"
+
+  longest = folder.add("x".repeat(78))
+  expect (longest.first_slot, longest.slot_count) == (9, 7)
+  expect refusal_of(() => { _ = folder.add("A") }) == "the directory has no run of 1 free slot"
+}
+
+test "names that look alike are two files, and only control characters below a space are bad" {
+  var folder = county_jobs()
+  spellings = ["C\u{f4}te.plt", "Co\u{302}te.plt"]
+  added = spellings.map(name => folder.add(name))
+  expect added.map(job => job.alias) == ["COTE~1.PLT", "COTE~2.PLT"]
+  for i, name in spellings { expect folder.find(name) == added[i] }
+  expect folder.tidy() == Tidied { orphan_slots: 0, lost_long_names: [] }
+
+  expect folder.add("a\u{7f}b").alias == "AB~1"
+  expect folder.add("a\u{1f}b") fails :bad_name(:forbidden('\u{1f}'))
+}
+
+test "the lower-case spelling that Windows's flags give a short name isn't an exact one" {
+  var disk = county_jobs().to_bytes()
+  disk[9 * 32..10 * 32].copy_from(short_entry("MILL    PLT"))
+  disk[9 * 32 + 12] = 0x18
+  var folder = Directory.from_bytes(disk)
+  expect listed_as(folder, "mill.plt").first_slot == 9
+  expect folder.find(each("mill.plt", "MILL.PLT")) == county_jobs().entries()[3]
+
+  renamed = folder.rename("mill.plt", "M1.PLT")
+  expect (renamed.first_slot, renamed.details.first_cluster) == (8, 5)
+  expect folder.find("mill.plt")?.first_slot == 9
 }

@@ -1,4 +1,6 @@
-import ./longnames { CaughtUp, Details, Directory, Entry, NotRestored, Tidied }
+import ./longnames {
+  CaughtUp, Details, Directory, Entry, NotRestored, Tidied, Versions, count_hidden_slots,
+}
 import ./samples { chain, file, short_entry, unused }
 import ./shop { after_cutter, county_jobs, five_jobs, listed_as, with_byte }
 
@@ -264,4 +266,71 @@ test "a name that's given back keeps its number from new aliases" {
   var folder = after_cutter(saved, ["rename SPRING~1.PLT DONE1.PLT"])
   _ = folder.catch_up(saved)
   expect folder.add("Springfield.plt").alias == "SPRING~2.PLT"
+}
+
+test "damage to a short name looks like a rename, and the job gets its long name back" {
+  saved = county_jobs()
+  var disk = saved.to_bytes()
+  disk[64] = 'B'
+  expect count_hidden_slots(disk) == 0
+
+  var folder = Directory.from_bytes(disk)
+  before = listed_as(saved, "County Road 12.plt")
+  expect folder.changes_since(saved)
+    == [:renamed(Versions { before, after: listed_as(folder, "BOUNTY~1.PLT") })]
+
+  job = Entry { ..before, alias: "BOUNTY~1.PLT" }
+  expect folder.catch_up(saved) == CaughtUp { ..only_orphans(2), restored: [job] }
+  expect folder.find("County Road 12.plt") == job
+}
+
+test "a job that damage has made a volume label counts as deleted, and its long name is freed" {
+  saved = county_jobs()
+  var disk = saved.to_bytes()
+  disk[75] = 0x28
+  expect count_hidden_slots(disk) == 0
+
+  var folder = Directory.from_bytes(disk)
+  expect folder.changes_since(saved) == [:deleted(listed_as(saved, "County Road 12.plt"))]
+  expect folder.catch_up(saved) == only_orphans(2)
+  oak = folder.add("Oak Road.plt")
+  expect (oak.first_slot, oak.slot_count) == (0, 2) and folder.add("ASH.PLT").first_slot == 9
+}
+
+test "a new file with a deleted job's slot, cluster, size, date and time passes for that job" {
+  saved = county_jobs()
+  var folder = after_cutter(saved, ["delete COUNTY~1.PLT", "create PROOF.PLT"])
+  folder.set_details("PROOF.PLT", Details { first_cluster: 2, size: 100 })
+  (before, after) = (listed_as(saved, "County Road 12.plt"), listed_as(folder, "PROOF.PLT"))
+  expect after.first_slot == 2
+  expect folder.changes_since(saved) == [:renamed(Versions { before, after })]
+
+  job = Entry { ..before, alias: "PROOF.PLT" }
+  expect folder.catch_up(saved).restored == [job] and folder.find("County Road 12.plt") == job
+}
+
+// JOB2016.PLT has the same checksum as COUNTY~1.PLT.
+test "tidying leaves a new file the long name that it inherited, and catching up then takes it" {
+  var folder = after_cutter(county_jobs(), ["delete COUNTY~1.PLT", "create JOB2016.PLT"])
+  expect folder.tidy() == Tidied { orphan_slots: 0, lost_long_names: [] }
+
+  heir = listed_as(folder, "County Road 12.plt")
+  expect heir.alias == "JOB2016.PLT"
+  expect folder.catch_up(county_jobs())
+    == CaughtUp { ..only_orphans(0), lost_inherited_names: [heir] }
+  expect folder.find("County Road 12.plt") is none
+}
+
+test "a name that's taken is reported each time, and is given back once it's free" {
+  saved = county_jobs()
+  var folder = after_cutter(saved, ["rename ELM.PLT DONE1.PLT", "create ELM.PLT"])
+  missed = NotRestored { job: listed_as(folder, "DONE1.PLT"), name: "Elm.plt", reason: :taken }
+  for orphan_slots in [1, 0] {
+    expect folder.catch_up(saved)
+      == CaughtUp { ..only_orphans(orphan_slots), not_restored: [missed] }
+  }
+
+  _ = folder.remove("ELM.PLT")
+  job = Entry { ..missed.job, name: "Elm.plt", first_slot: 6, slot_count: 2 }
+  expect folder.catch_up(saved) == CaughtUp { ..only_orphans(0), restored: [job] }
 }

@@ -54,3 +54,8 @@ pub fn with_byte(folder: Directory, slot: Size, offset: Size, byte: u8) -> Direc
 pub fn listed_as(folder: Directory, name: Str) -> Entry {
   folder.entries().first_where(entry => entry.name == name) else panic("{name} isn't listed")
 }
+
+pub fn refusal_of<E: Shown>(call: fn() fails E) -> Text? {
+  call() catch refusal { return "{refusal}" }
+  none
+}

@@ -33,6 +33,7 @@ import ./short_names {
 }
 import ./sweeps
 
+part entries, steps
 part proofs/catching_up, proofs/choosing, proofs/longnames
 
 pub const slot_size = layout.slot_size
@@ -624,86 +625,6 @@ pub fn Directory.grow_to(edit self, capacity: SlotCount) {
   if @capacity > @index.limit { @index = Index.of(@slots, @capacity) }
 }
 
-// Gives a short entry its alias, and writes it after the name's chain. The caller has seen that the
-// name isn't taken, and that there's room from `start` on.
-fn Directory.store(
-  edit self,
-  text: Str,
-  name: Name,
-  take entry: Slot,
-  start: Size,
-  at: Size,
-) -> Entry {
-  require layout.has_file_attributes(entry)
-  proved require is_allowed(text)
-    and name.units == utf16_of_utf8(text)
-    and at + 1 - start == slots_for(text)
-  proved require not is_taken(@slots, capitals_of(text))
-    and is_first_room(@slots, start, at + 1 - start)
-  proved require start <= @slots.size and at < @capacity
-  claim result.is_added(old @slots, @slots, text) and layout.has_details(entry, result.details)
-  claim @slots.size >= old @slots.size and @capacity == old @capacity
-  claim result.at() == at and @slots[at][13..] == entry[13..]
-  claim kind_of.calls.size == 0 and Numbers.bits_of.calls.size < 10
-  claim @find(text) == result and @find(result.alias) == result
-  claim if aliases_are_unique(old @slots) { aliases_are_unique(@slots) }
-
-  // If a name is its own alias, that can't clash since the name didn't.
-  alias = short_name_for(name) else @index.unused_alias(Basis.of(text))
-  proof numbered_is_no_device(@slots, Basis.of(text), alias)
-  layout.set_short_name(edit entry, alias)
-  @slots.grow_to(at + 1, entry)
-  layout.write_chain(edit @slots[start..at], name, alias)
-  @slots[at] = entry
-  proof writes_its_names(old @slots, @slots, name, start, at)
-  @index.add(@slots, start, at)
-  added = Entry {
-    name: text,
-    alias: short_text(alias),
-    details: details_of(entry),
-    first_slot: start,
-    slot_count: at + 1 - start,
-  }
-
-  proof reads_back(@slots, added)
-  proof stays_unique(old @slots, @slots, start, at)
-  proof is_found_again(old @slots, self, added)
-  added
-}
-
-fn Directory.delete(edit self, first: Size, at: Size) {
-  proved require is_file_at(@slots, at) and first == first_slot_of(@slots, at)
-  claim @slots == without_file(old @slots, at) and @capacity == old @capacity
-  claim kind_of.calls.size <= 4 * (old @index).crowd()
-
-  @index.remove(@slots, first, at)
-  mark_deleted(edit @slots[first..at + 1])
-}
-
-// The caller has seen that no other file has this name.
-fn Directory.replace_alias(edit self, first: Size, at: Size, short: ShortName) {
-  proved require is_file_at(@slots, at) and first == first_slot_of(@slots, at)
-  proved require short[0] is not (0x00 | 0xe5 | '.')
-    and not is_taken_by_other(@slots, folded(spelling_of(short)), at)
-  claim has_new_alias(old @slots, @slots, at, short) and @capacity == old @capacity
-  claim kind_of.calls.size <= 4 * (old @index).crowd() + 1
-  claim if aliases_are_unique(old @slots) { aliases_are_unique(@slots) }
-
-  proof index.shares_no_long_name(@index, at)
-  @index.remove(@slots, first, at)
-  layout.set_short_name(edit @slots[at], short)
-  layout.tie_chain(edit @slots[first..at], short)
-
-  // An ignored long name would come back if it had the new checksum, so it's freed.
-  spec tied = @slots
-  proof keeps_its_chain(old @slots, tied, at, short)
-  mark_deleted(edit @slots[at - chain_size(@slots, at)..first])
-  proof changes_one_alias(old @slots, tied, @slots, at, short)
-  proof leaves_the_rest(old @slots, @slots, at, short)
-  @index.follow(proof_only(without_file(@slots, at)))
-  @index.add(@slots, first, at)
-}
-
 // Returns the files that lost their names, as they were before.
 fn Directory.drop_inherited_names(edit self, saved: [Slot]) -> List<Entry> {
   claim @capacity == old @capacity and are_the_heirs(saved, old @slots, result)
@@ -733,184 +654,6 @@ fn Directory.restore_names(edit self, saved: [Slot]) -> (List<Entry>, List<NotRe
   })
 
   (restored, not_restored)
-}
-
-// Frees these files' chains, so that they go by their aliases.
-fn Directory.drop_long_names(edit self, entries: [Entry]) {
-  proved require every entry in entries { entry.is_in(@slots) }
-  claim @capacity == old @capacity and deletes_only_long_names(old @slots, @slots)
-  claim every i, slot in old @slots {
-    @slots[i] == if is_in_a_chain_of(entries, i) { files.deleted(slot) } else { slot }
-  }
-
-  for entry in entries {
-    mark_deleted(edit @slots[entry.first_slot..entry.first_slot + entry.slot_count - 1])
-  }
-
-  @index = Index.of(@slots, @capacity)
-}
-
-fn mark_deleted(edit slots: [Slot]) {
-  claim every i in 0..slots.size { slots[i] == files.deleted((old slots)[i]) }
-
-  for edit slot in slots { slot[0] = layout.deleted_mark }
-}
-
-// Returns the position of a file's short entry.
-fn Directory.locate(self, text: Str) -> Size? {
-  claim if result is some(at) { at < @slots.size and kind_of(@slots[at]) == :file }
-  claim kind_of.calls.size <= 2 * @index.crowd()
-  claim if is_allowed(text) {
-    is_found(@slots, utf16_of_utf8(text), result, -1)
-  } else {
-    result is none
-  }
-
-  name = Name.parse(text) catch _ { return none }
-  try @index.find(@slots, text, name)
-}
-
-fn entries_at(slots: [Slot], positions: [u16]) -> List<Entry> {
-  proved require every at in positions { is_file_at(slots, at) }
-  claim result.size == positions.size
-  claim every i, entry in result { entry.at() == positions[i] and entry.is_in(slots) }
-
-  sweeps.filled_by(positions.size, slots.size, i => entry_at(slots, positions[i]))
-}
-
-fn versions_at(saved: [Slot], slots: [Slot], at: Size) -> Versions {
-  proved require is_file_at(saved, at) and is_file_at(slots, at)
-  claim result.are_in(saved, slots) and result.before.at() == at
-
-  Versions { before: entry_at(saved, at), after: entry_at(slots, at) }
-}
-
-fn entry_at(slots: [Slot], at: Size) -> Entry {
-  proved require is_file_at(slots, at)
-
-  // Without a whole chain that has its checksum, a file is only its short entry.
-  claim (any size in 1..=at { layout.is_chain(slots, at, size) })
-    or (result.slot_count == 1 and result.name == layout.name_without_chain(slots[at]))
-
-  claim result.first_slot == first_slot_of(slots, at)
-    and result.first_slot + result.slot_count == at + 1
-
-  claim result.is_in(slots)
-
-  entry_in(slots, at - chain_size(slots, at), at)
-}
-
-inline fn entry_in(slots: [Slot], first_slot: Size, at: Size) -> Entry {
-  proved require is_file_at(slots, at) and first_slot == first_slot_of(slots, at)
-  claim result.is_in(slots) and result.at() == at
-  claim first_slot < at or result.name == layout.name_without_chain(slots[at])
-
-  entry = Entry {
-    name: layout.name_in(slots[first_slot..at]) else layout.name_without_chain(slots[at]),
-    alias: short_text(slots[at]),
-    details: details_of(slots[at]),
-    first_slot,
-    slot_count: at + 1 - first_slot,
-  }
-
-  proof utf16_round_trip(entry.name)
-  entry
-}
-
-// The rest is for the claims above, as are files.stet and rules.stet.
-
-// The position of its short entry.
-spec fn Entry.at(self) -> Int { @first_slot + @slot_count - 1 }
-
-// Whether this is one of the files in these slots, with its names spelled as they're stored.
-spec fn Entry.is_in(self, slots: [Slot]) -> Bool {
-  opaque
-
-  claim if result {
-    is_file_at(slots, @at()) and @first_slot == first_slot_of(slots, @at())
-  }
-
-  if not is_file_at(slots, @at()) or @first_slot != first_slot_of(slots, @at()) { return false }
-  entry = slots[@at()]
-  short = spelling_of(entry[..short_name_size])
-  layout.has_details(entry, @details)
-    and utf16_of_utf8(@alias) == short
-    and if shows_long_name(slots, @at()) {
-      utf16_of_utf8(@name) == layout.units_in(slots[@first_slot..@at()])
-    } else {
-      capitals_of(@name) == folded(short) and (layout.has_case_flags(entry) or @name == @alias)
-    }
-}
-
-// Whether this is the one file that was added, in the right place and with the right alias. That's
-// one that the cutter can read: 8.3, in capitals, with no character that a short name can't
-// hold, and not a device's name.
-spec fn Entry.is_added(self, before: [Slot], after: [Slot], name: Str) -> Bool {
-  @is_in(after)
-    and @name == name
-    and differ_by_file(before, after, @first_slot, @at())
-    and @slot_count == slots_for(name)
-    and is_first_room(before, @first_slot, @slot_count)
-    and fits_short_name(utf16_of_utf8(@alias))
-    and not is_device(capitals_of(@alias))
-    and not is_taken(before, capitals_of(@alias))
-    and if can_be_alias(capitals_of(name)) {
-      capitals_of(@alias) == capitals_of(name)
-    } else {
-      is_lowest_unused(before, Basis.of(name), after[@at()][..short_name_size])
-    }
-}
-
-spec fn Entry.shares_a_name(self, other: Entry) -> Bool {
-  (name, alias) = (capitals_of(other.name), capitals_of(other.alias))
-  capitals_of(@name) == name
-    or capitals_of(@name) == alias
-    or capitals_of(@alias) == name
-    or capitals_of(@alias) == alias
-}
-
-spec fn is_in_a_chain_of(entries: [Entry], i: Int) -> Bool {
-  any entry in entries { entry.first_slot <= i < entry.at() }
-}
-
-spec fn Versions.are_in(self, saved: [Slot], slots: [Slot]) -> Bool {
-  @before.is_in(saved) and @after.is_in(slots) and @before.at() == @after.at()
-}
-
-// Whether this is what has happened to a file.
-spec fn Change.is_between(self, saved: [Slot], slots: [Slot]) -> Bool {
-  match self {
-    :deleted(file) => file.is_in(saved) and likeness_in(saved, slots, file.at()) == :unrelated
-    :new(file) => file.is_in(slots) and likeness_in(saved, slots, file.at()) == :unrelated
-    :changed(job) => job.are_in(saved, slots) and is_changed_in(saved, slots, job.before.at())
-    :renamed(job) =>
-      job.are_in(saved, slots) and likeness_in(saved, slots, job.before.at()) == :renamed
-  }
-}
-
-// Each slot has two places in a report. The first is for the copy's file, and the second is for a
-// new one.
-spec fn Change.place(self) -> Int {
-  match self {
-    :deleted(file) => 2 * file.at()
-    :changed(job) | :renamed(job) => 2 * job.before.at()
-    :new(file) => 2 * file.at() + 1
-  }
-}
-
-// Whether a report has all that has happened in this slot.
-spec fn is_reported(saved: [Slot], slots: [Slot], changes: [Change], at: Int) -> Bool {
-  likeness = likeness_in(saved, slots, at)
-  (if is_file_at(saved, at) and (likeness != :same_short_name or is_changed_in(saved, slots, at)) {
-    any change in changes { change.place() == 2 * at }
-  })
-    and if is_file_at(slots, at) and likeness == :unrelated {
-      any change in changes { change.place() == 2 * at + 1 }
-    }
-}
-
-spec fn has_entry_at(entries: [Entry], at: Int) -> Bool {
-  any entry in entries { entry.at() == at }
 }
 
 // Whether these are just the new files that have inherited a long name.

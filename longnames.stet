@@ -21,7 +21,6 @@ import ./layout { Slot, chain_size, details_of, end_mark, is_in_use, kind_of, sh
 import ./names { Name, capitals_of, is_allowed }
 import ./numbers { Numbers }
 import ./pieces { folded }
-import ./recovery { is_caught_up, is_heir, is_tied_anew, lacks_its_name }
 import ./rules {
   aliases_are_unique, are_slots_in, can_hold, is_first_room, is_found, is_hidden, is_lowest_unused,
   is_alias_taken, is_only_alias_spelled, is_only_long_name_spelled, keeps_all_but_an_alias,
@@ -33,8 +32,8 @@ import ./short_names {
 }
 import ./sweeps
 
-part entries, steps
-part proofs/catching_up, proofs/choosing, proofs/longnames
+part entries, recovery, steps
+part proofs/catching_up, proofs/choosing, proofs/longnames, proofs/recovery
 
 pub const slot_size = layout.slot_size
 pub const max_slots = layout.max_slots
@@ -43,7 +42,6 @@ pub type SlotCount = Int where 0 <= it <= max_slots
 pub type Attributes = layout.Attributes
 pub type Details = layout.Details
 pub type BadName = names.BadName
-pub type Obstacle = recovery.Obstacle
 
 // A file. If it has no long name, or that's ignored, then `name` is its short name. Its slots are
 // those from `first_slot` on, and the last of them is its short entry.
@@ -70,6 +68,9 @@ pub data CaughtUp {
 
 // A job that goes by its alias, and the long name that it has in the copy.
 pub data NotRestored { job: Entry, name: Text, reason: Obstacle }
+
+// Why a job can't have its long name back.
+pub type Obstacle = taken | no_room
 
 // `slots` stops at the end mark. The rest of the capacity has never been used.
 pub type Directory { slots: List<Slot>, pub readonly capacity: SlotCount, index: Index }
@@ -623,65 +624,4 @@ pub fn Directory.grow_to(edit self, capacity: SlotCount) {
 
   @capacity = max(@capacity, capacity)
   if @capacity > @index.limit { @index = Index.of(@slots, @capacity) }
-}
-
-// Returns the files that lost their names, as they were before.
-fn Directory.drop_inherited_names(edit self, saved: [Slot]) -> List<Entry> {
-  claim @capacity == old @capacity and are_the_heirs(saved, old @slots, result)
-  claim has_lost_names(old @slots, @slots, result)
-  claim if is_caught_up(saved, old @slots) { @slots == old @slots }
-
-  heirs = recovery.files_with_inherited_names(saved, @slots).map(at => entry_at(@slots, at))
-  prove heirs.size == 0 or is_heir(saved, @slots, heirs[0].at())
-  if not heirs.is_empty() { @drop_long_names(heirs) }
-  proof loses_just_those(old @slots, @slots, heirs)
-  heirs
-}
-
-fn Directory.restore_names(edit self, saved: [Slot]) -> (List<Entry>, List<NotRestored>) {
-  claim @capacity == old @capacity
-  claim recovery.has_given_back(saved, old @slots, @slots, result.0.map(job => job.at()))
-  claim are_restored(saved, @slots, result.0) and are_not_restored(saved, @slots, result.1)
-  claim if is_caught_up(saved, old @slots) { @slots == old @slots }
-
-  (given, blocked) = recovery.give_names_back(saved, edit @slots)
-  @index = Index.of(@slots, @capacity)
-  restored = given.map(at => entry_at(@slots, at))
-  not_restored = blocked.map(job => NotRestored {
-    job: entry_at(@slots, job.at),
-    name: entry_at(saved, job.at).name,
-    reason: job.reason,
-  })
-
-  (restored, not_restored)
-}
-
-// Whether these are just the new files that have inherited a long name.
-spec fn are_the_heirs(saved: [Slot], slots: [Slot], entries: [Entry]) -> Bool {
-  (every entry in entries { entry.is_in(slots) and is_heir(saved, slots, entry.at()) })
-    and every at in 0..slots.size {
-      if is_heir(saved, slots, at) { has_entry_at(entries, at) }
-    }
-}
-
-spec fn are_restored(saved: [Slot], slots: [Slot], entries: [Entry]) -> Bool {
-  every job in entries {
-    job.is_in(slots) and recovery.has_its_name_back(saved, slots, job.at())
-  }
-}
-
-// Whether these are just the jobs that lack their long names, each with that name and a true
-// reason.
-spec fn are_not_restored(saved: [Slot], slots: [Slot], items: [NotRestored]) -> Bool {
-  (every item in items {
-    item.job.is_in(slots)
-      and lacks_its_name(saved, slots, item.job.at())
-      and shown_spelling_at(saved, item.job.at()) == utf16_of_utf8(item.name)
-      and recovery.is_in_the_way(saved, slots, item.job.at(), item.reason)
-  })
-    and every at in 0..slots.size {
-      if lacks_its_name(saved, slots, at) {
-        any item in items { item.job.at() == at }
-      }
-    }
 }

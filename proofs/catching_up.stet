@@ -115,7 +115,7 @@ proof fn catches_up(
 
   require are_the_heirs(saved, before, heirs), has_lost_names(before, untidy, heirs)
   require has_lost_names(untidy, tidy, lost), is_tidy(tidy)
-  require recovery.has_given_back(saved, tidy, after, report.restored.map(job => job.at()))
+  require has_given_back(saved, tidy, after, report.restored.map(job => job.at()))
   require are_not_restored(saved, after, report.not_restored)
 
   claim keeps_short_entries(before, after) and is_caught_up(saved, after)
@@ -136,14 +136,14 @@ proof fn catches_up(
 
   unfold has_lost_names(before, untidy, report.lost_inherited_names)
   unfold has_lost_names(untidy, tidy, report.tidied.lost_long_names)
-  unfold recovery.has_given_back(saved, tidy, after, report.restored.map(job => job.at()))
+  unfold has_given_back(saved, tidy, after, report.restored.map(job => job.at()))
   only_loses_names(before, tidy)
-  recovery.jobs_are_kept(saved, before, tidy)
-  recovery.jobs_are_kept(saved, before, after)
+  jobs_are_kept(saved, before, tidy)
+  jobs_are_kept(saved, before, after)
 }
 
 proof fn finds_its_job(saved: [Slot], directory: Directory, job: Entry) {
-  require job.is_in(directory.slots), recovery.has_its_name_back(saved, directory.slots, job.at())
+  require job.is_in(directory.slots), has_its_name_back(saved, directory.slots, job.at())
   claim directory.find(job.name) is some(found) and found.at() == job.at()
 
   utf16_round_trip(job.name)

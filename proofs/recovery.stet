@@ -1,16 +1,16 @@
 // Why giving one job its name back harms no other, and takes away no obstacle.
 
-part of recovery
+part of longnames
 
 // Whether the only change is that some free slots now hold long names.
-pub spec fn only_fills(before: [Slot], after: [Slot]) -> Bool {
+spec fn only_fills(before: [Slot], after: [Slot]) -> Bool {
   after.size == before.size and every i, slot in before {
     after[i] == slot or (kind_in(slot) == :free and kind_in(after[i]) == :long_name)
   }
 }
 
 // Whether just these jobs have got their names back, and no rule has been broken.
-pub spec fn has_given_back(saved: [Slot], before: [Slot], after: [Slot], restored: [Int]) -> Bool {
+spec fn has_given_back(saved: [Slot], before: [Slot], after: [Slot], restored: [Int]) -> Bool {
   opaque
 
   only_fills(before, after)
@@ -25,7 +25,7 @@ pub spec fn has_given_back(saved: [Slot], before: [Slot], after: [Slot], restore
 }
 
 // Whether these are the jobs before `end` that still lack their names, each with a true reason.
-pub spec fn are_blocked_before(saved: [Slot], slots: [Slot], blocked: [Blocked], end: Int) -> Bool {
+spec fn are_blocked_before(saved: [Slot], slots: [Slot], blocked: [Blocked], end: Int) -> Bool {
   (every job in blocked {
     job.at < end
       and lacks_its_name(saved, slots, job.at)
@@ -38,7 +38,7 @@ pub spec fn are_blocked_before(saved: [Slot], slots: [Slot], blocked: [Blocked],
     }
 }
 
-pub proof fn jobs_are_kept(saved: [Slot], before: [Slot], after: [Slot]) {
+proof fn jobs_are_kept(saved: [Slot], before: [Slot], after: [Slot]) {
   require keeps_short_entries(before, after)
   claim every at: Int { is_file_at(after, at) == is_file_at(before, at) }
   claim every at: Int {
@@ -101,7 +101,7 @@ proof fn stays_tidy(saved: [Slot], before: [Slot], after: [Slot], at: Int) {
   require has_tied_one(saved, before, after, at), is_tidy(before)
   claim is_tidy(after)
 
-  prove every i in 0..after.size { not is_orphan(after, i) } by {
+  prove every i in 0..after.size { not files.is_orphan(after, i) } by {
     files.says_why_in_use(before, i)
     files.says_why_in_use(after, i)
   }

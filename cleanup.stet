@@ -4,7 +4,7 @@
 import ./files { alias_at, deleted, is_orphan, long_name_at, without_orphans }
 import ./index { Index }
 import ./layout { Slot, chain_size, deleted_mark, kind_of, name_in }
-import ./pieces { folded, upper_units }
+import ./pieces { spec_folded, folded }
 import ./rules { is_alias_before, is_long_name_before, must_yield, shown_name_at }
 import ./short_names { Key, short_text }
 
@@ -19,7 +19,7 @@ pub fn files_with_clashing_names(slots: [Slot]) -> List<Size> {
     invariant every name: List<u16> { short_keys.has(name) == is_alias_before(slots, name, at) }
 
     proof unfold alias_at(slots, at)
-    if kind_of(slot) == :file { short_keys.add(upper_units(short_text(slot).to_utf16())) }
+    if kind_of(slot) == :file { short_keys.add(folded(short_text(slot).to_utf16())) }
   }
 
   var long_keys = Set<List<u16>>(), clashing = List<Size>()
@@ -40,13 +40,13 @@ pub fn files_with_clashing_names(slots: [Slot]) -> List<Size> {
     name = name_in(slots[at - chain_size(slots, at)..at]) else continue
     units = name.to_utf16()
     proof utf16_round_trip(name)
-    prove shown_name_at(slots, at) == folded(units)
+    prove shown_name_at(slots, at) == spec_folded(units)
     proof if Key.of_name(units) == Key.of(slot) {
-      short_names.same_key_same_name(folded(units), alias_at(slots, at))
+      short_names.same_key_same_name(spec_folded(units), alias_at(slots, at))
     }
 
     if Key.of_name(units) == Key.of(slot) { continue }
-    long_key = upper_units(units)
+    long_key = folded(units)
     if short_keys.has(long_key) or not long_keys.add(long_key) { clashing.push(at) }
   }
 

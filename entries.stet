@@ -4,7 +4,7 @@
 part of longnames
 
 fn entry_at(slots: [Slot], at: Size) -> Entry {
-  proved require is_file_at(slots, at)
+  proved require spec_has_file(slots, at)
 
   // Without a whole chain that has its checksum, a file is only its short entry.
   claim (any size in 1..=at { layout.is_chain(slots, at, size) })
@@ -15,11 +15,11 @@ fn entry_at(slots: [Slot], at: Size) -> Entry {
 
   claim result.is_in(slots)
 
-  entry_in(slots, at - chain_size(slots, at), at)
+  entry_from(slots, at - chain_size(slots, at), at)
 }
 
-inline fn entry_in(slots: [Slot], first_slot: Size, at: Size) -> Entry {
-  proved require is_file_at(slots, at) and first_slot == first_slot_of(slots, at)
+inline fn entry_from(slots: [Slot], first_slot: Size, at: Size) -> Entry {
+  proved require spec_has_file(slots, at) and first_slot == first_slot_of(slots, at)
   claim result.is_in(slots) and result.at() == at
   claim first_slot < at or result.name == layout.name_without_chain(slots[at])
 
@@ -36,7 +36,7 @@ inline fn entry_in(slots: [Slot], first_slot: Size, at: Size) -> Entry {
 }
 
 fn entries_at(slots: [Slot], positions: [u16]) -> List<Entry> {
-  proved require every at in positions { is_file_at(slots, at) }
+  proved require every at in positions { spec_has_file(slots, at) }
   claim result.size == positions.size
   claim every i, entry in result { entry.at() == positions[i] and entry.is_in(slots) }
 
@@ -44,7 +44,7 @@ fn entries_at(slots: [Slot], positions: [u16]) -> List<Entry> {
 }
 
 fn versions_at(saved: [Slot], slots: [Slot], at: Size) -> Versions {
-  proved require is_file_at(saved, at) and is_file_at(slots, at)
+  proved require spec_has_file(saved, at) and spec_has_file(slots, at)
   claim result.are_in(saved, slots) and result.before.at() == at
 
   Versions { before: entry_at(saved, at), after: entry_at(slots, at) }
@@ -60,18 +60,18 @@ spec fn Entry.is_in(self, slots: [Slot]) -> Bool {
   opaque
 
   claim if result {
-    is_file_at(slots, @at()) and @first_slot == first_slot_of(slots, @at())
+    spec_has_file(slots, @at()) and @first_slot == first_slot_of(slots, @at())
   }
 
-  if not is_file_at(slots, @at()) or @first_slot != first_slot_of(slots, @at()) { return false }
+  if not spec_has_file(slots, @at()) or @first_slot != first_slot_of(slots, @at()) { return false }
   entry = slots[@at()]
   short = spelling_of(entry[..short_name_size])
   layout.has_details(entry, @details)
     and utf16_of_utf8(@alias) == short
     and if shows_long_name(slots, @at()) {
-      utf16_of_utf8(@name) == layout.units_in(slots[@first_slot..@at()])
+      utf16_of_utf8(@name) == layout.spec_units_in(slots[@first_slot..@at()])
     } else {
-      capitals_of(@name) == folded(short) and (layout.has_case_flags(entry) or @name == @alias)
+      capitals_of(@name) == spec_folded(short) and (layout.has_case_flags(entry) or @name == @alias)
     }
 }
 
@@ -117,11 +117,11 @@ spec fn Versions.are_in(self, saved: [Slot], slots: [Slot]) -> Bool {
 // Whether this is what has happened to a file.
 spec fn Change.is_between(self, saved: [Slot], slots: [Slot]) -> Bool {
   match self {
-    :deleted(file) => file.is_in(saved) and likeness_in(saved, slots, file.at()) == :unrelated
-    :new(file) => file.is_in(slots) and likeness_in(saved, slots, file.at()) == :unrelated
-    :changed(job) => job.are_in(saved, slots) and is_changed_in(saved, slots, job.before.at())
+    :deleted(file) => file.is_in(saved) and spec_likeness_at(saved, slots, file.at()) == :unrelated
+    :new(file) => file.is_in(slots) and spec_likeness_at(saved, slots, file.at()) == :unrelated
+    :changed(job) => job.are_in(saved, slots) and spec_has_changed(saved, slots, job.before.at())
     :renamed(job) =>
-      job.are_in(saved, slots) and likeness_in(saved, slots, job.before.at()) == :renamed
+      job.are_in(saved, slots) and spec_likeness_at(saved, slots, job.before.at()) == :renamed
   }
 }
 
@@ -137,11 +137,12 @@ spec fn Change.place(self) -> Int {
 
 // Whether a report has all that has happened in this slot.
 spec fn is_reported(saved: [Slot], slots: [Slot], changes: [Change], at: Int) -> Bool {
-  likeness = likeness_in(saved, slots, at)
-  (if is_file_at(saved, at) and (likeness != :same_short_name or is_changed_in(saved, slots, at)) {
+  likeness = spec_likeness_at(saved, slots, at)
+  (if spec_has_file(saved, at)
+      and (likeness != :same_short_name or spec_has_changed(saved, slots, at)) {
     any change in changes { change.place() == 2 * at }
   })
-    and if is_file_at(slots, at) and likeness == :unrelated {
+    and if spec_has_file(slots, at) and likeness == :unrelated {
       any change in changes { change.place() == 2 * at + 1 }
     }
 }

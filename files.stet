@@ -1,46 +1,50 @@
 // The files in a directory's slots, for claims. Nothing here knows of the index.
 //
+// Here and in every module, a spec function that gives just what some code returns has that code's
+// name after `spec_`, as `spec_kind_of` has `kind_of`'s. The two are written apart, so that one
+// slip can't change both.
+//
 // A file goes by the position of its short entry. Its names are given as capitals, so that two are
 // equal just if they differ in nothing but case.
 
 import ./layout {
-  Slot, chain_length, deleted_mark, is_chain, is_in_use, is_name_for, kind_in, max_chain_size,
-  slot_size, units_in,
+  Slot, spec_chain_size, deleted_mark, is_chain, is_in_use, is_name_for, spec_kind_of,
+  max_chain_size, slot_size, spec_units_in,
 }
-import ./pieces { folded }
+import ./pieces { spec_folded }
 import ./short_names { short_name_size, spelling_of }
 
 part proofs/files
 
-pub spec fn is_file_at(slots: [Slot], at: Int) -> Bool {
-  0 <= at < slots.size and kind_in(slots[at]) == :file
+pub spec fn spec_has_file(slots: [Slot], at: Int) -> Bool {
+  0 <= at < slots.size and spec_kind_of(slots[at]) == :file
 }
 
-pub spec fn first_slot_of(slots: [Slot], at: Int) -> Int { at - chain_length(slots, at) }
+pub spec fn first_slot_of(slots: [Slot], at: Int) -> Int { at - spec_chain_size(slots, at) }
 
 pub spec fn alias_at(slots: [Slot], at: Int) -> List<u16> {
   opaque
 
-  if 0 <= at < slots.size { folded(spelling_of(slots[at][..short_name_size])) } else { [] }
+  if 0 <= at < slots.size { spec_folded(spelling_of(slots[at][..short_name_size])) } else { [] }
 }
 
 // This may be a name that no file may have, which isn't shown.
 pub spec fn long_name_at(slots: [Slot], at: Int) -> List<u16>? {
   opaque
 
-  claim (result is none) == (chain_length(slots, at) == 0)
+  claim (result is none) == (spec_chain_size(slots, at) == 0)
 
-  if chain_length(slots, at) == 0 {
+  if spec_chain_size(slots, at) == 0 {
     none
   } else {
-    folded(units_in(slots[first_slot_of(slots, at)..at]))
+    spec_folded(spec_units_in(slots[first_slot_of(slots, at)..at]))
   }
 }
 
 // Whether a file has a long name, and that's one that a file may have.
 pub spec fn shows_long_name(slots: [Slot], at: Int) -> Bool {
-  chain_length(slots, at) > 0
-    and not is_name_for(none, units_in(slots[first_slot_of(slots, at)..at]))
+  spec_chain_size(slots, at) > 0
+    and not is_name_for(none, spec_units_in(slots[first_slot_of(slots, at)..at]))
 }
 
 // The units of the long name that's shown for the file here, in their own case.
@@ -48,11 +52,11 @@ pub spec fn shown_spelling_at(slots: [Slot], at: Int) -> List<u16>? {
   opaque
 
   claim if result is some(units) {
-    is_file_at(slots, at) and long_name_at(slots, at) == folded(units)
+    spec_has_file(slots, at) and long_name_at(slots, at) == spec_folded(units)
   }
 
-  if is_file_at(slots, at) and shows_long_name(slots, at) {
-    units_in(slots[first_slot_of(slots, at)..at])
+  if spec_has_file(slots, at) and shows_long_name(slots, at) {
+    spec_units_in(slots[first_slot_of(slots, at)..at])
   } else {
     none
   }
@@ -60,31 +64,31 @@ pub spec fn shown_spelling_at(slots: [Slot], at: Int) -> List<u16>? {
 
 // Whether there's a file here, whose long or short name is this name.
 pub spec fn has_name(slots: [Slot], at: Int, name: [u16]) -> Bool {
-  is_file_at(slots, at) and (alias_at(slots, at) == name or long_name_at(slots, at) == name)
+  spec_has_file(slots, at) and (alias_at(slots, at) == name or long_name_at(slots, at) == name)
 }
 
 // Whether there's a file here whose alias has just these units, in the same case.
 pub spec fn is_alias_spelled(slots: [Slot], at: Int, spelling: [u16]) -> Bool {
-  is_file_at(slots, at) and spelling_of(slots[at][..short_name_size]) == spelling
+  spec_has_file(slots, at) and spelling_of(slots[at][..short_name_size]) == spelling
 }
 
 // The same, of its long name.
 pub spec fn is_long_name_spelled(slots: [Slot], at: Int, spelling: [u16]) -> Bool {
-  is_file_at(slots, at)
-    and chain_length(slots, at) > 0
-    and units_in(slots[first_slot_of(slots, at)..at]) == spelling
+  spec_has_file(slots, at)
+    and spec_chain_size(slots, at) > 0
+    and spec_units_in(slots[first_slot_of(slots, at)..at]) == spelling
 }
 
 // Whether a slot is part of a long name that's being ignored.
 pub spec fn is_orphan(slots: [Slot], at: Int) -> Bool {
-  0 <= at < slots.size and kind_in(slots[at]) == :long_name and not is_in_use(slots, at)
+  0 <= at < slots.size and spec_kind_of(slots[at]) == :long_name and not is_in_use(slots, at)
 }
 
 // Whether there's a file here before and after a change, with the same slots and names.
 pub spec fn keeps_names(before: [Slot], after: [Slot], at: Int) -> Bool {
-  is_file_at(before, at)
-    and is_file_at(after, at)
-    and chain_length(after, at) == chain_length(before, at)
+  spec_has_file(before, at)
+    and spec_has_file(after, at)
+    and spec_chain_size(after, at) == spec_chain_size(before, at)
     and alias_at(after, at) == alias_at(before, at)
     and long_name_at(after, at) == long_name_at(before, at)
 }
@@ -98,7 +102,7 @@ pub spec fn keeps_spelling(before: [Slot], after: [Slot], at: Int) -> Bool {
 pub spec fn keeps_short_entries(before: [Slot], after: [Slot]) -> Bool {
   after.size == before.size and every i, slot in before {
     after[i] == slot
-      or (kind_in(slot) is :free | :long_name and kind_in(after[i]) is :free | :long_name)
+      or (spec_kind_of(slot) is :free | :long_name and spec_kind_of(after[i]) is :free | :long_name)
   }
 }
 
@@ -108,17 +112,17 @@ pub spec fn is_same_outside(before: [Slot], after: [Slot], from: Int, to: Int) -
     if not from <= at < to {
       is_in_use(after, at) == is_in_use(before, at)
         and (keeps_names(before, after, at)
-          or not (is_file_at(before, at) or is_file_at(after, at)))
+          or not (spec_has_file(before, at) or spec_has_file(after, at)))
     }
   }
 }
 
 // Whether `more` has a file in these slots, where `fewer` has none, and they're otherwise the same.
 pub spec fn differ_by_file(fewer: [Slot], more: [Slot], first: Int, at: Int) -> Bool {
-  is_file_at(more, at)
+  spec_has_file(more, at)
     and first == first_slot_of(more, at)
     and is_same_outside(fewer, more, first, at + 1)
-    and (every i in first..=at { not is_in_use(fewer, i) and not is_file_at(fewer, i) })
+    and (every i in first..=at { not is_in_use(fewer, i) and not spec_has_file(fewer, i) })
     and every i in 0..max(fewer.size, more.size) { first <= i <= at or fewer.get(i) == more.get(i) }
 }
 
@@ -126,7 +130,7 @@ pub spec fn differ_by_file(fewer: [Slot], more: [Slot], first: Int, at: Int) -> 
 pub spec fn deleted(slot: Slot) -> Slot {
   opaque
 
-  claim kind_in(result) == :free and result[0] == deleted_mark
+  claim spec_kind_of(result) == :free and result[0] == deleted_mark
   claim every at in 1..slot_size { result[at] == slot[at] }
 
   var marked = slot

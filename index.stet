@@ -6,18 +6,18 @@ import ./aliases { Basis, max_number }
 import ./buckets { Buckets }
 import ./files {
   alias_at, deletes_one_file, differ_by_file, first_slot_of, frees_the_orphans, has_name,
-  is_alias_spelled, is_file_at, is_long_name_spelled, is_orphan, is_same_outside, long_name_at,
+  is_alias_spelled, spec_has_file, is_long_name_spelled, is_orphan, is_same_outside, long_name_at,
   says_why_in_use, uses_its_slots, without_file, without_orphans,
 }
 import ./free_runs { FreeRuns, RunSize, is_set, room_in }
 import ./layout {
-  Position, Slot, chain_matches, chain_size, is_in_use, kind_in, kind_of, max_slots, piece_in,
-  units_in,
+  Position, Slot, chain_matches, chain_size, is_in_use, spec_kind_of, kind_of, max_slots, piece_in,
+  spec_units_in,
 }
 import ./names { Name, is_allowed }
 import ./numbers { Numbers, alias_key, has_number, is_name }
 import ./parts
-import ./pieces { Piece, folded, is_upper_of, piece_at, piece_size }
+import ./pieces { Piece, spec_folded, is_upper_of, piece_at, piece_size }
 import ./rules { is_first_room, is_found, is_lowest_unused, is_taken }
 import ./short_names {
   Key, ShortName, is_plain, key_for, key_of, max_spelling_size, same_key_same_name, short_name_size,
@@ -89,7 +89,7 @@ pub fn Index.of(slots: [Slot], capacity: Size) -> Index {
 type File { alias_base: u64, chain_hash: u64, alias_extension: u32, first: u16, at: u16 }
 
 fn file_at(slots: [Slot], at: Position) -> File {
-  proved require is_file_at(slots, at)
+  proved require spec_has_file(slots, at)
   claim result.at == at and is_file_in(slots, result)
 
   File.of(slots, at - chain_size(slots, at), at)
@@ -98,7 +98,9 @@ fn file_at(slots: [Slot], at: Position) -> File {
 inline fn File.of(slots: [Slot], first: Position, at: Position) -> File {
   require first <= at < slots.size
   claim result.first == first and result.at == at
-  claim if is_file_at(slots, at) and first == first_slot_of(slots, at) { is_file_in(slots, result) }
+  claim if spec_has_file(slots, at) and first == first_slot_of(slots, at) {
+    is_file_in(slots, result)
+  }
 
   alias = Key.of(slots[at])
   File {
@@ -210,7 +212,7 @@ pub fn Index.add(edit self, slots: [Slot], first: Position, at: Position) {
 
 // Removes a file, before its slots are changed.
 pub fn Index.remove(edit self, slots: [Slot], first: Position, at: Position) {
-  proved require @slots == slots and is_file_at(slots, at) and first == first_slot_of(slots, at)
+  proved require @slots == slots and spec_has_file(slots, at) and first == first_slot_of(slots, at)
   claim @slots == without_file(slots, at) and @limit == old @limit and @may_clash == old @may_clash
   claim kind_of.calls.size <= 4 * (old self).crowd()
 
@@ -236,7 +238,7 @@ pub fn Index.remove(edit self, slots: [Slot], first: Position, at: Position) {
 pub inline fn Index.follow(edit self, slots: ProofOnly<List<Slot>>) {
   proved require slots.size == @slots.size and is_same_outside(@slots, slots, 0, 0)
   proved require every at in 0..slots.size {
-    kind_in(slots[at]) == kind_in(@slots[at]) or kind_in(slots[at]) == :free
+    spec_kind_of(slots[at]) == spec_kind_of(@slots[at]) or spec_kind_of(slots[at]) == :free
   }
 
   claim @slots == slots and @limit == old @limit and @may_clash == old @may_clash
@@ -288,7 +290,7 @@ pub fn Index.first_fit(self, size: RunSize) -> Size {
 
 // The same, if the file from `first` to `at` were removed. This leaves the index as it was.
 pub fn Index.first_fit_without(edit self, size: RunSize, first: Position, at: Position) -> Size {
-  proved require is_file_at(@slots, at) and first == first_slot_of(@slots, at)
+  proved require spec_has_file(@slots, at) and first == first_slot_of(@slots, at)
   claim is_first_room(without_file(@slots, at), result, size) and result <= @slots.size
   claim identical(self, old self)
 
@@ -326,7 +328,7 @@ pub fn Index.take_orphans(edit self) -> List<u16> {
 // Returns the alias with the lowest number that's neither a long nor a short name of any file.
 pub fn Index.unused_alias(self, basis: Basis) -> ShortName {
   claim is_lowest_unused(@slots, basis, result) and is_plain(result)
-  claim not is_taken(@slots, folded(spelling_of(result)))
+  claim not is_taken(@slots, spec_folded(spelling_of(result)))
 
   proof has_unused_number(self, basis)
   key = @numbers.lowest_unused(basis)
@@ -335,7 +337,7 @@ pub fn Index.unused_alias(self, basis: Basis) -> ShortName {
     if @numbers.is_lowest_unused(basis, number) and key == alias_key(basis, number) {
       is_lowest_unused(@slots, basis, short)
         and is_plain(short)
-        and not is_taken(@slots, folded(spelling_of(short)))
+        and not is_taken(@slots, spec_folded(spelling_of(short)))
     }
   } by {
     is_lowest_in_slots(self, basis, number, short)
@@ -364,7 +366,7 @@ pub fn Index.find(self, slots: [Slot], text: Str, name: Name, except: Int = -1) 
     // A file's slots are seldom in the cache, so all of them are asked for at once.
     for offset in [1, -1, -3] { slots.prefetch(Int(position) + offset) }
     if kind_of(slots[position]) == :file {
-      proof has_key_of_alias(slots, position, folded(name.units))
+      proof has_key_of_alias(slots, position, spec_folded(name.units))
       if key is some(short) and position != except and Key.of(slots[position]) == short {
         proof is_only_match(self, position, name.units, except)
         if not @may_clash { return position }
@@ -406,7 +408,7 @@ inline fn best_of(by_alias: Matches, by_long_name: Matches) -> Position? {
 }
 
 fn spells_alias(slots: [Slot], at: Position, text: Str) -> Bool {
-  proved require is_file_at(slots, at)
+  proved require spec_has_file(slots, at)
   claim result == is_alias_spelled(slots, at, utf16_of_utf8(text))
 
   alias = short_text(slots[at])
@@ -417,7 +419,7 @@ fn spells_alias(slots: [Slot], at: Position, text: Str) -> Bool {
 fn spells_long_name(chain: [Slot], text: Str) -> Bool {
   require chain.size <= layout.max_chain_size
   proved require chain.size > 0 and is_allowed(text)
-  claim result == (units_in(chain) == utf16_of_utf8(text))
+  claim result == (spec_units_in(chain) == utf16_of_utf8(text))
 
   name = layout.name_in(chain)
   proof utf16_round_trip(text)
@@ -426,9 +428,9 @@ fn spells_long_name(chain: [Slot], text: Str) -> Bool {
 
 // Whether any file but the one at `at` has the same alias as that, in any case.
 pub fn Index.shares_alias(self, slots: [Slot], at: Position) -> Bool {
-  proved require @slots == slots and is_file_at(slots, at)
+  proved require @slots == slots and spec_has_file(slots, at)
   claim result == any other in 0..slots.size {
-    other != at and is_file_at(slots, other) and alias_at(slots, other) == alias_at(slots, at)
+    other != at and spec_has_file(slots, other) and alias_at(slots, other) == alias_at(slots, at)
   }
 
   claim kind_of.calls.size <= @crowd()
@@ -438,7 +440,9 @@ pub fn Index.shares_alias(self, slots: [Slot], at: Position) -> Bool {
   while next is some(position) {
     invariant if next is some(other) { @names.hash_at(other) is not none }
     invariant every other in 0..slots.size {
-      if other != at and is_file_at(slots, other) and name_at(slots, other) == alias_at(slots, at) {
+      if other != at
+          and spec_has_file(slots, other)
+          and name_at(slots, other) == alias_at(slots, at) {
         is_ahead(@names, next, other)
       }
     }
@@ -523,8 +527,8 @@ fn key_at(slots: [Slot], position: Position) -> Key? {
 
 // Returns the chain whose last slot this is.
 fn chain_at(slots: [Slot], position: Position) -> [Slot] {
-  proved require name_at(slots, position) is not none and not is_file_at(slots, position)
-  claim result.size > 0 and name_at(slots, position) == folded(units_in(result))
+  proved require name_at(slots, position) is not none and not spec_has_file(slots, position)
+  claim result.size > 0 and name_at(slots, position) == spec_folded(spec_units_in(result))
   claim result == slots[first_slot_of(slots, position + 1)..position + 1]
 
   proof unfold long_name_at(slots, position + 1)
@@ -548,27 +552,27 @@ inline fn each_name(slots: [Slot], file: File, visit: fn(Position, u64, Key?)) {
 // A long name that could be a short one is hashed by its key, so that one search finds both kinds.
 inline fn key_in(chain: [Slot]) -> Key? {
   require chain.size > 0
-  claim result == key_for(folded(units_in(chain)))
+  claim result == key_for(spec_folded(spec_units_in(chain)))
 
   [slot] = chain else return none
   piece = piece_in(slot)
   size = pieces.size_of(piece)
-  prove pieces.units_of(piece)[..size] == units_in(chain)
+  prove pieces.units_of(piece)[..size] == spec_units_in(chain)
   if size > max_spelling_size { none } else { Key.of_name(pieces.units_of(piece)[..size]) }
 }
 
 inline fn hash_of_key(key: Key) -> u64 {
-  claim result == key_hash(key)
+  claim result == spec_hash_of_key(key)
 
   finish(mix(0, key.base, key.extension))
 }
 
 inline fn hash_of_name(name: Name) -> u64 {
-  claim result == long_hash(folded(name.units))
+  claim result == long_hash(spec_folded(name.units))
 
   var state: u64 = 0
   for i, piece in reverse name.pieces {
-    invariant state == state_from(folded(name.units), i * piece_size)
+    invariant state == state_from(spec_folded(name.units), i * piece_size)
 
     proof mixes_piece(name.units, i * piece_size)
     state = mix_piece(state, piece)
@@ -580,16 +584,17 @@ inline fn hash_of_name(name: Name) -> u64 {
 // An empty piece leaves the starting state alone, so a slot with only a terminator doesn't count.
 inline fn hash_of_chain(chain: [Slot]) -> u64 {
   require chain.size > 0
-  claim result == long_hash(folded(units_in(chain)))
+  claim result == long_hash(spec_folded(spec_units_in(chain)))
 
   proof layout.has_piece(chain, 0)
-  proof mixes_piece(units_in(chain), (chain.size - 1) * piece_size)
+  proof mixes_piece(spec_units_in(chain), (chain.size - 1) * piece_size)
   var state = mix_piece(0, pieces.without_padding(piece_in(chain[0])))
   for i, slot in chain[1..] {
-    invariant state == state_from(folded(units_in(chain)), (chain.size - 1 - i) * piece_size)
+    invariant state
+      == state_from(spec_folded(spec_units_in(chain)), (chain.size - 1 - i) * piece_size)
 
     proof layout.has_piece(chain, i + 1)
-    proof mixes_piece(units_in(chain), (chain.size - 2 - i) * piece_size)
+    proof mixes_piece(spec_units_in(chain), (chain.size - 2 - i) * piece_size)
     state = mix_piece(state, piece_in(slot))
   }
 
@@ -605,11 +610,11 @@ const golden: u64 = 0x9e37_79b9_7f4a_7c15
 const other_factor: u64 = 0xd6e8_feb8_6659_fd93
 
 inline fn mix(state: u64, low: u64, high: u64) -> u64 {
-  fold(state ^ low, golden) ^ fold(high, other_factor)
+  product_of(state ^ low, golden) ^ product_of(high, other_factor)
 }
 
-inline fn fold(a: u64, b: u64) -> u64 {
-  claim result == product_of(a, b)
+inline fn product_of(a: u64, b: u64) -> u64 {
+  claim result == spec_product_of(a, b)
 
   (a *% b) ^ a.mul_high(b)
 }

@@ -1,7 +1,7 @@
 // Tells which files of a folder are the jobs in a copy that was saved earlier. The cutter never
 // moves a short entry, so a file is only compared with the one in the same slot.
 
-import ./files { is_file_at, shown_spelling_at }
+import ./files { spec_has_file, shown_spelling_at }
 import ./layout { Slot, chain_size, details_of, kind_of, name_in, short_name_of }
 
 // What a slot has in the folder, compared with the copy. It's `unrelated` unless both have a short
@@ -10,12 +10,12 @@ pub type Likeness = same_short_name | renamed | unrelated
 
 // A short entry's name is its first 11 bytes, and its attributes are the next. The last 12 are its
 // cluster, time, date and size.
-pub spec fn likeness_in(saved: [Slot], slots: [Slot], at: Int) -> Likeness {
+pub spec fn spec_likeness_at(saved: [Slot], slots: [Slot], at: Int) -> Likeness {
   opaque
 
-  claim result == :unrelated or (is_file_at(saved, at) and is_file_at(slots, at))
+  claim result == :unrelated or (spec_has_file(saved, at) and spec_has_file(slots, at))
 
-  if not is_file_at(saved, at) or not is_file_at(slots, at) { return :unrelated }
+  if not spec_has_file(saved, at) or not spec_has_file(slots, at) { return :unrelated }
   (before, after) = (saved[at], slots[at])
   has_cluster = before[20..22] != [0, 0] or before[26..28] != [0, 0]
   if before[..11] == after[..11] {
@@ -26,7 +26,7 @@ pub spec fn likeness_in(saved: [Slot], slots: [Slot], at: Int) -> Likeness {
 }
 
 pub fn likeness_at(saved: [Slot], slots: [Slot], at: Size) -> Likeness {
-  claim result == likeness_in(saved, slots, at)
+  claim result == spec_likeness_at(saved, slots, at)
 
   if not has_file(saved, at) or not has_file(slots, at) { return :unrelated }
   if short_name_of(saved[at]) == short_name_of(slots[at]) { return :same_short_name }
@@ -44,20 +44,20 @@ pub fn likeness_at(saved: [Slot], slots: [Slot], at: Size) -> Likeness {
 
 // Whether there's a job here that has kept its short name, but has other details, or shows a
 // long name that the copy doesn't show for it.
-pub spec fn is_changed_in(saved: [Slot], slots: [Slot], at: Int) -> Bool {
+pub spec fn spec_has_changed(saved: [Slot], slots: [Slot], at: Int) -> Bool {
   opaque
 
-  claim if result { likeness_in(saved, slots, at) == :same_short_name }
+  claim if result { spec_likeness_at(saved, slots, at) == :same_short_name }
 
-  likeness_in(saved, slots, at) == :same_short_name
+  spec_likeness_at(saved, slots, at) == :same_short_name
     and (saved[at][11] != slots[at][11]
       or saved[at][20..] != slots[at][20..]
       or (shown_spelling_at(slots, at) is some(name) and shown_spelling_at(saved, at) != name))
 }
 
 pub fn has_changed(saved: [Slot], slots: [Slot], at: Size) -> Bool {
-  proved require likeness_in(saved, slots, at) == :same_short_name
-  claim result == is_changed_in(saved, slots, at)
+  proved require spec_likeness_at(saved, slots, at) == :same_short_name
+  claim result == spec_has_changed(saved, slots, at)
 
   if details_of(saved[at]) != details_of(slots[at]) { return true }
   name = shown_name(slots, at) else return false
@@ -68,7 +68,7 @@ pub fn has_changed(saved: [Slot], slots: [Slot], at: Size) -> Bool {
 }
 
 pub fn has_file(slots: [Slot], at: Size) -> Bool {
-  claim result == is_file_at(slots, at)
+  claim result == spec_has_file(slots, at)
 
   at < slots.size and kind_of(slots[at]) == :file
 }

@@ -18,10 +18,12 @@ must not panic
 
 import masks
 import ./names { Name, as_ascii_name, capitals_of, check_spelling, is_allowed, max_name_size }
-import ./pieces { Piece, folded, piece_at, piece_size, same_units_same_piece, unit_of, upper_of }
+import ./pieces {
+  Piece, spec_folded, piece_at, piece_size, same_units_same_piece, unit_of, spec_upper_unit,
+}
 import ./short_names {
   ShortName, can_be_alias, checksum, short_name_for, short_name_size, short_text, spelling_of,
-  sum_of,
+  spec_checksum,
 }
 
 part proofs/layout
@@ -60,14 +62,14 @@ pub const max_chain_size = (max_name_size + piece_size - 1) / piece_size
 // A reserved slot is a volume label, or a subfolder's "." or "..".
 pub type Kind = free | long_name | file | reserved
 
-pub spec fn kind_in(slot: Slot) -> Kind {
+pub spec fn spec_kind_of(slot: Slot) -> Kind {
   if slot[0] is 0x00 | 0xe5 { return :free }
   if slot[11] & 0x3f == 0x0f { return :long_name }
   if slot[11] & 0x08 != 0 or slot[0] == '.' { :reserved } else { :file }
 }
 
 pub inline fn kind_of(slot: Slot) -> Kind {
-  claim result == kind_in(slot)
+  claim result == spec_kind_of(slot)
 
   if slot[0] == deleted_mark or slot[0] == end_mark { return :free }
   if slot[attributes_at] & defined_attributes == disguise { return :long_name }
@@ -96,7 +98,7 @@ pub inline fn short_name_of(slot: Slot) -> ShortName {
 
 // Windows gives a name such as "main.plt" no chain, and sets flags in its short entry instead.
 pub fn name_without_chain(entry: Slot) -> Text {
-  claim capitals_of(result) == folded(spelling_of(entry[..short_name_size]))
+  claim capitals_of(result) == spec_folded(spelling_of(entry[..short_name_size]))
   claim has_case_flags(entry) or utf16_of_utf8(result) == spelling_of(entry[..short_name_size])
 
   text = short_text(entry)
@@ -182,7 +184,7 @@ pub inline fn chain_size(slots: [Slot], at: Size) -> Size {
     if is_chain(slots, at, size) { result == size }
   }
 
-  claim result == chain_length(slots, at)
+  claim result == spec_chain_size(slots, at)
 
   // The checksum is the slowest part, and many files have no chain.
   if at == 0 or kind_of(slots[at - 1]) != :long_name { return 0 }
@@ -202,14 +204,14 @@ pub inline fn chain_size(slots: [Slot], at: Size) -> Size {
 // end of the name, and all have the entry's checksum.
 pub spec fn is_chain(slots: [Slot], at: Int, size: Int) -> Bool {
   1 <= size <= at < slots.size and every i in at - size..at {
-    kind_in(slots[i]) == :long_name
+    spec_kind_of(slots[i]) == :long_name
       and slots[i][0] == at - i + (if i == at - size { 0x40 } else { 0 })
-      and slots[i][13] == sum_of(slots[at][..short_name_size])
+      and slots[i][13] == spec_checksum(slots[at][..short_name_size])
   }
 }
 
 // How many slots a short entry's chain has, or 0 if it has none that's whole.
-pub spec fn chain_length(slots: [Slot], at: Int) -> Int {
+pub spec fn spec_chain_size(slots: [Slot], at: Int) -> Int {
   opaque
 
   claim 0 <= result <= max_chain_size and (result == 0 or is_chain(slots, at, result))
@@ -227,7 +229,7 @@ pub spec fn chain_length(slots: [Slot], at: Int) -> Int {
 }
 
 // A long name's UTF-16 units. It ends at the first 0 in the chain's first slot, if that has one.
-pub spec fn units_in(chain: [Slot]) -> List<u16> {
+pub spec fn spec_units_in(chain: [Slot]) -> List<u16> {
   opaque
 
   require chain.size > 0
@@ -269,14 +271,14 @@ pub spec fn is_in_use(slots: [Slot], i: Int) -> Bool {
   claim if result { 0 <= i < slots.size }
 
   0 <= i < slots.size
-    and (kind_in(slots[i]) is :file | :reserved or any at in i + 1..slots.size {
-      kind_in(slots[at]) == :file
+    and (spec_kind_of(slots[i]) is :file | :reserved or any at in i + 1..slots.size {
+      spec_kind_of(slots[at]) == :file
         and any size in at - i..=max_chain_size { is_chain(slots, at, size) }
     })
 }
 
 pub spec fn is_its_own_alias(units: [u16]) -> Bool {
-  can_be_alias(folded(units)) and folded(units) == units
+  can_be_alias(spec_folded(units)) and spec_folded(units) == units
 }
 
 // A name that's exactly its own alias, such as "MAIN.PLT", needs no chain.
@@ -297,7 +299,7 @@ pub fn chain_size_for(name: Name) -> Size {
 pub fn write_chain(edit chain: [Slot], name: Name, short: ShortName) {
   require chain.size <= name.pieces.size
   claim every i in 0..chain.size {
-    is_written(chain[i], chain.size - i, i == 0, name, sum_of(short))
+    is_written(chain[i], chain.size - i, i == 0, name, spec_checksum(short))
   }
 
   sum = checksum(short)
@@ -320,7 +322,7 @@ pub spec fn is_tied_copy(slot: Slot, source: Slot, sum: Int) -> Bool {
 // Fills a chain from another, and ties it to this short name.
 pub fn copy_chain(edit chain: [Slot], source: [Slot], short: ShortName) {
   require chain.size == source.size
-  claim every i in 0..chain.size { is_tied_copy(chain[i], source[i], sum_of(short)) }
+  claim every i in 0..chain.size { is_tied_copy(chain[i], source[i], spec_checksum(short)) }
 
   sum = checksum(short)
   for i, edit slot in chain {
@@ -331,7 +333,7 @@ pub fn copy_chain(edit chain: [Slot], source: [Slot], short: ShortName) {
 
 // Ties a chain to another short name.
 pub fn tie_chain(edit chain: [Slot], short: ShortName) {
-  claim every i in 0..chain.size { is_tied_copy(chain[i], (old chain)[i], sum_of(short)) }
+  claim every i in 0..chain.size { is_tied_copy(chain[i], (old chain)[i], spec_checksum(short)) }
 
   sum = checksum(short)
   for edit slot in chain { slot[checksum_at] = sum }
@@ -364,9 +366,9 @@ pub inline fn piece_in(slot: Slot) -> Piece {
 }
 
 // Returns the units in a chain, even if no file may have that name.
-pub fn units_of_chain(chain: [Slot]) -> List<u16> {
+pub fn units_in(chain: [Slot]) -> List<u16> {
   require 1 <= chain.size <= max_chain_size
-  claim result == units_in(chain)
+  claim result == spec_units_in(chain)
 
   size = (chain.size - 1) * piece_size + pieces.size_of(piece_in(chain[0]))
   List.filled_by(
@@ -388,7 +390,7 @@ pub spec fn is_name_for(name: [u8]?, units: [u16]) -> Bool {
 // hostile disk can't hand the caller one such as "../passwords".
 pub simd fn name_in(chain: [Slot]) -> Text? {
   require chain.size <= max_chain_size
-  claim if chain.size == 0 { result is none } else { is_name_for(result, units_in(chain)) }
+  claim if chain.size == 0 { result is none } else { is_name_for(result, spec_units_in(chain)) }
 
   // Nearly every name is ASCII, and so is just the low bytes of its units.
   (last, last_high) = halves_in(try chain.first())
@@ -397,7 +399,7 @@ pub simd fn name_in(chain: [Slot]) -> Text? {
   proof ends_at_zero(chain[0], last, last_high, zeros)
   var is_wide = masks.bitmask_x16(lane => last_high[lane] != 0) & ((1 << last_size) - 1)
   var bytes = [u8(0); max_chain_size * piece_size + 3], start: Size = 0
-  spec units = units_in(chain)
+  spec units = spec_units_in(chain)
   prove (is_wide == 0) == every lane in 0..last_size { last_high[lane] == 0 }
   spec is_last_wide = is_wide != 0
   for i, slot in reverse chain[1..] {
@@ -441,19 +443,21 @@ inline fn halves_in(slot: Slot) -> ([u8; 16], [u8; 16]) {
 
 fn foreign_name_in(chain: [Slot], size: Size) -> Text? {
   require chain.size <= max_chain_size, size <= max_name_size
-  proved require chain.size > 0 and size >= 1 and size == units_in(chain).size
-  claim is_name_for(result, units_in(chain))
+  proved require chain.size > 0 and size >= 1 and size == spec_units_in(chain).size
+  claim is_name_for(result, spec_units_in(chain))
 
   var units = [u16(0); max_chain_size * piece_size]
   for i, slot in chain {
-    invariant every at in (chain.size - i) * piece_size..size { units[at] == units_in(chain)[at] }
+    invariant every at in (chain.size - i) * piece_size..size {
+      units[at] == spec_units_in(chain)[at]
+    }
 
     start = (chain.size - 1 - i) * piece_size
     units[start..start + piece_size].copy_from(pieces.units_of(piece_in(slot)))
   }
 
   text = Text.from_utf16(units[..size])
-  proof if not text.bytes.has(0xef) { names.units_round_trip(units_in(chain)) }
+  proof if not text.bytes.has(0xef) { names.units_round_trip(spec_units_in(chain)) }
   check_spelling(text) catch _ { return none }
 
   // An unpaired surrogate has become U+FFFD, whose first byte is 0xef.
@@ -463,11 +467,11 @@ fn foreign_name_in(chain: [Slot], size: Size) -> Text? {
 // Whether a chain holds this name, in any case. A name that fills its slots may have one more, for
 // its terminator.
 pub fn chain_matches(chain: [Slot], name: Name) -> Bool {
-  claim result == (chain.size > 0 and folded(units_in(chain)) == folded(name.units))
+  claim result == (chain.size > 0 and spec_folded(spec_units_in(chain)) == spec_folded(name.units))
 
   if not (chain.size - 1) * piece_size <= name.size <= chain.size * piece_size { return false }
 
-  spec units = units_in(chain)
+  spec units = spec_units_in(chain)
   proof has_piece(chain, 0)
   proof compares_piece(units, name, chain.size - 1)
   last = pieces.without_padding(piece_in(chain[0]))

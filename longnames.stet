@@ -11,16 +11,16 @@ must not panic
 import ./aliases { Basis }
 import ./cleanup
 import ./files {
-  alias_at, deletes_one_file, differ_by_file, first_slot_of, has_name, is_file_at,
+  alias_at, deletes_one_file, differ_by_file, first_slot_of, has_name, spec_has_file,
   is_long_name_spelled, is_same_outside, keeps_short_entries, keeps_spelling, long_name_at,
   shown_spelling_at, shows_long_name, without_file, without_orphans,
 }
 import ./index { Index }
-import ./jobs { is_changed_in, likeness_in }
+import ./jobs { spec_has_changed, spec_likeness_at }
 import ./layout { Slot, chain_size, details_of, end_mark, is_in_use, kind_of, short_name_of }
 import ./names { Name, capitals_of, is_allowed }
 import ./numbers { Numbers }
-import ./pieces { folded }
+import ./pieces { spec_folded }
 import ./rules {
   aliases_are_unique, are_slots_in, can_hold, is_first_room, is_found, is_hidden, is_lowest_unused,
   is_alias_taken, is_only_alias_spelled, is_only_long_name_spelled, keeps_all_but_an_alias,
@@ -218,7 +218,7 @@ pub fn Directory.entries(self) -> List<Entry> {
   claim terminates
   claim every entry in result { entry.is_in(@slots) }
   claim every at in 0..@slots.size {
-    if is_file_at(@slots, at) {
+    if spec_has_file(@slots, at) {
       any entry in result { entry.at() == at }
     }
   }
@@ -411,7 +411,7 @@ pub fn Directory.set_alias(edit self, name: Str, alias: Str) -> Entry fails Refu
 
   first = at - chain_size(@slots, at)
   if is_new { @replace_alias(first, at, short) }
-  chosen = entry_in(@slots, first, at)
+  chosen = entry_from(@slots, first, at)
   proof if is_new { is_listed_anew(old @slots, @slots, listed, chosen, short) }
 
   proof finds_by_alias(old @slots, self, alias, chosen, short)
@@ -524,7 +524,7 @@ pub fn Directory.changes_since(self, saved: Directory) -> List<Change> {
 
   // If another long name has come back in a job's place, the report has that job as it was saved.
   claim every at in 0..saved.slots.size {
-    if is_file_at(saved.slots, at)
+    if spec_has_file(saved.slots, at)
         and shown_spelling_at(@slots, at) is some(name)
         and shown_spelling_at(saved.slots, at) != name {
       any change in result { change.place() == 2 * at }
@@ -564,10 +564,10 @@ pub fn Directory.catch_up(edit self, saved: Directory) -> CaughtUp {
 
   // A file's long name only changes if the report says so.
   claim every at in 0..@slots.size {
-    if is_file_at(@slots, at) and not has_entry_at(result.restored, at) {
+    if spec_has_file(@slots, at) and not has_entry_at(result.restored, at) {
       if has_entry_at(result.lost_inherited_names, at)
           or has_entry_at(result.tidied.lost_long_names, at) {
-        layout.chain_length(@slots, at) == 0
+        layout.spec_chain_size(@slots, at) == 0
       } else {
         keeps_spelling(old @slots, @slots, at)
       }

@@ -1,6 +1,6 @@
 // Long names: which ones are allowed, and when two of them count as the same.
 
-import ./pieces { Piece, folded, piece_at, piece_size, same_units_same_piece }
+import ./pieces { Piece, spec_folded, piece_at, piece_size, same_units_same_piece }
 
 part proofs/names
 
@@ -16,7 +16,7 @@ pub type Name {
   claim every i, piece in @pieces { piece == piece_at(@units, i * piece_size) }
 
 // Two names are the same just if these are.
-pub spec fn capitals_of(text: [u8]) -> List<u16> { folded(utf16_of_utf8(text)) }
+pub spec fn capitals_of(text: [u8]) -> List<u16> { spec_folded(utf16_of_utf8(text)) }
 
 // Whether a file may have this name.
 pub spec fn is_allowed(text: [u8]) -> Bool {

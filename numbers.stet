@@ -174,7 +174,7 @@ inline fn digit_at(key: Key, place: Int) -> Int? {
 
 inline fn with_byte(key: Key, place: Int, byte: u8) -> Key {
   require 0 <= place < base_size
-  claim result == replaced(key, place, byte)
+  claim result == spec_with_byte(key, place, byte)
 
   Key { ..key, base: (key.base & ~(u64(0xff) << (8 * place))) | (u64(byte) << (8 * place)) }
 }

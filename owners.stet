@@ -2,8 +2,8 @@
 // step even if thousands of files share a name, or their names were chosen to collide.
 
 import ./files { alias_at, has_name, long_name_at }
-import ./layout { Slot, chain_size, kind_of, units_of_chain }
-import ./pieces { folded, upper_units }
+import ./layout { Slot, chain_size, kind_of, units_in }
+import ./pieces { spec_folded, folded }
 import ./rules { is_taken_by_other }
 import ./short_names { short_text }
 
@@ -46,7 +46,7 @@ pub fn Owners.of(slots: [Slot]) -> Owners {
     proof unfold long_name_at(slots, at)
     owners.add(short_text(slot).to_utf16(), at)
     first = at - chain_size(slots, at)
-    if first < at { owners.add(units_of_chain(slots[first..at]), at) }
+    if first < at { owners.add(units_in(slots[first..at]), at) }
   }
 
   owners
@@ -57,17 +57,17 @@ pub fn Owners.add(edit self, units: [u16], at: Size) {
   claim every name: List<u16> {
     every except: Int {
       @has_rival(name, except)
-        == ((old self).has_rival(name, except) or (name == folded(units) and at != except))
+        == ((old self).has_rival(name, except) or (name == spec_folded(units) and at != except))
     }
   }
 
-  edit owner = @by_capitals.get_or_insert(upper_units(units), :one(at))
+  edit owner = @by_capitals.get_or_insert(folded(units), :one(at))
   if owner != :one(at) { owner = :several }
 }
 
 // Whether any file but the one at `at` has this name.
 pub fn Owners.has_other(self, units: [u16], at: Size) -> Bool {
-  claim result == @has_rival(folded(units), at)
+  claim result == @has_rival(spec_folded(units), at)
 
-  @by_capitals.get(upper_units(units)) is some(owner) and owner != :one(at)
+  @by_capitals.get(folded(units)) is some(owner) and owner != :one(at)
 }

@@ -17,7 +17,7 @@ type Capital = u16 where it >= 'A'
 
 // The capital of each unit after ASCII. Half of a surrogate pair has no case.
 //
-// It's a table so that `upper_of` needn't call code. slow/importer.sh says why that matters.
+// It's a table so that `spec_upper_unit` needn't call code. slow/importer.sh says why that matters.
 const capital_table: [Capital; 0x1_0000 - 0x80] = find_capitals()
 
 fn find_capitals() -> [Capital; 0x1_0000 - 0x80] {
@@ -35,28 +35,27 @@ fn find_capitals() -> [Capital; 0x1_0000 - 0x80] {
 
 // Names are compared in upper case, one unit at a time, as FAT does.
 pub fn upper_unit(unit: u16) -> u16 {
-  claim result == upper_of(unit)
+  claim result == spec_upper_unit(unit)
 
   if unit < 0x80 { u8(unit).upper_ascii() } else { capital_table[unit - 0x80] }
 }
 
-pub fn upper_units(units: [u16]) -> List<u16> {
-  claim result == folded(units)
+pub fn folded(units: [u16]) -> List<u16> {
+  claim result == spec_folded(units)
 
   units.map(upper_unit)
 }
 
-pub spec fn folded(units: [u16]) -> List<u16> {
+pub spec fn spec_folded(units: [u16]) -> List<u16> {
   opaque
 
   claim result.size == units.size
-  claim every at in 0..units.size { result[at] == upper_of(units[at]) }
+  claim every at in 0..units.size { result[at] == spec_upper_unit(units[at]) }
 
-  units.map(unit => upper_of(unit))
+  units.map(unit => spec_upper_unit(unit))
 }
 
-// What `upper_unit` returns.
-pub spec fn upper_of(unit: u16) -> u16 {
+pub spec fn spec_upper_unit(unit: u16) -> u16 {
   opaque
 
   claim if unit < 'A' { result == unit } else { result >= 'A' }
@@ -221,7 +220,7 @@ fn upper(piece: Piece) -> Piece {
   var changed: Piece = [0; 4]
   for i, unit in units_of(piece) {
     invariant every at in 0..16 {
-      unit_of(changed, at) == if at < i { upper_of(unit_of(piece, at)) } else { 0 }
+      unit_of(changed, at) == if at < i { spec_upper_unit(unit_of(piece, at)) } else { 0 }
     }
 
     set_unit(edit changed, i, upper_unit(unit))
@@ -232,7 +231,9 @@ fn upper(piece: Piece) -> Piece {
 
 // Whether two pieces differ in nothing but case.
 pub inline fn is_same(a: Piece, b: Piece) -> Bool {
-  claim result == every at in 0..piece_size { upper_of(unit_of(a, at)) == upper_of(unit_of(b, at)) }
+  claim result == every at in 0..piece_size {
+    spec_upper_unit(unit_of(a, at)) == spec_upper_unit(unit_of(b, at))
+  }
 
   proof same_units_same_piece(upper(a), upper(b))
   prove if (a[0] ^ b[0]) | (a[1] ^ b[1]) | (a[2] ^ b[2]) | (a[3] ^ b[3]) == 0 { a == b }

@@ -4,7 +4,7 @@
 part of longnames
 
 import ./jobs { likeness_at, shown_name }
-import ./layout { copy_chain, kind_in, units_of_chain }
+import ./layout { copy_chain, spec_kind_of, units_in }
 import ./owners { Owners }
 import ./short_names { checksum }
 
@@ -27,12 +27,12 @@ fn Directory.drop_inherited_names(edit self, saved: [Slot]) -> List<Entry> {
 // copy shows in its slot, and has the same checksum. With another, it was tied to that file on
 // purpose, as when the office chooses an alias.
 fn files_with_inherited_names(saved: [Slot], slots: [Slot]) -> List<Size> {
-  claim every at in result { is_file_at(slots, at) }
+  claim every at in result { spec_has_file(slots, at) }
   claim every at in 0..slots.size { result.has(at) == is_heir(saved, slots, at) }
 
   var heirs = List<Size>()
   for at in 0..slots.size {
-    invariant every other in heirs { other < at and is_file_at(slots, other) }
+    invariant every other in heirs { other < at and spec_has_file(slots, other) }
     invariant every other in 0..at { heirs.has(other) == is_heir(saved, slots, other) }
 
     if likeness_at(saved, slots, at) != :unrelated { continue }
@@ -50,10 +50,10 @@ fn files_with_inherited_names(saved: [Slot], slots: [Slot]) -> List<Size> {
 // Whether there's a new file here, with just the long name and the checksum that the copy has in
 // its slot.
 spec fn is_heir(saved: [Slot], slots: [Slot], at: Int) -> Bool {
-  likeness_in(saved, slots, at) == :unrelated
+  spec_likeness_at(saved, slots, at) == :unrelated
     and shown_spelling_at(slots, at) is not none
     and shown_spelling_at(slots, at) == shown_spelling_at(saved, at)
-    and short_names.sum_of(slots[at][..11]) == short_names.sum_of(saved[at][..11])
+    and short_names.spec_checksum(slots[at][..11]) == short_names.spec_checksum(saved[at][..11])
 }
 
 // Whether these are just the new files that have inherited a long name.
@@ -110,10 +110,10 @@ fn give_names_back(saved: [Slot], edit slots: [Slot]) -> (List<Size>, List<Block
     invariant has_given_back(saved, old slots, slots, restored)
       and are_blocked_before(saved, slots, blocked, at)
 
-    if not has_lost_its_name(saved, slots, at) { continue }
+    if not lacks_its_name(saved, slots, at) { continue }
     first = at - chain_size(saved, at)
-    name = units_of_chain(saved[first..at])
-    prove long_name_at(saved, at) == pieces.folded(name)
+    name = units_in(saved[first..at])
+    prove long_name_at(saved, at) == pieces.spec_folded(name)
     if owners.has_other(name, at) {
       blocked.push(Blocked { at, reason: :taken })
     } else if slots[first..at].any(slot => kind_of(slot) != :free) {
@@ -133,21 +133,21 @@ fn give_names_back(saved: [Slot], edit slots: [Slot]) -> (List<Size>, List<Block
   (restored, blocked)
 }
 
-fn has_lost_its_name(saved: [Slot], slots: [Slot], at: Size) -> Bool {
-  claim result == lacks_its_name(saved, slots, at)
+fn lacks_its_name(saved: [Slot], slots: [Slot], at: Size) -> Bool {
+  claim result == spec_lacks_its_name(saved, slots, at)
 
   likeness_at(saved, slots, at) != :unrelated
     and shown_name(slots, at) is none
     and shown_name(saved, at) is not none
 }
 
-spec fn lacks_its_name(saved: [Slot], slots: [Slot], at: Int) -> Bool {
+spec fn spec_lacks_its_name(saved: [Slot], slots: [Slot], at: Int) -> Bool {
   had_long_name(saved, slots, at) and shown_spelling_at(slots, at) is none
 }
 
 // Whether there's a job here that shows a long name in the copy.
 spec fn had_long_name(saved: [Slot], slots: [Slot], at: Int) -> Bool {
-  likeness_in(saved, slots, at) != :unrelated and shown_spelling_at(saved, at) is not none
+  spec_likeness_at(saved, slots, at) != :unrelated and shown_spelling_at(saved, at) is not none
 }
 
 // Whether such a job has that name, spelled as it was and in the same slots, and no other file has
@@ -164,13 +164,13 @@ spec fn is_in_the_way(saved: [Slot], slots: [Slot], at: Int, obstacle: Obstacle)
   match obstacle {
     :taken => long_name_at(saved, at) is some(name) and is_taken_by_other(slots, name, at)
     :no_room => any i in first_slot_of(saved, at)..at {
-      0 <= i < slots.size and kind_in(slots[i]) != :free
+      0 <= i < slots.size and spec_kind_of(slots[i]) != :free
     }
   }
 }
 
 spec fn can_have_its_name_back(saved: [Slot], slots: [Slot], at: Int) -> Bool {
-  lacks_its_name(saved, slots, at)
+  spec_lacks_its_name(saved, slots, at)
     and not is_in_the_way(saved, slots, at, :taken)
     and not is_in_the_way(saved, slots, at, :no_room)
 }
@@ -186,12 +186,12 @@ spec fn are_restored(saved: [Slot], slots: [Slot], entries: [Entry]) -> Bool {
 spec fn are_not_restored(saved: [Slot], slots: [Slot], items: [NotRestored]) -> Bool {
   (every item in items {
     item.job.is_in(slots)
-      and lacks_its_name(saved, slots, item.job.at())
+      and spec_lacks_its_name(saved, slots, item.job.at())
       and shown_spelling_at(saved, item.job.at()) == utf16_of_utf8(item.name)
       and is_in_the_way(saved, slots, item.job.at(), item.reason)
   })
     and every at in 0..slots.size {
-      if lacks_its_name(saved, slots, at) {
+      if spec_lacks_its_name(saved, slots, at) {
         any item in items { item.job.at() == at }
       }
     }

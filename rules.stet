@@ -3,12 +3,12 @@
 
 import ./aliases { Basis, max_number }
 import ./files {
-  alias_at, first_slot_of, has_name, is_alias_spelled, is_file_at, is_long_name_spelled, is_orphan,
-  keeps_names, long_name_at, shown_spelling_at, shows_long_name,
+  alias_at, first_slot_of, has_name, is_alias_spelled, spec_has_file, is_long_name_spelled,
+  is_orphan, keeps_names, long_name_at, shown_spelling_at, shows_long_name,
 }
 import ./layout { Slot, is_in_use, is_its_own_alias, slot_size }
 import ./names { capitals_of, is_allowed }
-import ./pieces { folded }
+import ./pieces { spec_folded }
 import ./short_names { spelling_of }
 
 // Whether these slots are the first bytes, and are followed by an end mark or by nothing.
@@ -40,14 +40,14 @@ pub spec fn is_taken_by_other(slots: [Slot], name: [u16], except: Int) -> Bool {
 // Whether no file's alias is another's long or short name.
 pub spec fn aliases_are_unique(slots: [Slot]) -> Bool {
   every at in 0..slots.size {
-    if is_file_at(slots, at) { not is_taken_by_other(slots, alias_at(slots, at), at) }
+    if spec_has_file(slots, at) { not is_taken_by_other(slots, alias_at(slots, at), at) }
   }
 }
 
 // Whether this is the file that a name means when it's spelled so, or else none has the name. The
 // file at `except` doesn't count.
 pub spec fn is_found(slots: [Slot], spelling: [u16], found: Int?, except: Int) -> Bool {
-  name = folded(spelling)
+  name = spec_folded(spelling)
   (if found is some(at) { at != except and has_name(slots, at, name) })
     and every other in 0..slots.size {
       if other != except and has_name(slots, other, name) {
@@ -63,7 +63,7 @@ spec fn precedence(slots: [Slot], at: Int, spelling: [u16]) -> Int {
     at
   } else if is_long_name_spelled(slots, at, spelling) {
     slots.size + at
-  } else if alias_at(slots, at) == folded(spelling) {
+  } else if alias_at(slots, at) == spec_folded(spelling) {
     2 * slots.size + at
   } else {
     3 * slots.size + at
@@ -87,7 +87,7 @@ pub spec fn is_only_long_name_spelled(slots: [Slot], at: Int, spelling: [u16]) -
 }
 
 pub spec fn is_number_taken(slots: [Slot], basis: Basis, number: Int) -> Bool {
-  is_taken(slots, folded(spelling_of(basis.with_number(number))))
+  is_taken(slots, spec_folded(spelling_of(basis.with_number(number))))
 }
 
 pub spec fn is_lowest_unused(slots: [Slot], basis: Basis, alias: [u8]) -> Bool {
@@ -127,7 +127,7 @@ pub spec fn can_hold(slots: [Slot], capacity: Int, name: [u8]) -> Bool {
 pub spec fn keeps_others(before: [Slot], after: [Slot], changed: Int) -> Bool {
   before.size <= after.size and every i in 0..before.size {
     if is_in_use(before, i) and not first_slot_of(before, changed) <= i <= changed {
-      after[i] == before[i] and (not is_file_at(before, i) or keeps_names(before, after, i))
+      after[i] == before[i] and (not spec_has_file(before, i) or keeps_names(before, after, i))
     }
   }
 }
@@ -138,8 +138,8 @@ pub spec fn keeps_all_but_an_alias(before: [Slot], after: [Slot], changed: Int) 
   after.size == before.size
     and keeps_others(before, after, changed)
     and every at in 0..before.size {
-      is_file_at(after, at) == is_file_at(before, at)
-        and if is_file_at(before, at) {
+      spec_has_file(after, at) == spec_has_file(before, at)
+        and if spec_has_file(before, at) {
           first_slot_of(after, at) == first_slot_of(before, at)
             and long_name_at(after, at) == long_name_at(before, at)
             and shown_spelling_at(after, at) == shown_spelling_at(before, at)
@@ -162,9 +162,9 @@ pub spec fn is_alias_taken(slots: [Slot], alias: [u16], at: Int) -> Bool {
 pub spec fn must_yield(slots: [Slot], at: Int) -> Bool {
   opaque
 
-  claim if result { is_file_at(slots, at) }
+  claim if result { spec_has_file(slots, at) }
 
-  is_file_at(slots, at)
+  spec_has_file(slots, at)
     and shown_name_at(slots, at) is some(name)
     and name != alias_at(slots, at)
     and (is_alias_before(slots, name, slots.size) or is_long_name_before(slots, name, at))
@@ -185,9 +185,11 @@ pub spec fn shown_name_at(slots: [Slot], at: Int) -> List<u16>? {
 }
 
 pub spec fn is_alias_before(slots: [Slot], name: [u16], end: Int) -> Bool {
-  any at in 0..end { is_file_at(slots, at) and alias_at(slots, at) == name }
+  any at in 0..end { spec_has_file(slots, at) and alias_at(slots, at) == name }
 }
 
 pub spec fn is_long_name_before(slots: [Slot], name: [u16], end: Int) -> Bool {
-  any at in 0..end { is_file_at(slots, at) and shown_name_at(slots, at) == name }
+  any at in 0..end {
+    spec_has_file(slots, at) and shown_name_at(slots, at) == name
+  }
 }

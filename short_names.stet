@@ -1,7 +1,7 @@
 // Short names, which have a base of up to eight characters and an extension of up to three.
 
 import ./names { Name, is_forbidden }
-import ./pieces { folded, upper_of, upper_unit }
+import ./pieces { spec_folded, spec_upper_unit, upper_unit }
 
 part proofs/short_names
 
@@ -72,8 +72,8 @@ pub spec fn spelling_of(short: [u8]) -> List<u16> {
 
   require short.size == short_name_size
 
-  spec dot = max(padding_at(short[..base_size]), 1)
-  spec rest = padding_at(short[base_size..])
+  spec dot = max(spec_size_without_padding(short[..base_size]), 1)
+  spec rest = spec_size_without_padding(short[base_size..])
   claim result.size == if rest == 0 { dot } else { dot + 1 + rest }
   claim every at in 0..result.size {
     result[at]
@@ -84,8 +84,8 @@ pub spec fn spelling_of(short: [u8]) -> List<u16> {
       }
   }
 
-  base = max(padding_at(short[..base_size]), 1)
-  extension = padding_at(short[base_size..])
+  base = max(spec_size_without_padding(short[..base_size]), 1)
+  extension = spec_size_without_padding(short[base_size..])
   units = range_list(0, short_name_size).map(at => unit_shown(short, at))
   if extension == 0 {
     units[..base]
@@ -95,14 +95,14 @@ pub spec fn spelling_of(short: [u8]) -> List<u16> {
 }
 
 // Where the spaces at the end of a field start.
-pub spec fn padding_at(field: [u8]) -> Int {
+pub spec fn spec_size_without_padding(field: [u8]) -> Int {
   opaque
 
   decreases field.size
   claim 0 <= result <= field.size and (result == 0 or field[result - 1] != ' ')
   claim every at in result..field.size { field[at] == ' ' }
 
-  if field.last() == ' ' { padding_at(field[..field.size - 1]) } else { field.size }
+  if field.last() == ' ' { spec_size_without_padding(field[..field.size - 1]) } else { field.size }
 }
 
 pub spec fn unit_shown(short: [u8], at: Int) -> u16 {
@@ -140,13 +140,13 @@ pub spec fn can_be_alias(capitals: [u16]) -> Bool {
 
 // Returns the short name that differs from a name only in case, if there is one.
 pub fn as_short_name(units: [u16]) -> ShortName? {
-  claim (result is not none) == fits_short_name(folded(units))
+  claim (result is not none) == fits_short_name(spec_folded(units))
   claim if result is some(short) { is_short_char(short[0]) }
   claim if result is some(short) {
-    is_plain(short) and folded(spelling_of(short)) == folded(units)
+    is_plain(short) and spec_folded(spelling_of(short)) == spec_folded(units)
   }
 
-  spec capitals = folded(units)
+  spec capitals = spec_folded(units)
   dot = units.find('.') else units.size
   prove dot == dot_in(capitals)
   if not 1 <= dot <= base_size or units.size - dot > extension_size + 1 { return none }
@@ -171,11 +171,11 @@ pub fn as_short_name(units: [u16]) -> ShortName? {
 
 // The number that ties a long name's slots to their short entry.
 pub inline fn checksum(short: ShortName) -> u8 {
-  claim result == sum_of(short)
+  claim result == spec_checksum(short)
 
   var sum: u8 = 0
   for i, byte in short {
-    invariant sum == sum_of(short[..i])
+    invariant sum == spec_checksum(short[..i])
 
     sum = sum.rotate_right(1) +% byte
   }
@@ -184,14 +184,14 @@ pub inline fn checksum(short: ShortName) -> u8 {
 }
 
 // The checksum as VFAT defines it. Before each byte is added, the lowest bit moves to the top.
-pub spec fn sum_of(bytes: [u8]) -> Int {
+pub spec fn spec_checksum(bytes: [u8]) -> Int {
   opaque
 
   decreases bytes.size
   claim 0 <= result < 256
 
   last = bytes.last() else return 0
-  sum = sum_of(bytes[..bytes.size - 1])
+  sum = spec_checksum(bytes[..bytes.size - 1])
   (sum % 2 * 128 + sum / 2 + last) % 256
 }
 
@@ -268,7 +268,7 @@ fn foreign_text(short: [u8]) -> Text {
 }
 
 fn size_without_padding(field: [u8]) -> Size {
-  claim result <= field.size and result == padding_at(field)
+  claim result <= field.size and result == spec_size_without_padding(field)
 
   var size = field.size
   while size > 0 and field[size - 1] == ' ' { size -= 1 }
@@ -277,10 +277,10 @@ fn size_without_padding(field: [u8]) -> Size {
 
 // Whether a short name differs from a name in nothing but case.
 pub fn short_name_matches(short: ShortName, name: Name) -> Bool {
-  claim result == (folded(spelling_of(short)) == folded(name.units))
+  claim result == (spec_folded(spelling_of(short)) == spec_folded(name.units))
 
   proof if key_of(name) == Key.of(short) {
-    same_key_same_name(folded(spelling_of(short)), folded(name.units))
+    same_key_same_name(spec_folded(spelling_of(short)), spec_folded(name.units))
   }
 
   key_of(name) == Key.of(short)
@@ -288,10 +288,10 @@ pub fn short_name_matches(short: ShortName, name: Name) -> Bool {
 
 // Returns the short name that differs from a name only in case, if there's one that DOS can open.
 pub fn short_name_for(name: Name) -> ShortName? {
-  claim (result is not none) == can_be_alias(folded(name.units))
+  claim (result is not none) == can_be_alias(spec_folded(name.units))
   claim if result is some(short) { is_short_char(short[0]) and name.size <= max_spelling_size }
   claim if result is some(short) {
-    is_plain(short) and folded(spelling_of(short)) == folded(name.units)
+    is_plain(short) and spec_folded(spelling_of(short)) == spec_folded(name.units)
   }
 
   if name.size > max_spelling_size { return none }
@@ -309,7 +309,7 @@ fn has_device_base(short: ShortName) -> Bool {
 }
 
 pub inline fn key_of(name: Name) -> Key? {
-  claim result == key_for(folded(name.units))
+  claim result == key_for(spec_folded(name.units))
 
   if name.size > max_spelling_size { return none }
   units = pieces.units_of(name.pieces[0])
@@ -373,7 +373,7 @@ fn standard_bytes(is_first: Bool) -> [u8; 256] {
 // It takes a slice so that it can read a slot in place.
 pub inline fn Key.of(short: [u8]) -> Key {
   require short.size >= short_name_size
-  claim result == key_for(folded(spelling_of(short[..short_name_size])))
+  claim result == key_for(spec_folded(spelling_of(short[..short_name_size])))
 
   var base = u64(standard_first_byte[short[0]]), extension: u32 = 0
   for i in 1..base_size { base |= u64(standard_byte[short[i]]) << (8 * i) }
@@ -388,9 +388,9 @@ pub inline fn Key.of(short: [u8]) -> Key {
 
 // Returns the key of the short names that read as this name, if there are any.
 pub fn Key.of_name(units: [u16]) -> Key? {
-  claim result == key_for(folded(units))
+  claim result == key_for(spec_folded(units))
 
-  spec capitals = folded(units)
+  spec capitals = spec_folded(units)
   dot = units.find('.') else units.size
   prove dot == dot_in(capitals)
   if not 1 <= dot <= base_size or units.size - dot > extension_size + 1 { return none }
@@ -418,7 +418,7 @@ pub fn Key.of_name(units: [u16]) -> Key? {
 }
 
 fn byte_for(unit: u16) -> u8? {
-  claim result == byte_of(upper_of(unit))
+  claim result == byte_of(spec_upper_unit(unit))
 
   proof finds_byte(unit)
   if unit < 0x80 {

@@ -65,7 +65,7 @@ fn Directory.store(
 }
 
 fn Directory.delete(edit self, first: Size, at: Size) {
-  proved require is_file_at(@slots, at) and first == first_slot_of(@slots, at)
+  proved require spec_has_file(@slots, at) and first == first_slot_of(@slots, at)
   claim @slots == without_file(old @slots, at) and @capacity == old @capacity
   claim kind_of.calls.size <= 4 * (old @index).crowd()
 
@@ -75,9 +75,9 @@ fn Directory.delete(edit self, first: Size, at: Size) {
 
 // The caller has seen that no other file has this name.
 fn Directory.replace_alias(edit self, first: Size, at: Size, short: ShortName) {
-  proved require is_file_at(@slots, at) and first == first_slot_of(@slots, at)
+  proved require spec_has_file(@slots, at) and first == first_slot_of(@slots, at)
   proved require short[0] is not (0x00 | 0xe5 | '.')
-    and not is_taken_by_other(@slots, folded(spelling_of(short)), at)
+    and not is_taken_by_other(@slots, spec_folded(spelling_of(short)), at)
   claim has_new_alias(old @slots, @slots, at, short) and @capacity == old @capacity
   claim kind_of.calls.size <= 4 * (old @index).crowd() + 1
   claim if aliases_are_unique(old @slots) { aliases_are_unique(@slots) }

@@ -1,7 +1,7 @@
 // Loops over a whole directory, which use several cores if it's large.
 
 import parallel
-import ./files { is_file_at }
+import ./files { spec_has_file }
 import ./layout { Slot, end_mark, is_file, max_slots, slot_size }
 import ./parts { is_large, seems_large }
 
@@ -59,7 +59,7 @@ pub fn file_positions(slots: [Slot]) -> List<u16> {
     while bits != 0 {
       invariant 0 <= done <= 64 and are_files_before(slots, positions, word * 64 + done)
       invariant every i in 0..64 {
-        has_bit(bits, i) == (i >= done and is_file_at(slots, word * 64 + i))
+        has_bit(bits, i) == (i >= done and spec_has_file(slots, word * 64 + i))
       }
 
       spec done = bits.trailing_zeros() + 1
@@ -74,7 +74,7 @@ pub fn file_positions(slots: [Slot]) -> List<u16> {
 // Returns a bit for each of the 64 slots from `start` on, which is set if that's a short entry.
 inline fn file_bits(slots: [Slot], start: Size) -> u64 {
   require start <= slots.size
-  claim every i in 0..64 { has_bit(result, i) == is_file_at(slots, start + i) }
+  claim every i in 0..64 { has_bit(result, i) == spec_has_file(slots, start + i) }
 
   var bits: u64 = 0
   for i, slot in slots[start..].first_items(64) { bits |= u64(Int(is_file(slot))) << i }
@@ -88,7 +88,7 @@ pub spec fn are_files_before(slots: [Slot], positions: [u16], end: Int) -> Bool 
     and has_no_file(slots, end_of(positions, positions.size), end)
     and every i, at in positions {
       end_of(positions, i) <= at
-        and is_file_at(slots, at)
+        and spec_has_file(slots, at)
         and has_no_file(slots, end_of(positions, i), at)
     }
 }
@@ -99,14 +99,14 @@ pub spec fn end_of(positions: [u16], count: Int) -> Int {
 }
 
 pub spec fn has_no_file(slots: [Slot], from: Int, to: Int) -> Bool {
-  every at in from..to { not is_file_at(slots, at) }
+  every at in from..to { not spec_has_file(slots, at) }
 }
 
 pub proof fn has_every_file(slots: [Slot], positions: [u16], count: Int) {
   require are_files_before(slots, positions, slots.size), 0 <= count <= positions.size
   decreases count
   claim every at in 0..end_of(positions, count) {
-    if is_file_at(slots, at) {
+    if spec_has_file(slots, at) {
       any i in 0..count { positions[i] == at }
     }
   }

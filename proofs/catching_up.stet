@@ -7,9 +7,9 @@ spec fn has_lost_names(before: [Slot], after: [Slot], lost: [Entry]) -> Bool {
   opaque
 
   deletes_only_long_names(before, after) and every at in 0..before.size {
-    if is_file_at(before, at) {
+    if spec_has_file(before, at) {
       if has_entry_at(lost, at) {
-        layout.chain_length(after, at) == 0
+        layout.spec_chain_size(after, at) == 0
       } else {
         keeps_spelling(before, after, at)
       }
@@ -31,16 +31,16 @@ proof fn loses_just_those(before: [Slot], after: [Slot], lost: [Entry]) {
 
   prove deletes_only_long_names(before, after)
   prove every at in 0..before.size {
-    if is_file_at(before, at) {
+    if spec_has_file(before, at) {
       if has_entry_at(lost, at) {
-        layout.chain_length(after, at) == 0
+        layout.spec_chain_size(after, at) == 0
       } else {
         keeps_spelling(before, after, at)
       }
     }
   } by {
-    if layout.chain_length(after, at) > 0 {
-      files.has_one_chain(before, at, layout.chain_length(after, at))
+    if layout.spec_chain_size(after, at) > 0 {
+      files.has_one_chain(before, at, layout.spec_chain_size(after, at))
     }
 
     if not has_entry_at(lost, at) {
@@ -53,7 +53,7 @@ proof fn loses_just_those(before: [Slot], after: [Slot], lost: [Entry]) {
 proof fn sweeps_up(slots: [Slot]) {
   claim deletes_only_long_names(slots, without_orphans(slots))
   claim every at in 0..slots.size {
-    if is_file_at(slots, at) { keeps_spelling(slots, without_orphans(slots), at) }
+    if spec_has_file(slots, at) { keeps_spelling(slots, without_orphans(slots), at) }
   } by {
     files.spelling_is_kept(slots, without_orphans(slots), at)
   }
@@ -125,9 +125,9 @@ proof fn catches_up(
   }
 
   claim every at in 0..after.size {
-    if is_file_at(after, at) and not has_entry_at(report.restored, at) {
+    if spec_has_file(after, at) and not has_entry_at(report.restored, at) {
       if has_entry_at(heirs, at) or has_entry_at(lost, at) {
-        layout.chain_length(after, at) == 0
+        layout.spec_chain_size(after, at) == 0
       } else {
         keeps_spelling(before, after, at)
       }

@@ -5,14 +5,14 @@ part of longnames
 // Whether the file here has been given this short name and its chain the new checksum, and nothing
 // else has changed.
 spec fn is_retied(before: [Slot], tied: [Slot], at: Int, short: [u8]) -> Bool {
-  is_file_at(before, at)
+  spec_has_file(before, at)
     and short.size == short_name_size
     and short[0] is not (0x00 | 0xe5 | '.')
     and tied.size == before.size
     and is_renamed(before[at], tied[at], short)
     and every i in 0..before.size {
       if first_slot_of(before, at) <= i < at {
-        layout.is_tied_copy(tied[i], before[i], short_names.sum_of(short))
+        layout.is_tied_copy(tied[i], before[i], short_names.spec_checksum(short))
       } else {
         i == at or tied[i] == before[i]
       }
@@ -31,7 +31,7 @@ proof fn keeps_its_chain(before: [Slot], tied: [Slot], at: Int, short: [u8]) {
   require is_retied(before, tied, at, short)
 
   spec first = first_slot_of(before, at)
-  claim is_file_at(tied, at) and 0 <= first_slot_of(tied, at) <= first
+  claim spec_has_file(tied, at) and 0 <= first_slot_of(tied, at) <= first
   claim first == at or first_slot_of(tied, at) == first
   claim every i in first_slot_of(tied, at)..first { files.is_orphan(before, i) }
 
@@ -45,14 +45,14 @@ proof fn keeps_its_chain(before: [Slot], tied: [Slot], at: Int, short: [u8]) {
 // Whether the file here has this short name, and any other slot that has changed is in its chain or
 // was an orphan.
 spec fn has_new_alias(before: [Slot], after: [Slot], at: Int, short: [u8]) -> Bool {
-  is_file_at(before, at)
+  spec_has_file(before, at)
     and keeps_all_but_an_alias(before, after, at)
     and is_renamed(before[at], after[at], short)
-    and alias_at(after, at) == folded(spelling_of(short))
+    and alias_at(after, at) == spec_folded(spelling_of(short))
     and every i in 0..before.size {
       first_slot_of(before, at) <= i <= at
         or after[i] == before[i]
-        or (files.is_orphan(before, i) and layout.kind_in(after[i]) == :free)
+        or (files.is_orphan(before, i) and layout.spec_kind_of(after[i]) == :free)
     }
 }
 
@@ -71,22 +71,22 @@ proof fn changes_one_alias(before: [Slot], tied: [Slot], after: [Slot], at: Int,
 
   keeps_its_chain(before, tied, at, short)
   first = first_slot_of(before, at)
-  prove is_file_at(after, at)
+  prove spec_has_file(after, at)
   if first < at {
-    layout.copy_reads_back(after[first..at], before[first..at], short_names.sum_of(short))
+    layout.copy_reads_back(after[first..at], before[first..at], short_names.spec_checksum(short))
   } else if first_slot_of(tied, at) < at {
     // Freeing the slot before the short entry is what keeps an ignored name from coming back.
-    prove layout.kind_in(after[at - 1]) == :free
+    prove layout.spec_kind_of(after[at - 1]) == :free
   }
 
   prove first_slot_of(after, at) == first
   prove long_name_at(after, at) == long_name_at(before, at)
   prove shown_spelling_at(after, at) == shown_spelling_at(before, at)
-  prove alias_at(after, at) == folded(spelling_of(short))
+  prove alias_at(after, at) == spec_folded(spelling_of(short))
   files.uses_its_slots(before, at)
-  prove every i in 0..before.size { is_file_at(after, i) == is_file_at(before, i) }
+  prove every i in 0..before.size { spec_has_file(after, i) == spec_has_file(before, i) }
   prove every other in 0..before.size {
-    if other != at and is_file_at(before, other) { keeps_spelling(before, after, other) }
+    if other != at and spec_has_file(before, other) { keeps_spelling(before, after, other) }
   } by {
     files.spelling_is_kept(before, after, other)
   }
@@ -95,14 +95,14 @@ proof fn changes_one_alias(before: [Slot], tied: [Slot], after: [Slot], at: Int,
 // What the index needs, to take the file out and put it back.
 proof fn leaves_the_rest(before: [Slot], after: [Slot], at: Int, short: [u8]) {
   require has_new_alias(before, after, at, short)
-  require not is_taken_by_other(before, folded(spelling_of(short)), at)
+  require not is_taken_by_other(before, spec_folded(spelling_of(short)), at)
 
   spec rest = without_file(after, at)
   claim differ_by_file(rest, after, first_slot_of(before, at), at)
   claim is_same_outside(without_file(before, at), rest, 0, 0)
   claim every i in 0..rest.size {
-    layout.kind_in(rest[i]) == layout.kind_in(without_file(before, at)[i])
-      or layout.kind_in(rest[i]) == :free
+    layout.spec_kind_of(rest[i]) == layout.spec_kind_of(without_file(before, at)[i])
+      or layout.spec_kind_of(rest[i]) == :free
   }
 
   claim not is_taken(rest, alias_at(after, at))
@@ -120,15 +120,15 @@ proof fn leaves_the_rest(before: [Slot], after: [Slot], at: Int, short: [u8]) {
 }
 
 proof fn keeps_other_names(before: [Slot], after: [Slot], at: Int) {
-  require is_file_at(before, at), keeps_all_but_an_alias(before, after, at)
+  require spec_has_file(before, at), keeps_all_but_an_alias(before, after, at)
   claim every other in 0..before.size {
-    if other != at and is_file_at(before, other) { files.keeps_names(before, after, other) }
+    if other != at and spec_has_file(before, other) { files.keeps_names(before, after, other) }
   }
 }
 
 proof fn is_listed_anew(before: [Slot], after: [Slot], file: Entry, chosen: Entry, short: [u8]) {
   spec at = file.at()
-  spec alias = folded(spelling_of(short))
+  spec alias = spec_folded(spelling_of(short))
 
   require short_names.is_plain(short), has_new_alias(before, after, at, short)
   require not is_taken_by_other(before, alias, at)
@@ -149,8 +149,8 @@ proof fn finds_by_alias(before: [Slot], directory: Directory, alias: Str, job: E
   spec wanted = capitals_of(alias)
   spec at = job.at()
 
-  require is_allowed(alias), is_file_at(before, at), not is_alias_taken(before, wanted, at)
-  require short.size == short_name_size, folded(spelling_of(short)) == wanted
+  require is_allowed(alias), spec_has_file(before, at), not is_alias_taken(before, wanted, at)
+  require short.size == short_name_size, spec_folded(spelling_of(short)) == wanted
   require job.is_in(directory.slots)
   require if alias_at(before, at) == wanted {
     directory.slots == before

@@ -6,19 +6,20 @@ part of files
 pub spec fn owner_of(slots: [Slot], i: Int) -> Int {
   opaque
 
-  claim result == -1 or (is_file_at(slots, result) and first_slot_of(slots, result) <= i < result)
+  claim result == -1
+    or (spec_has_file(slots, result) and first_slot_of(slots, result) <= i < result)
   claim if result == -1 {
     every at in 0..slots.size {
-      not (is_file_at(slots, at) and first_slot_of(slots, at) <= i < at)
+      not (spec_has_file(slots, at) and first_slot_of(slots, at) <= i < at)
     }
   }
 
   for at in 0..slots.size {
     invariant every other in 0..at {
-      not (is_file_at(slots, other) and first_slot_of(slots, other) <= i < other)
+      not (spec_has_file(slots, other) and first_slot_of(slots, other) <= i < other)
     }
 
-    if is_file_at(slots, at) and first_slot_of(slots, at) <= i < at { return at }
+    if spec_has_file(slots, at) and first_slot_of(slots, at) <= i < at { return at }
   }
 
   -1
@@ -26,35 +27,36 @@ pub spec fn owner_of(slots: [Slot], i: Int) -> Int {
 
 pub proof fn has_one_chain(slots: [Slot], at: Int, size: Int) {
   require size <= max_chain_size, is_chain(slots, at, size)
-  claim chain_length(slots, at) == size
+  claim spec_chain_size(slots, at) == size
 }
 
 pub proof fn says_why_in_use(slots: [Slot], i: Int) {
   claim is_in_use(slots, i)
-    == (0 <= i < slots.size and (kind_in(slots[i]) is :file | :reserved or owner_of(slots, i) >= 0))
-  claim if owner_of(slots, i) >= 0 { 0 <= i and kind_in(slots[i]) == :long_name }
+    == (0 <= i < slots.size
+      and (spec_kind_of(slots[i]) is :file | :reserved or owner_of(slots, i) >= 0))
+  claim if owner_of(slots, i) >= 0 { 0 <= i and spec_kind_of(slots[i]) == :long_name }
 }
 
 pub proof fn uses_its_slots(slots: [Slot], at: Int) {
-  require is_file_at(slots, at)
+  require spec_has_file(slots, at)
   claim first_slot_of(slots, at) >= 0
   claim every i in first_slot_of(slots, at)..=at { is_in_use(slots, i) }
-  claim every i in first_slot_of(slots, at)..at { kind_in(slots[i]) == :long_name }
+  claim every i in first_slot_of(slots, at)..at { spec_kind_of(slots[i]) == :long_name }
 }
 
 // A file keeps its names if neither its old chain nor any new one has a slot that changed.
 pub proof fn file_is_kept(before: [Slot], after: [Slot], at: Int) {
-  require is_file_at(before, at), is_file_at(after, at)
+  require spec_has_file(before, at), spec_has_file(after, at)
   require after[at][..short_name_size] == before[at][..short_name_size]
   require every i in first_slot_of(before, at)..at { after[i] == before[i] }
   require every i in first_slot_of(after, at)..at { after[i] == before[i] }
   claim keeps_names(before, after, at)
 
-  if chain_length(before, at) > 0 { has_one_chain(after, at, chain_length(before, at)) }
+  if spec_chain_size(before, at) > 0 { has_one_chain(after, at, spec_chain_size(before, at)) }
 }
 
 pub proof fn spelling_is_kept(before: [Slot], after: [Slot], at: Int) {
-  require is_file_at(before, at), is_file_at(after, at), after[at] == before[at]
+  require spec_has_file(before, at), spec_has_file(after, at), after[at] == before[at]
   require every i in first_slot_of(before, at)..at { after[i] == before[i] }
   require every i in first_slot_of(after, at)..at { after[i] == before[i] }
   claim keeps_spelling(before, after, at)
@@ -65,10 +67,10 @@ pub proof fn spelling_is_kept(before: [Slot], after: [Slot], at: Int) {
 // Whether the files outside a range are kept, and none of them has a slot inside it.
 spec fn keeps_files_outside(before: [Slot], after: [Slot], from: Int, to: Int) -> Bool {
   every at in 0..max(before.size, after.size) {
-    if is_file_at(before, at) or is_file_at(after, at) {
+    if spec_has_file(before, at) or spec_has_file(after, at) {
       if from <= at < to {
-        (not is_file_at(before, at) or first_slot_of(before, at) >= from)
-          and (not is_file_at(after, at) or first_slot_of(after, at) >= from)
+        (not spec_has_file(before, at) or first_slot_of(before, at) >= from)
+          and (not spec_has_file(after, at) or first_slot_of(after, at) >= from)
       } else {
         keeps_names(before, after, at)
       }
@@ -77,7 +79,7 @@ spec fn keeps_files_outside(before: [Slot], after: [Slot], from: Int, to: Int) -
 }
 
 spec fn is_reserved_at(slots: [Slot], at: Int) -> Bool {
-  0 <= at < slots.size and kind_in(slots[at]) == :reserved
+  0 <= at < slots.size and spec_kind_of(slots[at]) == :reserved
 }
 
 proof fn use_is_kept(before: [Slot], after: [Slot], from: Int, to: Int) {
@@ -97,12 +99,12 @@ proof fn use_is_kept(before: [Slot], after: [Slot], from: Int, to: Int) {
 
 // Deleting a file's slots leaves the others as they were.
 pub proof fn deletes_one_file(before: [Slot], at: Int) {
-  require is_file_at(before, at)
+  require spec_has_file(before, at)
   claim differ_by_file(without_file(before, at), before, first_slot_of(before, at), at)
 
   after = without_file(before, at)
   prove every other in 0..after.size {
-    if other != at and is_file_at(before, other) { keeps_names(before, after, other) }
+    if other != at and spec_has_file(before, other) { keeps_names(before, after, other) }
   } by {
     file_is_kept(before, after, other)
   }
@@ -120,13 +122,13 @@ pub proof fn stores_one_file(before: [Slot], after: [Slot], start: Int, at: Int)
   require 0 <= start <= at <= start + max_chain_size,
     start <= before.size,
     is_room(before, start, at + 1)
-  require after.size == max(before.size, at + 1), is_file_at(after, at)
+  require after.size == max(before.size, at + 1), spec_has_file(after, at)
   require start == at or is_chain(after, at, at - start)
   require every i in 0..before.size { start <= i <= at or after[i] == before[i] }
   claim differ_by_file(before, after, start, at)
 
   prove every other in 0..before.size {
-    if is_file_at(before, other) { keeps_names(before, after, other) }
+    if spec_has_file(before, other) { keeps_names(before, after, other) }
   } by {
     file_is_kept(before, after, other)
   }
@@ -139,16 +141,17 @@ pub proof fn changes_no_file(before: [Slot], after: [Slot]) {
   require after.size == before.size
   require every i in 0..after.size {
     after[i] == before[i]
-      or ((is_orphan(before, i) or kind_in(before[i]) == :free) and kind_in(after[i]) == :free)
-      or (is_file_at(before, i)
-        and is_file_at(after, i)
+      or ((is_orphan(before, i) or spec_kind_of(before[i]) == :free)
+        and spec_kind_of(after[i]) == :free)
+      or (spec_has_file(before, i)
+        and spec_has_file(after, i)
         and after[i][..short_name_size] == before[i][..short_name_size])
   }
 
   claim is_same_outside(before, after, 0, 0)
 
   prove every at in 0..after.size {
-    if is_file_at(before, at) { keeps_names(before, after, at) }
+    if spec_has_file(before, at) { keeps_names(before, after, at) }
   } by {
     file_is_kept(before, after, at)
   }

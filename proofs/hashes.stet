@@ -8,9 +8,9 @@ spec fn name_at(slots: [Slot], at: Int) -> List<u16>? {
 
   claim if result is not none { 0 <= at < slots.size }
 
-  if is_file_at(slots, at) { return alias_at(slots, at) }
+  if spec_has_file(slots, at) { return alias_at(slots, at) }
   has_own_name =
-    is_file_at(slots, at + 1) and long_name_at(slots, at + 1) != alias_at(slots, at + 1)
+    spec_has_file(slots, at + 1) and long_name_at(slots, at + 1) != alias_at(slots, at + 1)
   if has_own_name { long_name_at(slots, at + 1) } else { none }
 }
 
@@ -20,18 +20,18 @@ spec fn hash_for(name: List<u16>?) -> u64? {
   opaque
 
   claim (result is none) == (name is none)
-  claim if key_in_name(name) is some(key) { result == key_hash(key) }
+  claim if key_in_name(name) is some(key) { result == spec_hash_of_key(key) }
 
   capitals = try name
-  if key_for(capitals) is some(key) { key_hash(key) } else { long_hash(capitals) }
+  if key_for(capitals) is some(key) { spec_hash_of_key(key) } else { long_hash(capitals) }
 }
 
-spec fn mixed(state: u64, low: u64, high: u64) -> u64 {
-  product_of(state ^ low, golden) ^ product_of(high, other_factor)
+spec fn spec_mix(state: u64, low: u64, high: u64) -> u64 {
+  spec_product_of(state ^ low, golden) ^ spec_product_of(high, other_factor)
 }
 
 // The two halves of a product, folded together.
-spec fn product_of(a: u64, b: u64) -> u64 {
+spec fn spec_product_of(a: u64, b: u64) -> u64 {
   opaque
 
   claim if a == 0 { result == 0 }
@@ -39,10 +39,10 @@ spec fn product_of(a: u64, b: u64) -> u64 {
   (a *% b) ^ u64(a * b / (1 << 64))
 }
 
-spec fn key_hash(key: Key) -> u64 {
+spec fn spec_hash_of_key(key: Key) -> u64 {
   opaque
 
-  mixed(0, key.base, key.extension) *% golden
+  spec_mix(0, key.base, key.extension) *% golden
 }
 
 spec fn long_hash(capitals: [u16]) -> u64 {
@@ -60,15 +60,15 @@ spec fn state_from(capitals: [u16], start: Int) -> u64 {
 
   if start >= capitals.size { return 0 }
   (low, high) = pieces.words_to_hash(piece_at(capitals, start))
-  mixed(state_from(capitals, start + piece_size), low, high)
+  spec_mix(state_from(capitals, start + piece_size), low, high)
 }
 
 proof fn mixes_piece(units: [u16], start: Int) {
   require start >= 0
-  claim mix_piece(state_from(folded(units), start + piece_size), piece_at(units, start))
-    == state_from(folded(units), start)
+  claim mix_piece(state_from(spec_folded(units), start + piece_size), piece_at(units, start))
+    == state_from(spec_folded(units), start)
 
-  (piece, capitals) = (piece_at(units, start), piece_at(folded(units), start))
+  (piece, capitals) = (piece_at(units, start), piece_at(spec_folded(units), start))
   prove is_upper_of(capitals, piece)
   prove pieces.without_case(piece) == pieces.words_to_hash(capitals)
   if start >= units.size { prove pieces.words_to_hash(capitals) == (0, 0) }

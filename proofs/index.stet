@@ -19,10 +19,10 @@ spec fn is_file_in(slots: [Slot], file: File) -> Bool {
   opaque
 
   claim if result {
-    is_file_at(slots, file.at) and file.first == first_slot_of(slots, file.at)
+    spec_has_file(slots, file.at) and file.first == first_slot_of(slots, file.at)
   }
 
-  is_file_at(slots, file.at)
+  spec_has_file(slots, file.at)
     and file.first == first_slot_of(slots, file.at)
     and key_for(alias_at(slots, file.at))
       == Key { base: file.alias_base, extension: file.alias_extension }
@@ -38,7 +38,7 @@ proof fn has_its_names(slots: [Slot], file: File) {
   claim key_in_name(name_at(slots, file.at)) == alias and is_name(alias)
   claim every at in file.first..file.at - 1 { name_at(slots, at) is none }
   claim if file.first < file.at {
-    key = key_for(folded(units_in(slots[file.first..file.at])))
+    key = key_for(spec_folded(spec_units_in(slots[file.first..file.at])))
     if key == alias {
       long is none
     } else {
@@ -87,9 +87,9 @@ proof fn finds_the_files(slots: [Slot], positions: [u16], files: [File]) {
 spec fn is_gap(slots: [Slot], start: Int, end: Int) -> Bool {
   every at in start..end {
     0 <= at < slots.size
-      and not is_file_at(slots, at)
+      and not spec_has_file(slots, at)
       and name_at(slots, at) is none
-      and is_in_use(slots, at) == (kind_in(slots[at]) == :reserved)
+      and is_in_use(slots, at) == (spec_kind_of(slots[at]) == :reserved)
   }
 }
 
@@ -102,7 +102,7 @@ proof fn comes_next(slots: [Slot], files: [File], i: Int) {
 
   end = if i < files.size { Int(files[i].first) } else { slots.size }
   prove every at in after(files, i)..end {
-    name_at(slots, at) is none and is_in_use(slots, at) == (kind_in(slots[at]) == :reserved)
+    name_at(slots, at) is none and is_in_use(slots, at) == (spec_kind_of(slots[at]) == :reserved)
   } by {
     says_why_in_use(slots, at)
   }
@@ -186,7 +186,7 @@ spec fn position_of(slots: [Slot], at: Int, name: [u16]) -> Int {
 proof fn is_at_its_position(slots: [Slot], at: Int, name: List<u16>) {
   require has_name(slots, at, name)
   claim name_at(slots, position_of(slots, at, name)) == name
-  claim is_file_at(slots, position_of(slots, at, name)) == (alias_at(slots, at) == name)
+  claim spec_has_file(slots, position_of(slots, at, name)) == (alias_at(slots, at) == name)
 }
 
 proof fn has_new_names(index: Index, slots: [Slot], numbers: Numbers, file: File) {
@@ -336,7 +336,7 @@ proof fn counts_its_number(index: Index, basis: Basis, number: Int) {
     == rules.is_number_taken(index.slots, basis, number)
   claim is_plain(basis.with_number(number))
 
-  name = folded(spelling_of(basis.with_number(number)))
+  name = spec_folded(spelling_of(basis.with_number(number)))
   key = alias_key(basis, number)
   numbers.alias_has_number(basis, number)
   short_names.plain_is_its_key(basis.with_number(number))
@@ -354,7 +354,7 @@ proof fn is_lowest_in_slots(index: Index, basis: Basis, number: Int, short: [u8]
   require index.numbers.is_lowest_unused(basis, number), short.size == short_name_size
   require every at in 0..short_name_size { short[at] == alias_key(basis, number).byte(at) }
   claim is_lowest_unused(index.slots, basis, short) and is_plain(short)
-  claim not is_taken(index.slots, folded(spelling_of(short)))
+  claim not is_taken(index.slots, spec_folded(spelling_of(short)))
 
   counts_its_number(index, basis, number)
   prove every lower in 1..number { rules.is_number_taken(index.slots, basis, lower) } by {
@@ -376,9 +376,9 @@ spec fn are_best_so_far(
   by_alias: Matches,
   by_long_name: Matches,
 ) -> Bool {
-  name = folded(spelling)
+  name = spec_folded(spelling)
   (if by_alias.first is some(at) {
-    at != except and is_file_at(slots, at) and name_at(slots, at) == name
+    at != except and spec_has_file(slots, at) and name_at(slots, at) == name
   })
     and (if by_alias.exact is some(at) { at != except and is_alias_spelled(slots, at, spelling) })
     and (if by_long_name.first is some(at) { at != except and has_name(slots, at, name) })
@@ -387,7 +387,7 @@ spec fn are_best_so_far(
     })
     and every position in 0..slots.size {
       if name_at(slots, position) == name and not is_ahead(names, next, position) {
-        if is_file_at(slots, position) {
+        if spec_has_file(slots, position) {
           position == except
             or (by_alias.covers(position, is_alias_spelled(slots, position, spelling))
               and if is_long_name_spelled(slots, position, spelling) {
@@ -420,35 +420,35 @@ proof fn best_is_found(
   require are_best_so_far(slots, names, spelling, except, none, by_alias, by_long_name)
   claim is_found(slots, spelling, best_of(by_alias, by_long_name), except)
 
-  name = folded(spelling)
+  name = spec_folded(spelling)
   prove every at in 0..slots.size {
     if has_name(slots, at, name) {
       name_at(slots, position_of(slots, at, name)) == name
-        and is_file_at(slots, position_of(slots, at, name)) == (alias_at(slots, at) == name)
+        and spec_has_file(slots, position_of(slots, at, name)) == (alias_at(slots, at) == name)
     }
   }
 }
 
 proof fn has_key_of_alias(slots: [Slot], at: Int, name: List<u16>) {
-  require is_file_at(slots, at)
+  require spec_has_file(slots, at)
   claim (key_for(name) == Key.of(slots[at])) == (name_at(slots, at) == name)
 
   if key_for(name) == Key.of(slots[at]) { same_key_same_name(name, alias_at(slots, at)) }
 }
 
 proof fn is_only_match(index: Index, position: Int, spelling: List<u16>, except: Int) {
-  spec at = if is_file_at(index.slots, position) { position } else { position + 1 }
+  spec at = if spec_has_file(index.slots, position) { position } else { position + 1 }
 
-  require at != except and name_at(index.slots, position) == folded(spelling)
+  require at != except and name_at(index.slots, position) == spec_folded(spelling)
 
   claim index.may_clash or is_found(index.slots, spelling, at, except)
 
   slots = index.slots
-  name = folded(spelling)
+  name = spec_folded(spelling)
   if not index.may_clash {
     prove every other in 0..slots.size {
       if has_name(slots, other, name) {
-        other == if is_file_at(slots, position) { position } else { position + 1 }
+        other == if spec_has_file(slots, position) { position } else { position + 1 }
       }
     } by {
       is_at_its_position(slots, other, name)
@@ -471,7 +471,7 @@ pub proof fn has_no_clash(index: Index) {
 }
 
 pub proof fn shares_no_long_name(index: Index, at: Int) {
-  require is_file_at(index.slots, at)
+  require spec_has_file(index.slots, at)
   claim index.may_clash or not rules.shares_its_long_name(index.slots, at)
 
   if index.may_clash { return }

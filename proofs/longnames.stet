@@ -12,13 +12,13 @@ proof fn writes_its_names(before: [Slot], after: [Slot], name: Name, start: Int,
     every i in 0..before.size { start <= i <= at or after[i] == before[i] }
   require short_names.is_plain(alias), layout.has_file_attributes(after[at])
   require every i in start..at {
-    layout.is_written(after[i], at - i, i == start, name, short_names.sum_of(alias))
+    layout.is_written(after[i], at - i, i == start, name, short_names.spec_checksum(alias))
   }
 
   claim differ_by_file(before, after, start, at)
-    and alias_at(after, at) == folded(spelling_of(alias))
-  claim long_name_at(after, at) == if start == at { none } else { folded(name.units) }
-  claim start == at or layout.units_in(after[start..at]) == name.units
+    and alias_at(after, at) == spec_folded(spelling_of(alias))
+  claim long_name_at(after, at) == if start == at { none } else { spec_folded(name.units) }
+  claim start == at or layout.spec_units_in(after[start..at]) == name.units
 
   prove start == 0 or not rules.is_free(before, start - 1, at + 1 - start)
   files.stores_one_file(before, after, start, at)
@@ -26,13 +26,13 @@ proof fn writes_its_names(before: [Slot], after: [Slot], name: Name, start: Int,
     layout.chain_reads_back(
       after[start..at],
       name,
-      short_names.sum_of(after[at][..short_name_size]),
+      short_names.spec_checksum(after[at][..short_name_size]),
     )
   }
 }
 
 proof fn keeps_the_rest(slots: [Slot], at: Int) {
-  require is_file_at(slots, at)
+  require spec_has_file(slots, at)
   claim keeps_others(slots, without_file(slots, at), at)
   claim if aliases_are_unique(slots) { aliases_are_unique(without_file(slots, at)) }
 
@@ -47,14 +47,14 @@ proof fn fits_if_any_does(slots: [Slot], capacity: Int, name: [u8], start: Int) 
 }
 
 proof fn frees_its_names(slots: [Slot], at: Int, name: List<u16>) {
-  require is_file_at(slots, at)
+  require spec_has_file(slots, at)
   claim is_taken(without_file(slots, at), name) == is_taken_by_other(slots, name, at)
 
   keeps_other_files(slots, at)
 }
 
 proof fn keeps_other_files(slots: [Slot], at: Int) {
-  require is_file_at(slots, at)
+  require spec_has_file(slots, at)
   claim are_the_others(slots, without_file(slots, at), at)
 
   deletes_one_file(slots, at)
@@ -62,10 +62,10 @@ proof fn keeps_other_files(slots: [Slot], at: Int) {
 
 // Whether `fewer` has all of these files but the one at `at`, and no more.
 spec fn are_the_others(slots: [Slot], fewer: [Slot], at: Int) -> Bool {
-  not is_file_at(fewer, at) and every other in 0..max(slots.size, fewer.size) {
+  not spec_has_file(fewer, at) and every other in 0..max(slots.size, fewer.size) {
     other == at
       or files.keeps_names(slots, fewer, other)
-      or not (is_file_at(slots, other) or is_file_at(fewer, other))
+      or not (spec_has_file(slots, other) or spec_has_file(fewer, other))
   }
 }
 
@@ -75,7 +75,7 @@ proof fn differs_in_one(fewer: [Slot], more: [Slot], first: Int, at: Int) {
 }
 
 proof fn keeps_the_others(before: [Slot], after: [Slot], changed: Int, first: Int, at: Int) {
-  require is_file_at(before, changed),
+  require spec_has_file(before, changed),
     differ_by_file(without_file(before, changed), after, first, at)
   require after.size >= before.size
   claim keeps_others(before, after, changed)
@@ -90,7 +90,7 @@ proof fn has_its_names(slots: [Slot], entry: Entry) {
 }
 
 proof fn shares_no_name(slots: [Slot], rest: [Slot], except: Int, added: Entry) {
-  require rest == slots or (is_file_at(slots, except) and rest == without_file(slots, except))
+  require rest == slots or (spec_has_file(slots, except) and rest == without_file(slots, except))
   require not is_taken(rest, capitals_of(added.name)), not is_taken(rest, capitals_of(added.alias))
   claim every other: Entry {
     if other.is_in(slots) and other.at() != except { not other.shares_a_name(added) }
@@ -104,15 +104,15 @@ proof fn reads_back(slots: [Slot], entry: Entry) {
   spec short = slots[at][..short_name_size]
   spec units = utf16_of_utf8(entry.name)
 
-  require is_file_at(slots, at),
+  require spec_has_file(slots, at),
     entry.first_slot == first_slot_of(slots, at),
     is_allowed(entry.name)
   require layout.has_details(slots[at], entry.details), not layout.has_case_flags(slots[at])
   require short_names.is_plain(short), utf16_of_utf8(entry.alias) == spelling_of(short)
   require if entry.first_slot == at {
-    units == folded(spelling_of(short))
+    units == spec_folded(spelling_of(short))
   } else {
-    units == layout.units_in(slots[entry.first_slot..at])
+    units == layout.spec_units_in(slots[entry.first_slot..at])
   }
 
   claim entry.is_in(slots)
@@ -126,7 +126,7 @@ proof fn reads_back(slots: [Slot], entry: Entry) {
 // No device has a ~ in its name.
 proof fn numbered_is_no_device(slots: [Slot], basis: Basis, short: [u8]) {
   require short_names.is_plain(short)
-  claim if is_lowest_unused(slots, basis, short) { not is_device(folded(spelling_of(short))) }
+  claim if is_lowest_unused(slots, basis, short) { not is_device(spec_folded(spelling_of(short))) }
 
   short_names.has_its_base(short)
   prove if is_lowest_unused(slots, basis, short) {
@@ -191,14 +191,14 @@ proof fn only_loses_names(before: [Slot], after: [Slot]) {
   require deletes_only_long_names(before, after)
   claim if aliases_are_unique(before) { aliases_are_unique(after) }
   claim every at in 0..after.size {
-    if is_file_at(after, at) {
-      is_file_at(before, at)
+    if spec_has_file(after, at) {
+      spec_has_file(before, at)
         and alias_at(after, at) == alias_at(before, at)
         and (long_name_at(after, at) is none or long_name_at(after, at) == long_name_at(before, at))
     }
   } by {
-    if layout.chain_length(after, at) > 0 {
-      files.has_one_chain(before, at, layout.chain_length(after, at))
+    if layout.spec_chain_size(after, at) > 0 {
+      files.has_one_chain(before, at, layout.spec_chain_size(after, at))
       files.file_is_kept(before, after, at)
     }
   }
@@ -225,7 +225,7 @@ proof fn lists_every_file(slots: [Slot], positions: [u16], listed: [Entry]) {
   require sweeps.are_files_before(slots, positions, slots.size), listed.size == positions.size
   require every i, entry in listed { entry.at() == positions[i] }
   claim every at in 0..slots.size {
-    if is_file_at(slots, at) {
+    if spec_has_file(slots, at) {
       any entry in listed { entry.at() == at }
     }
   }

@@ -25,7 +25,7 @@ spec fn end_of_base(key: Key) -> Int {
   if has_tilde { base_size - 1 - (key.base ^ spaces).leading_zeros() / 8 } else { -1 }
 }
 
-spec fn replaced(key: Key, place: Int, byte: u8) -> Key {
+spec fn spec_with_byte(key: Key, place: Int, byte: u8) -> Key {
   opaque
 
   require 0 <= place < base_size
@@ -54,7 +54,7 @@ pub spec fn has_number(key: Key) -> Bool { place_of(key) > 0 and 0 <= digit_of(k
 spec fn parent_of(key: Key) -> Key {
   opaque
 
-  replaced(key, max(place_of(key), 0), wild)
+  spec_with_byte(key, max(place_of(key), 0), wild)
 }
 
 spec fn bits_in(nodes: Map<Key, u16>, node: Key) -> u16 { nodes.get(node) else 0 }
@@ -101,7 +101,7 @@ proof fn name_is_leaf(name: Key) {
 
 proof fn steps_up(key: Key) {
   require has_number(key)
-  claim parent_of(key) == replaced(key, place_of(key), wild)
+  claim parent_of(key) == spec_with_byte(key, place_of(key), wild)
   claim first_wild(parent_of(key)) == place_of(key)
 }
 
@@ -185,7 +185,7 @@ proof fn is_child(basis: Basis, prefix: Int, wilds: Int) {
 
   claim has_number(node) and digit_of(node) == prefix % 10 and parent_of(node) == parent
   claim (first_wild(node) < base_size) == (wilds > 0)
-  claim 2 <= place < base_size and node == replaced(parent, place, u8('0' + prefix % 10))
+  claim 2 <= place < base_size and node == spec_with_byte(parent, place, u8('0' + prefix % 10))
 
   digit = u8('0' + prefix % 10)
   tail = digits_of(prefix) + repeated_byte(wild, wilds)
@@ -196,7 +196,7 @@ proof fn is_child(basis: Basis, prefix: Int, wilds: Int) {
 
   prove place_of(node) == place
   same_bytes_same_key(parent_of(node), parent)
-  same_bytes_same_key(node, replaced(parent, place, digit))
+  same_bytes_same_key(node, spec_with_byte(parent, place, digit))
 }
 
 proof fn tails_differ(basis: Basis, a: [u8], b: [u8], at: Int) {
@@ -325,7 +325,7 @@ proof fn takes_first_digit(nodes: Map<Key, u16>, basis: Basis, digits: Int, digi
     digits_of(digit).size == 1
       and is_first_unmarked(nodes, basis, digit, digits - 1)
       and node_for(basis, digit, digits - 1)
-        == replaced(root, basis.tilde_at(digits) + 1, u8('0' + digit))
+        == spec_with_byte(root, basis.tilde_at(digits) + 1, u8('0' + digit))
   }
 
   bits = bits_in(nodes, root)
@@ -358,7 +358,7 @@ proof fn takes_next_digit(nodes: Map<Key, u16>, basis: Basis, prefix: Int, wilds
   claim digit <= 9 and digits_of(longer).size == size + 1
   claim is_first_unmarked(nodes, basis, longer, wilds - 1)
   claim node_for(basis, longer, wilds - 1)
-    == replaced(node, basis.tilde_at(size + wilds) + size + 1, u8('0' + digit))
+    == spec_with_byte(node, basis.tilde_at(size + wilds) + size + 1, u8('0' + digit))
 
   is_child(basis, prefix, wilds)
   is_first_gap(bits_in(nodes, node), digit)

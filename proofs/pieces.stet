@@ -15,7 +15,7 @@ spec fn byte_of(word: u64, at: Int) -> u8 {
 
 pub spec fn is_upper_of(capitals: Piece, piece: Piece) -> Bool {
   every at in 0..16 {
-    unit_of(capitals, at) == if at < piece_size { upper_of(unit_of(piece, at)) } else { 0 }
+    unit_of(capitals, at) == if at < piece_size { spec_upper_unit(unit_of(piece, at)) } else { 0 }
   }
 }
 

@@ -5,7 +5,7 @@ part of longnames
 // Whether the only change is that some free slots now hold long names.
 spec fn only_fills(before: [Slot], after: [Slot]) -> Bool {
   after.size == before.size and every i, slot in before {
-    after[i] == slot or (kind_in(slot) == :free and kind_in(after[i]) == :long_name)
+    after[i] == slot or (spec_kind_of(slot) == :free and spec_kind_of(after[i]) == :long_name)
   }
 }
 
@@ -15,10 +15,10 @@ spec fn has_given_back(saved: [Slot], before: [Slot], after: [Slot], restored: [
 
   only_fills(before, after)
     and (every at in restored {
-      lacks_its_name(saved, before, at) and has_its_name_back(saved, after, at)
+      spec_lacks_its_name(saved, before, at) and has_its_name_back(saved, after, at)
     })
     and (every at in 0..before.size {
-      if is_file_at(before, at) { restored.has(at) or keeps_spelling(before, after, at) }
+      if spec_has_file(before, at) { restored.has(at) or keeps_spelling(before, after, at) }
     })
     and (if is_tidy(before) { is_tidy(after) })
     and if aliases_are_unique(before) { aliases_are_unique(after) }
@@ -28,11 +28,11 @@ spec fn has_given_back(saved: [Slot], before: [Slot], after: [Slot], restored: [
 spec fn are_blocked_before(saved: [Slot], slots: [Slot], blocked: [Blocked], end: Int) -> Bool {
   (every job in blocked {
     job.at < end
-      and lacks_its_name(saved, slots, job.at)
+      and spec_lacks_its_name(saved, slots, job.at)
       and is_in_the_way(saved, slots, job.at, job.reason)
   })
     and every at in 0..end {
-      if lacks_its_name(saved, slots, at) {
+      if spec_lacks_its_name(saved, slots, at) {
         any job in blocked { job.at == at }
       }
     }
@@ -40,9 +40,9 @@ spec fn are_blocked_before(saved: [Slot], slots: [Slot], blocked: [Blocked], end
 
 proof fn jobs_are_kept(saved: [Slot], before: [Slot], after: [Slot]) {
   require keeps_short_entries(before, after)
-  claim every at: Int { is_file_at(after, at) == is_file_at(before, at) }
+  claim every at: Int { spec_has_file(after, at) == spec_has_file(before, at) }
   claim every at: Int {
-    likeness_in(saved, after, at) == likeness_in(saved, before, at)
+    spec_likeness_at(saved, after, at) == spec_likeness_at(saved, before, at)
   }
 }
 
@@ -54,7 +54,7 @@ spec fn has_tied_one(saved: [Slot], before: [Slot], after: [Slot], at: Int) -> B
     and first_slot_of(after, at) == first_slot_of(saved, at)
     and (every i in 0..before.size { first_slot_of(after, at) <= i < at or after[i] == before[i] })
     and (every other in 0..before.size {
-      if other != at and is_file_at(before, other) { keeps_spelling(before, after, other) }
+      if other != at and spec_has_file(before, other) { keeps_spelling(before, after, other) }
     })
     and every name: List<u16> {
       every other in 0..before.size {
@@ -70,7 +70,7 @@ proof fn ties_one_name(saved: [Slot], before: [Slot], after: [Slot], at: Int) {
   require can_have_its_name_back(saved, before, at), after.size == before.size
   require every i in 0..before.size {
     if first <= i < at {
-      layout.is_tied_copy(after[i], saved[i], short_names.sum_of(before[at][..11]))
+      layout.is_tied_copy(after[i], saved[i], short_names.spec_checksum(before[at][..11]))
     } else {
       after[i] == before[i]
     }
@@ -81,17 +81,21 @@ proof fn ties_one_name(saved: [Slot], before: [Slot], after: [Slot], at: Int) {
   start = first_slot_of(saved, at)
   prove layout.is_chain(saved, at, at - start)
   prove every i in start..at {
-    kind_in(before[i]) == :free and kind_in(after[i]) == :long_name
+    spec_kind_of(before[i]) == :free and spec_kind_of(after[i]) == :long_name
   }
 
   prove layout.is_chain(after, at, at - start)
   files.has_one_chain(after, at, at - start)
-  layout.copy_reads_back(after[start..at], saved[start..at], short_names.sum_of(before[at][..11]))
+  layout.copy_reads_back(
+    after[start..at],
+    saved[start..at],
+    short_names.spec_checksum(before[at][..11]),
+  )
   prove shown_spelling_at(after, at) == shown_spelling_at(saved, at)
-  prove layout.chain_length(before, at) == 0
+  prove layout.spec_chain_size(before, at) == 0
   prove alias_at(after, at) == alias_at(before, at)
   prove every other in 0..before.size {
-    if other != at and is_file_at(before, other) { keeps_spelling(before, after, other) }
+    if other != at and spec_has_file(before, other) { keeps_spelling(before, after, other) }
   } by {
     files.spelling_is_kept(before, after, other)
   }
@@ -127,7 +131,7 @@ proof fn gives_one_more(
   jobs_are_kept(saved, start, before)
   jobs_are_kept(saved, before, after)
   prove not restored.has(at)
-  prove lacks_its_name(saved, start, at) and has_its_name_back(saved, after, at)
+  prove spec_lacks_its_name(saved, start, at) and has_its_name_back(saved, after, at)
   prove every other in restored { has_its_name_back(saved, after, other) }
   if is_tidy(before) { stays_tidy(saved, before, after, at) }
   prove if aliases_are_unique(before) { aliases_are_unique(after) }

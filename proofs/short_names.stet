@@ -112,8 +112,8 @@ proof fn standard_is_lowest(byte: u8, other: u8) {
 
 // What the tables say of each byte.
 proof fn reads_as(byte: u8) {
-  claim upper_of(unit_of_byte[byte]) == upper_of_byte[byte] by {
-    unfold upper_of(unit_of_byte[byte])
+  claim spec_upper_unit(unit_of_byte[byte]) == upper_of_byte[byte] by {
+    unfold spec_upper_unit(unit_of_byte[byte])
     cases byte
   }
 
@@ -137,15 +137,16 @@ proof fn reads_as(byte: u8) {
 
 proof fn finds_byte(unit: u16) {
   claim if unit < 0x80 {
-    byte_of(upper_of(unit)) == if unit_of_byte[unit] == unit { standard_byte[unit] } else { none }
+    byte_of(spec_upper_unit(unit))
+      == if unit_of_byte[unit] == unit { standard_byte[unit] } else { none }
   }
 
-  claim upper_of(unit) == upper_unit(unit)
-  claim byte_of(upper_of(unit)) == upper_of_byte.find(upper_of(unit))
+  claim spec_upper_unit(unit) == upper_unit(unit)
+  claim byte_of(spec_upper_unit(unit)) == upper_of_byte.find(spec_upper_unit(unit))
 
   if unit < 0x80 {
     reads_as(u8(unit))
-    if byte_of(upper_of(unit)) is some(byte) {
+    if byte_of(spec_upper_unit(unit)) is some(byte) {
       prove upper_of_byte[byte] >= 0x80 or unit_of_byte[upper_of_byte[byte]] == upper_of_byte[byte]
     }
   }
@@ -159,7 +160,7 @@ spec fn standard_at(short: [u8], at: Int) -> u8 {
 proof fn shows_byte(short: [u8], at: Int) {
   require 0 <= at < short.size
 
-  spec capital = upper_of(unit_shown(short, at))
+  spec capital = spec_upper_unit(unit_shown(short, at))
   claim byte_of(capital) == standard_at(short, at) and capital != '.'
   claim (capital == ' ') == (at > 0 and short[at] == ' ')
 
@@ -171,13 +172,13 @@ proof fn shows_byte(short: [u8], at: Int) {
 proof fn has_its_key(short: [u8], key: Key) {
   require short.size == short_name_size, key.byte(short_name_size) == 0
   require every at in 0..short_name_size { key.byte(at) == standard_at(short, at) }
-  claim key_for(folded(spelling_of(short))) == key
+  claim key_for(spec_folded(spelling_of(short))) == key
 
-  capitals = folded(spelling_of(short))
-  base = max(padding_at(short[..base_size]), 1)
-  extension = padding_at(short[base_size..])
+  capitals = spec_folded(spelling_of(short))
+  base = max(spec_size_without_padding(short[..base_size]), 1)
+  extension = spec_size_without_padding(short[base_size..])
   prove every at in 0..short_name_size {
-    capital = upper_of(unit_shown(short, at))
+    capital = spec_upper_unit(unit_shown(short, at))
     byte_of(capital) == standard_at(short, at)
       and capital != '.'
       and (capital == ' ') == (at > 0 and short[at] == ' ')
@@ -198,7 +199,7 @@ proof fn has_its_key(short: [u8], key: Key) {
 // A name that we could have written is its own key.
 pub proof fn plain_is_its_key(short: [u8]) {
   require is_plain(short)
-  claim key_for(folded(spelling_of(short))) == Key.of_bytes(short)
+  claim key_for(spec_folded(spelling_of(short))) == Key.of_bytes(short)
 
   has_its_key(short, Key.of_bytes(short))
 }
@@ -267,7 +268,7 @@ proof fn spells_its_name(short: [u8], capitals: [u16]) {
       }
   }
 
-  claim is_plain(short) and folded(spelling_of(short)) == capitals
+  claim is_plain(short) and spec_folded(spelling_of(short)) == capitals
 
   plain_is_its_key(short)
   prove every at in 0..capitals.size { at == dot or byte_of(capitals[at]) == u8(capitals[at]) } by {
@@ -275,7 +276,7 @@ proof fn spells_its_name(short: [u8], capitals: [u16]) {
   }
 
   is_key_for(Key.of_bytes(short), capitals)
-  same_key_same_name(capitals, folded(spelling_of(short)))
+  same_key_same_name(capitals, spec_folded(spelling_of(short)))
 }
 
 proof fn shows_ascii(byte: u8) {
@@ -286,12 +287,12 @@ proof fn shows_ascii(byte: u8) {
 // Counting a word's leading spaces finds the padding.
 proof fn finds_padding(short: [u8]) {
   require short.size == short_name_size
-  claim padding_at(short[..base_size])
+  claim spec_size_without_padding(short[..base_size])
     == base_size - (short.load_le64(0) ^ spaces).leading_zeros() / 8
-  claim padding_at(short[base_size..])
+  claim spec_size_without_padding(short[base_size..])
     == 4 - ((short.load_le32(base_size - 1) >> 8) ^ 0x20_2020).leading_zeros() / 8
 
-  extension = padding_at(short[base_size..])
+  extension = spec_size_without_padding(short[base_size..])
 
   word = (short.load_le32(base_size - 1) >> 8) ^ 0x20_2020
   prove word >> (8 * extension) == 0 and (extension == 0 or word >> (8 * extension - 8) != 0)
@@ -300,7 +301,7 @@ proof fn finds_padding(short: [u8]) {
 // An alias that we write is 8.3 and in capitals, and is a name that a file may have.
 pub proof fn plain_is_allowed(short: [u8], text: Str) {
   require is_plain(short), utf16_of_utf8(text) == spelling_of(short)
-  claim names.is_allowed(text) and folded(spelling_of(short)) == spelling_of(short)
+  claim names.is_allowed(text) and spec_folded(spelling_of(short)) == spelling_of(short)
   claim fits_short_name(spelling_of(short))
 
   units = spelling_of(short)
@@ -315,13 +316,13 @@ pub proof fn plain_is_allowed(short: [u8], text: Str) {
 pub proof fn has_its_base(short: [u8]) {
   require is_plain(short)
 
-  spec capitals = folded(spelling_of(short))
+  spec capitals = spec_folded(spelling_of(short))
   claim 1 <= dot_in(capitals) <= base_size
   claim every at in 0..dot_in(capitals) { capitals[at] == short[at] and short[at] != ' ' }
   claim every at in dot_in(capitals)..base_size { short[at] == ' ' }
 
   prove every at in 0..short_name_size { unit_shown(short, at) == short[at] }
-  prove dot_in(folded(spelling_of(short))) == padding_at(short[..base_size])
+  prove dot_in(spec_folded(spelling_of(short))) == spec_size_without_padding(short[..base_size])
 }
 
 proof fn shows_what_a_name_may_hold(byte: u8) {

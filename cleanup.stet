@@ -1,11 +1,13 @@
 // Finds what an old writer leaves behind: chains that have lost their short entries, and long names
 // that it has reused because it couldn't see them.
 
-import ./files { alias_at, deleted, is_orphan, long_name_at, without_orphans }
+import ./files {
+  alias_capitals_at, deleted, is_orphan, long_capitals_at, shown_capitals_at, without_orphans,
+}
 import ./index { Index }
 import ./layout { Slot, chain_size, deleted_mark, kind_of, name_in }
-import ./pieces { spec_folded, folded }
-import ./rules { is_alias_before, is_long_name_before, must_yield, shown_name_at }
+import ./pieces { folded, spec_folded }
+import ./rules { is_alias_before, is_long_name_before, must_yield }
 import ./short_names { Key, short_text }
 
 // Returns the short entry of each file whose long name is another file's short name, or an earlier
@@ -18,7 +20,7 @@ pub fn files_with_clashing_names(slots: [Slot]) -> List<Size> {
   for at, slot in slots {
     invariant every name: List<u16> { short_keys.has(name) == is_alias_before(slots, name, at) }
 
-    proof unfold alias_at(slots, at)
+    proof unfold alias_capitals_at(slots, at)
     if kind_of(slot) == :file { short_keys.add(folded(short_text(slot).to_utf16())) }
   }
 
@@ -33,16 +35,16 @@ pub fn files_with_clashing_names(slots: [Slot]) -> List<Size> {
     if kind_of(slot) != :file { continue }
     proof {
       unfold must_yield(slots, at)
-      unfold alias_at(slots, at)
-      unfold long_name_at(slots, at)
+      unfold alias_capitals_at(slots, at)
+      unfold long_capitals_at(slots, at)
     }
 
     name = name_in(slots[at - chain_size(slots, at)..at]) else continue
     units = name.to_utf16()
     proof utf16_round_trip(name)
-    prove shown_name_at(slots, at) == spec_folded(units)
+    prove shown_capitals_at(slots, at) == spec_folded(units)
     proof if Key.of_name(units) == Key.of(slot) {
-      short_names.same_key_same_name(spec_folded(units), alias_at(slots, at))
+      short_names.same_key_same_name(spec_folded(units), alias_capitals_at(slots, at))
     }
 
     if Key.of_name(units) == Key.of(slot) { continue }

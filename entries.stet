@@ -68,8 +68,8 @@ spec fn Entry.is_in(self, slots: [Slot]) -> Bool {
   short = spelling_of(entry[..short_name_size])
   layout.has_details(entry, @details)
     and utf16_of_utf8(@alias) == short
-    and if shows_long_name(slots, @at()) {
-      utf16_of_utf8(@name) == layout.spec_units_in(slots[@first_slot..@at()])
+    and if shown_spelling_at(slots, @at()) is some(spelling) {
+      utf16_of_utf8(@name) == spelling
     } else {
       capitals_of(@name) == spec_folded(short) and (layout.has_case_flags(entry) or @name == @alias)
     }

@@ -4,12 +4,17 @@
 // name after `spec_`, as `spec_kind_of` has `kind_of`'s. The two are written apart, so that one
 // slip can't change both.
 //
-// A file goes by the position of its short entry. Its names are given as capitals, so that two are
-// equal just if they differ in nothing but case.
+// A file goes by the position of its short entry, and there are six words for its names. A spelling
+// is a name's UTF-16 units in their own case. Two names have the same capitals just if they differ
+// in nothing but case.
+//
+//   Its alias                                 alias_spelling_at   alias_capitals_at
+//   The long name that's in its chain         long_spelling_at    long_capitals_at
+//   That long name, if a file may have it     shown_spelling_at   shown_capitals_at
 
 import ./layout {
-  Slot, spec_chain_size, deleted_mark, is_chain, is_in_use, is_name_for, spec_kind_of,
-  max_chain_size, slot_size, spec_units_in,
+  Slot, deleted_mark, is_chain, is_in_use, is_name_for, max_chain_size, slot_size, spec_chain_size,
+  spec_kind_of, spec_units_in,
 }
 import ./pieces { spec_folded }
 import ./short_names { short_name_size, spelling_of }
@@ -22,14 +27,25 @@ pub spec fn spec_has_file(slots: [Slot], at: Int) -> Bool {
 
 pub spec fn first_slot_of(slots: [Slot], at: Int) -> Int { at - spec_chain_size(slots, at) }
 
-pub spec fn alias_at(slots: [Slot], at: Int) -> List<u16> {
+pub spec fn alias_spelling_at(slots: [Slot], at: Int) -> List<u16>? {
+  if spec_has_file(slots, at) { spelling_of(slots[at][..short_name_size]) } else { none }
+}
+
+pub spec fn alias_capitals_at(slots: [Slot], at: Int) -> List<u16> {
   opaque
 
   if 0 <= at < slots.size { spec_folded(spelling_of(slots[at][..short_name_size])) } else { [] }
 }
 
-// This may be a name that no file may have, which isn't shown.
-pub spec fn long_name_at(slots: [Slot], at: Int) -> List<u16>? {
+pub spec fn long_spelling_at(slots: [Slot], at: Int) -> List<u16>? {
+  if spec_has_file(slots, at) and spec_chain_size(slots, at) > 0 {
+    spec_units_in(slots[first_slot_of(slots, at)..at])
+  } else {
+    none
+  }
+}
+
+pub spec fn long_capitals_at(slots: [Slot], at: Int) -> List<u16>? {
   opaque
 
   claim (result is none) == (spec_chain_size(slots, at) == 0)
@@ -41,42 +57,25 @@ pub spec fn long_name_at(slots: [Slot], at: Int) -> List<u16>? {
   }
 }
 
-// Whether a file has a long name, and that's one that a file may have.
-pub spec fn shows_long_name(slots: [Slot], at: Int) -> Bool {
-  spec_chain_size(slots, at) > 0
-    and not is_name_for(none, spec_units_in(slots[first_slot_of(slots, at)..at]))
-}
-
-// The units of the long name that's shown for the file here, in their own case.
 pub spec fn shown_spelling_at(slots: [Slot], at: Int) -> List<u16>? {
   opaque
 
   claim if result is some(units) {
-    spec_has_file(slots, at) and long_name_at(slots, at) == spec_folded(units)
+    spec_has_file(slots, at) and long_capitals_at(slots, at) == spec_folded(units)
   }
 
-  if spec_has_file(slots, at) and shows_long_name(slots, at) {
-    spec_units_in(slots[first_slot_of(slots, at)..at])
-  } else {
-    none
-  }
+  spelling = try long_spelling_at(slots, at)
+  if is_name_for(none, spelling) { none } else { spelling }
+}
+
+pub spec fn shown_capitals_at(slots: [Slot], at: Int) -> List<u16>? {
+  if shown_spelling_at(slots, at) is none { none } else { long_capitals_at(slots, at) }
 }
 
 // Whether there's a file here, whose long or short name is this name.
 pub spec fn has_name(slots: [Slot], at: Int, name: [u16]) -> Bool {
-  spec_has_file(slots, at) and (alias_at(slots, at) == name or long_name_at(slots, at) == name)
-}
-
-// Whether there's a file here whose alias has just these units, in the same case.
-pub spec fn is_alias_spelled(slots: [Slot], at: Int, spelling: [u16]) -> Bool {
-  spec_has_file(slots, at) and spelling_of(slots[at][..short_name_size]) == spelling
-}
-
-// The same, of its long name.
-pub spec fn is_long_name_spelled(slots: [Slot], at: Int, spelling: [u16]) -> Bool {
   spec_has_file(slots, at)
-    and spec_chain_size(slots, at) > 0
-    and spec_units_in(slots[first_slot_of(slots, at)..at]) == spelling
+    and (alias_capitals_at(slots, at) == name or long_capitals_at(slots, at) == name)
 }
 
 // Whether a slot is part of a long name that's being ignored.
@@ -89,8 +88,8 @@ pub spec fn keeps_names(before: [Slot], after: [Slot], at: Int) -> Bool {
   spec_has_file(before, at)
     and spec_has_file(after, at)
     and spec_chain_size(after, at) == spec_chain_size(before, at)
-    and alias_at(after, at) == alias_at(before, at)
-    and long_name_at(after, at) == long_name_at(before, at)
+    and alias_capitals_at(after, at) == alias_capitals_at(before, at)
+    and long_capitals_at(after, at) == long_capitals_at(before, at)
 }
 
 // The same, and any long name is shown just as it was.

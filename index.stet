@@ -5,19 +5,19 @@ import parallel
 import ./aliases { Basis, max_number }
 import ./buckets { Buckets }
 import ./files {
-  alias_at, deletes_one_file, differ_by_file, first_slot_of, frees_the_orphans, has_name,
-  is_alias_spelled, spec_has_file, is_long_name_spelled, is_orphan, is_same_outside, long_name_at,
-  says_why_in_use, uses_its_slots, without_file, without_orphans,
+  alias_capitals_at, alias_spelling_at, deletes_one_file, differ_by_file, first_slot_of,
+  frees_the_orphans, has_name, is_orphan, is_same_outside, long_capitals_at, long_spelling_at,
+  says_why_in_use, spec_has_file, uses_its_slots, without_file, without_orphans,
 }
 import ./free_runs { FreeRuns, RunSize, is_set, room_in }
 import ./layout {
-  Position, Slot, chain_matches, chain_size, is_in_use, spec_kind_of, kind_of, max_slots, piece_in,
+  Position, Slot, chain_matches, chain_size, is_in_use, kind_of, max_slots, piece_in, spec_kind_of,
   spec_units_in,
 }
 import ./names { Name, is_allowed }
 import ./numbers { Numbers, alias_key, has_number, is_name }
 import ./parts
-import ./pieces { Piece, spec_folded, is_upper_of, piece_at, piece_size }
+import ./pieces { Piece, is_upper_of, piece_at, piece_size, spec_folded }
 import ./rules { is_first_room, is_found, is_lowest_unused, is_taken }
 import ./short_names {
   Key, ShortName, is_plain, key_for, key_of, max_spelling_size, same_key_same_name, short_name_size,
@@ -189,8 +189,8 @@ fn note_gap(slots: [Slot], start: Size, end: Size, edit used: [u64], edit strays
 // name unless names may clash already.
 pub fn Index.add(edit self, slots: [Slot], first: Position, at: Position) {
   proved require differ_by_file(@slots, slots, first, at) and @slots.size <= slots.size <= @limit
-  proved require not is_taken(@slots, alias_at(slots, at))
-  proved require if long_name_at(slots, at) is some(name) {
+  proved require not is_taken(@slots, alias_capitals_at(slots, at))
+  proved require if long_capitals_at(slots, at) is some(name) {
     @may_clash or not is_taken(@slots, name)
   }
 
@@ -409,7 +409,7 @@ inline fn best_of(by_alias: Matches, by_long_name: Matches) -> Position? {
 
 fn spells_alias(slots: [Slot], at: Position, text: Str) -> Bool {
   proved require spec_has_file(slots, at)
-  claim result == is_alias_spelled(slots, at, utf16_of_utf8(text))
+  claim result == (alias_spelling_at(slots, at) == utf16_of_utf8(text))
 
   alias = short_text(slots[at])
   proof utf16_round_trip(alias)
@@ -430,7 +430,9 @@ fn spells_long_name(chain: [Slot], text: Str) -> Bool {
 pub fn Index.shares_alias(self, slots: [Slot], at: Position) -> Bool {
   proved require @slots == slots and spec_has_file(slots, at)
   claim result == any other in 0..slots.size {
-    other != at and spec_has_file(slots, other) and alias_at(slots, other) == alias_at(slots, at)
+    other != at
+      and spec_has_file(slots, other)
+      and alias_capitals_at(slots, other) == alias_capitals_at(slots, at)
   }
 
   claim kind_of.calls.size <= @crowd()
@@ -442,7 +444,7 @@ pub fn Index.shares_alias(self, slots: [Slot], at: Position) -> Bool {
     invariant every other in 0..slots.size {
       if other != at
           and spec_has_file(slots, other)
-          and name_at(slots, other) == alias_at(slots, at) {
+          and name_at(slots, other) == alias_capitals_at(slots, at) {
         is_ahead(@names, next, other)
       }
     }
@@ -451,7 +453,7 @@ pub fn Index.shares_alias(self, slots: [Slot], at: Position) -> Bool {
     decreases @names.left_from(next)
 
     if position != at and kind_of(slots[position]) == :file {
-      proof has_key_of_alias(slots, position, alias_at(slots, at))
+      proof has_key_of_alias(slots, position, alias_capitals_at(slots, at))
       if Key.of(slots[position]) == key { return true }
     }
 
@@ -531,7 +533,7 @@ fn chain_at(slots: [Slot], position: Position) -> [Slot] {
   claim result.size > 0 and name_at(slots, position) == spec_folded(spec_units_in(result))
   claim result == slots[first_slot_of(slots, position + 1)..position + 1]
 
-  proof unfold long_name_at(slots, position + 1)
+  proof unfold long_capitals_at(slots, position + 1)
   slots[position + 1 - chain_size(slots, position + 1)..position + 1]
 }
 

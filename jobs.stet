@@ -1,7 +1,7 @@
 // Tells which files of a folder are the jobs in a copy that was saved earlier. The cutter never
 // moves a short entry, so a file is only compared with the one in the same slot.
 
-import ./files { spec_has_file, shown_spelling_at }
+import ./files { shown_spelling_at, spec_has_file }
 import ./layout { Slot, chain_size, details_of, kind_of, name_in, short_name_of }
 
 // What a slot has in the folder, compared with the copy. It's `unrelated` unless both have a short
@@ -60,8 +60,8 @@ pub fn has_changed(saved: [Slot], slots: [Slot], at: Size) -> Bool {
   claim result == spec_has_changed(saved, slots, at)
 
   if details_of(saved[at]) != details_of(slots[at]) { return true }
-  name = shown_name(slots, at) else return false
-  old_name = shown_name(saved, at) else return true
+  name = shown_text(slots, at) else return false
+  old_name = shown_text(saved, at) else return true
   proof utf16_round_trip(name)
   proof utf16_round_trip(old_name)
   name != old_name
@@ -74,7 +74,7 @@ pub fn has_file(slots: [Slot], at: Size) -> Bool {
 }
 
 // Returns the long name that's shown for the file here, if there's a file and it has one.
-pub fn shown_name(slots: [Slot], at: Size) -> Text? {
+pub fn shown_text(slots: [Slot], at: Size) -> Text? {
   claim if result is some(name) {
     shown_spelling_at(slots, at) == utf16_of_utf8(name)
   } else {

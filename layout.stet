@@ -19,11 +19,11 @@ must not panic
 import masks
 import ./names { Name, as_ascii_name, capitals_of, check_spelling, is_allowed, max_name_size }
 import ./pieces {
-  Piece, spec_folded, piece_at, piece_size, same_units_same_piece, unit_of, spec_upper_unit,
+  Piece, piece_at, piece_size, same_units_same_piece, spec_folded, spec_upper_unit, unit_of,
 }
 import ./short_names {
-  ShortName, can_be_alias, checksum, short_name_for, short_name_size, short_text, spelling_of,
-  spec_checksum,
+  ShortName, can_be_alias, checksum, short_name_for, short_name_size, short_text, spec_checksum,
+  spelling_of,
 }
 
 part proofs/layout

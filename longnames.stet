@@ -11,9 +11,9 @@ must not panic
 import ./aliases { Basis }
 import ./cleanup
 import ./files {
-  alias_at, deletes_one_file, differ_by_file, first_slot_of, has_name, spec_has_file,
-  is_long_name_spelled, is_same_outside, keeps_short_entries, keeps_spelling, long_name_at,
-  shown_spelling_at, shows_long_name, without_file, without_orphans,
+  alias_capitals_at, alias_spelling_at, deletes_one_file, differ_by_file, first_slot_of, has_name,
+  is_same_outside, keeps_short_entries, keeps_spelling, long_capitals_at, long_spelling_at,
+  shown_spelling_at, spec_has_file, without_file, without_orphans,
 }
 import ./index { Index }
 import ./jobs { spec_has_changed, spec_likeness_at }
@@ -22,9 +22,9 @@ import ./names { Name, capitals_of, is_allowed }
 import ./numbers { Numbers }
 import ./pieces { spec_folded }
 import ./rules {
-  aliases_are_unique, are_slots_in, can_hold, is_first_room, is_found, is_hidden, is_lowest_unused,
-  is_alias_taken, is_only_alias_spelled, is_only_long_name_spelled, keeps_all_but_an_alias,
-  is_taken, is_taken_by_other, is_tidy, keeps_others, must_yield, shares_its_long_name, slots_for,
+  aliases_are_unique, are_slots_in, can_hold, is_alias_taken, is_first_room, is_found, is_hidden,
+  is_lowest_unused, is_only_alias_spelled, is_only_long_name_spelled, is_taken, is_taken_by_other,
+  is_tidy, keeps_all_but_an_alias, keeps_others, must_yield, shares_its_long_name, slots_for,
 }
 import ./short_names {
   ShortName, as_short_name, can_be_alias, fits_short_name, is_device, short_name_for,
@@ -366,7 +366,7 @@ pub fn Directory.set_alias(edit self, name: Str, alias: Str) -> Entry fails Refu
       utf16_of_utf8(result.alias) == wanted
         and not is_taken_by_other(@slots, wanted, file.at())
         and result.name
-          == if shows_long_name(old @slots, file.at()) { file.name } else { result.alias }
+          == if shown_spelling_at(old @slots, file.at()) is none { result.alias } else { file.name }
     }
   }
 
@@ -387,7 +387,7 @@ pub fn Directory.set_alias(edit self, name: Str, alias: Str) -> Entry fails Refu
   claim if succeeds {
     @find(alias) is some(found)
       and (found.at() == result.at()
-        or is_long_name_spelled(@slots, found.at(), utf16_of_utf8(alias)))
+        or long_spelling_at(@slots, found.at()) == utf16_of_utf8(alias))
   }
 
   at = @locate(name) else fail :missing
@@ -405,7 +405,10 @@ pub fn Directory.set_alias(edit self, name: Str, alias: Str) -> Entry fails Refu
     @index.shares_alias(@slots, at)
   }
 
-  prove is_new == (alias_at(@slots, at) != wanted) by { unfold alias_at(@slots, at) }
+  prove is_new == (alias_capitals_at(@slots, at) != wanted) by {
+    unfold alias_capitals_at(@slots, at)
+  }
+
   prove has_rival == is_alias_taken(@slots, wanted, at)
   if has_rival { fail :name_taken }
 

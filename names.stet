@@ -1,6 +1,6 @@
 // Long names: which ones are allowed, and when two of them count as the same.
 
-import ./pieces { Piece, spec_folded, piece_at, piece_size, same_units_same_piece }
+import ./pieces { Piece, piece_at, piece_size, same_units_same_piece, spec_folded }
 
 part proofs/names
 

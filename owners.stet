@@ -1,9 +1,9 @@
 // Which file has each name, long or short and in any case. Unlike the index, this answers in one
 // step even if thousands of files share a name, or their names were chosen to collide.
 
-import ./files { alias_at, has_name, long_name_at }
+import ./files { alias_capitals_at, has_name, long_capitals_at }
 import ./layout { Slot, chain_size, kind_of, units_in }
-import ./pieces { spec_folded, folded }
+import ./pieces { folded, spec_folded }
 import ./rules { is_taken_by_other }
 import ./short_names { short_text }
 
@@ -42,8 +42,8 @@ pub fn Owners.of(slots: [Slot]) -> Owners {
     }
 
     if kind_of(slot) != :file { continue }
-    proof unfold alias_at(slots, at)
-    proof unfold long_name_at(slots, at)
+    proof unfold alias_capitals_at(slots, at)
+    proof unfold long_capitals_at(slots, at)
     owners.add(short_text(slot).to_utf16(), at)
     first = at - chain_size(slots, at)
     if first < at { owners.add(units_in(slots[first..at]), at) }

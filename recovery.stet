@@ -3,7 +3,7 @@
 
 part of longnames
 
-import ./jobs { likeness_at, shown_name }
+import ./jobs { likeness_at, shown_text }
 import ./layout { copy_chain, spec_kind_of, units_in }
 import ./owners { Owners }
 import ./short_names { checksum }
@@ -36,8 +36,8 @@ fn files_with_inherited_names(saved: [Slot], slots: [Slot]) -> List<Size> {
     invariant every other in 0..at { heirs.has(other) == is_heir(saved, slots, other) }
 
     if likeness_at(saved, slots, at) != :unrelated { continue }
-    name = shown_name(slots, at) else continue
-    old_name = shown_name(saved, at) else continue
+    name = shown_text(slots, at) else continue
+    old_name = shown_text(saved, at) else continue
     proof utf16_round_trip(name)
     proof utf16_round_trip(old_name)
     has_old_checksum = checksum(short_name_of(slots[at])) == checksum(short_name_of(saved[at]))
@@ -113,7 +113,7 @@ fn give_names_back(saved: [Slot], edit slots: [Slot]) -> (List<Size>, List<Block
     if not lacks_its_name(saved, slots, at) { continue }
     first = at - chain_size(saved, at)
     name = units_in(saved[first..at])
-    prove long_name_at(saved, at) == pieces.spec_folded(name)
+    prove long_capitals_at(saved, at) == pieces.spec_folded(name)
     if owners.has_other(name, at) {
       blocked.push(Blocked { at, reason: :taken })
     } else if slots[first..at].any(slot => kind_of(slot) != :free) {
@@ -137,8 +137,8 @@ fn lacks_its_name(saved: [Slot], slots: [Slot], at: Size) -> Bool {
   claim result == spec_lacks_its_name(saved, slots, at)
 
   likeness_at(saved, slots, at) != :unrelated
-    and shown_name(slots, at) is none
-    and shown_name(saved, at) is not none
+    and shown_text(slots, at) is none
+    and shown_text(saved, at) is not none
 }
 
 spec fn spec_lacks_its_name(saved: [Slot], slots: [Slot], at: Int) -> Bool {
@@ -162,7 +162,7 @@ spec fn has_its_name_back(saved: [Slot], slots: [Slot], at: Int) -> Bool {
 // Whether the job here can't have the name that it has in the copy, for this reason.
 spec fn is_in_the_way(saved: [Slot], slots: [Slot], at: Int, obstacle: Obstacle) -> Bool {
   match obstacle {
-    :taken => long_name_at(saved, at) is some(name) and is_taken_by_other(slots, name, at)
+    :taken => long_capitals_at(saved, at) is some(name) and is_taken_by_other(slots, name, at)
     :no_room => any i in first_slot_of(saved, at)..at {
       0 <= i < slots.size and spec_kind_of(slots[i]) != :free
     }

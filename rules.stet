@@ -3,8 +3,8 @@
 
 import ./aliases { Basis, max_number }
 import ./files {
-  alias_at, first_slot_of, has_name, is_alias_spelled, spec_has_file, is_long_name_spelled,
-  is_orphan, keeps_names, long_name_at, shown_spelling_at, shows_long_name,
+  alias_capitals_at, alias_spelling_at, first_slot_of, has_name, is_orphan, keeps_names,
+  long_capitals_at, long_spelling_at, shown_capitals_at, shown_spelling_at, spec_has_file,
 }
 import ./layout { Slot, is_in_use, is_its_own_alias, slot_size }
 import ./names { capitals_of, is_allowed }
@@ -40,7 +40,9 @@ pub spec fn is_taken_by_other(slots: [Slot], name: [u16], except: Int) -> Bool {
 // Whether no file's alias is another's long or short name.
 pub spec fn aliases_are_unique(slots: [Slot]) -> Bool {
   every at in 0..slots.size {
-    if spec_has_file(slots, at) { not is_taken_by_other(slots, alias_at(slots, at), at) }
+    if spec_has_file(slots, at) {
+      not is_taken_by_other(slots, alias_capitals_at(slots, at), at)
+    }
   }
 }
 
@@ -59,11 +61,11 @@ pub spec fn is_found(slots: [Slot], spelling: [u16], found: Int?, except: Int) -
 // The lowest wins. An exact spelling comes before any other, then a short name before a long one,
 // and then the first file.
 spec fn precedence(slots: [Slot], at: Int, spelling: [u16]) -> Int {
-  if is_alias_spelled(slots, at, spelling) {
+  if alias_spelling_at(slots, at) == spelling {
     at
-  } else if is_long_name_spelled(slots, at, spelling) {
+  } else if long_spelling_at(slots, at) == spelling {
     slots.size + at
-  } else if alias_at(slots, at) == spec_folded(spelling) {
+  } else if alias_capitals_at(slots, at) == spec_folded(spelling) {
     2 * slots.size + at
   } else {
     3 * slots.size + at
@@ -72,8 +74,8 @@ spec fn precedence(slots: [Slot], at: Int, spelling: [u16]) -> Int {
 
 // Whether there's a file here that's listed with exactly this alias, and no other file is.
 pub spec fn is_only_alias_spelled(slots: [Slot], at: Int, spelling: [u16]) -> Bool {
-  is_alias_spelled(slots, at, spelling)
-    and every other in 0..slots.size { other == at or not is_alias_spelled(slots, other, spelling) }
+  alias_spelling_at(slots, at) == spelling
+    and every other in 0..slots.size { other == at or alias_spelling_at(slots, other) != spelling }
 }
 
 // Whether there's a file here that's listed with exactly this long name, and no other file is
@@ -81,7 +83,7 @@ pub spec fn is_only_alias_spelled(slots: [Slot], at: Int, spelling: [u16]) -> Bo
 pub spec fn is_only_long_name_spelled(slots: [Slot], at: Int, spelling: [u16]) -> Bool {
   shown_spelling_at(slots, at) == spelling and every other in 0..slots.size {
     other == at
-      or not (is_alias_spelled(slots, other, spelling)
+      or not (alias_spelling_at(slots, other) == spelling
         or shown_spelling_at(slots, other) == spelling)
   }
 }
@@ -141,7 +143,7 @@ pub spec fn keeps_all_but_an_alias(before: [Slot], after: [Slot], changed: Int) 
       spec_has_file(after, at) == spec_has_file(before, at)
         and if spec_has_file(before, at) {
           first_slot_of(after, at) == first_slot_of(before, at)
-            and long_name_at(after, at) == long_name_at(before, at)
+            and long_capitals_at(after, at) == long_capitals_at(before, at)
             and shown_spelling_at(after, at) == shown_spelling_at(before, at)
         }
     }
@@ -153,7 +155,7 @@ pub spec fn is_alias_taken(slots: [Slot], alias: [u16], at: Int) -> Bool {
   any other in 0..slots.size {
     other != at
       and has_name(slots, other, alias)
-      and (alias_at(slots, other) == alias or alias_at(slots, at) != alias)
+      and (alias_capitals_at(slots, other) == alias or alias_capitals_at(slots, at) != alias)
   }
 }
 
@@ -165,14 +167,14 @@ pub spec fn must_yield(slots: [Slot], at: Int) -> Bool {
   claim if result { spec_has_file(slots, at) }
 
   spec_has_file(slots, at)
-    and shown_name_at(slots, at) is some(name)
-    and name != alias_at(slots, at)
+    and shown_capitals_at(slots, at) is some(name)
+    and name != alias_capitals_at(slots, at)
     and (is_alias_before(slots, name, slots.size) or is_long_name_before(slots, name, at))
 }
 
 // Whether the file here has a long name that's also another file's long name or alias.
 pub spec fn shares_its_long_name(slots: [Slot], at: Int) -> Bool {
-  long_name_at(slots, at) is some(name) and is_taken_by_other(slots, name, at)
+  long_capitals_at(slots, at) is some(name) and is_taken_by_other(slots, name, at)
 }
 
 // Whether tidying has nothing to do.
@@ -180,16 +182,14 @@ pub spec fn is_tidy(slots: [Slot]) -> Bool {
   every at in 0..slots.size { not is_orphan(slots, at) and not must_yield(slots, at) }
 }
 
-pub spec fn shown_name_at(slots: [Slot], at: Int) -> List<u16>? {
-  if shows_long_name(slots, at) { long_name_at(slots, at) } else { none }
-}
-
 pub spec fn is_alias_before(slots: [Slot], name: [u16], end: Int) -> Bool {
-  any at in 0..end { spec_has_file(slots, at) and alias_at(slots, at) == name }
+  any at in 0..end {
+    spec_has_file(slots, at) and alias_capitals_at(slots, at) == name
+  }
 }
 
 pub spec fn is_long_name_before(slots: [Slot], name: [u16], end: Int) -> Bool {
   any at in 0..end {
-    spec_has_file(slots, at) and shown_name_at(slots, at) == name
+    spec_has_file(slots, at) and shown_capitals_at(slots, at) == name
   }
 }

@@ -48,7 +48,7 @@ spec fn has_new_alias(before: [Slot], after: [Slot], at: Int, short: [u8]) -> Bo
   spec_has_file(before, at)
     and keeps_all_but_an_alias(before, after, at)
     and is_renamed(before[at], after[at], short)
-    and alias_at(after, at) == spec_folded(spelling_of(short))
+    and alias_capitals_at(after, at) == spec_folded(spelling_of(short))
     and every i in 0..before.size {
       first_slot_of(before, at) <= i <= at
         or after[i] == before[i]
@@ -80,9 +80,9 @@ proof fn changes_one_alias(before: [Slot], tied: [Slot], after: [Slot], at: Int,
   }
 
   prove first_slot_of(after, at) == first
-  prove long_name_at(after, at) == long_name_at(before, at)
+  prove long_capitals_at(after, at) == long_capitals_at(before, at)
   prove shown_spelling_at(after, at) == shown_spelling_at(before, at)
-  prove alias_at(after, at) == spec_folded(spelling_of(short))
+  prove alias_capitals_at(after, at) == spec_folded(spelling_of(short))
   files.uses_its_slots(before, at)
   prove every i in 0..before.size { spec_has_file(after, i) == spec_has_file(before, i) }
   prove every other in 0..before.size {
@@ -105,8 +105,8 @@ proof fn leaves_the_rest(before: [Slot], after: [Slot], at: Int, short: [u8]) {
       or layout.spec_kind_of(rest[i]) == :free
   }
 
-  claim not is_taken(rest, alias_at(after, at))
-  claim if long_name_at(after, at) is some(name) {
+  claim not is_taken(rest, alias_capitals_at(after, at))
+  claim if long_capitals_at(after, at) is some(name) {
     shares_its_long_name(before, at) or not is_taken(rest, name)
   }
 
@@ -115,8 +115,8 @@ proof fn leaves_the_rest(before: [Slot], after: [Slot], at: Int, short: [u8]) {
   deletes_one_file(after, at)
   files.changes_no_file(without_file(before, at), without_file(after, at))
   keeps_other_names(before, after, at)
-  frees_its_names(after, at, alias_at(after, at))
-  if long_name_at(after, at) is some(name) { frees_its_names(after, at, name) }
+  frees_its_names(after, at, alias_capitals_at(after, at))
+  if long_capitals_at(after, at) is some(name) { frees_its_names(after, at, name) }
 }
 
 proof fn keeps_other_names(before: [Slot], after: [Slot], at: Int) {
@@ -135,7 +135,7 @@ proof fn is_listed_anew(before: [Slot], after: [Slot], file: Entry, chosen: Entr
   require file.is_in(before), chosen.is_in(after), chosen.at() == at
 
   claim utf16_of_utf8(chosen.alias) == alias and not is_taken_by_other(after, alias, at)
-  claim chosen.name == if shows_long_name(before, at) { file.name } else { chosen.alias }
+  claim chosen.name == if shown_spelling_at(before, at) is none { chosen.alias } else { file.name }
 
   unfold shown_spelling_at(before, file.at())
   unfold shown_spelling_at(after, file.at())
@@ -152,7 +152,7 @@ proof fn finds_by_alias(before: [Slot], directory: Directory, alias: Str, job: E
   require is_allowed(alias), spec_has_file(before, at), not is_alias_taken(before, wanted, at)
   require short.size == short_name_size, spec_folded(spelling_of(short)) == wanted
   require job.is_in(directory.slots)
-  require if alias_at(before, at) == wanted {
+  require if alias_capitals_at(before, at) == wanted {
     directory.slots == before
   } else {
     has_new_alias(before, directory.slots, at, short)
@@ -160,10 +160,9 @@ proof fn finds_by_alias(before: [Slot], directory: Directory, alias: Str, job: E
 
   claim is_only_alias_spelled(directory.slots, at, utf16_of_utf8(job.alias))
   claim directory.find(alias) is some(found)
-    and (found.at() == at
-      or is_long_name_spelled(directory.slots, found.at(), utf16_of_utf8(alias)))
+    and (found.at() == at or long_spelling_at(directory.slots, found.at()) == utf16_of_utf8(alias))
 
-  if alias_at(before, job.at()) != capitals_of(alias) {
+  if alias_capitals_at(before, job.at()) != capitals_of(alias) {
     keeps_other_names(before, directory.slots, job.at())
   }
 

@@ -8,10 +8,10 @@ spec fn name_at(slots: [Slot], at: Int) -> List<u16>? {
 
   claim if result is not none { 0 <= at < slots.size }
 
-  if spec_has_file(slots, at) { return alias_at(slots, at) }
-  has_own_name =
-    spec_has_file(slots, at + 1) and long_name_at(slots, at + 1) != alias_at(slots, at + 1)
-  if has_own_name { long_name_at(slots, at + 1) } else { none }
+  if spec_has_file(slots, at) { return alias_capitals_at(slots, at) }
+  has_own_name = spec_has_file(slots, at + 1)
+    and long_capitals_at(slots, at + 1) != alias_capitals_at(slots, at + 1)
+  if has_own_name { long_capitals_at(slots, at + 1) } else { none }
 }
 
 spec fn key_in_name(name: List<u16>?) -> Key? { key_for(try name) }

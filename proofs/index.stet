@@ -24,9 +24,9 @@ spec fn is_file_in(slots: [Slot], file: File) -> Bool {
 
   spec_has_file(slots, file.at)
     and file.first == first_slot_of(slots, file.at)
-    and key_for(alias_at(slots, file.at))
+    and key_for(alias_capitals_at(slots, file.at))
       == Key { base: file.alias_base, extension: file.alias_extension }
-    and if long_name_at(slots, file.at) is some(name) { file.chain_hash == long_hash(name) }
+    and if long_capitals_at(slots, file.at) is some(name) { file.chain_hash == long_hash(name) }
 }
 
 // What `each_name` visits is what `name_at` gives.
@@ -52,9 +52,9 @@ proof fn has_its_names(slots: [Slot], file: File) {
   uses_its_slots(slots, file.at)
   key_is_name(name_at(slots, file.at))
 
-  if long_name_at(slots, file.at) is some(name)
-      and key_for(name) == key_for(alias_at(slots, file.at)) {
-    same_key_same_name(name, alias_at(slots, file.at))
+  if long_capitals_at(slots, file.at) is some(name)
+      and key_for(name) == key_for(alias_capitals_at(slots, file.at)) {
+    same_key_same_name(name, alias_capitals_at(slots, file.at))
   }
 }
 
@@ -180,13 +180,13 @@ proof fn taken_is_held(slots: [Slot], name: List<u16>) {
 
 // Where the index keeps one of a file's names.
 spec fn position_of(slots: [Slot], at: Int, name: [u16]) -> Int {
-  if alias_at(slots, at) == name { at } else { at - 1 }
+  if alias_capitals_at(slots, at) == name { at } else { at - 1 }
 }
 
 proof fn is_at_its_position(slots: [Slot], at: Int, name: List<u16>) {
   require has_name(slots, at, name)
   claim name_at(slots, position_of(slots, at, name)) == name
-  claim spec_has_file(slots, position_of(slots, at, name)) == (alias_at(slots, at) == name)
+  claim spec_has_file(slots, position_of(slots, at, name)) == (alias_capitals_at(slots, at) == name)
 }
 
 proof fn has_new_names(index: Index, slots: [Slot], numbers: Numbers, file: File) {
@@ -194,8 +194,8 @@ proof fn has_new_names(index: Index, slots: [Slot], numbers: Numbers, file: File
     differ_by_file(index.slots, slots, file.first, file.at),
     slots.size <= index.limit
   require has_added(slots, index.numbers, numbers, file),
-    not is_taken(index.slots, alias_at(slots, file.at))
-  require if long_name_at(slots, file.at) is some(name) {
+    not is_taken(index.slots, alias_capitals_at(slots, file.at))
+  require if long_capitals_at(slots, file.at) is some(name) {
     index.may_clash or not is_taken(index.slots, name)
   }
 
@@ -380,25 +380,24 @@ spec fn are_best_so_far(
   (if by_alias.first is some(at) {
     at != except and spec_has_file(slots, at) and name_at(slots, at) == name
   })
-    and (if by_alias.exact is some(at) { at != except and is_alias_spelled(slots, at, spelling) })
+    and (if by_alias.exact is some(at) {
+      at != except and alias_spelling_at(slots, at) == spelling
+    })
     and (if by_long_name.first is some(at) { at != except and has_name(slots, at, name) })
     and (if by_long_name.exact is some(at) {
-      at != except and is_long_name_spelled(slots, at, spelling)
+      at != except and long_spelling_at(slots, at) == spelling
     })
     and every position in 0..slots.size {
       if name_at(slots, position) == name and not is_ahead(names, next, position) {
         if spec_has_file(slots, position) {
           position == except
-            or (by_alias.covers(position, is_alias_spelled(slots, position, spelling))
-              and if is_long_name_spelled(slots, position, spelling) {
+            or (by_alias.covers(position, alias_spelling_at(slots, position) == spelling)
+              and if long_spelling_at(slots, position) == spelling {
                 by_long_name.covers(position, true)
               })
         } else {
           position + 1 == except
-            or by_long_name.covers(
-              position + 1,
-              is_long_name_spelled(slots, position + 1, spelling),
-            )
+            or by_long_name.covers(position + 1, long_spelling_at(slots, position + 1) == spelling)
         }
       }
     }
@@ -424,7 +423,8 @@ proof fn best_is_found(
   prove every at in 0..slots.size {
     if has_name(slots, at, name) {
       name_at(slots, position_of(slots, at, name)) == name
-        and spec_has_file(slots, position_of(slots, at, name)) == (alias_at(slots, at) == name)
+        and spec_has_file(slots, position_of(slots, at, name))
+          == (alias_capitals_at(slots, at) == name)
     }
   }
 }
@@ -433,7 +433,7 @@ proof fn has_key_of_alias(slots: [Slot], at: Int, name: List<u16>) {
   require spec_has_file(slots, at)
   claim (key_for(name) == Key.of(slots[at])) == (name_at(slots, at) == name)
 
-  if key_for(name) == Key.of(slots[at]) { same_key_same_name(name, alias_at(slots, at)) }
+  if key_for(name) == Key.of(slots[at]) { same_key_same_name(name, alias_capitals_at(slots, at)) }
 }
 
 proof fn is_only_match(index: Index, position: Int, spelling: List<u16>, except: Int) {
@@ -462,7 +462,7 @@ pub proof fn has_no_clash(index: Index) {
   if index.may_clash { return }
   slots = index.slots
   prove every at in 0..slots.size { not rules.must_yield(slots, at) } by {
-    name = long_name_at(slots, at) else []
+    name = long_capitals_at(slots, at) else []
     is_at_its_position(slots, at, name)
     prove every other in 0..slots.size { other == at or not has_name(slots, other, name) } by {
       is_at_its_position(slots, other, name)
@@ -476,7 +476,7 @@ pub proof fn shares_no_long_name(index: Index, at: Int) {
 
   if index.may_clash { return }
   slots = index.slots
-  name = long_name_at(slots, at) else return
+  name = long_capitals_at(slots, at) else return
   is_at_its_position(slots, at, name)
   prove every other in 0..slots.size { other == at or not has_name(slots, other, name) } by {
     if has_name(slots, other, name) { is_at_its_position(slots, other, name) }

@@ -16,8 +16,8 @@ proof fn writes_its_names(before: [Slot], after: [Slot], name: Name, start: Int,
   }
 
   claim differ_by_file(before, after, start, at)
-    and alias_at(after, at) == spec_folded(spelling_of(alias))
-  claim long_name_at(after, at) == if start == at { none } else { spec_folded(name.units) }
+    and alias_capitals_at(after, at) == spec_folded(spelling_of(alias))
+  claim long_capitals_at(after, at) == if start == at { none } else { spec_folded(name.units) }
   claim start == at or layout.spec_units_in(after[start..at]) == name.units
 
   prove start == 0 or not rules.is_free(before, start - 1, at + 1 - start)
@@ -86,7 +86,7 @@ proof fn keeps_the_others(before: [Slot], after: [Slot], changed: Int, first: In
 proof fn has_its_names(slots: [Slot], entry: Entry) {
   require entry.is_in(slots)
   claim has_name(slots, entry.at(), capitals_of(entry.name))
-  claim capitals_of(entry.alias) == alias_at(slots, entry.at())
+  claim capitals_of(entry.alias) == alias_capitals_at(slots, entry.at())
 }
 
 proof fn shares_no_name(slots: [Slot], rest: [Slot], except: Int, added: Entry) {
@@ -135,8 +135,9 @@ proof fn numbered_is_no_device(slots: [Slot], basis: Basis, short: [u8]) {
 }
 
 proof fn stays_unique(before: [Slot], after: [Slot], first: Int, at: Int) {
-  require differ_by_file(before, after, first, at), not is_taken(before, alias_at(after, at))
-  require if long_name_at(after, at) is some(name) { not is_taken(before, name) }
+  require differ_by_file(before, after, first, at),
+    not is_taken(before, alias_capitals_at(after, at))
+  require if long_capitals_at(after, at) is some(name) { not is_taken(before, name) }
   claim if aliases_are_unique(before) { aliases_are_unique(after) }
 }
 
@@ -153,8 +154,8 @@ proof fn is_one_entry(slots: [Slot], a: Entry, b: Entry) {
 // Any alias that's listed can be asked for.
 proof fn can_be_asked_for(slots: [Slot], name: Str) {
   claim every at in 0..slots.size {
-    if files.is_alias_spelled(slots, at, utf16_of_utf8(name)) {
-      is_allowed(name) and alias_at(slots, at) == capitals_of(name)
+    if alias_spelling_at(slots, at) == utf16_of_utf8(name) {
+      is_allowed(name) and alias_capitals_at(slots, at) == capitals_of(name)
     }
   } by {
     short_names.listed_is_allowed(slots[at][..short_name_size], name)
@@ -193,8 +194,9 @@ proof fn only_loses_names(before: [Slot], after: [Slot]) {
   claim every at in 0..after.size {
     if spec_has_file(after, at) {
       spec_has_file(before, at)
-        and alias_at(after, at) == alias_at(before, at)
-        and (long_name_at(after, at) is none or long_name_at(after, at) == long_name_at(before, at))
+        and alias_capitals_at(after, at) == alias_capitals_at(before, at)
+        and (long_capitals_at(after, at) is none
+          or long_capitals_at(after, at) == long_capitals_at(before, at))
     }
   } by {
     if layout.spec_chain_size(after, at) > 0 {

@@ -59,7 +59,8 @@ spec fn has_tied_one(saved: [Slot], before: [Slot], after: [Slot], at: Int) -> B
     and every name: List<u16> {
       every other in 0..before.size {
         has_name(after, other, name)
-          == (has_name(before, other, name) or (other == at and long_name_at(saved, at) == name))
+          == (has_name(before, other, name)
+            or (other == at and long_capitals_at(saved, at) == name))
       }
     }
 }
@@ -93,7 +94,7 @@ proof fn ties_one_name(saved: [Slot], before: [Slot], after: [Slot], at: Int) {
   )
   prove shown_spelling_at(after, at) == shown_spelling_at(saved, at)
   prove layout.spec_chain_size(before, at) == 0
-  prove alias_at(after, at) == alias_at(before, at)
+  prove alias_capitals_at(after, at) == alias_capitals_at(before, at)
   prove every other in 0..before.size {
     if other != at and spec_has_file(before, other) { keeps_spelling(before, after, other) }
   } by {

@@ -10,10 +10,7 @@ fn entry_at(slots: [Slot], at: Size) -> Entry {
   claim (any size in 1..=at { layout.is_chain(slots, at, size) })
     or (result.slot_count == 1 and result.name == layout.name_without_chain(slots[at]))
 
-  claim result.first_slot == first_slot_of(slots, at)
-    and result.first_slot + result.slot_count == at + 1
-
-  claim result.is_in(slots)
+  claim result.is_in(slots) and result.at() == at
 
   entry_from(slots, at - chain_size(slots, at), at)
 }

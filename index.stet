@@ -126,7 +126,7 @@ fn add_names(slots: [Slot], files: [File], edit names: Buckets) -> Bool {
     invariant may_clash or differ_before(slots, after(files, i))
 
     proof comes_next(slots, files, i)
-    proof has_its_names(slots, file)
+    proof visits_its_names(slots, file)
     each_name(slots, file, (position, hash, _) => {
       if not may_clash and might_have(names, slots, hash) { may_clash = true }
       names.add(position, hash)
@@ -156,7 +156,7 @@ fn add_numbers_and_slots(
     invariant are_counted_before(slots, numbers, end)
 
     proof comes_next(slots, files, i)
-    proof has_its_names(slots, file)
+    proof visits_its_names(slots, file)
     if end < file.first { note_gap(slots, end, file.first, edit used, edit strays) }
     end = Int(file.at) + 1
     free_runs.flip(edit used, file.first, end - file.first)
@@ -197,8 +197,8 @@ pub fn Index.add(edit self, slots: [Slot], first: Position, at: Position) {
   claim @slots == slots and @limit == old @limit
 
   file = File.of(slots, first, at)
-  proof has_its_names(slots, file)
-  proof keeps_other_names(@slots, slots, first, at)
+  proof visits_its_names(slots, file)
+  proof keeps_other_positions(@slots, slots, first, at)
   @runs.flip(first, at + 1 - first)
   each_name(slots, file, (position, hash, key) => {
     @names.add(position, hash)
@@ -219,9 +219,9 @@ pub fn Index.remove(edit self, slots: [Slot], first: Position, at: Position) {
   spec rest = without_file(slots, at)
   file = File.of(slots, first, at)
   proof counts_the_listed(slots, slots, @names, @numbers)
-  proof has_its_names(slots, file)
+  proof visits_its_names(slots, file)
   proof deletes_one_file(slots, at)
-  proof keeps_other_names(rest, slots, first, at)
+  proof keeps_other_positions(rest, slots, first, at)
   @runs.flip(first, at + 1 - first)
   each_name(slots, file, (position, hash, key) => {
     forget(edit @names, edit @numbers, slots, position, hash, key, @may_clash)
@@ -284,7 +284,7 @@ pub fn Index.first_fit(self, size: RunSize) -> Size {
   claim is_first_room(@slots, result, size) and result <= @slots.size
 
   start = @runs.first_fit(size)
-  proof is_first_fit(@slots, @runs.used, start, size)
+  proof first_fit_is_first_room(@slots, @runs.used, start, size)
   start
 }
 
@@ -297,7 +297,7 @@ pub fn Index.first_fit_without(edit self, size: RunSize, first: Position, at: Po
   proof deletes_one_file(@slots, at)
   @runs.flip(first, at + 1 - first)
   start = @runs.first_fit(size)
-  proof is_first_fit(without_file(@slots, at), @runs.used, start, size)
+  proof first_fit_is_first_room(without_file(@slots, at), @runs.used, start, size)
   @runs.flip(first, at + 1 - first)
 
   // The second flip has undone the first.

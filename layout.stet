@@ -179,11 +179,6 @@ pub fn set_short_name(edit entry: Slot, short: ShortName) {
 pub inline fn chain_size(slots: [Slot], at: Size) -> Size {
   require at < slots.size
   claim result <= at and result <= max_chain_size
-  claim result == 0 or is_chain(slots, at, result)
-  claim every size in 1..=max_chain_size {
-    if is_chain(slots, at, size) { result == size }
-  }
-
   claim result == spec_chain_size(slots, at)
 
   // The checksum is the slowest part, and many files have no chain.

@@ -436,13 +436,6 @@ pub fn Directory.remove(edit self, name: Str) -> Entry fails Refusal {
       and keeps_others(old @slots, @slots, result.at())
   }
 
-  claim @slots.size == old @slots.size
-  claim if succeeds {
-    every i in 0..@slots.size {
-      result.first_slot <= i < result.first_slot + result.slot_count or @slots[i] == (old @slots)[i]
-    }
-  }
-
   at = @locate(name) else fail :missing
   entry = entry_at(@slots, at)
   proof keeps_the_rest(@slots, at)

@@ -151,9 +151,9 @@ pub inline fn of_ascii(text: [u8]) -> Piece {
     (text.load_le64_padded(), u64(0))
   }
 
-  prove every at in 0..8 { byte_of(low, at) == (text.get(at) else 0) }
+  prove every at in 0..8 { byte_in_word(low, at) == (text.get(at) else 0) }
   prove every at in 0..8 {
-    byte_of(high, at) == if at + 8 < min(text.size, piece_size) { text[at + 8] } else { 0 }
+    byte_in_word(high, at) == if at + 8 < min(text.size, piece_size) { text[at + 8] } else { 0 }
   }
 
   proof widens(low, high)

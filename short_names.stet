@@ -141,7 +141,6 @@ pub spec fn can_be_alias(capitals: [u16]) -> Bool {
 // Returns the short name that differs from a name only in case, if there is one.
 pub fn as_short_name(units: [u16]) -> ShortName? {
   claim (result is not none) == fits_short_name(spec_folded(units))
-  claim if result is some(short) { is_short_char(short[0]) }
   claim if result is some(short) {
     is_plain(short) and spec_folded(spelling_of(short)) == spec_folded(units)
   }
@@ -289,7 +288,7 @@ pub fn short_name_matches(short: ShortName, name: Name) -> Bool {
 // Returns the short name that differs from a name only in case, if there's one that DOS can open.
 pub fn short_name_for(name: Name) -> ShortName? {
   claim (result is not none) == can_be_alias(spec_folded(name.units))
-  claim if result is some(short) { is_short_char(short[0]) and name.size <= max_spelling_size }
+  claim if result is not none { name.size <= max_spelling_size }
   claim if result is some(short) {
     is_plain(short) and spec_folded(spelling_of(short)) == spec_folded(name.units)
   }

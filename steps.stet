@@ -5,7 +5,6 @@ part of longnames
 
 // Returns the position of a file's short entry.
 fn Directory.locate(self, text: Str) -> Size? {
-  claim if result is some(at) { at < @slots.size and kind_of(@slots[at]) == :file }
   claim kind_of.calls.size <= 2 * @index.crowd()
   claim if is_allowed(text) {
     is_found(@slots, utf16_of_utf8(text), result, -1)

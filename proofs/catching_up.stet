@@ -147,5 +147,5 @@ proof fn finds_its_job(saved: [Slot], directory: Directory, job: Entry) {
   claim directory.find(job.name) is some(found) and found.at() == job.at()
 
   utf16_round_trip(job.name)
-  has_its_names(directory.slots, job)
+  is_listed_by_its_names(directory.slots, job)
 }

@@ -30,7 +30,7 @@ spec fn is_file_in(slots: [Slot], file: File) -> Bool {
 }
 
 // What `each_name` visits is what `name_at` gives.
-proof fn has_its_names(slots: [Slot], file: File) {
+proof fn visits_its_names(slots: [Slot], file: File) {
   require is_file_in(slots, file)
 
   spec alias = Key { base: file.alias_base, extension: file.alias_extension }
@@ -157,7 +157,7 @@ spec fn has_added(slots: [Slot], before: Numbers, after: Numbers, file: File) ->
 
 // Changing it.
 
-proof fn keeps_other_names(fewer: [Slot], more: [Slot], first: Int, at: Int) {
+proof fn keeps_other_positions(fewer: [Slot], more: [Slot], first: Int, at: Int) {
   require differ_by_file(fewer, more, first, at)
   claim every i in 0..max_slots {
     name_at(fewer, i) == if first <= i <= at { none } else { name_at(more, i) }
@@ -202,7 +202,7 @@ proof fn has_new_names(index: Index, slots: [Slot], numbers: Numbers, file: File
   claim are_counted_before(slots, numbers, index.limit)
   claim index.may_clash or differ_before(slots, index.limit)
 
-  keeps_other_names(index.slots, slots, file.first, file.at)
+  keeps_other_positions(index.slots, slots, file.first, file.at)
   prove every key: Key {
     has_key_in(slots, key, index.limit)
       == (has_key_in(index.slots, key, index.limit) or is_key_of(slots, file, key))
@@ -273,13 +273,13 @@ proof fn counts_the_listed(slots: [Slot], rest: [Slot], names: Buckets, numbers:
 
 // Asking it.
 
-proof fn is_first_fit(slots: [Slot], used: [u64], start: Size, size: RunSize) {
+proof fn first_fit_is_first_room(slots: [Slot], used: [u64], start: Size, size: RunSize) {
   require free_runs.is_first_fit(used, start, size),
     every at: Int { is_set(used, at) == is_in_use(slots, at) }
   claim is_first_room(slots, start, size) and start <= slots.size
 }
 
-spec fn place_of(slots: [Slot], key: Key) -> Int {
+spec fn position_of_key(slots: [Slot], key: Key) -> Int {
   opaque
 
   claim if has_key_in(slots, key, max_slots) {
@@ -321,13 +321,14 @@ proof fn fit_in_slots(slots: [Slot], basis: Basis, all: [Int]) {
 
   prove every j in 0..all.size {
     every i in 0..j {
-      place_of(slots, alias_key(basis, all[i])) != place_of(slots, alias_key(basis, all[j]))
+      position_of_key(slots, alias_key(basis, all[i]))
+        != position_of_key(slots, alias_key(basis, all[j]))
     }
   } by {
     numbers.aliases_differ(basis, all[i], all[j])
   }
 
-  pigeonhole_in_range(all, number => place_of(slots, alias_key(basis, number)), 0, max_slots)
+  pigeonhole_in_range(all, number => position_of_key(slots, alias_key(basis, number)), 0, max_slots)
 }
 
 proof fn counts_its_number(index: Index, basis: Basis, number: Int) {

@@ -83,7 +83,7 @@ proof fn keeps_the_others(before: [Slot], after: [Slot], changed: Int, first: In
   deletes_one_file(before, changed)
 }
 
-proof fn has_its_names(slots: [Slot], entry: Entry) {
+proof fn is_listed_by_its_names(slots: [Slot], entry: Entry) {
   require entry.is_in(slots)
   claim has_name(slots, entry.at(), capitals_of(entry.name))
   claim capitals_of(entry.alias) == alias_capitals_at(slots, entry.at())
@@ -170,7 +170,7 @@ proof fn is_found_again(before: [Slot], directory: Directory, entry: Entry) {
   require not layout.has_case_flags(directory.slots[entry.at()])
   claim directory.find(entry.name) == entry and directory.find(entry.alias) == entry
 
-  has_its_names(directory.slots, entry)
+  is_listed_by_its_names(directory.slots, entry)
   differs_in_one(before, directory.slots, entry.first_slot, entry.at())
   if directory.find(entry.name) is some(found) {
     prove found.at() == entry.at() or has_name(before, found.at(), capitals_of(entry.name))

@@ -9,7 +9,7 @@ spec fn word_at(units: [u16], at: Int) -> u64 {
     | (u64(unit_or_zero(units, at + 3)) << 48)
 }
 
-spec fn byte_of(word: u64, at: Int) -> u8 {
+spec fn byte_in_word(word: u64, at: Int) -> u8 {
   if 0 <= at < 8 { u8.wrap(word >> (8 * at)) } else { 0 }
 }
 
@@ -34,10 +34,10 @@ spec fn widened(low: u64, high: u64) -> Piece {
 proof fn widens(low: u64, high: u64) {
   spec piece = widened(low, high)
 
-  require byte_of(high, 5) == 0, byte_of(high, 6) == 0, byte_of(high, 7) == 0
+  require byte_in_word(high, 5) == 0, byte_in_word(high, 6) == 0, byte_in_word(high, 7) == 0
 
   claim every at in 0..16 {
-    unit_of(piece, at) == if at < 8 { byte_of(low, at) } else { byte_of(high, at - 8) }
+    unit_of(piece, at) == if at < 8 { byte_in_word(low, at) } else { byte_in_word(high, at - 8) }
   }
 }
 

@@ -5,8 +5,9 @@ import ./files {
   alias_capitals_at, deleted, is_orphan, long_capitals_at, shown_capitals_at, without_orphans,
 }
 import ./index { Index }
-import ./layout { Slot, chain_size, deleted_mark, kind_of, name_in }
+import ./layout { Slot, deleted_mark, kind_of }
 import ./pieces { folded, spec_folded }
+import ./reading { shown_text }
 import ./rules { is_alias_before, is_long_name_before, must_yield }
 import ./short_names { Key, short_text }
 
@@ -39,9 +40,8 @@ pub fn files_with_clashing_names(slots: [Slot]) -> List<Size> {
       unfold long_capitals_at(slots, at)
     }
 
-    name = name_in(slots[at - chain_size(slots, at)..at]) else continue
+    name = shown_text(slots, at) else continue
     units = name.to_utf16()
-    proof utf16_round_trip(name)
     prove shown_capitals_at(slots, at) == spec_folded(units)
     proof if Key.of_name(units) == Key.of(slot) {
       short_names.same_key_same_name(spec_folded(units), alias_capitals_at(slots, at))

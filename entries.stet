@@ -12,11 +12,11 @@ fn entry_at(slots: [Slot], at: Size) -> Entry {
 
   claim result.is_in(slots) and result.at() == at
 
-  entry_from(slots, at - chain_size(slots, at), at)
+  entry_from(slots, first_slot_of(slots, at), at)
 }
 
 inline fn entry_from(slots: [Slot], first_slot: Size, at: Size) -> Entry {
-  proved require spec_has_file(slots, at) and first_slot == first_slot_of(slots, at)
+  proved require spec_has_file(slots, at) and first_slot == spec_first_slot_of(slots, at)
   claim result.is_in(slots) and result.at() == at
   claim first_slot < at or result.name == layout.name_without_chain(slots[at])
 
@@ -57,10 +57,13 @@ spec fn Entry.is_in(self, slots: [Slot]) -> Bool {
   opaque
 
   claim if result {
-    spec_has_file(slots, @at()) and @first_slot == first_slot_of(slots, @at())
+    spec_has_file(slots, @at()) and @first_slot == spec_first_slot_of(slots, @at())
   }
 
-  if not spec_has_file(slots, @at()) or @first_slot != first_slot_of(slots, @at()) { return false }
+  if not spec_has_file(slots, @at()) or @first_slot != spec_first_slot_of(slots, @at()) {
+    return false
+  }
+
   entry = slots[@at()]
   short = spelling_of(entry[..short_name_size])
   layout.has_details(entry, @details)

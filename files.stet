@@ -25,7 +25,7 @@ pub spec fn spec_has_file(slots: [Slot], at: Int) -> Bool {
   0 <= at < slots.size and spec_kind_of(slots[at]) == :file
 }
 
-pub spec fn first_slot_of(slots: [Slot], at: Int) -> Int { at - spec_chain_size(slots, at) }
+pub spec fn spec_first_slot_of(slots: [Slot], at: Int) -> Int { at - spec_chain_size(slots, at) }
 
 pub spec fn alias_spelling_at(slots: [Slot], at: Int) -> List<u16>? {
   if spec_has_file(slots, at) { spelling_of(slots[at][..short_name_size]) } else { none }
@@ -39,7 +39,7 @@ pub spec fn alias_capitals_at(slots: [Slot], at: Int) -> List<u16> {
 
 pub spec fn long_spelling_at(slots: [Slot], at: Int) -> List<u16>? {
   if spec_has_file(slots, at) and spec_chain_size(slots, at) > 0 {
-    spec_units_in(slots[first_slot_of(slots, at)..at])
+    spec_units_in(slots[spec_first_slot_of(slots, at)..at])
   } else {
     none
   }
@@ -53,7 +53,7 @@ pub spec fn long_capitals_at(slots: [Slot], at: Int) -> List<u16>? {
   if spec_chain_size(slots, at) == 0 {
     none
   } else {
-    spec_folded(spec_units_in(slots[first_slot_of(slots, at)..at]))
+    spec_folded(spec_units_in(slots[spec_first_slot_of(slots, at)..at]))
   }
 }
 
@@ -119,7 +119,7 @@ pub spec fn is_same_outside(before: [Slot], after: [Slot], from: Int, to: Int) -
 // Whether `more` has a file in these slots, where `fewer` has none, and they're otherwise the same.
 pub spec fn differ_by_file(fewer: [Slot], more: [Slot], first: Int, at: Int) -> Bool {
   spec_has_file(more, at)
-    and first == first_slot_of(more, at)
+    and first == spec_first_slot_of(more, at)
     and is_same_outside(fewer, more, first, at + 1)
     and (every i in first..=at { not is_in_use(fewer, i) and not spec_has_file(fewer, i) })
     and every i in 0..max(fewer.size, more.size) { first <= i <= at or fewer.get(i) == more.get(i) }
@@ -142,11 +142,11 @@ pub spec fn without_file(slots: [Slot], at: Int) -> List<Slot> {
 
   claim result.size == slots.size
   claim every i, slot in slots {
-    result[i] == if first_slot_of(slots, at) <= i <= at { deleted(slot) } else { slot }
+    result[i] == if spec_first_slot_of(slots, at) <= i <= at { deleted(slot) } else { slot }
   }
 
   range_list(0, slots.size)
-    .map(i => if first_slot_of(slots, at) <= i <= at { deleted(slots[i]) } else { slots[i] })
+    .map(i => if spec_first_slot_of(slots, at) <= i <= at { deleted(slots[i]) } else { slots[i] })
 }
 
 pub spec fn without_orphans(slots: [Slot]) -> List<Slot> {

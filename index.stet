@@ -5,19 +5,20 @@ import parallel
 import ./aliases { Basis, max_number }
 import ./buckets { Buckets }
 import ./files {
-  alias_capitals_at, alias_spelling_at, deletes_one_file, differ_by_file, first_slot_of,
-  frees_the_orphans, has_name, is_orphan, is_same_outside, long_capitals_at, long_spelling_at,
-  says_why_in_use, spec_has_file, uses_its_slots, without_file, without_orphans,
+  alias_capitals_at, alias_spelling_at, deletes_one_file, differ_by_file, frees_the_orphans,
+  has_name, is_orphan, is_same_outside, long_capitals_at, long_spelling_at, says_why_in_use,
+  spec_first_slot_of, spec_has_file, uses_its_slots, without_file, without_orphans,
 }
 import ./free_runs { FreeRuns, RunSize, is_set, room_in }
 import ./layout {
-  Position, Slot, chain_matches, chain_size, is_in_use, kind_of, max_slots, piece_in, spec_kind_of,
+  Position, Slot, chain_matches, is_in_use, kind_of, max_slots, piece_in, spec_kind_of,
   spec_units_in,
 }
 import ./names { Name, is_allowed }
 import ./numbers { Numbers, alias_key, has_number, is_name }
 import ./parts
 import ./pieces { Piece, is_upper_of, piece_at, piece_size, spec_folded }
+import ./reading { chain_of, first_slot_of }
 import ./rules { is_first_room, is_found, is_lowest_unused, is_taken }
 import ./short_names {
   Key, ShortName, is_plain, key_for, key_of, max_spelling_size, same_key_same_name, short_name_size,
@@ -92,13 +93,13 @@ fn file_at(slots: [Slot], at: Position) -> File {
   proved require spec_has_file(slots, at)
   claim result.at == at and is_file_in(slots, result)
 
-  File.of(slots, at - chain_size(slots, at), at)
+  File.of(slots, first_slot_of(slots, at), at)
 }
 
 inline fn File.of(slots: [Slot], first: Position, at: Position) -> File {
   require first <= at < slots.size
   claim result.first == first and result.at == at
-  claim if spec_has_file(slots, at) and first == first_slot_of(slots, at) {
+  claim if spec_has_file(slots, at) and first == spec_first_slot_of(slots, at) {
     is_file_in(slots, result)
   }
 
@@ -212,7 +213,9 @@ pub fn Index.add(edit self, slots: [Slot], first: Position, at: Position) {
 
 // Removes a file, before its slots are changed.
 pub fn Index.remove(edit self, slots: [Slot], first: Position, at: Position) {
-  proved require @slots == slots and spec_has_file(slots, at) and first == first_slot_of(slots, at)
+  proved require @slots == slots
+    and spec_has_file(slots, at)
+    and first == spec_first_slot_of(slots, at)
   claim @slots == without_file(slots, at) and @limit == old @limit and @may_clash == old @may_clash
   claim kind_of.calls.size <= 4 * (old self).crowd()
 
@@ -290,7 +293,7 @@ pub fn Index.first_fit(self, size: RunSize) -> Size {
 
 // The same, if the file from `first` to `at` were removed. This leaves the index as it was.
 pub fn Index.first_fit_without(edit self, size: RunSize, first: Position, at: Position) -> Size {
-  proved require spec_has_file(@slots, at) and first == first_slot_of(@slots, at)
+  proved require spec_has_file(@slots, at) and first == spec_first_slot_of(@slots, at)
   claim is_first_room(without_file(@slots, at), result, size) and result <= @slots.size
   claim identical(self, old self)
 
@@ -373,7 +376,7 @@ pub fn Index.find(self, slots: [Slot], text: Str, name: Name, except: Int = -1) 
         by_alias.add(position, is_exact: spells_alias(slots, position, text))
 
         // A long name that's its own alias isn't in the table, but may have the exact spelling.
-        chain = slots[position - chain_size(slots, position)..position]
+        chain = chain_of(slots, position)
         if chain.size > 0 and spells_long_name(chain, text) {
           by_long_name.add(position, is_exact: true)
         }
@@ -531,10 +534,10 @@ fn key_at(slots: [Slot], position: Position) -> Key? {
 fn chain_at(slots: [Slot], position: Position) -> [Slot] {
   proved require name_at(slots, position) is not none and not spec_has_file(slots, position)
   claim result.size > 0 and name_at(slots, position) == spec_folded(spec_units_in(result))
-  claim result == slots[first_slot_of(slots, position + 1)..position + 1]
+  claim result == slots[spec_first_slot_of(slots, position + 1)..position + 1]
 
   proof unfold long_capitals_at(slots, position + 1)
-  slots[position + 1 - chain_size(slots, position + 1)..position + 1]
+  chain_of(slots, position + 1)
 }
 
 // Visits each name that the index has for a file, with its position, its hash and any key.

@@ -2,7 +2,8 @@
 // moves a short entry, so a file is only compared with the one in the same slot.
 
 import ./files { shown_spelling_at, spec_has_file }
-import ./layout { Slot, chain_size, details_of, kind_of, name_in, short_name_of }
+import ./layout { Slot, details_of, short_name_of }
+import ./reading { has_file, shown_text }
 
 // What a slot has in the folder, compared with the copy. It's `unrelated` unless both have a short
 // entry there, and those are the same job's.
@@ -59,31 +60,24 @@ pub fn has_changed(saved: [Slot], slots: [Slot], at: Size) -> Bool {
   proved require spec_likeness_at(saved, slots, at) == :same_short_name
   claim result == spec_has_changed(saved, slots, at)
 
-  if details_of(saved[at]) != details_of(slots[at]) { return true }
-  name = shown_text(slots, at) else return false
-  old_name = shown_text(saved, at) else return true
+  details_of(saved[at]) != details_of(slots[at]) or compare_long_names(saved, slots, at) == :other
+}
+
+// The long name that a slot's file shows, compared with what the copy shows there. It's `other` if
+// the copy has another spelling, or none.
+pub type ShownName = absent | same | other
+
+pub inline fn compare_long_names(saved: [Slot], slots: [Slot], at: Size) -> ShownName {
+  claim result
+    == if shown_spelling_at(slots, at) is some(spelling) {
+      if shown_spelling_at(saved, at) == spelling { :same } else { :other }
+    } else {
+      :absent
+    }
+
+  name = shown_text(slots, at) else return :absent
+  old_name = shown_text(saved, at) else return :other
   proof utf16_round_trip(name)
   proof utf16_round_trip(old_name)
-  name != old_name
-}
-
-pub fn has_file(slots: [Slot], at: Size) -> Bool {
-  claim result == spec_has_file(slots, at)
-
-  at < slots.size and kind_of(slots[at]) == :file
-}
-
-// Returns the long name that's shown for the file here, if there's a file and it has one.
-pub fn shown_text(slots: [Slot], at: Size) -> Text? {
-  claim if result is some(name) {
-    shown_spelling_at(slots, at) == utf16_of_utf8(name)
-  } else {
-    shown_spelling_at(slots, at) is none
-  }
-
-  proof if has_file(slots, at) and name_in(slots[at - chain_size(slots, at)..at]) is some(name) {
-    utf16_round_trip(name)
-  }
-
-  if has_file(slots, at) { name_in(slots[at - chain_size(slots, at)..at]) } else { none }
+  if name == old_name { :same } else { :other }
 }

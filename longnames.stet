@@ -11,16 +11,17 @@ must not panic
 import ./aliases { Basis }
 import ./cleanup
 import ./files {
-  alias_capitals_at, alias_spelling_at, deletes_one_file, differ_by_file, first_slot_of, has_name,
-  is_same_outside, keeps_short_entries, keeps_spelling, long_capitals_at, long_spelling_at,
-  shown_spelling_at, spec_has_file, without_file, without_orphans,
+  alias_capitals_at, alias_spelling_at, deletes_one_file, differ_by_file, has_name, is_same_outside,
+  keeps_short_entries, keeps_spelling, long_capitals_at, long_spelling_at, shown_spelling_at,
+  spec_first_slot_of, spec_has_file, without_file, without_orphans,
 }
 import ./index { Index }
 import ./jobs { spec_has_changed, spec_likeness_at }
-import ./layout { Slot, chain_size, details_of, end_mark, is_in_use, kind_of, short_name_of }
+import ./layout { Slot, details_of, end_mark, is_in_use, kind_of, short_name_of }
 import ./names { Name, capitals_of, is_allowed }
 import ./numbers { Numbers }
 import ./pieces { spec_folded }
+import ./reading { first_slot_of, has_file }
 import ./rules {
   aliases_are_unique, are_slots_in, can_hold, is_alias_taken, is_first_room, is_found, is_hidden,
   is_lowest_unused, is_only_alias_spelled, is_only_long_name_spelled, is_taken, is_taken_by_other,
@@ -327,7 +328,7 @@ pub fn Directory.rename(edit self, name: Str, new_name: Str) -> Entry fails Refu
   spec rest = without_file(@slots, at)
   prove @find(name) is some(file) and file.at() == at
   proof frees_its_names(@slots, at, capitals_of(new_name))
-  first = at - chain_size(@slots, at)
+  first = first_slot_of(@slots, at)
   parsed = Name.parse(new_name) catch problem { fail :bad_name(problem) }
   if @index.find(@slots, new_name, parsed, except: at) is not none { fail :name_taken }
   slot_count = layout.chain_size_for(parsed) + 1
@@ -412,7 +413,7 @@ pub fn Directory.set_alias(edit self, name: Str, alias: Str) -> Entry fails Refu
   prove has_rival == is_alias_taken(@slots, wanted, at)
   if has_rival { fail :name_taken }
 
-  first = at - chain_size(@slots, at)
+  first = first_slot_of(@slots, at)
   if is_new { @replace_alias(first, at, short) }
   chosen = entry_from(@slots, first, at)
   proof if is_new { is_listed_anew(old @slots, @slots, listed, chosen, short) }
@@ -541,8 +542,8 @@ pub fn Directory.changes_since(self, saved: Directory) -> List<Change> {
       }
       :renamed => changes.push(:renamed(versions_at(saved.slots, @slots, at)))
       :unrelated => {
-        if jobs.has_file(saved.slots, at) { changes.push(:deleted(entry_at(saved.slots, at))) }
-        if jobs.has_file(@slots, at) { changes.push(:new(entry_at(@slots, at))) }
+        if has_file(saved.slots, at) { changes.push(:deleted(entry_at(saved.slots, at))) }
+        if has_file(@slots, at) { changes.push(:new(entry_at(@slots, at))) }
       }
     }
   }

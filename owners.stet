@@ -2,8 +2,9 @@
 // step even if thousands of files share a name, or their names were chosen to collide.
 
 import ./files { alias_capitals_at, has_name, long_capitals_at }
-import ./layout { Slot, chain_size, kind_of, units_in }
+import ./layout { Slot, kind_of, units_in }
 import ./pieces { folded, spec_folded }
+import ./reading { chain_of }
 import ./rules { is_taken_by_other }
 import ./short_names { short_text }
 
@@ -45,8 +46,8 @@ pub fn Owners.of(slots: [Slot]) -> Owners {
     proof unfold alias_capitals_at(slots, at)
     proof unfold long_capitals_at(slots, at)
     owners.add(short_text(slot).to_utf16(), at)
-    first = at - chain_size(slots, at)
-    if first < at { owners.add(units_in(slots[first..at]), at) }
+    chain = chain_of(slots, at)
+    if not chain.is_empty() { owners.add(units_in(chain), at) }
   }
 
   owners

@@ -3,9 +3,10 @@
 
 part of longnames
 
-import ./jobs { likeness_at, shown_text }
+import ./jobs { compare_long_names, likeness_at }
 import ./layout { copy_chain, spec_kind_of, units_in }
 import ./owners { Owners }
+import ./reading { shown_text }
 import ./short_names { checksum }
 
 // Step 1: new files lose the long names that they've inherited.
@@ -36,12 +37,8 @@ fn files_with_inherited_names(saved: [Slot], slots: [Slot]) -> List<Size> {
     invariant every other in 0..at { heirs.has(other) == is_heir(saved, slots, other) }
 
     if likeness_at(saved, slots, at) != :unrelated { continue }
-    name = shown_text(slots, at) else continue
-    old_name = shown_text(saved, at) else continue
-    proof utf16_round_trip(name)
-    proof utf16_round_trip(old_name)
-    has_old_checksum = checksum(short_name_of(slots[at])) == checksum(short_name_of(saved[at]))
-    if name == old_name and has_old_checksum { heirs.push(at) }
+    if compare_long_names(saved, slots, at) != :same { continue }
+    if checksum(short_name_of(slots[at])) == checksum(short_name_of(saved[at])) { heirs.push(at) }
   }
 
   heirs
@@ -111,7 +108,7 @@ fn give_names_back(saved: [Slot], edit slots: [Slot]) -> (List<Size>, List<Block
       and are_blocked_before(saved, slots, blocked, at)
 
     if not lacks_its_name(saved, slots, at) { continue }
-    first = at - chain_size(saved, at)
+    first = first_slot_of(saved, at)
     name = units_in(saved[first..at])
     prove long_capitals_at(saved, at) == pieces.spec_folded(name)
     if owners.has_other(name, at) {
@@ -155,7 +152,7 @@ spec fn had_long_name(saved: [Slot], slots: [Slot], at: Int) -> Bool {
 spec fn has_its_name_back(saved: [Slot], slots: [Slot], at: Int) -> Bool {
   had_long_name(saved, slots, at)
     and shown_spelling_at(slots, at) == shown_spelling_at(saved, at)
-    and first_slot_of(slots, at) == first_slot_of(saved, at)
+    and spec_first_slot_of(slots, at) == spec_first_slot_of(saved, at)
     and not is_in_the_way(saved, slots, at, :taken)
 }
 
@@ -163,7 +160,7 @@ spec fn has_its_name_back(saved: [Slot], slots: [Slot], at: Int) -> Bool {
 spec fn is_in_the_way(saved: [Slot], slots: [Slot], at: Int, obstacle: Obstacle) -> Bool {
   match obstacle {
     :taken => long_capitals_at(saved, at) is some(name) and is_taken_by_other(slots, name, at)
-    :no_room => any i in first_slot_of(saved, at)..at {
+    :no_room => any i in spec_first_slot_of(saved, at)..at {
       0 <= i < slots.size and spec_kind_of(slots[i]) != :free
     }
   }

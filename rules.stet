@@ -3,8 +3,8 @@
 
 import ./aliases { Basis, max_number }
 import ./files {
-  alias_capitals_at, alias_spelling_at, first_slot_of, has_name, is_orphan, keeps_names,
-  long_capitals_at, long_spelling_at, shown_capitals_at, shown_spelling_at, spec_has_file,
+  alias_capitals_at, alias_spelling_at, has_name, is_orphan, keeps_names, long_capitals_at,
+  long_spelling_at, shown_capitals_at, shown_spelling_at, spec_first_slot_of, spec_has_file,
 }
 import ./layout { Slot, is_in_use, is_its_own_alias, slot_size }
 import ./names { capitals_of, is_allowed }
@@ -128,7 +128,7 @@ pub spec fn can_hold(slots: [Slot], capacity: Int, name: [u8]) -> Bool {
 // of the file at `changed`.
 pub spec fn keeps_others(before: [Slot], after: [Slot], changed: Int) -> Bool {
   before.size <= after.size and every i in 0..before.size {
-    if is_in_use(before, i) and not first_slot_of(before, changed) <= i <= changed {
+    if is_in_use(before, i) and not spec_first_slot_of(before, changed) <= i <= changed {
       after[i] == before[i] and (not spec_has_file(before, i) or keeps_names(before, after, i))
     }
   }
@@ -142,7 +142,7 @@ pub spec fn keeps_all_but_an_alias(before: [Slot], after: [Slot], changed: Int) 
     and every at in 0..before.size {
       spec_has_file(after, at) == spec_has_file(before, at)
         and if spec_has_file(before, at) {
-          first_slot_of(after, at) == first_slot_of(before, at)
+          spec_first_slot_of(after, at) == spec_first_slot_of(before, at)
             and long_capitals_at(after, at) == long_capitals_at(before, at)
             and shown_spelling_at(after, at) == shown_spelling_at(before, at)
         }

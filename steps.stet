@@ -64,7 +64,7 @@ fn Directory.store(
 }
 
 fn Directory.delete(edit self, first: Size, at: Size) {
-  proved require spec_has_file(@slots, at) and first == first_slot_of(@slots, at)
+  proved require spec_has_file(@slots, at) and first == spec_first_slot_of(@slots, at)
   claim @slots == without_file(old @slots, at) and @capacity == old @capacity
   claim kind_of.calls.size <= 4 * (old @index).crowd()
 
@@ -74,7 +74,7 @@ fn Directory.delete(edit self, first: Size, at: Size) {
 
 // The caller has seen that no other file has this name.
 fn Directory.replace_alias(edit self, first: Size, at: Size, short: ShortName) {
-  proved require spec_has_file(@slots, at) and first == first_slot_of(@slots, at)
+  proved require spec_has_file(@slots, at) and first == spec_first_slot_of(@slots, at)
   proved require short[0] is not (0x00 | 0xe5 | '.')
     and not is_taken_by_other(@slots, spec_folded(spelling_of(short)), at)
   claim has_new_alias(old @slots, @slots, at, short) and @capacity == old @capacity
@@ -89,7 +89,7 @@ fn Directory.replace_alias(edit self, first: Size, at: Size, short: ShortName) {
   // An ignored long name would come back if it had the new checksum, so it's freed.
   spec tied = @slots
   proof keeps_its_chain(old @slots, tied, at, short)
-  mark_deleted(edit @slots[at - chain_size(@slots, at)..first])
+  mark_deleted(edit @slots[first_slot_of(@slots, at)..first])
   proof changes_one_alias(old @slots, tied, @slots, at, short)
   proof leaves_the_rest(old @slots, @slots, at, short)
   @index.follow(proof_only(without_file(@slots, at)))

@@ -44,7 +44,7 @@ proof fn loses_just_those(before: [Slot], after: [Slot], lost: [Entry]) {
     }
 
     if not has_entry_at(lost, at) {
-      prove every i in first_slot_of(before, at)..at { not is_in_a_chain_of(lost, i) }
+      prove every i in spec_first_slot_of(before, at)..at { not is_in_a_chain_of(lost, i) }
       files.spelling_is_kept(before, after, at)
     }
   }

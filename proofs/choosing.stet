@@ -11,7 +11,7 @@ spec fn is_retied(before: [Slot], tied: [Slot], at: Int, short: [u8]) -> Bool {
     and tied.size == before.size
     and is_renamed(before[at], tied[at], short)
     and every i in 0..before.size {
-      if first_slot_of(before, at) <= i < at {
+      if spec_first_slot_of(before, at) <= i < at {
         layout.is_tied_copy(tied[i], before[i], short_names.spec_checksum(short))
       } else {
         i == at or tied[i] == before[i]
@@ -30,12 +30,12 @@ spec fn is_renamed(before: Slot, after: Slot, short: [u8]) -> Bool {
 proof fn keeps_its_chain(before: [Slot], tied: [Slot], at: Int, short: [u8]) {
   require is_retied(before, tied, at, short)
 
-  spec first = first_slot_of(before, at)
-  claim spec_has_file(tied, at) and 0 <= first_slot_of(tied, at) <= first
-  claim first == at or first_slot_of(tied, at) == first
-  claim every i in first_slot_of(tied, at)..first { files.is_orphan(before, i) }
+  spec first = spec_first_slot_of(before, at)
+  claim spec_has_file(tied, at) and 0 <= spec_first_slot_of(tied, at) <= first
+  claim first == at or spec_first_slot_of(tied, at) == first
+  claim every i in spec_first_slot_of(tied, at)..first { files.is_orphan(before, i) }
 
-  start = first_slot_of(before, at)
+  start = spec_first_slot_of(before, at)
   if start < at {
     prove layout.is_chain(tied, at, at - start)
     files.has_one_chain(tied, at, at - start)
@@ -50,7 +50,7 @@ spec fn has_new_alias(before: [Slot], after: [Slot], at: Int, short: [u8]) -> Bo
     and is_renamed(before[at], after[at], short)
     and alias_capitals_at(after, at) == spec_folded(spelling_of(short))
     and every i in 0..before.size {
-      first_slot_of(before, at) <= i <= at
+      spec_first_slot_of(before, at) <= i <= at
         or after[i] == before[i]
         or (files.is_orphan(before, i) and layout.spec_kind_of(after[i]) == :free)
     }
@@ -60,7 +60,7 @@ proof fn changes_one_alias(before: [Slot], tied: [Slot], after: [Slot], at: Int,
   require is_retied(before, tied, at, short), after.size == tied.size
   require every i in 0..tied.size {
     after[i]
-      == if first_slot_of(tied, at) <= i < first_slot_of(before, at) {
+      == if spec_first_slot_of(tied, at) <= i < spec_first_slot_of(before, at) {
         files.deleted(tied[i])
       } else {
         tied[i]
@@ -70,16 +70,16 @@ proof fn changes_one_alias(before: [Slot], tied: [Slot], after: [Slot], at: Int,
   claim has_new_alias(before, after, at, short)
 
   keeps_its_chain(before, tied, at, short)
-  first = first_slot_of(before, at)
+  first = spec_first_slot_of(before, at)
   prove spec_has_file(after, at)
   if first < at {
     layout.copy_reads_back(after[first..at], before[first..at], short_names.spec_checksum(short))
-  } else if first_slot_of(tied, at) < at {
+  } else if spec_first_slot_of(tied, at) < at {
     // Freeing the slot before the short entry is what keeps an ignored name from coming back.
     prove layout.spec_kind_of(after[at - 1]) == :free
   }
 
-  prove first_slot_of(after, at) == first
+  prove spec_first_slot_of(after, at) == first
   prove long_capitals_at(after, at) == long_capitals_at(before, at)
   prove shown_spelling_at(after, at) == shown_spelling_at(before, at)
   prove alias_capitals_at(after, at) == spec_folded(spelling_of(short))
@@ -98,7 +98,7 @@ proof fn leaves_the_rest(before: [Slot], after: [Slot], at: Int, short: [u8]) {
   require not is_taken_by_other(before, spec_folded(spelling_of(short)), at)
 
   spec rest = without_file(after, at)
-  claim differ_by_file(rest, after, first_slot_of(before, at), at)
+  claim differ_by_file(rest, after, spec_first_slot_of(before, at), at)
   claim is_same_outside(without_file(before, at), rest, 0, 0)
   claim every i in 0..rest.size {
     layout.spec_kind_of(rest[i]) == layout.spec_kind_of(without_file(before, at)[i])

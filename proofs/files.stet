@@ -7,19 +7,19 @@ pub spec fn owner_of(slots: [Slot], i: Int) -> Int {
   opaque
 
   claim result == -1
-    or (spec_has_file(slots, result) and first_slot_of(slots, result) <= i < result)
+    or (spec_has_file(slots, result) and spec_first_slot_of(slots, result) <= i < result)
   claim if result == -1 {
     every at in 0..slots.size {
-      not (spec_has_file(slots, at) and first_slot_of(slots, at) <= i < at)
+      not (spec_has_file(slots, at) and spec_first_slot_of(slots, at) <= i < at)
     }
   }
 
   for at in 0..slots.size {
     invariant every other in 0..at {
-      not (spec_has_file(slots, other) and first_slot_of(slots, other) <= i < other)
+      not (spec_has_file(slots, other) and spec_first_slot_of(slots, other) <= i < other)
     }
 
-    if spec_has_file(slots, at) and first_slot_of(slots, at) <= i < at { return at }
+    if spec_has_file(slots, at) and spec_first_slot_of(slots, at) <= i < at { return at }
   }
 
   -1
@@ -39,17 +39,17 @@ pub proof fn says_why_in_use(slots: [Slot], i: Int) {
 
 pub proof fn uses_its_slots(slots: [Slot], at: Int) {
   require spec_has_file(slots, at)
-  claim first_slot_of(slots, at) >= 0
-  claim every i in first_slot_of(slots, at)..=at { is_in_use(slots, i) }
-  claim every i in first_slot_of(slots, at)..at { spec_kind_of(slots[i]) == :long_name }
+  claim spec_first_slot_of(slots, at) >= 0
+  claim every i in spec_first_slot_of(slots, at)..=at { is_in_use(slots, i) }
+  claim every i in spec_first_slot_of(slots, at)..at { spec_kind_of(slots[i]) == :long_name }
 }
 
 // A file keeps its names if neither its old chain nor any new one has a slot that changed.
 pub proof fn file_is_kept(before: [Slot], after: [Slot], at: Int) {
   require spec_has_file(before, at), spec_has_file(after, at)
   require after[at][..short_name_size] == before[at][..short_name_size]
-  require every i in first_slot_of(before, at)..at { after[i] == before[i] }
-  require every i in first_slot_of(after, at)..at { after[i] == before[i] }
+  require every i in spec_first_slot_of(before, at)..at { after[i] == before[i] }
+  require every i in spec_first_slot_of(after, at)..at { after[i] == before[i] }
   claim keeps_names(before, after, at)
 
   if spec_chain_size(before, at) > 0 { has_one_chain(after, at, spec_chain_size(before, at)) }
@@ -57,8 +57,8 @@ pub proof fn file_is_kept(before: [Slot], after: [Slot], at: Int) {
 
 pub proof fn spelling_is_kept(before: [Slot], after: [Slot], at: Int) {
   require spec_has_file(before, at), spec_has_file(after, at), after[at] == before[at]
-  require every i in first_slot_of(before, at)..at { after[i] == before[i] }
-  require every i in first_slot_of(after, at)..at { after[i] == before[i] }
+  require every i in spec_first_slot_of(before, at)..at { after[i] == before[i] }
+  require every i in spec_first_slot_of(after, at)..at { after[i] == before[i] }
   claim keeps_spelling(before, after, at)
 
   file_is_kept(before, after, at)
@@ -69,8 +69,8 @@ spec fn keeps_files_outside(before: [Slot], after: [Slot], from: Int, to: Int) -
   every at in 0..max(before.size, after.size) {
     if spec_has_file(before, at) or spec_has_file(after, at) {
       if from <= at < to {
-        (not spec_has_file(before, at) or first_slot_of(before, at) >= from)
-          and (not spec_has_file(after, at) or first_slot_of(after, at) >= from)
+        (not spec_has_file(before, at) or spec_first_slot_of(before, at) >= from)
+          and (not spec_has_file(after, at) or spec_first_slot_of(after, at) >= from)
       } else {
         keeps_names(before, after, at)
       }
@@ -100,7 +100,7 @@ proof fn use_is_kept(before: [Slot], after: [Slot], from: Int, to: Int) {
 // Deleting a file's slots leaves the others as they were.
 pub proof fn deletes_one_file(before: [Slot], at: Int) {
   require spec_has_file(before, at)
-  claim differ_by_file(without_file(before, at), before, first_slot_of(before, at), at)
+  claim differ_by_file(without_file(before, at), before, spec_first_slot_of(before, at), at)
 
   after = without_file(before, at)
   prove every other in 0..after.size {
@@ -109,7 +109,7 @@ pub proof fn deletes_one_file(before: [Slot], at: Int) {
     file_is_kept(before, after, other)
   }
 
-  use_is_kept(before, after, first_slot_of(before, at), at + 1)
+  use_is_kept(before, after, spec_first_slot_of(before, at), at + 1)
 }
 
 // Whether a run of slots is free, and follows one that's in use.

@@ -19,11 +19,11 @@ spec fn is_file_in(slots: [Slot], file: File) -> Bool {
   opaque
 
   claim if result {
-    spec_has_file(slots, file.at) and file.first == first_slot_of(slots, file.at)
+    spec_has_file(slots, file.at) and file.first == spec_first_slot_of(slots, file.at)
   }
 
   spec_has_file(slots, file.at)
-    and file.first == first_slot_of(slots, file.at)
+    and file.first == spec_first_slot_of(slots, file.at)
     and key_for(alias_capitals_at(slots, file.at))
       == Key { base: file.alias_base, extension: file.alias_extension }
     and if long_capitals_at(slots, file.at) is some(name) { file.chain_hash == long_hash(name) }

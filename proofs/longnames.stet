@@ -105,7 +105,7 @@ proof fn reads_back(slots: [Slot], entry: Entry) {
   spec units = utf16_of_utf8(entry.name)
 
   require spec_has_file(slots, at),
-    entry.first_slot == first_slot_of(slots, at),
+    entry.first_slot == spec_first_slot_of(slots, at),
     is_allowed(entry.name)
   require layout.has_details(slots[at], entry.details), not layout.has_case_flags(slots[at])
   require short_names.is_plain(short), utf16_of_utf8(entry.alias) == spelling_of(short)

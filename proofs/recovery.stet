@@ -51,8 +51,10 @@ spec fn has_tied_one(saved: [Slot], before: [Slot], after: [Slot], at: Int) -> B
   only_fills(before, after)
     and can_have_its_name_back(saved, before, at)
     and shown_spelling_at(after, at) == shown_spelling_at(saved, at)
-    and first_slot_of(after, at) == first_slot_of(saved, at)
-    and (every i in 0..before.size { first_slot_of(after, at) <= i < at or after[i] == before[i] })
+    and spec_first_slot_of(after, at) == spec_first_slot_of(saved, at)
+    and (every i in 0..before.size {
+      spec_first_slot_of(after, at) <= i < at or after[i] == before[i]
+    })
     and (every other in 0..before.size {
       if other != at and spec_has_file(before, other) { keeps_spelling(before, after, other) }
     })
@@ -66,7 +68,7 @@ spec fn has_tied_one(saved: [Slot], before: [Slot], after: [Slot], at: Int) -> B
 }
 
 proof fn ties_one_name(saved: [Slot], before: [Slot], after: [Slot], at: Int) {
-  spec first = first_slot_of(saved, at)
+  spec first = spec_first_slot_of(saved, at)
 
   require can_have_its_name_back(saved, before, at), after.size == before.size
   require every i in 0..before.size {
@@ -79,7 +81,7 @@ proof fn ties_one_name(saved: [Slot], before: [Slot], after: [Slot], at: Int) {
 
   claim has_tied_one(saved, before, after, at)
 
-  start = first_slot_of(saved, at)
+  start = spec_first_slot_of(saved, at)
   prove layout.is_chain(saved, at, at - start)
   prove every i in start..at {
     spec_kind_of(before[i]) == :free and spec_kind_of(after[i]) == :long_name

@@ -6,10 +6,11 @@ import ./files {
 }
 import ./index { Index }
 import ./layout { Slot, deleted_mark, kind_of }
-import ./pieces { folded, spec_folded }
+import ./owners { Owners, is_alias_of_other }
+import ./pieces { spec_folded }
 import ./reading { shown_text }
-import ./rules { is_alias_before, is_long_name_before, must_yield }
-import ./short_names { Key, short_text }
+import ./rules { is_long_name_before, must_yield }
+import ./short_names { Key }
 
 // Returns the short entry of each file whose long name is another file's short name, or an earlier
 // file's long name.
@@ -17,39 +18,29 @@ pub fn files_with_clashing_names(slots: [Slot]) -> List<Size> {
   claim every at in result { at < slots.size and kind_of(slots[at]) == :file }
   claim every at in 0..slots.size { result.has(at) == must_yield(slots, at) }
 
-  var short_keys = Set<List<u16>>()
-  for at, slot in slots {
-    invariant every name: List<u16> { short_keys.has(name) == is_alias_before(slots, name, at) }
-
-    proof unfold alias_capitals_at(slots, at)
-    if kind_of(slot) == :file { short_keys.add(folded(short_text(slot).to_utf16())) }
-  }
-
-  var long_keys = Set<List<u16>>(), clashing = List<Size>()
+  var owners = Owners.of_aliases(slots), clashing = List<Size>()
   for at, slot in slots {
     invariant every other in clashing { other < at and kind_of(slots[other]) == :file }
     invariant every other in 0..at { clashing.has(other) == must_yield(slots, other) }
     invariant every name: List<u16> {
-      short_keys.has(name) or long_keys.has(name) == is_long_name_before(slots, name, at)
+      every later in at..slots.size {
+        owners.has_rival(name, later)
+          == (is_alias_of_other(slots, name, later, slots.size)
+            or is_long_name_before(slots, name, at))
+      }
     }
 
     if kind_of(slot) != :file { continue }
-    proof {
-      unfold must_yield(slots, at)
-      unfold alias_capitals_at(slots, at)
-      unfold long_capitals_at(slots, at)
-    }
-
+    proof unfold must_yield(slots, at)
+    proof unfold alias_capitals_at(slots, at)
     name = shown_text(slots, at) else continue
     units = name.to_utf16()
-    prove shown_capitals_at(slots, at) == spec_folded(units)
     proof if Key.of_name(units) == Key.of(slot) {
       short_names.same_key_same_name(spec_folded(units), alias_capitals_at(slots, at))
     }
 
-    if Key.of_name(units) == Key.of(slot) { continue }
-    long_key = folded(units)
-    if short_keys.has(long_key) or not long_keys.add(long_key) { clashing.push(at) }
+    is_own_alias = Key.of_name(units) == Key.of(slot)
+    if not is_own_alias and not owners.add(units, at) { clashing.push(at) }
   }
 
   clashing

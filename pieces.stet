@@ -40,10 +40,11 @@ pub fn upper_unit(unit: u16) -> u16 {
   if unit < 0x80 { u8(unit).upper_ascii() } else { capital_table[unit - 0x80] }
 }
 
-pub fn folded(units: [u16]) -> List<u16> {
-  claim result == spec_folded(units)
+pub fn folded(take units: List<u16>) -> List<u16> {
+  claim result == spec_folded(old units)
 
-  units.map(upper_unit)
+  for edit unit in units { unit = upper_unit(unit) }
+  units
 }
 
 pub spec fn spec_folded(units: [u16]) -> List<u16> {

@@ -122,7 +122,7 @@ fn give_names_back(saved: [Slot], edit slots: [Slot]) -> (List<Size>, List<Block
       proof ties_one_name(saved, before, slots, at)
       proof gives_one_more(saved, old slots, before, slots, restored, at)
       proof stay_blocked(saved, before, slots, blocked, at)
-      owners.add(name, at)
+      _ = owners.add(name, at)
       restored.push(at)
     }
   }

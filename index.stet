@@ -10,6 +10,7 @@ import ./files {
   spec_first_slot_of, spec_has_file, uses_its_slots, without_file, without_orphans,
 }
 import ./free_runs { FreeRuns, RunSize, is_set, room_in }
+import ./hashes { hash_of_chain, hash_of_key, hash_of_name, long_hash, spec_hash_of_key }
 import ./layout {
   Position, Slot, chain_matches, is_in_use, kind_of, max_slots, piece_in, spec_kind_of,
   spec_units_in,
@@ -17,7 +18,7 @@ import ./layout {
 import ./names { Name, is_allowed }
 import ./numbers { Numbers, alias_key, has_number, is_name }
 import ./parts
-import ./pieces { Piece, is_upper_of, piece_at, piece_size, spec_folded }
+import ./pieces { spec_folded }
 import ./reading { chain_of, first_slot_of }
 import ./rules { is_first_room, is_found, is_lowest_unused, is_taken }
 import ./short_names {
@@ -26,7 +27,7 @@ import ./short_names {
 }
 import ./sweeps { are_files_before }
 
-part proofs/hashes, proofs/index
+part proofs/index
 
 // `names` has each short name at the position of its entry, and each long name at the position
 // before that. A long name that's the same as its own alias is left out.
@@ -565,63 +566,3 @@ inline fn key_in(chain: [Slot]) -> Key? {
   prove pieces.units_of(piece)[..size] == spec_units_in(chain)
   if size > max_spelling_size { none } else { Key.of_name(pieces.units_of(piece)[..size]) }
 }
-
-inline fn hash_of_key(key: Key) -> u64 {
-  claim result == spec_hash_of_key(key)
-
-  finish(mix(0, key.base, key.extension))
-}
-
-inline fn hash_of_name(name: Name) -> u64 {
-  claim result == long_hash(spec_folded(name.units))
-
-  var state: u64 = 0
-  for i, piece in reverse name.pieces {
-    invariant state == state_from(spec_folded(name.units), i * piece_size)
-
-    proof mixes_piece(name.units, i * piece_size)
-    state = mix_piece(state, piece)
-  }
-
-  finish(state)
-}
-
-// An empty piece leaves the starting state alone, so a slot with only a terminator doesn't count.
-inline fn hash_of_chain(chain: [Slot]) -> u64 {
-  require chain.size > 0
-  claim result == long_hash(spec_folded(spec_units_in(chain)))
-
-  proof layout.has_piece(chain, 0)
-  proof mixes_piece(spec_units_in(chain), (chain.size - 1) * piece_size)
-  var state = mix_piece(0, pieces.without_padding(piece_in(chain[0])))
-  for i, slot in chain[1..] {
-    invariant state
-      == state_from(spec_folded(spec_units_in(chain)), (chain.size - 1 - i) * piece_size)
-
-    proof layout.has_piece(chain, i + 1)
-    proof mixes_piece(spec_units_in(chain), (chain.size - 2 - i) * piece_size)
-    state = mix_piece(state, piece_in(slot))
-  }
-
-  finish(state)
-}
-
-inline fn mix_piece(state: u64, piece: Piece) -> u64 {
-  (low, high) = pieces.without_case(piece)
-  mix(state, low, high)
-}
-
-const golden: u64 = 0x9e37_79b9_7f4a_7c15
-const other_factor: u64 = 0xd6e8_feb8_6659_fd93
-
-inline fn mix(state: u64, low: u64, high: u64) -> u64 {
-  product_of(state ^ low, golden) ^ product_of(high, other_factor)
-}
-
-inline fn product_of(a: u64, b: u64) -> u64 {
-  claim result == spec_product_of(a, b)
-
-  (a *% b) ^ a.mul_high(b)
-}
-
-inline fn finish(state: u64) -> u64 { state *% golden }

@@ -1,30 +1,6 @@
 // A name's hash depends on nothing but its capitals, wherever it's read from.
 
-part of index
-
-// The name that the index keeps at a position.
-spec fn name_at(slots: [Slot], at: Int) -> List<u16>? {
-  opaque
-
-  claim if result is not none { 0 <= at < slots.size }
-
-  if spec_has_file(slots, at) { return alias_capitals_at(slots, at) }
-  has_own_name = spec_has_file(slots, at + 1)
-    and long_capitals_at(slots, at + 1) != alias_capitals_at(slots, at + 1)
-  if has_own_name { long_capitals_at(slots, at + 1) } else { none }
-}
-
-spec fn key_in_name(name: List<u16>?) -> Key? { key_for(try name) }
-
-spec fn hash_for(name: List<u16>?) -> u64? {
-  opaque
-
-  claim (result is none) == (name is none)
-  claim if key_in_name(name) is some(key) { result == spec_hash_of_key(key) }
-
-  capitals = try name
-  if key_for(capitals) is some(key) { spec_hash_of_key(key) } else { long_hash(capitals) }
-}
+part of hashes
 
 spec fn spec_mix(state: u64, low: u64, high: u64) -> u64 {
   spec_product_of(state ^ low, golden) ^ spec_product_of(high, other_factor)
@@ -39,13 +15,13 @@ spec fn spec_product_of(a: u64, b: u64) -> u64 {
   (a *% b) ^ u64(a * b / (1 << 64))
 }
 
-spec fn spec_hash_of_key(key: Key) -> u64 {
+pub spec fn spec_hash_of_key(key: Key) -> u64 {
   opaque
 
   spec_mix(0, key.base, key.extension) *% golden
 }
 
-spec fn long_hash(capitals: [u16]) -> u64 {
+pub spec fn long_hash(capitals: [u16]) -> u64 {
   opaque
 
   state_from(capitals, 0) *% golden

@@ -2,6 +2,30 @@
 
 part of index
 
+// The name that the index keeps at a position.
+spec fn name_at(slots: [Slot], at: Int) -> List<u16>? {
+  opaque
+
+  claim if result is not none { 0 <= at < slots.size }
+
+  if spec_has_file(slots, at) { return alias_capitals_at(slots, at) }
+  has_own_name = spec_has_file(slots, at + 1)
+    and long_capitals_at(slots, at + 1) != alias_capitals_at(slots, at + 1)
+  if has_own_name { long_capitals_at(slots, at + 1) } else { none }
+}
+
+spec fn key_in_name(name: List<u16>?) -> Key? { key_for(try name) }
+
+spec fn hash_for(name: List<u16>?) -> u64? {
+  opaque
+
+  claim (result is none) == (name is none)
+  claim if key_in_name(name) is some(key) { result == spec_hash_of_key(key) }
+
+  capitals = try name
+  if key_for(capitals) is some(key) { spec_hash_of_key(key) } else { long_hash(capitals) }
+}
+
 // Whether the strays have every orphan before `end`.
 spec fn are_strays(slots: [Slot], strays: [u16], end: Int) -> Bool {
   (every at in strays { at < slots.size }) and every at in 0..min(end, max_slots) {

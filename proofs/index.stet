@@ -26,10 +26,10 @@ spec fn hash_for(name: List<u16>?) -> u64? {
   if key_for(capitals) is some(key) { spec_hash_of_key(key) } else { long_hash(capitals) }
 }
 
-// Whether the strays have every orphan before `end`.
-spec fn are_strays(slots: [Slot], strays: [u16], end: Int) -> Bool {
-  (every at in strays { at < slots.size }) and every at in 0..min(end, max_slots) {
-    if is_orphan(slots, at) { strays.has(u16(at)) }
+// Whether the list has every orphan before `end`. It may have other slots too.
+spec fn has_orphans_before(slots: [Slot], orphans: [u16], end: Int) -> Bool {
+  (every at in orphans { at < slots.size }) and every at in 0..min(end, max_slots) {
+    if is_orphan(slots, at) { orphans.has(u16(at)) }
   }
 }
 

@@ -41,28 +41,11 @@ pub spec fn Buckets.hash_at(self, at: Int) -> u64? {
   if is_listed(@items, at) { @items[at].hash } else { none }
 }
 
-// Whether a search that's at `from` has yet to pass this position.
-pub spec fn Buckets.leads_to(self, from: Int, at: Int) -> Bool {
-  opaque
-
-  is_listed(@items, from)
-    and is_listed(@items, at)
-    and @items[at].bucket == @items[from].bucket
-    and @items[at].rank <= @items[from].rank
-}
-
-// How many positions a search has yet to pass, if it's at this one.
-pub spec fn Buckets.left_from(self, next: u16?) -> Int {
-  opaque
-
-  if next is some(at) and is_listed(@items, at) { @items[at].rank + 1 } else { 0 }
-}
-
 // How many positions the fullest bucket has, which is as many as any search visits.
 pub spec fn Buckets.longest(self) -> Int {
   opaque
 
-  claim result >= 0 and every next: u16? { @left_from(next) <= result }
+  claim result >= 0 and every item in @items { item.rank < result }
 
   longest_in(@items)
 }
@@ -123,25 +106,33 @@ pub fn Buckets.remove(edit self, at: Position, hash: u64) {
   @items = proof_only(without(@items, at))
 }
 
-// Starts a list that has every position that was added with this hash, and maybe others.
-pub inline fn Buckets.first(self, hash: u64) -> u16? {
-  claim if result is some(first) { @hash_at(first) is not none }
+// Goes through every position that was added with this hash, and maybe others in its bucket.
+pub inline fn Buckets.walk(self, hash: u64) -> Walk {
+  spec positions = result.remaining()
+  claim positions.size <= @longest()
+  claim every at in positions { @hash_at(at) is not none }
   claim every at in 0..@size() {
-    if @hash_at(at) == hash { result is some(first) and @leads_to(first, at) }
+    if @hash_at(at) == hash { positions.has(at) }
   }
 
   head = @heads[bucket_of(hash, @heads.size)]
-  if head & bit_of(hash) == 0 { none } else { u16.wrap(head) }
+  Walk { buckets: self, ahead: if head & bit_of(hash) == 0 { none } else { u16.wrap(head) } }
 }
 
-pub inline fn Buckets.next(self, at: Position) -> u16? {
-  proved require @hash_at(at) is not none
-  claim if result is some(next) { @hash_at(next) is not none }
-  claim 0 <= @left_from(result) == @left_from(u16(at)) - 1
-  claim every later in 0..@size() {
-    if later != at and @leads_to(at, later) { result is some(next) and @leads_to(next, later) }
-  }
+pub type Walk { buckets: read Buckets, ahead: u16? }
+  claim if @ahead is some(at) { is_listed(@buckets.items, at) }
 
-  next = @links[at]
-  if next == at { none } else { next }
+pub spec fn Walk.remaining(self) -> List<Int> {
+  if @ahead is some(at) { trail(@buckets, at) } else { [] }
+}
+
+pub Walk is Iterator {
+  inline fn next(edit self) -> Position? {
+    claim (old self).remaining() == if result is some(at) { [at] + @remaining() } else { [] }
+
+    at = try @ahead
+    next = @buckets.links[at]
+    @ahead = if next == at { none } else { next }
+    at
+  }
 }

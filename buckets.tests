@@ -1,12 +1,4 @@
-fn Buckets.listed(self, hash: u64) -> List<Int> {
-  var positions = List<Int>(), next = @first(hash)
-  while next is some(at) {
-    positions.push(at)
-    next = @next(at)
-  }
-
-  positions
-}
+fn Buckets.listed(self, hash: u64) -> List<Position> { @walk(hash).list() }
 
 // Each step adds a position, or removes it if it's there. The first and last positions are used.
 test "a position is listed under its hash until it's removed" (steps: [(u8, u8)]) {

@@ -14,11 +14,11 @@ import ./layout {
   Position, Slot, chain_matches, is_in_use, kind_of, max_slots, piece_in, spec_kind_of,
   spec_units_in,
 }
-import ./names { Name, is_allowed }
+import ./names { Name, capitals_of, is_allowed }
 import ./numbers { Numbers, alias_key, has_number, is_name }
 import ./pieces { spec_folded }
 import ./reading { chain_of, first_slot_of }
-import ./rules { is_first_room, is_found, is_lowest_unused, is_taken }
+import ./rules { is_first_room, is_found, is_lowest_unused, is_taken, spec_precedence }
 import ./short_names {
   Key, ShortName, is_plain, key_for, key_of, max_spelling_size, same_key_same_name, short_name_size,
   short_text, spelling_of,

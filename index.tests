@@ -30,13 +30,7 @@ fn Index.fullest_bucket(self, slots: [Slot]) -> Size {
   for at, slot in slots {
     if kind_of(slot) != :file { continue }
     each_name(slots, file_at(slots, at), (_, hash, _) => {
-      var size: Size = 0, next = @names.first(hash)
-      while next is some(position) {
-        size += 1
-        next = @names.next(position)
-      }
-
-      most = max(most, size)
+      most = max(most, @names.walk(hash).count())
     })
   }
 

@@ -71,19 +71,19 @@ inline fn might_have(names: Buckets, slots: [Slot], hash: u64) -> Bool {
   proved require are_some_listed(slots, names)
   claim result or every at in 0..names.size() { names.hash_at(at) != hash }
 
-  var next = names.first(hash)
-  for _ in 0..longest_search {
-    invariant if next is some(at) { names.hash_at(at) is not none }
+  for i, position in names.walk(hash) {
+    invariant i <= longest_search
+    invariant every at in _rest.remaining() { names.hash_at(at) is not none }
     invariant every at in 0..names.size() {
-      if names.hash_at(at) == hash { is_ahead(names, next, at) }
+      if names.hash_at(at) == hash { _rest.remaining().has(at) }
     }
 
-    position = next else return false
-    if hash_at(slots, position) == hash { return true }
-    next = names.next(position)
+    decreases _rest.remaining().size
+
+    if i == longest_search or hash_at(slots, position) == hash { return true }
   }
 
-  true
+  false
 }
 
 fn hash_at(slots: [Slot], position: Position) -> u64 {
@@ -92,6 +92,14 @@ fn hash_at(slots: [Slot], position: Position) -> u64 {
 
   key = key_at(slots, position) else return hash_of_chain(chain_at(slots, position))
   hash_of_key(key)
+}
+
+fn key_at(slots: [Slot], position: Position) -> Key? {
+  proved require name_at(slots, position) is not none
+  claim result == key_in_name(name_at(slots, position))
+
+  if kind_of(slots[position]) == :file { return Key.of(slots[position]) }
+  key_in(chain_at(slots, position))
 }
 
 // Notes the numbers that are taken, and returns the free runs and the orphans.

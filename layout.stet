@@ -461,7 +461,7 @@ fn foreign_name_in(chain: [Slot], size: Size) -> Text? {
 
 // Whether a chain holds this name, in any case. A name that fills its slots may have one more, for
 // its terminator.
-pub fn chain_matches(chain: [Slot], name: Name) -> Bool {
+pub inline fn chain_matches(chain: [Slot], name: Name) -> Bool {
   claim result == (chain.size > 0 and spec_folded(spec_units_in(chain)) == spec_folded(name.units))
 
   if not (chain.size - 1) * piece_size <= name.size <= chain.size * piece_size { return false }

@@ -53,14 +53,15 @@ pub spec fn is_found(slots: [Slot], spelling: [u16], found: Int?, except: Int) -
   (if found is some(at) { at != except and has_name(slots, at, name) })
     and every other in 0..slots.size {
       if other != except and has_name(slots, other, name) {
-        found is some(at) and precedence(slots, at, spelling) <= precedence(slots, other, spelling)
+        found is some(at)
+          and spec_precedence(slots, at, spelling) <= spec_precedence(slots, other, spelling)
       }
     }
 }
 
 // The lowest wins. An exact spelling comes before any other, then a short name before a long one,
 // and then the first file.
-spec fn precedence(slots: [Slot], at: Int, spelling: [u16]) -> Int {
+pub spec fn spec_precedence(slots: [Slot], at: Int, spelling: [u16]) -> Int {
   if alias_spelling_at(slots, at) == spelling {
     at
   } else if long_spelling_at(slots, at) == spelling {

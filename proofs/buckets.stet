@@ -103,18 +103,26 @@ spec fn longest_in(items: [Item]) -> Int {
   max(longest_in(items[..items.size - 1]), last.rank + 1)
 }
 
-// The positions that a search visits from this one on, last first.
+// The positions that a search visits from this one on, which are those of each lower rank.
 spec fn trail(buckets: Buckets, at: Int) -> List<Int> {
   opaque
 
   require is_listed(buckets.items, at)
   decreases buckets.items[at].rank
-  claim result.size == buckets.items[at].rank + 1
-  claim every rank, place in result {
-    is_listed(buckets.items, place) and buckets.items[place].rank == rank
+
+  spec first = buckets.items[at]
+  claim result.size == first.rank + 1
+  claim every i, place in result {
+    is_listed(buckets.items, place)
+      and buckets.items[place].bucket == first.bucket
+      and buckets.items[place].rank == first.rank - i
   }
 
-  if buckets.items[at].rank == 0 { [at] } else { trail(buckets, buckets.links[at]) + [at] }
+  claim every place, item in buckets.items {
+    if item.bucket == first.bucket and 0 <= item.rank <= first.rank { result.has(place) }
+  }
+
+  if buckets.items[at].rank == 0 { [at] } else { [at] + trail(buckets, buckets.links[at]) }
 }
 
 // No search visits a position twice.

@@ -387,69 +387,66 @@ proof fn is_lowest_in_slots(index: Index, basis: Basis, number: Int, short: [u8]
   }
 }
 
-// Whether a search has yet to pass this position.
-spec fn is_ahead(names: Buckets, next: u16?, at: Int) -> Bool {
-  next is some(from) and names.leads_to(from, at)
+spec fn Sought.has_its_key(self) -> Bool {
+  if self is :name(name, key) { key == key_for(spec_folded(name.units)) }
 }
 
-spec fn are_best_so_far(
+// Whether the name that the table keeps at this position is what's sought.
+spec fn Sought.is_at(self, slots: [Slot], position: Int) -> Bool {
+  match self {
+    :alias(key) => spec_has_file(slots, position) and key_in_name(name_at(slots, position)) == key
+    :key(key) => key_in_name(name_at(slots, position)) == key
+    :name(name, _) => name_at(slots, position) == spec_folded(name.units)
+  }
+}
+
+// The file whose name the table keeps at this position.
+spec fn file_of(slots: [Slot], position: Int) -> Int {
+  if spec_has_file(slots, position) { position } else { position + 1 }
+}
+
+spec fn Holder.is_at(self, slots: [Slot], position: Int) -> Bool {
+  @at == file_of(slots, position)
+    and spec_has_file(slots, @at)
+    and (@chain is none) == (@at == position)
+    and if @chain is some(chain) { chain == slots[spec_first_slot_of(slots, @at)..@at] }
+}
+
+// Whether the table has what's sought at this position, for a file other than the one at `except`.
+spec fn is_hit(names: Buckets, slots: [Slot], sought: Sought, except: Int, position: Int) -> Bool {
+  names.hash_at(position) is not none
+    and sought.is_at(slots, position)
+    and file_of(slots, position) != except
+}
+
+// Whether no file that a search has passed comes before this one.
+spec fn is_best_so_far(
   slots: [Slot],
-  names: Buckets,
   spelling: List<u16>,
   except: Int,
-  next: u16?,
-  by_alias: Matches,
-  by_long_name: Matches,
+  remaining: [Int],
+  best: Int?,
 ) -> Bool {
   name = spec_folded(spelling)
-  (if by_alias.first is some(at) {
-    at != except and spec_has_file(slots, at) and name_at(slots, at) == name
-  })
-    and (if by_alias.exact is some(at) {
-      at != except and alias_spelling_at(slots, at) == spelling
-    })
-    and (if by_long_name.first is some(at) { at != except and has_name(slots, at, name) })
-    and (if by_long_name.exact is some(at) {
-      at != except and long_spelling_at(slots, at) == spelling
-    })
+  (if best is some(at) { at != except and has_name(slots, at, name) })
     and every position in 0..slots.size {
-      if name_at(slots, position) == name and not is_ahead(names, next, position) {
-        if spec_has_file(slots, position) {
-          position == except
-            or (by_alias.covers(position, alias_spelling_at(slots, position) == spelling)
-              and if long_spelling_at(slots, position) == spelling {
-                by_long_name.covers(position, true)
-              })
-        } else {
-          position + 1 == except
-            or by_long_name.covers(position + 1, long_spelling_at(slots, position + 1) == spelling)
-        }
+      other = file_of(slots, position)
+      if name_at(slots, position) == name and other != except and not remaining.has(position) {
+        best is some(at)
+          and spec_precedence(slots, at, spelling) <= spec_precedence(slots, other, spelling)
       }
     }
 }
 
-// Whether adding this match would change nothing.
-spec fn Matches.covers(self, at: Int, is_exact: Bool) -> Bool {
-  (@first is some(first) and first <= at) and if is_exact { @exact is some(exact) and exact <= at }
-}
-
-proof fn best_is_found(
-  slots: [Slot],
-  names: Buckets,
-  spelling: List<u16>,
-  except: Int,
-  by_alias: Matches,
-  by_long_name: Matches,
-) {
-  require are_best_so_far(slots, names, spelling, except, none, by_alias, by_long_name)
-  claim is_found(slots, spelling, best_of(by_alias, by_long_name), except)
+proof fn best_is_found(slots: [Slot], spelling: List<u16>, except: Int, best: Int?) {
+  require is_best_so_far(slots, spelling, except, [], best)
+  claim is_found(slots, spelling, best, except)
 
   name = spec_folded(spelling)
   prove every at in 0..slots.size {
     if has_name(slots, at, name) {
       name_at(slots, position_of(slots, at, name)) == name
-        and spec_has_file(slots, position_of(slots, at, name))
-          == (alias_capitals_at(slots, at) == name)
+        and file_of(slots, position_of(slots, at, name)) == at
     }
   }
 }
@@ -462,7 +459,7 @@ proof fn has_key_of_alias(slots: [Slot], at: Int, name: List<u16>) {
 }
 
 proof fn is_only_match(index: Index, position: Int, spelling: List<u16>, except: Int) {
-  spec at = if spec_has_file(index.slots, position) { position } else { position + 1 }
+  spec at = file_of(index.slots, position)
 
   require at != except and name_at(index.slots, position) == spec_folded(spelling)
 
@@ -472,9 +469,7 @@ proof fn is_only_match(index: Index, position: Int, spelling: List<u16>, except:
   name = spec_folded(spelling)
   if not index.may_clash {
     prove every other in 0..slots.size {
-      if has_name(slots, other, name) {
-        other == if spec_has_file(slots, position) { position } else { position + 1 }
-      }
+      if has_name(slots, other, name) { other == file_of(slots, position) }
     } by {
       is_at_its_position(slots, other, name)
     }

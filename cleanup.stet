@@ -1,9 +1,7 @@
 // Finds what an old writer leaves behind: chains that have lost their short entries, and long names
 // that it has reused because it couldn't see them.
 
-import ./files {
-  alias_capitals_at, deleted, is_orphan, long_capitals_at, shown_capitals_at, without_orphans,
-}
+import ./files { alias_capitals_at, deleted, is_orphan, without_orphans }
 import ./index { Index }
 import ./layout { Slot, deleted_mark, kind_of }
 import ./owners { Owners, is_alias_of_other }

@@ -5,8 +5,8 @@ import ./aliases { Basis, max_number }
 import ./buckets { Buckets }
 import ./files {
   alias_capitals_at, alias_spelling_at, deletes_one_file, differ_by_file, frees_the_orphans,
-  has_name, is_orphan, is_same_outside, long_capitals_at, long_spelling_at, says_why_in_use,
-  spec_first_slot_of, spec_has_file, uses_its_slots, without_file, without_orphans,
+  has_name, is_orphan, is_same_outside, long_capitals_at, says_why_in_use, spec_first_slot_of,
+  spec_has_file, uses_its_slots, without_file, without_orphans,
 }
 import ./free_runs { FreeRuns, RunSize, is_set, room_in }
 import ./hashes { hash_of_chain, hash_of_key, hash_of_name, long_hash, spec_hash_of_key }

@@ -3,7 +3,7 @@
 import ./cutter
 import ./longnames { Details, Directory, Entry, Tidied, Versions }
 import ./samples { chain, devices, file, short_entry, unused }
-import ./shop { after_cutter, county_jobs, listed_as, with_byte }
+import ./shop { after_cutter, county_jobs, listed_as, names_in, with_byte }
 
 fn job(name: Str, alias: Str, cluster: u32, first_slot: Size, slot_count: Size) -> Entry {
   Entry {
@@ -121,11 +121,11 @@ test "an ignored long name is freed if it happens to fit, and is otherwise left 
   expect folder.set_alias("DONE1.PLT", alias).slot_count == 1
 
   folder = open_or_reread(folder)
-  expect folder.entries().map(entry => entry.name) == [alias]
+  expect names_in(folder.entries()) == [alias]
   expect folder.tidy().orphan_slots == orphan_slots
 }
 
-test "it works in a full folder" {
+test "an alias can be chosen in a full folder" {
   var folder = county_jobs(9)
   expect folder.set_alias("County Road 21.plt", "CR21.PLT")
     == job("County Road 21.plt", "CR21.PLT", 3, 3, 3)

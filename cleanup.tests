@@ -1,8 +1,7 @@
 import ./cutter
 import ./longnames { Directory, Tidied }
 import ./samples { chain, checksum, file, short_entry, unused }
-
-fn names_in(directory: Directory) -> List<Text> { directory.entries().map(entry => entry.name) }
+import ./shop { names_in }
 
 // Returns another short name whose checksum is the same, as one in 256 are.
 fn twin_of(short: Str) -> Text {
@@ -22,7 +21,7 @@ test "tidying frees what the cutter left behind, and nothing else" {
   cutter.rename(edit disk, "OAKROA~1.PLT", "OAK.PLT")
   var directory = Directory.from_bytes(disk)
   expect directory.tidy() == Tidied { orphan_slots: 3, lost_long_names: [] }
-  expect names_in(directory) == ["Springfield Road.plt", "OAK.PLT"]
+  expect names_in(directory.entries()) == ["Springfield Road.plt", "OAK.PLT"]
 
   for slot in [1, 2, 7] { disk[slot * 32] = 0xe5 }
   expect directory.to_bytes() == disk
@@ -43,7 +42,7 @@ test "after tidying, a new file can't inherit a deleted one's long name" {
   disk = directory.to_bytes()
   cutter.create(edit disk, "FIRST")
   cutter.create(edit disk, twin_of("OAKROA~1   "))
-  expect names_in(Directory.from_bytes(disk)) == ["FIRST", twin_of("OAKROA~1   ")]
+  expect names_in(Directory.from_bytes(disk).entries()) == ["FIRST", twin_of("OAKROA~1   ")]
 }
 
 test "a long name gives way to a file that the cutter has given that name" {
@@ -53,16 +52,16 @@ test "a long name gives way to a file that the cutter has given that name" {
   cutter.create(edit disk, "MAIN.PLT")
 
   var directory = Directory.from_bytes(disk)
-  expect names_in(directory) == ["Main.plt", "MAIN.PLT"]
-  expect directory.tidy().lost_long_names.map(entry => entry.name) == ["Main.plt"]
-  expect names_in(directory) == [twin, "MAIN.PLT"]
+  expect names_in(directory.entries()) == ["Main.plt", "MAIN.PLT"]
+  expect names_in(directory.tidy().lost_long_names) == ["Main.plt"]
+  expect names_in(directory.entries()) == [twin, "MAIN.PLT"]
 }
 
 test "of two files with the same long name, the first keeps it" {
   var directory =
     Directory.from_bytes(file("Oak Road", "OAKROA~1   ") + file("OAK ROAD", "OAKROA~2   "))
   expect directory.tidy().lost_long_names.map(entry => entry.alias) == ["OAKROA~2"]
-  expect names_in(directory) == ["Oak Road", "OAKROA~2"]
+  expect names_in(directory.entries()) == ["Oak Road", "OAKROA~2"]
 }
 
 test "a long name doesn't clash with its own alias" {

@@ -7,7 +7,7 @@ import ./longnames { CaughtUp, Details, Directory, Entry, Refusal }
 import ./parts
 import ./plain
 import ./samples { checksum, file, short_entry, unused }
-import ./shop { county_jobs, refusal_of, with_byte }
+import ./shop { county_jobs, last_slot, refusal_of, with_byte }
 
 // Letters whose cases are odd, or that a short name stores or spells in a way of its own.
 const odd_letters = [
@@ -86,7 +86,7 @@ fn damage(edit disk: List<u8>, edit rng: random.Rng, listed: [Entry]) {
   if listed.is_empty() { return }
   entry = listed[rng.below(listed.size)]
   at = (entry.first_slot + rng.below(entry.slot_count)) * 32
-  last = (entry.first_slot + entry.slot_count - 1) * 32
+  last = last_slot(entry) * 32
   byte = [u8(0), 5, 8, 0x0f, ' ', '.', '/', 'a', 0x41, 0x82, 0x90, 0xd8, 0xe4, 0xe5][rng.below(14)]
   match rng.below(5) {
     0 => disk[at + rng.below(32)] = byte
@@ -99,7 +99,7 @@ fn damage(edit disk: List<u8>, edit rng: random.Rng, listed: [Entry]) {
     }
     else => {
       other = listed[rng.below(listed.size)]
-      var short = disk[(other.first_slot + other.slot_count - 1) * 32..][..11].list()
+      var short = disk[last_slot(other) * 32..][..11].list()
       if rng.below(2) == 0 { short = short.lower_ascii() }
       name = known_name(edit rng, listed)
       bytes = match rng.below(3) {
@@ -397,7 +397,7 @@ test "among names that differ only in case, each call picks the right file" (see
   expect_twins_to_agree(disk_of_twins(edit rng, gap), edit rng)
 }
 
-test "it does so too when they're spread over the parts of a large directory" {
+test "each call picks the right file among twins that are spread over a large directory" {
   set_time_limit(120s)
   var rng = random.new(each(1, 2, 3))
   expect_twins_to_agree(disk_of_twins(edit rng, parts.part_slots / 5), edit rng)
@@ -408,7 +408,7 @@ test "it does so too when they're spread over the parts of a large directory" {
 fn replace_short_entry(edit disk: List<u8>, edit rng: random.Rng, listed: [Entry]) {
   if listed.is_empty() { return }
   entry = listed[rng.below(listed.size)]
-  last = (entry.first_slot + entry.slot_count - 1) * 32
+  last = last_slot(entry) * 32
   short = ["JOB{rng.below(30)}".pad_end(11), "ELM{rng.below(4)}    PLT"][rng.below(2)]
   old_sum = checksum(disk[last..last + 11])
   disk[last..last + 11].copy_from(short)
@@ -450,7 +450,7 @@ fn catch_up_harmlessly(edit directory: Directory, saved: Directory) -> CaughtUp 
   after = directory.to_bytes()
   expect cutter.list(after) == cutter.list(before)
   for i, entry in directory.entries() {
-    last = (entry.first_slot + entry.slot_count - 1) * 32
+    last = last_slot(entry) * 32
     expect after[last..last + 32] == before[last..last + 32]
     expect entry == listed[i] or entry.slot_count == 1 or report.restored.has(entry)
   }
@@ -479,10 +479,10 @@ fn expect_new_names_to_be_reported(directory: Directory, saved: Directory) {
     :changed(job) | :renamed(job) => job.after
   })
 
-  known = saved.entries().map(job => (job.name, job.first_slot + job.slot_count))
+  known = saved.entries().map(job => (job.name, last_slot(job)))
   for job in directory.entries() {
     if job.slot_count == 1 or plain.folded(job.name) == plain.folded(job.alias) { continue }
-    expect known.has((job.name, job.first_slot + job.slot_count)) or reported.has(job)
+    expect known.has((job.name, last_slot(job))) or reported.has(job)
   }
 }
 
@@ -525,19 +525,17 @@ test "comparing with a copy and catching up agree with the plain version" (seed:
   expect_catching_up_to_agree(saved, disk, edit rng)
 }
 
-test "they do so too among names that differ only in case" (seed: u32) {
+test "catching up agrees with the plain version among names that differ only in case" (seed: u32) {
   set_time_limit(120s)
   var rng = random.new(seed)
   saved = disk_of_twins(edit rng, rng.below(2))
   expect_catching_up_to_agree(saved, after_a_trip(saved, edit rng, 10), edit rng)
 }
 
-test "they do so too in a directory that's large enough to share among cores" {
+test "catching up agrees with the plain version in a directory that's shared among cores" {
   set_time_limit(120s)
   var rng = random.new(1), saved = sparse_disk(edit rng, parts.part_slots + 70)
-  for entry in plain.entries(saved) {
-    saved[(entry.first_slot + entry.slot_count - 1) * 32 + 26] = 2
-  }
+  for entry in plain.entries(saved) { saved[last_slot(entry) * 32 + 26] = 2 }
 
   expect_catching_up_to_agree(saved, after_a_trip(saved, edit rng, 30), edit rng)
 }
@@ -553,8 +551,7 @@ test "giving each job its old alias after a trip agrees with the plain version" 
 
   var disk = after_a_trip(saved, edit rng, 10), directory = Directory.from_bytes(disk)
   for job in plain.entries(disk) {
-    before = plain.entries(saved)
-      .first_where(entry => entry.first_slot + entry.slot_count == job.first_slot + job.slot_count)
+    before = plain.entries(saved).first_where(entry => last_slot(entry) == last_slot(job))
     alias = before?.alias else continue
     expect outcome(() => set_alias_harmlessly(edit directory, job.alias, alias))
       == outcome(() => plain.set_alias(edit disk, job.alias, alias))

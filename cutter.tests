@@ -1,9 +1,6 @@
 import ./longnames { Directory }
 import ./samples { chain, file, russian_disk, short_entry, unused }
-
-fn names_on(disk: [u8]) -> List<Text> {
-  Directory.from_bytes(disk).entries().map(entry => entry.name)
-}
+import ./shop { names_in }
 
 test "the cutter sees each file under its alias, and nothing else" {
   var directory = Directory.from_bytes(
@@ -20,16 +17,16 @@ test "a rename leaves the old chain behind, and it's then ignored" {
   var disk = file("Oak Road.plt", "OAKROA~1PLT")
   rename(edit disk, "oakroa~1.plt", "oak.plt")
   expect disk == chain("Oak Road.plt", "OAKROA~1PLT") + short_entry("OAK     PLT")
-  expect names_on(disk) == ["OAK.PLT"]
+  expect names_in(Directory.from_bytes(disk).entries()) == ["OAK.PLT"]
 }
 
 test "a new file in a deleted one's slot doesn't get its long name" {
   var disk = file("Oak Road.plt", "OAKROA~1PLT")
   delete(edit disk, "OAKROA~1.PLT")
-  expect list(disk).is_empty() and names_on(disk).is_empty()
+  expect list(disk).is_empty() and names_in(Directory.from_bytes(disk).entries()).is_empty()
   create(edit disk, "TEST.PLT")
   expect disk == chain("Oak Road.plt", "OAKROA~1PLT") + short_entry("TEST    PLT")
-  expect names_on(disk) == ["TEST.PLT"]
+  expect names_in(Directory.from_bytes(disk).entries()) == ["TEST.PLT"]
 }
 
 test "the cutter moves the end mark" {

@@ -135,7 +135,7 @@ test "a job that comes back under another long name is changed, and keeps that n
   expect folder.to_bytes() == disk
 }
 
-test "so is one whose long name differs only in case, or has been cut short" {
+test "a job is changed if its long name differs only in case, or has been cut short" {
   (offset, byte, name) = each((1, u8('c'), "county Road 12.plt"), (0, 0x41, "County Road 1"))
   saved = county_jobs()
   folder = with_byte(saved, 1, offset, byte)
@@ -143,7 +143,7 @@ test "so is one whose long name differs only in case, or has been cut short" {
     == [:changed(Versions { before: saved.entries()[0], after: listed_as(folder, name) })]
 }
 
-test "so is one that shows a long name, and showed none in the copy" {
+test "a job is changed if it shows a long name, and showed none in the copy" {
   saved = with_byte(county_jobs(), 0, each(0, 1), '/')
   expect report(county_jobs(), saved) == ["changed COUNTY~1.PLT"]
 }
@@ -155,7 +155,7 @@ test "a job that has lost its long name is no change, and gets it back" {
 }
 
 // Byte 1 is the name's first letter, and byte 30 is padding.
-test "nor is a long name that can't be shown, or one that's only padded differently" {
+test "a long name that can't be shown, or is only padded differently, is no change" {
   expect report(with_byte(county_jobs(), 6, each(1, 30), '/'), county_jobs()).is_empty()
 }
 

@@ -1,8 +1,6 @@
 import ./cutter
 import ./samples { chain, devices, file, russian_disk, short_entry, unused }
-import ./shop { after_cutter, county_jobs, listed_as, refusal_of }
-
-fn Directory.names(self) -> List<Text> { @entries().map(entry => entry.name) }
+import ./shop { after_cutter, county_jobs, listed_as, names_in, refusal_of, with_files }
 
 test "another system's directory is listed, and written back as it was" {
   bytes = concat([
@@ -16,7 +14,7 @@ test "another system's directory is listed, and written back as it was" {
   ])
 
   directory = Directory.from_bytes(bytes)
-  expect directory.names() == ["Springfield Township.plt", "README.TXT"]
+  expect names_in(directory.entries()) == ["Springfield Township.plt", "README.TXT"]
   expect directory.entries().map(e => (e.first_slot, e.slot_count)) == [(3, 3), (7, 1)]
   expect directory.capacity == 10 and directory.to_bytes() == bytes
 }
@@ -73,8 +71,8 @@ test "of long names that differ only in case, the exact spelling is found, but t
   )
   expect directory.find("Kirik Yolu.plt")?.alias == "KIRIKY~2.PLT"
   expect directory.find(each("Kırık Yolu.plt", "KIRIK YOLU.PLT"))?.alias == "KIRIKY~1.PLT"
-  expect directory.tidy().lost_long_names.map(entry => entry.name) == ["Kirik Yolu.plt"]
-  expect directory.names() == ["Kırık Yolu.plt", "KIRIKY~2.PLT"]
+  expect names_in(directory.tidy().lost_long_names) == ["Kirik Yolu.plt"]
+  expect names_in(directory.entries()) == ["Kırık Yolu.plt", "KIRIKY~2.PLT"]
 }
 
 // The job Elm.plt is in slots 6 and 7, and the cutter's ELM.PLT is in slot 9.
@@ -133,18 +131,19 @@ test "a file whose long name is ignored goes by its short name" {
   name = "Springfield Township.plt"
   ignored = each(chain(name, "SPRING~2PLT"), chain(name, "SPRING~1PLT")[32..].list())
   directory = Directory.from_bytes(ignored + short_entry("SPRING~1PLT"))
-  expect directory.names() == ["SPRING~1.PLT"] and directory.find(name) is none
+  expect names_in(directory.entries()) == ["SPRING~1.PLT"] and directory.find(name) is none
 }
 
 test "a hostile long name isn't handed out" {
-  expect Directory.from_bytes(file(each("../boot", ".."), "BOOT       ")).names() == ["BOOT"]
+  expect names_in(Directory.from_bytes(file(each("../boot", ".."), "BOOT       ")).entries())
+    == ["BOOT"]
 }
 
 test "Windows's lower-case flags are honored" {
   for (flags, name) in [(0x08, "main.PLT"), (0x10, "MAIN.plt"), (0x18, "main.plt")] {
     var bytes = short_entry("MAIN    PLT")
     bytes[12] = u8(flags)
-    expect Directory.from_bytes(bytes).names() == [name]
+    expect names_in(Directory.from_bytes(bytes).entries()) == [name]
   }
 }
 
@@ -170,7 +169,8 @@ test "the slots that a damaged byte hides are counted, until they're written ove
   expect count_hidden_slots(bytes) == 0
 
   bytes[2 * slot_size] = 0x00
-  expect Directory.from_bytes(bytes).names() == ["Oak Road.plt"] and count_hidden_slots(bytes) == 6
+  expect names_in(Directory.from_bytes(bytes).entries()) == ["Oak Road.plt"]
+    and count_hidden_slots(bytes) == 6
 
   bytes[7 * slot_size] = 0xe5
   expect count_hidden_slots(bytes) == 5
@@ -277,7 +277,7 @@ test "a name that fits is its own alias, and has a chain only to keep its case" 
   added = ["MAIN.PLT", "Elm.plt", "ıce"].map(name => directory.add(name))
   expect added.map(entry => entry.alias) == ["MAIN.PLT", "ELM.PLT", "ICE"]
   expect added.map(entry => entry.slot_count) == [1, 2, 2]
-  expect directory.names() == ["MAIN.PLT", "Elm.plt", "ıce"]
+  expect names_in(directory.entries()) == ["MAIN.PLT", "Elm.plt", "ıce"]
 }
 
 test "a device's name gets a number, and is kept as a long name" {
@@ -286,7 +286,7 @@ test "a device's name gets a number, and is kept as a long name" {
   added = given.map(name => directory.add(name))
   expect added.map(entry => entry.alias)
     == ["CON~1.PLT", "CON~2.PLT", "AUX~1.PLT", "PRN~1", "LPT9~1.TXT", "CLOCK$~1"]
-  expect added.all(entry => entry.slot_count == 2) and directory.names() == given
+  expect added.all(entry => entry.slot_count == 2) and names_in(directory.entries()) == given
   expect directory.find("CON.PLT") == added[1]
   expect directory.add("CON.PLT") fails :name_taken
 }
@@ -310,7 +310,8 @@ test "no add or rename gives a device's name, and any other name that fits is it
       tail = if all.has(base.upper_ascii()) { "~1" } else { "" }
       var directory = Directory.new(2)
       added = directory.add(name)
-      expect added.alias == "{base}{tail}{extension}".upper_ascii() and directory.names() == [name]
+      expect added.alias == "{base}{tail}{extension}".upper_ascii()
+        and names_in(directory.entries()) == [name]
       _ = directory.rename(name, "Oak Road")
       expect directory.rename("Oak Road", name) == added
     }
@@ -402,19 +403,13 @@ test "a file goes in the first run that's long enough" {
 test "a new short entry doesn't inherit the long name of a deleted one" {
   var directory = Directory.from_bytes(chain("Old job", "MAIN    PLT") + deleted(1))
   _ = directory.add("MAIN.PLT")
-  expect directory.names() == ["MAIN.PLT"]
+  expect names_in(directory.entries()) == ["MAIN.PLT"]
 }
 
 test "writing over the end mark doesn't bring back what follows it" {
   var directory = Directory.from_bytes(unused(1) + short_entry("GHOST      "))
   _ = directory.add("A")
-  expect Directory.from_bytes(directory.to_bytes()).names() == ["A"]
-}
-
-fn with_files(capacity: SlotCount, file_names: [Str]) -> Directory {
-  var directory = Directory.new(capacity)
-  for name in file_names { _ = directory.add(name) }
-  directory
+  expect names_in(Directory.from_bytes(directory.to_bytes()).entries()) == ["A"]
 }
 
 test "removing a file frees its number and all of its slots" {
@@ -423,7 +418,7 @@ test "removing a file frees its number and all of its slots" {
   expect kind_of(directory.slots[2]) == :free and kind_of(directory.slots[3]) == :free
   expect directory.remove("Spring Two") fails :missing
   expect directory.add("Spring Four").alias == "SPRING~2"
-  expect directory.names() == ["Spring One", "Spring Four", "Spring Three"]
+  expect names_in(directory.entries()) == ["Spring One", "Spring Four", "Spring Three"]
 }
 
 test "a rename keeps everything in the short entry but the name" {
@@ -439,7 +434,7 @@ test "a file doesn't clash with itself, and may reuse its own slots" {
   var directory = with_files(2, ["Spring One"])
   expect directory.rename("Spring One", "SPRING ONE").alias == "SPRING~1"
   expect directory.rename("Spring One", "SPRING~1").slot_count == 1
-  expect directory.names() == ["SPRING~1"]
+  expect names_in(directory.entries()) == ["SPRING~1"]
 }
 
 test "a rename that's refused changes nothing" {
@@ -456,7 +451,7 @@ test "new details don't disturb the name" (details: Details) {
   var directory = with_files(4, ["Oak Road", "Elm Road"])
   directory.set_details("oak road", details)
   expect directory.entries().map(entry => entry.details) == [details, Details {}]
-  expect directory.names() == ["Oak Road", "Elm Road"]
+  expect names_in(directory.entries()) == ["Oak Road", "Elm Road"]
   expect directory.set_details("Ash Road", details) fails :missing
 }
 

@@ -2,7 +2,7 @@ import ./longnames {
   CaughtUp, Details, Directory, Entry, NotRestored, Tidied, Versions, count_hidden_slots,
 }
 import ./samples { chain, file, short_entry, unused }
-import ./shop { after_cutter, county_jobs, five_jobs, listed_as, with_byte }
+import ./shop { after_cutter, county_jobs, five_jobs, listed_as, names_in, with_byte }
 
 fn only_orphans(orphan_slots: Size) -> CaughtUp {
   CaughtUp {
@@ -17,8 +17,6 @@ fn free_slots(folder: Directory) -> List<Int> {
   disk = folder.to_bytes()
   List.filled_by(folder.capacity, at => at).filter(at => disk[at * 32] == 0xe5)
 }
-
-fn names_in(entries: [Entry]) -> List<Text> { entries.map(entry => entry.name) }
 
 fn reasons_in(report: CaughtUp) -> List<Text> {
   report.not_restored.map(item => "{item.name} ({item.job.alias}): {item.reason.name}")
@@ -103,7 +101,7 @@ test "an inherited name goes before tidying, so a later file doesn't have to yie
   var folder =
     Directory.from_bytes(file("Oak Road", "T79        ") + file("Oak Road", "OAKROA~2   "))
   expect folder.catch_up(saved).tidied.lost_long_names.is_empty()
-  expect folder.entries().map(entry => entry.name) == ["T79", "Oak Road"]
+  expect names_in(folder.entries()) == ["T79", "Oak Road"]
 }
 
 test "with an empty copy, catching up is tidying" {

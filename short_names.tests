@@ -10,7 +10,7 @@ test "a name that fits is padded and put in upper case" {
   expect as_short_name("o'hare~1.a".to_utf16()) == stored("O'HARE~1A  ")
 }
 
-test "other names don't fit" {
+test "a name that isn't 8.3, or has a character that a short name can't hold, doesn't fit" {
   text = each("", "township9", "a.plot", ".plt", "a.", "a.b.c", "oak rd", "a+b", "côte")
   expect as_short_name(text.to_utf16()) is none
 }

@@ -68,6 +68,12 @@ pub fn names_in(entries: [Entry]) -> List<Text> { entries.map(entry => entry.nam
 // The slot that has a file's short entry.
 pub fn last_slot(entry: Entry) -> Size { entry.first_slot + entry.slot_count - 1 }
 
+// A call's answer or its refusal.
+pub fn outcome<T: Shown, E: Shown>(call: fn() -> T fails E) -> Text {
+  answer = call() catch refusal { return "refused: {refusal}" }
+  "{answer}"
+}
+
 pub fn refusal_of<E: Shown>(call: fn() fails E) -> Text? {
   call() catch refusal { return "{refusal}" }
   none

@@ -145,7 +145,7 @@ On a directory with more than 8,192 slots in use, `from_bytes` and `entries` sha
 | Benchmark | What it times | On a shared machine with four cores |
 |-|-|-|
 | bench/archive.stet | 12,000 jobs, and then ten rounds between the office and the cutter | 60 to 95 ms, over a third of it in the cutter, and 19 MB. On one core, 140 to 190 ms and 16 MB |
-| bench/main.stet | Filling all 65,536 slots, one file at a time | Under 15 ms |
+| bench/add_remove.stet | Filling all 65,536 slots, one file at a time | Under 15 ms |
 | bench/catch_up.stet | 65,536 slots with every job renamed, or none | Under 15 ms for `changes_since`, and 15 to 40 ms for `catch_up` |
 | bench/set_alias.stet | Choosing an alias for every job in 65,536 slots | Under 20 ms for 16,384 similar names, and about as long as renaming them |
 | bench/odd.stet | Tiny folders, other alphabets, growth and damage | 2 µs for three jobs in 16 slots |

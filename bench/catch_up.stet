@@ -1,17 +1,10 @@
 // Renames every job in the largest directory, and times the two calls that take a saved copy. It
 // also times a report that finds nothing, which has to compare every long name.
-import longnames { Details, Directory, max_slots, slot_size }
+import longnames { Directory, slot_size }
+import ./filling { fill }
 
 fn measure(title: Str, name_of: fn(Int) -> Text) {
-  var saved = Directory.new(max_slots), count = 0
-  loop {
-    _ = saved.add(name_of(count), Details { first_cluster: u32(count + 2) }) catch :no_room(_) {
-      break
-    }
-
-    count += 1
-  }
-
+  (saved, _) = fill(name_of)
   var disk = saved.to_bytes()
   for i, entry in saved.entries() {
     at = entry.first_slot + entry.slot_count - 1

@@ -1,13 +1,9 @@
 // Chooses an alias for every job in the largest directory, and times renaming them all to compare.
-import longnames { Directory, max_slots }
+import ./filling { fill }
 
 fn measure(title: Str, name_of: fn(Int) -> Text) {
-  var folder = Directory.new(max_slots), names = List<Text>()
-  loop {
-    added = folder.add(name_of(names.size)) catch :no_room(_) { break }
-    names.push(added.name)
-  }
-
+  var (folder, count) = fill(name_of)
+  names = List.filled_by(count, name_of)
   aliases = List.filled_by(names.size, i => "S{i}.PLT")
   var renamed = copy folder
   start = Clock.monotonic()

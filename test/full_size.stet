@@ -13,6 +13,15 @@ fn alias(number: Int) -> Text {
 
 fn job(number: Int) -> Text { "Springfield Township Road {number}.plt" }
 
+// Each job takes four slots, so this many fill the largest directory.
+const job_count = max_slots / 4
+
+fn full_folder(details_of: fn(Int) -> Details) -> Directory {
+  var folder = Directory.new(max_slots)
+  for number in 1..=job_count { _ = folder.add(job(number), details_of(number)) }
+  folder
+}
+
 fn thousands_of_similar_names() {
   var directory = Directory.new(max_slots)
   for number in 1..=5000 {
@@ -89,18 +98,16 @@ fn with_every_job_renamed(saved: Directory) -> Directory {
 }
 
 fn every_job_is_renamed() {
-  count = max_slots / 4
-  var saved = Directory.new(max_slots)
-  for number in 1..=count {
-    _ = saved.add(job(number), Details { first_cluster: u32(number + 1), size: 100 })
-  }
-
+  saved = full_folder(number => Details { first_cluster: u32(number + 1), size: 100 })
   var folder = with_every_job_renamed(saved)
   changes = folder.changes_since(saved)
-  check(changes.size == count and changes.all(change => change is :renamed(_)), "all are renamed")
+  check(
+    changes.size == job_count and changes.all(change => change is :renamed(_)),
+    "all are renamed",
+  )
   check(folder.catch_up(saved).not_restored.is_empty(), "no name is held back")
   listed = folder.entries()
-  check(listed.size == count, "every job is still listed")
+  check(listed.size == job_count, "every job is still listed")
   for i, entry in listed {
     check(entry.name == job(i + 1) and entry.alias == "D{i + 1}.PLT", "job {i + 1} has its name")
     check(folder.find(entry.name) == entry, "job {i + 1} is found by it")
@@ -125,36 +132,28 @@ fn every_name_is_taken() {
 }
 
 fn every_alias_is_chosen() {
-  count = max_slots / 4
-  var folder = Directory.new(max_slots)
-  for number in 1..=count {
-    _ = folder.add(job(number), Details { first_cluster: u32(number + 1) })
-  }
-
+  var folder = full_folder(number => Details { first_cluster: u32(number + 1) })
   before = folder.entries()
 
   start = Clock.monotonic()
-  for number in 1..=count { _ = folder.set_alias(job(number), "S{number}.PLT") }
+  for number in 1..=job_count { _ = folder.set_alias(job(number), "S{number}.PLT") }
   check(Clock.monotonic() - start < 1s, "choosing every alias takes under a second")
 
   listed = Directory.from_bytes(folder.to_bytes()).entries()
-  check(listed.size == count and listed == folder.entries(), "every job is still listed")
+  check(listed.size == job_count and listed == folder.entries(), "every job is still listed")
   for i, entry in listed {
     check(entry == Entry { ..before[i], alias: "S{i + 1}.PLT" }, "job {i + 1} has its new alias")
     check(folder.find(entry.alias) == entry, "job {i + 1} is found by it")
   }
 
-  check(folder.rename(job(count), job(0)).alias == alias(1), "the old aliases are unused")
+  check(folder.rename(job(job_count), job(0)).alias == alias(1), "the old aliases are unused")
 }
 
 // The jobs have no clusters, so each counts as deleted and new once its alias is chosen.
 fn every_job_keeps_its_name_unless_the_checksum_fits() {
-  count = max_slots / 4
-  var saved = Directory.new(max_slots)
-  for number in 1..=count { _ = saved.add(job(number)) }
-
+  saved = full_folder(_ => Details {})
   var folder = copy saved
-  for number in 1..=count { _ = folder.set_alias(job(number), "S{number}.PLT") }
+  for number in 1..=job_count { _ = folder.set_alias(job(number), "S{number}.PLT") }
   (kept, disk, listed) = (saved.to_bytes(), folder.to_bytes(), folder.entries())
   look_inherited = listed.filter(entry => {
     checksum_at = entry.first_slot * slot_size + 13
@@ -163,19 +162,19 @@ fn every_job_keeps_its_name_unless_the_checksum_fits() {
 
   check(folder.catch_up(saved).lost_inherited_names == look_inherited, "only those lose names")
   named = listed.count(entry => folder.find(entry.name) == entry)
-  check(named == count - look_inherited.size, "the others keep theirs")
+  check(named == job_count - look_inherited.size, "the others keep theirs")
 }
 
 fn every_long_name_is_damaged() {
-  count = max_slots / 4
-  var saved = Directory.new(max_slots)
-  for number in 1..=count { _ = saved.add(job(number)) }
-
+  saved = full_folder(_ => Details {})
   var disk = saved.to_bytes()
   check(Directory.from_bytes(disk).changes_since(saved).is_empty(), "nothing has changed yet")
   for at in 2..max_slots by 4 { disk[at * slot_size + 1] = 's' }
   changes = Directory.from_bytes(disk).changes_since(saved)
-  check(changes.size == count and changes.all(change => change is :changed(_)), "all are changed")
+  check(
+    changes.size == job_count and changes.all(change => change is :changed(_)),
+    "all are changed",
+  )
 }
 
 // Every job's alias is OAK.PLT, and only the last has the long name oak.plt.

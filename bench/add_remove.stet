@@ -1,17 +1,13 @@
-// Fills the largest directory with similar names, one at a time, and times each kind of call on it.
-import longnames { Directory, max_slots }
+// Times filling the largest directory with similar names, and then adding and removing one file,
+// tidying and listing.
+import ./filling { fill }
 
 const repeats = 10_000
 
 // Times the last file to go in, since that has the most names to avoid.
 fn measure(title: Str, name_of: fn(Int) -> Text) {
-  var directory = Directory.new(max_slots), count = 0
   start = Clock.monotonic()
-  loop {
-    _ = directory.add(name_of(count)) catch :no_room(_) { break }
-    count += 1
-  }
-
+  var (directory, count) = fill(name_of)
   filling = Clock.monotonic() - start
   last = name_of(count - 1)
   var adding = 0s, removing = 0s

@@ -72,7 +72,6 @@ inline fn might_have(names: Buckets, slots: [Slot], hash: u64) -> Bool {
   claim result or every at in 0..names.size() { names.hash_at(at) != hash }
 
   for i, position in names.walk(hash) {
-    invariant i <= longest_search
     invariant every at in _rest.remaining() { names.hash_at(at) is not none }
     invariant every at in 0..names.size() {
       if names.hash_at(at) == hash { _rest.remaining().has(at) }

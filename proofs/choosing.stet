@@ -71,7 +71,6 @@ proof fn changes_one_alias(before: [Slot], tied: [Slot], after: [Slot], at: Int,
 
   keeps_its_chain(before, tied, at, short)
   first = spec_first_slot_of(before, at)
-  prove spec_has_file(after, at)
   if first < at {
     layout.copy_reads_back(after[first..at], before[first..at], short_names.spec_checksum(short))
   } else if spec_first_slot_of(tied, at) < at {
@@ -137,8 +136,6 @@ proof fn is_listed_anew(before: [Slot], after: [Slot], file: Entry, chosen: Entr
   claim utf16_of_utf8(chosen.alias) == alias and not is_taken_by_other(after, alias, at)
   claim chosen.name == if shown_spelling_at(before, at) is none { chosen.alias } else { file.name }
 
-  unfold shown_spelling_at(before, file.at())
-  unfold shown_spelling_at(after, file.at())
   short_names.plain_is_allowed(short, chosen.alias)
   keeps_other_names(before, after, file.at())
   utf16_round_trip(file.name)

@@ -30,7 +30,7 @@
 ### The alias that a file is given
 - A name that fits 8.3 in upper case is its own alias, and has a long name only if that's needed to keep its case.
 - Any other name gets a number, even before it clashes, so `Oak Rd.plt` is `OAKRD~1.PLT`. The stem shortens as the number grows: `SPRING~9`, `SPRIN~10`.
-- A name also gets a number, and a long name, if its part before the dot is a DOS device in any case: `CON`, `PRN`, `AUX`, `NUL`, `CLOCK$`, `COM1` to `COM9` or `LPT1` to `LPT9`. Only the simulated cutter gives a file such a short name.
+- A name also gets a number, and a long name, if its part before the dot is a DOS device in any case: `CON`, `PRN`, `AUX`, `NUL`, `CLOCK$`, `COM1` to `COM9` or `LPT1` to `LPT9`. The simulated cutter accepts such short names.
 - An alias is ASCII. It drops spaces, accents and the punctuation that a short name can't hold, spells out letters such as ß and Æ in either case, and has `_` for other letters or if nothing is left.
 - The extension is what follows the last dot, unless that has a space in it or only dots come before it.
 - A rename chooses the alias and the slots afresh, and the file's old ones count as unused.

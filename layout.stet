@@ -179,6 +179,13 @@ pub fn set_short_name(edit entry: Slot, short: ShortName) {
 pub inline fn chain_size(slots: [Slot], at: Size) -> Size {
   require at < slots.size
   claim result <= at and result <= max_chain_size
+
+  // The last of these implies the other two, but an importer's prover can't reach it without them.
+  claim result == 0 or is_chain(slots, at, result)
+  claim every size in 1..=max_chain_size {
+    if is_chain(slots, at, size) { result == size }
+  }
+
   claim result == spec_chain_size(slots, at)
 
   // The checksum is the slowest part, and many files have no chain.

@@ -148,7 +148,7 @@ proof fn finds_by_alias(before: [Slot], directory: Directory, alias: Str, job: E
 
   require is_allowed(alias), spec_has_file(before, at), not is_alias_taken(before, wanted, at)
   require short.size == short_name_size, spec_folded(spelling_of(short)) == wanted
-  require job.is_in(directory.slots)
+  require job.is_in(directory.slots), alias.size <= Size.max_items()
   require if alias_capitals_at(before, at) == wanted {
     directory.slots == before
   } else {
